@@ -1,0 +1,96 @@
+// The field sheet of one visit to one plot. Only this file can move or correct a measurement.
+import json { Json }
+import ./reading { Correction, Entry, Measurement }
+
+// `entries` has one slot for each tree, which is why no tree can have two measurements. Any
+// further value that was written for a tree waits in a spare slot, after those.
+pub type Sheet {
+  pub readonly tree_count: Size,
+  pub readonly originals: List<Measurement>,
+  pub readonly entries: List<Entry>,
+}
+  claim @tree_count <= @entries.size
+  // Every pasted measurement is in exactly one slot, as it was written, and no slot has any other.
+  claim every measurement: Measurement {
+    @entries.count(entry => entry.original == measurement) == @originals.count_of(measurement)
+  }
+
+pub fn Sheet.new(tree_count: Size) -> Sheet {
+  claim result.tree_count == tree_count and result.originals.is_empty()
+
+  Sheet { tree_count, originals: [], entries: List.filled(tree_count, Entry {}) }
+}
+
+// Gives a measurement to its tree, or to a spare slot if the tree has one already.
+pub fn Sheet.write(edit self, measurement: Measurement) {
+  require measurement.tree < @tree_count
+  claim @tree_count == old @tree_count and @originals == old @originals + [measurement]
+  claim if (old @entries)[measurement.tree].original is none {
+    @entries[measurement.tree].original == measurement
+  } else {
+    @entries == old @entries + [Entry { original: measurement }]
+  }
+
+  entry = Entry { original: measurement }
+  if @entries[measurement.tree].original is none {
+    @entries[measurement.tree] = entry
+  } else {
+    @entries.push(entry)
+  }
+
+  @originals.push(measurement)
+}
+
+pub spec fn Sheet.keeps_originals_of(self, before: Sheet) -> Bool {
+  @originals == before.originals
+    and @tree_count == before.tree_count
+    and @entries.size == before.entries.size
+}
+
+pub fn Sheet.swap(edit self, a: Size, b: Size) {
+  require a < @entries.size and b < @entries.size
+  claim @keeps_originals_of(old self) and is_permutation(@entries, old @entries)
+  claim @entries[a] == (old @entries)[b] and @entries[b] == (old @entries)[a]
+  claim every slot in 0..@entries.size {
+    slot == a or slot == b or @entries[slot] == (old @entries)[slot]
+  }
+
+  @entries.swap(a, b)
+}
+
+pub type Direction = forward | back
+pub Direction is Json
+
+// Where a shift of the slots from `first` to `last` sends the entry that's in `slot`.
+pub fn Direction.destination(self, slot: Size, first: Size, last: Size) -> Size {
+  if slot < first or slot > last { return slot }
+  match self {
+    :forward => if slot == last { first } else { slot + 1 }
+    :back => if slot == first { last } else { slot - 1 }
+  }
+}
+
+// Moves each entry from `first` to `last` along by one. The entry that's pushed off the end, which
+// is usually a blank or a dead tree's mark, fills the gap at the other end.
+pub fn Sheet.shift(edit self, first: Size, last: Size, direction: Direction) {
+  require first <= last < @entries.size
+  claim @keeps_originals_of(old self) and is_permutation(@entries, old @entries)
+  claim every slot in 0..@entries.size {
+    @entries[direction.destination(slot, first, last)] == (old @entries)[slot]
+  }
+
+  (end, gap) = if direction is :forward { (last, first) } else { (first, last) }
+  pushed_off = @entries.remove(end)
+  @entries.insert(gap, pushed_off)
+}
+
+pub fn Sheet.correct(edit self, slot: Size, correction: Correction) {
+  require slot < @entries.size
+  claim @keeps_originals_of(old self)
+  claim @entries[slot] == Entry { ..(old @entries)[slot], correction }
+  claim every other in 0..@entries.size {
+    other == slot or @entries[other] == (old @entries)[other]
+  }
+
+  @entries[slot].correction = correction
+}
