@@ -1,0 +1,57 @@
+// A permanent plot: where its trees stand, and what each visit found.
+import time { Date }
+import ./reading { Entry, Reading }
+import ./sheet { Sheet }
+
+// `position` counts along the row. `tag` is the tree's name, which is unique in its plot.
+pub data Tree { tag: Text, row: Int, position: Int }
+
+pub data Visit { date: Date, label: Text, sheet: Sheet }
+
+// The trees are in order by row and then position, and the visits by date. Elsewhere, a tree or a
+// visit is known by its index here.
+pub data Plot { name: Text, trees: List<Tree>, visits: List<Visit> }
+
+// One tree's reading at each visit.
+pub type History = List<Reading?>
+
+pub fn Plot.entry(self, slot: Size, visit: Size) -> read Entry {
+  @visits[visit].sheet.entries[slot]
+}
+
+pub fn Plot.reading(self, tree: Size, visit: Size) -> Reading? { @entry(tree, visit).reading() }
+
+pub fn Plot.cm(self, tree: Size, visit: Size) -> F64? { (try @reading(tree, visit)).cm() }
+
+pub fn Plot.history(self, tree: Size) -> History {
+  @visits.map(visit => visit.sheet.entries[tree].reading())
+}
+
+pub fn Plot.all_trees(self) -> List<Size> { List.filled_by(@trees.size, tree => tree) }
+
+// This goes by the calendar, so that the same day a year later is exactly one year on.
+pub fn Plot.years_between(self, earlier: Size, later: Size) -> F64 {
+  (from, to) = (@visits[earlier].date, @visits[later].date)
+  months = 12 * (Int(to.year) - from.year) + Int(to.month) - from.month
+  F64(months) / 12.0 + F64(Int(to.day) - from.day) / 365.0
+}
+
+// The first and last trees of the row that `tree` is in.
+pub fn Plot.row_of(self, tree: Size) -> (Size, Size) {
+  row = @trees[tree].row
+  first = @trees.partition_point(other => other.row < row)
+  (first, @trees.partition_point(other => other.row <= row) - 1)
+}
+
+// How far apart two trees stand, in planting spots.
+pub fn Plot.distance(self, a: Size, b: Size) -> F64 {
+  F64(@trees[a].row - @trees[b].row).hypot(F64(@trees[a].position - @trees[b].position))
+}
+
+// The closest other trees, nearest first.
+pub fn Plot.neighbors(self, tree: Size, count: Size) -> List<Size> {
+  var others = @all_trees().filter(other => other != tree)
+  others.sort_by(other => @distance(tree, other))
+  others.truncate(count)
+  others
+}
