@@ -1,0 +1,68 @@
+// Reads single cells of a field sheet, as crews write them in English or Portuguese.
+import text_search
+import time { Date }
+import ./reading { Reading }
+
+pub type Heading = plot | row | position | tree | date | status | diameter | girth
+
+table heading_named(word: Str) -> Heading? {
+  "plot" or "parcela" or "parc"              => :plot
+  "row" or "linha" or "fila"                 => :row
+  "position" or "pos" or "posicao" or "cova" => :position
+  "tree" or "tag" or "arvore" or "arv" or "placa" => :tree
+  "date" or "year" or "data" or "ano"        => :date
+  "status" or "situacao"                     => :status
+  "dbh" or "dap" or "diameter" or "diametro" => :diameter
+  "girth" or "gbh" or "cbh" or "cap" or "circunferencia" => :girth
+  else                                       => none
+}
+
+fn words_of(cell: Str) -> List<Text> {
+  spaced = text_search.fold(cell).replace("_", " ").replace("(", " ").replace(")", " ")
+  spaced.words().list().map(word => Text(word))
+}
+
+// Other words are ignored, so "DBH (cm)" and "Nº da árvore" are both understood.
+pub fn read_heading(cell: Str) -> Heading? {
+  words_of(cell).filter_map(word => heading_named(word)).first()
+}
+
+// Reads the heading of a column that holds one visit, such as "2024" or "CAP 12/03/2024". A column
+// of something else, such as "Height 2024", isn't one.
+pub fn read_visit_heading(cell: Str) -> Date? {
+  words = words_of(cell)
+  if words.size > 1 and read_heading(cell) is not some(:diameter | :girth) { return none }
+  words.filter_map(word => read_date(word)).first()
+}
+
+// Reads 2024-03-12, or 12/03/2024 with the day first. A year by itself stands for its middle.
+pub fn read_date(cell: Str) -> Date? {
+  var numbers = List<Int>()
+  for part in cell.replace("/", "-").split('-') { numbers.push(try part.parse_digits(10)) }
+  date = try match numbers {
+    [year] => Date.of(year, 7, 1)
+    [day, month, year] if year > 31 => Date.of(year, month, day)
+    [year, month, day] => Date.of(year, month, day)
+    else => none
+  }
+
+  if 1900 <= date.year <= 2200 { date } else { none }
+}
+
+// Reads the number of a tree, a row or a position.
+pub fn read_number(cell: Str) -> Int? { Int(try u32.of(try cell.parse_digits(10))) }
+
+pub fn says_nothing(cell: Str) -> Bool { cell is "" | "-" | "NA" }
+
+pub fn says_dead(cell: Str) -> Bool {
+  text_search.fold(cell) is "dead" | "x" | "morta" | "morto" | "m" | "falha" | "f"
+}
+
+// The decimal mark may be a comma. Crews write a zero for a tree that's no longer there.
+pub fn read_reading(cell: Str, is_girth: Bool) -> Reading? {
+  if says_dead(cell) { return :dead }
+  if not cell.bytes.all(c => c is '0'..='9' | '.' | ',') { return none }
+  cm = try cell.replace(",", ".").to_float()
+  if cm == 0.0 { return :dead }
+  if is_girth { Reading.from_girth(cm) } else { Reading.from_cm(cm) }
+}

@@ -1,0 +1,23 @@
+test "headings are understood in both languages" {
+  expect read_heading(each("Tree", "Nº da Árvore", "tree_id")) == Heading.tree
+  expect read_heading(each("DBH (cm)", "dap_cm", "Diâmetro")) == Heading.diameter
+  expect read_heading("CAP") == Heading.girth
+  expect read_heading(each("Height", "")) is none
+}
+
+test "a visit's column is headed by its date" {
+  expect read_visit_heading(each("12/03/2024", "DAP 2024-03-12 (cm)")) == Date.of(2024, 3, 12)
+  expect read_visit_heading("dbh_2024") == Date.of(2024, 7, 1)
+  expect read_visit_heading(each("Height 2024", "DBH")) is none
+}
+
+test "a date has to be real, and to have its whole year" {
+  expect read_date(each("31/02/2024", "12/03/24", "03/25/2024", "3", "", "May")) is none
+}
+
+test "readings" {
+  expect read_reading(each("15.2", "15,2", "15.199"), false) == Reading.alive(1520)
+  expect read_reading("47,1", true) == Reading.alive(1499)
+  expect read_reading(each("Morta", "DEAD", "0", "0,0", "falha"), false) == Reading.dead
+  expect read_reading(each("-3", "1e2", "NaN", "1.2.3", "15 cm", "99999", "."), false) is none
+}

@@ -1,0 +1,174 @@
+// Reads the text that a forester pastes. It has either a line for each measurement, or a line for
+// each tree with a column for each visit.
+import csv
+import time { Date }
+import ./cells { Heading }
+import ./reading { Reading }
+
+// One measurement, and whose it's said to be.
+pub data Record {
+  plot: Text,
+  row: Int,
+  position: Int?,
+  number: Int,
+  date: Date,
+  line: Int,
+  text: Text,
+  reading: Reading,
+}
+
+pub data Problem { line: Int, message: Text }
+
+pub data Paste {
+  records: List<Record> = [],
+  problems: List<Problem> = [],
+  unused_columns: List<Text> = [],
+}
+
+// A column of measurements. If it has no date of its own, each line has one.
+data ValueColumn { index: Size, date: Date?, is_girth: Bool }
+data Layout { headings: List<Heading?>, values: List<ValueColumn> }
+data Line { number: Int, cells: List<Text> }
+
+// Every line that can't be read is reported, so that none is dropped unseen.
+pub fn read(text: Str) -> Paste {
+  read_lines(split_lines(text)) catch problem { Paste { problems: [problem] } }
+}
+
+fn split_lines(text: Str) -> List<Line> {
+  separator = csv.guess_separator(text)
+  repaired = csv.repair(text, separator, csv.Leniency { quotes: :allow_bare })
+  var reader = csv.reader(repaired, separator), lines = List<Line>()
+  loop {
+    has_row = reader.next() catch e {
+      fail Problem { line: e.line, message: "A quotation mark or a line break is out of place." }
+    }
+
+    if not has_row { return lines }
+    if reader.row.all(cell => cell.is_blank()) { continue }
+    lines.push(Line { number: reader.line, cells: reader.row.map(cell => Text(cell.trim())) })
+  }
+}
+
+fn read_lines(lines: [Line]) -> Paste {
+  header = lines.first() else return Paste {}
+  layout = read_layout(header)
+  var paste = Paste {}
+  for line in lines[1..] {
+    paste.records.append(layout.records(line)) catch problem { paste.problems.push(problem) }
+  }
+
+  if paste == Paste {} {
+    fail header.problem("There are no measurements under these headings.")
+  }
+
+  for index, cell in header.cells {
+    if cell != "" and not layout.uses(index) { paste.unused_columns.push(cell) }
+  }
+
+  paste
+}
+
+fn Line.problem(self, message: Str) -> Problem { Problem { line: @number, message } }
+
+fn Line.cell(self, index: Size?) -> Text { @cells.get(index else return "") else "" }
+
+fn read_layout(header: Line) -> Layout {
+  headings = header.cells.map(cell => cells.read_heading(cell))
+  if headings.find(:tree) is none {
+    fail header.problem("No column is headed “tree” or “árvore”.")
+  }
+
+  var values = List<ValueColumn>()
+  for index, cell in header.cells {
+    date = cells.read_visit_heading(cell) else continue
+    values.push(ValueColumn { index, date, is_girth: headings[index] is some(:girth) })
+  }
+
+  if values.is_empty() { values = undated_columns(header, headings) }
+  Layout { headings, values }
+}
+
+fn undated_columns(header: Line, headings: [Heading?]) -> List<ValueColumn> {
+  var values = List<ValueColumn>()
+  for heading in [Heading.diameter, Heading.girth] {
+    index = headings.find(heading) else continue
+    values.push(ValueColumn { index, date: none, is_girth: heading is :girth })
+  }
+
+  if values.is_empty() {
+    fail header.problem("No column is headed “DBH”, “DAP” or “CAP”, or by a visit’s date.")
+  }
+
+  if headings.find(:date) is none { fail header.problem("No column is headed “date” or “year”.") }
+  values
+}
+
+fn Layout.uses(self, index: Size) -> Bool {
+  if @values.any(column => column.index == index) { return true }
+  heading = @headings[index] else return false
+  @headings.find(heading) == index and match heading {
+    :diameter | :girth => false
+    :date | :status => @values.any(column => column.date is none)
+    else => true
+  }
+}
+
+// A sheet may have a girth beside the diameter that was worked out from it. That's one measurement.
+fn Layout.is_repeated(self, line: Line, column: ValueColumn) -> Bool {
+  column.is_girth and @values.any(other => {
+    not other.is_girth
+      and other.date == column.date
+      and not cells.says_nothing(line.cell(other.index))
+  })
+}
+
+fn Layout.cell(self, line: Line, heading: Heading) -> Text { line.cell(@headings.find(heading)) }
+
+// Returns none if there's no such column.
+fn Layout.number(self, line: Line, heading: Heading) -> Int? {
+  cell = line.cell(try @headings.find(heading))
+  number = cells.read_number(cell)
+    else fail line.problem("The {heading.name} “{cell}” isn’t a whole number.")
+  number
+}
+
+fn Layout.plot(self, line: Line) -> Text {
+  name = line.cell(@headings.find(:plot) else return "1")
+  if name.is_empty() { fail line.problem("The plot is blank.") }
+  name
+}
+
+fn Layout.date(self, line: Line) -> Date {
+  cell = @cell(line, :date)
+  cells.read_date(cell)
+    else fail line.problem("“{cell}” isn’t a year, or a date such as 31/03/2025.")
+}
+
+// A status only counts on a line that's about one visit, and then it outranks a diameter, since
+// some crews measure dead trees too.
+fn Layout.records(self, line: Line) -> List<Record> {
+  if line.cells.size > @headings.size and line.cells[@headings.size..].any(cell => cell != "") {
+    fail line.problem("There are more cells than headings. Has a decimal comma split a number?")
+  }
+
+  number = @number(line, :tree) else panic("a layout has a column of trees")
+  (plot, row, position) = (@plot(line), @number(line, :row) else 1, @number(line, :position))
+  status = @cell(line, :status)
+  var records = List<Record>()
+  for column in @values {
+    is_dead = column.date is none and cells.says_dead(status)
+    value = line.cell(column.index)
+    if cells.says_nothing(value) and not is_dead { continue }
+    if @is_repeated(line, column) { continue }
+
+    text = if is_dead { Text("{value} {status}".trim()) } else { value }
+    reading = cells.read_reading(if is_dead { status } else { value }, column.is_girth)
+      else fail line.problem("“{value}” isn’t a size in centimeters, or “dead”.")
+    date = column.date else @date(line)
+    records.push(Record { plot, row, position, number, date, line: line.number, text, reading })
+    if is_dead { break }
+  }
+
+  records
+}

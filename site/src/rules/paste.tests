@@ -1,0 +1,59 @@
+fn summary(text: Str) -> List<Text> {
+  paste = read(text)
+  paste.records.map(
+    r => "{r.plot}/{r.row}/{r.number} {r.date} {r.reading.label()} “{r.text}” {r.line}"
+  ) + paste.problems.map(problem => "{problem.line}: {problem.message}")
+}
+
+test "a line for each measurement" {
+  expect summary("plot,tree,year,dbh,status\nA,7,2024,15.2,ok\n\nA,7,2025,15.0,dead\nA,8,2025,,\n")
+    == ["A/1/7 2024-07-01 15.2 “15.2” 2", "A/1/7 2025-07-01 dead “15.0 dead” 4"]
+}
+
+test "a column for each visit, from a Brazilian spreadsheet" {
+  text =
+    "Linha;Árvore;DAP 02/03/2024;CAP 2025;Altura 2025\r\n2;7;12,5;47,1;21\r\n2;8;;morta\r\n;;;;\r\n"
+  expect summary(text.replace(";", each(";", "\t"))) == [
+    "1/2/7 2024-03-02 12.5 “12,5” 2",
+    "1/2/7 2025-07-01 14.99 “47,1” 2",
+    "1/2/8 2025-07-01 dead “morta” 3",
+  ]
+}
+
+test "every line that can't be read is reported" {
+  expect summary("plot,tree,year,dbh\nA,x,2024,1\nA,1,24,1\nA,1,2024,big\nA,1,2024,15,2\n,1,2024,1")
+    == [
+      "2: The tree “x” isn’t a whole number.",
+      "3: “24” isn’t a year, or a date such as 31/03/2025.",
+      "4: “big” isn’t a size in centimeters, or “dead”.",
+      "5: There are more cells than headings. Has a decimal comma split a number?",
+      "6: The plot is blank.",
+    ]
+}
+
+test "a missing column is named" {
+  expect summary("") == []
+  expect summary("1,2024,15.2") == ["1: No column is headed “tree” or “árvore”."]
+  expect summary("tree,dbh\n1,2") == ["1: No column is headed “date” or “year”."]
+  expect summary("tree,year\n1,2024")
+    == ["1: No column is headed “DBH”, “DAP” or “CAP”, or by a visit’s date."]
+  expect summary("tree,2024") == ["1: There are no measurements under these headings."]
+  expect summary("tree,2024\n1,\"2") == ["2: A quotation mark or a line break is out of place."]
+}
+
+test "any text under the headings gives records or problems" (text: Text) {
+  expect read("tree,2024\n{text}") != Paste {}
+}
+
+test "a girth counts only where there's no diameter beside it" {
+  expect summary("tree,year,cap,dap,status\n1,2024,47.1,15,\n2,2024,31.4,,\n3,2024,,,dead") == [
+    "1/1/1 2024-07-01 15.0 “15” 2",
+    "1/1/2 2024-07-01 9.99 “31.4” 3",
+    "1/1/3 2024-07-01 dead “dead” 4",
+  ]
+}
+
+test "the columns that aren't used are named" {
+  expect read("tree,2024,Mar 25,height,status\n1,9,11,20,ok").unused_columns
+    == ["Mar 25", "height", "status"]
+}
