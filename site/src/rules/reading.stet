@@ -77,3 +77,7 @@ pub fn Entry.reading(self) -> Reading? {
     :remeasured(reading) => reading
   }
 }
+
+pub fn Entry.is_blank(self) -> Bool { @original is none and @correction is none }
+
+pub fn Entry.is_remeasured(self) -> Bool { @correction is some(:remeasured(_)) }
