@@ -27,14 +27,15 @@ pub fn candidates(plot: Plot, oddity: Oddity) -> List<Repair> {
   repairs.filter(repair => not disturbs_remeasurement(plot, repair))
 }
 
-// Two lines can be mixed up at one visit, but two tags that were rehung stay swapped.
+// Two lines can be mixed up at one visit, but two tags that were rehung stay swapped. A swap
+// from the second visit on is the same story as a swap at the first, so it isn't told twice.
 fn swaps(plot: Plot, tree: Size, visit: Size) -> List<Repair> {
   last_visit = plot.visits.size - 1
   var repairs = List<Repair>()
   for other in plot.neighbors(tree, swap_partners) {
     once = Repair.at(visit, :swap(min(tree, other), max(tree, other)))
     repairs.push(once)
-    if 0 < visit < last_visit { repairs.push(Repair { ..once, last_visit }) }
+    if 1 < visit < last_visit { repairs.push(Repair { ..once, last_visit }) }
   }
 
   repairs

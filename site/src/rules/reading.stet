@@ -1,7 +1,7 @@
 // What a crew can write down about a tree, and the ways in which that can be corrected.
 import json { Json }
 
-const pi = 3.141592653589793
+pub const pi = 3.141592653589793
 
 // A diameter at breast height, in hundredths of a centimeter. The limit is far above any real
 // tree, since a value that has lost its decimal point has to get in before it can be repaired.

@@ -1,0 +1,117 @@
+import random { Rng }
+import ./helpers { measured, plot_of, values }
+import ./repair { Change }
+
+fn ranked(plot: Plot) -> List<Explanation> {
+  review = Review(plot, [])
+  explain(review, review.queue().first() else return [])
+}
+
+// The true values at the second visit are 11 16 13 9 15 12 14 10 13 13 13 13.
+fn with_second_visit(second: Str, third: Str = "13 18 15 11 17 14 16 12 15 15 15 15") -> Plot {
+  plot_of(["9 14 11 7 13 10 12 8 11 11 11 11", second, third], row_size: 4)
+}
+
+test "each kind of mistake is ranked first when it's the one that was made" {
+  (second, change, cleared) = each(
+    ("16 11 13 9 15 12 14 10 13 13 13 13", Change.swap(0, 1), 2),
+    ("15 16 13 9 11 12 14 10 13 13 13 13", Change.swap(0, 4), 2),
+    ("16 13 9 _ 15 12 14 10 13 13 13 13", Change.shift(0, 3, :forward), 3),
+    ("11 50.3 13 9 15 12 14 10 13 13 13 13", Change.undo(1, 1, :girth_as_diameter), 1),
+    ("34.6 50.3 40.8 28.3 15 12 14 10 13 13 13 13", Change.undo(0, 3, :girth_as_diameter), 4),
+    ("35 50 41 28 47 38 44 31 41 41 41 41", Change.undo(0, 11, :girth_as_diameter), 12),
+    ("11 160 13 9 15 12 14 10 13 13 13 13", Change.undo(1, 1, :ten_times), 1),
+    ("11 1.6 13 9 15 12 14 10 13 13 13 13", Change.undo(1, 1, :one_tenth), 1),
+    ("11 16 31 9 15 12 14 10 13 13 13 13", Change.undo(2, 2, :digits_reversed), 1),
+    ("11 x 13 9 15 12 14 10 13 13 13 13", Change.set_aside(1), 1),
+    ("11 25 13 9 15 12 14 10 13 13 13 13", Change.set_aside(1), 1),
+  )
+  best = ranked(with_second_visit(second))[0]
+  expect (best.repair, best.cleared, best.left_odd) == (Repair.at(1, change), cleared, 0)
+  expect 0.8 < best.fit <= 1.0
+}
+
+test "tags that stay swapped are repaired at every later visit" {
+  plot = plot_of([
+    "7 12 9 9 9 9 9",
+    "9 14 11 11 11 11 11",
+    "16 11 13 13 13 13 13",
+    "18 13 15 15 15 15 15",
+  ])
+  expect ranked(plot)[0].repair == Repair { change: :swap(0, 1), first_visit: 2, last_visit: 3 }
+}
+
+test "a swap at the first visit is one explanation, and not two" {
+  plot = plot_of(["14 9 11 11 11 11 11", "11 16 13 13 13 13 13", "13 18 15 15 15 15 15"])
+  best = ranked(plot)[0]
+  expect best.repair == Repair.at(0, :swap(0, 1)) and best.fit > 0.9
+}
+
+test "the kinds that fit badly are shown too, in order" {
+  found = ranked(with_second_visit("16 11 13 9 15 12 14 10 13 13 13 13"))
+  expect Set.of(found.map(it => kind_of(it.repair))).size == 6
+  expect found.map(it => it.fit) == found.map(it => it.fit).sorted_by(fit => -fit)
+  expect found.last()?.left_odd != 0
+}
+
+test "two partners that fit equally share the fit" {
+  review = Review(plot_of(["14 9 14 11 11 11 11 11", "11 16 11 13 13 13 13 13"]), [])
+  middle = explain(review, review.queue()[1])
+  expect middle[..2].map(it => it.repair.change) == [:swap(0, 1), :swap(1, 2)]
+  expect middle[0].fit.is_near(middle[1].fit, 1e-9) and middle[0].fit <= 0.5
+}
+
+test "a second value goes to the tree that lacks one" {
+  var plot = with_second_visit("11 _ 13 9 15 12 14 10 13 13 13 13")
+  plot.visits[1].sheet.write(measured(0, "16"))
+  expect ranked(plot)[0].repair == Repair.at(1, :duplicate(0, 12, false, 1))
+}
+
+// Grows 40 trees over four visits, by a different law from the one that the ranking assumes.
+fn grow(edit rng: Rng) -> List<List<F64>> {
+  var visits = [List.filled_by(40, _ => (8.0 + 1.5 * rng.normal()).clamp(4.0, 12.0))].list()
+  for rate in [0.4, 0.22, 0.13] {
+    last = copy visits[visits.size - 1]
+    visits.push(last.map(cm => cm + max(0.0, rate * cm + 0.35 * rng.normal())))
+  }
+
+  visits.map(visit => visit.map(cm => cm.round_to(1)))
+}
+
+fn spoil(edit sheet: List<F64>, kind: Kind, tree: Size) {
+  match kind {
+    :swap => sheet.swap(tree, tree + 1)
+    :shift => for slot in tree..tree + 4 { sheet.swap(slot, slot + 1) }
+    :girth => sheet[tree] *= 3.1416
+    else => sheet[tree] *= 10.0
+  }
+}
+
+fn written(visits: [List<F64>]) -> Plot {
+  texts = visits.map(visit => visit.map(cm => cm.to_fixed(1)).join(" "))
+  plot_of(texts.map(text => text[..]), row_size: 10)
+}
+
+test "on simulated plots, the first explanation usually restores the truth exactly" {
+  set_time_limit(120s)
+  (kind, least_percent) =
+    each((Kind.swap, 90), (Kind.shift, 70), (Kind.girth, 95), (Kind.decimal, 95))
+  var rng = random.new(7), noticed = 0, restored = 0
+  for _ in 0..60 {
+    truth = grow(edit rng)
+    var spoiled = copy truth
+    visit = rng.below(4)
+    spoil(edit spoiled[visit], kind, 10 * rng.below(4) + rng.below(6))
+    best = ranked(written(spoiled)).first() else continue
+    noticed += 1
+    if values(best.repair.preview(written(spoiled))) == values(written(truth)) { restored += 1 }
+  }
+
+  expect noticed >= 25 and 100 * restored >= least_percent * noticed
+}
+
+test "honest plots raise almost no alarms" {
+  var rng = random.new(7), alarms = 0
+  for _ in 0..50 { alarms += Review(written(grow(edit rng)), []).queue().size }
+  expect alarms <= 2
+}
