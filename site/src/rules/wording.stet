@@ -1,0 +1,133 @@
+// Says in words what's odd, what might explain it, and what was decided.
+import ./oddity { Oddity }
+import ./plot { Plot }
+import ./reading { Reading, Slip }
+import ./repair { Repair }
+import ./review { Decision }
+
+// A change has its sign, and a true minus, unless it rounds to nothing.
+pub fn signed(number: F64, places: Int = 1) -> Text {
+  digits = number.abs().to_fixed(places)
+  if digits == 0.0.to_fixed(places) {
+    digits
+  } else if number < 0.0 {
+    "−{digits}"
+  } else {
+    "+{digits}"
+  }
+}
+
+pub fn with_unit(reading: Reading?) -> Text {
+  known = reading else return "blank"
+  if known is :dead { "dead" } else { "{known.label()} cm" }
+}
+
+// This finishes a sentence that begins with the tree's name.
+pub fn symptom(oddity: Oddity) -> Text {
+  now = oddity.reading?.cm() else 0.0
+  match oddity.sign {
+    :shrank(_, was) => "shrank by {((was.cm() else now) - now).to_fixed(1)} cm"
+    :jumped(_, was) => leap(was.cm() else now, now)
+    :returned(_) => "returned from the dead"
+    :out_of_scale => "is out of scale with its plot"
+    :written_twice(..) => "was written down twice"
+  }
+}
+
+fn leap(from: F64, to: F64) -> Text {
+  times = to / from
+  if times >= 2.25 { return "grew {times.to_fixed(1)}-fold" }
+  if times >= 2.0 { "doubled" } else { "jumped by {(to - from).to_fixed(1)} cm" }
+}
+
+pub fn headline(plot: Plot, oddity: Oddity) -> Text {
+  "Tree {plot.trees[oddity.tree].tag} {symptom(oddity)}"
+}
+
+// The values that disagree.
+pub fn evidence(plot: Plot, oddity: Oddity) -> Text {
+  (value, visit) = (with_unit(oddity.reading), plot.visits[oddity.visit].label)
+  match oddity.sign {
+    :shrank(since, was) | :jumped(since, was) =>
+      "{with_unit(was)} in {plot.visits[since].label}, then {value} in {visit}"
+    :returned(since) => "Dead in {plot.visits[since].label}, then {value} in {visit}"
+    :out_of_scale => "{value} in {visit}"
+    :written_twice(_, other) => "Both {value} and {with_unit(other)} in {visit}"
+  }
+}
+
+pub table slip_name(slip: Slip) -> Str {
+  :girth_as_diameter                         => "Girth entered as diameter"
+  :diameter_as_girth                         => "Diameter entered as girth"
+  :ten_times or :hundred_times or :one_tenth => "Misplaced decimal"
+  :digits_reversed                           => "Two digits reversed"
+}
+
+table arithmetic(slip: Slip) -> Str {
+  :girth_as_diameter => "divided by π"
+  :diameter_as_girth => "multiplied by π"
+  :ten_times         => "divided by 10"
+  :hundred_times     => "divided by 100"
+  :one_tenth         => "multiplied by 10"
+  :digits_reversed   => "with its tens and units exchanged"
+}
+
+pub fn repair_title(plot: Plot, repair: Repair) -> Text {
+  trees = plot.trees
+  match repair.change {
+    :swap(a, b) => "Tags {trees[a].tag} and {trees[b].tag} swapped"
+    :shift(first, last, _) =>
+      "Row {trees[first].row} slipped, trees {trees[first].tag} to {trees[last].tag}"
+    :undo(first, last, slip) if first == last => slip_name(slip)
+    :undo(first, last, slip) if trees[first].row == trees[last].row =>
+      "{slip_name(slip)}, all of row {trees[first].row}"
+    :undo(_, _, slip) => "{slip_name(slip)}, whole plot"
+    :set_aside(_) => "A stray mistake"
+    :duplicate(_, _, keeps_spare, none) => "The {ordinal(keeps_spare)} value is right"
+    :duplicate(_, _, keeps_spare, some(other)) =>
+      "The {ordinal(not keeps_spare)} value belongs to tree {trees[other].tag}"
+  }
+}
+
+fn ordinal(is_spare: Bool) -> Str {
+  if is_spare { "second" } else { "first" }
+}
+
+pub fn repair_visits(plot: Plot, repair: Repair) -> Text {
+  (first, last) = (plot.visits[repair.first_visit].label, plot.visits[repair.last_visit].label)
+  if repair.first_visit == repair.last_visit { first } else { "{first} to {last}" }
+}
+
+// What accepting it would do to the plot as it now stands.
+pub fn repair_effect(plot: Plot, repair: Repair) -> Text {
+  visit = repair.first_visit
+  effect: Text = match repair.change {
+    :swap(..) => "the two trees exchange values"
+    :shift(first, _, :forward) =>
+      "each value moves one tree on, and the last goes to tree {plot.trees[first].tag}"
+    :shift(_, last, :back) =>
+      "each value moves one tree back, and the first goes to tree {plot.trees[last].tag}"
+    :undo(first, last, slip) if first == last => {
+      written = plot.reading(first, visit) else :dead
+      "{written.label()} {arithmetic(slip)} is {with_unit(slip.undo(written))}"
+    }
+    :undo(_, _, slip) => "each value is {arithmetic(slip)}"
+    :set_aside(tree) => "“{with_unit(plot.reading(tree, visit))}” is set aside, leaving a blank"
+    :duplicate(tree, spare, keeps_spare, other) => {
+      (kept, rest) = if keeps_spare { (spare, tree) } else { (tree, spare) }
+      fate = if other is none { "is set aside" } else { "fills the blank" }
+      "{with_unit(plot.reading(kept, visit))} stays, and {with_unit(plot.reading(rest, visit))} {fate}"
+    }
+  }
+
+  "In {repair_visits(plot, repair)}, {effect}."
+}
+
+pub fn decision(plot: Plot, decided: Decision) -> Text {
+  match decided {
+    :repair(repair) => "{repair_title(plot, repair)} ({repair_visits(plot, repair)})"
+    :keep => "Kept as it is"
+    :remeasure => "Remeasurement ordered"
+    :report(visit, reading) => "Remeasured as {with_unit(reading)} ({plot.visits[visit].label})"
+  }
+}
