@@ -1,0 +1,39 @@
+// The page's state. Only the pasted text and the verdicts are saved, and the rest follows from
+// them.
+import json { Json }
+import storage
+import ./rules/inventory { plots_of }
+import ./rules/oddity { Oddity }
+import ./rules/paste
+import ./rules/review { Review, Verdict }
+import ./rules/sample
+
+data Saved { text: Text, verdicts: List<Verdict> = [] }
+Saved is Json
+
+// An oddity, and the index of the plot that it's in.
+pub data Case { plot: Size, oddity: Oddity }
+
+pub fn Case.place(self) -> (Size, Size) { (@plot, @oddity.tree) }
+
+live saved = storage.slot("trees-that-shrank", Saved { text: sample.text })
+live text = @saved.value.text
+
+pub live is_sample = @text == sample.text
+pub live verdicts = @saved.value.verdicts
+pub live plots = plots_of(paste.read(@text).records)
+pub live reviews = @plots.map(plot => Review(plot, @verdicts))
+pub live queue = cases_in(@reviews)
+
+// Once the tree at this place has left the queue, the next one takes its turn.
+var place: (Size, Size) = (0, 0)
+pub live position = @queue.find_where(case => case.place() >= @place) else 0
+pub live current: Case? = @queue.get(@position)
+
+fn cases_in(all: [Review]) -> List<Case> {
+  var cases = List<Case>()
+  for plot, review in all { cases += review.queue().map(oddity => Case { plot, oddity }) }
+  cases
+}
+
+pub fn open(case: Case) { @place = case.place() }

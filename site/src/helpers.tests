@@ -1,0 +1,23 @@
+import json
+import test_tabs { BrowserTab, open_blank_tab }
+
+// Two rows of four trees that grow 2 cm a year, except that tree 6 grows 3 cm in the last year and
+// tree 8 dies. Tags 1 and 2 are swapped in 2025, and tree 7 has lost its decimal point in 2026.
+pub const small_plot = """
+  plot,row,tree,2024,2025,2026
+  P,1,1,9,16,13
+  P,1,2,14,11,18
+  P,1,3,11,13,15
+  P,1,4,10,12,14
+  P,2,5,12,14,16
+  P,2,6,11,13,16
+  P,2,7,11,13,150
+  P,2,8,8,10,dead
+  """
+
+pub fn open_with(text: Str) -> BrowserTab {
+  tab = open_blank_tab()
+  tab.store(:local, "trees-that-shrank", json.fill(`{"text": ?}`, text))
+  tab.visit("/")
+  tab
+}

@@ -1,0 +1,52 @@
+.workbench {
+  display: grid;
+  grid-template-columns: 18.5rem minmax(0, 1fr);
+  gap: 1.75rem;
+  align-items: start;
+}
+
+.cases {
+  position: sticky;
+  top: 1rem;
+  max-height: calc(100dvh - 10.5rem);
+  overflow: auto;
+}
+
+h2 {
+  margin: 1rem 0.5rem 0.25rem;
+  font: 600 0.8rem var(--font-sans);
+  color: var(--muted-foreground);
+}
+
+h2:first-child { margin-top: 0.25rem }
+ul { margin: 0; padding: 2px; list-style: none }
+
+button {
+  display: flex;
+  align-items: center;
+  gap: 0.6rem;
+  width: 100%;
+  padding: 0.35rem 0.5rem;
+  border-radius: var(--radius);
+  text-align: start;
+}
+
+button:hover { background: var(--muted) }
+
+button[aria-current="true"] {
+  background: var(--card);
+  box-shadow: 0 0 0 1.5px var(--odd);
+  font-weight: 600;
+}
+
+button[aria-current="true"] .tree-tag { background: var(--odd); color: var(--card) }
+.symptom { flex: 1 }
+small { color: var(--muted-foreground); font-weight: 400 }
+
+/* On a narrow screen, the list becomes a strip that scrolls sideways. */
+@media (max-width: 56rem) {
+  .workbench { grid-template-columns: minmax(0, 1fr); gap: 1rem }
+  .cases { position: static; white-space: nowrap }
+  .cases, ul { display: flex; align-items: center }
+  h2, h2:first-child { margin: 0 0.5rem }
+}

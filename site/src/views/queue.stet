@@ -1,0 +1,35 @@
+// The list of oddities, beside the one that's open.
+import ../desk { Case }
+import ../rules/plot { Plot }
+import ../rules/wording
+import ./case_file { CaseFile }
+
+pub view Queue() {
+  if desk.current is some(case) {
+    <div class="workbench">
+      <CaseList/>
+      <CaseFile key={case} review={desk.reviews[case.plot]} oddity={case.oddity}/>
+    </div>
+  }
+}
+
+view CaseList() {
+  <nav class="cases" aria-label="Odd trees">
+    for index, plot in desk.plots key plot.name {
+      cases = desk.queue.filter(case => case.plot == index)
+      if cases.is_empty() { continue }
+      <h2>"Plot {plot.name}"</h2>
+      <ul>
+        for case in cases key case.oddity.tree { <li><CaseButton plot={plot} case={case}/></li> }
+      </ul>
+    }
+  </nav>
+}
+
+view CaseButton(plot: Plot, case: Case) {
+  <button class="plain" aria-current={desk.current == case} on.click={desk.open(case)}>
+    <span class="tree-tag">{plot.trees[case.oddity.tree].tag}</span>
+    <span class="symptom">" {wording.symptom(case.oddity)} "</span>
+    <small>{plot.visits[case.oddity.visit].label}</small>
+  </button>
+}
