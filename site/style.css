@@ -44,6 +44,9 @@ h2 { font-family: var(--font-heading) }
 .masthead hgroup { flex: 1; gap: 0 }
 .masthead h1 { margin: 0; font-size: 1.5rem; line-height: 1.15; white-space: nowrap }
 .masthead p { margin: 0; color: #b9cfc2 }
+.masthead button { border-color: #5c7d70; background: none; color: inherit }
+.masthead button:enabled:hover { background: #ffffff1f }
+.masthead button:focus-visible { outline-color: #f4eedd }
 .logo { width: 2.75rem; fill: none; stroke: #e3c48c; stroke-width: 2; stroke-linecap: round }
 main { padding: 1.1rem var(--margin) 3rem }
 

@@ -1,3 +1,7 @@
+import icons { Icon }
+import widgets/toasts
+import ./desk
+import ./verdicts
 import ./views/queue { Queue }
 
 view Page() {
@@ -8,8 +12,17 @@ view Page() {
         <h1>"Trees That Shrank"</h1>
         <p>"Find out why a measurement can’t be right, and put it right."</p>
       </hgroup>
+      <button
+        aria-label="Undo the last verdict"
+        disabled={desk.verdicts.is_empty()}
+        on.click={verdicts.undo()}
+      >
+        <Icon name={icons.undo_2}/>
+        "Undo"
+      </button>
     </header>
     <main><Queue/></main>
+    <toasts.ToastList/>
   </div>
 }
 

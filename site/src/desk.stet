@@ -5,7 +5,7 @@ import storage
 import ./rules/inventory { plots_of }
 import ./rules/oddity { Oddity }
 import ./rules/paste
-import ./rules/review { Review, Verdict }
+import ./rules/review { Review, Verdict, can_withdraw }
 import ./rules/sample
 
 data Saved { text: Text, verdicts: List<Verdict> = [] }
@@ -37,3 +37,29 @@ fn cases_in(all: [Review]) -> List<Case> {
 }
 
 pub fn open(case: Case) { @place = case.place() }
+
+pub fn step(by: Int) {
+  if not @queue.is_empty() { open(@queue[(@position + by).floor_mod(@queue.size)]) }
+}
+
+pub fn plot_index(verdict: Verdict) -> Size? { @plots.find_where(plot => verdict.fits(plot)) }
+
+pub fn give(verdict: Verdict) {
+  @saved.change(it => it.verdicts.push(verdict))
+  turn_to(verdict)
+}
+
+// The verdict is named as well as its index, since another tab may have changed the list.
+pub fn withdraw(index: Size, verdict: Verdict) {
+  @saved.change(it => {
+    if it.verdicts.get(index) == verdict and can_withdraw(it.verdicts, index) {
+      _ = it.verdicts.remove(index)
+    }
+  })
+
+  turn_to(verdict)
+}
+
+fn turn_to(verdict: Verdict) {
+  @place = (plot_index(verdict) else return, verdict.oddity.tree)
+}

@@ -17,6 +17,7 @@ const size_spread = 0.25
 
 // A runner-up of the same kind is shown if its fit is at least this.
 const rival_fit = 0.1
+const convincing_fit = 0.75
 
 pub type Kind = swap | shift | girth | decimal | digits | stray | duplicate
 
@@ -35,6 +36,13 @@ pub fn kind_of(repair: Repair) -> Kind {
 // `fit` is its share of the likelihood among all that were tried. Of the trees that it touches,
 // `cleared` would stop being odd, and `left_odd` would be odd afterward.
 pub data Explanation { repair: Repair, fit: F64, cleared: Int, left_odd: Int }
+
+// Whether to suggest it, in place of sending the crew back. A stray value from the latest visit
+// can still be measured again, while an older one can only be set aside.
+pub fn Explanation.is_convincing(self, plot: Plot) -> Bool {
+  if @repair.change is :set_aside(_) and @repair.last_visit == plot.visits.size - 1 { return false }
+  @fit >= convincing_fit and @left_odd == 0
+}
 
 data Trial { repair: Repair, cost: F64, cleared: Int = 0, left_odd: Int = 0 }
 data Judgment { cost: F64, is_odd: Bool }

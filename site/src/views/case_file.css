@@ -38,6 +38,20 @@ legend { margin-bottom: 0.4rem; padding: 0; font-size: 0.9rem; font-weight: 600 
 .fit-bar span { display: block; height: 100%; background: var(--mended) }
 .effect { font-weight: 400; line-height: 1.45; color: var(--muted-foreground) }
 
+/* The buttons stay in view, however many explanations there are. */
+.verdict-buttons {
+  position: sticky;
+  bottom: 0;
+  display: flex;
+  flex-wrap: wrap;
+  gap: 0.5rem;
+  padding: 0.5rem 0;
+  background: var(--paper);
+}
+
+.verdict-buttons button { flex: 1 1 auto; min-height: 2.5rem }
+.verdict-buttons .accept { flex-basis: 100% }
+
 @media (max-width: 72rem) {
   .case-file { grid-template-columns: minmax(0, 1fr) }
 }

@@ -1,10 +1,12 @@
 // One oddity, with the evidence about it and the verdicts that can be given.
+import icons { Icon }
 import ../desk
 import ../rules/explain { Explanation, explain }
 import ../rules/oddity { Oddity }
 import ../rules/plot { Plot }
-import ../rules/review { Review }
+import ../rules/review { Decision, Review }
 import ../rules/wording
+import ../verdicts
 
 pub view CaseFile(review: Review, oddity: Oddity) {
   live plot = review.cleaned
@@ -31,6 +33,7 @@ pub view CaseFile(review: Review, oddity: Oddity) {
           />
         }
       </fieldset>
+      <VerdictButtons plot={@plot} oddity={oddity} picked={@explanations.get(@picked)}/>
     </div>
   </article>
 }
@@ -47,6 +50,32 @@ view Choice(plot: Plot, explanation: Explanation, is_picked: Bool, on.pick) {
       </span>
     }
   </label>
+}
+
+view VerdictButtons(plot: Plot, oddity: Oddity, picked: Explanation?) {
+  live is_convincing = picked?.is_convincing(plot) else false
+
+  fn decide(decision: Decision) { verdicts.give(plot, oddity, decision) }
+
+  <div class="verdict-buttons">
+    if picked is some(explanation) {
+      <button
+        class="accept"
+        class.primary={@is_convincing}
+        on.click={decide(:repair(explanation.repair))}
+      >
+        <Icon name={icons.check}/>
+        "Accept this repair"
+      </button>
+    }
+    <button class.primary={not @is_convincing} on.click={decide(:remeasure)}>
+      <Icon name={icons.ruler}/>
+      "Order remeasurement"
+    </button>
+    if oddity.sign is not :written_twice(..) {
+      <button on.click={decide(:keep)}>"Keep as it is"</button>
+    }
+  </div>
 }
 
 // A fit never reads as certain or impossible, since the true cause may not have been tried.

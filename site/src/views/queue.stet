@@ -1,4 +1,5 @@
 // The list of oddities, beside the one that's open.
+import icons { Icon }
 import ../desk { Case }
 import ../rules/plot { Plot }
 import ../rules/wording
@@ -9,6 +10,18 @@ pub view Queue() {
     <div class="workbench">
       <CaseList/>
       <CaseFile key={case} review={desk.reviews[case.plot]} oddity={case.oddity}/>
+    </div>
+  } else {
+    <div class="empty">
+      <Icon name={icons.trees}/>
+      <h2>"The queue is clear"</h2>
+      <p>
+        if desk.verdicts.is_empty() {
+          "Nothing in these visits looks implausible."
+        } else {
+          "Every odd tree has a verdict."
+        }
+      </p>
     </div>
   }
 }

@@ -1,0 +1,59 @@
+import test_tabs { BrowserTab, css, open_tab }
+import ./helpers { open_with, small_plot }
+
+with test_tabs
+
+fn queued(tab: BrowserTab) -> List<Text> { tab.texts(css(".cases .tree-tag")) }
+
+test "a repair clears both trees, and outlasts a reload" {
+  tab = open_with(small_plot)
+  tab.click("Accept this repair")
+  expect tab.is_visible("Tree 1: Tags 1 and 2 swapped (2025)")
+  tab.reload()
+  expect queued(tab) == ["7"]
+  tab.click("Keep as it is")
+  expect tab.is_visible("Every odd tree has a verdict.")
+}
+
+test "the repair that's accepted is the one that was picked, and the next tree starts afresh" {
+  tab = open_with(small_plot)
+  tab.click(css(".explanation", showing: "A stray mistake"))
+  expect tab.texts(css(".verdict-buttons .primary")) == ["Order remeasurement"]
+  tab.click("Accept this repair")
+  expect queued(tab) == ["2", "7"]
+  expect tab.is_checked(css(".explanation:first-of-type input"))
+}
+
+test "keeping a jump doesn't excuse the shrinking that follows it" {
+  tab = open_with(small_plot)
+  tab.click("Keep as it is")
+  expect tab.is_visible("Tree 1 shrank by 3.0 cm")
+  tab.click("Keep as it is")
+  expect queued(tab) == ["2", "7"]
+}
+
+test "a double click gives one verdict" {
+  tab = open_with(small_plot)
+  tab.double_click("Order remeasurement")
+  expect queued(tab) == ["2", "7"]
+}
+
+test "Undo brings the tree back, from the toast or from the top of the page" {
+  tab = open_with(small_plot)
+  expect tab.is_disabled("Undo the last verdict")
+  for _ in 0..2 { tab.click("Order remeasurement") }
+  tab.click(each(css(".toast button", text: "Undo"), "Undo the last verdict"))
+  expect queued(tab) == ["2", "7"]
+  expect tab.is_visible("Tree 2 shrank by 3.0 cm")
+}
+
+test "verdicts from two tabs add up" {
+  first = open_with(small_plot)
+  second = open_tab("/")
+  second.click(css(".cases button", showing: "11.5-fold"))
+  first.click("Order remeasurement")
+  second.click("Accept this repair")
+  expect queued(first) == ["2"] and queued(second) == ["2"]
+  first.click(css(".toast button", text: "Undo"))
+  expect queued(second) == ["1", "2"]
+}
