@@ -50,6 +50,38 @@ h2 { font-family: var(--font-heading) }
 .logo { width: 2.75rem; fill: none; stroke: #e3c48c; stroke-width: 2; stroke-linecap: round }
 main { padding: 1.1rem var(--margin) 3rem }
 
+.panel {
+  margin: 0;
+  padding: 0.75rem;
+  border: 1px solid var(--border);
+  border-radius: var(--radius);
+  background: var(--card);
+}
+
+.panel figcaption { margin: 0 0 0.4rem; font-size: 0.9rem; font-weight: 600; color: var(--foreground) }
+
+.legend {
+  display: flex;
+  flex-wrap: wrap;
+  justify-content: center;
+  gap: 0 1rem;
+  margin: 0.4rem 0 0;
+  font-size: 0.8rem;
+  color: var(--muted-foreground);
+}
+
+.legend span::before {
+  content: "";
+  display: inline-block;
+  width: 1.1rem;
+  margin-right: 0.35rem;
+  vertical-align: middle;
+}
+
+.key-odd::before { border-top: 2px dashed var(--odd) }
+.key-mended::before { border-top: 3px solid var(--mended) }
+.key-plain::before { border-top: 1px solid var(--bark) }
+
 /* A tree's number is drawn like the aluminum tag that's nailed to it. */
 .tree-tag {
   display: inline-block;

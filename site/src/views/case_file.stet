@@ -7,6 +7,7 @@ import ../rules/plot { Plot }
 import ../rules/review { Decision, Review }
 import ../rules/wording
 import ../verdicts
+import ./exhibits { Exhibits }
 
 pub view CaseFile(review: Review, oddity: Oddity) {
   live plot = review.cleaned
@@ -35,6 +36,7 @@ pub view CaseFile(review: Review, oddity: Oddity) {
       </fieldset>
       <VerdictButtons plot={@plot} oddity={oddity} picked={@explanations.get(@picked)}/>
     </div>
+    <Exhibits plot={@plot} oddity={oddity} repair={@explanations.get(@picked)?.repair}/>
   </article>
 }
 
