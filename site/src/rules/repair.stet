@@ -34,6 +34,17 @@ pub fn Change.trees(self) -> List<Size> {
   }
 }
 
+// Each pair is the tree that a value would leave, and the tree that would get it.
+pub fn Change.moves(self) -> List<(Size, Size)> {
+  match self {
+    :swap(a, b) => [(a, b), (b, a)]
+    :shift(first, last, direction) =>
+      @trees().map(tree => (tree, direction.destination(tree, first, last)))
+    :duplicate(tree, _, _, some(other)) => [(tree, other)]
+    else => []
+  }
+}
+
 // Repairs are read back from the browser's storage, so one may name slots that don't exist.
 fn Change.fits(self, sheet: Sheet) -> Bool {
   trees = sheet.tree_count

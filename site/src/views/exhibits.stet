@@ -3,9 +3,11 @@ import ../rules/oddity { Oddity }
 import ../rules/plot { Plot }
 import ../rules/repair { Repair }
 import ./chart { TreeChart }
+import ./plot_map { PlotMap }
 
 pub view Exhibits(plot: Plot, oddity: Oddity, repair: Repair?) {
   live repaired = repair?.preview(plot) else plot
+  live visit = repair?.first_visit else oddity.visit
 
   <div class="exhibits">
     <figure class="panel">
@@ -21,6 +23,17 @@ pub view Exhibits(plot: Plot, oddity: Oddity, repair: Repair?) {
         <span class="key-mended">"If repaired"</span>
         <span class="key-plain">"Neighbors"</span>
       </p>
+    </figure>
+    <figure class="panel">
+      <figcaption>"The plot in {plot.visits[@visit].label}"</figcaption>
+      <PlotMap
+        plot={plot}
+        visit={@visit}
+        focus={oddity.tree}
+        marked={[oddity.tree]}
+        moves={repair?.change.moves() else []}
+      />
+      <p class="legend">"Rings are earlier visits. Arrows are values that would move."</p>
     </figure>
   </div>
 }
