@@ -51,6 +51,8 @@ h2 { font-family: var(--font-heading) }
 main { padding: 1.1rem var(--margin) 3rem }
 
 .panel {
+  --background: var(--card);
+  min-width: 0;
   margin: 0;
   padding: 0.75rem;
   border: 1px solid var(--border);
@@ -93,6 +95,10 @@ main { padding: 1.1rem var(--margin) 3rem }
   text-align: center;
   white-space: nowrap;
 }
+
+.tree-tag.odd { background: var(--odd); color: var(--card) }
+del { color: var(--odd) }
+ins { color: var(--mended); font-weight: 700; text-decoration: none }
 
 @media (max-width: 56rem) {
   .masthead p { display: none }

@@ -1,5 +1,5 @@
 import json
-import test_tabs { BrowserTab, open_blank_tab }
+import test_tabs { BrowserTab, css, open_blank_tab }
 
 // Two rows of four trees that grow 2 cm a year, except that tree 6 grows 3 cm in the last year and
 // tree 8 dies. Tags 1 and 2 are swapped in 2025, and tree 7 has lost its decimal point in 2026.
@@ -20,4 +20,11 @@ pub fn open_with(text: Str) -> BrowserTab {
   tab.store(:local, "trees-that-shrank", json.fill(`{"text": ?}`, text))
   tab.visit("/")
   tab
+}
+
+// Each row of a table, with bars between its cells.
+pub fn rows_of(tab: BrowserTab, table: Str) -> List<Text> {
+  cells = tab.texts(css("{table} tbody td"))
+  width = tab.count(css("{table} thead th"))
+  List.filled_by(cells.size / width, row => cells[row * width..(row + 1) * width].join(" | "))
 }

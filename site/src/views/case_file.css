@@ -1,6 +1,6 @@
 .case-file {
   display: grid;
-  grid-template-columns: 22rem minmax(0, 1fr);
+  grid-template-columns: 20.5rem minmax(0, 1fr);
   gap: 1rem 1.25rem;
   align-items: start;
 }

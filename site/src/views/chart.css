@@ -1,5 +1,5 @@
 .chart { display: block; width: 100%; overflow: visible }
-text { font-size: 12px; fill: var(--muted-foreground); dominant-baseline: central }
+text { font-size: 13px; fill: var(--muted-foreground); dominant-baseline: central }
 .rule { stroke: var(--border) }
 .tick { text-anchor: end }
 .year, .suspect { text-anchor: middle }

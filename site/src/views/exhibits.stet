@@ -3,6 +3,7 @@ import ../rules/oddity { Oddity }
 import ../rules/plot { Plot }
 import ../rules/repair { Repair }
 import ./chart { TreeChart }
+import ./neighbor_table { NeighborTable }
 import ./plot_map { PlotMap }
 
 pub view Exhibits(plot: Plot, oddity: Oddity, repair: Repair?) {
@@ -33,8 +34,16 @@ pub view Exhibits(plot: Plot, oddity: Oddity, repair: Repair?) {
         marked={[oddity.tree]}
         moves={repair?.change.moves() else []}
       />
-      <p class="legend">"Rings are earlier visits. Arrows are values that would move."</p>
+      <p class="legend">"Rings are past visits. Arrows show the repair."</p>
     </figure>
+    <div class="panel full-width">
+      <NeighborTable
+        plot={plot}
+        repaired={@repaired}
+        oddity={oddity}
+        touched={repair?.change.trees() else []}
+      />
+    </div>
   </div>
 }
 

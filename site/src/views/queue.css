@@ -1,7 +1,7 @@
 .workbench {
   display: grid;
-  grid-template-columns: 18.5rem minmax(0, 1fr);
-  gap: 1.75rem;
+  grid-template-columns: 17.5rem minmax(0, 1fr);
+  gap: 1.25rem;
   align-items: start;
 }
 
@@ -39,7 +39,6 @@ button[aria-current="true"] {
   font-weight: 600;
 }
 
-button[aria-current="true"] .tree-tag { background: var(--odd); color: var(--card) }
 .symptom { flex: 1 }
 small { color: var(--muted-foreground); font-weight: 400 }
 

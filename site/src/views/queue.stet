@@ -41,7 +41,9 @@ view CaseList() {
 
 view CaseButton(plot: Plot, case: Case) {
   <button class="plain" aria-current={desk.current == case} on.click={desk.open(case)}>
-    <span class="tree-tag">{plot.trees[case.oddity.tree].tag}</span>
+    <span class="tree-tag" class.odd={desk.current == case}>
+      {plot.trees[case.oddity.tree].tag}
+    </span>
     <span class="symptom">" {wording.symptom(case.oddity)} "</span>
     <small>{plot.visits[case.oddity.visit].label}</small>
   </button>
