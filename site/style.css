@@ -47,6 +47,9 @@ h2 { font-family: var(--font-heading) }
 .masthead button { border-color: #5c7d70; background: none; color: inherit }
 .masthead button:enabled:hover { background: #ffffff1f }
 .masthead button:focus-visible { outline-color: #f4eedd }
+.masthead .paste-button { background: #e3c48c; color: #163a2e; font-weight: 600 }
+.masthead .paste-button:enabled:hover { background: #f0d7a9 }
+.sample-note { font-style: italic; color: #e3c48c }
 .logo { width: 2.75rem; fill: none; stroke: #e3c48c; stroke-width: 2; stroke-linecap: round }
 main { padding: 1.1rem var(--margin) 3rem }
 

@@ -2,9 +2,11 @@
 // them.
 import json { Json }
 import storage
+import ./rules/carry_over { carried_over }
 import ./rules/inventory { plots_of }
 import ./rules/oddity { Oddity }
 import ./rules/paste
+import ./rules/plot { Plot }
 import ./rules/review { Review, Verdict, can_withdraw }
 import ./rules/sample
 
@@ -16,12 +18,12 @@ pub data Case { plot: Size, oddity: Oddity }
 
 pub fn Case.place(self) -> (Size, Size) { (@plot, @oddity.tree) }
 
-live saved = storage.slot("trees-that-shrank", Saved { text: sample.text })
-live text = @saved.value.text
+live saved = storage.slot("trees-that-shrank", Saved { text: sample.text }, area: :unsent)
+pub live text = @saved.value.text
 
 pub live is_sample = @text == sample.text
 pub live verdicts = @saved.value.verdicts
-pub live plots = plots_of(paste.read(@text).records)
+pub live plots = read_plots(@text)
 pub live reviews = @plots.map(plot => Review(plot, @verdicts))
 pub live queue = cases_in(@reviews)
 
@@ -63,3 +65,15 @@ pub fn withdraw(index: Size, verdict: Verdict) {
 fn turn_to(verdict: Verdict) {
   @place = (plot_index(verdict) else return, verdict.oddity.tree)
 }
+
+pub fn load(pasted: Str) {
+  after = read_plots(pasted)
+  @saved.change(it => {
+    it.verdicts = carried_over(it.verdicts, read_plots(it.text), after)
+    it.text = pasted
+  })
+
+  @place = (0, 0)
+}
+
+fn read_plots(pasted: Str) -> List<Plot> { plots_of(paste.read(pasted).records) }

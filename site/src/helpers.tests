@@ -1,5 +1,4 @@
-import json
-import test_tabs { BrowserTab, css, open_blank_tab }
+import test_tabs { BrowserTab, css, open_tab }
 
 // Two rows of four trees that grow 2 cm a year, except that tree 6 grows 3 cm in the last year and
 // tree 8 dies. Tags 1 and 2 are swapped in 2025, and tree 7 has lost its decimal point in 2026.
@@ -16,9 +15,10 @@ pub const small_plot = """
   """
 
 pub fn open_with(text: Str) -> BrowserTab {
-  tab = open_blank_tab()
-  tab.store(:local, "trees-that-shrank", json.fill(`{"text": ?}`, text))
-  tab.visit("/")
+  tab = open_tab("/")
+  tab.click("Paste visits")
+  tab.type("Visits", text)
+  tab.click("Check these visits")
   tab
 }
 

@@ -1,0 +1,26 @@
+// Decides which verdicts outlast a new paste, such as one that adds this year's visit.
+import ./plot { Plot, Visit }
+import ./reading { Reading }
+import ./review { Verdict }
+
+// A verdict names trees and visits by index, so it only carries over to a plot that has the same
+// trees, and the same values at every visit that it had before.
+pub fn carried_over(verdicts: [Verdict], before: [Plot], after: [Plot]) -> List<Verdict> {
+  intact = before.filter(earlier => after.any(later => continues(later, earlier)))
+  verdicts.filter(verdict => intact.any(plot => verdict.fits(plot)))
+}
+
+fn continues(later: Plot, earlier: Plot) -> Bool {
+  if later.name != earlier.name or later.trees != earlier.trees { return false }
+  for index, visit in earlier.visits {
+    again = later.visits.get(index) else return false
+    if again.date != visit.date or contents(again) != contents(visit) { return false }
+  }
+
+  true
+}
+
+// Line numbers are left out, since new lines may have been put in between.
+fn contents(visit: Visit) -> List<(Size, Reading)?> {
+  visit.sheet.entries.map(entry => entry.original.map(it => (it.tree, it.reading)))
+}

@@ -1,0 +1,14 @@
+.paste { width: min(46rem, 100vw - 1.5rem); max-width: none }
+form { max-width: none }
+h2 { font-size: 1.5rem }
+h2, p { margin: 0 }
+.findings { min-height: 1.5rem; overflow-wrap: anywhere }
+.sample { margin-right: auto }
+
+textarea {
+  field-sizing: fixed;
+  width: 100%;
+  height: 16rem;
+  font: 0.85rem / 1.5 ui-monospace, Menlo, Consolas, monospace;
+  tab-size: 16;
+}

@@ -1,0 +1,57 @@
+import test_tabs { css, open_tab }
+import ../helpers { open_with, small_plot }
+
+with test_tabs
+
+test "pasted visits replace the sample" {
+  tab = open_tab("/")
+  expect tab.is_visible("Sample data")
+  tab.click("Paste visits")
+  expect tab.value("Visits") == "" and tab.is_disabled("Check these visits")
+  tab.type("Visits", small_plot)
+  expect tab.texts(css(".findings p")) == ["Found 24 measurements of 8 trees in 1 plot."]
+  tab.click("Check these visits")
+  expect tab.is_visible("Tree 1 jumped by 7.0 cm") and not tab.is_visible("Sample data")
+}
+
+test "a bad line stops the paste, and closing the dialog doesn't lose it" {
+  tab = open_tab("/")
+  tab.click("Paste visits")
+  tab.type("Visits", "tree,2025\n1,9\n2,tall")
+  expect tab.texts(css(".findings p")) == ["Line 3: “tall” isn’t a size in centimeters, or “dead”."]
+  expect tab.is_disabled("Check these visits")
+  tab.press("escape")
+  expect tab.is_visible("Tree 20 shrank by 5.2 cm")
+  tab.click("Paste visits")
+  expect tab.value("Visits") == "tree,2025\n1,9\n2,tall"
+}
+
+test "verdicts are kept or lost, just as the dialog warns" {
+  tab = open_with(small_plot)
+  tab.click("Accept this repair")
+  tab.click("Paste visits")
+  expect tab.value("Visits") == small_plot
+  (text, warning, queued) = each(
+    ("{small_plot}\nQ,1,1,5,7,9", "1 verdict will be kept.", 1),
+    (
+      small_plot.replace("150", "151"),
+      "1 verdict will be lost, in plots that have changed or gone.",
+      3,
+    ),
+  )
+  tab.type("Visits", text)
+  expect tab.is_visible(warning)
+  tab.click("Check these visits")
+  expect tab.count(css(".cases li")) == queued
+}
+
+test "a Latin-1 file can be dropped in" {
+  tab = open_tab("/")
+  tab.click("Paste visits")
+  tab.add_file("campo.csv", "text/csv", concat([[0xc1], "rvore;2025;Altura\n1;9,5;12"]))
+  tab.drop_files(css(".drop-zone"), ["campo.csv"])
+  expect tab.texts(css(".findings p"))
+    == ["Found 1 measurement of 1 tree in 1 plot.", "These columns aren’t used: Altura."]
+  tab.click("Check these visits")
+  expect tab.is_visible("Nothing in these visits looks implausible.")
+}
