@@ -51,10 +51,16 @@ h2 { font-family: var(--font-heading) }
 .masthead .paste-button:enabled:hover { background: #f0d7a9 }
 .sample-note { font-style: italic; color: #e3c48c }
 .logo { width: 2.75rem; fill: none; stroke: #e3c48c; stroke-width: 2; stroke-linecap: round }
-main { padding: 1.1rem var(--margin) 3rem }
+main { padding: 0.4rem var(--margin) 2rem }
+[role="tabpanel"] { margin: 0; padding-top: 1rem }
+
+.report { display: grid; grid-template-columns: minmax(0, 1fr); gap: 0.9rem }
+.report > header { display: flex; flex-wrap: wrap; align-items: end; gap: 0.5rem }
+.report hgroup { flex: 1 1 22rem }
+.report h2 { margin: 0; font-size: 1.7rem }
+.report p { margin-block: 0 }
 
 .panel {
-  --background: var(--card);
   min-width: 0;
   margin: 0;
   padding: 0.75rem;
@@ -63,6 +69,8 @@ main { padding: 1.1rem var(--margin) 3rem }
   background: var(--card);
 }
 
+.panel tr { --row-background: var(--card) }
+.panel th { background: var(--card) }
 .panel figcaption { margin: 0 0 0.4rem; font-size: 0.9rem; font-weight: 600; color: var(--foreground) }
 
 .legend {

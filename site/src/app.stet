@@ -1,10 +1,18 @@
 import icons { Icon }
+import widgets/tabs
 import widgets/toasts
 import ./desk
 import ./verdicts
 import ./views/paste_dialog { PasteDialog }
 import ./views/queue { Queue }
+import ./views/records_table { RecordsTable }
 
+table Section | title: Str {
+  queue       | "Queue"
+  records     | "Records"
+}
+
+var section = Section.queue
 var is_pasting = false
 var draft = ""
 
@@ -16,6 +24,7 @@ fn start_pasting() {
 
 fn finish_pasting() {
   @draft = ""
+  @section = :queue
   @is_pasting = false
 }
 
@@ -40,12 +49,38 @@ view Page() {
         <Icon name={icons.clipboard_paste}/>"Paste visits"
       </button>
     </header>
-    <main><Queue/></main>
+    <main>
+      <tabs.Tabs
+        id="sections"
+        aria-label="Sections"
+        items={Section.all}
+        selected={@section}
+        on.select={@section = value}
+      >
+        view label(tab) { <TabLabel tab={tab}/> }
+      </tabs.Tabs>
+      <tabs.Panel id="sections">
+        match @section {
+          :queue => <Queue/>
+          :records => <RecordsTable/>
+        }
+      </tabs.Panel>
+    </main>
     if @is_pasting {
       <PasteDialog draft={edit @draft} on.load={finish_pasting()} on.close={@is_pasting = false}/>
     }
     <toasts.ToastList/>
   </div>
+}
+
+view TabLabel(tab: Section) {
+  count = match tab {
+    :queue => desk.queue.size
+    else => 0
+  }
+
+  {tab.title}
+  if count > 0 { " " <span class="badge">{count}</span> }
 }
 
 view Logo() {

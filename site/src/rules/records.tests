@@ -1,0 +1,34 @@
+import ./candidates { candidates }
+import ./helpers { measured, plot_of }
+import ./review { Decision, Verdict }
+
+fn messy_plot() -> Plot {
+  var plot =
+    plot_of(["9 14 11 7 _ 10", "16 11.1 130 x 15 _", "13 18 15.1 11.2 8 14.1"], row_size: 3)
+  plot.visits[1].sheet.write(measured(4, "12"))
+  plot
+}
+
+test "after any verdicts, each tree has at most one record a visit, with its originals" (
+  choices: List<(u8, u8)>,
+) {
+  written = messy_plot()
+  var verdicts = List<Verdict>()
+  for (which, how) in choices {
+    review = Review(written, verdicts)
+    open = review.queue() + review.orders.values()
+    if open.is_empty() { break }
+    oddity = open[which % open.size]
+    var decisions: List<Decision> = [:keep, :remeasure, :report(2, :alive(1700))]
+    decisions += candidates(review.cleaned, oddity).map(repair => Decision.repair(repair))
+    verdicts.push(Verdict { plot: "A", oddity, decision: decisions[how % decisions.size] })
+  }
+
+  records = clean_records(Review(written, verdicts))
+  expect Set.of(records.map(record => (record.tree, record.visit))).size == records.size
+  expect records.map(record => record.original).filter(text => text != "").join(" ")
+    == "9 16 13 14 11.1 18 11 130 15.1 7 x 11.2 15 and 12 8 10 14.1"
+  for record in records.filter(record => not record.is_changed) {
+    expect record.diameter.replace(".0", "").replace("dead", "x") == record.original
+  }
+}

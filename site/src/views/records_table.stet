@@ -1,0 +1,59 @@
+// The cleaned records, to search and to download.
+import browser
+import icons { Icon }
+import extra/data_table { DataTable, column }
+import ../desk
+import ../rules/exports
+import ../rules/records { clean_records }
+
+pub view RecordsTable() {
+  var shows_only_changes = false
+  live all = desk.reviews.flat_map(clean_records)
+  live changed = @all.filter(record => record.is_changed)
+  live rows = if @shows_only_changes { @changed } else { @all }
+  live columns = [
+    column("plot", "Plot", filter: true),
+    column("tree", "Tree"),
+    column("visit", "Visit", filter: true),
+    column("original", "As written", sortable: false, numeric: true),
+    column("diameter", "Diameter, cm", sortable: false, numeric: true),
+    column("change", "Change"),
+    column("standing", "Standing", filter: true),
+  ]
+  live table =
+    data_table.table(@rows, record => "{record.plot}/{record.tree}/{record.visit}", @columns)
+
+  <section class="report">
+    <header>
+      <hgroup>
+        <h2>"Cleaned records"</h2>
+        <p>
+          "{@all.size.with_noun("record", "records")}, {@changed.size} changed. What the crew wrote is always kept."
+        </p>
+      </hgroup>
+      <button
+        class="primary"
+        on.click={Files.download(File([exports.records_csv(desk.reviews)], "cleaned-records.csv"))}
+      >
+        <Icon name={icons.download}/>
+        "Download records"
+      </button>
+    </header>
+    <div class="panel records">
+      <DataTable table={@table} label="Records" empty="No record has been changed yet.">
+        view filters() {
+          <label>
+            <input type="checkbox" role="switch" checked={edit @shows_only_changes}/>"Only changes"
+          </label>
+        }
+        view cell(record, field) {
+          match field {
+            "tree" => <span class="tree-tag">{record.tree}</span>
+            "diameter" if record.is_changed => <ins>{record.diameter}</ins>
+            else => "{@table.cell_text(record, field)}"
+          }
+        }
+      </DataTable>
+    </div>
+  </section>
+}

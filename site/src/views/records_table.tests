@@ -1,0 +1,34 @@
+import csv
+import test_tabs { open_tab }
+import ../helpers { open_with, rows_of, small_plot }
+
+with test_tabs
+
+test "each repair shows in the records and the file, beside its original" {
+  tab = open_with(small_plot)
+  for _ in 0..2 { tab.click("Accept this repair") }
+  tab.click("Records")
+  expect tab.is_visible("24 records, 3 changed. What the crew wrote is always kept.")
+  tab.click("Only changes")
+  expect rows_of(tab, ".records") == [
+    "P | 1 | 2025 | 16 | 11.0 | Moved from tree 2 | Clear",
+    "P | 2 | 2025 | 11 | 16.0 | Moved from tree 1 | Clear",
+    "P | 7 | 2026 | 150 | 15.0 | Misplaced decimal | Clear",
+  ]
+
+  tab.click("Download records")
+  lines = tab.downloads()[0].text().lines().map(line => Text(line))
+  expect lines.size == 25
+  expect lines[2] == "P,1,1,2025-07-01,11.0,16,2,Moved from tree 2,Clear"
+  expect lines[24] == "P,2,8,2026-07-01,dead,dead,9,,Clear"
+}
+
+test "a Brazilian paste gives a Brazilian file, which marks the trees that are in doubt" {
+  tab = open_tab("/")
+  tab.click("Order remeasurement")
+  tab.click("Records")
+  tab.click("Download records")
+  rows = csv.rows(tab.downloads()[0].text(), ';').map(row => row.join(";"))
+  expect rows.has("Aroeira;3;20;2025-03-17;12,3;12,3;21;;Awaiting remeasurement")
+  expect rows.has("Aroeira;3;21;2025-03-17;19,8;19,8;22;;In the queue")
+}
