@@ -3,6 +3,7 @@ import widgets/tabs
 import widgets/toasts
 import ./desk
 import ./verdicts
+import ./views/growth_report { GrowthReport }
 import ./views/paste_dialog { PasteDialog }
 import ./views/queue { Queue }
 import ./views/records_table { RecordsTable }
@@ -10,6 +11,7 @@ import ./views/records_table { RecordsTable }
 table Section | title: Str {
   queue       | "Queue"
   records     | "Records"
+  growth      | "Growth"
 }
 
 var section = Section.queue
@@ -63,6 +65,7 @@ view Page() {
         match @section {
           :queue => <Queue/>
           :records => <RecordsTable/>
+          :growth => <GrowthReport/>
         }
       </tabs.Panel>
     </main>

@@ -1,5 +1,6 @@
 // The files that a forester takes away.
 import csv
+import ./growth
 import ./records { clean_records }
 import ./review { Review }
 
@@ -48,6 +49,34 @@ pub fn records_csv(reviews: [Review]) -> Text {
       it.change,
       it.standing,
     ])
+  }
+
+  file.finish()
+}
+
+pub fn growth_csv(reviews: [Review]) -> Text {
+  var file = Spreadsheet(reviews, [
+    "plot", "from", "to", "as_written_cm_per_year", "revised_cm_per_year", "standard_error",
+    "basal_area_cm2_per_tree_year", "trees_used", "awaiting_remeasurement", "dead", "unpaired",
+    "still_in_queue",
+  ])
+  for review in reviews {
+    (plot, queued) = (review.cleaned, review.queue().size)
+    for visit in 1..plot.visits.size {
+      (before, after) = (growth.as_written(review, visit), growth.revised(review, visit))
+      rates = [
+        before.diameter_rate(), after.diameter_rate(), after.standard_error(),
+        after.basal_area_rate(),
+      ]
+      counts: List<Int> = [after.survivors.size, after.awaiting, after.dead, after.unpaired, queued]
+      var cells: List<Text> = [
+        plot.name,
+        "{plot.visits[visit - 1].date}",
+        "{plot.visits[visit].date}",
+      ]
+      cells += rates.map(rate => file.number(rate?.to_fixed(2) else ""))
+      file.writer.write_row(cells + counts.map(count => "{count}"))
+    }
   }
 
   file.finish()

@@ -1,4 +1,4 @@
-.chart { display: block; width: 100%; overflow: visible }
+.chart { display: block; width: 100%; max-height: 22rem; overflow: visible }
 text { font-size: 13px; fill: var(--muted-foreground); dominant-baseline: central }
 .rule { stroke: var(--border) }
 .tick { text-anchor: end }
@@ -18,6 +18,8 @@ polyline, path {
 }
 
 .before polyline { stroke-width: 2; stroke-dasharray: 4 5 }
+.odd { stroke: var(--odd); stroke-width: 1.4; stroke-dasharray: 4 4 }
+.mended { stroke: var(--mended); stroke-width: 1.8 }
 .neighbor { stroke: var(--bark); stroke-width: 1.2; opacity: 0.6 }
 
 .name, .suspect { font-weight: 700; paint-order: stroke; stroke: var(--card); stroke-width: 4 }

@@ -30,6 +30,24 @@ pub view TreeChart(plot: Plot, repaired: Plot, oddity: Oddity, partner: Size?) {
   </Frame>
 }
 
+// Draws a line for each of `trees`.
+pub view StandChart(
+  plot: Plot,
+  scale: Axes,
+  trees: List<Size>,
+  odd: List<Size>,
+  mended: List<Size> = [],
+) {
+  <Frame plot={plot} scale={scale} label="The diameter of each tree at each visit">
+    for tree in trees {
+      <polyline
+        class={if odd.has(tree) { "odd" } else if mended.has(tree) { "mended" } else { "neighbor" }}
+        points={scale.line(plot, tree)}
+      />
+    }
+  </Frame>
+}
+
 // A scale for these trees in each version of a plot, which leaves out the wildest values.
 pub fn scale_for(versions: [Plot], trees: [Size]) -> Axes {
   readings = versions.flat_map(plot => trees.flat_map(tree => plot.history(tree)))

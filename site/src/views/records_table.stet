@@ -1,10 +1,9 @@
 // The cleaned records, to search and to download.
-import browser
-import icons { Icon }
 import extra/data_table { DataTable, column }
 import ../desk
 import ../rules/exports
 import ../rules/records { clean_records }
+import ./download_button { DownloadButton, download }
 
 pub view RecordsTable() {
   var shows_only_changes = false
@@ -31,13 +30,10 @@ pub view RecordsTable() {
           "{@all.size.with_noun("record", "records")}, {@changed.size} changed. What the crew wrote is always kept."
         </p>
       </hgroup>
-      <button
-        class="primary"
-        on.click={Files.download(File([exports.records_csv(desk.reviews)], "cleaned-records.csv"))}
-      >
-        <Icon name={icons.download}/>
-        "Download records"
-      </button>
+      <DownloadButton
+        label="Download records"
+        on.click={download("cleaned-records.csv", exports.records_csv(desk.reviews))}
+      />
     </header>
     <div class="panel records">
       <DataTable table={@table} label="Records" empty="No record has been changed yet.">
