@@ -114,3 +114,9 @@ ins { color: var(--mended); font-weight: 700; text-decoration: none }
 @media (max-width: 56rem) {
   .masthead p { display: none }
 }
+
+@media print {
+  html, body { background: none }
+  main { padding: 0 }
+  .masthead, [role="tablist"], .report > header button, form button, .toasts { display: none }
+}

@@ -3,6 +3,7 @@ import widgets/tabs
 import widgets/toasts
 import ./desk
 import ./verdicts
+import ./views/field_list { FieldList }
 import ./views/growth_report { GrowthReport }
 import ./views/paste_dialog { PasteDialog }
 import ./views/queue { Queue }
@@ -12,6 +13,7 @@ table Section | title: Str {
   queue       | "Queue"
   records     | "Records"
   growth      | "Growth"
+  field_list  | "Field list"
 }
 
 var section = Section.queue
@@ -66,6 +68,7 @@ view Page() {
           :queue => <Queue/>
           :records => <RecordsTable/>
           :growth => <GrowthReport/>
+          :field_list => <FieldList/>
         }
       </tabs.Panel>
     </main>
@@ -79,6 +82,7 @@ view Page() {
 view TabLabel(tab: Section) {
   count = match tab {
     :queue => desk.queue.size
+    :field_list => desk.awaiting_count
     else => 0
   }
 

@@ -26,6 +26,7 @@ pub live verdicts = @saved.value.verdicts
 pub live plots = read_plots(@text)
 pub live reviews = @plots.map(plot => Review(plot, @verdicts))
 pub live queue = cases_in(@reviews)
+pub live awaiting_count = @reviews.sum(review => review.orders.size)
 
 // Once the tree at this place has left the queue, the next one takes its turn.
 var place: (Size, Size) = (0, 0)

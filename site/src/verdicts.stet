@@ -13,8 +13,14 @@ pub action give(plot: Plot, oddity: Oddity, decision: Decision) {
   verdict = Verdict { plot: plot.name, oddity, decision }
   desk.give(verdict)
   index = desk.verdicts.size - 1
-  news = "Tree {plot.trees[oddity.tree].tag}: {wording.decision(plot, decision)}"
+  var news = "Tree {plot.trees[oddity.tree].tag}: {wording.decision(plot, decision)}"
+  if is_still_queued(verdict) { news += ". It still looks odd, so it’s in the queue." }
   if await toasts.show_with_button(news, "Undo", duration: 6s) { desk.withdraw(index, verdict) }
+}
+
+fn is_still_queued(verdict: Verdict) -> Bool {
+  plot = desk.plot_index(verdict) else return false
+  desk.queue.any(case => case.place() == (plot, verdict.oddity.tree))
 }
 
 pub fn withdraw(index: Size) {

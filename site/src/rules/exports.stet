@@ -1,5 +1,6 @@
 // The files that a forester takes away.
 import csv
+import ./errands { errands_in }
 import ./growth
 import ./records { clean_records }
 import ./review { Review }
@@ -77,6 +78,17 @@ pub fn growth_csv(reviews: [Review]) -> Text {
       cells += rates.map(rate => file.number(rate?.to_fixed(2) else ""))
       file.writer.write_row(cells + counts.map(count => "{count}"))
     }
+  }
+
+  file.finish()
+}
+
+// The last column is for the crew to fill in.
+pub fn field_list_csv(reviews: [Review]) -> Text {
+  var file =
+    Spreadsheet(reviews, ["plot", "row", "position", "tree", "reason", "task", "new_dbh_cm"])
+  for it in reviews.flat_map(errands_in) {
+    file.writer.write_row([it.plot, "{it.row}", "{it.position}", it.tree, it.reason, it.task, ""])
   }
 
   file.finish()

@@ -1,0 +1,103 @@
+// The trees for the crew to go back to, and a place to enter what they find.
+import icons { Icon }
+import extra/data_table { column }
+import ../desk
+import ../rules/cells
+import ../rules/errands { Errand, errands_in }
+import ../rules/exports
+import ../rules/review { Review }
+import ../verdicts
+import ./download_button { DownloadButton, download }
+import ./plot_map { PlotMap }
+
+pub view FieldList() {
+  if desk.awaiting_count == 0 {
+    <div class="empty">
+      <Icon name={icons.ruler}/>
+      <h2>"No tree awaits remeasurement"</h2>
+      <p>
+        "When no explanation convinces you, order a remeasurement, and the tree will be listed here."
+      </p>
+    </div>
+    return
+  }
+
+  <section class="report" tabindex="-1">
+    <header>
+      <hgroup>
+        <h2>"{desk.awaiting_count.with_noun("tree", "trees")} to remeasure"</h2>
+        <p>"Give each new diameter in cm, or “dead”. It stands in for the latest visit’s value."</p>
+      </hgroup>
+      <button on.click={Window.print()}><Icon name={icons.printer}/>"Print"</button>
+      <DownloadButton
+        label="Download list"
+        on.click={download("field-list.csv", exports.field_list_csv(desk.reviews))}
+      />
+    </header>
+    for review in desk.reviews key review.written.name {
+      if review.orders.size > 0 { <PlotErrands review={review}/> }
+    }
+  </section>
+}
+
+view PlotErrands(review: Review) {
+  live plot = review.cleaned
+  live errands = errands_in(review)
+  live columns = [
+    column("tree", "Tree", sortable: false),
+    column("row", "Row", sortable: false),
+    column("position", "Position", sortable: false),
+    column("task", "What to do", sortable: false, cell_class: "wrap"),
+    column("result", "New diameter", has_data: false),
+  ]
+
+  // They're all on one page, so that they're all printed.
+  live query = data_table.Query { page_size: max(1, @errands.size) }
+  live table = data_table.table(@errands, errand => errand.tree, @columns, @query)
+
+  <div class="panel errands">
+    <figure>
+      <figcaption>"Plot {@plot.name}"</figcaption>
+      if @errands.first() is some(first) {
+        <PlotMap
+          plot={@plot}
+          visit={@plot.visits.size - 1}
+          focus={first.index}
+          marked={review.orders.keys()}
+        />
+      }
+    </figure>
+    <data_table.Table table={@table} label="Trees to remeasure in plot {@plot.name}">
+      view cell(errand, field) {
+        match field {
+          "tree" => <span class="tree-tag odd">{errand.tree}</span>
+          "task" => <span>"{errand.task} " <small class="muted">{errand.reason}</small></span>
+          "result" => <ResultForm key={errand.index} review={review} errand={errand}/>
+          else => "{@table.cell_text(errand, field)}"
+        }
+      }
+    </data_table.Table>
+  </div>
+}
+
+view ResultForm(review: Review, errand: Errand) {
+  var typed = ""
+  live reading = cells.read_reading(@typed.trim(), false)
+  live name = "tree {errand.tree} in plot {errand.plot}"
+
+  fn save() {
+    oddity = review.orders.get(errand.index) else return
+    latest = review.cleaned.visits.size - 1
+    verdicts.give(review.cleaned, oddity, :report(latest, @reading else return))
+  }
+
+  <form on.submit={save()}>
+    <input
+      aria-label="New diameter of {@name}"
+      aria-invalid={@reading is none and not @typed.is_blank()}
+      placeholder="cm"
+      value={edit @typed}
+    />
+    <button aria-label="Save {@name}" disabled={@reading is none}>"Save"</button>
+  </form>
+}

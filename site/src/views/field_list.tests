@@ -1,0 +1,57 @@
+import test_tabs { BrowserTab, css }
+import ../helpers { open_with, rows_of, small_plot }
+
+with test_tabs
+
+// Orders tree 7, and then tree 1.
+fn open_list() -> BrowserTab {
+  tab = open_with(small_plot)
+  tab.click(css(".cases button", showing: "11.5-fold"))
+  for _ in 0..2 { tab.click("Order remeasurement") }
+  tab.click("Field list 2")
+  tab
+}
+
+test "the list is empty until something is ordered" {
+  tab = open_with(small_plot)
+  tab.click("Field list")
+  expect tab.is_visible("No tree awaits remeasurement")
+}
+
+test "ordered trees are listed in walking order, mapped and downloaded" {
+  tab = open_list()
+  expect tab.is_visible("2 trees to remeasure")
+  expect rows_of(tab, ".errands") == [
+    "1 | 1 | 1 | Check its tag, and measure at 1.30 m 9.0 cm in 2024, then 16.0 cm in 2025 | Save",
+    "7 | 2 | 3 | Check its tag, and measure at 1.30 m 13.0 cm in 2025, then 150.0 cm in 2026 | Save",
+  ]
+  expect tab.texts(css(".stump.marked text")) == ["1", "7"]
+  tab.click("Download list")
+  expect tab.downloads()[0].text().lines()[2].starts_with(`P,2,3,7,"13.0 cm in 2025, then 150.0 cm`)
+}
+
+test "the crew's figure puts the tree back in the estimate, and the original stays" {
+  tab = open_list()
+  tab.type("New diameter of tree 7 in plot P", "tall")
+  expect tab.is_disabled("Save tree 7 in plot P")
+  tab.type("New diameter of tree 7 in plot P", "14,0")
+  tab.click("Save tree 7 in plot P")
+  expect tab.is_visible("1 tree to remeasure")
+  tab.click("Growth")
+  expect rows_of(tab, ".growth")[1].contains("| 2.83 ± ")  // Trees 2 to 7 gained 17 cm in all.
+  tab.click("Records")
+  tab.click("Only changes")
+  expect rows_of(tab, ".records") == ["P | 7 | 2026 | 150 | 14.0 | Remeasured | Clear"]
+}
+
+test "a tree that's still odd returns to the queue, and a half-typed figure stays with its own tree" {
+  tab = open_list()
+  tab.type("New diameter of tree 7 in plot P", "15")
+  tab.type("New diameter of tree 1 in plot P", "13.1")
+  tab.press("enter")
+  expect tab.value("New diameter of tree 7 in plot P") == "15"
+  expect tab.is_visible(
+    "Tree 1: Remeasured as 13.1 cm (2026). It still looks odd, so it’s in the queue."
+  )
+  expect tab.is_visible("Queue 2")
+}
