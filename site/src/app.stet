@@ -8,12 +8,14 @@ import ./views/growth_report { GrowthReport }
 import ./views/paste_dialog { PasteDialog }
 import ./views/queue { Queue }
 import ./views/records_table { RecordsTable }
+import ./views/verdict_log { VerdictLog }
 
 table Section | title: Str {
   queue       | "Queue"
   records     | "Records"
   growth      | "Growth"
   field_list  | "Field list"
+  verdicts    | "Verdicts"
 }
 
 var section = Section.queue
@@ -69,6 +71,7 @@ view Page() {
           :records => <RecordsTable/>
           :growth => <GrowthReport/>
           :field_list => <FieldList/>
+          :verdicts => <VerdictLog/>
         }
       </tabs.Panel>
     </main>
@@ -83,6 +86,7 @@ view TabLabel(tab: Section) {
   count = match tab {
     :queue => desk.queue.size
     :field_list => desk.awaiting_count
+    :verdicts => desk.verdicts.size
     else => 0
   }
 
