@@ -2,6 +2,7 @@ import icons { Icon }
 import widgets/tabs
 import widgets/toasts
 import ./desk
+import ./keys
 import ./verdicts
 import ./views/field_list { FieldList }
 import ./views/growth_report { GrowthReport }
@@ -35,7 +36,7 @@ fn finish_pasting() {
 }
 
 view Page() {
-  <div class="page">
+  <div class="page" on.keydown={if @section is :queue { keys.press(event) }}>
     <header class="masthead">
       <Logo/>
       <hgroup>

@@ -1,48 +1,52 @@
 // One oddity, with the evidence about it and the verdicts that can be given.
 import icons { Icon }
+import widgets/shortcuts
 import ../desk
-import ../rules/explain { Explanation, explain }
+import ../inquiry
+import ../keys
+import ../rules/explain { Explanation }
 import ../rules/oddity { Oddity }
 import ../rules/plot { Plot }
-import ../rules/review { Decision, Review }
 import ../rules/wording
-import ../verdicts
 import ./exhibits { Exhibits }
 
-pub view CaseFile(review: Review, oddity: Oddity) {
-  live plot = review.cleaned
-  live explanations = explain(review, oddity)
-  var picked: Size = 0
-
-  <article class="case-file">
+pub view CaseFile(plot: Plot, oddity: Oddity) {
+  <article class="case-file" tabindex="-1">
     <header>
       <p class="eyebrow">
-        "Plot {@plot.name} · Row {@plot.trees[oddity.tree].row} · {desk.position + 1} of {desk.queue.size}"
+        "Plot {plot.name} · Row {plot.trees[oddity.tree].row} · "
+        "{desk.position + 1} of {desk.queue.size}"
       </p>
-      <h2>{wording.headline(@plot, oddity)}</h2>
-      <p class="evidence">"{wording.evidence(@plot, oddity)}."</p>
+      <h2>{wording.headline(plot, oddity)}</h2>
+      <p class="evidence">"{wording.evidence(plot, oddity)}."</p>
     </header>
     <div class="judgment">
       <fieldset class="explanations">
         <legend>"Explanations, best fit first"</legend>
-        for index, explanation in @explanations key index {
-          <Choice
-            plot={@plot}
-            explanation={explanation}
-            is_picked={index == @picked}
-            on.pick={@picked = index}
-          />
+        for index, explanation in inquiry.explanations key index {
+          <Choice plot={plot} explanation={explanation} is_picked={inquiry.picked == explanation}/>
         }
       </fieldset>
-      <VerdictButtons plot={@plot} oddity={oddity} picked={@explanations.get(@picked)}/>
+      // Each case gets new buttons, so that half of a double click can't land on the next one.
+      <VerdictButtons key={desk.current} plot={plot}/>
+      <small class="muted">
+        "Fit compares these explanations with each other, by how well they’d make the trees grow "
+        "like the rest of the plot. The value could also be right."
+      </small>
+      <shortcuts.Sheet class="wide-only" commands={keys.commands}/>
     </div>
-    <Exhibits plot={@plot} oddity={oddity} repair={@explanations.get(@picked)?.repair}/>
+    <Exhibits plot={plot} oddity={oddity} repair={inquiry.picked?.repair}/>
   </article>
 }
 
-view Choice(plot: Plot, explanation: Explanation, is_picked: Bool, on.pick) {
+view Choice(plot: Plot, explanation: Explanation, is_picked: Bool) {
   <label class="explanation" class.unlikely={explanation.fit < 0.01}>
-    <input type="radio" name="explanation" checked={is_picked} on.change={on.pick()}/>
+    <input
+      type="radio"
+      name="explanation"
+      checked={is_picked}
+      on.change={inquiry.pick(explanation)}
+    />
     <strong>{wording.repair_title(plot, explanation.repair)}</strong>
     <span class="fit">{percent(explanation.fit)}</span>
     <span class="fit-bar"><span style.width="{explanation.fit * 100.0}%"></span></span>
@@ -54,29 +58,24 @@ view Choice(plot: Plot, explanation: Explanation, is_picked: Bool, on.pick) {
   </label>
 }
 
-view VerdictButtons(plot: Plot, oddity: Oddity, picked: Explanation?) {
-  live is_convincing = picked?.is_convincing(plot) else false
-
-  fn decide(decision: Decision) { verdicts.give(plot, oddity, decision) }
+view VerdictButtons(plot: Plot) {
+  live is_convincing = inquiry.picked?.is_convincing(plot) else false
 
   <div class="verdict-buttons">
-    if picked is some(explanation) {
-      <button
-        class="accept"
-        class.primary={@is_convincing}
-        on.click={decide(:repair(explanation.repair))}
-      >
-        <Icon name={icons.check}/>
-        "Accept this repair"
-      </button>
-    }
-    <button class.primary={not @is_convincing} on.click={decide(:remeasure)}>
+    <button
+      class="accept"
+      class.primary={@is_convincing}
+      disabled={inquiry.picked is none}
+      on.click={inquiry.accept()}
+    >
+      <Icon name={icons.check}/>
+      "Accept this repair"
+    </button>
+    <button class.primary={not @is_convincing} on.click={inquiry.order_remeasurement()}>
       <Icon name={icons.ruler}/>
       "Order remeasurement"
     </button>
-    if oddity.sign is not :written_twice(..) {
-      <button on.click={decide(:keep)}>"Keep as it is"</button>
-    }
+    if inquiry.can_keep { <button on.click={inquiry.keep()}>"Keep as it is"</button> }
   </div>
 }
 

@@ -9,7 +9,7 @@ pub view Queue() {
   if desk.current is some(case) {
     <div class="workbench">
       <CaseList/>
-      <CaseFile key={case} review={desk.reviews[case.plot]} oddity={case.oddity}/>
+      <CaseFile plot={desk.reviews[case.plot].cleaned} oddity={case.oddity}/>
     </div>
   } else {
     <div class="empty">
@@ -27,6 +27,12 @@ pub view Queue() {
 }
 
 view CaseList() {
+  task follow_open_case {
+    restart on desk.current
+
+    Window.scroll_into_view("open-case")
+  }
+
   <nav class="cases" aria-label="Odd trees">
     for index, plot in desk.plots key plot.name {
       cases = desk.queue.filter(case => case.plot == index)
@@ -40,7 +46,12 @@ view CaseList() {
 }
 
 view CaseButton(plot: Plot, case: Case) {
-  <button class="plain" aria-current={desk.current == case} on.click={desk.open(case)}>
+  <button
+    id={if desk.current == case { "open-case" } else { none }}
+    class="plain"
+    aria-current={desk.current == case}
+    on.click={desk.open(case)}
+  >
     <span class="tree-tag" class.odd={desk.current == case}>
       {plot.trees[case.oddity.tree].tag}
     </span>
