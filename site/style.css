@@ -6,7 +6,6 @@
 :root {
   --odd: #b4431f;
   --mended: #1f6b52;
-  --waiting: #8a6100;
   --wood: #ecdcbd;
   --bark: #a58d66;
   --tag: #dedbd2;
@@ -19,7 +18,6 @@
   :root {
     --odd: #f59370;
     --mended: #6fcfa8;
-    --waiting: #e8bf5a;
     --wood: #4c4230;
     --bark: #94815f;
     --tag: #38362f;
@@ -107,12 +105,19 @@ main { padding: 0.4rem var(--margin) 2rem }
   white-space: nowrap;
 }
 
-.tree-tag.odd { background: var(--odd); color: var(--card) }
-del { color: var(--odd) }
+.tree-tag.odd { background: var(--odd); color: var(--card); print-color-adjust: exact }
+del { color: var(--odd); text-decoration-color: color-mix(in srgb, var(--odd) 45%, transparent) }
 ins { color: var(--mended); font-weight: 700; text-decoration: none }
 
 @media (max-width: 56rem) {
   .masthead p { display: none }
+}
+
+@media (max-width: 40rem) {
+  .masthead { justify-content: end; row-gap: 0.4rem }
+  .masthead hgroup { flex-basis: 75% }
+  .logo { width: 2rem }
+  .sample-note { margin-right: auto }
 }
 
 @media print {

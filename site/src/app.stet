@@ -37,25 +37,7 @@ fn finish_pasting() {
 
 view Page() {
   <div class="page" on.keydown={if @section is :queue { keys.press(event) }}>
-    <header class="masthead">
-      <Logo/>
-      <hgroup>
-        <h1>"Trees That Shrank"</h1>
-        <p>"Find out why a measurement can’t be right, and put it right."</p>
-      </hgroup>
-      if desk.is_sample { <span class="sample-note">"Sample data"</span> }
-      <button
-        aria-label="Undo the last verdict"
-        disabled={desk.verdicts.is_empty()}
-        on.click={verdicts.undo()}
-      >
-        <Icon name={icons.undo_2}/>
-        "Undo"
-      </button>
-      <button class="paste-button" on.click={start_pasting()}>
-        <Icon name={icons.clipboard_paste}/>"Paste visits"
-      </button>
-    </header>
+    <Masthead/>
     <main>
       <tabs.Tabs
         id="sections"
@@ -68,7 +50,7 @@ view Page() {
       </tabs.Tabs>
       <tabs.Panel id="sections">
         match @section {
-          :queue => <Queue/>
+          :queue => <Queue><NextSteps/></Queue>
           :records => <RecordsTable/>
           :growth => <GrowthReport/>
           :field_list => <FieldList/>
@@ -81,6 +63,36 @@ view Page() {
     }
     <toasts.ToastList/>
   </div>
+}
+
+view Masthead() {
+  <header class="masthead">
+    <Logo/>
+    <hgroup>
+      <h1>"Trees That Shrank"</h1>
+      <p>"Find out why a measurement can’t be right, and put it right."</p>
+    </hgroup>
+    if desk.is_sample { <span class="sample-note">"Sample data"</span> }
+    <button
+      aria-label="Undo the last verdict"
+      disabled={desk.verdicts.is_empty()}
+      on.click={verdicts.undo()}
+    >
+      <Icon name={icons.undo_2}/>
+      "Undo"
+    </button>
+    <button class="paste-button" on.click={start_pasting()}>
+      <Icon name={icons.clipboard_paste}/>"Paste visits"
+    </button>
+  </header>
+}
+
+view NextSteps() {
+  <button class="primary" on.click={@section = :growth}>"See the revised growth"</button>
+  <button on.click={@section = :records}>"See the cleaned records"</button>
+  if desk.awaiting_count > 0 {
+    <button on.click={@section = :field_list}>"See the crew’s list"</button>
+  }
 }
 
 view TabLabel(tab: Section) {

@@ -1,10 +1,9 @@
 // Places diameters and visits on a chart.
 import ../rules/plot { Plot }
 
-pub const width = 380.0
 pub const height = 290.0
 pub const left = 44.0
-pub const right = 346.0
+const right_margin = 34.0
 pub const top = 22.0
 pub const bottom = 246.0
 
@@ -12,13 +11,14 @@ pub const bottom = 246.0
 pub const dead_lane = 261.0
 
 // `offsets` has each visit's distance from the first, in years.
-pub data Axes { low: F64, high: F64, step: F64, offsets: List<F64> }
+pub data Axes { width: F64, low: F64, high: F64, step: F64, offsets: List<F64> }
 
 // The scale covers `diameters` in round steps, with a little room to spare.
-pub fn Axes.new(plot: Plot, diameters: [F64]) -> Axes {
+pub fn Axes.new(plot: Plot, diameters: [F64], width: F64) -> Axes {
   (least, most) = (diameters.min() else 0.0, diameters.max() else 20.0)
   step = round_step((most - least) / 5.0)
   Axes {
+    width,
     low: (least / step).floor() * step,
     high: (most / step + 1.0).floor() * step,
     step,
@@ -31,6 +31,8 @@ fn round_step(at_least: F64) -> F64 {
   [power, 2.0 * power, 5.0 * power].first_where(step => step >= at_least) else (10.0 * power)
 }
 
+pub fn Axes.right(self) -> F64 { @width - right_margin }
+
 pub fn Axes.ticks(self) -> List<F64> {
   steps = ((@high - @low) / @step).round().to_int_clamped(0, 20)
   List.filled_by(steps + 1, tick => @low + F64(tick) * @step)
@@ -39,7 +41,7 @@ pub fn Axes.ticks(self) -> List<F64> {
 pub fn Axes.x(self, visit: Size) -> F64 {
   span = @offsets.last() else 0.0
   share = if span > 0.0 { @offsets[visit] / span } else { 0.5 }
-  (left + share * (right - left)).round_to(1)
+  (left + share * (@right() - left)).round_to(1)
 }
 
 // A wild value is pinned just beyond the scale, so that it doesn't flatten everything else.

@@ -2,6 +2,7 @@
 import ../rules/norms { median }
 import ../rules/oddity { Oddity }
 import ../rules/plot { Plot }
+import ../rules/reading { Reading }
 import ./axes { Axes }
 
 const neighbor_count = 8
@@ -10,13 +11,16 @@ const neighbor_count = 8
 pub view TreeChart(plot: Plot, repaired: Plot, oddity: Oddity, partner: Size?) {
   live neighbors = plot.neighbors(oddity.tree, neighbor_count).filter(tree => tree != partner)
   live subjects = [partner, some(oddity.tree)].filter_map(tree => tree)
-  live scale = scale_for([plot, repaired], @neighbors + @subjects)
+  live scale = scale_for(plot, repaired, @neighbors + @subjects)
 
   <Frame
     plot={plot}
     scale={@scale}
     label="The diameters of this tree and its neighbors at each visit"
   >
+    if @subjects.any(tree => (plot.history(tree) + repaired.history(tree)).has(Reading.dead)) {
+      <text class="tick" x={axes.left - 10.0} y={axes.dead_lane}>"dead"</text>
+    }
     for tree in @neighbors {
       <polyline class="neighbor" points={@scale.line(plot, tree)}/>
     }
@@ -48,21 +52,26 @@ pub view StandChart(
   </Frame>
 }
 
-// A scale for these trees in each version of a plot, which leaves out the wildest values.
-pub fn scale_for(versions: [Plot], trees: [Size]) -> Axes {
-  readings = versions.flat_map(plot => trees.flat_map(tree => plot.history(tree)))
-  diameters = readings.filter_map(reading => reading?.cm())
-  limit = if diameters.is_empty() { 0.0 } else { 2.4 * median(diameters) }
-  Axes(versions[0], diameters.filter(cm => cm <= limit))
+// A scale for these trees before and after a change. It leaves out the wild values, which are over
+// twice the median of every visit.
+pub fn scale_for(before: Plot, after: Plot, trees: [Size], width: F64 = 380.0) -> Axes {
+  var diameters = List<F64>(), limit = 0.0
+  for visit in 0..after.visits.size {
+    measured = trees.filter_map(tree => after.cm(tree, visit))
+    if not measured.is_empty() { limit = max(limit, 2.0 * median(measured)) }
+    diameters += measured + trees.filter_map(tree => before.cm(tree, visit))
+  }
+
+  Axes(after, diameters.filter(cm => cm <= limit), width)
 }
 
 view Frame(plot: Plot, scale: Axes, label: Str, children: view()) {
-  <svg class="chart" viewBox="0 0 {axes.width} {axes.height}" role="img" aria-label={label}>
+  <svg class="chart" viewBox="0 0 {scale.width} {axes.height}" role="img" aria-label={label}>
     for index, cm in scale.ticks() key index {
       <line
         class="rule"
         x1={axes.left - 8.0}
-        x2={axes.right + 8.0}
+        x2={scale.right() + 8.0}
         y1={scale.y(cm)}
         y2={scale.y(cm)}
       />

@@ -58,14 +58,7 @@ view PlotErrands(review: Review) {
   <div class="panel errands">
     <figure>
       <figcaption>"Plot {@plot.name}"</figcaption>
-      if @errands.first() is some(first) {
-        <PlotMap
-          plot={@plot}
-          visit={@plot.visits.size - 1}
-          focus={first.index}
-          marked={review.orders.keys()}
-        />
-      }
+      <PlotMap plot={@plot} visit={@plot.visits.size - 1} marked={review.orders.keys()}/>
     </figure>
     <data_table.Table table={@table} label="Trees to remeasure in plot {@plot.name}">
       view cell(errand, field) {

@@ -65,7 +65,7 @@ view QueueWarning(count: Int) {
 
 view BeforeAndAfter(review: Review) {
   live trees = review.written.all_trees().filter(tree => not review.is_awaiting(tree))
-  live scale = scale_for([review.written, review.cleaned], @trees)
+  live scale = scale_for(review.written, review.cleaned, @trees, width: 560.0)
   live changed = @trees.filter(tree => review.written.history(tree) != review.cleaned.history(tree))
 
   <div class="before-and-after">
@@ -78,7 +78,8 @@ view BeforeAndAfter(review: Review) {
         odd={odd_trees(Review(review.written, []))}
       />
       <p class="legend">
-        <span class="key-odd">"Odd"</span><span class="key-plain">"Other trees"</span>
+        <span class="key-odd">"Odd, and cut off if too tall"</span>
+        <span class="key-plain">"Other trees"</span>
       </p>
     </figure>
     <figure class="panel revised">

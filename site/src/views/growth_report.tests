@@ -16,9 +16,9 @@ test "repairs revise the growth" {
     and tab.count(css(".revised polyline.odd")) == 0
   expect tab.count(css(".revised .mended")) == 3 and tab.count(css(".alert")) == 0
   expect tab.attribute(css(".as-written polyline:first-of-type"), "points")
-    == "44,227.3 195,96.7 346,152.7"
+    == "44,227.3 285,96.7 526,152.7"
   expect tab.attribute(css(".revised polyline:first-of-type"), "points")
-    == "44,227.3 195,190 346,152.7"
+    == "44,227.3 285,190 526,152.7"
 
   tab.click("Download every plot")
   expect tab.downloads()[0].text().lines()[2]

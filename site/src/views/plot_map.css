@@ -1,5 +1,13 @@
 .map { display: block; width: 100%; max-height: 20rem }
-text { font-size: 10.5px; text-anchor: middle; fill: var(--muted-foreground) }
+
+text {
+  font-size: 10.5px;
+  text-anchor: middle;
+  fill: var(--muted-foreground);
+  stroke: var(--card);
+  stroke-width: 3;
+  paint-order: stroke;
+}
 
 .trunk { fill: var(--wood); stroke: var(--bark); stroke-width: 1.5 }
 .ring, .blank, .dead { fill: none; stroke: var(--bark) }

@@ -14,15 +14,16 @@ data Span { first: Int, count: Int }
 // The part of a plot that's drawn.
 data Patch { rows: Span, positions: Span }
 
-// A large plot is cut down to the part round `focus`. `moves` are drawn as arrows between trees.
+// With a `focus`, a large plot is cut down to the part round that tree. `moves` are drawn as
+// arrows.
 pub view PlotMap(
   plot: Plot,
   visit: Size,
-  focus: Size,
   marked: List<Size>,
+  focus: Size? = none,
   moves: List<(Size, Size)> = [],
 ) {
-  live patch = patch_around(plot, plot.trees[focus])
+  live patch = patch_around(plot, focus)
   live drawn = plot.all_trees().filter(tree => @patch.has(plot.trees[tree]))
   live scale = radius_per_cm(plot, visit)
 
@@ -67,17 +68,24 @@ fn radius_per_cm(plot: Plot, visit: Size) -> F64 {
   if diameters.is_empty() { 1.0 } else { typical_radius / median(diameters) }
 }
 
-fn patch_around(plot: Plot, focus: Tree) -> Patch {
+fn patch_around(plot: Plot, focus: Size?) -> Patch {
+  rows = Span.covering(plot.trees.map(tree => tree.row))
+  positions = Span.covering(plot.trees.map(tree => tree.position))
+  middle = plot.trees[focus else return Patch { rows, positions }]
   Patch {
-    rows: span_around(focus.row, plot.trees.map(tree => tree.row), max_rows),
-    positions: span_around(focus.position, plot.trees.map(tree => tree.position), max_positions),
+    rows: rows.around(middle.row, max_rows),
+    positions: positions.around(middle.position, max_positions),
   }
 }
 
-fn span_around(middle: Int, all: [Int], most: Int) -> Span {
-  (low, high) = (all.min() else middle, all.max() else middle)
-  count = min(most, high - low + 1)
-  Span { first: (middle - count / 2).clamp(low, high - count + 1), count }
+fn Span.covering(numbers: [Int]) -> Span {
+  first = numbers.min() else 0
+  Span { first, count: (numbers.max() else 0) - first + 1 }
+}
+
+fn Span.around(self, middle: Int, most: Int) -> Span {
+  count = min(most, @count)
+  Span { first: (middle - count / 2).clamp(@first, @first + @count - count), count }
 }
 
 fn Span.has(self, number: Int) -> Bool { @first <= number < @first + @count }

@@ -2,9 +2,9 @@ import test_tabs { css }
 import ../helpers { open_with, small_plot }
 
 test "a long row is cut down to the part round the tree" {
-  expect span_around(50, [1, 100], 10) == Span { first: 45, count: 10 }
-  expect span_around(99, [1, 100], 10) == Span { first: 91, count: 10 }
-  expect span_around(3, [3, 5], 10) == Span { first: 3, count: 3 }
+  expect Span.covering([1, 100]).around(50, 10) == Span { first: 45, count: 10 }
+  expect Span.covering([1, 100]).around(99, 10) == Span { first: 91, count: 10 }
+  expect Span.covering([3, 5]).around(3, 10) == Span { first: 3, count: 3 }
 }
 
 test "the map marks the tree at its size, and has an arrow for each value that moves"

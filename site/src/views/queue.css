@@ -12,13 +12,13 @@
   overflow: auto;
 }
 
-h2 {
+.cases h2 {
   margin: 1rem 0.5rem 0.25rem;
   font: 600 0.8rem var(--font-sans);
   color: var(--muted-foreground);
 }
 
-h2:first-child { margin-top: 0.25rem }
+.cases h2:first-child { margin-top: 0.25rem }
 ul { margin: 0; padding: 2px; list-style: none }
 
 button {
@@ -45,7 +45,8 @@ small { color: var(--muted-foreground); font-weight: 400 }
 /* On a narrow screen, the list becomes a strip that scrolls sideways. */
 @media (max-width: 56rem) {
   .workbench { grid-template-columns: minmax(0, 1fr); gap: 1rem }
-  .cases { position: static; white-space: nowrap }
+  .cases { position: static }
+  .cases * { flex: none; white-space: nowrap }
   .cases, ul { display: flex; align-items: center }
-  h2, h2:first-child { margin: 0 0.5rem }
+  .cases h2, .cases h2:first-child { margin: 0 0.5rem }
 }

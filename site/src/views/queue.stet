@@ -5,7 +5,8 @@ import ../rules/plot { Plot }
 import ../rules/wording
 import ./case_file { CaseFile }
 
-pub view Queue() {
+// The children say where to go next, once the queue is clear.
+pub view Queue(children: view()) {
   if desk.current is some(case) {
     <div class="workbench">
       <CaseList/>
@@ -22,6 +23,7 @@ pub view Queue() {
           "Every odd tree has a verdict."
         }
       </p>
+      <div class="row">children()</div>
     </div>
   }
 }
