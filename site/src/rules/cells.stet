@@ -3,9 +3,11 @@ import text_search
 import time { Date }
 import ./reading { Reading }
 
-pub type Heading = plot | row | position | tree | date | status | diameter | girth
+// These go from the broadest to the most specific.
+pub type Heading = stand | plot | row | position | tree | date | status | diameter | girth
 
 table heading_named(word: Str) -> Heading? {
+  "stand" or "talhao"                        => :stand
   "plot" or "parcela" or "parc"              => :plot
   "row" or "linha" or "fila"                 => :row
   "position" or "pos" or "posicao" or "cova" => :position
@@ -22,9 +24,10 @@ fn words_of(cell: Str) -> List<Text> {
   spaced.words().list().map(word => Text(word))
 }
 
-// Other words are ignored, so "DBH (cm)" and "Nº da árvore" are both understood.
+// Other words are ignored, so "DBH (cm)" and "Nº da árvore" are both understood. Of two known
+// words, as in "Tree status", the more specific one counts.
 pub fn read_heading(cell: Str) -> Heading? {
-  words_of(cell).filter_map(word => heading_named(word)).first()
+  words_of(cell).filter_map(word => heading_named(word)).max_by(heading => Int(heading))
 }
 
 // Reads the heading of a column that holds one visit, such as "2024" or "CAP 12/03/2024". A column

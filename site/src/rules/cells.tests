@@ -1,6 +1,7 @@
 test "headings are understood in both languages" {
   expect read_heading(each("Tree", "Nº da Árvore", "tree_id")) == Heading.tree
   expect read_heading(each("DBH (cm)", "dap_cm", "Diâmetro")) == Heading.diameter
+  expect read_heading("Tree status") == Heading.status
   expect read_heading("CAP") == Heading.girth
   expect read_heading(each("Height", "")) is none
 }

@@ -12,6 +12,11 @@ test "lines in any order are sorted into plots, trees and visits" {
   expect values(found[0]) == ["_ 6", "7 8"]
 }
 
+test "plots with one number in two stands are kept apart" {
+  found = plots("Talhão;Parcela;Árvore;2024\nT7;1;1;5\nT8;1;1;6")
+  expect found.map(plot => plot.name) == ["T7-1", "T8-1"]
+}
+
 test "numbers may start again in each row" {
   plot = plots("row,tree,2024\n1,1,5\n2,1,6\n2,2,7")[0]
   expect plot.trees.map(tree => "{tree.tag} at {tree.position}")

@@ -133,10 +133,16 @@ fn Layout.number(self, line: Line, heading: Heading) -> Int? {
   number
 }
 
+// Plots are often numbered from 1 in each stand.
 fn Layout.plot(self, line: Line) -> Text {
-  name = line.cell(@headings.find(:plot) else return "1")
-  if name.is_empty() { fail line.problem("The plot is blank.") }
-  name
+  var parts = List<Text>()
+  for heading in [Heading.stand, Heading.plot] {
+    part = line.cell(@headings.find(heading) else continue)
+    if part.is_empty() { fail line.problem("The {heading.name} is blank.") }
+    parts.push(part)
+  }
+
+  if parts.is_empty() { "1" } else { parts.join("-") }
 }
 
 fn Layout.date(self, line: Line) -> Date {
