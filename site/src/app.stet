@@ -39,6 +39,7 @@ view Page() {
   <div class="page" on.keydown={if @section is :queue { keys.press(event) }}>
     <Masthead/>
     <main>
+      <StorageWarning/>
       <tabs.Tabs
         id="sections"
         aria-label="Sections"
@@ -85,6 +86,18 @@ view Masthead() {
       <Icon name={icons.clipboard_paste}/>"Paste visits"
     </button>
   </header>
+}
+
+view StorageWarning() {
+  if desk.is_unsaved {
+    <p class="alert danger" role="alert">
+      "This browser couldn’t save your work. Download the results before you leave."
+    </p>
+  } else if desk.is_unreadable {
+    <p class="alert danger" role="alert">
+      "Your saved work couldn’t be read, so this is the sample."
+    </p>
+  }
 }
 
 view NextSteps() {

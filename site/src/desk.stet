@@ -18,9 +18,13 @@ pub data Case { plot: Size, oddity: Oddity }
 
 pub fn Case.place(self) -> (Size, Size) { (@plot, @oddity.tree) }
 
-live saved = storage.slot("trees-that-shrank", Saved { text: sample.text }, area: :unsent)
+live saved =
+  storage.slot("trees-that-shrank", Saved { text: sample.text }, area: :unsent, shows_notice: false)
+
 pub live text = @saved.value.text
 
+pub live is_unreadable = @saved.is_unreadable
+pub live is_unsaved = @saved.has_failed
 pub live is_sample = @text == sample.text
 pub live verdicts = @saved.value.verdicts
 pub live plots = read_plots(@text)

@@ -17,7 +17,7 @@ pub const small_plot = """
 pub fn open_with(text: Str) -> BrowserTab {
   tab = open_tab("/")
   tab.click("Paste visits")
-  tab.type("Visits", text)
+  tab.paste("Visits", text)
   tab.click("Check these visits")
   tab
 }

@@ -29,6 +29,11 @@ pub view PasteDialog(edit draft: Text, on.load, on.close) {
     }
   }
 
+  fn cancel() {
+    @draft = ""
+    on.close()
+  }
+
   fn load() {
     verdicts.give.stop()
     desk.load(@draft)
@@ -63,7 +68,7 @@ pub view PasteDialog(edit draft: Text, on.load, on.close) {
         <button type="button" class="ghost sample" on.click={@draft = sample.text}>
           "Use the sample"
         </button>
-        <button type="button" on.click={on.close()}>"Cancel"</button>
+        <button type="button" on.click={cancel()}>"Cancel"</button>
         <button class="primary" disabled={not @is_ready}>"Check these visits"</button>
       </footer>
     </form>

@@ -14,7 +14,7 @@ test "pasted visits replace the sample" {
   expect tab.is_visible("Tree 1 jumped by 7.0 cm") and not tab.is_visible("Sample data")
 }
 
-test "a bad line stops the paste, and closing the dialog doesn't lose it" {
+test "a bad line stops the paste, which Escape keeps and Cancel throws away" {
   tab = open_tab("/")
   tab.click("Paste visits")
   tab.type("Visits", "tree,2025\n1,9\n2,tall")
@@ -24,6 +24,9 @@ test "a bad line stops the paste, and closing the dialog doesn't lose it" {
   expect tab.is_visible("Tree 20 shrank by 5.2 cm")
   tab.click("Paste visits")
   expect tab.value("Visits") == "tree,2025\n1,9\n2,tall"
+  tab.click("Cancel")
+  tab.click("Paste visits")
+  expect tab.value("Visits") == ""
 }
 
 test "verdicts are kept or lost, just as the dialog warns" {
