@@ -27,7 +27,12 @@ pub fn Plot.history(self, tree: Size) -> History {
   @visits.map(visit => visit.sheet.entries[tree].reading())
 }
 
-pub fn Plot.all_trees(self) -> List<Size> { List.filled_by(@trees.size, tree => tree) }
+// The claims about growth and the field list count on this to miss no tree.
+pub fn Plot.all_trees(self) -> List<Size> {
+  claim result.size == @trees.size and every tree in 0..result.size { result[tree] == tree }
+
+  List.filled_by(@trees.size, tree => tree)
+}
 
 // This goes by the calendar, so that the same day a year later is exactly one year on.
 pub fn Plot.years_between(self, earlier: Size, later: Size) -> F64 {
