@@ -57,3 +57,16 @@ test "verdicts from two tabs add up" {
   first.click(css(".toast button", text: "Undo"))
   expect queued(second) == ["1", "2"]
 }
+
+test "either value of a tree that was written twice can be chosen, however badly it fits" {
+  (choice, effect) = each(
+    ("The first value is right", "15.0 cm stays, and 25.0 cm is set aside"),
+    ("The second value is right", "25.0 cm stays, and 15.0 cm is set aside"),
+  )
+  tab = open_with("{small_plot}\nP,1,3,,,25")
+  tab.click(css(".cases button", showing: "twice"))
+  tab.click(css(".explanation", showing: choice))
+  expect tab.has_text(css(".effect"), effect)
+  tab.click("Accept this repair")
+  expect tab.is_visible("Tree 3 jumped by 12.0 cm") == choice.contains("second")
+}

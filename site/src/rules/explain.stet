@@ -55,12 +55,20 @@ pub fn explain(review: Review, oddity: Oddity) -> List<Explanation> {
   var shown = List<Explanation>()
   for Trial { repair, cost, cleared, left_odd } in trials {
     fit = (least - cost).exp() / total
-    if fit >= rival_fit or shown.all(other => kind_of(other.repair) != kind_of(repair)) {
+    if fit >= rival_fit or not shown.any(other => are_alike(other.repair, repair)) {
       shown.push(Explanation { repair, fit, cleared, left_odd })
     }
   }
 
   shown
+}
+
+// Whichever fits better, the forester must be able to choose either value of a tree that has two.
+fn are_alike(a: Repair, b: Repair) -> Bool {
+  match (a.change, b.change) {
+    (:duplicate(_, _, _, none), _) | (_, :duplicate(_, _, _, none)) => a == b
+    else => kind_of(a) == kind_of(b)
+  }
 }
 
 fn run_trials(review: Review, oddity: Oddity) -> List<Trial> {
