@@ -109,6 +109,14 @@ main { padding: 0.4rem var(--margin) 2rem }
 del { color: var(--odd); text-decoration-color: color-mix(in srgb, var(--odd) 45%, transparent) }
 ins { color: var(--mended); font-weight: 700; text-decoration: none }
 
+.key-help { display: grid; grid-template-columns: repeat(3, auto); gap: 0 1.25rem; margin: 0 }
+.key-help > * { align-items: center; gap: 0.5rem; padding: 0.15rem 0; border: 0 }
+.key-help dt { font-size: 0.8rem; color: var(--muted-foreground) }
+
+@media (max-width: 72rem) {
+  .key-help { display: none }
+}
+
 @media (max-width: 56rem) {
   .masthead p { display: none }
 }

@@ -53,15 +53,6 @@ legend { margin-bottom: 0.4rem; padding: 0; font-size: 0.9rem; font-weight: 600 
 .verdict-buttons button { flex: 1 1 auto; min-height: 2.5rem }
 .verdict-buttons .accept { flex-basis: 100% }
 
-.shortcuts {
-  display: grid;
-  grid-template-columns: repeat(3, 1fr);
-  gap: 0 1rem;
-  font-size: 0.8rem;
-  color: var(--muted-foreground);
-}
-
 @media (max-width: 72rem) {
   .case-file { grid-template-columns: minmax(0, 1fr) }
-  .shortcuts { display: none }
 }

@@ -33,7 +33,7 @@ pub view CaseFile(plot: Plot, oddity: Oddity) {
         "Fit compares these explanations with each other, by how well they’d make the trees grow "
         "like the rest of the plot. The value could also be right."
       </small>
-      <shortcuts.Sheet commands={keys.commands}/>
+      <shortcuts.Sheet class="key-help" commands={keys.commands}/>
     </div>
     <Exhibits plot={plot} oddity={oddity} repair={inquiry.picked?.repair}/>
   </article>

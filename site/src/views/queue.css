@@ -42,6 +42,20 @@ button[aria-current="true"] {
 .symptom { flex: 1 }
 small { color: var(--muted-foreground); font-weight: 400 }
 
+.all-clear { display: grid; justify-items: center; gap: 0.5rem; padding-top: 14vh; text-align: center }
+.all-clear h2 { margin: 0.75rem 0 0; font-size: 2.1rem }
+.all-clear p { margin: 0 0 1rem; font-size: 1rem; color: var(--muted-foreground) }
+.next-steps { display: flex; flex-wrap: wrap; justify-content: center; gap: 0.5rem }
+
+.emblem {
+  display: grid;
+  padding: 1.5rem;
+  border-radius: 50%;
+  background: var(--wood);
+  font-size: 3rem;
+  color: var(--mended);
+}
+
 /* On a narrow screen, the list becomes a strip that scrolls sideways. */
 @media (max-width: 56rem) {
   .workbench { grid-template-columns: minmax(0, 1fr); gap: 1rem }

@@ -13,8 +13,8 @@ pub view Queue(children: view()) {
       <CaseFile plot={desk.reviews[case.plot].cleaned} oddity={case.oddity}/>
     </div>
   } else {
-    <div class="empty">
-      <Icon name={icons.trees}/>
+    <div class="all-clear">
+      <span class="emblem"><Icon name={icons.trees}/></span>
       <h2>"The queue is clear"</h2>
       <p>
         if desk.verdicts.is_empty() {
@@ -23,7 +23,7 @@ pub view Queue(children: view()) {
           "Every odd tree has a verdict."
         }
       </p>
-      <div class="row">children()</div>
+      <div class="next-steps">children()</div>
     </div>
   }
 }
