@@ -44,3 +44,11 @@ test "another plot can be chosen, even one with a single visit" {
   tab.type("Plot", "Plot Q")
   expect tab.is_visible("This plot has only one visit, so its growth isn’t known yet.")
 }
+
+test "visits two years apart give yearly figures" {
+  // The trees gain 2 and 4 cm a year, and their cross-sections 12π and 28π cm².
+  tab = open_with("tree,2022,2024\n1,10,14\n2,10,18")
+  tab.click("Growth")
+  expect rows_of(tab, ".growth")
+    == ["2022 → 2024 | 3.00 ± 1.00 | 3.00 ± 1.00 | 62.8 | 2 | 0 | 0 | 0"]
+}

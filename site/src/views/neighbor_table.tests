@@ -12,3 +12,9 @@ test "the table has the neighbors' growth, and both values wherever the repair d
     "6 | 11.0 | 13.0 | 16.0 | +2.0",
   ]
 }
+
+test "neighbors are shown with the repairs that were already accepted" with test_tabs {
+  tab = open_with(small_plot)
+  tab.click("Accept this repair")
+  expect rows_of(tab, ".case-file").has("2 | 14.0 | 16.0 | 18.0 | +2.0")
+}
