@@ -1,5 +1,5 @@
-import test_tabs { css, open_tab }
-import ../helpers { open_with, small_plot }
+import test_tabs { BrowserTab, css, open_tab }
+import ../helpers { open_with, rows_of, small_plot }
 
 with test_tabs
 
@@ -57,4 +57,52 @@ test "a Latin-1 file can be dropped in" {
     == ["Found 1 measurement of 1 tree in 1 plot.", "These columns aren’t used: Altura."]
   tab.click("Check these visits")
   expect tab.is_visible("Nothing in these visits looks implausible.")
+}
+
+fn start_pasting(text: Str) -> BrowserTab {
+  tab = open_tab("/")
+  tab.click("Paste visits")
+  tab.paste("Visits", text)
+  tab
+}
+
+test "the planting date isn't taken for a visit's" {
+  tab = start_pasting("""
+    Data de plantio;Árvore;Data de medição;DAP
+    10/11/2021;1;18/03/2024;10
+    10/11/2021;1;18/03/2025;12
+    """)
+  expect tab.texts(css(".findings .warning")) == ["These columns aren’t used: Data de plantio."]
+  tab.click("Check these visits")
+  expect tab.is_visible("The queue is clear")
+  tab.click("Growth")
+  expect rows_of(tab, ".growth") == ["2024 → 2025 | 2.00 | 2.00 | 34.6 | 1 | 0 | 0 | 0"]
+}
+
+test "areas, heights, years and previous diameters are passed over, in either order" {
+  text = """
+    Área da parcela;Parcela;Altura da árvore;Árvore;Ano;Data;DAP anterior;DAP (cm)
+    400;A;14;1;2024;10/11/2024;7;10
+    400;A;17;1;2025;10/05/2025;10;11
+    """
+  mirrored = text.lines().map(line => line.split(';').list().reversed().join(";")).join("\n")
+  tab = open_with(each(text, mirrored[..]))
+  tab.click("Records")
+  expect rows_of(tab, ".records")
+    == ["A | 1 | 2024 | 10 | 10.0 |  | Clear", "A | 1 | 2025 | 11 | 11.0 |  | Clear"]
+  tab.click("Growth")
+  expect rows_of(tab, ".growth") == ["2024 → 2025 | 2.00 | 2.00 | 33.0 | 1 | 0 | 0 | 0"]
+}
+
+test "two dates stop the paste until one is renamed" {
+  text = "Árvore;Data inicial;Data final;DAP\n1;18/03/2024;19/03/2024;10"
+  tab = start_pasting(text)
+  expect tab.texts(css(".findings p"))
+    == ["Line 1: “Data inicial” and “Data final” could both be the date. Rename or remove one."]
+  expect tab.is_disabled("Check these visits")
+  tab.type("Visits", text.replace("Data final", "Data"))
+  tab.click("Check these visits")
+  tab.click("Records")
+  tab.click("Download records")
+  expect tab.downloads()[0].text().lines()[1] == "1,1,1,2024-03-19,10.0,10,2,,Clear"
 }
