@@ -1,3 +1,5 @@
+import random
+
 fn summary(text: Str) -> List<Text> {
   paste = read(text)
   paste.records.map(
@@ -56,4 +58,64 @@ test "a girth counts only where there's no diameter beside it" {
 test "the columns that aren't used are named" {
   expect read("tree,2024,Mar 25,height,status\n1,9,11,20,ok").unused_columns
     == ["Mar 25", "height", "status"]
+}
+
+// Of the columns for one thing, the lowest `place` is the one to read. Those with no `meaning` are
+// never read. No two for one thing have the same cell, so a record shows which was read.
+table Column  | title: Str          | cell: Str    | meaning: Heading? | place: Int {
+  plot        | "Parcela"           | "A"          | :plot             | 1
+  plot_code   | "Código da parcela" | "B"          | :plot             | 2
+  plot_name   | "Plot name"         | "C"          | :plot             | 2
+  plot_area   | "Área da parcela"   | "400"        | none              | 0
+  tree        | "Árvore"            | "1"          | :tree             | 1
+  tag         | "TAG"               | "2"          | :tree             | 1
+  tree_number | "Nº da árvore"      | "3"          | :tree             | 2
+  tree_height | "tree_height"       | "14"         | none              | 0
+  altura      | "Altura da árvore"  | "15"         | none              | 0
+  date        | "Data"              | "2020-01-01" | :date             | 1
+  measured    | "Data de medição"   | "2020-01-02" | :date             | 2
+  finished    | "End date"          | "2020-01-03" | :date             | 2
+  year        | "Ano"               | "2021"       | :date             | 3
+  survey_year | "Survey year"       | "2022"       | :date             | 4
+  plantio     | "Data de plantio"   | "2010-01-01" | none              | 0
+  planting    | "Planting date"     | "2010-01-02" | none              | 0
+  planted     | "Year planted:"     | "2011"       | none              | 0
+  dap         | "DAP"               | "10.1"       | :diameter         | 1
+  dbh         | "DBH (cm)"          | "10.2"       | :diameter         | 1
+  checked     | "DAP (conferido)"   | "10.3"       | :diameter         | 2
+  anterior    | "DAP anterior 2019" | "7.1"        | none              | 0
+  previous    | "Previous-year DBH" | "7.2"        | none              | 0
+}
+
+fn paste_of(columns: [Column]) -> Paste {
+  read("{columns.map(it => it.title).join(";")}\n{columns.map(it => it.cell).join(";")}")
+}
+
+fn first_placed(columns: [Column], meaning: Heading) -> List<Column> {
+  rivals = columns.filter(it => it.meaning == meaning)
+  rivals.filter(it => rivals.all(other => it.place <= other.place))
+}
+
+test "the headings decide which columns are read, and never their order" (
+  extra: Set<Column>,
+  seed: u32,
+) {
+  var columns = [Column.tree_number, Column.survey_year, Column.checked].list()
+  for column in extra { columns.push(column) }
+  var rng = random.new(seed)
+  rng.shuffle(edit columns)
+  paste = paste_of(columns)
+
+  winners = [Heading.plot, :tree, :date, :diameter].map(it => first_placed(columns, it))
+  if winners.first_where(it => it.size > 1) is some(tied) {
+    expect paste.records == []
+    expect tied.all(it => paste.problems[0].message.contains("“{it.title}”"))
+    return
+  }
+
+  record = paste.records[0]
+  expect [record.plot, "{record.number}", "{record.date}".replace("-07-01", ""), record.text].list()
+    == winners.map(it => Text(it.first()?.cell else "1"))
+  expect paste.unused_columns
+    == columns.filter(column => not winners.any(it => it.has(column))).map(it => Text(it.title))
 }
