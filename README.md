@@ -50,6 +50,12 @@ Everything else is only tested too: finding oddities, the ranking, the arithmeti
 
 **Pasting**
 - Headings can be in English or Portuguese. A column headed girth or CAP is converted to diameters, and a stand (talhão) becomes part of the plot's name.
+- The order of the columns never decides which is read. These rules do, in this order:
+  1. A heading with any of the words plantio, planting, planted, área, area, altura, height, anterior or previous is never used.
+  2. Of a date (date, data) and a year (year, ano), the date is used.
+  3. Of several headings for the same thing, one that is only the known word, with or without a unit (mm, cm or m), is used before those with further words.
+  4. If two columns still stand for the same thing, the paste is refused. The message names both, so that you can rename or remove one.
+- A CAP beside a DAP isn't its rival, and counts only where the DAP is blank. Nor are columns headed by a visit's date rivals: two for one visit bring their trees to the queue as written twice. Beside such columns, those for a date, a status or an undated diameter aren't used, however many there are.
 - A tree is known by its row and number. Without a position column, a row's trees are taken to stand in the order of their numbers.
 - A date is 2025-03-17 or 17/03/2025, and a year alone means 1 July. A visit takes in the 30 days after its first date.
 - A dead tree is 0, dead, x, morta, morto, m, falha or f.

@@ -3,6 +3,7 @@
 import csv
 import time { Date }
 import ./cells { Heading }
+import ./columns
 import ./reading { Reading }
 
 // One measurement, and whose it's said to be.
@@ -27,6 +28,8 @@ pub data Paste {
 
 // A column of measurements. If it has no date of its own, each line has one.
 data ValueColumn { index: Size, date: Date?, is_girth: Bool }
+
+// `headings` has none for a column that's passed over, or that holds one visit.
 data Layout { headings: List<Heading?>, values: List<ValueColumn> }
 data Line { number: Int, cells: List<Text> }
 
@@ -74,19 +77,38 @@ fn Line.problem(self, message: Str) -> Problem { Problem { line: @number, messag
 fn Line.cell(self, index: Size?) -> Text { @cells.get(index else return "") else "" }
 
 fn read_layout(header: Line) -> Layout {
-  headings = header.cells.map(cell => cells.read_heading(cell))
+  var values = List<ValueColumn>()
+  for index, cell in header.cells {
+    if columns.is_barred(cell) { continue }
+    date = cells.read_visit_heading(cell) else continue
+    values.push(ValueColumn { index, date, is_girth: cells.read_heading(cell) is some(:girth) })
+  }
+
+  var headings: List<Heading?> = List.filled(header.cells.size, none)
+  for heading in Heading.all {
+    // With a column for each visit these aren't read, so it doesn't matter how many there are.
+    if not values.is_empty() and heading is :date | :status | :diameter | :girth { continue }
+    if column_for(header, heading) is some(index) { headings[index] = heading }
+  }
+
   if headings.find(:tree) is none {
     fail header.problem("No column is headed “tree” or “árvore”.")
   }
 
-  var values = List<ValueColumn>()
-  for index, cell in header.cells {
-    date = cells.read_visit_heading(cell) else continue
-    values.push(ValueColumn { index, date, is_girth: headings[index] is some(:girth) })
-  }
-
   if values.is_empty() { values = undated_columns(header, headings) }
   Layout { headings, values }
+}
+
+fn column_for(header: Line, heading: Heading) -> Size? {
+  best = columns.best_for(header.cells, heading)
+  if best.size > 1 { fail header.problem(tie_message(best, heading)) }
+  header.cells.find(try best.first())
+}
+
+fn tie_message(titles: [Text], heading: Heading) -> Text {
+  names = titles.map(title => "“{title}”").join(" and ")
+  (how_many, which) = if titles.size == 2 { ("both", "one") } else { ("all", "all but one") }
+  "{names} could {how_many} be the {heading.name}. Rename or remove {which}."
 }
 
 fn undated_columns(header: Line, headings: [Heading?]) -> List<ValueColumn> {
@@ -105,13 +127,7 @@ fn undated_columns(header: Line, headings: [Heading?]) -> List<ValueColumn> {
 }
 
 fn Layout.uses(self, index: Size) -> Bool {
-  if @values.any(column => column.index == index) { return true }
-  heading = @headings[index] else return false
-  @headings.find(heading) == index and match heading {
-    :diameter | :girth => false
-    :date | :status => @values.any(column => column.date is none)
-    else => true
-  }
+  @headings[index] is not none or @values.any(column => column.index == index)
 }
 
 // A sheet may have a girth beside the diameter that was worked out from it. That's one measurement.

@@ -60,6 +60,24 @@ test "the columns that aren't used are named" {
     == ["Mar 25", "height", "status"]
 }
 
+test "every heading in a tie is named" {
+  expect summary("tree,tag,placa,2024\n1,2,3,9")
+    == ["1: “tree” and “tag” and “placa” could all be the tree. Rename or remove all but one."]
+  expect summary("tree,year,dap,cap,cap\n1,2024,9,28,29")
+    == ["1: “cap” and “cap” could both be the girth. Rename or remove one."]
+}
+
+test "visits' columns aren't rivals, and nor are those that they leave unused" {
+  text = "tree,status 2024,status 2025,DAP anterior 2023,2024,DAP 2025,DBH 2025\n1,ok,ok,7,9,11,12"
+  expect read(text).records.map(record => record.text) == ["9", "11", "12"]
+  expect read(text).unused_columns == ["status 2024", "status 2025", "DAP anterior 2023"]
+}
+
+test "a barred heading isn't used even when there's no other" {
+  expect summary("Altura da árvore,2024\n14,9") == ["1: No column is headed “tree” or “árvore”."]
+  expect summary("tree,planting date,dbh\n1,2021,9") == ["1: No column is headed “date” or “year”."]
+}
+
 // Of the columns for one thing, the lowest `place` is the one to read. Those with no `meaning` are
 // never read. No two for one thing have the same cell, so a record shows which was read.
 table Column  | title: Str          | cell: Str    | meaning: Heading? | place: Int {

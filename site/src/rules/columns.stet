@@ -1,0 +1,43 @@
+// Decides which column to read, where several headings could stand for the same thing.
+import text_search
+import ./cells { Heading }
+
+const word_breaks = ascii_set_where(c => c is not ('a'..='z' | '0'..='9'))
+
+// Any punctuation parts two words here, so that "DAP (ano-anterior)" can't slip through.
+fn words_in(title: Str) -> List<Text> {
+  folded = text_search.fold(title)
+  folded.split_in(word_breaks).filter(word => word != "").map(word => Text(word))
+}
+
+// Whether it's about something else, whatever known word it has, as "Altura da árvore" is.
+pub fn is_barred(title: Str) -> Bool {
+  words_in(title).any(word => {
+    word is "plantio" | "planting" | "planted" | "area" | "altura" | "height" | "anterior"
+      | "previous"
+  })
+}
+
+// This takes in the "em" of "DAP em cm".
+fn is_unit(word: Str) -> Bool {
+  word is "mm" | "cm" | "m" | "centimeters" | "centimetres" | "centimetros" | "in" | "em"
+}
+
+// The lowest is read: a date before a year, and then a word alone before one with further words.
+fn rank(title: Str) -> Int {
+  words = words_in(title).filter(word => not is_unit(word))
+  is_year =
+    cells.read_heading(title) is some(:date) and not words.any(word => word is "date" | "data")
+  (if is_year { 2 } else { 0 }) + (if words.size > 1 { 1 } else { 0 })
+}
+
+fn stands_for(title: Str, heading: Heading) -> Bool {
+  cells.read_heading(title) == heading and not is_barred(title)
+}
+
+// The titles that stand for `heading`, and that no other outranks. Two or more are a tie.
+pub fn best_for(titles: [Text], heading: Heading) -> List<Text> {
+  rivals = titles.filter(title => stands_for(title, heading))
+  best = rivals.map(title => rank(title)).min()
+  rivals.filter(title => rank(title) == best)
+}
