@@ -61,6 +61,7 @@ Everything else is only tested too: finding oddities, the ranking, the arithmeti
 - A dead tree is 0, dead, x, morta, morto, m, falha or f.
 - A line that can't be read stops the whole paste. Columns that aren't used are named, and aren't in the downloads.
 - A new paste replaces the old one. A plot keeps its verdicts if it has the same trees, and the same values at the visits that it had before. You're warned first if any would be lost.
+- If work that an earlier version saved is now read differently or refused, the page says so until your next verdict or paste. Your text is still there to mend, and only the plots that read the same keep their verdicts.
 
 **The queue**
 - A tree is odd if it lost more than 0.5 cm, grew over four standard deviations more than its plot and size suggest, came back from the dead or was written twice. One that was measured only once is odd if it's far from the plot's median size.

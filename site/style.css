@@ -51,6 +51,8 @@ h2 { font-family: var(--font-heading) }
 .logo { width: 2.75rem; fill: none; stroke: #e3c48c; stroke-width: 2; stroke-linecap: round }
 main { padding: 0.4rem var(--margin) 2rem }
 [role="tabpanel"] { margin: 0; padding-top: 1rem }
+.reopened { display: flex; flex-wrap: wrap; align-items: center; gap: 0.5rem 1rem; margin-block: 0.6rem }
+.reopened p { flex: 1 1 22rem; margin: 0 }
 
 .report { display: grid; grid-template-columns: minmax(0, 1fr); gap: 0.9rem }
 .report > header { display: flex; flex-wrap: wrap; align-items: end; gap: 0.5rem }

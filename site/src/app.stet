@@ -3,6 +3,7 @@ import widgets/tabs
 import widgets/toasts
 import ./desk
 import ./keys
+import ./rules/reopen { Reopened }
 import ./verdicts
 import ./views/field_list { FieldList }
 import ./views/growth_report { GrowthReport }
@@ -40,30 +41,35 @@ view Page() {
     <Masthead/>
     <main>
       <StorageWarning/>
-      <tabs.Tabs
-        id="sections"
-        aria-label="Sections"
-        items={Section.all}
-        selected={@section}
-        on.select={@section = value}
-      >
-        view label(tab) { <TabLabel tab={tab}/> }
-      </tabs.Tabs>
-      <tabs.Panel id="sections">
-        match @section {
-          :queue => <Queue><NextSteps/></Queue>
-          :records => <RecordsTable/>
-          :growth => <GrowthReport/>
-          :field_list => <FieldList/>
-          :verdicts => <VerdictLog/>
-        }
-      </tabs.Panel>
+      if desk.reopened is some(reopened) { <ReopenedWarning reopened={reopened}/> }
+      if desk.refusal is none { <Sections/> }
     </main>
     if @is_pasting {
       <PasteDialog draft={edit @draft} on.load={finish_pasting()} on.close={@is_pasting = false}/>
     }
     <toasts.ToastList/>
   </div>
+}
+
+view Sections() {
+  <tabs.Tabs
+    id="sections"
+    aria-label="Sections"
+    items={Section.all}
+    selected={@section}
+    on.select={@section = value}
+  >
+    view label(tab) { <TabLabel tab={tab}/> }
+  </tabs.Tabs>
+  <tabs.Panel id="sections">
+    match @section {
+      :queue => <Queue><NextSteps/></Queue>
+      :records => <RecordsTable/>
+      :growth => <GrowthReport/>
+      :field_list => <FieldList/>
+      :verdicts => <VerdictLog/>
+    }
+  </tabs.Panel>
 }
 
 view Masthead() {
@@ -97,6 +103,26 @@ view StorageWarning() {
     <p class="alert danger" role="alert">
       "Your saved work couldn’t be read, so this is the sample."
     </p>
+  }
+}
+
+view ReopenedWarning(reopened: Reopened) {
+  if reopened.is_read_differently {
+    <div class="alert warning reopened" role="alert">
+      <p>
+        "This page now chooses columns more carefully, and your saved visits "
+        if desk.refusal is some(problem) {
+          "can no longer be read. Line {problem.line}: {problem.message}"
+        } else {
+          "are read differently."
+        }
+        if reopened.lost > 0 {
+          " {reopened.lost.with_noun("verdict", "verdicts")} couldn’t be kept."
+        }
+        " Your text is still here to check and mend."
+      </p>
+      <button on.click={start_pasting()}>"Open your text"</button>
+    </div>
   }
 }
 

@@ -1,12 +1,17 @@
 // Sorts pasted records into plots, trees and visits.
 import time { Date }
-import ./paste { Record }
+import ./paste { Paste, Record }
 import ./plot { Plot, Tree, Visit }
 import ./reading { Measurement }
 import ./sheet { Sheet }
 
 // A crew may take several days over a plot.
 const max_visit_days = 30
+
+// A paste that's refused has no plots, even if some of its lines can be read.
+pub fn plots_in(pasted: Paste) -> List<Plot> {
+  if pasted.problems.is_empty() { plots_of(pasted.records) } else { [] }
+}
 
 // The plots come in the order that they were first mentioned.
 pub fn plots_of(records: [Record]) -> List<Plot> {

@@ -33,9 +33,12 @@ data ValueColumn { index: Size, date: Date?, is_girth: Bool }
 data Layout { headings: List<Heading?>, values: List<ValueColumn> }
 data Line { number: Int, cells: List<Text> }
 
+// How a column is chosen. `leftmost` only serves to tell what older saved verdicts were about.
+pub type Choice = by_heading | leftmost
+
 // Every line that can't be read is reported, so that none is dropped unseen.
-pub fn read(text: Str) -> Paste {
-  read_lines(split_lines(text)) catch problem { Paste { problems: [problem] } }
+pub fn read(text: Str, choice: Choice = :by_heading) -> Paste {
+  read_lines(split_lines(text), choice) catch problem { Paste { problems: [problem] } }
 }
 
 fn split_lines(text: Str) -> List<Line> {
@@ -53,9 +56,9 @@ fn split_lines(text: Str) -> List<Line> {
   }
 }
 
-fn read_lines(lines: [Line]) -> Paste {
+fn read_lines(lines: [Line], choice: Choice) -> Paste {
   header = lines.first() else return Paste {}
-  layout = read_layout(header)
+  layout = read_layout(header, choice)
   var paste = Paste {}
   for line in lines[1..] {
     paste.records.append(layout.records(line)) catch problem { paste.problems.push(problem) }
@@ -76,10 +79,10 @@ fn Line.problem(self, message: Str) -> Problem { Problem { line: @number, messag
 
 fn Line.cell(self, index: Size?) -> Text { @cells.get(index else return "") else "" }
 
-fn read_layout(header: Line) -> Layout {
+fn read_layout(header: Line, choice: Choice) -> Layout {
   var values = List<ValueColumn>()
   for index, cell in header.cells {
-    if columns.is_barred(cell) { continue }
+    if choice is :by_heading and columns.is_barred(cell) { continue }
     date = cells.read_visit_heading(cell) else continue
     values.push(ValueColumn { index, date, is_girth: cells.read_heading(cell) is some(:girth) })
   }
@@ -88,7 +91,7 @@ fn read_layout(header: Line) -> Layout {
   for heading in Heading.all {
     // With a column for each visit these aren't read, so it doesn't matter how many there are.
     if not values.is_empty() and heading is :date | :status | :diameter | :girth { continue }
-    if column_for(header, heading) is some(index) { headings[index] = heading }
+    if column_for(header, heading, choice) is some(index) { headings[index] = heading }
   }
 
   if headings.find(:tree) is none {
@@ -99,7 +102,11 @@ fn read_layout(header: Line) -> Layout {
   Layout { headings, values }
 }
 
-fn column_for(header: Line, heading: Heading) -> Size? {
+fn column_for(header: Line, heading: Heading, choice: Choice) -> Size? {
+  if choice is :leftmost {
+    return header.cells.find_where(cell => cells.read_heading(cell) == heading)
+  }
+
   best = columns.best_for(header.cells, heading)
   if best.size > 1 { fail header.problem(tie_message(best, heading)) }
   header.cells.find(try best.first())

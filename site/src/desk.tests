@@ -1,0 +1,80 @@
+import json
+import test_tabs { BrowserTab, css, open_tab }
+import ./helpers { open_with }
+
+with test_tabs
+
+// Opens work as the first edition saved it.
+fn open_saved(pasted: Str, verdicts: [Text]) -> BrowserTab {
+  tab = open_tab("/")
+  work = `{"text":TEXT,"verdicts":[VERDICTS]}`
+    .replace("TEXT", json.encode(Text(pasted)))
+    .replace("VERDICTS", verdicts.join(","))
+  tab.store(:unsent, "trees-that-shrank", work)
+  tab.reload()
+  tab
+}
+
+// A verdict on a plot's first tree, at its second visit.
+fn verdict_in(plot: Str, decision: Str = `"remeasure"`) -> Text {
+  oddity = `{"tree":0,"visit":1,"reading":{"alive":500},"sign":{"shrank":[0,{"alive":900}]}}`
+  `{"plot":"` + plot + `","oddity":` + oddity + `,"decision":` + decision + `}`
+}
+
+// The first edition took the old tags for the trees. They differ from the trees only in plot B.
+const retagged = """
+  plot,old tag,tree,2024,2025
+  A,1,1,9,5
+  A,2,2,9,11
+  B,1,2,9,5
+  B,2,1,9,11
+  """
+
+test "older work that reads the same opens as it was, with no warning" {
+  tab = open_saved("plot,tree,tree height,2024,2025\nA,1,14,9,5", [verdict_in("A")])
+  expect tab.is_visible("Field list 1") and tab.is_visible("Verdicts 1")
+  expect tab.count(css(".alert")) == 0
+}
+
+test "an older verdict never falls on another tree, and she's told that it's gone" {
+  tab = open_saved(retagged, [verdict_in("B"), verdict_in("A")])
+  expect tab.has_text(css(".alert"), "are read differently. 1 verdict couldn’t be kept.")
+  expect tab.is_visible("Field list 1") and tab.is_visible("Verdicts 1")
+  expect tab.is_visible("Plot B · Row 1 · 1 of 1") and tab.is_visible("Tree 2 shrank by 4.0 cm")
+
+  (steps, counts) = each(
+    (["Order remeasurement"].list(), "Queue, Field list 2, Verdicts 2"),
+    (["Undo the last verdict"].list(), "Queue 2, Field list, Verdicts"),
+    (["Open your text", "Check these visits"].list(), "Queue 1, Field list 1, Verdicts 1"),
+  )
+  for step in steps { tab.click(step) }
+  tab.reload()
+  expect counts.split_text(", ").all(count => tab.is_visible(count))
+  expect tab.count(css(".alert")) == 0
+}
+
+test "older work that's now refused shows no results, and can be mended" {
+  (pasted, problem) = each(
+    ("tree,tag,2024,2025\n1,1,9,5", "Line 1: “tree” and “tag” could both be the tree."),
+    (
+      "tree no,tag,2024,2025\n1,1,9,5\n2,lost,9,11",
+      "Line 3: The tree “lost” isn’t a whole number.",
+    ),
+  )
+  tab = open_saved(pasted, [verdict_in("1")])
+  expect tab.has_text(css(".alert"), problem) and tab.has_text(css(".alert"), "1 verdict couldn’t")
+  expect not tab.is_visible("Records")
+  tab.click(each("Open your text", "Paste visits"))
+  expect tab.value("Visits") == pasted
+  tab.type("Visits", pasted.replace("tag", "label"))
+  tab.click("Check these visits")
+  expect tab.is_visible("Records") and tab.is_visible("Tree 1 shrank by 4.0 cm")
+  expect tab.count(css(".alert")) == 0
+}
+
+test "new work isn't taken for older work" {
+  tab = open_with(retagged)
+  for _ in 0..2 { tab.press("r") }
+  tab.reload()
+  expect tab.is_visible("Verdicts 2") and tab.count(css(".alert")) == 0
+}
