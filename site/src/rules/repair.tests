@@ -1,4 +1,6 @@
 import ./helpers { measured, plot_of, values }
+import ./inventory { plots_in }
+import ./paste
 
 test "tags can be swapped for a run of visits" {
   swap = Repair { change: :swap(0, 2), first_visit: 1, last_visit: 2 }
@@ -35,4 +37,69 @@ test "a repair doesn't fit a plot that lacks its trees or its visit" {
   expect Repair.at(0, :swap(0, 1)).fits(plot)
   expect not Repair.at(0, :swap(0, 2)).fits(plot)
   expect not Repair.at(1, :swap(0, 1)).fits(plot)
+}
+
+fn pasted(text: Str) -> Plot { plots_in(paste.read(text))[0] }
+
+// Writes `digits` with that many of them after the point, and no needless zeros.
+fn spelled(digits: Int, places: Int) -> Text {
+  unit = Int(10).pow(places)
+  "{digits / unit}.{(digits % unit).zero_pad(places)}".without_trailing_zeros()
+}
+
+type Thousandths = Int where 200 <= it <= 99_999
+type Move = swap | forward | back
+
+// Moves the values of three trees about, and then undoes the slip for all of them.
+fn undone(take plot: Plot, moves: [Move], slip: Slip) -> Plot {
+  changes = moves.map(move => match move {
+    :swap => Change.swap(0, 1)
+    :forward => :shift(0, 2, :forward)
+    :back => :shift(0, 2, :back)
+  })
+
+  for change in changes { Repair.at(0, change).apply(edit plot) }
+  Repair.at(0, :undo(0, 2, slip)).preview(plot)
+}
+
+// The visit's diameters, wherever they've gone.
+fn diameters(plot: Plot) -> List<F64> {
+  plot.all_trees().filter_map(tree => plot.cm(tree, 0)).sorted_by(cm => cm)
+}
+
+test "undoing a slip of the pen gives what pasting the right number would have" (
+  right: Thousandths,
+  moves: List<Move>,
+  is_girth: Bool,
+  has_comma: Bool,
+) {
+  sheet = "tree;{if is_girth { "CAP" } else { "DAP" }} 2024\n1;?\n2;dead\n3;dead"
+  (tens, units) = (right / 10_000, right / 1000 % 10)
+  var slips: List<(Slip, Text)> = [
+    (:ten_times, spelled(right, 2)),
+    (:hundred_times, spelled(right, 1)),
+    (:one_tenth, spelled(right, 4)),
+  ]
+  if units != 0 {
+    slips.push((:digits_reversed, spelled(10_000 * units + 1000 * tens + right % 1000, 3)))
+  }
+
+  for (slip, wrong) in slips {
+    written = pasted(sheet.replace("?", wrong).replace(".", if has_comma { "," } else { "." }))
+    expect diameters(undone(written, moves, slip))
+      == diameters(pasted(sheet.replace("?", spelled(right, 3))))
+  }
+}
+
+test "nothing is divided by π twice, however a row mixes girths and diameters" (
+  are_girths: (Bool, Bool, Bool),
+  moves: List<Move>,
+) {
+  var sheet = "tree,year,cap,dap"
+  for tree, is_girth in [are_girths.0, are_girths.1, are_girths.2] {
+    girth = ["31.42", "47.12", "62.83"][tree]
+    sheet.add(if is_girth { "\n{tree},2024,{girth}," } else { "\n{tree},2024,,{girth}" })
+  }
+
+  expect diameters(undone(pasted(sheet), moves, :girth_as_diameter)) == [10.0, 15.0, 20.0]
 }
