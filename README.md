@@ -67,6 +67,8 @@ Everything else is only tested too: finding oddities, the ranking, the arithmeti
 - A tree is odd if it lost more than 0.5 cm, grew over four standard deviations more than its plot and size suggest, came back from the dead or was written twice. One that was measured only once is odd if it's far from the plot's median size.
 - Usual growth comes from the plot's medians, or is 2 ± 1.5 cm a year where too few trees can be used. Those medians only serve to flag and rank, and they include waiting trees.
 - Swaps are tried with the 24 nearest trees, for one visit or from that visit on. With only two visits, the first one's order is trusted.
+- Reversed digits and a misplaced decimal are put right in the number as the crew wrote it, which is then read as if it had been pasted. So 64 under CAP becomes 46, a diameter of 14.64 cm.
+- A value from a girth column is never repaired as "Girth entered as diameter", even after it has been moved, and that repair of a row or a plot passes over it. "Diameter entered as girth" takes it just as it was written.
 - Keeping a value answers that one oddity, so the tree may come up again for another. A tree that was written twice can't be kept as it is.
 - A remeasured tree returns to the queue if it still looks odd.
 - A verdict can be taken back, unless a later one is about the same trees.

@@ -59,7 +59,7 @@ fn shifts(plot: Plot, tree: Size, visit: Size) -> List<Repair> {
 
 fn slips(plot: Plot, tree: Size, visit: Size) -> List<Repair> {
   entry = plot.entry(tree, visit)
-  written = entry.original?.reading else return []
+  written = entry.original else return []
   if entry.correction is not none { return [] }
 
   var repairs = List<Repair>()

@@ -1,4 +1,4 @@
-import ./helpers { plot_of }
+import ./helpers { pasted, plot_of }
 
 const second_tree_shrank = Oddity { tree: 1, visit: 1, reading: none, sign: :shrank(0, :dead) }
 
@@ -18,4 +18,14 @@ test "nothing moves a value that was remeasured" {
   expect candidates(plot, second_tree_shrank).any(repair => repair.change.trees().has(2))
   for edit visit in plot.visits { visit.sheet.correct(2, :remeasured(:dead)) }
   expect not candidates(plot, second_tree_shrank).any(repair => repair.change.trees().has(2))
+}
+
+test "a girth isn't suspected of being one, even on another tree's line" {
+  var plot = pasted("tree,CAP 2024,CAP 2025,DAP 2025\n1,28,15,\n2,28,,5")
+  divided = Repair.at(1, :undo(1, 1, :girth_as_diameter))
+  expect candidates(plot, second_tree_shrank).has(divided)
+  Repair.at(1, :swap(0, 1)).apply(edit plot)
+  for repair in candidates(plot, second_tree_shrank) {
+    expect repair.change is not :undo(_, _, :girth_as_diameter)
+  }
 }

@@ -1,4 +1,6 @@
 import time { Date }
+import ./inventory { plots_in }
+import ./paste
 import ./plot { Plot, Tree, Visit }
 import ./reading { Measurement, Reading }
 import ./sheet { Sheet }
@@ -27,11 +29,14 @@ pub fn plot_of(visits: [Str], row_size: Size = 100) -> Plot {
   plot
 }
 
+pub fn pasted(text: Str) -> Plot { plots_in(paste.read(text))[0] }
+
 pub fn measured(tree: Size, text: Str) -> Measurement {
   Measurement {
     tree,
     line: tree + 2,
     text,
+    is_girth: false,
     reading: Reading.from_cm(text.to_float() else 0.0) else :dead,
   }
 }

@@ -34,6 +34,7 @@ fn assemble(name: Str, records: [Record]) -> Plot {
         tree,
         line: record.line,
         text: record.text,
+        is_girth: record.is_girth,
         reading: record.reading,
       })
     }

@@ -15,6 +15,7 @@ pub data Record {
   date: Date,
   line: Int,
   text: Text,
+  is_girth: Bool,
   reading: Reading,
 }
 
@@ -195,7 +196,18 @@ fn Layout.records(self, line: Line) -> List<Record> {
     reading = cells.read_reading(if is_dead { status } else { value }, column.is_girth)
       else fail line.problem("“{value}” isn’t a size in centimeters, or “dead”.")
     date = column.date else @date(line)
-    records.push(Record { plot, row, position, number, date, line: line.number, text, reading })
+    records.push(Record {
+      plot,
+      row,
+      position,
+      number,
+      date,
+      line: line.number,
+      text,
+      is_girth: column.is_girth,
+      reading,
+    })
+
     if is_dead { break }
   }
 

@@ -1,5 +1,6 @@
 // What a crew can write down about a tree, and the ways in which that can be corrected.
 import json { Json }
+import ./cells { read_reading }
 
 pub const pi = 3.141592653589793
 
@@ -41,27 +42,56 @@ pub type Slip =
 pub Slip is Json
 
 // Returns what the crew would have meant, or none if this slip can't have led to `written`.
-pub fn Slip.undo(self, written: Reading) -> Reading? {
-  cm = try written.cm()
-  Reading.from_cm(match self {
-    :girth_as_diameter => (cm / pi).round_to(1)
-    :diameter_as_girth => (cm * pi).round_to(1)
-    :ten_times => cm / 10.0
-    :hundred_times => cm / 100.0
-    :one_tenth => cm * 10.0
-    :digits_reversed => try exchange_tens_and_units(cm)
-  })
+pub fn Slip.undo(self, written: Measurement) -> Reading? {
+  cm = try written.reading.cm()
+  match self {
+    :girth_as_diameter if written.is_girth => none
+    :girth_as_diameter => Reading.from_cm((cm / pi).round_to(1))
+    :diameter_as_girth if written.is_girth => read_reading(written.text, false)
+    :diameter_as_girth => Reading.from_cm((cm * pi).round_to(1))
+    else => read_reading(try @rewrite(written.text), written.is_girth)
+  }
 }
 
-fn exchange_tens_and_units(cm: F64) -> F64? {
-  whole = try cm.floor().to_int(10, 99)
-  (tens, units) = (whole / 10, whole % 10)
-  if tens == units { return none }
-  cm + F64(9 * (units - tens))
+// The number with its decimal mark or its digits put right. This works on the text, so that the
+// result is converted and rounded just once, as a pasted number is.
+pub fn Slip.rewrite(self, number: Str) -> Text? {
+  mark = if number.has(',') { "," } else { "." }
+  (whole, decimals) = number.cut_text(mark)
+  fraction = decimals else ""
+  rewritten = match self {
+    :ten_times => with_point_moved(whole, fraction, -1)
+    :hundred_times => with_point_moved(whole, fraction, -2)
+    :one_tenth => with_point_moved(whole, fraction, 1)
+    :digits_reversed => spell(try exchange_tens_and_units(whole), fraction)
+    :girth_as_diameter | :diameter_as_girth => return none
+  }
+
+  rewritten.replace(".", mark)
+}
+
+fn with_point_moved(whole: Str, fraction: Str, places: Int) -> Text {
+  zeros = "0".repeat(places.abs())
+  digits = "{zeros}{whole}{fraction}{zeros}"
+  point = zeros.size + whole.size + places
+  spell(digits[..point], digits[point..])
+}
+
+const zero = ascii_set("0")
+
+fn spell(whole: Str, fraction: Str) -> Text {
+  "{whole.trim_start_chars(zero).pad_start(1, fill: '0')}.{fraction}0".without_trailing_zeros()
+}
+
+fn exchange_tens_and_units(whole: Str) -> Text? {
+  digits = whole.trim_start_chars(zero)
+  if digits.size != 2 or digits[0] == digits[1] { return none }
+  "{digits[1..]}{digits[..1]}"
 }
 
 // One value from the paste. `tree` is the place in its plot of the tree that it was written for.
-pub data Measurement { tree: Size, line: Int, text: Text, reading: Reading }
+// `text` is a girth if it came from a girth column, but `reading` is always a diameter.
+pub data Measurement { tree: Size, line: Int, text: Text, is_girth: Bool, reading: Reading }
 
 pub type Correction = undone(Slip) | set_aside | remeasured(Reading)
 
@@ -72,7 +102,7 @@ pub data Entry { original: Measurement? = none, correction: Correction? = none }
 pub fn Entry.reading(self) -> Reading? {
   correction = @correction else return @original?.reading
   match correction {
-    :undone(slip) => slip.undo(try @original?.reading)
+    :undone(slip) => slip.undo(try @original)
     :set_aside => none
     :remeasured(reading) => reading
   }

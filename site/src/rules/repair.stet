@@ -66,10 +66,11 @@ fn Change.make(self, edit sheet: Sheet) {
     :swap(a, b) => sheet.swap(a, b)
     :shift(first, last, direction) => sheet.shift(first, last, direction)
     :undo(first, last, slip) => for tree in first..=last {
-      // Dead trees, blanks and values that were corrected before are passed over.
+      // Blanks, values that were corrected before and those that can't have this slip are passed
+      // over.
       entry = sheet.entries[tree]
       original = entry.original else continue
-      if entry.correction is none and slip.undo(original.reading) is not none {
+      if entry.correction is none and slip.undo(original) is not none {
         sheet.correct(tree, :undone(slip))
       }
     }

@@ -1,6 +1,4 @@
-import ./helpers { measured, plot_of, values }
-import ./inventory { plots_in }
-import ./paste
+import ./helpers { measured, pasted, plot_of, values }
 
 test "tags can be swapped for a run of visits" {
   swap = Repair { change: :swap(0, 2), first_visit: 1, last_visit: 2 }
@@ -38,8 +36,6 @@ test "a repair doesn't fit a plot that lacks its trees or its visit" {
   expect not Repair.at(0, :swap(0, 2)).fits(plot)
   expect not Repair.at(1, :swap(0, 1)).fits(plot)
 }
-
-fn pasted(text: Str) -> Plot { plots_in(paste.read(text))[0] }
 
 // Writes `digits` with that many of them after the point, and no needless zeros.
 fn spelled(digits: Int, places: Int) -> Text {

@@ -2,7 +2,7 @@
 fn sheet_of(tree_count: Size, written: [(Size, Str)]) -> Sheet {
   var sheet = Sheet(tree_count)
   for line, (tree, text) in written {
-    sheet.write(Measurement { tree, line, text, reading: :dead })
+    sheet.write(Measurement { tree, line, text, is_girth: false, reading: :dead })
   }
 
   sheet

@@ -1,7 +1,7 @@
 // Says in words what's odd, what might explain it, and what was decided.
 import ./oddity { Oddity }
 import ./plot { Plot }
-import ./reading { Reading, Slip }
+import ./reading { Measurement, Reading, Slip }
 import ./repair { Repair }
 import ./review { Decision }
 
@@ -107,10 +107,10 @@ pub fn repair_effect(plot: Plot, repair: Repair) -> Text {
       "each value moves one tree on, and the last goes to tree {plot.trees[first].tag}"
     :shift(_, last, :back) =>
       "each value moves one tree back, and the first goes to tree {plot.trees[last].tag}"
-    :undo(first, last, slip) if first == last => {
-      written = plot.reading(first, visit) else :dead
-      "{written.label()} {arithmetic(slip)} is {with_unit(slip.undo(written))}"
-    }
+    :undo(first, last, slip) if first == last =>
+      slip_effect(slip, plot.entry(first, visit).original else panic("a blank has no slips"))
+    :undo(_, _, :girth_as_diameter) if touches_a_girth(plot, repair) =>
+      "each value that isn’t from a girth column is divided by π"
     :undo(_, _, slip) => "each value is {arithmetic(slip)}"
     :set_aside(tree) => "“{with_unit(plot.reading(tree, visit))}” is set aside, leaving a blank"
     :duplicate(tree, spare, keeps_spare, other) => {
@@ -121,6 +121,25 @@ pub fn repair_effect(plot: Plot, repair: Repair) -> Text {
   }
 
   "In {repair_visits(plot, repair)}, {effect}."
+}
+
+fn touches_a_girth(plot: Plot, repair: Repair) -> Bool {
+  repair.change.trees().any(tree => plot.entry(tree, repair.first_visit).original?.is_girth == true)
+}
+
+fn slip_effect(slip: Slip, written: Measurement) -> Text {
+  diameter = with_unit(slip.undo(written))
+  if not written.is_girth {
+    // Multiplying brings out digits that a label rounds away.
+    is_finer =
+      slip is :one_tenth and written.text.replace(",", ".").to_float() != written.reading.cm()
+    number = if is_finer { written.text } else { written.reading.label() }
+    return "{number} {arithmetic(slip)} is {diameter}"
+  }
+
+  girth = slip.rewrite(written.text)
+    else return "{written.text} isn’t a girth, but a diameter of {diameter}"
+  "the girth {written.text} {arithmetic(slip)} is {girth}, a diameter of {diameter}"
 }
 
 pub fn decision(plot: Plot, decided: Decision) -> Text {

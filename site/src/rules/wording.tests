@@ -1,4 +1,5 @@
 import ./explain { explain }
+import ./helpers { pasted }
 import ./inventory { plots_of }
 import ./paste
 import ./review { Review, Verdict }
@@ -44,4 +45,12 @@ test "the first explanations find every mistake that was planted in the sample" 
     Tree 41 grew 3.5-fold: 16.5 cm in 2025, then 57.2 cm in 2026.
       Girth entered as diameter, all of row 6. In 2026, each value is divided by π.
     """
+}
+
+test "an effect says just what will be done to the numbers" {
+  plot = pasted("tree,year,cap,dap\n1,2024,,1.525\n2,2024,47,")
+  expect repair_effect(plot, Repair.at(0, :undo(0, 0, :one_tenth)))
+    == "In 2024, 1.525 multiplied by 10 is 15.25 cm."
+  expect repair_effect(plot, Repair.at(0, :undo(0, 1, :girth_as_diameter)))
+    == "In 2024, each value that isn’t from a girth column is divided by π."
 }
