@@ -27,6 +27,7 @@ The brief doesn't settle these, so a forester should check the answers.
 - **Does the ranking suit real plots?** Its weights were set by judgment, and tried only on simulated plots. A fit compares the explanations that were tried with each other. It isn't the chance that one is true.
 - **Which date does a remeasurement belong to?** It stands in for the latest visit's value, so a crew that goes back months later will overstate growth.
 - **What happens at the end of a slipped row?** A shift stays within one planting row. The value that's pushed off one end, usually a blank or a dead tree's mark, fills the gap at the other, so that nothing is lost.
+- **What becomes of a repair to a girth that an earlier version saved?** The verdict is kept, but it's worked out by today's rules, so it may give another diameter or do nothing. The page lists such verdicts when it opens, for you to check.
 - **What is plot growth?** It's the mean yearly gain in diameter and basal area of the trees that were alive at both visits. There are no heights, volumes or figures per hectare, and a tree has one stem.
 
 ## The rules, and what's proved
@@ -60,7 +61,7 @@ Everything else is only tested too: finding oddities, the ranking, the arithmeti
 - A date is 2025-03-17 or 17/03/2025, and a year alone means 1 July. A visit takes in the 30 days after its first date.
 - A dead tree is 0, dead, x, morta, morto, m, falha or f.
 - A line that can't be read stops the whole paste. Columns that aren't used are named, and aren't in the downloads.
-- A new paste replaces the old one. A plot keeps its verdicts if it has the same trees, and the same values at the visits that it had before. You're warned first if any would be lost.
+- A new paste replaces the old one. A plot keeps its verdicts if it has the same trees, and the same values at the visits that it had before, both as written and as repaired. You're warned first if any would be lost.
 - If work that an earlier version saved is now read differently or refused, the page says so until your next verdict or paste. Your text is still there to mend, and only the plots that read the same keep their verdicts.
 
 **The queue**

@@ -124,6 +124,13 @@ view ReopenedWarning(reopened: Reopened) {
       <button on.click={start_pasting()}>"Open your text"</button>
     </div>
   }
+  if not reopened.reworked.is_empty() {
+    numbers = reopened.reworked.map(index => "{index + 1}").join(", ")
+    <p class="alert warning reopened" role="alert">
+      "Repairs now start from the number as the crew wrote it, which changes what some of yours do. "
+      "Check these verdicts against the records, and take back any that’s wrong: No. {numbers}."
+    </p>
+  }
 }
 
 view NextSteps() {

@@ -1,6 +1,6 @@
 import json
 import test_tabs { BrowserTab, css, open_tab }
-import ./helpers { open_with }
+import ./helpers { open_with, rows_of }
 
 with test_tabs
 
@@ -70,6 +70,21 @@ test "older work that's now refused shows no results, and can be mended" {
   tab.click("Check these visits")
   expect tab.is_visible("Records") and tab.is_visible("Tree 1 shrank by 4.0 cm")
   expect tab.count(css(".alert")) == 0
+}
+
+test "an older repair is kept, and she's told if it now gives another diameter" {
+  (column, written, slip, diameter, is_told) = each(
+    ("CAP", "4.6", "one_tenth", "14.64 | Misplaced decimal | Clear", true),
+    ("CAP", "46", "girth_as_diameter", "14.64 |  | Clear", true),
+    ("CAP", "14.6", "diameter_as_girth", "14.6 | Diameter entered as girth | Clear", false),
+    ("DAP", "41.6", "digits_reversed", "14.6 | Two digits reversed | Clear", false),
+  )
+  repair = `{"repair":{"change":{"undo":[0,0,"` + slip + `"]},"first_visit":1,"last_visit":1}}`
+  tab = open_saved("tree,2024,{column} 2025\n1,12,{written}", [verdict_in("1", decision: repair)])
+  expect tab.is_visible("Verdicts 1")
+  expect tab.has_text(css("main"), "take back any that’s wrong: No. 1.") == is_told
+  tab.click("Records")
+  expect rows_of(tab, ".records")[1] == "1 | 1 | 2025 | {written} | {diameter}"
 }
 
 test "new work isn't taken for older work" {

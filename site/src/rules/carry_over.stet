@@ -1,12 +1,17 @@
 // Decides which verdicts outlast a new paste, such as one that adds this year's visit.
 import ./plot { Plot, Visit }
 import ./reading { Reading }
-import ./review { Verdict }
+import ./review { Review, Verdict }
 
 // A verdict names trees and visits by index, so it only carries over to a plot that has the same
-// trees, and the same values at every visit that it had before.
+// trees, and the same values at every visit that it had before. That goes for the repaired values
+// too, since a girth and its diameter read the same, but have different digits to reverse.
 pub fn carried_over(verdicts: [Verdict], before: [Plot], after: [Plot]) -> List<Verdict> {
-  intact = before.filter(earlier => after.any(later => continues(later, earlier)))
+  intact = before.filter(earlier => {
+    later = after.first_where(later => continues(later, earlier)) else return false
+    continues(Review(later, verdicts).cleaned, Review(earlier, verdicts).cleaned)
+  })
+
   verdicts.filter(verdict => intact.any(plot => verdict.fits(plot)))
 }
 
@@ -21,6 +26,6 @@ fn continues(later: Plot, earlier: Plot) -> Bool {
 }
 
 // Line numbers are left out, since new lines may have been put in between.
-fn contents(visit: Visit) -> List<(Size, Reading)?> {
-  visit.sheet.entries.map(entry => entry.original.map(it => (it.tree, it.reading)))
+fn contents(visit: Visit) -> List<(Size, Reading?)?> {
+  visit.sheet.entries.map(entry => entry.original.map(it => (it.tree, entry.reading())))
 }

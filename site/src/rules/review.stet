@@ -45,7 +45,7 @@ pub fn Verdict.fits(self, plot: Plot) -> Bool {
   }
 }
 
-fn Review.decide(edit self, verdict: Verdict) {
+pub fn Review.decide(edit self, verdict: Verdict) {
   require verdict.fits(@cleaned)
   claim @written == old @written
 
