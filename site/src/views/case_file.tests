@@ -36,3 +36,24 @@ test "a girth is repaired as the crew wrote it" {
     "1 | 2 | 2025 | {written} | {diameter} | {title} | Clear",
   ]
 }
+
+fn open_young_plot(second_tree: Str) -> BrowserTab {
+  open_with(
+    "tree,2024,2025\n1,8.0,11.1\n2,{second_tree}\n3,9.0,12.5\n4,8.2,11.4\n5,8.8,12.2\n6,8.4,11.7"
+  )
+}
+
+test "an ordinary tree that shrank is for the crew to check, though she may still accept" {
+  tab = open_young_plot("8.6,4.9")
+  expect tab.is_visible("Tree 2 shrank by 3.7 cm")
+  expect tab.texts(css(".verdict-buttons .primary")) == ["Order remeasurement"]
+  tab.click("Accept this repair")
+  expect tab.is_visible("Tree 2: Girth entered as diameter (2024)")
+}
+
+test "a first value that's far too large is still for her to repair" {
+  tab = open_young_plot("27.0,11.9")
+  expect tab.texts(css(".explanation strong"))[0] == "Girth entered as diameter"
+  expect tab.texts(css(".effect")) == ["In 2024, 27.0 divided by π is 8.6 cm. That clears 1 tree."]
+  expect tab.texts(css(".verdict-buttons .primary")) == ["Accept this repair"]
+}
