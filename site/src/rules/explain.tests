@@ -1,5 +1,6 @@
 import random { Rng }
-import ./helpers { measured, plot_of, values }
+import ./helpers { measured, pasted, plot_of, values }
+import ./reading { Slip }
 import ./repair { Change }
 
 fn ranked(plot: Plot) -> List<Explanation> {
@@ -114,4 +115,51 @@ test "honest plots raise almost no alarms" {
   var rng = random.new(7), alarms = 0
   for _ in 0..50 { alarms += Review(written(grow(edit rng)), []).queue().size }
   expect alarms <= 2
+}
+
+// Whether Accept would be highlighted for this repair, if it fitted perfectly.
+fn could_convince(plot: Plot, change: Change, visit: Size = 0) -> Bool {
+  Explanation { repair: Repair.at(visit, change), fit: 1.0, cleared: 1, left_odd: 0 }.is_convincing(
+    plot
+  )
+}
+
+type Millimeters = Int where 10 <= it <= 300
+
+test "however well it fits, no slip is urged on the first of two diameters if that's ordinary" (
+  first: Millimeters,
+  others: List<Millimeters>,
+  slip: Slip,
+) {
+  sizes = (others + [first]).sorted()
+  twice_median = sizes[(sizes.size - 1) / 2] + sizes[sizes.size / 2]
+  is_ordinary = twice_median <= 4 * first <= 3 * twice_median
+
+  (history, visit) = each(("? 5", 0), ("_ ? 5", 1), ("? _ 5", 0), ("? 5 x", 0), ("x ? 5", 1))
+  rest = others.map(size => " {F64(size) / 10.0}").join("")
+  visits = history.replace("?", "{F64(first) / 10.0}").split_text(" ").map(own => Text(own) + rest)
+  plot = plot_of(visits.map(text => text[..]))
+  expect could_convince(plot, :undo(0, 0, slip), visit: visit) == not is_ordinary
+}
+
+test "half and one and a half times the median are both ordinary" {
+  (column, median, first, is_ordinary) = each(
+    ("DAP", "8.2", "4.09", false),
+    ("DAP", "8.2", "4.1", true),
+    ("DAP", "8.2", "12.3", true),
+    ("DAP", "8.2", "12.31", false),
+    ("CAP", "40", "60", true),
+    ("CAP", "40", "60.1", false),
+    ("CAP", "42", "21", true),
+    ("CAP", "42", "20.9", false),
+  )
+  plot = pasted("tree,{column} 2024,2025\n1,{first},5\n2,{median},15\n3,{median},15")
+  expect could_convince(plot, :undo(0, 0, :ten_times)) == not is_ordinary
+}
+
+test "a second diameter, the first of three or a whole row can still be urged" {
+  slip = Slip.girth_as_diameter
+  expect could_convince(plot_of(["9 9", "9 9"]), :undo(0, 0, slip), visit: 1)
+  expect could_convince(plot_of(["9 9", "4 11", "5 13"]), :undo(0, 0, slip))
+  expect could_convince(plot_of(["27 27", "11 11"]), :undo(0, 1, slip))
 }
