@@ -70,6 +70,7 @@ Everything else is only tested too: finding oddities, the ranking, the arithmeti
 - Swaps are tried with the 24 nearest trees, for one visit or from that visit on. With only two visits, the first one's order is trusted.
 - Reversed digits and a misplaced decimal are put right in the number as the crew wrote it, which is then read as if it had been pasted. So 64 under CAP becomes 46, a diameter of 14.64 cm.
 - A value from a girth column is never repaired as "Girth entered as diameter", even after it has been moved, and that repair of a row or a plot passes over it. "Diameter entered as girth" takes it just as it was written.
+- Where a tree has only two diameters, and the first is from half to one and a half times its visit's median, both included, **Accept** is never highlighted for a girth, decimal or digits repair of that first value alone. **Order remeasurement** is, and you can still accept the repair. The median is of all that visit's diameters as they now stand, however few.
 - Keeping a value answers that one oddity, so the tree may come up again for another. A tree that was written twice can't be kept as it is.
 - A remeasured tree returns to the queue if it still looks odd.
 - A verdict can be taken back, unless a later one is about the same trees.

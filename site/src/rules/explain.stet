@@ -1,7 +1,7 @@
 // Tries each candidate repair, and ranks them by fit. The costs here are negative log likelihoods,
 // so one more point makes a story about a third as likely. They were set by judgment.
 import ./candidates { candidates }
-import ./norms { Norms }
+import ./norms { Norms, median }
 import ./oddity { Oddity, is_measured_once, oddities_of }
 import ./plot { History, Plot }
 import ./repair { Repair }
@@ -18,6 +18,10 @@ const size_spread = 0.25
 // A runner-up of the same kind is shown if its fit is at least this.
 const rival_fit = 0.1
 const convincing_fit = 0.75
+
+// A diameter is ordinary between these shares of its visit's median, both included.
+const min_ordinary = 0.5
+const max_ordinary = 1.5
 
 pub type Kind = swap | shift | girth | decimal | digits | stray | duplicate
 
@@ -41,7 +45,30 @@ pub data Explanation { repair: Repair, fit: F64, cleared: Int, left_odd: Int }
 // can still be measured again, while an older one can only be set aside.
 pub fn Explanation.is_convincing(self, plot: Plot) -> Bool {
   if @repair.change is :set_aside(_) and @repair.last_visit == plot.visits.size - 1 { return false }
+  if rewrites_ordinary_start(plot, @repair) { return false }
   @fit >= convincing_fit and @left_odd == 0
+}
+
+// With only two diameters, changing the first can make the growth fit when it's the second that's
+// wrong. So a first one that looks like the rest of the plot gets the benefit of the doubt.
+fn rewrites_ordinary_start(plot: Plot, repair: Repair) -> Bool {
+  :undo(tree, last, _) = repair.change else return false
+  has_diameter = plot.history(tree).map(reading => reading is some(:alive(_)))
+  tree == last
+    and has_diameter.count(it => it) == 2
+    and has_diameter.find(true) == repair.first_visit
+    and is_ordinary(plot, tree, repair.first_visit)
+}
+
+// This counts in whole hundredths, so that the limits are exact. A girth's diameter was rounded to
+// one of those, which mustn't push it over a limit.
+fn is_ordinary(plot: Plot, tree: Size, visit: Size) -> Bool {
+  sizes = plot.all_trees().map(it => plot.cm(it, visit).map(cm => (cm * 100.0).round()))
+  size = sizes[tree] else return false
+  middle = median(sizes.filter_map(it => it))
+  rounding = if plot.entry(tree, visit).original?.is_girth == true { 0.5 } else { 0.0 }
+  size + rounding >= min_ordinary * (middle - rounding)
+    and size - rounding <= max_ordinary * (middle + rounding)
 }
 
 data Trial { repair: Repair, cost: F64, cleared: Int = 0, left_odd: Int = 0 }
