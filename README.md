@@ -44,8 +44,11 @@ The rules are in site/src/rules. The proofs cover calls that return, and don't s
    - the field list has exactly the waiting trees.
 
    Replaying the saved verdicts, and working out the means and errors, are only tested.
+5. **The order of the columns never decides which is the plot, the tree, the date or the diameter.** It's proved that the same headings come out best, or tie, in any order. Telling what a heading's words mean, reading the column under the best one and refusing a tie are only tested.
+6. **A value from a girth column is never repaired as "Girth entered as diameter".** It's proved that, whatever the verdicts, no value that's marked as a girth has that repair. Marking it as it's pasted, and leaving that explanation off the list, are only tested.
+7. **Undoing reversed digits or a misplaced decimal gives the same diameter as pasting the right number would have.** This is only tested, on generated girths and diameters.
 
-Everything else is only tested too: finding oddities, the ranking, the arithmetic of each correction, saving, the downloads and all that's drawn. On simulated plots with one planted mistake, where anything is flagged, the first explanation restores the truth for at least 90% of swaps, 70% of shifts and 95% of girths and decimals. A swap between trees of about the same size isn't noticed.
+Everything else is only tested too: finding oddities, the ranking, which button is highlighted, the arithmetic of each correction, saving, the downloads and all that's drawn. On simulated plots with one planted mistake, where anything is flagged, the first explanation restores the truth for at least 90% of swaps, 70% of shifts and 95% of girths and decimals. A swap between trees of about the same size isn't noticed.
 
 ## Other things you'll notice
 

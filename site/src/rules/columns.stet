@@ -35,9 +35,29 @@ fn stands_for(title: Str, heading: Heading) -> Bool {
   cells.read_heading(title) == heading and not is_barred(title)
 }
 
+spec fn is_best(title: Text, titles: [Text], heading: Heading) -> Bool {
+  stands_for(title, heading)
+    and every other in titles { not stands_for(other, heading) or rank(title) <= rank(other) }
+}
+
 // The titles that stand for `heading`, and that no other outranks. Two or more are a tie.
 pub fn best_for(titles: [Text], heading: Heading) -> List<Text> {
+  claim every title: Text {
+    result.count_of(title)
+      == if is_best(title, titles, heading) { titles.count_of(title) } else { 0 }
+  }
+
   rivals = titles.filter(title => stands_for(title, heading))
   best = rivals.map(title => rank(title)).min()
   rivals.filter(title => rank(title) == best)
+}
+
+// The same titles come out best, and so tie or don't, in whatever order the columns are.
+pub proof fn order_never_decides(titles: [Text], reordered: [Text], heading: Heading) {
+  require is_permutation(titles, reordered)
+  claim is_permutation(best_for(titles, heading), best_for(reordered, heading))
+
+  prove every title: Text {
+    is_best(title, titles, heading) == is_best(title, reordered, heading)
+  }
 }

@@ -66,7 +66,7 @@ fn is_ordinary(plot: Plot, tree: Size, visit: Size) -> Bool {
   sizes = plot.all_trees().map(it => plot.cm(it, visit).map(cm => (cm * 100.0).round()))
   size = sizes[tree] else return false
   middle = median(sizes.filter_map(it => it))
-  rounding = if plot.entry(tree, visit).original?.is_girth == true { 0.5 } else { 0.0 }
+  rounding = if plot.entry(tree, visit).is_girth() { 0.5 } else { 0.0 }
   size + rounding >= min_ordinary * (middle - rounding)
     and size - rounding <= max_ordinary * (middle + rounding)
 }

@@ -108,6 +108,13 @@ pub fn Entry.reading(self) -> Reading? {
   }
 }
 
+pub fn Entry.is_girth(self) -> Bool { @original?.is_girth == true }
+
+// A girth is divided by π when it's pasted.
+pub spec fn Entry.is_divided_twice(self) -> Bool {
+  @is_girth() and @correction is some(:undone(:girth_as_diameter))
+}
+
 pub fn Entry.is_blank(self) -> Bool { @original is none and @correction is none }
 
 pub fn Entry.is_remeasured(self) -> Bool { @correction is some(:remeasured(_)) }

@@ -9,7 +9,12 @@ import ./review { Review, Verdict }
 
 // `kept` has the verdicts that still hold, and `lost` counts the rest. `reworked` has the index in
 // `kept` of each repair that now has a different result.
-pub data Reopened { is_read_differently: Bool, kept: List<Verdict>, lost: Int, reworked: List<Size> }
+pub data Reopened {
+  is_read_differently: Bool,
+  kept: List<Verdict>,
+  lost: Int,
+  reworked: List<Size>,
+}
 
 pub fn reopen(text: Str, verdicts: [Verdict]) -> Reopened {
   before = plots_in(paste.read(text, choice: :leftmost))

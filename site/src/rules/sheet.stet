@@ -14,6 +14,8 @@ pub type Sheet {
   claim every measurement: Measurement {
     @entries.count(entry => entry.original == measurement) == @originals.count_of(measurement)
   }
+  // Wherever a value from a girth column has been moved, it's never taken for a girth again.
+  claim every entry in @entries { not entry.is_divided_twice() }
 
 pub fn Sheet.new(tree_count: Size) -> Sheet {
   claim result.tree_count == tree_count and result.originals.is_empty()
@@ -86,6 +88,7 @@ pub fn Sheet.shift(edit self, first: Size, last: Size, direction: Direction) {
 
 pub fn Sheet.correct(edit self, slot: Size, correction: Correction) {
   require slot < @entries.size
+  proved require not Entry { ..@entries[slot], correction }.is_divided_twice()
   claim @keeps_originals_of(old self)
   claim @entries[slot] == Entry { ..(old @entries)[slot], correction }
   claim every other in 0..@entries.size {

@@ -124,7 +124,7 @@ pub fn repair_effect(plot: Plot, repair: Repair) -> Text {
 }
 
 fn touches_a_girth(plot: Plot, repair: Repair) -> Bool {
-  repair.change.trees().any(tree => plot.entry(tree, repair.first_visit).original?.is_girth == true)
+  repair.change.trees().any(tree => plot.entry(tree, repair.first_visit).is_girth())
 }
 
 fn slip_effect(slip: Slip, written: Measurement) -> Text {
