@@ -7,7 +7,8 @@ import ./review { Review, Verdict }
 // trees, and the same values at every visit that it had before. That goes for the repaired values
 // too, since a girth and its diameter read the same, but have different digits to reverse.
 pub fn carried_over(verdicts: [Verdict], before: [Plot], after: [Plot]) -> List<Verdict> {
-  intact = before.filter(earlier => {
+  judged = before.filter(plot => verdicts.any(verdict => verdict.fits(plot)))
+  intact = judged.filter(earlier => {
     later = after.first_where(later => continues(later, earlier)) else return false
     continues(Review(later, verdicts).cleaned, Review(earlier, verdicts).cleaned)
   })
