@@ -9,8 +9,9 @@ pub data Tree { tag: Text, row: Int, position: Int }
 pub data Visit { date: Date, label: Text, sheet: Sheet }
 
 // The trees are in order by row and then position, and the visits by date. Elsewhere, a tree or a
-// visit is known by its index here.
+// visit is known by its index here. Every visit's sheet has a slot for each tree.
 pub data Plot { name: Text, trees: List<Tree>, visits: List<Visit> }
+  where visits.all(visit => visit.sheet.tree_count == trees.size)
 
 // One tree's reading at each visit.
 pub type History = List<Reading?>

@@ -1,7 +1,7 @@
 // The changes that a forester can accept, and what each does to a plot's sheets.
 import json { Json }
 import ./plot { Plot }
-import ./reading { Slip }
+import ./reading { Correction, Entry, Slip }
 import ./sheet { Direction, Sheet }
 
 // A `duplicate` settles a tree that was written twice. The tree keeps one of the two values, and
@@ -23,12 +23,26 @@ pub fn Repair.at(visit: Size, change: Change) -> Repair {
   Repair { change, first_visit: visit, last_visit: visit }
 }
 
+pub spec fn Change.names(self, tree: Size) -> Bool {
+  match self {
+    :swap(a, b) => tree == a or tree == b
+    :shift(first, last, _) | :undo(first, last, _) => first <= tree <= last
+    :set_aside(named) => tree == named
+    :duplicate(named, _, _, other) => tree == named or other == tree
+  }
+}
+
 // The trees whose values it may alter.
 pub fn Change.trees(self) -> List<Size> {
+  claim every tree: Size { result.has(tree) == @names(tree) }
+
   match self {
     :swap(a, b) => [a, b]
-    :shift(first, last, _) | :undo(first, last, _) =>
-      List.filled_by(last - first + 1, i => first + i)
+    :shift(first, last, _) | :undo(first, last, _) => {
+      trees: List<Size> = List.filled_by(last - first + 1, i => first + i)
+      prove every tree in first..last + 1 { trees[tree - first] == tree }
+      trees
+    }
     :set_aside(tree) | :duplicate(tree, _, _, none) => [tree]
     :duplicate(tree, _, _, some(other)) => [tree, other]
   }
@@ -36,6 +50,10 @@ pub fn Change.trees(self) -> List<Size> {
 
 // Each pair is the tree that a value would leave, and the tree that would get it.
 pub fn Change.moves(self) -> List<(Size, Size)> {
+  claim if self is :swap(..) | :shift(..) {
+    every move in result { @source(move.1) == move.0 }
+  }
+
   match self {
     :swap(a, b) => [(a, b), (b, a)]
     :shift(first, last, direction) =>
@@ -53,13 +71,49 @@ fn Change.fits(self, sheet: Sheet) -> Bool {
     :shift(first, last, _) | :undo(first, last, _) => first <= last < trees
     :set_aside(tree) => tree < trees
     :duplicate(tree, spare, _, other) =>
-      tree < trees <= spare < sheet.entries.size and (other else tree) < trees
+      tree < trees <= spare < sheet.entries.size and (other else tree) < trees and other != tree
   }
+}
+
+// The slot whose entry the change brings to `slot`.
+spec fn Change.source(self, slot: Int) -> Int {
+  match self {
+    :swap(a, b) if slot == a => b
+    :swap(a, b) if slot == b => a
+    :shift(first, last, :forward) if slot == first => last
+    :shift(first, last, :forward) if first < slot <= last => slot - 1
+    :shift(first, last, :back) if slot == last => first
+    :shift(first, last, :back) if first <= slot < last => slot + 1
+    :duplicate(tree, spare, keeps_spare, other) => {
+      (kept, rest) = if keeps_spare { (spare, tree) } else { (tree, spare) }
+      if slot == tree { return kept }
+      if slot == other { return rest }
+      if slot == spare { other else rest } else { slot }
+    }
+    else => slot
+  }
+}
+
+// What `slot` holds once the change has been made to these entries.
+spec fn Change.outcome(self, entries: [Entry], slot: Int) -> Entry {
+  entry = entries.get(@source(slot)) else Entry {}
+  correction: Correction = match self {
+    :undo(first, last, slip) if first <= slot <= last and can_undo(slip, entry) => :undone(slip)
+    :set_aside(aside) | :duplicate(_, aside, _, none) if slot == aside => :set_aside
+    else => return entry
+  }
+
+  Entry { ..entry, correction }
+}
+
+spec fn can_undo(slip: Slip, entry: Entry) -> Bool {
+  entry.correction is none and entry.original is some(written) and slip.undo(written) is not none
 }
 
 fn Change.make(self, edit sheet: Sheet) {
   require @fits(sheet)
   claim sheet.keeps_originals_of(old sheet)
+  claim every slot, entry in sheet.entries { entry == @outcome((old sheet).entries, slot) }
   claim if self is :swap(..) | :shift(..) { is_permutation(sheet.entries, old sheet.entries) }
 
   match self {
@@ -92,16 +146,40 @@ pub fn Repair.fits(self, plot: Plot) -> Bool {
 }
 
 pub spec fn keeps_originals(after: Plot, before: Plot) -> Bool {
-  after.trees == before.trees
+  after.name == before.name
+    and after.trees == before.trees
     and after.visits.size == before.visits.size
     and every visit in 0..after.visits.size {
-      after.visits[visit].sheet.keeps_originals_of(before.visits[visit].sheet)
+      after.visits[visit].date == before.visits[visit].date
+        and after.visits[visit].label == before.visits[visit].label
+        and after.visits[visit].sheet.keeps_originals_of(before.visits[visit].sheet)
     }
+}
+
+// What a visit's `slot` holds after the repair, if that visit had these entries.
+pub spec fn Repair.outcome(self, visit: Int, entries: [Entry], slot: Int) -> Entry {
+  require 0 <= slot < entries.size
+
+  if @first_visit <= visit <= @last_visit { @change.outcome(entries, slot) } else { entries[slot] }
 }
 
 pub fn Repair.apply(self, edit plot: Plot) {
   require @fits(plot)
   claim keeps_originals(plot, old plot)
+
+  // Each slot of each visit gets just what the repair says, so other visits stay as they were.
+  claim every visit in 0..plot.visits.size {
+    every slot, entry in plot.visits[visit].sheet.entries {
+      entry == @outcome(visit, (old plot).visits[visit].sheet.entries, slot)
+    }
+  }
+
+  // No repair touches a tree that it doesn't name.
+  claim every visit in 0..plot.visits.size {
+    every tree in 0..plot.trees.size {
+      @change.names(tree) or plot.entry(tree, visit) == (old plot).entry(tree, visit)
+    }
+  }
 
   // A swap or a shift leaves each visit with the very same entries, corrections and all.
   claim if @change is :swap(..) | :shift(..) {

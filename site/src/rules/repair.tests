@@ -37,6 +37,13 @@ test "a repair doesn't fit a plot that lacks its trees or its visit" {
   expect not Repair.at(1, :swap(0, 1)).fits(plot)
 }
 
+test "a tree's second value can't be given to that same tree" {
+  var plot = plot_of(["5 _"])
+  plot.visits[0].sheet.write(measured(0, "9"))
+  expect Repair.at(0, :duplicate(0, 2, false, 1)).fits(plot)
+  expect not Repair.at(0, :duplicate(0, 2, false, 0)).fits(plot)
+}
+
 // Writes `digits` with that many of them after the point, and no needless zeros.
 fn spelled(digits: Int, places: Int) -> Text {
   unit = Int(10).pow(places)
