@@ -34,6 +34,10 @@ pub fn Oddity.since(self) -> Size? {
 }
 
 pub fn oddities_of(plot: Plot, norms: Norms, tree: Size) -> List<Oddity> {
+  claim every oddity in result {
+    oddity.tree == tree and (oddity.since() else 0) <= oddity.visit < plot.visits.size
+  }
+
   var found = duplicates(plot, tree)
   history = plot.history(tree)
   for visit, reading in history {

@@ -4,7 +4,7 @@ import json { Json }
 import ./norms { Norms }
 import ./oddity { Oddity, oddities_of }
 import ./plot { Plot }
-import ./reading { Reading }
+import ./reading { Entry, Reading }
 import ./repair { Repair, keeps_originals }
 
 // `report` is what the crew found when it went back, which stands in for that visit's value.
@@ -22,12 +22,70 @@ pub type Review {
   kept: List<Oddity> = [],
 }
   claim keeps_originals(@cleaned, @written)
+  claim every tree, oddity in @orders { oddity.tree == tree and tree < @written.trees.size }
+
+pub spec fn Verdict.is_order(self, plot: Plot, tree: Size) -> Bool {
+  @decision is :remeasure and @oddity.tree == tree and @fits(plot)
+}
+
+pub spec fn Verdict.is_report(self, plot: Plot, tree: Size) -> Bool {
+  @decision is :report(..) and @oddity.tree == tree and @fits(plot)
+}
+
+// Whether the crew was sent to this tree, and hasn't reported on it since.
+pub spec fn waits(plot: Plot, verdicts: [Verdict], tree: Size) -> Bool {
+  any index, order in verdicts {
+    order.is_order(plot, tree)
+      and every later in index + 1..verdicts.size { not verdicts[later].is_report(plot, tree) }
+  }
+}
+
+// What a visit's `slot` holds after this verdict, if that visit had these entries.
+spec fn Verdict.outcome(self, visit: Int, entries: [Entry], slot: Int) -> Entry {
+  require 0 <= slot < entries.size
+
+  if @decision is :repair(repair) { return repair.outcome(visit, entries, slot) }
+  if @decision is :report(at, reading) and at == visit and slot == @oddity.tree {
+    return Entry { ..entries[slot], correction: :remeasured(reading) }
+  }
+
+  entries[slot]
+}
+
+// A visit's entries once each verdict that fits the plot has had its turn.
+pub spec fn replayed(plot: Plot, verdicts: [Verdict], visit: Int) -> [Entry] {
+  require 0 <= visit < plot.visits.size
+  claim result.size == plot.visits[visit].sheet.entries.size
+
+  last = verdicts.last() else return plot.visits[visit].sheet.entries
+  before = replayed(plot, verdicts[..verdicts.size - 1], visit)
+  if not last.fits(plot) { return before }
+  range_list(0, before.size).map(slot => last.outcome(visit, before, slot))
+}
 
 pub fn Review.new(plot: Plot, verdicts: [Verdict]) -> Review {
   claim result.written == plot
 
+  // No verdict that fits is skipped, and none has any effect but its own.
+  claim every tree: Size { result.is_awaiting(tree) == waits(plot, verdicts, tree) }
+  claim every index, visit in result.cleaned.visits {
+    visit.sheet.entries == replayed(plot, verdicts, index)
+  }
+
+  claim every oddity: Oddity {
+    result.is_kept(oddity) == any verdict in verdicts {
+      verdict.decision is :keep and verdict.oddity == oddity and verdict.fits(plot)
+    }
+  }
+
   var review = Review { written: plot, cleaned: plot }
-  for verdict in verdicts {
+  for done, verdict in verdicts {
+    invariant review.written == plot
+    invariant every index, visit in review.cleaned.visits {
+      visit.sheet.entries == replayed(plot, verdicts[..done], index)
+    }
+
+    prove verdict.fits(review.cleaned) == verdict.fits(plot)
     if verdict.fits(review.cleaned) { review.decide(verdict) }
   }
 
@@ -58,7 +116,17 @@ pub fn Review.decide(edit self, verdict: Verdict) {
     }
   }
 
+  claim every oddity: Oddity {
+    @is_kept(oddity)
+      == (old @is_kept(oddity) or (verdict.decision is :keep and verdict.oddity == oddity))
+  }
+
   claim if verdict.decision is :keep | :remeasure { @cleaned == old @cleaned }
+  claim every visit in 0..@cleaned.visits.size {
+    every slot, entry in @cleaned.visits[visit].sheet.entries {
+      entry == verdict.outcome(visit, (old @cleaned).visits[visit].sheet.entries, slot)
+    }
+  }
 
   oddity = verdict.oddity
   match verdict.decision {
@@ -74,20 +142,33 @@ pub fn Review.decide(edit self, verdict: Verdict) {
 
 pub fn Review.is_awaiting(self, tree: Size) -> Bool { @orders.has(tree) }
 
+pub fn Review.is_kept(self, oddity: Oddity) -> Bool { @kept.has(oddity) }
+
 // Whether it still needs a verdict.
 pub fn Review.is_open(self, oddity: Oddity) -> Bool {
-  not @is_awaiting(oddity.tree) and not @kept.has(oddity)
+  not @is_awaiting(oddity.tree) and not @is_kept(oddity)
 }
 
 // The first open oddity of each tree. Its later ones often have the same cause.
 pub fn Review.queue(self) -> List<Oddity> {
+  // An order that's given from the queue is never passed over when the verdicts are replayed.
+  claim every oddity in result {
+    Verdict { plot: @written.name, oddity, decision: :remeasure }.fits(@written)
+  }
+
   norms = Norms(@cleaned)
   @cleaned.all_trees().filter_map(tree => {
     oddities_of(@cleaned, norms, tree).first_where(oddity => @is_open(oddity))
   })
 }
 
+spec fn Verdict.names(self, tree: Size) -> Bool {
+  if @decision is :repair(repair) { repair.change.names(tree) } else { @oddity.tree == tree }
+}
+
 fn Verdict.trees(self) -> List<Size> {
+  claim every tree: Size { result.has(tree) == @names(tree) }
+
   :repair(repair) = @decision else return [@oddity.tree]
   repair.change.trees()
 }
@@ -95,6 +176,12 @@ fn Verdict.trees(self) -> List<Size> {
 // A verdict can't be taken back from under a later one about the same trees, since that one would
 // then fall on a measurement that the forester never judged.
 pub fn can_withdraw(verdicts: [Verdict], index: Size) -> Bool {
+  claim result
+    == (index < verdicts.size and every later in verdicts[index + 1..] {
+      later.plot != verdicts[index].plot
+        or every tree: Size { not (verdicts[index].names(tree) and later.names(tree)) }
+    })
+
   verdict = verdicts.get(index) else return false
   trees = Set.of(verdict.trees())
   verdicts[index + 1..].all(later => {

@@ -29,6 +29,13 @@ test "an ordered tree leaves the queue, and waits for the crew's report" {
   expect values(done.cleaned)[1] == "10.5 10 14"
 }
 
+test "a tree that's ordered again after a report waits again, whatever is decided in between" {
+  (order, report) = (on_tree(0, :remeasure), on_tree(0, :report(1, :alive(1900))))
+  between = each(on_tree(1, :repair(Repair.at(1, :swap(0, 1)))), on_tree(1, :report(1, :dead)))
+  review = Review(swapped(), [order, report, order, between])
+  expect review.is_awaiting(0) and not review.is_awaiting(1)
+}
+
 test "a verdict about another plot, or one that doesn't fit, does nothing" {
   verdict = each(Verdict { ..on_tree(0, :remeasure), plot: "B" }, on_tree(0, :report(2, :dead)))
   expect Review(swapped(), [verdict]) == Review(swapped(), [])
