@@ -58,7 +58,7 @@ pub live refusal: Problem? = if @plots.is_empty() {
 
 pub live reviews = @plots.map(plot => Review(plot, @verdicts))
 pub live queue = cases_in(@reviews)
-pub live awaiting_count = @reviews.sum(review => review.orders.size)
+pub live awaiting_count = @reviews.sum(review => review.awaiting_count())
 
 // Once the tree at this place has left the queue, the next one takes its turn.
 var place: (Size, Size) = (0, 0)

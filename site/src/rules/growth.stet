@@ -1,7 +1,7 @@
 // Estimates how much a plot grew from one visit to the next.
 import ./plot { Plot }
 import ./reading { Diameter, Reading, pi }
-import ./review { Review }
+import ./review { Review, Verdict, waits }
 
 // A tree that was alive and measured at both visits.
 pub data Survivor { tree: Size, from: Diameter, to: Diameter }
@@ -16,43 +16,72 @@ pub data Growth {
   unpaired: Int = 0,
 }
 
-// The growth up to `visit`, from the cleaned records.
-pub fn revised(review: Review, visit: Size) -> Growth {
-  require visit >= 1
-  spec plot = review.cleaned
+// Every tree that has both diameters and isn't waiting, once each and with those diameters.
+pub spec fn survivors_in(plot: Plot, review: Review, visit: Size) -> [Survivor] {
+  require 1 <= visit < plot.visits.size
 
-  // No tree that awaits remeasurement is in the estimate, and those trees have their own count.
-  claim every survivor in result.survivors { not review.is_awaiting(survivor.tree) }
-  claim result.awaiting == plot.all_trees().count(tree => review.is_awaiting(tree))
-
-  // Every other tree with two diameters is in it once, with those diameters, and nothing else is.
-  claim result.survivors == plot.all_trees().filter_map(tree => {
+  plot.all_trees().filter_map(tree => {
     match (plot.reading(tree, visit - 1), plot.reading(tree, visit)) {
       (some(:alive(from)), some(:alive(to))) if not review.is_awaiting(tree) =>
         some(Survivor { tree, from, to })
       else => none
     }
   })
+}
 
-  claim result.survivors.size + result.awaiting + result.dead + result.unpaired == plot.trees.size
+spec fn Growth.tree_count(self) -> Int { @survivors.size + @awaiting + @dead + @unpaired }
 
-  measure(review.cleaned, visit, tree => review.is_awaiting(tree))
+// The growth up to `visit`, from the cleaned records.
+pub fn revised(review: Review, visit: Size) -> Growth {
+  require 1 <= visit < review.written.visits.size
+
+  // No tree that awaits remeasurement is in the estimate, and those trees have their own count.
+  claim every survivor in result.survivors { not review.is_awaiting(survivor.tree) }
+  claim result.awaiting == review.awaiting_count()
+  claim result.survivors == survivors_in(review.cleaned, review, visit)
+  claim result.tree_count() == review.written.trees.size
+
+  measure(review.cleaned, review, visit)
 }
 
 // The growth that the sheets would have given with no review, for comparison. It's still an
 // estimate, so it leaves out the trees that await remeasurement too.
 pub fn as_written(review: Review, visit: Size) -> Growth {
-  require visit >= 1
+  require 1 <= visit < review.written.visits.size
   claim every survivor in result.survivors { not review.is_awaiting(survivor.tree) }
+  claim result.awaiting == review.awaiting_count()
+  claim result.survivors == survivors_in(review.written, review, visit)
+  claim result.tree_count() == review.written.trees.size
 
-  measure(review.written, visit, tree => review.is_awaiting(tree))
+  measure(review.written, review, visit)
 }
 
-fn measure(plot: Plot, visit: Size, is_awaiting: fn(Size) -> Bool) -> Growth {
+// Once the crew is sent to a tree, it's in neither estimate until they report on it.
+pub proof fn an_ordered_tree_is_left_out(plot: Plot, verdicts: [Verdict], visit: Size, tree: Size) {
+  require 1 <= visit < plot.visits.size and waits(plot, verdicts, tree)
+  claim if Review(plot, verdicts) returns review and revised(review, visit) returns growth {
+    growth.leaves_out(tree)
+  }
+
+  claim if Review(plot, verdicts) returns review and as_written(review, visit) returns growth {
+    growth.leaves_out(tree)
+  }
+}
+
+spec fn Growth.leaves_out(self, tree: Size) -> Bool {
+  @awaiting >= 1 and every survivor in @survivors { survivor.tree != tree }
+}
+
+fn measure(plot: Plot, review: Review, visit: Size) -> Growth {
+  require 1 <= visit < plot.visits.size
+  claim result.awaiting == plot.all_trees().count(tree => review.is_awaiting(tree))
+  claim result.survivors == survivors_in(plot, review, visit)
+  claim result.tree_count() == plot.trees.size
+
   var growth = Growth { years: plot.years_between(visit - 1, visit) }
   for tree in plot.all_trees() {
     match (plot.reading(tree, visit - 1), plot.reading(tree, visit)) {
-      _ if is_awaiting(tree) => growth.awaiting += 1
+      _ if review.is_awaiting(tree) => growth.awaiting += 1
       (some(:alive(from)), some(:alive(to))) => growth.survivors.push(Survivor { tree, from, to })
       _ if is_dead_by(plot, tree, visit) => growth.dead += 1
       else => growth.unpaired += 1

@@ -20,7 +20,12 @@ pub fn Plot.entry(self, slot: Size, visit: Size) -> read Entry {
   @visits[visit].sheet.entries[slot]
 }
 
-pub fn Plot.reading(self, tree: Size, visit: Size) -> Reading? { @entry(tree, visit).reading() }
+pub fn Plot.reading(self, tree: Size, visit: Size) -> Reading? {
+  require visit < @visits.size and tree < @visits[visit].sheet.entries.size
+  claim result == @visits[visit].sheet.entries[tree].reading()
+
+  @entry(tree, visit).reading()
+}
 
 pub fn Plot.cm(self, tree: Size, visit: Size) -> F64? { (try @reading(tree, visit)).cm() }
 

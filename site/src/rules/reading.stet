@@ -100,6 +100,11 @@ pub data Entry { original: Measurement? = none, correction: Correction? = none }
 
 // The value that the cleaned records use.
 pub fn Entry.reading(self) -> Reading? {
+  // The claims about growth and the records read values by this, so it has its own.
+  claim if @correction is none { result == @original?.reading }
+  claim if @correction is some(:set_aside) { result is none }
+  claim if @correction is some(:remeasured(found)) { result == found }
+
   correction = @correction else return @original?.reading
   match correction {
     :undone(slip) => slip.undo(try @original)

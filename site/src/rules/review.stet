@@ -142,6 +142,17 @@ pub fn Review.decide(edit self, verdict: Verdict) {
 
 pub fn Review.is_awaiting(self, tree: Size) -> Bool { @orders.has(tree) }
 
+pub fn Review.awaiting_count(self) -> Size {
+  claim result == @written.all_trees().count(tree => @is_awaiting(tree))
+
+  spec trees = @written.all_trees()
+  spec waiting = trees.filter(tree => @is_awaiting(tree))
+  prove every tree in @orders.keys() { trees[tree] == tree and waiting.has(tree) }
+  proof pigeonhole(waiting, tree => tree, @orders.keys())
+  proof pigeonhole(@orders.keys(), tree => tree, waiting)
+  @orders.size
+}
+
 pub fn Review.is_kept(self, oddity: Oddity) -> Bool { @kept.has(oddity) }
 
 // Whether it still needs a verdict.
