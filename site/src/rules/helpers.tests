@@ -12,6 +12,7 @@ pub fn plot_of(visits: [Str], row_size: Size = 100) -> Plot {
   trees = List.filled_by(tree_count, i => Tree {
     tag: "{i + 1}",
     row: i / row_size + 1,
+    number: i + 1,
     position: i % row_size + 1,
   })
 

@@ -6,8 +6,10 @@ fn plots(text: Str) -> List<Plot> { plots_of(paste.read(text).records) }
 test "lines in any order are sorted into plots, trees and visits" {
   found = plots("plot,tree,year,dbh\nB,10,2025,8\nA,1,2024,3\nB,9,2025,7\nB,10,2024,6")
   expect found.map(plot => plot.name) == ["B", "A"]
-  expect found[0].trees
-    == [Tree { tag: "9", row: 1, position: 1 }, Tree { tag: "10", row: 1, position: 2 }]
+  expect found[0].trees == [
+    Tree { tag: "9", row: 1, number: 9, position: 1 },
+    Tree { tag: "10", row: 1, number: 10, position: 2 },
+  ]
   expect found[0].visits.map(visit => visit.label) == ["2024", "2025"]
   expect values(found[0]) == ["_ 6", "7 8"]
 }
@@ -31,6 +33,12 @@ test "positions put a row in order" {
 test "a visit may take a few days, and a year may have two" {
   plot = plots("tree,date,dbh\n1,2024-01-30,5\n2,2024-02-02,6\n1,2024-12-10,7")[0]
   expect plot.visits.map(visit => visit.label) == ["2024-01-30", "2024-12-10"]
+  expect values(plot) == ["5 6", "7 _"]
+}
+
+test "a visit takes in 30 days from its first date, however closely the dates follow on" {
+  plot = plots("tree,date,dbh\n1,2024-02-01,7\n2,2024-01-31,6\n1,2024-01-01,5")[0]
+  expect plot.visits.map(visit => visit.label) == ["2024-01-01", "2024-02-01"]
   expect values(plot) == ["5 6", "7 _"]
 }
 

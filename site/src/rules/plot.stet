@@ -4,7 +4,7 @@ import ./reading { Entry, Reading }
 import ./sheet { Sheet }
 
 // `position` counts along the row. `tag` is the tree's name, which is unique in its plot.
-pub data Tree { tag: Text, row: Int, position: Int }
+pub data Tree { tag: Text, row: Int, number: Int, position: Int }
 
 pub data Visit { date: Date, label: Text, sheet: Sheet }
 

@@ -10,6 +10,7 @@ pub type Sheet {
   pub readonly entries: List<Entry>,
 }
   claim @tree_count <= @entries.size
+  claim every original in @originals { original.tree < @tree_count }
   // Every pasted measurement is in exactly one slot, as it was written, and no slot has any other.
   claim every measurement: Measurement {
     @entries.count(entry => entry.original == measurement) == @originals.count_of(measurement)
@@ -17,8 +18,15 @@ pub type Sheet {
   // Wherever a value from a girth column has been moved, it's never taken for a girth again.
   claim every entry in @entries { not entry.is_divided_twice() }
 
+// Nothing has been moved or corrected, so each tree has the first value that was written for it.
+pub spec fn Sheet.is_as_written(self) -> Bool {
+  (every entry in @entries { entry.correction is none }) and every tree in 0..@tree_count {
+    @entries[tree].original == @originals.first_where(original => original.tree == tree)
+  }
+}
+
 pub fn Sheet.new(tree_count: Size) -> Sheet {
-  claim result.tree_count == tree_count and result.originals.is_empty()
+  claim result.tree_count == tree_count and result.originals.is_empty() and result.is_as_written()
 
   Sheet { tree_count, originals: [], entries: List.filled(tree_count, Entry {}) }
 }
@@ -27,6 +35,7 @@ pub fn Sheet.new(tree_count: Size) -> Sheet {
 pub fn Sheet.write(edit self, measurement: Measurement) {
   require measurement.tree < @tree_count
   claim @tree_count == old @tree_count and @originals == old @originals + [measurement]
+  claim if (old self).is_as_written() { @is_as_written() }
   claim if (old @entries)[measurement.tree].original is none {
     @entries[measurement.tree].original == measurement
   } else {
