@@ -4,11 +4,15 @@ import time { Date }
 import ./plot { Plot }
 import ./reading { Entry, Measurement }
 import ./review { Review }
+import ./sheet { Sheet }
 import ./wording
 
 // `diameter` is a number, "dead" or blank. `original` and `lines` tell of everything that was
-// pasted for this tree and visit, wherever it has gone since.
+// pasted for this tree and visit, wherever it has gone since. `tree_index` and `visit_index`
+// are the places of those in the plot.
 pub data CleanRecord {
+  tree_index: Size,
+  visit_index: Size,
   plot: Text,
   row: Int,
   tree: Text,
@@ -24,33 +28,124 @@ pub data CleanRecord {
 
 pub CleanRecord is fields.Fields
 
+spec fn written_for(plot: Plot, tree: Size, visit: Size) -> [Measurement] {
+  require visit < plot.visits.size
+
+  plot.visits[visit].sheet.originals.filter(original => original.tree == tree)
+}
+
+// It names its own tree and visit, and gives their cleaned value beside all that was written.
+spec fn CleanRecord.is_true_to(self, review: Review) -> Bool {
+  opaque
+
+  (plot, tree, visit) = (review.written, @tree_index, @visit_index)
+  if tree >= plot.trees.size or visit >= plot.visits.size { return false }
+  originals = written_for(plot, tree, visit)
+  (@plot, @row, @tree) == (plot.name, plot.trees[tree].row, plot.trees[tree].tag)
+    and (@visit, @date) == (plot.visits[visit].label, plot.visits[visit].date)
+    and @diameter == (review.cleaned.reading(tree, visit)?.label() else "")
+    and @original == originals.map(original => original.text).join(" and ")
+    and @lines == originals.map(original => "{original.line}").join(" and ")
+    and (@standing == "Awaiting remeasurement") == review.is_awaiting(tree)
+    and (@is_changed
+      or (originals.size == 1
+        and review.cleaned.entry(tree, visit) == Entry { original: originals[0] }))
+}
+
 pub fn clean_records(review: Review) -> List<CleanRecord> {
+  claim every record in result { record.is_true_to(review) }
+
+  // No tree has two records for one visit.
+  claim result.all_distinct(record => (record.tree_index, record.visit_index))
+
+  // No original is left out, and nor is any cleaned value.
+  claim every tree in 0..review.written.trees.size {
+    every visit in 0..review.written.visits.size {
+      if has_value(review, tree, visit) {
+        any record in result { record.tree_index == tree and record.visit_index == visit }
+      }
+    }
+  }
+
   plot = review.cleaned
   queued = Set.of(review.queue().map(oddity => oddity.tree))
-  pasted = originals_by_tree_and_visit(plot)
+  pasted = plot.visits.map(visit => originals_by_tree(visit.sheet))
   var records = List<CleanRecord>()
-  for tree in plot.all_trees() {
+  for tree in 0..plot.trees.size {
+    invariant are_records_before(records, review, tree, 0)
+
     for visit in 0..plot.visits.size {
-      (originals, entry) = (pasted.get((tree, visit)) else [], plot.entry(tree, visit))
-      if originals.is_empty() and entry.is_blank() { continue }
-      change = changes(plot, tree, entry, originals).join(". ")
-      records.push(CleanRecord {
-        plot: plot.name,
-        row: plot.trees[tree].row,
-        tree: plot.trees[tree].tag,
-        visit: plot.visits[visit].label,
-        date: plot.visits[visit].date,
-        diameter: entry.reading()?.label() else "",
-        original: originals.map(original => original.text).join(" and "),
-        lines: originals.map(original => "{original.line}").join(" and "),
-        is_changed: change != "",
-        change,
-        standing: standing(review.is_awaiting(tree), queued.has(tree)),
-      })
+      invariant are_records_before(records, review, tree, visit)
+
+      originals = pasted[visit].get(tree) else []
+      if originals.is_empty() and plot.entry(tree, visit).is_blank() { continue }
+      records.push(record_for(review, tree, visit, originals, queued.has(tree)))
     }
   }
 
   records
+}
+
+// What `clean_records` has made by the time that it comes to this tree and visit.
+spec fn are_records_before(
+  records: [CleanRecord],
+  review: Review,
+  next_tree: Int,
+  next_visit: Int,
+) -> Bool {
+  records.all_distinct(record => (record.tree_index, record.visit_index))
+    and (every record in records {
+      record.is_true_to(review)
+        and record.visit_index < review.written.visits.size
+        and (record.tree_index < next_tree
+          or (record.tree_index == next_tree and record.visit_index < next_visit))
+    })
+    and every tree in 0..review.written.trees.size {
+      every visit in 0..review.written.visits.size {
+        if (tree < next_tree or (tree == next_tree and visit < next_visit))
+            and has_value(review, tree, visit) {
+          any record in records { record.tree_index == tree and record.visit_index == visit }
+        }
+      }
+    }
+}
+
+spec fn has_value(review: Review, tree: Size, visit: Size) -> Bool {
+  require tree < review.written.trees.size and visit < review.written.visits.size
+
+  written_for(review.written, tree, visit).size > 0 or review.cleaned.entry(tree, visit) != Entry {}
+}
+
+fn record_for(
+  review: Review,
+  tree: Size,
+  visit: Size,
+  originals: [Measurement],
+  is_queued: Bool,
+) -> CleanRecord {
+  proved require tree < review.written.trees.size and visit < review.written.visits.size
+  proved require originals == written_for(review.written, tree, visit)
+    and has_value(review, tree, visit)
+  claim result.tree_index == tree and result.visit_index == visit and result.is_true_to(review)
+
+  plot = review.cleaned
+  entry = plot.entry(tree, visit)
+  notes = changes(plot, tree, entry, originals)
+  CleanRecord {
+    tree_index: tree,
+    visit_index: visit,
+    plot: plot.name,
+    row: plot.trees[tree].row,
+    tree: plot.trees[tree].tag,
+    visit: plot.visits[visit].label,
+    date: plot.visits[visit].date,
+    diameter: entry.reading()?.label() else "",
+    original: originals.map(original => original.text).join(" and "),
+    lines: originals.map(original => "{original.line}").join(" and "),
+    is_changed: not notes.is_empty(),
+    change: notes.join(". "),
+    standing: standing(review.is_awaiting(tree), is_queued),
+  }
 }
 
 table standing(is_awaiting: Bool, is_queued: Bool) -> Str {
@@ -59,15 +154,12 @@ table standing(is_awaiting: Bool, is_queued: Bool) -> Str {
   _    | _    => "Clear"
 }
 
-fn originals_by_tree_and_visit(plot: Plot) -> Map<(Size, Size), List<Measurement>> {
-  var found = Map<(Size, Size), List<Measurement>>()
-  for index, visit in plot.visits {
-    for original in visit.sheet.originals {
-      found.get_or_insert((original.tree, index), []).push(original)
-    }
+fn originals_by_tree(sheet: Sheet) -> Map<Size, List<Measurement>> {
+  claim every tree: Size {
+    (result.get(tree) else []) == sheet.originals.filter(original => original.tree == tree)
   }
 
-  found
+  sheet.originals.group_by(original => original.tree)
 }
 
 fn changes(plot: Plot, tree: Size, entry: Entry, originals: [Measurement]) -> List<Text> {
