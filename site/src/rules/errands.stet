@@ -23,6 +23,13 @@ pub fn errands_in(review: Review) -> List<Errand> {
   claim result.map(errand => errand.index)
     == review.cleaned.all_trees().filter(tree => review.is_awaiting(tree))
 
+  // The crew is sent to the tree itself.
+  claim every errand in result {
+    review.written.trees.get(errand.index) is some(tree)
+      and (errand.plot, errand.tree) == (review.written.name, tree.tag)
+      and (errand.row, errand.position) == (tree.row, tree.position)
+  }
+
   var errands = List<Errand>()
   for tree in review.cleaned.all_trees() {
     if review.orders.get(tree) is some(oddity) {

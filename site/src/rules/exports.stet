@@ -1,18 +1,44 @@
 // The files that a forester takes away.
 import csv
-import ./errands { errands_in }
+import ./errands { Errand, errands_in }
 import ./growth
-import ./records { clean_records }
+import ./records { CleanRecord, clean_records }
 import ./review { Review }
+
+type Row = List<Text>
 
 // Files are written as the paste was, so that the same spreadsheet can open them. Decimal commas
 // go with semicolons between cells.
-type Spreadsheet { has_decimal_comma: Bool, writer: csv.Writer }
+table Style | separator: csv.Separator | decimal_mark: Str {
+  english   | ','                      | "."
+  brazilian | ';'                      | ","
+}
 
-fn Spreadsheet.new(reviews: [Review], headings: [Text]) -> Spreadsheet {
+fn style_of(reviews: [Review]) -> Style {
   has_decimal_comma = reviews.any(review => {
     review.written.visits.any(visit => visit.sheet.originals.any(it => it.text.has(',')))
   })
+
+  if has_decimal_comma { :brazilian } else { :english }
+}
+
+fn Style.number(self, digits: Str) -> Text { digits.replace(".", @decimal_mark) }
+
+fn Style.rate(self, rate: F64?) -> Text { @number(rate?.to_fixed(2) else "") }
+
+// Excel needs this to read accents.
+const byte_order_mark = "\u{feff}"
+
+// The file reads back as these rows, apart from the marks that keep a spreadsheet from running or
+// converting a cell.
+spec fn is_file_of(file: [u8], style: Style, rows: [Row]) -> Bool {
+  file.starts_with(byte_order_mark)
+    and csv.is_written_table(file[byte_order_mark.size..], rows, style.separator, true)
+}
+
+fn file_of(style: Style, headings: Row, body: [Row]) -> Text {
+  proved require headings.size > 0 and every row in body { row.size == headings.size }
+  claim is_file_of(result, style, [headings] + body)
 
   // A name such as 3-4 has to be marked, or Excel would turn it into a date.
   formats = headings.map(heading => if heading is "plot" | "tree" {
@@ -21,75 +47,146 @@ fn Spreadsheet.new(reviews: [Review], headings: [Text]) -> Spreadsheet {
     :general
   })
 
-  var writer = csv.Writer.for_people(if has_decimal_comma { ';' } else { ',' }, formats)
+  spec rows = [headings] + body
+  var writer = csv.Writer.for_people(style.separator, formats)
   writer.write_row(headings)
-  Spreadsheet { has_decimal_comma, writer }
+  proof csv.written_table_grows(writer.pending_text(), "", rows, 0, writer)
+  for done, row in body {
+    invariant writer.escapes_formulas() and writer.separator_byte() == style.separator
+    invariant csv.is_written_table(writer.pending_text(), rows[..done + 1], style.separator, true)
+
+    spec before = writer.pending_text()
+    writer.write_row(row)
+    proof csv.written_table_grows(writer.pending_text(), before, rows, done + 1, writer)
+  }
+
+  "{byte_order_mark}{writer.take_text()}"
 }
 
-fn Spreadsheet.number(self, digits: Str) -> Text {
-  if @has_decimal_comma { digits.replace(".", ",") } else { digits }
-}
-
-// Excel needs the byte-order mark to read accents.
-fn Spreadsheet.finish(edit self) -> Text { "\u{feff}{@writer.take_text()}" }
+const record_headings: Row = [
+  "plot", "row", "tree", "date", "dbh_cm", "original", "pasted_line", "change", "standing",
+]
 
 pub fn records_csv(reviews: [Review]) -> Text {
-  var file = Spreadsheet(reviews, [
-    "plot", "row", "tree", "date", "dbh_cm", "original", "pasted_line", "change", "standing",
-  ])
-  for it in reviews.flat_map(clean_records) {
-    diameter = file.number(it.diameter)
-    file.writer.write_row([
-      it.plot,
-      "{it.row}",
-      it.tree,
-      "{it.date}",
-      diameter,
-      it.original,
-      it.lines,
-      it.change,
-      it.standing,
+  spec written = style_of(reviews)
+  claim is_file_of(
+    result,
+    written,
+    [record_headings] + reviews.flat_map(clean_records).map(record => record_row(record, written)),
+  )
+
+  style = style_of(reviews)
+  file_of(
+    style,
+    record_headings,
+    reviews.flat_map(clean_records).map(record => record_row(record, style)),
+  )
+}
+
+spec fn cell(headings: Row, row: Row, heading: Str) -> Text? { row.get(try headings.find(heading)) }
+
+fn record_row(record: CleanRecord, style: Style) -> Row {
+  claim result.size == record_headings.size
+  claim cell(record_headings, result, "plot") == record.plot
+  claim cell(record_headings, result, "tree") == record.tree
+  claim cell(record_headings, result, "date") == "{record.date}"
+  claim cell(record_headings, result, "dbh_cm") == style.number(record.diameter)
+  claim cell(record_headings, result, "original") == record.original
+  claim cell(record_headings, result, "standing") == record.standing
+
+  [
+    record.plot,
+    "{record.row}",
+    record.tree,
+    "{record.date}",
+    style.number(record.diameter),
+    record.original,
+    record.lines,
+    record.change,
+    record.standing,
+  ]
+}
+
+const growth_headings: Row = [
+  "plot", "from", "to", "as_written_cm_per_year", "revised_cm_per_year", "standard_error",
+  "basal_area_cm2_per_tree_year", "trees_used", "awaiting_remeasurement", "dead", "unpaired",
+  "still_in_queue",
+]
+
+pub fn growth_csv(reviews: [Review]) -> Text {
+  spec written = style_of(reviews)
+  claim is_file_of(
+    result,
+    written,
+    [growth_headings] + reviews.flat_map(review => growth_rows(review, written)),
+  )
+
+  style = style_of(reviews)
+  file_of(style, growth_headings, reviews.flat_map(review => growth_rows(review, style)))
+}
+
+spec fn is_growth_row(row: Row, review: Review, visit: Size, style: Style) -> Bool {
+  require 1 <= visit < review.written.visits.size
+
+  (plot, revised) = (review.written, growth.revised(review, visit))
+  row.size == growth_headings.size
+    and cell(growth_headings, row, "plot") == plot.name
+    and cell(growth_headings, row, "from") == "{plot.visits[visit - 1].date}"
+    and cell(growth_headings, row, "to") == "{plot.visits[visit].date}"
+    and cell(growth_headings, row, "as_written_cm_per_year")
+      == style.rate(growth.as_written(review, visit).diameter_rate())
+    and cell(growth_headings, row, "revised_cm_per_year") == style.rate(revised.diameter_rate())
+    and cell(growth_headings, row, "trees_used") == "{revised.survivors.size}"
+    and cell(growth_headings, row, "awaiting_remeasurement") == "{review.awaiting_count()}"
+}
+
+// There's a row for each visit but the first.
+fn growth_rows(review: Review, style: Style) -> List<Row> {
+  claim result.size == max(review.written.visits.size - 1, 0)
+  claim every index, row in result { is_growth_row(row, review, index + 1, style) }
+
+  (plot, queued) = (review.cleaned, review.queue().size)
+  var rows = List<Row>()
+  for visit in 1..plot.visits.size {
+    (before, after) = (growth.as_written(review, visit), growth.revised(review, visit))
+    rows.push([
+      plot.name,
+      "{plot.visits[visit - 1].date}",
+      "{plot.visits[visit].date}",
+      style.rate(before.diameter_rate()),
+      style.rate(after.diameter_rate()),
+      style.rate(after.standard_error()),
+      style.rate(after.basal_area_rate()),
+      "{after.survivors.size}",
+      "{after.awaiting}",
+      "{after.dead}",
+      "{after.unpaired}",
+      "{queued}",
     ])
   }
 
-  file.finish()
-}
-
-pub fn growth_csv(reviews: [Review]) -> Text {
-  var file = Spreadsheet(reviews, [
-    "plot", "from", "to", "as_written_cm_per_year", "revised_cm_per_year", "standard_error",
-    "basal_area_cm2_per_tree_year", "trees_used", "awaiting_remeasurement", "dead", "unpaired",
-    "still_in_queue",
-  ])
-  for review in reviews {
-    (plot, queued) = (review.cleaned, review.queue().size)
-    for visit in 1..plot.visits.size {
-      (before, after) = (growth.as_written(review, visit), growth.revised(review, visit))
-      rates = [
-        before.diameter_rate(), after.diameter_rate(), after.standard_error(),
-        after.basal_area_rate(),
-      ]
-      counts: List<Int> = [after.survivors.size, after.awaiting, after.dead, after.unpaired, queued]
-      var cells: List<Text> = [
-        plot.name,
-        "{plot.visits[visit - 1].date}",
-        "{plot.visits[visit].date}",
-      ]
-      cells += rates.map(rate => file.number(rate?.to_fixed(2) else ""))
-      file.writer.write_row(cells + counts.map(count => "{count}"))
-    }
-  }
-
-  file.finish()
+  rows
 }
 
 // The last column is for the crew to fill in.
-pub fn field_list_csv(reviews: [Review]) -> Text {
-  var file =
-    Spreadsheet(reviews, ["plot", "row", "position", "tree", "reason", "task", "new_dbh_cm"])
-  for it in reviews.flat_map(errands_in) {
-    file.writer.write_row([it.plot, "{it.row}", "{it.position}", it.tree, it.reason, it.task, ""])
-  }
+const errand_headings: Row = ["plot", "row", "position", "tree", "reason", "task", "new_dbh_cm"]
 
-  file.finish()
+pub fn field_list_csv(reviews: [Review]) -> Text {
+  claim is_file_of(
+    result,
+    style_of(reviews),
+    [errand_headings] + reviews.flat_map(errands_in).map(errand_row),
+  )
+
+  file_of(style_of(reviews), errand_headings, reviews.flat_map(errands_in).map(errand_row))
+}
+
+fn errand_row(errand: Errand) -> Row {
+  claim result.size == errand_headings.size
+  claim cell(errand_headings, result, "plot") == errand.plot
+  claim cell(errand_headings, result, "row") == "{errand.row}"
+  claim cell(errand_headings, result, "position") == "{errand.position}"
+  claim cell(errand_headings, result, "tree") == errand.tree
+
+  [errand.plot, "{errand.row}", "{errand.position}", errand.tree, errand.reason, errand.task, ""]
 }
