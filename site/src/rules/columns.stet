@@ -52,6 +52,13 @@ pub fn best_for(titles: [Text], heading: Heading) -> List<Text> {
   rivals.filter(title => rank(title) == best)
 }
 
+// The column that stands for `heading`, where there's no tie.
+pub spec fn column_of(titles: [Text], heading: Heading) -> Size? {
+  titles.find(try best_for(titles, heading).first())
+}
+
+pub spec fn is_tied(titles: [Text], heading: Heading) -> Bool { best_for(titles, heading).size > 1 }
+
 // The same titles come out best, and so tie or don't, in whatever order the columns are.
 pub proof fn order_never_decides(titles: [Text], reordered: [Text], heading: Heading) {
   require is_permutation(titles, reordered)
@@ -59,5 +66,40 @@ pub proof fn order_never_decides(titles: [Text], reordered: [Text], heading: Hea
 
   prove every title: Text {
     is_best(title, titles, heading) == is_best(title, reordered, heading)
+  }
+}
+
+// However the columns are rearranged, a paste is tied in both orders, or else it has the same cell
+// read in both. Each column is a title and the cell under it.
+pub proof fn order_never_picks_a_cell(
+  columns: [(Text, Text)],
+  titles: [Text],
+  reordered: [(Text, Text)],
+  others: [Text],
+  heading: Heading,
+) {
+  require is_permutation(columns, reordered)
+  require titles == columns.map(column => column.0) and others == reordered.map(column => column.0)
+  require best_for(titles, heading) returns _ and best_for(others, heading) returns _
+  claim is_tied(titles, heading) == is_tied(others, heading)
+  claim is_tied(titles, heading) or match (column_of(titles, heading), column_of(others, heading)) {
+    (some(index), some(other)) => columns[index] == reordered[other]
+    (none, none) => true
+    else => false
+  }
+
+  permutation_map(columns, reordered, column => column.0)
+  order_never_decides(titles, others, heading)
+  if best_for(titles, heading) is [title] {
+    prove best_for(others, heading) == [title]
+    prove best_for(titles, heading).count_of(title) == 1
+    prove titles.count_of(title) == 1 and others.count_of(title) == 1
+    index = titles.find(title) else 0
+    other = others.find(title) else 0
+    prove titles[index] == title and others[other] == title
+    prove every at in 0..titles.size { titles[at] != title or at == index }
+    prove columns.has(reordered[other])
+    prove columns[index] == reordered[other]
+    prove column_of(titles, heading) == index and column_of(others, heading) == other
   }
 }

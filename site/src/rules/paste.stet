@@ -3,7 +3,7 @@
 import csv
 import time { Date }
 import ./cells { Heading }
-import ./columns
+import ./columns { column_of, is_tied }
 import ./reading { Reading }
 
 // One measurement, and whose it's said to be.
@@ -80,21 +80,48 @@ fn Line.problem(self, message: Str) -> Problem { Problem { line: @number, messag
 
 fn Line.cell(self, index: Size?) -> Text { @cells.get(index else return "") else "" }
 
+spec fn visit_of(title: Text) -> Date? {
+  if columns.is_barred(title) { none } else { cells.read_visit_heading(title) }
+}
+
+spec fn has_visit_columns(titles: [Text]) -> Bool {
+  any title in titles { visit_of(title) is not none }
+}
+
+spec fn is_needed(titles: [Text], heading: Heading) -> Bool {
+  heading is not :date | :status | :diameter | :girth or not has_visit_columns(titles)
+}
+
+// The measurements are under each visit's date, or else under the best diameter and girth.
+spec fn holds_values(titles: [Text], column: ValueColumn) -> Bool {
+  title = titles.get(column.index) else return false
+  if column.date is none {
+    not has_visit_columns(titles)
+      and column_of(titles, if column.is_girth { :girth } else { :diameter }) == column.index
+  } else {
+    column.date == visit_of(title)
+      and column.is_girth == (cells.read_heading(title) is some(:girth))
+  }
+}
+
+spec fn is_chosen(headings: [Heading?], titles: [Text], heading: Heading) -> Bool {
+  if is_needed(titles, heading) {
+    not is_tied(titles, heading) and headings.find(heading) == column_of(titles, heading)
+  } else {
+    headings.find(heading) is none
+  }
+}
+
+spec fn Layout.is_of(self, titles: [Text]) -> Bool {
+  (every heading: Heading { is_chosen(@headings, titles, heading) })
+    and every column: ValueColumn { @values.has(column) == holds_values(titles, column) }
+}
+
 fn read_layout(header: Line, choice: Choice) -> Layout {
-  var values = List<ValueColumn>()
-  for index, cell in header.cells {
-    if choice is :by_heading and columns.is_barred(cell) { continue }
-    date = cells.read_visit_heading(cell) else continue
-    values.push(ValueColumn { index, date, is_girth: cells.read_heading(cell) is some(:girth) })
-  }
+  claim if succeeds and choice is :by_heading { result.is_of(header.cells) }
 
-  var headings: List<Heading?> = List.filled(header.cells.size, none)
-  for heading in Heading.all {
-    // With a column for each visit these aren't read, so it doesn't matter how many there are.
-    if not values.is_empty() and heading is :date | :status | :diameter | :girth { continue }
-    if column_for(header, heading, choice) is some(index) { headings[index] = heading }
-  }
-
+  var values = visit_columns(header, choice)
+  headings = choose_headings(header, choice, not values.is_empty())
   if headings.find(:tree) is none {
     fail header.problem("No column is headed “tree” or “árvore”.")
   }
@@ -103,7 +130,60 @@ fn read_layout(header: Line, choice: Choice) -> Layout {
   Layout { headings, values }
 }
 
+fn visit_columns(header: Line, choice: Choice) -> List<ValueColumn> {
+  claim if choice is :by_heading {
+    every column: ValueColumn {
+      result.has(column) == (column.date is not none and holds_values(header.cells, column))
+    }
+  }
+
+  claim if choice is :by_heading { result.is_empty() != has_visit_columns(header.cells) }
+
+  var values = List<ValueColumn>()
+  for index, cell in header.cells {
+    if choice is :by_heading and columns.is_barred(cell) { continue }
+    date = cells.read_visit_heading(cell) else continue
+    values.push(ValueColumn { index, date, is_girth: cells.read_heading(cell) is some(:girth) })
+  }
+
+  values
+}
+
+fn choose_headings(header: Line, choice: Choice, has_visits: Bool) -> List<Heading?> {
+  proved require choice is :leftmost or has_visits == has_visit_columns(header.cells)
+  claim if succeeds and choice is :by_heading {
+    every heading: Heading { is_chosen(result, header.cells, heading) }
+  }
+
+  var headings: List<Heading?> = List.filled(header.cells.size, none)
+  for done, heading in Heading.all {
+    invariant headings.size == header.cells.size
+    invariant every index, found in headings {
+      found is none
+        or (found == cells.read_heading(header.cells[index])
+          and found is some(chosen)
+          and Int(chosen) < done)
+    }
+
+    invariant every earlier: Heading {
+      choice is :leftmost or Int(earlier) >= done or is_chosen(headings, header.cells, earlier)
+    }
+
+    // With a column for each visit these aren't read, so it doesn't matter how many there are.
+    if has_visits and heading is :date | :status | :diameter | :girth { continue }
+    if column_for(header, heading, choice) is some(index) { headings[index] = heading }
+  }
+
+  headings
+}
+
 fn column_for(header: Line, heading: Heading, choice: Choice) -> Size? {
+  claim if choice is :by_heading { fails == is_tied(header.cells, heading) }
+  claim if succeeds and choice is :by_heading { result == column_of(header.cells, heading) }
+  claim if succeeds and result is some(index) {
+    index < header.cells.size and cells.read_heading(header.cells[index]) == heading
+  }
+
   if choice is :leftmost {
     return header.cells.find_where(cell => cells.read_heading(cell) == heading)
   }
