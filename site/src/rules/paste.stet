@@ -6,6 +6,8 @@ import ./cells { Heading }
 import ./columns { column_of, is_tied }
 import ./reading { Reading }
 
+part proofs/paste
+
 // One measurement, and whose it's said to be.
 pub data Record {
   plot: Text,
@@ -31,7 +33,7 @@ pub data Paste {
 data ValueColumn { index: Size, date: Date?, is_girth: Bool }
 
 // `headings` has none for a column that's passed over, or that holds one visit.
-data Layout { headings: List<Heading?>, values: List<ValueColumn> }
+data Layout { titles: List<Text>, headings: List<Heading?>, values: List<ValueColumn> }
 data Line { number: Int, cells: List<Text> }
 
 // How a column is chosen. `leftmost` only serves to tell what older saved verdicts were about.
@@ -39,6 +41,12 @@ pub type Choice = by_heading | leftmost
 
 // Every line that can't be read is reported, so that none is dropped unseen.
 pub fn read(text: Str, choice: Choice = :by_heading) -> Paste {
+  claim if choice is :by_heading
+      and result.problems.is_empty()
+      and split_lines(text) returns lines {
+    are_records_of(result.records, lines)
+  }
+
   read_lines(split_lines(text), choice) catch problem { Paste { problems: [problem] } }
 }
 
@@ -58,11 +66,42 @@ fn split_lines(text: Str) -> List<Line> {
 }
 
 fn read_lines(lines: [Line], choice: Choice) -> Paste {
+  claim if succeeds and choice is :by_heading and result.problems.is_empty() {
+    are_records_of(result.records, lines)
+  }
+
   header = lines.first() else return Paste {}
   layout = read_layout(header, choice)
   var paste = Paste {}
-  for line in lines[1..] {
-    paste.records.append(layout.records(line)) catch problem { paste.problems.push(problem) }
+  for done, line in lines[1..] {
+    invariant if choice is :by_heading {
+      every record in paste.records {
+        any earlier in lines[1..] { record.is_from_line(header.cells, earlier) }
+      }
+    }
+
+    invariant if choice is :by_heading and paste.problems.is_empty() {
+      every earlier in lines[1..][..done] { covers(paste.records, header.cells, earlier) }
+    }
+
+    records = layout.records(line) catch problem {
+      paste.problems.push(problem)
+      continue
+    }
+
+    prove every record in records {
+      choice is :leftmost or record.is_from_line(header.cells, lines[1..][done])
+    }
+
+    prove every earlier in lines[1..][..done + 1] {
+      if choice is :by_heading and paste.problems.is_empty() {
+        covers(paste.records + records, header.cells, earlier)
+      }
+    } by {
+      more_records_still_cover(paste.records, records, header.cells, earlier)
+    }
+
+    paste.records.append(records)
   }
 
   if paste == Paste {} {
@@ -80,45 +119,10 @@ fn Line.problem(self, message: Str) -> Problem { Problem { line: @number, messag
 
 fn Line.cell(self, index: Size?) -> Text { @cells.get(index else return "") else "" }
 
-spec fn visit_of(title: Text) -> Date? {
-  if columns.is_barred(title) { none } else { cells.read_visit_heading(title) }
-}
-
-spec fn has_visit_columns(titles: [Text]) -> Bool {
-  any title in titles { visit_of(title) is not none }
-}
-
-spec fn is_needed(titles: [Text], heading: Heading) -> Bool {
-  heading is not :date | :status | :diameter | :girth or not has_visit_columns(titles)
-}
-
-// The measurements are under each visit's date, or else under the best diameter and girth.
-spec fn holds_values(titles: [Text], column: ValueColumn) -> Bool {
-  title = titles.get(column.index) else return false
-  if column.date is none {
-    not has_visit_columns(titles)
-      and column_of(titles, if column.is_girth { :girth } else { :diameter }) == column.index
-  } else {
-    column.date == visit_of(title)
-      and column.is_girth == (cells.read_heading(title) is some(:girth))
-  }
-}
-
-spec fn is_chosen(headings: [Heading?], titles: [Text], heading: Heading) -> Bool {
-  if is_needed(titles, heading) {
-    not is_tied(titles, heading) and headings.find(heading) == column_of(titles, heading)
-  } else {
-    headings.find(heading) is none
-  }
-}
-
-spec fn Layout.is_of(self, titles: [Text]) -> Bool {
-  (every heading: Heading { is_chosen(@headings, titles, heading) })
-    and every column: ValueColumn { @values.has(column) == holds_values(titles, column) }
-}
-
 fn read_layout(header: Line, choice: Choice) -> Layout {
-  claim if succeeds and choice is :by_heading { result.is_of(header.cells) }
+  claim if succeeds and choice is :by_heading {
+    result.titles == header.cells and result.is_by_heading()
+  }
 
   var values = visit_columns(header, choice)
   headings = choose_headings(header, choice, not values.is_empty())
@@ -127,7 +131,7 @@ fn read_layout(header: Line, choice: Choice) -> Layout {
   }
 
   if values.is_empty() { values = undated_columns(header, headings) }
-  Layout { headings, values }
+  Layout { titles: header.cells, headings, values }
 }
 
 fn visit_columns(header: Line, choice: Choice) -> List<ValueColumn> {
@@ -220,6 +224,12 @@ fn Layout.uses(self, index: Size) -> Bool {
 
 // A sheet may have a girth beside the diameter that was worked out from it. That's one measurement.
 fn Layout.is_repeated(self, line: Line, column: ValueColumn) -> Bool {
+  claim if @is_by_heading()
+      and @values.has(column)
+      and not cells.says_nothing(line.cell(column.index)) {
+    result != line.measures(@titles, column)
+  }
+
   column.is_girth and @values.any(other => {
     not other.is_girth
       and other.date == column.date
@@ -239,6 +249,8 @@ fn Layout.number(self, line: Line, heading: Heading) -> Int? {
 
 // Plots are often numbered from 1 in each stand.
 fn Layout.plot(self, line: Line) -> Text {
+  claim if succeeds and @is_by_heading() { result == line.plot_name(@titles) }
+
   var parts = List<Text>()
   for heading in [Heading.stand, Heading.plot] {
     part = line.cell(@headings.find(heading) else continue)
@@ -258,6 +270,12 @@ fn Layout.date(self, line: Line) -> Date {
 // A status only counts on a line that's about one visit, and then it outranks a diameter, since
 // some crews measure dead trees too.
 fn Layout.records(self, line: Line) -> List<Record> {
+  claim if succeeds and @is_by_heading() {
+    every record in result { record.is_from_line(@titles, line) }
+  }
+
+  claim if succeeds and @is_by_heading() { covers(result, @titles, line) }
+
   if line.cells.size > @headings.size and line.cells[@headings.size..].any(cell => cell != "") {
     fail line.problem("There are more cells than headings. Has a decimal comma split a number?")
   }
@@ -266,8 +284,29 @@ fn Layout.records(self, line: Line) -> List<Record> {
   (plot, row, position) = (@plot(line), @number(line, :row) else 1, @number(line, :position))
   status = @cell(line, :status)
   var records = List<Record>()
-  for column in @values {
+  for done, column in @values {
+    invariant if @is_by_heading() {
+      every record in records { record.is_from_line(@titles, line) }
+    }
+
+    invariant if @is_by_heading() and not line.is_marked_dead(@titles) {
+      every earlier in @values[..done] {
+        not line.measures(@titles, earlier)
+          or any record in records { record.is_from(@titles, line, earlier) }
+      }
+    }
+
+    invariant if @is_by_heading() and line.is_marked_dead(@titles) {
+      every earlier in @values[..done] {
+        earlier.is_girth and any other in @values[done..] { not other.is_girth }
+      }
+    }
+
     is_dead = column.date is none and cells.says_dead(status)
+    prove if @is_by_heading() {
+      holds_values(@titles, column) and is_dead == line.is_marked_dead(@titles)
+    }
+
     value = line.cell(column.index)
     if cells.says_nothing(value) and not is_dead { continue }
     if @is_repeated(line, column) { continue }
@@ -288,6 +327,7 @@ fn Layout.records(self, line: Line) -> List<Record> {
       reading,
     })
 
+    prove if @is_by_heading() { records[records.size - 1].is_from(@titles, line, column) }
     if is_dead { break }
   }
 

@@ -1,0 +1,144 @@
+// What it means for records to be those of a paste. The claims in paste.stet are in these terms.
+part of paste
+
+spec fn visit_of(title: Text) -> Date? {
+  if columns.is_barred(title) { none } else { cells.read_visit_heading(title) }
+}
+
+spec fn has_visit_columns(titles: [Text]) -> Bool {
+  any title in titles { visit_of(title) is not none }
+}
+
+spec fn is_needed(titles: [Text], heading: Heading) -> Bool {
+  heading is not :date | :status | :diameter | :girth or not has_visit_columns(titles)
+}
+
+// The measurements are under each visit's date, or else under the best diameter and girth.
+spec fn holds_values(titles: [Text], column: ValueColumn) -> Bool {
+  title = titles.get(column.index) else return false
+  if column.date is none {
+    not has_visit_columns(titles)
+      and column_of(titles, if column.is_girth { :girth } else { :diameter }) == column.index
+  } else {
+    column.date == visit_of(title)
+      and column.is_girth == (cells.read_heading(title) is some(:girth))
+  }
+}
+
+spec fn is_chosen(headings: [Heading?], titles: [Text], heading: Heading) -> Bool {
+  if is_needed(titles, heading) {
+    not is_tied(titles, heading) and headings.find(heading) == column_of(titles, heading)
+  } else {
+    headings.find(heading) is none
+  }
+}
+
+spec fn Layout.is_by_heading(self) -> Bool {
+  opaque
+
+  @values.size > 0
+    and (every heading: Heading { is_chosen(@headings, @titles, heading) })
+    and every column: ValueColumn { @values.has(column) == holds_values(@titles, column) }
+}
+
+// The cell under the best heading for this, if there's such a column.
+spec fn Line.under(self, titles: [Text], heading: Heading) -> Text? {
+  @cell(try column_of(titles, heading))
+}
+
+spec fn Line.number_under(self, titles: [Text], heading: Heading) -> Int? {
+  cells.read_number(try @under(titles, heading))
+}
+
+spec fn Line.is_marked_dead(self, titles: [Text]) -> Bool {
+  not has_visit_columns(titles) and cells.says_dead(@under(titles, :status) else "")
+}
+
+spec fn Line.plot_name(self, titles: [Text]) -> [u8] {
+  match (@under(titles, :stand), @under(titles, :plot)) {
+    (some(stand), some(plot)) => "{stand}-{plot}".bytes
+    (some(name), none) | (none, some(name)) => name.bytes
+    (none, none) => "1".bytes
+  }
+}
+
+// The record is what this line has in this column, and is for the plot, tree and date that it
+// names.
+spec fn Record.is_from(self, titles: [Text], line: Line, column: ValueColumn) -> Bool {
+  opaque
+
+  value = line.cell(column.index)
+  @line == line.number
+    and @plot == line.plot_name(titles)
+    and @number == line.number_under(titles, :tree)
+    and @row == (line.number_under(titles, :row) else 1)
+    and @date
+      == if column.date is none {
+        cells.read_date(line.under(titles, :date) else "")
+      } else {
+        column.date
+      }
+    and @is_girth == column.is_girth
+    and if line.is_marked_dead(titles) {
+      @reading is :dead
+    } else {
+      @text == value and @reading == cells.read_reading(value, column.is_girth)
+    }
+}
+
+// Whether the line has a value here, other than a girth with its diameter beside it.
+spec fn Line.measures(self, titles: [Text], column: ValueColumn) -> Bool {
+  opaque
+
+  holds_values(titles, column)
+    and not cells.says_nothing(@cell(column.index))
+    and not (column.is_girth and any other: ValueColumn {
+      holds_values(titles, other)
+        and not other.is_girth
+        and other.date == column.date
+        and not cells.says_nothing(@cell(other.index))
+    })
+}
+
+spec fn Record.is_from_line(self, titles: [Text], line: Line) -> Bool {
+  opaque
+
+  any column: ValueColumn {
+    holds_values(titles, column)
+      and (line.is_marked_dead(titles) or line.measures(titles, column))
+      and @is_from(titles, line, column)
+  }
+}
+
+spec fn covers(records: [Record], titles: [Text], line: Line) -> Bool {
+  opaque
+
+  if line.is_marked_dead(titles) {
+    return any record in records { record.is_from_line(titles, line) }
+  }
+
+  every column: ValueColumn {
+    not line.measures(titles, column)
+      or any record in records { record.is_from(titles, line, column) }
+  }
+}
+
+proof fn more_records_still_cover(records: [Record], more: [Record], titles: [Text], line: Line) {
+  require covers(records, titles, line) or covers(more, titles, line)
+  claim covers(records + more, titles, line)
+
+  prove every record in records { (records + more).has(record) }
+  prove every record in more { (records + more).has(record) }
+}
+
+// No heading is tied, no record is made up, and no measurement is left out.
+spec fn are_records_of(records: [Record], lines: [Line]) -> Bool {
+  titles = lines.first()?.cells else return records.is_empty()
+  (every heading: Heading {
+    not (is_needed(titles, heading) and is_tied(titles, heading))
+  })
+    and (every record in records {
+      any line in lines[1..] { record.is_from_line(titles, line) }
+    })
+    and every line in lines[1..] { covers(records, titles, line) }
+}
