@@ -283,24 +283,21 @@ fn Layout.records(self, line: Line) -> List<Record> {
   number = @number(line, :tree) else panic("a layout has a column of trees")
   (plot, row, position) = (@plot(line), @number(line, :row) else 1, @number(line, :position))
   status = @cell(line, :status)
+  is_blank = @values.all(column => cells.says_nothing(line.cell(column.index)))
   var records = List<Record>()
   for done, column in @values {
     invariant if @is_by_heading() {
       every record in records { record.is_from_line(@titles, line) }
     }
 
-    invariant if @is_by_heading() and not line.is_marked_dead(@titles) {
+    invariant if @is_by_heading() {
       every earlier in @values[..done] {
         not line.measures(@titles, earlier)
           or any record in records { record.is_from(@titles, line, earlier) }
       }
     }
 
-    invariant if @is_by_heading() and line.is_marked_dead(@titles) {
-      every earlier in @values[..done] {
-        earlier.is_girth and any other in @values[done..] { not other.is_girth }
-      }
-    }
+    invariant if @is_by_heading() and line.is_marked_dead(@titles) and is_blank { done == 0 }
 
     is_dead = column.date is none and cells.says_dead(status)
     prove if @is_by_heading() {
@@ -308,7 +305,7 @@ fn Layout.records(self, line: Line) -> List<Record> {
     }
 
     value = line.cell(column.index)
-    if cells.says_nothing(value) and not is_dead { continue }
+    if cells.says_nothing(value) and not (is_dead and is_blank) { continue }
     if @is_repeated(line, column) { continue }
 
     text = if is_dead { Text("{value} {status}".trim()) } else { value }
@@ -328,7 +325,11 @@ fn Layout.records(self, line: Line) -> List<Record> {
     })
 
     prove if @is_by_heading() { records[records.size - 1].is_from(@titles, line, column) }
-    if is_dead { break }
+    if is_blank { break }
+  }
+
+  prove if @is_by_heading() and not is_blank {
+    any column in @values { line.measures(@titles, column) }
   }
 
   records

@@ -55,6 +55,14 @@ test "a girth counts only where there's no diameter beside it" {
   ]
 }
 
+test "a dead tree keeps the girth or the diameter that was written for it" {
+  expect summary("tree,year,cap,dap,status\n1,2024,47.1,,morta\n2,2024,47.1,15,x\n3,2024,,,f") == [
+    "1/1/1 2024-07-01 dead “47.1 morta” 2",
+    "1/1/2 2024-07-01 dead “15 x” 3",
+    "1/1/3 2024-07-01 dead “f” 4",
+  ]
+}
+
 test "the columns that aren't used are named" {
   expect read("tree,2024,Mar 25,height,status\n1,9,11,20,ok").unused_columns
     == ["Mar 25", "height", "status"]

@@ -50,8 +50,10 @@ spec fn Line.number_under(self, titles: [Text], heading: Heading) -> Int? {
   cells.read_number(try @under(titles, heading))
 }
 
+spec fn Line.status(self, titles: [Text]) -> Text { @under(titles, :status) else "" }
+
 spec fn Line.is_marked_dead(self, titles: [Text]) -> Bool {
-  not has_visit_columns(titles) and cells.says_dead(@under(titles, :status) else "")
+  not has_visit_columns(titles) and cells.says_dead(@status(titles))
 }
 
 spec fn Line.plot_name(self, titles: [Text]) -> [u8] {
@@ -80,7 +82,7 @@ spec fn Record.is_from(self, titles: [Text], line: Line, column: ValueColumn) ->
       }
     and @is_girth == column.is_girth
     and if line.is_marked_dead(titles) {
-      @reading is :dead
+      @text == "{value} {line.status(titles)}".trim() and @reading is :dead
     } else {
       @text == value and @reading == cells.read_reading(value, column.is_girth)
     }
@@ -113,14 +115,11 @@ spec fn Record.is_from_line(self, titles: [Text], line: Line) -> Bool {
 spec fn covers(records: [Record], titles: [Text], line: Line) -> Bool {
   opaque
 
-  if line.is_marked_dead(titles) {
-    return any record in records { record.is_from_line(titles, line) }
-  }
-
-  every column: ValueColumn {
-    not line.measures(titles, column)
-      or any record in records { record.is_from(titles, line, column) }
-  }
+  (not line.is_marked_dead(titles) or any record in records { record.is_from_line(titles, line) })
+    and every column: ValueColumn {
+      not line.measures(titles, column)
+        or any record in records { record.is_from(titles, line, column) }
+    }
 }
 
 proof fn more_records_still_cover(records: [Record], more: [Record], titles: [Text], line: Line) {
