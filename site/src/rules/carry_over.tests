@@ -24,3 +24,20 @@ test "when girths are pasted again as diameters, a repair can't come to mean ano
   expect carried_over([reversal], [girths], [girths]) == [reversal]
   expect carried_over([reversal], [girths], [diameters]) == []
 }
+
+test "each plot keeps or loses its own verdicts, wherever it comes in the new paste" {
+  (a, b) = (plot_of(["10 10", "8 12"]), Plot { ..plot_of(["10 10", "8 12"]), name: "B" })
+  order = Verdict { plot: "A", oddity: Review(a, []).queue()[0], decision: :remeasure }
+  verdicts = [order, Verdict { ..order, plot: "B" }]
+  changed = plot_of(["10 10", "9 12"])
+  expect carried_over(verdicts, [a, b], [b, a]) == verdicts
+  expect carried_over(verdicts, [a, b], [b, changed]) == verdicts[1..]
+}
+
+test "a verdict that did nothing before doesn't come to life, or cost the plot its others" {
+  plot = plot_of(["10 10", "8 12"])
+  order = Verdict { plot: "A", oddity: Review(plot, []).queue()[0], decision: :remeasure }
+  swap = Repair { change: :swap(0, 1), first_visit: 1, last_visit: 2 }
+  stale = Verdict { ..order, decision: each(:repair(swap), :report(2, :dead)) }
+  expect carried_over([order, stale], [plot], [plot_of(["10 10", "8 12", "9 13"])]) == [order]
+}
