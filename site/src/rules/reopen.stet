@@ -1,6 +1,6 @@
 // Work that the first edition of the page saved. That read the leftmost column for each thing, so
 // its verdicts may name trees and visits that the same text no longer gives.
-import ./carry_over { carried_over }
+import ./carry_over { are_carried_over, carried_over }
 import ./inventory { plots_in }
 import ./paste
 import ./plot { Plot }
@@ -17,14 +17,35 @@ pub data Reopened {
 }
 
 pub fn reopen(text: Str, verdicts: [Verdict]) -> Reopened {
-  before = plots_in(paste.read(text, choice: :leftmost))
-  now = plots_in(paste.read(text))
+  claim if plots_in(paste.read(text, choice: :leftmost)) returns before
+      and plots_in(paste.read(text)) returns now {
+    are_carried_over(result.kept, verdicts, before, now)
+      and result.is_read_differently == (before != now)
+  }
+
+  compare(verdicts, plots_in(paste.read(text, choice: :leftmost)), plots_in(paste.read(text)))
+}
+
+fn compare(verdicts: [Verdict], before: [Plot], now: [Plot]) -> Reopened {
+  proved require before.all_distinct(plot => plot.name)
+  claim are_carried_over(result.kept, verdicts, before, now)
+  claim result.is_read_differently == (before != now)
+    and result.lost == verdicts.size - result.kept.size
+  claim every index in result.reworked { result.kept.get(index)?.decision is some(:repair(_)) }
+
+  // Unless she's warned, no verdict that had any effect is lost.
+  claim result.is_read_differently or every plot in before {
+    every verdict in verdicts { not verdict.fits(plot) or result.kept.has(verdict) }
+  }
+
   kept = carried_over(verdicts, before, now)
   reworked = now.flat_map(plot => reworked_in(plot, kept)).sorted()
   Reopened { is_read_differently: before != now, kept, lost: verdicts.size - kept.size, reworked }
 }
 
 fn reworked_in(plot: Plot, verdicts: [Verdict]) -> List<Size> {
+  claim every index in result { verdicts.get(index)?.decision is some(:repair(_)) }
+
   var review = Review(plot, []), reworked = List<Size>()
   for index, verdict in verdicts {
     if not verdict.fits(review.cleaned) { continue }
