@@ -8,12 +8,26 @@ import ./sheet { Direction }
 const swap_partners = 24
 const shift_reach = 12
 
+spec fn stays_in_row(repair: Repair, plot: Plot, tree: Size) -> Bool {
+  :shift(first, last, _) = repair.change else return true
+  first <= tree <= last < plot.trees.size
+    and every moved in first..last + 1 { plot.trees[moved].row == plot.trees[tree].row }
+}
+
 pub fn candidates(plot: Plot, oddity: Oddity) -> List<Repair> {
+  claim if plot.is_in_row_order() {
+    every repair in result { stays_in_row(repair, plot, oddity.tree) }
+  }
+
   tree = oddity.tree
   if oddity.sign is :written_twice(spare, _) { return settlements(plot, tree, oddity.visit, spare) }
 
   var repairs = List<Repair>()
   for suspect in [some(oddity.visit), oddity.since()] {
+    invariant every repair in repairs {
+      not plot.is_in_row_order() or stays_in_row(repair, plot, tree)
+    }
+
     visit = suspect else continue
     repairs += slips(plot, tree, visit)
     repairs.push(Repair.at(visit, :set_aside(tree)))
@@ -30,6 +44,8 @@ pub fn candidates(plot: Plot, oddity: Oddity) -> List<Repair> {
 // Two lines can be mixed up at one visit, but two tags that were rehung stay swapped. A swap
 // from the second visit on is the same story as a swap at the first, so it isn't told twice.
 fn swaps(plot: Plot, tree: Size, visit: Size) -> List<Repair> {
+  claim every repair in result { repair.change is not :shift(..) }
+
   last_visit = plot.visits.size - 1
   var repairs = List<Repair>()
   for other in plot.neighbors(tree, swap_partners) {
@@ -44,12 +60,26 @@ fn swaps(plot: Plot, tree: Size, visit: Size) -> List<Repair> {
 // A slip starts and ends near the tree, or at an end of its row. It covers at least three trees,
 // since a shift of two is a swap.
 fn shifts(plot: Plot, tree: Size, visit: Size) -> List<Repair> {
+  claim if plot.is_in_row_order() {
+    every repair in result { stays_in_row(repair, plot, tree) }
+  }
+
   (row_start, row_end) = plot.row_of(tree)
   ends = plot.all_trees()[row_start..row_end + 1]
     .filter(end => end == row_start or end == row_end or (Int(end) - tree).abs() <= shift_reach)
+  prove every end in ends { row_start <= end <= row_end }
   var repairs = List<Repair>()
   for first in ends.filter(end => end <= tree) {
+    invariant every repair in repairs {
+      not plot.is_in_row_order() or stays_in_row(repair, plot, tree)
+    }
+
     for last in ends.filter(end => end >= max(tree, first + 2)) {
+      invariant every repair in repairs {
+        not plot.is_in_row_order() or stays_in_row(repair, plot, tree)
+      }
+
+      prove row_start <= first <= tree <= last <= row_end
       repairs += Direction.all.map(direction => Repair.at(visit, :shift(first, last, direction)))
     }
   }
@@ -58,6 +88,8 @@ fn shifts(plot: Plot, tree: Size, visit: Size) -> List<Repair> {
 }
 
 fn slips(plot: Plot, tree: Size, visit: Size) -> List<Repair> {
+  claim every repair in result { repair.change is not :shift(..) }
+
   entry = plot.entry(tree, visit)
   written = entry.original else return []
   if entry.correction is not none { return [] }

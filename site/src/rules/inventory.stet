@@ -68,6 +68,7 @@ spec fn is_sheet_of(sheet: Sheet, trees: [Tree], records: [Record]) -> Bool {
 
 spec fn is_plot_of(plot: Plot, records: [Record]) -> Bool {
   lists_trees(plot.trees, records)
+    and plot.is_in_row_order()
     and lists_visits(plot.visits.map(visit => visit.date), records)
     and every visit in plot.visits {
       is_sheet_of(visit.sheet, plot.trees, of_visit(records, visit.date))
@@ -178,6 +179,10 @@ fn sheet_of(records: [Record], trees: [Tree], index_of: Map<(Int, Int), Size>) -
 
 fn first_of_each_tree(records: [Record]) -> List<Record> {
   claim result.all_distinct(identity)
+  claim every later in 0..result.size {
+    every earlier in 0..later { result[earlier].row <= result[later].row }
+  }
+
   claim every first in result { records.has(first) }
   claim every record in records {
     any first in result { identity(first) == identity(record) }

@@ -47,8 +47,20 @@ pub fn Plot.years_between(self, earlier: Size, later: Size) -> F64 {
   F64(months) / 12.0 + F64(Int(to.day) - from.day) / 365.0
 }
 
+pub spec fn Plot.is_in_row_order(self) -> Bool {
+  every later in 0..@trees.size {
+    every earlier in 0..later { @trees[earlier].row <= @trees[later].row }
+  }
+}
+
 // The first and last trees of the row that `tree` is in.
 pub fn Plot.row_of(self, tree: Size) -> (Size, Size) {
+  claim if @is_in_row_order() {
+    every other, it in @trees {
+      (result.0 <= other <= result.1) == (it.row == @trees[tree].row)
+    }
+  }
+
   row = @trees[tree].row
   first = @trees.partition_point(other => other.row < row)
   (first, @trees.partition_point(other => other.row <= row) - 1)

@@ -51,7 +51,7 @@ pub fn Change.trees(self) -> List<Size> {
 // Each pair is the tree that a value would leave, and the tree that would get it.
 pub fn Change.moves(self) -> List<(Size, Size)> {
   claim if self is :swap(..) | :shift(..) {
-    every move in result { @source(move.1) == move.0 }
+    result.map(move => move.0) == @trees() and every move in result { @source(move.1) == move.0 }
   }
 
   match self {
