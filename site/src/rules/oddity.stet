@@ -33,7 +33,32 @@ pub fn Oddity.since(self) -> Size? {
   }
 }
 
+// The oddity that a spare slot gives, until its value has been given to a tree or set aside.
+pub spec fn second_value(plot: Plot, spare: Size, visit: Size) -> Oddity? {
+  entry = try (try plot.visits.get(visit)).sheet.entries.get(spare)
+  if spare < plot.trees.size { return none }
+  tree = try entry.original?.tree
+  if tree >= plot.trees.size { return none }
+  Oddity {
+    tree,
+    visit,
+    reading: plot.reading(tree, visit),
+    sign: :written_twice(spare, try entry.reading()),
+  }
+}
+
+spec fn has_second_values(found: [Oddity], plot: Plot, tree: Size) -> Bool {
+  every visit in 0..plot.visits.size {
+    every spare in 0..plot.visits[visit].sheet.entries.size {
+      if second_value(plot, spare, visit) is some(oddity) and oddity.tree == tree {
+        found.has(oddity)
+      }
+    }
+  }
+}
+
 pub fn oddities_of(plot: Plot, norms: Norms, tree: Size) -> List<Oddity> {
+  claim has_second_values(result, plot, tree)
   claim every oddity in result {
     oddity.tree == tree and (oddity.since() else 0) <= oddity.visit < plot.visits.size
   }
@@ -49,6 +74,8 @@ pub fn oddities_of(plot: Plot, norms: Norms, tree: Size) -> List<Oddity> {
 }
 
 fn duplicates(plot: Plot, tree: Size) -> List<Oddity> {
+  claim has_second_values(result, plot, tree)
+
   var found = List<Oddity>()
   for visit in 0..plot.visits.size {
     for spare in plot.trees.size..plot.visits[visit].sheet.entries.size {

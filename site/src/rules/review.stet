@@ -2,7 +2,7 @@
 // originals and the list of verdicts.
 import json { Json }
 import ./norms { Norms }
-import ./oddity { Oddity, oddities_of }
+import ./oddity { Oddity, oddities_of, second_value }
 import ./plot { Plot }
 import ./reading { Entry, Reading }
 import ./repair { Repair, keeps_originals }
@@ -167,10 +167,38 @@ pub fn Review.queue(self) -> List<Oddity> {
     Verdict { plot: @written.name, oddity, decision: :remeasure }.fits(@written)
   }
 
+  claim @has_second_values(result, @written.trees.size)
+
   norms = Norms(@cleaned)
-  @cleaned.all_trees().filter_map(tree => {
-    oddities_of(@cleaned, norms, tree).first_where(oddity => @is_open(oddity))
-  })
+  var queue = List<Oddity>()
+  for tree in 0..@cleaned.trees.size {
+    invariant every oddity in queue {
+      Verdict { plot: @written.name, oddity, decision: :remeasure }.fits(@written)
+    }
+
+    invariant @has_second_values(queue, tree)
+
+    if oddities_of(@cleaned, norms, tree).first_where(oddity => @is_open(oddity)) is some(oddity) {
+      queue.push(oddity)
+    }
+  }
+
+  queue
+}
+
+// Of the first `count` trees, any with a second value is in the queue, unless it's waiting or that
+// value was kept.
+spec fn Review.has_second_values(self, queue: [Oddity], count: Int) -> Bool {
+  every visit in 0..@cleaned.visits.size {
+    every spare in 0..@cleaned.visits[visit].sheet.entries.size {
+      if second_value(@cleaned, spare, visit) is some(second)
+          and second.tree < count
+          and not @is_awaiting(second.tree)
+          and not @is_kept(second) {
+        any oddity in queue { oddity.tree == second.tree }
+      }
+    }
+  }
 }
 
 spec fn Verdict.names(self, tree: Size) -> Bool {

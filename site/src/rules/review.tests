@@ -1,4 +1,4 @@
-import ./helpers { plot_of, values }
+import ./helpers { pasted, plot_of, values }
 
 fn swapped() -> Plot { plot_of(["8 17 12", "19 10 14"]) }
 
@@ -48,4 +48,19 @@ test "a verdict can be withdrawn unless a later one is about its trees" {
   expect can_withdraw([swap, Verdict { ..on_tree(1, :keep), plot: "B" }], 0)
   expect can_withdraw([on_tree(0, :keep), on_tree(1, :keep)], 0)
   expect not can_withdraw([], 0)
+}
+
+test "each tree that was written twice is in the queue, and stays until all its values are settled" {
+  plot = pasted("tree,2024\n1,9\n2,9\n1,8\n2,7\n2,6")
+  expect queued(Review(plot, [])) == [0, 1]
+  oddity = Review(plot, []).queue()[1]
+  settle = [3, 4].map(spare => {
+    Verdict {
+      plot: "1",
+      oddity,
+      decision: :repair(Repair.at(0, :duplicate(1, spare, false, none))),
+    }
+  })
+
+  expect queued(Review(plot, settle[..1])) == [0, 1] and queued(Review(plot, settle)) == [0]
 }
