@@ -1,5 +1,5 @@
 import test_tabs { BrowserTab, css, open_tab }
-import ./helpers { open_with, small_plot }
+import ./helpers { open_with, rows_of, small_plot }
 
 with test_tabs
 
@@ -56,6 +56,39 @@ test "verdicts from two tabs add up" {
   expect queued(first) == ["2"] and queued(second) == ["2"]
   first.click(css(".toast button", text: "Undo"))
   expect queued(second) == ["1", "2"]
+}
+
+test "a toast's Undo never takes back a verdict that another tab gave in its place" {
+  first = open_with(small_plot)
+  second = open_tab("/")
+  first.click("Order remeasurement")
+  second.click("Undo the last verdict")
+  second.click(css(".cases button", showing: "11.5-fold"))
+  second.click("Order remeasurement")
+  first.click(css(".toast button", text: "Undo"))
+  expect queued(first) == ["1", "2"] and first.is_visible("Field list 1")
+}
+
+test "a toast's Undo never takes an order from under the report that another tab entered" {
+  first = open_with(small_plot)
+  second = open_tab("/")
+  first.click("Order remeasurement")
+  second.click("Field list 1")
+  second.type("New diameter of tree 1 in plot P", "18")
+  second.click("Save tree 1 in plot P")
+  first.click(css(".toast button", text: "Undo"))
+  expect first.is_visible("Verdicts 2") and second.is_visible("Verdicts 2")
+}
+
+test "a tree still waits after another tab has pasted the next visit" {
+  first = open_with(small_plot)
+  second = open_tab("/")
+  first.click("Order remeasurement")
+  second.click("Paste visits")
+  second.type("Visits", "{small_plot.replace("2026", "2026,2027")}\nP,1,3,,,,17")
+  second.click("Check these visits")
+  first.click("Growth")
+  expect rows_of(first, ".growth").last() == "2026 → 2027 | 2.00 | 2.00 | 50.3 | 1 | 1 | 1 | 5"
 }
 
 test "either value of a tree that was written twice can be chosen, however badly it fits" {

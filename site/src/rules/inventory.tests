@@ -42,6 +42,10 @@ test "a visit takes in 30 days from its first date, however closely the dates fo
   expect values(plot) == ["5 6", "7 _"]
 }
 
+test "of two values at one visit, the first is the one on the earlier line, whatever its date" {
+  expect values(plots("tree,date,dbh\n1,2024-01-09,5\n1,2024-01-02,6")[0]) == ["5"]
+}
+
 type Few = Int where 1 <= it <= 3
 
 test "each line ends up once under its own plot, tree and year" (lines: List<(Few, Few, Few)>) {

@@ -22,6 +22,11 @@ test "a column for each visit, from a Brazilian spreadsheet" {
   ]
 }
 
+test "spaces around a cell don't count, a dash or NA is a blank, and a zero is a dead tree" {
+  expect summary("tree, 2023, 2024, 2025, 2026\n 7 , 9.5 , - ,NA, 0")
+    == ["1/1/7 2023-07-01 9.5 “9.5” 2", "1/1/7 2026-07-01 dead “0” 2"]
+}
+
 test "every line that can't be read is reported" {
   expect summary("plot,tree,year,dbh\nA,x,2024,1\nA,1,24,1\nA,1,2024,big\nA,1,2024,15,2\n,1,2024,1")
     == [

@@ -1,5 +1,6 @@
 import ./candidates { candidates }
-import ./helpers { measured, plot_of }
+import ./helpers { measured, pasted, plot_of }
+import ./repair { Change, Repair }
 import ./review { Decision, Verdict }
 
 fn messy_plot() -> Plot {
@@ -31,4 +32,20 @@ test "after any verdicts, each tree has at most one record a visit, with its ori
   for record in records.filter(record => not record.is_changed) {
     expect record.diameter.replace(".0", "").replace("dead", "x") == record.original
   }
+}
+
+test "a record says what became of its values" {
+  plot = pasted("tree,2024,2025\n1,9,11\n2,9,\n1,,12")
+  (change, first, second) = each(
+    (Change.set_aside(0), ": Line 2 is used. Set aside", ""),
+    (Change.duplicate(0, 2, false, none), "11.0: Line 2 is used", ""),
+    (Change.duplicate(0, 2, true, none), "12.0: Line 4 is used", ""),
+    (Change.duplicate(0, 2, true, 1), "12.0: Line 4 is used", "11.0: Moved from tree 1"),
+    (Change.swap(0, 1), ": Moved to another tree", "11.0: Moved from tree 1"),
+  )
+  oddity = Review(plot, []).queue()[0]
+  review = Review(plot, [Verdict { plot: "1", oddity, decision: :repair(Repair.at(1, change)) }])
+  latest = clean_records(review).filter(record => record.visit == "2025")
+  expect latest.map(record => "{record.diameter}: {record.change}").join(" | ")
+    == [first, second].filter(it => it != "").join(" | ")
 }

@@ -55,3 +55,12 @@ test "a tree that's still odd returns to the queue, and a half-typed figure stay
   )
   expect tab.is_visible("Queue 2")
 }
+
+test "the list and its file take in every plot" {
+  tab = open_with("plot,tree,2024,2025\nA,1,9,5\nB,2,9,4")
+  for _ in 0..2 { tab.press("r") }
+  tab.click("Field list 2")
+  expect tab.texts(css(".errands figcaption")) == ["Plot A", "Plot B"]
+  tab.click("Download list")
+  expect tab.downloads()[0].text().lines()[1..].map(line => line[..7]) == ["A,1,1,1", "B,1,1,2"]
+}

@@ -52,3 +52,20 @@ test "visits two years apart give yearly figures" {
   expect rows_of(tab, ".growth")
     == ["2022 → 2024 | 3.00 ± 1.00 | 3.00 ± 1.00 | 62.8 | 2 | 0 | 0 | 0"]
 }
+
+test "each count has its own column, on the page and in the file of every plot" {
+  var text = "{small_plot}\nQ,1,1,,9,5\nQ,1,2,,9,4\nQ,1,3,,9,11"
+  for tree in 4..=6 { text.add("\nQ,1,{tree},,9,x") }
+  for tree in 7..=10 { text.add("\nQ,1,{tree},,9,") }
+  tab = open_with(text)
+  tab.click(css(".cases button", showing: "shrank by 4.0"))
+  for _ in 0..2 { tab.press("r") }
+  tab.click("Growth")
+  tab.type("Plot", "Plot Q")
+  expect rows_of(tab, ".growth") == ["2025 → 2026 | 2.00 | 2.00 | 31.4 | 1 | 2 | 3 | 4"]
+  tab.click("Download every plot")
+  expect tab.downloads()[0].text().lines()[2..] == [
+    "P,2025-07-01,2026-07-01,21.43,21.43,19.29,2547.16,7,0,1,0,3",
+    "Q,2025-07-01,2026-07-01,2.00,2.00,,31.42,1,2,3,4,0",
+  ]
+}

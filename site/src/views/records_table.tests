@@ -32,3 +32,14 @@ test "a Brazilian paste gives a Brazilian file, which marks the trees that are i
   expect rows.has("Aroeira;3;20;2025-03-17;12,3;12,3;21;;Awaiting remeasurement")
   expect rows.has("Aroeira;3;21;2025-03-17;19,8;19,8;22;;In the queue")
 }
+
+test "the file has every plot's records, whichever the table is showing" {
+  tab = open_with("plot,tree,2024\nA,1,9\nB,2,8")
+  tab.click("Records")
+  expect rows_of(tab, ".records")
+    == ["A | 1 | 2024 | 9 | 9.0 |  | Clear", "B | 2 | 2024 | 8 | 8.0 |  | Clear"]
+  tab.click("Only changes")
+  tab.click("Download records")
+  expect tab.downloads()[0].text().lines()[1..]
+    == ["A,1,1,2024-07-01,9.0,9,2,,Clear", "B,1,2,2024-07-01,8.0,8,3,,Clear"]
+}
