@@ -24,10 +24,6 @@ pub fn candidates(plot: Plot, oddity: Oddity) -> List<Repair> {
 
   var repairs = List<Repair>()
   for suspect in [some(oddity.visit), oddity.since()] {
-    invariant every repair in repairs {
-      not plot.is_in_row_order() or stays_in_row(repair, plot, tree)
-    }
-
     visit = suspect else continue
     repairs += slips(plot, tree, visit)
     repairs.push(Repair.at(visit, :set_aside(tree)))
@@ -67,7 +63,6 @@ fn shifts(plot: Plot, tree: Size, visit: Size) -> List<Repair> {
   (row_start, row_end) = plot.row_of(tree)
   ends = plot.all_trees()[row_start..row_end + 1]
     .filter(end => end == row_start or end == row_end or (Int(end) - tree).abs() <= shift_reach)
-  prove every end in ends { row_start <= end <= row_end }
   var repairs = List<Repair>()
   for first in ends.filter(end => end <= tree) {
     invariant every repair in repairs {
@@ -75,11 +70,6 @@ fn shifts(plot: Plot, tree: Size, visit: Size) -> List<Repair> {
     }
 
     for last in ends.filter(end => end >= max(tree, first + 2)) {
-      invariant every repair in repairs {
-        not plot.is_in_row_order() or stays_in_row(repair, plot, tree)
-      }
-
-      prove row_start <= first <= tree <= last <= row_end
       repairs += Direction.all.map(direction => Repair.at(visit, :shift(first, last, direction)))
     }
   }

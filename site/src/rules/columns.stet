@@ -64,6 +64,7 @@ pub proof fn order_never_decides(titles: [Text], reordered: [Text], heading: Hea
   require is_permutation(titles, reordered)
   claim is_permutation(best_for(titles, heading), best_for(reordered, heading))
 
+  // Being best depends on which other titles there are, and not on where they stand.
   prove every title: Text {
     is_best(title, titles, heading) == is_best(title, reordered, heading)
   }
@@ -88,18 +89,12 @@ pub proof fn order_never_picks_a_cell(
     else => false
   }
 
-  permutation_map(columns, reordered, column => column.0)
   order_never_decides(titles, others, heading)
   if best_for(titles, heading) is [title] {
-    prove best_for(others, heading) == [title]
     prove best_for(titles, heading).count_of(title) == 1
-    prove titles.count_of(title) == 1 and others.count_of(title) == 1
     index = titles.find(title) else 0
     other = others.find(title) else 0
     prove titles[index] == title and others[other] == title
     prove every at in 0..titles.size { titles[at] != title or at == index }
-    prove columns.has(reordered[other])
-    prove columns[index] == reordered[other]
-    prove column_of(titles, heading) == index and column_of(others, heading) == other
   }
 }

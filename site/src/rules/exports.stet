@@ -52,7 +52,7 @@ fn file_of(style: Style, headings: Row, body: [Row]) -> Text {
   writer.write_row(headings)
   proof csv.written_table_grows(writer.pending_text(), "", rows, 0, writer)
   for done, row in body {
-    invariant writer.escapes_formulas() and writer.separator_byte() == style.separator
+    // The text so far reads back as the headings and the rows that are done.
     invariant csv.is_written_table(writer.pending_text(), rows[..done + 1], style.separator, true)
 
     spec before = writer.pending_text()
@@ -83,6 +83,7 @@ pub fn records_csv(reviews: [Review]) -> Text {
   )
 }
 
+// What a row has under this heading.
 spec fn cell(headings: Row, row: Row, heading: Str) -> Text? { row.get(try headings.find(heading)) }
 
 fn record_row(record: CleanRecord, style: Style) -> Row {

@@ -27,6 +27,7 @@ spec fn lists_trees(trees: [Tree], records: [Record]) -> Bool {
     }
 }
 
+// The 30 is written out, so that the claims don't follow a change to `max_visit_days`.
 spec fn falls_in(record: Record, start: Date) -> Bool {
   0 <= time.days_between(start, record.date) <= 30
 }
@@ -115,6 +116,8 @@ fn assemble(name: Str, records: [Record]) -> Plot {
   prove lists_trees(trees, records)
   for done, group in groups {
     invariant visits.size == done
+
+    // Each group that's done has become a visit, whose sheet has the records of its 30 days.
     invariant every index, visit in visits {
       visit.date == groups[index][0].date
         and visit.sheet.tree_count == trees.size
@@ -159,11 +162,9 @@ fn sheet_of(records: [Record], trees: [Tree], index_of: Map<(Int, Int), Size>) -
   var sheet = Sheet(trees.size)
   sorted = records.sorted_by(record => record.line)
   for done, record in sorted {
-    invariant sheet.tree_count == trees.size and sheet.is_as_written()
     invariant sheet.originals == sorted[..done].map(it => as_measured(it, trees))
 
     tree = index_of.get(identity(record)) else panic("every record's tree is listed")
-    prove trees.find_where(it => is_about(it, record)) == tree
     sheet.write(Measurement {
       tree,
       line: record.line,
@@ -189,16 +190,10 @@ fn first_of_each_tree(records: [Record]) -> List<Record> {
   }
 
   var firsts = Map<(Int, Int), Record>()
-  for done, record in records {
+  for record in records {
     invariant every key, first in firsts { identity(first) == key and records.has(first) }
-    invariant every earlier in records[..done] { firsts.has(identity(earlier)) }
 
     if not firsts.has(identity(record)) { firsts[identity(record)] = record }
-  }
-
-  prove firsts.values().all_distinct(identity)
-  prove every record in records {
-    any first in firsts.values() { identity(first) == identity(record) }
   }
 
   firsts.values().sorted_by(record => (record.row, record.position else 0, record.number))

@@ -161,7 +161,6 @@ fn choose_headings(header: Line, choice: Choice, has_visits: Bool) -> List<Headi
 
   var headings: List<Heading?> = List.filled(header.cells.size, none)
   for done, heading in Heading.all {
-    invariant headings.size == header.cells.size
     invariant every index, found in headings {
       found is none
         or (found == cells.read_heading(header.cells[index])

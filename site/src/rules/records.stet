@@ -35,6 +35,7 @@ spec fn written_for(plot: Plot, tree: Size, visit: Size) -> [Measurement] {
 }
 
 // It names its own tree and visit, and gives their cleaned value beside all that was written.
+// Unless it's marked as changed, that value is the tree's one original, untouched.
 spec fn CleanRecord.is_true_to(self, review: Review) -> Bool {
   opaque
 

@@ -23,6 +23,7 @@ pub fn Repair.at(visit: Size, change: Change) -> Repair {
   Repair { change, first_visit: visit, last_visit: visit }
 }
 
+// Whether `tree` is one of those that the change is about.
 pub spec fn Change.names(self, tree: Size) -> Bool {
   match self {
     :swap(a, b) => tree == a or tree == b

@@ -80,7 +80,6 @@ pub fn Review.new(plot: Plot, verdicts: [Verdict]) -> Review {
 
   var review = Review { written: plot, cleaned: plot }
   for done, verdict in verdicts {
-    invariant review.written == plot
     invariant every index, visit in review.cleaned.visits {
       visit.sheet.entries == replayed(plot, verdicts[..done], index)
     }

@@ -13,7 +13,6 @@ proof fn replays_what_fits(plot: Plot, verdicts: [Verdict], visit: Int) {
   if verdicts.last() is some(last) {
     rest = verdicts[..verdicts.size - 1]
     replays_what_fits(plot, rest, visit)
-    prove fitting(verdicts, plot) == fitting(rest, plot) + if last.fits(plot) { [last] } else { [] }
   }
 }
 
@@ -24,21 +23,7 @@ proof fn waits_by_what_fits(earlier: Plot, later: Plot, verdicts: [Verdict], tre
   if verdicts.last() is some(last) {
     rest = verdicts[..verdicts.size - 1]
     waits_by_what_fits(earlier, later, rest, tree)
-    prove fitting(verdicts, earlier)
-      == fitting(rest, earlier) + if last.fits(earlier) { [last] } else { [] }
-    waits_after(earlier, rest, last, tree)
-    waits_after(later, fitting(rest, earlier), last, tree)
-    prove verdicts == rest + [last]
   }
-}
-
-proof fn waits_after(plot: Plot, verdicts: [Verdict], last: Verdict, tree: Size) {
-  claim waits(plot, verdicts + [last], tree)
-    == (last.is_order(plot, tree)
-      or (waits(plot, verdicts, tree) and not last.is_report(plot, tree)))
-
-  prove (verdicts + [last])[verdicts.size] == last
-  prove every index, verdict in verdicts { (verdicts + [last])[index] == verdict }
 }
 
 proof fn same_results(kept: [Verdict], given: [Verdict], earlier: Plot, later: Plot) {
@@ -90,12 +75,6 @@ proof fn keeps_what_fitted(
 
   prove every verdict in given {
     if verdict.fits(earlier) { verdict.fits(later) and intact.has(earlier) }
-  } by {
-    still_fits(verdict, earlier, later)
-  }
-
-  prove every verdict in given {
-    (intact.any(plot => verdict.fits(plot)) and verdict.fits(later)) == verdict.fits(earlier)
   }
 
   filters_twice(

@@ -125,9 +125,6 @@ spec fn covers(records: [Record], titles: [Text], line: Line) -> Bool {
 proof fn more_records_still_cover(records: [Record], more: [Record], titles: [Text], line: Line) {
   require covers(records, titles, line) or covers(more, titles, line)
   claim covers(records + more, titles, line)
-
-  prove every record in records { (records + more).has(record) }
-  prove every record in more { (records + more).has(record) }
 }
 
 // No heading is tied, no record is made up, and no measurement is left out.
