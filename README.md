@@ -32,23 +32,50 @@ The brief doesn't settle these, so a forester should check the answers.
 
 ## The rules, and what's proved
 
-The rules are in site/src/rules. The proofs cover calls that return, and don't show that the page can never crash.
+The rules are in site/src/rules. The proofs cover calls that return, and don't show that the page can never crash. They begin once the text has been split into cells, and end at the figures and files that the views are given. Splitting the text, what the words or the number in a cell mean, saving, and what the views pass to the rules and draw are only tested. So is that a good paste is accepted.
 
-1. **A swap or a row shift never invents or loses a measurement.** It's proved that either leaves every visit with the very same measurements, and that on a visit's sheet each ends up where it should. That an accepted repair picks the right trees and visits is only tested.
-2. **Each tree has at most one measurement per visit.** A sheet has just one slot for each tree. It's proved that a second value for a tree is held apart, and doesn't overwrite the first. Bringing it to the queue is only tested.
-3. **Original values are always kept.** It's proved that, whatever the verdicts, a sheet holds each measurement that was written on it exactly once and unchanged. Corrections lie beside the originals. Getting the paste onto the sheets, and the sheets into the records, is only tested.
+1. **A swap or a row shift never invents or loses a measurement.** It's proved that:
+   - either leaves every visit with the very same measurements;
+   - every repair puts just the right value in each slot of the visits that it names, and changes no other tree or visit;
+   - a shift that's offered includes the odd tree, and stays in its row;
+   - the cleaned sheets are the pasted ones with each verdict that fits the plot applied once, in order.
+
+   That the repairs and reports which the page offers do fit, and that the one she picks is the one that's saved, are only tested.
+2. **Each tree has at most one measurement per visit.** A sheet has just one slot for each tree, which is checked at run time wherever it isn't proved. It's proved that:
+   - a plot lists each row and number once, with its own tag, and each date falls in just one visit;
+   - a second value for a tree is held apart, and doesn't overwrite the first;
+   - that tree is in the queue until the value is settled, unless it's waiting or the value was kept;
+   - the records and their download never have two lines for one tree and visit.
+
+   That the page won't let her keep both values, and that the earlier line counts as the first, are only tested.
+3. **Original values are always kept.** It's proved that:
+   - each measurement on a pasted line is read, for that line's plot, tree and date, and none is made up. A girth with its diameter beside it isn't counted as one;
+   - each that's read is on just one sheet, for its own tree, and the sheets have nothing else;
+   - whatever the verdicts, a sheet holds each of those exactly once and unchanged, with any correction beside it;
+   - the records and their download give every original and its cleaned value, under its own tree and visit. A record that isn't marked as changed is just as it was written.
+
+   That no cell is read twice, how a diameter is spelled, and the notes that say what changed are only tested.
 4. **Trees awaiting remeasurement are left out of growth estimates, and counted separately.** It's proved that:
-   - an order makes a tree wait, and no verdict but the crew's report ends the wait;
+   - when the verdicts are replayed, a tree waits just if it was ordered and the crew hasn't reported on it since. An order for a tree in the queue is never passed over;
    - no waiting tree is among those used for growth, either as written or as revised;
-   - the revised figure counts the waiting trees, and uses every other tree that has both diameters;
-   - the field list has exactly the waiting trees.
+   - each of those counts the waiting trees, and uses every other tree that has both diameters: the pasted ones for the first, and the cleaned ones for the second;
+   - the growth download has a line for each interval of each plot, with both rates, the trees used and the trees waiting under their own headings;
+   - the field list and its download have exactly the waiting trees, and the records mark just those as waiting.
 
-   Replaying the saved verdicts, and working out the means and errors, are only tested.
-5. **The order of the columns never decides which is the plot, the tree, the date or the diameter.** It's proved that the same headings come out best, or tie, in any order. Telling what a heading's words mean, reading the column under the best one and refusing a tie are only tested.
+   Working out the means and errors, and telling dead trees from unpaired ones, are only tested.
+5. **The order of the columns never decides which is the plot, the tree, the date or the diameter.** It's proved that a paste is read from the columns under the best headings, that a tie among those it needs refuses it, and that any order of the columns gives the same tie or the same cell. Telling what a heading's words mean, and ranking the headings, are only tested. Two columns for one visit are both read, and the one on the left counts as the first value.
 6. **A value from a girth column is never repaired as "Girth entered as diameter".** It's proved that, whatever the verdicts, no value that's marked as a girth has that repair. Marking it as it's pasted, and leaving that explanation off the list, are only tested.
 7. **Undoing reversed digits or a misplaced decimal gives the same diameter as pasting the right number would have.** This is only tested, on generated girths and diameters.
+8. **A saved verdict never falls on a measurement that she didn't judge.** It's proved that, after a new paste or when older work is reopened:
+   - a plot keeps all of its verdicts in order, or none of them;
+   - it keeps them just if it has the same trees, and the same dates and values at its earlier visits, both as written and as cleaned. The same trees then wait;
+   - an unchanged plot keeps them, and older work loses none that had any effect unless it's reported as read differently.
 
-Everything else is only tested too: finding oddities, the ranking, which button is highlighted, the arithmetic of each correction, saving, the downloads and all that's drawn. On simulated plots with one planted mistake, where anything is flagged, the first explanation restores the truth for at least 90% of swaps, 70% of shifts and 95% of girths and decimals. A swap between trees of about the same size isn't noticed.
+   It's also proved that a verdict may be taken back just when no later one is about the same trees. That the page asks this first, that it reads older text as the first edition did, which repairs it lists as changed, and its warnings are only tested.
+
+Everything else is only tested too: finding oddities, the ranking, which button is highlighted, the arithmetic of each correction, and the choice of separator and decimal mark in the downloads. One test takes generated pastes and verdicts to the three downloads, and compares them with a plain model.
+
+On simulated plots with one planted mistake, where anything is flagged, the first explanation restores the truth for at least 90% of swaps, 70% of shifts and 95% of girths and decimals. A swap between trees of about the same size isn't noticed.
 
 ## Other things you'll notice
 
@@ -62,7 +89,7 @@ Everything else is only tested too: finding oddities, the ranking, which button 
 - A CAP beside a DAP isn't its rival, and counts only where the DAP is blank. Nor are columns headed by a visit's date rivals: two for one visit bring their trees to the queue as written twice. Beside such columns, those for a date, a status or an undated diameter aren't used, however many there are.
 - A tree is known by its row and number. Without a position column, a row's trees are taken to stand in the order of their numbers.
 - A date is 2025-03-17 or 17/03/2025, and a year alone means 1 July. A visit takes in the 30 days after its first date.
-- A dead tree is 0, dead, x, morta, morto, m, falha or f.
+- A dead tree is 0, dead, x, morta, morto, m, falha or f. If a status column says so, any size beside it is kept as part of the original.
 - A line that can't be read stops the whole paste. Columns that aren't used are named, and aren't in the downloads.
 - A new paste replaces the old one. A plot keeps its verdicts if it has the same trees, and the same values at the visits that it had before, both as written and as repaired. You're warned first if any would be lost.
 - If work that an earlier version saved is now read differently or refused, the page says so until your next verdict or paste. Your text is still there to mend, and only the plots that read the same keep their verdicts.
