@@ -49,7 +49,7 @@ The rules are in site/src/rules. The proofs cover calls that return, and don't s
 
    That the page won't let her keep both values, and that the earlier line counts as the first, are only tested.
 3. **Original values are always kept.** It's proved that:
-   - each measurement on a pasted line is read, for that line's plot, tree and date, and none is made up. A girth with its diameter beside it isn't counted as one;
+   - if a paste is accepted, each measurement in it is read, for that line's plot, tree and date, and none is made up. A girth with its diameter beside it isn't counted as one;
    - each that's read is on just one sheet, for its own tree, and the sheets have nothing else;
    - whatever the verdicts, a sheet holds each of those exactly once and unchanged, with any correction beside it;
    - the records and their download give every original and its cleaned value, under its own tree and visit. A record that isn't marked as changed is just as it was written.
@@ -64,7 +64,7 @@ The rules are in site/src/rules. The proofs cover calls that return, and don't s
 
    Working out the means and errors, and telling dead trees from unpaired ones, are only tested.
 5. **The order of the columns never decides which is the plot, the tree, the date or the diameter.** It's proved that a paste is read from the columns under the best headings, that a tie among those it needs refuses it, and that any order of the columns gives the same tie or the same cell. Telling what a heading's words mean, and ranking the headings, are only tested. Two columns for one visit are both read, and the one on the left counts as the first value.
-6. **A value from a girth column is never repaired as "Girth entered as diameter".** It's proved that, whatever the verdicts, no value that's marked as a girth has that repair. Marking it as it's pasted, and leaving that explanation off the list, are only tested.
+6. **A value from a girth column is never repaired as "Girth entered as diameter".** It's proved that a value from such a column is marked as a girth, and that, whatever the verdicts, no value with that mark has that repair. Telling that a heading means a girth, and leaving that explanation off the list, are only tested.
 7. **Undoing reversed digits or a misplaced decimal gives the same diameter as pasting the right number would have.** This is only tested, on generated girths and diameters.
 8. **A saved verdict never falls on a measurement that she didn't judge.** It's proved that, after a new paste or when older work is reopened:
    - a plot keeps all of its verdicts in order, or none of them;
