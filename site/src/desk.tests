@@ -1,8 +1,10 @@
 import json
 import test_tabs { BrowserTab, css, open_tab }
-import ./helpers { open_with, rows_of }
+import ./helpers { open_with, rows_of, small_plot }
 
 with test_tabs
+
+const storage_key = "trees-that-shrank"
 
 // Opens work as the first edition saved it.
 fn open_saved(pasted: Str, verdicts: [Text]) -> BrowserTab {
@@ -10,7 +12,7 @@ fn open_saved(pasted: Str, verdicts: [Text]) -> BrowserTab {
   work = `{"text":TEXT,"verdicts":[VERDICTS]}`
     .replace("TEXT", json.encode(Text(pasted)))
     .replace("VERDICTS", verdicts.join(","))
-  tab.store(:unsent, "trees-that-shrank", work)
+  tab.store(:unsent, storage_key, work)
   tab.reload()
   tab
 }
@@ -92,4 +94,48 @@ test "new work isn't taken for older work" {
   for _ in 0..2 { tab.press("r") }
   tab.reload()
   expect tab.is_visible("Verdicts 2") and tab.count(css(".alert")) == 0
+}
+
+// Saves what `other` has, as a second tab would while `tab` was frozen, and so couldn't hear of it.
+fn save_unheard(tab: BrowserTab, other: BrowserTab) {
+  tab.store(:unsent, storage_key, other.stored(:unsent, storage_key), is_heard: false)
+}
+
+test "a swap that she judged on the old visits doesn't fall on those that another tab pasted" {
+  tab = open_with(small_plot)
+  save_unheard(tab, open_with("plot,tree,2024,2025\nP,1,9,11\nP,2,14,16", browser: "other"))
+  tab.click("Accept this repair")
+  tab.click("Records")
+  expect tab.is_visible("4 records, 0 changed. What the crew wrote is always kept.")
+}
+
+test "a swap that two tabs accept is made once" {
+  (tab, other) = (open_with(small_plot), open_with(small_plot, browser: "other"))
+  other.click("Accept this repair")
+  save_unheard(tab, other)
+  tab.click("Accept this repair")
+  expect tab.is_visible("Verdicts 1") and tab.is_visible("Queue 1")
+}
+
+test "a paste doesn't lose another tab's verdict before she's been warned" {
+  (tab, other) = (open_with(small_plot), open_with(small_plot, browser: "other"))
+  other.click("Accept this repair")
+  save_unheard(tab, other)
+  tab.click("Paste visits")
+  tab.type("Visits", "tree,2024\n1,9")
+  tab.click("Check these visits")
+  expect tab.is_visible("1 verdict will be lost, in plots that have changed or gone.")
+  tab.click("Check these visits")
+  expect tab.is_visible("Nothing in these visits looks implausible.")
+}
+
+test "text that she only looked at isn't offered again once another tab has added to it" {
+  (tab, other) = (open_with(small_plot), open_tab("/"))
+  tab.click("Paste visits")
+  tab.press("escape")
+  other.click("Paste visits")
+  other.type("Visits", "{small_plot}\nQ,1,1,5,7,9")
+  other.click("Check these visits")
+  tab.click("Paste visits")
+  expect tab.value("Visits") == "{small_plot}\nQ,1,1,5,7,9"
 }

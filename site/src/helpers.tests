@@ -14,8 +14,8 @@ pub const small_plot = """
   P,2,8,8,10,dead
   """
 
-pub fn open_with(text: Str) -> BrowserTab {
-  tab = open_tab("/")
+pub fn open_with(text: Str, browser: Str = "tab") -> BrowserTab {
+  tab = open_tab("/", browser: browser)
   tab.click("Paste visits")
   tab.paste("Visits", text)
   tab.click("Check these visits")
