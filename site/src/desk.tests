@@ -139,3 +139,57 @@ test "text that she only looked at isn't offered again once another tab has adde
   tab.click("Paste visits")
   expect tab.value("Visits") == "{small_plot}\nQ,1,1,5,7,9"
 }
+
+// Every way to change the saved work, in a tab that has just ordered tree 1.
+type Move = accept | order | keep | report | undo | toast_undo | take_back | paste
+
+fn make(tab: BrowserTab, move: Move) {
+  match move {
+    :accept => tab.press("a")
+    :order => tab.press("r")
+    :keep => tab.press("k")
+    :report => {
+      tab.click("Field list 1")
+      tab.type("New diameter of tree 1 in plot P", "13")
+      tab.press("enter")
+    }
+    :undo => tab.click("Undo the last verdict")
+    :toast_undo => tab.click(css(".toast button", text: "Undo"))
+    :take_back => {
+      tab.click("Verdicts 1")
+      tab.click("Take back verdict 1")
+    }
+    :paste => {
+      tab.click("Paste visits")
+      tab.type("Visits", "{small_plot}\nQ,1,1,5,7,9")
+      tab.click("Check these visits")
+    }
+  }
+}
+
+fn work_in(tab: BrowserTab) -> Saved {
+  json.decode<Saved>(tab.stored(:unsent, storage_key) else "")
+}
+
+test "a move is saved just if the tab showed the newest work, and otherwise she's told" {
+  set_time_limit(120s)
+  tab = open_with(small_plot)
+  tab.press("r")
+  shown = work_in(tab)
+  newest = each(
+    shown,
+    Saved { ..shown, verdicts: [] },
+    Saved {
+      ..shown,
+      verdicts: shown.verdicts + [Verdict { ..shown.verdicts[0], decision: :keep }],
+    },
+    Saved { ..shown, text: small_plot.replace("150", "15") },
+  )
+  tab.store(:unsent, storage_key, json.encode(newest), is_heard: false)
+
+  make(tab, each(Move.all))
+  is_behind = newest != shown
+  expect (work_in(tab) == newest) == is_behind
+  expect tab.screen().contains("has changed in another tab") == is_behind
+  expect not (is_behind and tab.screen().contains("was taken back"))
+}
