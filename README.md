@@ -104,6 +104,7 @@ On simulated plots with one planted mistake, where anything is flagged, the firs
 - Keeping a value answers that one oddity, so the tree may come up again for another. A tree that was written twice can't be kept as it is.
 - A remeasured tree returns to the queue if it still looks odd.
 - A verdict can be taken back, unless a later one is about the same trees.
+- Tabs share your work. If one has missed another's change, as a sleeping tab can, its next verdict, undo or paste isn't carried out. It catches up, and asks you to try again.
 
 **The results**
 - A waiting tree is left out of every interval. A tree that's still in the queue is included, and the page warns of that.

@@ -30,6 +30,12 @@ fn start_pasting() {
   @is_pasting = true
 }
 
+// A draft that she hasn't changed is dropped, since another tab may add to the visits.
+fn put_draft_aside() {
+  if @draft == desk.text { @draft = "" }
+  @is_pasting = false
+}
+
 fn finish_pasting() {
   @draft = ""
   @section = :queue
@@ -45,7 +51,7 @@ view Page() {
       if desk.refusal is none { <Sections/> }
     </main>
     if @is_pasting {
-      <PasteDialog draft={edit @draft} on.load={finish_pasting()} on.close={@is_pasting = false}/>
+      <PasteDialog draft={edit @draft} on.load={finish_pasting()} on.close={put_draft_aside()}/>
     }
     <toasts.ToastList/>
   </div>

@@ -22,12 +22,6 @@ fn Saved.reopened(self) -> Reopened? {
   if @edition < this_edition { reopen(@text, @verdicts) } else { none }
 }
 
-// Every change begins with this, so that new verdicts are never saved among stale ones.
-fn Saved.renew(edit self) {
-  @verdicts = @reopened()?.kept else return
-  @edition = this_edition
-}
-
 // An oddity, and the index of the plot that it's in.
 pub data Case { plot: Size, oddity: Oddity }
 
@@ -79,40 +73,39 @@ pub fn step(by: Int) {
 
 pub fn plot_index(verdict: Verdict) -> Size? { @plots.find_where(plot => verdict.fits(plot)) }
 
-pub fn give(verdict: Verdict) {
-  @saved.change(it => {
-    it.renew()
-    it.verdicts.push(verdict)
+// Every change is saved by this. A frozen tab misses what others save, and what she decided there
+// may not hold for the newer work. So then it only catches up, and returns false.
+fn save(pasted: Str, given: [Verdict]) -> Bool {
+  shown = copy @saved.value
+  @saved.change(newest => {
+    if newest != shown { return false }
+    newest = Saved { text: pasted, verdicts: given, edition: this_edition }
+    true
   })
-
-  turn_to(verdict)
 }
 
-// The verdict is named as well as its index, since another tab may have changed the list.
-pub fn withdraw(index: Size, verdict: Verdict) {
-  @saved.change(it => {
-    it.renew()
-    if it.verdicts.get(index) == verdict and can_withdraw(it.verdicts, index) {
-      _ = it.verdicts.remove(index)
-    }
-  })
-
+pub fn give(verdict: Verdict) -> Bool {
+  if not save(@text, @verdicts + [verdict]) { return false }
   turn_to(verdict)
+  true
+}
+
+// The verdict is named as well as its index, since the list may change while a toast offers Undo.
+pub fn withdraw(index: Size, verdict: Verdict) -> Bool {
+  if @verdicts.get(index) != verdict or not can_withdraw(@verdicts, index) { return false }
+  if not save(@text, @verdicts[..index] + @verdicts[index + 1..]) { return false }
+  turn_to(verdict)
+  true
 }
 
 fn turn_to(verdict: Verdict) {
   @place = (plot_index(verdict) else return, verdict.oddity.tree)
 }
 
-pub fn load(pasted: Str) {
-  after = read_plots(pasted)
-  @saved.change(it => {
-    it.renew()
-    it.verdicts = carried_over(it.verdicts, read_plots(it.text), after)
-    it.text = pasted
-  })
-
+pub fn load(pasted: Str) -> Bool {
+  if not save(pasted, carried_over(@verdicts, @plots, read_plots(pasted))) { return false }
   @place = (0, 0)
+  true
 }
 
 fn read_plots(pasted: Str) -> List<Plot> { plots_in(paste.read(pasted)) }

@@ -11,11 +11,12 @@ pub action give(plot: Plot, oddity: Oddity, decision: Decision) {
   restart if running
 
   verdict = Verdict { plot: plot.name, oddity, decision }
-  desk.give(verdict)
+  if not desk.give(verdict) { return tell_of_other_tab() }
   index = desk.verdicts.size - 1
   var news = "Tree {plot.trees[oddity.tree].tag}: {wording.decision(plot, decision)}"
   if is_still_queued(verdict) { news += ". It still looks odd, so it’s in the queue." }
-  if await toasts.show_with_button(news, "Undo", duration: 6s) { desk.withdraw(index, verdict) }
+  is_undone = await toasts.show_with_button(news, "Undo", duration: 6s)
+  if is_undone and not desk.withdraw(index, verdict) { tell_of_other_tab() }
 }
 
 fn is_still_queued(verdict: Verdict) -> Bool {
@@ -26,11 +27,18 @@ fn is_still_queued(verdict: Verdict) -> Bool {
 pub fn withdraw(index: Size) {
   verdict = copy desk.verdicts.get(index) else return
   give.stop()
-  desk.withdraw(index, verdict)
+  if not desk.withdraw(index, verdict) { return tell_of_other_tab() }
   plot = desk.plots[desk.plot_index(verdict) else return]
   toasts.show("The verdict on tree {plot.trees[verdict.oddity.tree].tag} was taken back.")
 }
 
 pub fn undo() {
   if not desk.verdicts.is_empty() { withdraw(desk.verdicts.size - 1) }
+}
+
+pub fn tell_of_other_tab() {
+  toasts.show(
+    "Your work has changed in another tab, so that wasn’t done. Check it, and try again.",
+    kind: :warning,
+  )
 }

@@ -36,8 +36,7 @@ pub view PasteDialog(edit draft: Text, on.load, on.close) {
 
   fn load() {
     verdicts.give.stop()
-    desk.load(@draft)
-    on.load()
+    if desk.load(@draft) { on.load() } else { verdicts.tell_of_other_tab() }
   }
 
   <dialog.Dialog class="paste" aria-label="Your visits" on.close={on.close()}>
