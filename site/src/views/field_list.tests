@@ -64,3 +64,21 @@ test "the list and its file take in every plot" {
   tab.click("Download list")
   expect tab.downloads()[0].text().lines()[1..].map(line => line[..7]) == ["A,1,1,1", "B,1,1,2"]
 }
+
+test "a plot of girths can still be repaired once the crew has checked one of its trees" {
+  tab = open_with("tree,2024,2025\n1,9,34.6\n2,10,37.7\n3,11,40.8\n4,12,44")
+  tab.press("r")
+  tab.click("Field list 1")
+  tab.type("New diameter of tree 1 in plot 1", "11.2")
+  tab.press("enter")
+  tab.click("Queue 3")
+  expect tab.texts(css(".explanation strong"))[0] == "Girth entered as diameter, all of row 1"
+  expect tab.texts(css(".effect"))
+    == ["In 2025, each value is divided by π, unless it was corrected before. That clears 3 trees."]
+  tab.click("Accept this repair")
+  tab.click("Records")
+  expect rows_of(tab, ".records").filter(row => row.contains("2025"))[..2] == [
+    "1 | 1 | 2025 | 34.6 | 11.2 | Remeasured | Clear",
+    "1 | 2 | 2025 | 37.7 | 12.0 | Girth entered as diameter | Clear",
+  ]
+}
