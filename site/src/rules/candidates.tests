@@ -29,3 +29,29 @@ test "a girth isn't suspected of being one, even on another tree's line" {
     expect repair.change is not :undo(_, _, :girth_as_diameter)
   }
 }
+
+type TreeIndex = Size where it <= 5
+type VisitIndex = Size where it <= 3
+type EarlierVisit = Size where it <= 2
+
+test "remeasurements rule out just the repairs that would change what the crew found" (
+  checked: List<(TreeIndex, VisitIndex)>,
+  tree: TreeIndex,
+  since: EarlierVisit,
+) {
+  unchecked = plot_of(List.filled(4, "12 13 14 15 16 17"), row_size: 3)
+  var plot = copy unchecked
+  for (slot, at) in checked {
+    plot.visits[at].sheet.correct(slot, :remeasured(:alive(900)))
+  }
+
+  // A remeasured value isn't suspected of a slip, so none is tried for its row either.
+  oddity = Oddity { tree, visit: since + 1, reading: none, sign: :shrank(since, :dead) }
+  harmless = candidates(unchecked, oddity).filter(repair => {
+    if repair.change is :undo(..) and checked.has((tree, repair.first_visit)) { return false }
+    repaired = repair.preview(plot)
+    checked.all(((slot, at)) => repaired.entry(slot, at) == plot.entry(slot, at))
+  })
+
+  expect candidates(plot, oddity) == harmless
+}
