@@ -102,7 +102,7 @@ On simulated plots with one planted mistake, where anything is flagged, the firs
 - A value from a girth column is never repaired as "Girth entered as diameter", even after it has been moved, and that repair of a row or a plot passes over it. "Diameter entered as girth" takes it just as it was written.
 - Where a tree has only two diameters, and the first is from half to one and a half times its visit's median, both included, **Accept** is never highlighted for a girth, decimal or digits repair of that first value alone. **Order remeasurement** is, and you can still accept the repair. The median is of all that visit's diameters as they now stand, however few.
 - Keeping a value answers that one oddity, so the tree may come up again for another. A tree that was written twice can't be kept as it is.
-- A remeasured tree returns to the queue if it still looks odd.
+- A remeasured tree returns to the queue if it still looks odd. What the crew found is never moved or repaired, and a girth repair of its row or plot passes over it.
 - A verdict can be taken back, unless a later one is about the same trees.
 - Tabs share your work. If one has missed another's change, as a sleeping tab can, its next verdict, undo or paste isn't carried out. It catches up, and asks you to try again.
 

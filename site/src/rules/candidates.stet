@@ -114,8 +114,9 @@ fn settlements(plot: Plot, tree: Size, visit: Size, spare: Size) -> List<Repair>
   repairs
 }
 
-// What a crew went back to check isn't second-guessed.
+// What a crew went back to check isn't second-guessed. Undoing a slip passes over such a value.
 fn disturbs_remeasurement(plot: Plot, repair: Repair) -> Bool {
+  if repair.change is :undo(..) { return false }
   visits = plot.visits[repair.first_visit..repair.last_visit + 1]
   repair.change.trees().any(tree => visits.any(visit => visit.sheet.entries[tree].is_remeasured()))
 }

@@ -17,7 +17,10 @@ test "nothing moves a value that was remeasured" {
   var plot = plot_of(["9 9 9", "9 5 9"])
   expect candidates(plot, second_tree_shrank).any(repair => repair.change.trees().has(2))
   for edit visit in plot.visits { visit.sheet.correct(2, :remeasured(:dead)) }
-  expect not candidates(plot, second_tree_shrank).any(repair => repair.change.trees().has(2))
+  for repair in candidates(plot, second_tree_shrank) {
+    expect repair.change is :undo(..) or not repair.change.trees().has(2)
+    expect repair.preview(plot).history(2) == plot.history(2)
+  }
 }
 
 test "a girth isn't suspected of being one, even on another tree's line" {

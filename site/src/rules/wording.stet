@@ -120,7 +120,14 @@ pub fn repair_effect(plot: Plot, repair: Repair) -> Text {
     }
   }
 
-  "In {repair_visits(plot, repair)}, {effect}."
+  proviso = if passes_a_correction(plot, repair) { ", unless it was corrected before" } else { "" }
+  "In {repair_visits(plot, repair)}, {effect}{proviso}."
+}
+
+fn passes_a_correction(plot: Plot, repair: Repair) -> Bool {
+  repair.change is :undo(..)
+    and repair.change.trees()
+      .any(tree => plot.entry(tree, repair.first_visit).correction is not none)
 }
 
 fn touches_a_girth(plot: Plot, repair: Repair) -> Bool {
