@@ -47,7 +47,8 @@ view Page() {
     <Masthead/>
     <main>
       <StorageWarning/>
-      if desk.reopened is some(reopened) { <ReopenedWarning reopened={reopened}/> }
+      <ReadingWarning/>
+      if desk.reopened is some(reopened) { <ReworkedWarning reopened={reopened}/> }
       if desk.refusal is none { <Sections/> }
     </main>
     if @is_pasting {
@@ -88,7 +89,7 @@ view Masthead() {
     if desk.is_sample { <span class="sample-note">"Sample data"</span> }
     <button
       aria-label="Undo the last verdict"
-      disabled={desk.verdicts.is_empty()}
+      disabled={not desk.can_undo}
       on.click={verdicts.undo()}
     >
       <Icon name={icons.undo_2}/>
@@ -112,24 +113,29 @@ view StorageWarning() {
   }
 }
 
-view ReopenedWarning(reopened: Reopened) {
-  if reopened.is_read_differently {
+view ReadingWarning() {
+  lost = desk.reopened?.lost else 0
+
+  if desk.refusal is not none or desk.reopened?.is_read_differently == true {
     <div class="alert warning reopened" role="alert">
       <p>
-        "This page now chooses columns more carefully, and your saved visits "
+        "This page now reads a paste more carefully, and your saved visits "
         if desk.refusal is some(problem) {
           "can no longer be read. Line {problem.line}: {problem.message}"
         } else {
           "are read differently."
         }
-        if reopened.lost > 0 {
-          " {reopened.lost.with_noun("verdict", "verdicts")} couldn’t be kept."
+        if lost > 0 {
+          " {lost.with_noun("verdict", "verdicts")} couldn’t be kept."
         }
         " Your text is still here to check and mend."
       </p>
       <button on.click={start_pasting()}>"Open your text"</button>
     </div>
   }
+}
+
+view ReworkedWarning(reopened: Reopened) {
   if not reopened.reworked.is_empty() {
     numbers = reopened.reworked.map(index => "{index + 1}").join(", ")
     <p class="alert warning reopened" role="alert">

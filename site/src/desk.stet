@@ -3,7 +3,7 @@
 import json { Json }
 import storage
 import ./rules/carry_over { carried_over }
-import ./rules/inventory { plots_in }
+import ./rules/inventory { plots_in, plots_of }
 import ./rules/oddity { Oddity }
 import ./rules/paste { Problem }
 import ./rules/plot { Plot }
@@ -43,13 +43,14 @@ pub live reopened = @saved.value.reopened()
 pub live verdicts = @reopened?.kept else @saved.value.verdicts
 pub live plots = read_plots(@text)
 
-// Why the saved text is refused, though an earlier edition took it.
+// Why the saved text is refused, though an earlier version of the page took it.
 pub live refusal: Problem? = if @plots.is_empty() {
   paste.read(@text).problems.first()
 } else {
   none
 }
 
+pub live can_undo = @refusal is none and not @verdicts.is_empty()
 pub live reviews = @plots.map(plot => Review(plot, @verdicts))
 pub live queue = cases_in(@reviews)
 pub live awaiting_count = @reviews.sum(review => review.awaiting_count())
@@ -102,8 +103,15 @@ fn turn_to(verdict: Verdict) {
   @place = (plot_index(verdict) else return, verdict.oddity.tree)
 }
 
+// The verdicts that would outlast a paste of these plots. Text that's now refused still gives the
+// records that she judged, so mending one plot doesn't cost her the others.
+pub fn verdicts_kept_by(after: [Plot]) -> List<Verdict> {
+  judged = if @refusal is none { @plots } else { plots_of(paste.read(@text).records) }
+  carried_over(@verdicts, judged, after)
+}
+
 pub fn load(pasted: Str) -> Bool {
-  if not save(pasted, carried_over(@verdicts, @plots, read_plots(pasted))) { return false }
+  if not save(pasted, verdicts_kept_by(read_plots(pasted))) { return false }
   @place = (0, 0)
   true
 }

@@ -6,10 +6,11 @@ with test_tabs
 
 const storage_key = "trees-that-shrank"
 
-// Opens work as the first edition saved it.
-fn open_saved(pasted: Str, verdicts: [Text]) -> BrowserTab {
+// Opens work as it was saved. The first edition didn't give its number.
+fn open_saved(pasted: Str, verdicts: [Text], edition: Int = 1) -> BrowserTab {
   tab = open_tab("/")
-  work = `{"text":TEXT,"verdicts":[VERDICTS]}`
+  work = `{"text":TEXT,"verdicts":[VERDICTS]EDITION}`
+    .replace("EDITION", if edition == 1 { "" } else { `,"edition":` + "{edition}" })
     .replace("TEXT", json.encode(Text(pasted)))
     .replace("VERDICTS", verdicts.join(","))
   tab.store(:unsent, storage_key, work)
@@ -72,6 +73,21 @@ test "older work that's now refused shows no results, and can be mended" {
   tab.click("Check these visits")
   expect tab.is_visible("Records") and tab.is_visible("Tree 1 shrank by 4.0 cm")
   expect tab.count(css(".alert")) == 0
+}
+
+test "when this edition's work is refused, she's told, and mending it keeps the other plots' verdicts" {
+  pasted = "plot,tree,2024,2025\nA,1,9,5\nB,1,9,5\nB,2,9,tall"
+  tab = open_saved(pasted, [verdict_in("B"), verdict_in("A")], edition: this_edition)
+  expect tab.has_text(css(".alert"), "can no longer be read. Line 4: “tall”")
+  expect not tab.is_visible("Records") and tab.is_disabled("Undo the last verdict")
+  tab.press("u")
+  tab.click("Open your text")
+  tab.type("Visits", pasted.replace("tall", "11"))
+  expect tab.is_visible("1 verdict will be kept.")
+  expect tab.is_visible("1 verdict will be lost, in plots that have changed or gone.")
+  tab.click("Check these visits")
+  tab.click("Field list 1")
+  expect tab.texts(css(".errands figcaption")) == ["Plot A"] and tab.count(css(".alert")) == 0
 }
 
 test "an older repair is kept, and she's told if it now gives another diameter" {

@@ -33,7 +33,7 @@ pub fn withdraw(index: Size) {
 }
 
 pub fn undo() {
-  if not desk.verdicts.is_empty() { withdraw(desk.verdicts.size - 1) }
+  if desk.can_undo { withdraw(desk.verdicts.size - 1) }
 }
 
 pub fn tell_of_other_tab() {

@@ -4,7 +4,6 @@ import uploads
 import widgets/dialog
 import widgets/toasts
 import ../desk
-import ../rules/carry_over { carried_over }
 import ../rules/inventory { plots_of }
 import ../rules/paste { Paste }
 import ../rules/plot { Plot }
@@ -92,7 +91,7 @@ view Instructions() {
 view Summary(pasted: Paste, plots: List<Plot>) {
   trees = plots.sum(plot => plot.trees.size).with_noun("tree", "trees")
   measurements = pasted.records.size.with_noun("measurement", "measurements")
-  kept = carried_over(desk.verdicts, desk.plots, plots).size
+  kept = desk.verdicts_kept_by(plots).size
   lost = desk.verdicts.size - kept
 
   <p>"Found {measurements} of {trees} in {plots.size.with_noun("plot", "plots")}."</p>
