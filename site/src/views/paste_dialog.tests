@@ -106,3 +106,11 @@ test "two dates stop the paste until one is renamed" {
   tab.click("Download records")
   expect tab.downloads()[0].text().lines()[1] == "1,1,1,2024-03-19,10.0,10,2,,Clear"
 }
+
+test "millimeters aren't taken for centimeters" {
+  tab = start_pasting("Árvore;DAP 2024 (mm);DAP 2025 (mm)\n1;92;98")
+  expect tab.texts(css(".findings p")) == [
+    "Line 1: Sizes have to be in centimeters. Convert the values and change the heading of “DAP 2024 (mm)” and “DAP 2025 (mm)”.",
+  ]
+  expect tab.is_disabled("Check these visits")
+}
