@@ -150,3 +150,40 @@ test "the headings decide which columns are read, and never their order" (
   expect paste.unused_columns
     == columns.filter(column => not winners.any(it => it.has(column))).map(it => Text(it.title))
 }
+
+// Ways to end a heading. Some of those for centimeters have a word that could pass for a unit.
+table Unit    | spelling: Str         | is_cm: Bool {
+  unsaid      | ""                    | true
+  cm          | " (cm)"               | true
+  in_cm       | " in centimeters"     | true
+  em_cm       | " (em cm)"            | true
+  chest_high  | " a 1,30 m"           | true
+  cm_at_chest | " (cm) at 1.3 meters" | true
+  mm          | " (mm)"               | false
+  joined_mm   | "_MM"                 | false
+  in_mm       | " in millimetres"     | false
+  em_mm       | " em milímetros"      | false
+  m           | " [m]"                | false
+  em_m        | " em metros"          | false
+  m_at_chest  | " a 1,30 m (m)"       | false
+  inch        | " (in)"               | false
+  inches      | " in inches"          | false
+  polegadas   | " (polegadas)"        | false
+}
+
+test "a column of sizes is read just if its heading names no unit but centimeters" {
+  unit = each(Unit.all)
+  pattern =
+    each("DAP?", "Girth?", "DBH 2024?", "CAP? 30/01/2024", "DBH? in 2024", "DAP 2024-01-30?")
+  title = pattern.replace("?", unit.spelling)
+  paste = read("tree\tyear\tAltura (m)\t{title}\n1\t2024\t20\t47")
+  expect paste.problems.map(it => it.message.contains("“{title}”"))
+    == if unit.is_cm { [] } else { [true] }
+
+  // Verdicts that were saved before it was refused are about these records.
+  expect paste.records.map(record => record.text) == ["47"]
+}
+
+test "another unit doesn't matter in a column that's passed over" {
+  expect summary("tree,year,DAP,DAP bruto (mm)\n1,2024,9.2,92") == ["1/1/1 2024-07-01 9.2 “9.2” 2"]
+}
