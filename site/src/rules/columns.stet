@@ -23,6 +23,24 @@ fn is_unit(word: Str) -> Bool {
   word is "mm" | "cm" | "m" | "centimeters" | "centimetres" | "centimetros" | "in" | "em"
 }
 
+// Whether it says that its sizes aren't in centimeters. The "m" of "DAP a 1,30 m" is the height of
+// the tape, and the "in" of "DBH in 2024" isn't inches.
+pub fn has_other_unit(title: Str) -> Bool {
+  words = words_in(title)
+  for index, word in words {
+    is_other = match word {
+      "mm" | "millimeters" | "millimetres" | "milimetros" | "inch" | "inches" | "polegadas" => true
+      "m" | "meters" | "metres" | "metros" => words[..index] is not [.., "1", "3" | "30" | "37"]
+      "in" => index == words.size - 1 or text_search.fold(title).contains("(in)")
+      else => false
+    }
+
+    if is_other { return true }
+  }
+
+  false
+}
+
 // The lowest is read: a date before a year, and then a word alone before one with further words.
 fn rank(title: Str) -> Int {
   words = words_in(title).filter(word => not is_unit(word))

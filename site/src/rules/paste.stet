@@ -108,6 +108,11 @@ fn read_lines(lines: [Line], choice: Choice) -> Paste {
     fail header.problem("There are no measurements under these headings.")
   }
 
+  // The first edition took such text, and its verdicts are about the plots that it found.
+  if choice is :by_heading and paste.problems.is_empty() {
+    if layout.unit_problem(header) is some(problem) { paste.problems.push(problem) }
+  }
+
   for index, cell in header.cells {
     if cell != "" and not layout.uses(index) { paste.unused_columns.push(cell) }
   }
@@ -196,10 +201,11 @@ fn column_for(header: Line, heading: Heading, choice: Choice) -> Size? {
   header.cells.find(try best.first())
 }
 
+fn quoted(titles: [Text]) -> Text { titles.map(title => "“{title}”").join(" and ") }
+
 fn tie_message(titles: [Text], heading: Heading) -> Text {
-  names = titles.map(title => "“{title}”").join(" and ")
   (how_many, which) = if titles.size == 2 { ("both", "one") } else { ("all", "all but one") }
-  "{names} could {how_many} be the {heading.name}. Rename or remove {which}."
+  "{quoted(titles)} could {how_many} be the {heading.name}. Rename or remove {which}."
 }
 
 fn undated_columns(header: Line, headings: [Heading?]) -> List<ValueColumn> {
@@ -219,6 +225,14 @@ fn undated_columns(header: Line, headings: [Heading?]) -> List<ValueColumn> {
 
 fn Layout.uses(self, index: Size) -> Bool {
   @headings[index] is not none or @values.any(column => column.index == index)
+}
+
+fn Layout.unit_problem(self, header: Line) -> Problem? {
+  titles = @values.map(column => header.cell(column.index)).filter(columns.has_other_unit)
+  if titles.is_empty() { return none }
+  header.problem(
+    "Sizes have to be in centimeters. Convert the values and change the heading of {quoted(titles)}."
+  )
 }
 
 // A sheet may have a girth beside the diameter that was worked out from it. That's one measurement.
