@@ -187,3 +187,12 @@ test "a column of sizes is read just if its heading names no unit but centimeter
 test "another unit doesn't matter in a column that's passed over" {
   expect summary("tree,year,DAP,DAP bruto (mm)\n1,2024,9.2,92") == ["1/1/1 2024-07-01 9.2 “9.2” 2"]
 }
+
+test "two plots that would have the same name stop the paste" {
+  expect read("stand,plot,tree,2024\n1-2,3,1,9\n1-2,4,1,9\n1,2-3,2,20").problems == [
+    Problem {
+      line: 4,
+      message: "Stands “1-2” and “1” would each have a plot named “1-2-3”. Rename one of them.",
+    },
+  ]
+}
