@@ -44,7 +44,7 @@ pub fn read(text: Str, choice: Choice = :by_heading) -> Paste {
   claim if choice is :by_heading
       and result.problems.is_empty()
       and split_lines(text) returns lines {
-    are_records_of(result.records, lines)
+    are_records_of(result.records, lines) and keeps_plots_apart(lines)
   }
 
   read_lines(split_lines(text), choice) catch problem { Paste { problems: [problem] } }
@@ -67,7 +67,7 @@ fn split_lines(text: Str) -> List<Line> {
 
 fn read_lines(lines: [Line], choice: Choice) -> Paste {
   claim if succeeds and choice is :by_heading and result.problems.is_empty() {
-    are_records_of(result.records, lines)
+    are_records_of(result.records, lines) and keeps_plots_apart(lines)
   }
 
   header = lines.first() else return Paste {}

@@ -196,3 +196,14 @@ test "two plots that would have the same name stop the paste" {
     },
   ]
 }
+
+type Dashes = Int where 0 <= it <= 2
+
+test "plots are refused only if their names would be the same" (plots: List<(Dashes, Dashes)>) {
+  if plots.is_empty() { return }
+  lines = plots.map(((stand, plot)) => "1{"-1".repeat(stand)},1{"-1".repeat(plot)},1,9")
+  paste = read("stand,plot,tree,2024\n{lines.join("\n")}")
+  names = Set.of(paste.records.map(record => record.plot))
+  expect paste.records.size == plots.size
+  expect paste.problems.is_empty() == (names.size == Set.of(plots).size)
+}

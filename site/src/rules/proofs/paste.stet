@@ -138,3 +138,15 @@ spec fn are_records_of(records: [Record], lines: [Line]) -> Bool {
     })
     and every line in lines[1..] { covers(records, titles, line) }
 }
+
+// Lines only go to the same plot if they have the same stand and plot.
+spec fn keeps_plots_apart(lines: [Line]) -> Bool {
+  titles = lines.first()?.cells else return true
+  every line in lines[1..] {
+    every other in lines[1..] {
+      line.plot_name(titles) != other.plot_name(titles)
+        or (line.under(titles, :stand) == other.under(titles, :stand)
+          and line.under(titles, :plot) == other.under(titles, :plot))
+    }
+  }
+}
