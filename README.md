@@ -50,7 +50,8 @@ The rules are in site/src/rules. The proofs cover calls that return, and don't s
    That the page won't let her keep both values, and that the earlier line counts as the first, are only tested.
 3. **Original values are always kept.** It's proved that:
    - if a paste is accepted, each measurement in it is read, for that line's plot, tree and date, and none is made up. A girth with its diameter beside it isn't counted as one;
-   - each that's read is on just one sheet, for its own tree, and the sheets have nothing else;
+   - lines of an accepted paste go to the same plot only if they have the same stand and plot;
+   - each measurement that's read is on just one sheet, for its own tree, and the sheets have nothing else;
    - whatever the verdicts, a sheet holds each of those exactly once and unchanged, with any correction beside it;
    - the records and their download give every original and its cleaned value, under its own tree and visit. A record that isn't marked as changed is just as it was written.
 
@@ -80,7 +81,7 @@ On simulated plots with one planted mistake, where anything is flagged, the firs
 ## Other things you'll notice
 
 **Pasting**
-- Headings can be in English or Portuguese. A column headed girth or CAP is converted to diameters, and a stand (talhão) becomes part of the plot's name.
+- Headings can be in English or Portuguese. A column headed girth or CAP is converted to diameters, and a stand (talhão) becomes part of the plot's name. If that would give two plots the same name, the paste is refused.
 - The order of the columns never decides which is read. These rules do, in this order:
   1. A heading with any of the words plantio, planting, planted, área, area, altura, height, anterior or previous is never used.
   2. Of a date (date, data) and a year (year, ano), the date is used.

@@ -44,7 +44,7 @@ pub fn read(text: Str, choice: Choice = :by_heading) -> Paste {
   claim if choice is :by_heading
       and result.problems.is_empty()
       and split_lines(text) returns lines {
-    are_records_of(result.records, lines) and keeps_plots_apart(lines)
+    are_records_of(result.records, lines)
   }
 
   read_lines(split_lines(text), choice) catch problem { Paste { problems: [problem] } }
@@ -67,7 +67,7 @@ fn split_lines(text: Str) -> List<Line> {
 
 fn read_lines(lines: [Line], choice: Choice) -> Paste {
   claim if succeeds and choice is :by_heading and result.problems.is_empty() {
-    are_records_of(result.records, lines) and keeps_plots_apart(lines)
+    are_records_of(result.records, lines)
   }
 
   header = lines.first() else return Paste {}
@@ -110,7 +110,8 @@ fn read_lines(lines: [Line], choice: Choice) -> Paste {
 
   // The first edition took such text, and its verdicts are about the plots that it found.
   if choice is :by_heading and paste.problems.is_empty() {
-    if layout.unit_problem(header) is some(problem) { paste.problems.push(problem) }
+    doubt = layout.unit_problem(header) else layout.name_problem(lines[1..])
+    if doubt is some(problem) { paste.problems.push(problem) }
   }
 
   for index, cell in header.cells {
@@ -233,6 +234,33 @@ fn Layout.unit_problem(self, header: Line) -> Problem? {
   header.problem(
     "Sizes have to be in centimeters. Convert the values and change the heading of {quoted(titles)}."
   )
+}
+
+// Stand 1-2 with plot 3 has the same name as stand 1 with plot 2-3.
+fn Layout.name_problem(self, lines: [Line]) -> Problem? {
+  claim if succeeds and result is none and @is_by_heading() { keeps_plots_apart(@titles, lines) }
+
+  var places = Map<Text, (Text, Text)>()
+  for done, line in lines {
+    invariant if @is_by_heading() {
+      every earlier in lines[..done] {
+        places.get(earlier.plot_name(@titles)) == (@cell(earlier, :stand), @cell(earlier, :plot))
+      }
+    }
+
+    name = @plot(line)
+    place = (@cell(line, :stand), @cell(line, :plot))
+    if places.get(name) is some(other) and other != place {
+      stands = quoted([other.0, place.0])
+      return line.problem(
+        "Stands {stands} would each have a plot named “{name}”. Rename one of them."
+      )
+    }
+
+    places[name] = place
+  }
+
+  none
 }
 
 // A sheet may have a girth beside the diameter that was worked out from it. That's one measurement.

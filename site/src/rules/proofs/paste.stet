@@ -127,26 +127,28 @@ proof fn more_records_still_cover(records: [Record], more: [Record], titles: [Te
   claim covers(records + more, titles, line)
 }
 
-// No heading is tied, no record is made up, and no measurement is left out.
-spec fn are_records_of(records: [Record], lines: [Line]) -> Bool {
-  titles = lines.first()?.cells else return records.is_empty()
-  (every heading: Heading {
-    not (is_needed(titles, heading) and is_tied(titles, heading))
-  })
-    and (every record in records {
-      any line in lines[1..] { record.is_from_line(titles, line) }
-    })
-    and every line in lines[1..] { covers(records, titles, line) }
-}
-
 // Lines only go to the same plot if they have the same stand and plot.
-spec fn keeps_plots_apart(lines: [Line]) -> Bool {
-  titles = lines.first()?.cells else return true
-  every line in lines[1..] {
-    every other in lines[1..] {
+spec fn keeps_plots_apart(titles: [Text], lines: [Line]) -> Bool {
+  opaque
+
+  every line in lines {
+    every other in lines {
       line.plot_name(titles) != other.plot_name(titles)
         or (line.under(titles, :stand) == other.under(titles, :stand)
           and line.under(titles, :plot) == other.under(titles, :plot))
     }
   }
+}
+
+// No heading is tied, no plots are merged, no record is made up, and no measurement is left out.
+spec fn are_records_of(records: [Record], lines: [Line]) -> Bool {
+  titles = lines.first()?.cells else return records.is_empty()
+  (every heading: Heading {
+    not (is_needed(titles, heading) and is_tied(titles, heading))
+  })
+    and keeps_plots_apart(titles, lines[1..])
+    and (every record in records {
+      any line in lines[1..] { record.is_from_line(titles, line) }
+    })
+    and every line in lines[1..] { covers(records, titles, line) }
 }
