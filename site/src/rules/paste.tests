@@ -207,3 +207,12 @@ test "plots are refused only if their names would be the same" (plots: List<(Das
   expect paste.records.size == plots.size
   expect paste.problems.is_empty() == (names.size == Set.of(plots).size)
 }
+
+test "two ditto marks don't swallow the line between them" {
+  expect read("tree\t2024\tobs\n1\t9\tforked\n2\t10\t\"\n3\t11\t\"\n4\t12\t").problems == [
+    Problem {
+      line: 3,
+      message: "A quotation mark here takes in the next line too. Remove it, and any other ditto marks.",
+    },
+  ]
+}
