@@ -216,3 +216,32 @@ test "two ditto marks don't swallow the line between them" {
     },
   ]
 }
+
+table Note | cell: Str                         | is_stray: Bool {
+  blank    | ""                                | false
+  inches   | `5" scar`                         | false
+  long     | "\"leans, 3 m\nforked; 2 stems\"" | false
+  dated    | "\"forked\n2023\""                | false
+  list     | `"2, 3; 4"`                       | false
+  ditto    | `"`                               | true
+  unclosed | `"leans`                          | true
+  unopened | `leans"`                          | false
+}
+
+test "whatever the notes say, a paste that's accepted has every tree's own value" (
+  notes: List<Note>,
+) {
+  (separator, column) = (each(",", ";", "\t"), each(0, 1, 2))
+  var rows: List<List<Text>> = [["tree", "2024"]]
+  rows[0].insert(column, "obs")
+  for index, note in notes + [Note.blank] {
+    rows.push(["{index + 1}", "{index + 1}.5"])
+    rows[index + 1].insert(column, note.cell)
+  }
+
+  paste = read(rows.map(row => row.join(separator)).join("\n"))
+  if notes.any(note => note.is_stray) and not paste.problems.is_empty() { return }
+  expect paste.problems == []
+  expect paste.records.map(record => "{record.number}: {record.text}")
+    == List.filled_by(notes.size + 1, index => "{index + 1}: {index + 1}.5")
+}
