@@ -92,7 +92,7 @@ On simulated plots with one planted mistake, where anything is flagged, the firs
 - A tree is known by its row and number. Without a position column, a row's trees are taken to stand in the order of their numbers.
 - A date is 2025-03-17 or 17/03/2025, and a year alone means 1 July. A visit takes in the 30 days after its first date.
 - A dead tree is 0, dead, x, morta, morto, m, falha or f. If a status column says so, any size beside it is kept as part of the original.
-- A line that can't be read stops the whole paste. Columns that aren't used are named, and aren't in the downloads.
+- A line that can't be read stops the whole paste, and so do ditto marks (") that would run two trees' lines together. Columns that aren't used are named, and aren't in the downloads.
 - A new paste replaces the old one. A plot keeps its verdicts if it has the same trees, and the same values at the visits that it had before, both as written and as repaired. You're warned first if any would be lost.
 - If work that an earlier version saved is now read differently or refused, the page says so until your next verdict or paste. Your text is still there to mend, and only the plots that read the same keep their verdicts.
 

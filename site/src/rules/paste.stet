@@ -34,7 +34,7 @@ data ValueColumn { index: Size, date: Date?, is_girth: Bool }
 
 // `headings` has none for a column that's passed over, or that holds one visit.
 data Layout { titles: List<Text>, headings: List<Heading?>, values: List<ValueColumn> }
-data Line { number: Int, cells: List<Text> }
+data Line { number: Int, cells: List<Text>, is_run_on: Bool }
 
 // How a column is chosen. `leftmost` only serves to tell what older saved verdicts were about.
 pub type Choice = by_heading | leftmost
@@ -61,8 +61,26 @@ fn split_lines(text: Str) -> List<Line> {
 
     if not has_row { return lines }
     if reader.row.all(cell => cell.is_blank()) { continue }
-    lines.push(Line { number: reader.line, cells: reader.row.map(cell => Text(cell.trim())) })
+    lines.push(Line {
+      number: reader.line,
+      cells: reader.row.map(cell => Text(cell.trim())),
+      is_run_on: reader.row.any(cell => hides_a_line(cell, separator)),
+    })
   }
+}
+
+// Two ditto marks quote all that's between them. A note may run over several lines too, but it
+// hardly has a separator and a cell that could be a tree's number.
+fn hides_a_line(cell: Str, separator: csv.Separator) -> Bool {
+  cell.has('\n') and cell.has(separator) and cell.lines().any(line => {
+    line.split(separator).list().any(part => cells.read_number(part.trim()) is not none)
+  })
+}
+
+fn run_on_problem(lines: [Line]) -> Problem? {
+  (try lines.first_where(line => line.is_run_on)).problem(
+    "A quotation mark here takes in the next line too. Remove it, and any other ditto marks."
+  )
 }
 
 fn read_lines(lines: [Line], choice: Choice) -> Paste {
@@ -110,7 +128,9 @@ fn read_lines(lines: [Line], choice: Choice) -> Paste {
 
   // The first edition took such text, and its verdicts are about the plots that it found.
   if choice is :by_heading and paste.problems.is_empty() {
-    doubt = layout.unit_problem(header) else layout.name_problem(lines[1..])
+    doubt = layout.unit_problem(header)
+      else run_on_problem(lines[1..])
+      else layout.name_problem(lines[1..])
     if doubt is some(problem) { paste.problems.push(problem) }
   }
 
