@@ -114,3 +114,9 @@ test "millimeters aren't taken for centimeters" {
   ]
   expect tab.is_disabled("Check these visits")
 }
+
+test "a column with no heading isn't dropped unseen" {
+  tab = start_pasting("tree\t2024\t\t\n1\t9\t11\t\n2\t10\t12\t")
+  expect tab.texts(css(".findings .warning"))
+    == ["These columns aren’t used: column 3 (no heading)."]
+}
