@@ -245,3 +245,18 @@ test "whatever the notes say, a paste that's accepted has every tree's own value
   expect paste.records.map(record => "{record.number}: {record.text}")
     == List.filled_by(notes.size + 1, index => "{index + 1}: {index + 1}.5")
 }
+
+table Extra | title: Str | cell: Str {
+  visit     | "2025"     | "11"
+  noted     | "obs"      | "11"
+  empty     | "obs"      | ""
+  unheaded  | ""         | "11"
+  margin    | ""         | ""
+}
+
+test "each column with anything in it is either read or named" (extras: List<Extra>) {
+  (titles, values) = (extras.map(it => ";{it.title}"), extras.map(it => ";{it.cell}"))
+  paste = read("tree;2024{titles.join("")}\n1;9\n2;9{values.join("")}")
+  expect paste.problems == []
+  expect paste.records.size - 2 + paste.unused_columns.size == extras.count(it => it is not :margin)
+}
