@@ -134,10 +134,7 @@ fn read_lines(lines: [Line], choice: Choice) -> Paste {
     if doubt is some(problem) { paste.problems.push(problem) }
   }
 
-  for index, cell in header.cells {
-    if cell != "" and not layout.uses(index) { paste.unused_columns.push(cell) }
-  }
-
+  paste.unused_columns = layout.unused_columns(lines)
   paste
 }
 
@@ -246,6 +243,16 @@ fn undated_columns(header: Line, headings: [Heading?]) -> List<ValueColumn> {
 
 fn Layout.uses(self, index: Size) -> Bool {
   @headings[index] is not none or @values.any(column => column.index == index)
+}
+
+fn Layout.unused_columns(self, lines: [Line]) -> List<Text> {
+  var names = List<Text>()
+  for index, title in @titles {
+    if @uses(index) or lines.all(line => line.cell(index) == "") { continue }
+    names.push(if title == "" { "column {index + 1} (no heading)" } else { title })
+  }
+
+  names
 }
 
 fn Layout.unit_problem(self, header: Line) -> Problem? {
