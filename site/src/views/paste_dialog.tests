@@ -120,3 +120,10 @@ test "a column with no heading isn't dropped unseen" {
   expect tab.texts(css(".findings .warning"))
     == ["These columns aren’t used: column 3 (no heading)."]
 }
+
+test "she's warned when only the year is read from a visit's heading" {
+  tab = start_pasting("tree,DAP mar 2024,DAP nov 2025\n1,10,13.3")
+  expect tab.texts(css(".findings .warning")) == [
+    "Only the year is read from these, so they count as 1 July: DAP mar 2024, DAP nov 2025. To give a date, write it by itself, as in “DAP 17/03/2025”.",
+  ]
+}
