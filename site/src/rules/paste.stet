@@ -23,10 +23,12 @@ pub data Record {
 
 pub data Problem { line: Int, message: Text }
 
+// `rough_visits` has the headings that may give more of a date than the year which was read.
 pub data Paste {
   records: List<Record> = [],
   problems: List<Problem> = [],
   unused_columns: List<Text> = [],
+  rough_visits: List<Text> = [],
 }
 
 // A column of measurements. If it has no date of its own, each line has one.

@@ -260,3 +260,22 @@ test "each column with anything in it is either read or named" (extras: List<Ext
   expect paste.problems == []
   expect paste.records.size - 2 + paste.unused_columns.size == extras.count(it => it is not :margin)
 }
+
+test "a visit has the date that its heading gives, or else she's warned" {
+  (written, meant) = each(
+    ("2024", "2024-07-01"),
+    ("01/07/2024", "2024-07-01"),
+    ("2024-03-12", "2024-03-12"),
+    ("12/03/2024 conferido", "2024-03-12"),
+    ("12/03/2024 2024", "2024-03-12"),
+    ("2024 (12/03/2024)", "2024-03-12"),
+    ("2024_03_12", "2024-03-12"),
+    ("12 de março de 2024", "2024-03-12"),
+    ("12/03 2024", "2024-03-12"),
+    ("Nov 2024", "2024-11"),
+  )
+  title = each("DAP ?", "cap_?", "DBH ? (cm)").replace("?", written)
+  paste = read("tree,{title}\n1,9")
+  expect paste.rough_visits
+    == if "{paste.records[0].date}".starts_with(meant) { [] } else { [title] }
+}
