@@ -90,7 +90,7 @@ On simulated plots with one planted mistake, where anything is flagged, the firs
 - Sizes are in centimeters. If a column that would be read is headed in millimeters, meters or inches, the paste is refused.
 - A CAP beside a DAP isn't its rival, and counts only where the DAP is blank. Nor are columns headed by a visit's date rivals: two for one visit bring their trees to the queue as written twice. Beside such columns, those for a date, a status or an undated diameter aren't used, however many there are.
 - A tree is known by its row and number. Without a position column, a row's trees are taken to stand in the order of their numbers.
-- A date is 2025-03-17 or 17/03/2025, and a year alone means 1 July. A visit takes in the 30 days after its first date.
+- A date is 2025-03-17 or 17/03/2025, and a year alone means 1 July. So does a heading such as "DAP nov 2025", and you're warned of that. A visit takes in the 30 days after its first date.
 - A dead tree is 0, dead, x, morta, morto, m, falha or f. If a status column says so, any size beside it is kept as part of the original.
 - A line that can't be read stops the whole paste, and so do ditto marks (") that would run two trees' lines together. Columns that aren't used are named, and aren't in the downloads.
 - A new paste replaces the old one. A plot keeps its verdicts if it has the same trees, and the same values at the visits that it had before, both as written and as repaired. You're warned first if any would be lost.

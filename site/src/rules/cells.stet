@@ -33,9 +33,13 @@ pub fn read_heading(cell: Str) -> Heading? {
 // Reads the heading of a column that holds one visit, such as "2024" or "CAP 12/03/2024". A column
 // of something else, such as "Height 2024", isn't one.
 pub fn read_visit_heading(cell: Str) -> Date? {
-  words = words_of(cell)
-  if words.size > 1 and read_heading(cell) is not some(:diameter | :girth) { return none }
-  words.filter_map(word => read_date(word)).first()
+  if words_of(cell).size > 1 and read_heading(cell) is not some(:diameter | :girth) { return none }
+  read_date(try date_in(cell))
+}
+
+// The word that a visit's date is read from.
+pub fn date_in(cell: Str) -> Text? {
+  words_of(cell).first_where(word => read_date(word) is not none)
 }
 
 // Reads 2024-03-12, or 12/03/2024 with the day first. A year by itself stands for its middle.

@@ -41,6 +41,12 @@ pub fn has_other_unit(title: Str) -> Bool {
   false
 }
 
+// Whether only a year is read from it, though it has further words that may be a month or a day.
+pub fn is_roughly_dated(title: Str) -> Bool {
+  is_year = cells.date_in(title)?.parse_digits(10) is not none
+  is_year and words_in(title).count(word => not is_unit(word)) > 2
+}
+
 // The lowest is read: a date before a year, and then a word alone before one with further words.
 fn rank(title: Str) -> Int {
   words = words_in(title).filter(word => not is_unit(word))

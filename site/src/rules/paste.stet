@@ -137,6 +137,7 @@ fn read_lines(lines: [Line], choice: Choice) -> Paste {
   }
 
   paste.unused_columns = layout.unused_columns(lines)
+  paste.rough_visits = layout.value_titles().filter(columns.is_roughly_dated)
   paste
 }
 
@@ -257,8 +258,10 @@ fn Layout.unused_columns(self, lines: [Line]) -> List<Text> {
   names
 }
 
+fn Layout.value_titles(self) -> List<Text> { @values.map(column => @titles[column.index]) }
+
 fn Layout.unit_problem(self, header: Line) -> Problem? {
-  titles = @values.map(column => header.cell(column.index)).filter(columns.has_other_unit)
+  titles = @value_titles().filter(columns.has_other_unit)
   if titles.is_empty() { return none }
   header.problem(
     "Sizes have to be in centimeters. Convert the values and change the heading of {quoted(titles)}."

@@ -98,6 +98,12 @@ view Summary(pasted: Paste, plots: List<Plot>) {
   if not pasted.unused_columns.is_empty() {
     <p class="warning">"These columns aren’t used: {pasted.unused_columns.join(", ")}."</p>
   }
+  if not pasted.rough_visits.is_empty() {
+    <p class="warning">
+      "Only the year is read from these, so they count as 1 July: {pasted.rough_visits.join(", ")}. "
+      "To give a date, write it by itself, as in “DAP 17/03/2025”."
+    </p>
+  }
   if kept > 0 {
     <p>"{kept.with_noun("verdict", "verdicts")} will be kept."</p>
   }
