@@ -82,3 +82,11 @@ test "a plot of girths can still be repaired once the crew has checked one of it
     "1 | 2 | 2025 | 37.7 | 12.0 | Girth entered as diameter | Clear",
   ]
 }
+
+test "a figure that isn't saved yet is still there after a look at the records" {
+  tab = open_list()
+  tab.type("New diameter of tree 7 in plot P", "15")
+  tab.click("Records")
+  tab.click("Field list 2")
+  expect tab.value("New diameter of tree 7 in plot P") == "15"
+}
