@@ -90,3 +90,25 @@ test "a figure that isn't saved yet is still there after a look at the records" 
   tab.click("Field list 2")
   expect tab.value("New diameter of tree 7 in plot P") == "15"
 }
+
+test "each figure stays with its own tree wherever she goes, until it's saved" {
+  text = "plot,tree,2024,2025\nA,1,9,5\nA,2,9,4\nB,1,9,3"
+  tab = open_with(text)
+  for _ in 0..3 { tab.press("r") }
+  tab.click("Field list 3")
+  boxes = ["1 in plot A", "2 in plot A", "1 in plot B"].map(it => "New diameter of tree {it}")
+  for index, box in boxes { tab.type(box, "1{index}") }
+
+  detour = each("Queue", "Records", "Growth", "Verdicts 3", "Paste visits")
+  tab.click(detour)
+  if detour == "Paste visits" {
+    tab.type("Visits", text.replace("2025\n", "2025\nC,1,9,11\n"))
+    tab.click("Check these visits")
+  }
+
+  tab.click("Field list 3")
+  expect boxes.map(box => tab.value(box)) == ["10", "11", "12"]
+  tab.click("Save tree 1 in plot A")
+  tab.click("Undo the last verdict")
+  expect boxes.map(box => tab.value(box)) == ["", "11", "12"]
+}
