@@ -110,6 +110,7 @@ On simulated plots with one planted mistake, where anything is flagged, the firs
 
 **The results**
 - A waiting tree is left out of every interval. A tree that's still in the queue is included, and the page warns of that.
+- A figure that's typed into the field list counts once you press **Save**. Until then it outlasts a look at another section, but not a reload.
 - Downloads use semicolons and decimal commas if the paste had decimal commas.
 
 ## Stet's parts

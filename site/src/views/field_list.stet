@@ -5,10 +5,15 @@ import ../desk
 import ../rules/cells
 import ../rules/errands { Errand, errands_in }
 import ../rules/exports
-import ../rules/review { Review }
+import ../rules/oddity { Oddity }
+import ../rules/review { Review, Verdict }
 import ../verdicts
 import ./download_button { DownloadButton, download }
 import ./plot_map { PlotMap }
+
+// What she has typed and not yet saved for each order, by its plot's name and its oddity. It's kept
+// here so that it outlasts a look at another section.
+var figures = Map<(Text, Oddity), Text>()
 
 pub view FieldList() {
   if desk.awaiting_count == 0 {
@@ -65,7 +70,7 @@ view PlotErrands(review: Review) {
         match field {
           "tree" => <span class="tree-tag odd">{errand.tree}</span>
           "task" => <span>"{errand.task} " <small class="muted">{errand.reason}</small></span>
-          "result" => <ResultForm key={errand.index} review={review} errand={errand}/>
+          "result" => <ResultForm review={review} errand={errand}/>
           else => "{@table.cell_text(errand, field)}"
         }
       }
@@ -74,14 +79,21 @@ view PlotErrands(review: Review) {
 }
 
 view ResultForm(review: Review, errand: Errand) {
-  var typed = ""
+  live order = review.orders.get(errand.index) else panic("each errand has an order")
+  live typed = @figures.get((errand.plot, @order)) else ""
   live reading = cells.read_reading(@typed.trim(), false)
   live name = "tree {errand.tree} in plot {errand.plot}"
 
   fn save() {
-    oddity = review.orders.get(errand.index) else return
     latest = review.cleaned.visits.size - 1
-    verdicts.give(review.cleaned, oddity, :report(latest, @reading else return))
+    report = Verdict {
+      plot: errand.plot,
+      oddity: @order,
+      decision: :report(latest, @reading else return),
+    }
+
+    verdicts.give(review.cleaned, report.oddity, report.decision)
+    if desk.verdicts.last() == report { _ = @figures.swap_remove((report.plot, report.oddity)) }
   }
 
   <form on.submit={save()}>
@@ -89,7 +101,8 @@ view ResultForm(review: Review, errand: Errand) {
       aria-label="New diameter of {@name}"
       aria-invalid={@reading is none and not @typed.is_blank()}
       placeholder="cm"
-      value={edit @typed}
+      value={@typed}
+      on.input={@figures[(errand.plot, @order)] = value}
     />
     <button aria-label="Save {@name}" disabled={@reading is none}>"Save"</button>
   </form>
