@@ -25,7 +25,13 @@ It has no server, and your work is saved only in your browser. It's written in S
 The brief doesn't settle these, so a forester should check the answers.
 
 - **Does the ranking suit real plots?** Its weights were set by judgment, and tried only on simulated plots. A fit compares the explanations that were tried with each other. It isn't the chance that one is true.
-- **Which date does a remeasurement belong to?** It stands in for the latest visit's value, so a crew that goes back months later will overstate growth.
+- **Which date does a remeasurement belong to?** It stands in for the latest visit's value, so a crew that goes back months later will overstate growth. If next year's visit is pasted while a tree waits, the crew's figure replaces that year's value, and the doubted one stays. It could go to the visit that was latest when it was ordered, or have a date of its own.
+- **Should a remeasurement help to repair other trees?** No swap or shift is offered that would move a remeasured tree's value. So if the crew checks one of two swapped trees, the other has to be remeasured or set aside too, unless you take the report back.
+- **Should a lone date be doubted?** One line with a mistyped date becomes a visit of its own. That year's growth then rests on one tree, the rest count as unpaired, and nothing need reach the queue. Such a visit could be warned of, or passed over.
+- **Should a CAP beside a DAP be kept?** The DAP counts, even if it's 0 beside a living tree's girth, and the girth is in no download. The CAP could be the original, with the DAP as a check on it.
+- **Which other words mean dead?** A status such as "morta em pé" isn't recognized, so a diameter beside it counts as a living tree's. Unknown statuses could be listed before the paste is accepted.
+- **Should a new tree cost a plot its verdicts?** Today it does, after a warning, along with the plot's orders and the crew's figures. Keeping them would mean saving verdicts by tag.
+- **Should other units be converted, and unclear headings refused?** Millimeters, meters and inches are refused. A heading with both kinds of word, such as "DBH from girth", is read as a girth.
 - **What happens at the end of a slipped row?** A shift stays within one planting row. The value that's pushed off one end, usually a blank or a dead tree's mark, fills the gap at the other, so that nothing is lost.
 - **What becomes of a repair to a girth that an earlier version saved?** The verdict is kept, but it's worked out by today's rules, so it may give another diameter or do nothing. The page lists such verdicts when it opens, for you to check.
 - **What is plot growth?** It's the mean yearly gain in diameter and basal area of the trees that were alive at both visits. There are no heights, volumes or figures per hectare, and a tree has one stem.
@@ -49,13 +55,13 @@ The rules are in site/src/rules. The proofs cover calls that return, and don't s
 
    That the page won't let her keep both values, and that the earlier line counts as the first, are only tested.
 3. **Original values are always kept.** It's proved that:
-   - if a paste is accepted, each measurement in it is read, for that line's plot, tree and date, and none is made up. A girth with its diameter beside it isn't counted as one;
+   - if a paste is accepted, each measurement in the columns that are used is read, for that line's plot, tree and date, and none is made up. A girth with its diameter beside it isn't counted as one;
    - lines of an accepted paste go to the same plot only if they have the same stand and plot;
    - each measurement that's read is on just one sheet, for its own tree, and the sheets have nothing else;
    - whatever the verdicts, a sheet holds each of those exactly once and unchanged, with any correction beside it;
    - the records and their download give every original and its cleaned value, under its own tree and visit. A record that isn't marked as changed is just as it was written.
 
-   That no cell is read twice, how a diameter is spelled, and the notes that say what changed are only tested.
+   That quotation marks hide no line, that sizes are in centimeters, that the other columns are named, that no cell is read twice, how a diameter is spelled, and the notes that say what changed are only tested.
 4. **Trees awaiting remeasurement are left out of growth estimates, and counted separately.** It's proved that:
    - when the verdicts are replayed, a tree waits just if it was ordered and the crew hasn't reported on it since. An order for a tree in the queue is never passed over;
    - no waiting tree is among those used for growth, either as written or as revised;
@@ -72,7 +78,7 @@ The rules are in site/src/rules. The proofs cover calls that return, and don't s
    - it keeps them just if it has the same trees, and the same dates and values at its earlier visits, both as written and as cleaned. The same trees then wait;
    - an unchanged plot keeps them, and older work loses none that had any effect unless it's reported as read differently.
 
-   It's also proved that a verdict may be taken back just when no later one is about the same trees. That the page asks this first, that it reads older text as the first edition did, which repairs it lists as changed, and its warnings are only tested.
+   It's also proved that a verdict may be taken back just when no later one is about the same trees. That the page asks this first, that a tab which has missed another's change saves nothing, that it reads older text as it was read then, which repairs it lists as changed, and its warnings are only tested.
 
 Everything else is only tested too: finding oddities, the ranking, which button is highlighted, the arithmetic of each correction, and the choice of separator and decimal mark in the downloads. One test takes generated pastes and verdicts to the three downloads, and compares them with a plain model.
 
@@ -94,7 +100,7 @@ On simulated plots with one planted mistake, where anything is flagged, the firs
 - A dead tree is 0, dead, x, morta, morto, m, falha or f. If a status column says so, any size beside it is kept as part of the original.
 - A line that can't be read stops the whole paste, and so do ditto marks (") that would run two trees' lines together. Columns that aren't used are named, and aren't in the downloads.
 - A new paste replaces the old one. A plot keeps its verdicts if it has the same trees, and the same values at the visits that it had before, both as written and as repaired. You're warned first if any would be lost.
-- If work that an earlier version saved is now read differently or refused, the page says so until your next verdict or paste. Your text is still there to mend, and only the plots that read the same keep their verdicts.
+- If work that an earlier version saved is now read differently or refused, the page says so until your next verdict or paste. Your text is still there to mend, and only the plots that read the same keep their verdicts. If the first edition of the page saved text that's now refused, none do.
 
 **The queue**
 - A tree is odd if it lost more than 0.5 cm, grew over four standard deviations more than its plot and size suggest, came back from the dead or was written twice. One that was measured only once is odd if it's far from the plot's median size.
