@@ -125,9 +125,7 @@ view ReadingWarning() {
         } else {
           "are read differently."
         }
-        if lost > 0 {
-          " {lost.with_noun("verdict", "verdicts")} couldn’t be kept."
-        }
+        if lost > 0 { " {lost.with_noun("verdict", "verdicts")} couldn’t be kept." }
         " Your text is still here to check and mend."
       </p>
       <button on.click={start_pasting()}>"Open your text"</button>
