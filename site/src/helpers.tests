@@ -22,6 +22,12 @@ pub fn open_with(text: Str, browser: Str = "tab") -> BrowserTab {
   tab
 }
 
+pub fn paste_again(tab: BrowserTab, text: Str) {
+  tab.click("Paste visits")
+  tab.type("Visits", text)
+  tab.click("Check these visits")
+}
+
 // Each row of a table, with bars between its cells.
 pub fn rows_of(tab: BrowserTab, table: Str) -> List<Text> {
   cells = tab.texts(css("{table} tbody td"))

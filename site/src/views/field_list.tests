@@ -1,5 +1,5 @@
 import test_tabs { BrowserTab, css }
-import ../helpers { open_with, rows_of, small_plot }
+import ../helpers { open_with, paste_again, rows_of, small_plot }
 
 with test_tabs
 
@@ -111,4 +111,43 @@ test "each figure stays with its own tree wherever she goes, until it's saved" {
   tab.click("Save tree 1 in plot A")
   tab.click("Undo the last verdict")
   expect boxes.map(box => tab.value(box)) == ["", "11", "12"]
+}
+
+const two_years = "tree,2024,2025\n1,12,14\n2,13,150\n3,14,16\n4,15,17"
+const three_years = "tree,2024,2025,2026\n1,12,14,16\n2,13,150,17\n3,14,16,18\n4,15,17,19"
+
+test "the crew's figure stands in for the visit that it was ordered for, and not a later one" {
+  tab = open_with(two_years)
+  tab.click("Order remeasurement")
+  paste_again(tab, three_years)
+  tab.reload()
+  tab.click("Field list 1")
+  tab.type("New diameter of tree 2 in plot 1", "15")
+  tab.click("Save tree 2 in plot 1")
+  tab.click("Records")
+  expect rows_of(tab, ".records")[3..6] == [
+    "1 | 2 | 2024 | 13 | 13.0 |  | Clear",
+    "1 | 2 | 2025 | 150 | 15.0 | Remeasured | Clear",
+    "1 | 2 | 2026 | 17 | 17.0 |  | Clear",
+  ]
+  tab.click("Queue")
+  expect tab.is_visible("The queue is clear")
+  tab.click("Growth")
+  expect rows_of(tab, ".growth")
+      .map(row => row.split_text(" | ").list())
+      .map(it => "{it[2]}, {it[4]}")
+    == ["2.00 ± 0.00, 4", "2.00 ± 0.00, 4"]
+}
+
+test "an order is for the plot's latest visit, even if an earlier value is the odd one" {
+  tab = open_with(three_years)
+  tab.click("Order remeasurement")
+  tab.click("Field list 1")
+  tab.type("New diameter of tree 2 in plot 1", "17.2")
+  tab.click("Save tree 2 in plot 1")
+  tab.click("Records")
+  expect rows_of(tab, ".records")[4..6] == [
+    "1 | 2 | 2025 | 150 | 150.0 |  | In the queue",
+    "1 | 2 | 2026 | 17 | 17.2 | Remeasured | In the queue",
+  ]
 }
