@@ -151,3 +151,55 @@ test "an order is for the plot's latest visit, even if an earlier value is the o
     "1 | 2 | 2026 | 17 | 17.2 | Remeasured | In the queue",
   ]
 }
+
+// She pastes some more visits to one plot. Then she orders its odd tree, or if that's waiting, she
+// saves the crew's figure.
+type NewVisits = Int where 0 <= it <= 2
+data Round { is_in_b: Bool, new_visits: NewVisits, reloads: Bool }
+type Rounds = List<Round> where it.size <= 6
+
+// `cleaned` has the odd tree's diameter at each visit. It stays odd, since all are below the first.
+data Model { name: Text, cleaned: List<Int> = [50, 20], ordered_for: Size? = none }
+
+fn text_of(models: [Model]) -> Text {
+  var text = "plot,tree,year,dbh"
+  for model in models {
+    for visit in 0..model.cleaned.size {
+      text.add("\n{model.name},1,{2020 + visit},{if visit == 0 { 50 } else { 20 }}")
+      text.add("\n{model.name},2,{2020 + visit},10")
+    }
+  }
+
+  text
+}
+
+test "a figure changes just its own tree, at its plot's latest visit when it was ordered" (
+  rounds: Rounds,
+) {
+  set_time_limit(120s)
+  var models: List<Model> = [Model { name: "A" }, Model { name: "B" }]
+  tab = open_with(text_of(models))
+  for index, round in rounds {
+    plot = Int(round.is_in_b)
+    models[plot].cleaned.grow_by(round.new_visits, 20)
+    paste_again(tab, text_of(models))
+    if round.reloads { tab.reload() }
+
+    edit model = models[plot]
+    if model.ordered_for.take() is some(visit) {
+      model.cleaned[visit] = 21 + index
+      tab.click(css("[role=tab]", showing: "Field list"))
+      tab.type("New diameter of tree 1 in plot {model.name}", "{21 + index}")
+      tab.press("enter")
+    } else {
+      model.ordered_for = model.cleaned.size - 1
+      if not tab.has_text(css(".eyebrow"), "Plot {model.name}") { tab.press("n") }
+      tab.press("r")
+    }
+  }
+
+  tab.click("Records")
+  tab.click("Download records")
+  expect tab.downloads()[0].text().lines()[1..].map(line => Text(line.split(',').list()[4]))
+    == models.flat_map(it => it.cleaned + List.filled(it.cleaned.size, 10)).map(cm => "{cm}.0")
+}
