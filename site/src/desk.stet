@@ -3,23 +3,28 @@
 import json { Json }
 import storage
 import ./rules/carry_over { carried_over }
-import ./rules/inventory { plots_in, plots_of }
+import ./rules/inventory { plots_in }
 import ./rules/oddity { Oddity }
-import ./rules/paste { Problem }
+import ./rules/paste { Edition, Problem }
 import ./rules/plot { Plot }
-import ./rules/reopen { Reopened, reopen }
+import ./rules/reopen { Reopened, judged_plots, reopen }
 import ./rules/review { Review, Verdict, can_withdraw }
 import ./rules/sample
 
 // This goes up whenever the same text and verdicts could come to mean something else.
-const this_edition = 2
+const this_edition = 3
 
 data Saved { text: Text, verdicts: List<Verdict> = [], edition: Int = 1 }
 Saved is Json
 
+fn Saved.made_by(self) -> Edition {
+  if @edition >= this_edition { return :current }
+  if @edition == 2 { :second } else { :first }
+}
+
 // This is none unless an earlier edition of the page saved it.
 fn Saved.reopened(self) -> Reopened? {
-  if @edition < this_edition { reopen(@text, @verdicts) } else { none }
+  if @made_by() is :current { none } else { reopen(@text, @verdicts, @made_by()) }
 }
 
 // An oddity, and the index of the plot that it's in.
@@ -106,7 +111,7 @@ fn turn_to(verdict: Verdict) {
 // The verdicts that would outlast a paste of these plots. Text that's now refused still gives the
 // records that she judged, so mending one plot doesn't cost her the others.
 pub fn verdicts_kept_by(after: [Plot]) -> List<Verdict> {
-  judged = if @refusal is none { @plots } else { plots_of(paste.read(@text).records) }
+  judged = if @refusal is none { @plots } else { judged_plots(@text, @saved.value.made_by()) }
   carried_over(@verdicts, judged, after)
 }
 

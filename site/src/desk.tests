@@ -75,9 +75,9 @@ test "older work that's now refused shows no results, and can be mended" {
   expect tab.count(css(".alert")) == 0
 }
 
-test "when this edition's work is refused, she's told, and mending it keeps the other plots' verdicts" {
+test "when a later edition's work is refused, she's told, and mending it keeps the other plots' verdicts" {
   pasted = "plot,tree,2024,2025\nA,1,9,5\nB,1,9,5\nB,2,9,tall"
-  tab = open_saved(pasted, [verdict_in("B"), verdict_in("A")], edition: this_edition)
+  tab = open_saved(pasted, [verdict_in("B"), verdict_in("A")], edition: each(2, this_edition))
   expect tab.has_text(css(".alert"), "can no longer be read. Line 4: “tall”")
   expect not tab.is_visible("Records") and tab.is_disabled("Undo the last verdict")
   tab.press("u")

@@ -38,18 +38,17 @@ data ValueColumn { index: Size, date: Date?, is_girth: Bool }
 data Layout { titles: List<Text>, headings: List<Heading?>, values: List<ValueColumn> }
 data Line { number: Int, cells: List<Text>, is_run_on: Bool }
 
-// How a column is chosen. `leftmost` only serves to tell what older saved verdicts were about.
-pub type Choice = by_heading | leftmost
+// The edition of the page whose rules are followed. The earlier ones only serve to tell what their
+// saved verdicts were about. The first read the leftmost column for each thing.
+pub type Edition = first | second | current
 
 // Every line that can't be read is reported, so that none is dropped unseen.
-pub fn read(text: Str, choice: Choice = :by_heading) -> Paste {
-  claim if choice is :by_heading
-      and result.problems.is_empty()
-      and split_lines(text) returns lines {
+pub fn read(text: Str, edition: Edition = :current) -> Paste {
+  claim if edition is :current and result.problems.is_empty() and split_lines(text) returns lines {
     are_records_of(result.records, lines)
   }
 
-  read_lines(split_lines(text), choice) catch problem { Paste { problems: [problem] } }
+  read_lines(split_lines(text), edition) catch problem { Paste { problems: [problem] } }
 }
 
 fn split_lines(text: Str) -> List<Line> {
@@ -85,22 +84,22 @@ fn run_on_problem(lines: [Line]) -> Problem? {
   )
 }
 
-fn read_lines(lines: [Line], choice: Choice) -> Paste {
-  claim if succeeds and choice is :by_heading and result.problems.is_empty() {
+fn read_lines(lines: [Line], edition: Edition) -> Paste {
+  claim if succeeds and edition is :current and result.problems.is_empty() {
     are_records_of(result.records, lines)
   }
 
   header = lines.first() else return Paste {}
-  layout = read_layout(header, choice)
+  layout = read_layout(header, edition)
   var paste = Paste {}
   for done, line in lines[1..] {
-    invariant if choice is :by_heading {
+    invariant if edition is :current {
       every record in paste.records {
         any earlier in lines[1..] { record.is_from_line(header.cells, earlier) }
       }
     }
 
-    invariant if choice is :by_heading and paste.problems.is_empty() {
+    invariant if edition is :current and paste.problems.is_empty() {
       every earlier in lines[1..][..done] { covers(paste.records, header.cells, earlier) }
     }
 
@@ -110,11 +109,11 @@ fn read_lines(lines: [Line], choice: Choice) -> Paste {
     }
 
     prove every record in records {
-      choice is :leftmost or record.is_from_line(header.cells, lines[1..][done])
+      edition is not :current or record.is_from_line(header.cells, lines[1..][done])
     }
 
     prove every earlier in lines[1..][..done + 1] {
-      if choice is :by_heading and paste.problems.is_empty() {
+      if edition is :current and paste.problems.is_empty() {
         covers(paste.records + records, header.cells, earlier)
       }
     } by {
@@ -128,8 +127,7 @@ fn read_lines(lines: [Line], choice: Choice) -> Paste {
     fail header.problem("There are no measurements under these headings.")
   }
 
-  // The first edition took such text, and its verdicts are about the plots that it found.
-  if choice is :by_heading and paste.problems.is_empty() {
+  if paste.problems.is_empty() {
     doubt = layout.unit_problem(header)
       else run_on_problem(lines[1..])
       else layout.name_problem(lines[1..])
@@ -145,13 +143,13 @@ fn Line.problem(self, message: Str) -> Problem { Problem { line: @number, messag
 
 fn Line.cell(self, index: Size?) -> Text { @cells.get(index else return "") else "" }
 
-fn read_layout(header: Line, choice: Choice) -> Layout {
-  claim if succeeds and choice is :by_heading {
+fn read_layout(header: Line, edition: Edition) -> Layout {
+  claim if succeeds and edition is :current {
     result.titles == header.cells and result.is_by_heading()
   }
 
-  var values = visit_columns(header, choice)
-  headings = choose_headings(header, choice, not values.is_empty())
+  var values = visit_columns(header, edition)
+  headings = choose_headings(header, edition, not values.is_empty())
   if headings.find(:tree) is none {
     fail header.problem("No column is headed “tree” or “árvore”.")
   }
@@ -160,18 +158,18 @@ fn read_layout(header: Line, choice: Choice) -> Layout {
   Layout { titles: header.cells, headings, values }
 }
 
-fn visit_columns(header: Line, choice: Choice) -> List<ValueColumn> {
-  claim if choice is :by_heading {
+fn visit_columns(header: Line, edition: Edition) -> List<ValueColumn> {
+  claim if edition is :current {
     every column: ValueColumn {
       result.has(column) == (column.date is not none and holds_values(header.cells, column))
     }
   }
 
-  claim if choice is :by_heading { result.is_empty() != has_visit_columns(header.cells) }
+  claim if edition is :current { result.is_empty() != has_visit_columns(header.cells) }
 
   var values = List<ValueColumn>()
   for index, cell in header.cells {
-    if choice is :by_heading and columns.is_barred(cell) { continue }
+    if edition is not :first and columns.is_barred(cell) { continue }
     date = cells.read_visit_heading(cell) else continue
     values.push(ValueColumn { index, date, is_girth: cells.read_heading(cell) is some(:girth) })
   }
@@ -179,9 +177,9 @@ fn visit_columns(header: Line, choice: Choice) -> List<ValueColumn> {
   values
 }
 
-fn choose_headings(header: Line, choice: Choice, has_visits: Bool) -> List<Heading?> {
-  proved require choice is :leftmost or has_visits == has_visit_columns(header.cells)
-  claim if succeeds and choice is :by_heading {
+fn choose_headings(header: Line, edition: Edition, has_visits: Bool) -> List<Heading?> {
+  proved require edition is not :current or has_visits == has_visit_columns(header.cells)
+  claim if succeeds and edition is :current {
     every heading: Heading { is_chosen(result, header.cells, heading) }
   }
 
@@ -195,25 +193,25 @@ fn choose_headings(header: Line, choice: Choice, has_visits: Bool) -> List<Headi
     }
 
     invariant every earlier: Heading {
-      choice is :leftmost or Int(earlier) >= done or is_chosen(headings, header.cells, earlier)
+      edition is not :current or Int(earlier) >= done or is_chosen(headings, header.cells, earlier)
     }
 
     // With a column for each visit these aren't read, so it doesn't matter how many there are.
     if has_visits and heading is :date | :status | :diameter | :girth { continue }
-    if column_for(header, heading, choice) is some(index) { headings[index] = heading }
+    if column_for(header, heading, edition) is some(index) { headings[index] = heading }
   }
 
   headings
 }
 
-fn column_for(header: Line, heading: Heading, choice: Choice) -> Size? {
-  claim if choice is :by_heading { fails == is_tied(header.cells, heading) }
-  claim if succeeds and choice is :by_heading { result == column_of(header.cells, heading) }
+fn column_for(header: Line, heading: Heading, edition: Edition) -> Size? {
+  claim if edition is :current { fails == is_tied(header.cells, heading) }
+  claim if succeeds and edition is :current { result == column_of(header.cells, heading) }
   claim if succeeds and result is some(index) {
     index < header.cells.size and cells.read_heading(header.cells[index]) == heading
   }
 
-  if choice is :leftmost {
+  if edition is :first {
     return header.cells.find_where(cell => cells.read_heading(cell) == heading)
   }
 

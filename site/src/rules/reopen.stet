@@ -1,8 +1,8 @@
-// Work that the first edition of the page saved. That read the leftmost column for each thing, so
-// its verdicts may name trees and visits that the same text no longer gives.
+// Work that an earlier edition of the page saved. Its verdicts may name trees, visits and values
+// that the same text no longer gives.
 import ./carry_over { are_carried_over, carried_over }
-import ./inventory { plots_in }
-import ./paste
+import ./inventory { plots_in, plots_of }
+import ./paste { Edition }
 import ./plot { Plot }
 import ./reading { Measurement }
 import ./review { Review, Verdict }
@@ -16,17 +16,32 @@ pub data Reopened {
   reworked: List<Size>,
 }
 
-pub fn reopen(text: Str, verdicts: [Verdict]) -> Reopened {
-  claim if plots_in(paste.read(text, choice: :leftmost)) returns before
-      and plots_in(paste.read(text)) returns now {
-    are_carried_over(result.kept, verdicts, before, now)
-      and result.is_read_differently == (before != now)
-  }
-
-  compare(verdicts, plots_in(paste.read(text, choice: :leftmost)), plots_in(paste.read(text)))
+// The plots that this edition showed for the text, whether or not it's refused today.
+pub fn judged_plots(text: Str, edition: Edition) -> List<Plot> {
+  plots_of(paste.read(text, edition: edition).records)
 }
 
-fn compare(verdicts: [Verdict], before: [Plot], now: [Plot]) -> Reopened {
+pub fn reopen(text: Str, verdicts: [Verdict], edition: Edition) -> Reopened {
+  claim if judged_plots(text, edition) returns before and plots_in(paste.read(text)) returns now {
+    if now.is_empty() and edition is not :first {
+      result.kept == verdicts
+    } else {
+      are_carried_over(result.kept, verdicts, before, now)
+        and result.is_read_differently == (before != now)
+    }
+  }
+
+  (before, now) = (judged_plots(text, edition), plots_in(paste.read(text)))
+
+  // Refused text has no plots for the verdicts to fall on. They're sorted out once it's mended.
+  if now.is_empty() and edition is not :first {
+    return Reopened { is_read_differently: true, kept: verdicts, lost: 0, reworked: [] }
+  }
+
+  compare(verdicts, before, now, edition)
+}
+
+fn compare(verdicts: [Verdict], before: [Plot], now: [Plot], edition: Edition) -> Reopened {
   proved require before.all_distinct(plot => plot.name)
   claim are_carried_over(result.kept, verdicts, before, now)
   claim result.is_read_differently == (before != now)
@@ -39,7 +54,12 @@ fn compare(verdicts: [Verdict], before: [Plot], now: [Plot]) -> Reopened {
   }
 
   kept = carried_over(verdicts, before, now)
-  reworked = now.flat_map(plot => reworked_in(plot, kept)).sorted()
+  reworked: List<Size> = if edition is :first {
+    now.flat_map(plot => reworked_in(plot, kept)).sorted()
+  } else {
+    []
+  }
+
   Reopened { is_read_differently: before != now, kept, lost: verdicts.size - kept.size, reworked }
 }
 

@@ -18,22 +18,29 @@ const retagged = """
 
 test "an order is kept only where it's still for the same tree" {
   (a, b) = (on_first_tree("A", :remeasure), on_first_tree("B", :remeasure))
-  expect reopen(retagged, [b, a])
+  expect reopen(retagged, [b, a], :first)
     == Reopened { is_read_differently: true, kept: [a], lost: 1, reworked: [] }
-  expect reopen(retagged.replace("old tag", "note"), [b, a])
+  expect reopen(retagged.replace("old tag", "note"), [b, a], :first)
     == Reopened { is_read_differently: false, kept: [b, a], lost: 0, reworked: [] }
 }
 
 test "a reworked repair is known by its place among the verdicts that are kept" {
   repair = on_first_tree("A", :repair(Repair.at(1, :undo(0, 0, :one_tenth))))
   verdicts = [on_first_tree("B", :keep), on_first_tree("A", :keep), repair]
-  expect reopen(retagged, verdicts).reworked == [1]
+  expect reopen(retagged, verdicts, :first).reworked == [1]
 }
 
 test "a repair is reworked if it falls on a girth, wherever that has been moved" {
   text = "tree,2024,CAP 2025,DAP 2025\n1,9,,1.1\n2,9,4.6,"
   swap = on_first_tree("1", :repair(Repair.at(1, :swap(0, 1))))
   repair = on_first_tree("1", :repair(Repair.at(1, :undo(0, 0, :one_tenth))))
-  expect reopen(text, [repair]).reworked == []
-  expect reopen(text, [swap, repair]).reworked == [1]
+  expect reopen(text, [repair], :first).reworked == []
+  expect reopen(text, [swap, repair], :first).reworked == [1]
+}
+
+test "the second edition's repairs were already worked out as they are today" {
+  repair = on_first_tree("A", :repair(Repair.at(1, :undo(0, 0, :one_tenth))))
+  verdicts = [on_first_tree("B", :keep), repair]
+  expect reopen(retagged, verdicts, :second)
+    == Reopened { is_read_differently: false, kept: verdicts, lost: 0, reworked: [] }
 }
