@@ -25,7 +25,6 @@ It has no server, and your work is saved only in your browser. It's written in S
 The brief doesn't settle these, so a forester should check the answers.
 
 - **Does the ranking suit real plots?** Its weights were set by judgment, and tried only on simulated plots. A fit compares the explanations that were tried with each other. It isn't the chance that one is true.
-- **Which date does a remeasurement belong to?** It stands in for the latest visit's value, so a crew that goes back months later will overstate growth. If next year's visit is pasted while a tree waits, the crew's figure replaces that year's value, and the doubted one stays. It could go to the visit that was latest when it was ordered, or have a date of its own.
 - **Should a remeasurement help to repair other trees?** No swap or shift is offered that would move a remeasured tree's value. So if the crew checks one of two swapped trees, the other has to be remeasured or set aside too, unless you take the report back.
 - **Should a lone date be doubted?** One line with a mistyped date becomes a visit of its own. That year's growth then rests on one tree, the rest count as unpaired, and nothing need reach the queue. Such a visit could be warned of, or passed over.
 - **Should a CAP beside a DAP be kept?** The DAP counts, even if it's 0 beside a living tree's girth, and the girth is in no download. The CAP could be the original, with the DAP as a check on it.
@@ -115,6 +114,8 @@ On simulated plots with one planted mistake, where anything is flagged, the firs
 - Tabs share your work. If one has missed another's change, as a sleeping tab can, its next verdict, undo or paste isn't carried out. It catches up, and asks you to try again.
 
 **The results**
+- The crew's figure stands in for the plot's visit that was latest when you gave the order, whatever is pasted afterwards, so a crew that goes back months later will overstate growth. The field list and its download give that visit's date.
+- A waiting order from an earlier version takes the latest visit in the text that was saved with it. A figure that was already saved stays where it is, and goes back there if you take it back and type it again.
 - A waiting tree is left out of every interval. A tree that's still in the queue is included, and the page warns of that.
 - A figure that's typed into the field list counts once you press **Save**. Until then it outlasts a look at another section, but not a reload.
 - Downloads use semicolons and decimal commas if the paste had decimal commas.

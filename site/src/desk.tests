@@ -1,6 +1,6 @@
 import json
 import test_tabs { BrowserTab, css, open_tab }
-import ./helpers { open_with, rows_of, small_plot }
+import ./helpers { open_with, paste_again, rows_of, small_plot }
 
 with test_tabs
 
@@ -77,7 +77,8 @@ test "older work that's now refused shows no results, and can be mended" {
 
 test "when a later edition's work is refused, she's told, and mending it keeps the other plots' verdicts" {
   pasted = "plot,tree,2024,2025\nA,1,9,5\nB,1,9,5\nB,2,9,tall"
-  tab = open_saved(pasted, [verdict_in("B"), verdict_in("A")], edition: each(2, this_edition))
+  (edition, order) = each((2, `"remeasure"`), (this_edition, `{"order":1}`))
+  tab = open_saved(pasted, ["B", "A"].map(it => verdict_in(it, decision: order)), edition: edition)
   expect tab.has_text(css(".alert"), "can no longer be read. Line 4: “tall”")
   expect not tab.is_visible("Records") and tab.is_disabled("Undo the last verdict")
   tab.press("u")
@@ -103,6 +104,27 @@ test "an older repair is kept, and she's told if it now gives another diameter" 
   expect tab.has_text(css("main"), "take back any that’s wrong: No. 1.") == is_told
   tab.click("Records")
   expect rows_of(tab, ".records")[1] == "1 | 1 | 2025 | {written} | {diameter}"
+}
+
+test "an older order is for the latest visit that was saved with it, whatever is pasted next" {
+  pasted = "plot,tree,2024,2025,2026,2027\nA,1,9,5,13,\nB,1,9,5,,"
+  tab = open_saved(pasted, [verdict_in("A"), verdict_in("B")], edition: each(1, 2))
+  expect tab.count(css(".alert")) == 0
+  paste_again(tab, pasted.replace("13,", "13,15").replace(",,", ",13,15"))
+  tab.reload()
+  tab.click("Field list 2")
+  expect tab.texts(css(".errands td", showing: "July")) == ["1 July 2026", "1 July 2025"]
+}
+
+test "an older figure stays where it is, and goes back there if she retypes it" {
+  given = [verdict_in("1"), verdict_in("1", decision: `{"report":[1,{"alive":1100}]}`)]
+  tab = open_saved("tree,2024,2025,2026\n1,9,5,13", given, edition: each(1, 2))
+  tab.click("Records")
+  expect rows_of(tab, ".records")[1..]
+    == ["1 | 1 | 2025 | 5 | 11.0 | Remeasured | Clear", "1 | 1 | 2026 | 13 | 13.0 |  | Clear"]
+  tab.click("Undo the last verdict")
+  tab.click("Field list 1")
+  expect tab.is_visible("1 July 2025")
 }
 
 test "new work isn't taken for older work" {

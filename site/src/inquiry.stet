@@ -2,7 +2,7 @@
 import ./desk { Case }
 import ./rules/explain { Explanation, explain }
 import ./rules/repair { Repair }
-import ./rules/review { Decision }
+import ./rules/review { Decision, order_in }
 import ./verdicts
 
 pub live explanations: List<Explanation> =
@@ -21,7 +21,7 @@ pub fn pick(explanation: Explanation) { @choice = (desk.current, explanation.rep
 
 pub fn accept() { decide(:repair(@picked?.repair else return)) }
 
-pub fn order_remeasurement() { decide(:remeasure) }
+pub fn order_remeasurement() { decide(order_in(desk.plots[desk.current?.plot else return])) }
 
 pub fn keep() {
   if @can_keep { decide(:keep) }

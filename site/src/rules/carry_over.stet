@@ -1,7 +1,7 @@
 // Decides which verdicts outlast a new paste, such as one that adds this year's visit.
 import ./plot { Plot, Visit }
 import ./reading { Entry, Reading }
-import ./review { Review, Verdict, replayed, waits }
+import ./review { Review, Verdict, ordered_visit, replayed, waits }
 
 part proofs/carry_over
 
@@ -41,7 +41,7 @@ spec fn fitting(verdicts: [Verdict], plot: Plot) -> [Verdict] {
 }
 
 // A plot keeps all of its verdicts in order, or none of them. It keeps them just when they still
-// fall on the measurements that she judged, and then the same trees wait.
+// fall on the measurements that she judged, and then the same trees wait, for the same visits.
 pub spec fn are_carried_over(
   kept: [Verdict],
   given: [Verdict],
@@ -58,7 +58,10 @@ pub spec fn are_carried_over(
         if outlasts(given, earlier, later) {
           fitting(kept, later) == fitting(given, earlier)
             and has_same_values(later, kept, earlier, given)
-            and every tree: Size { waits(later, kept, tree) == waits(earlier, given, tree) }
+            and (every tree: Size { waits(later, kept, tree) == waits(earlier, given, tree) })
+            and every tree: Size {
+              ordered_visit(later, kept, tree) == ordered_visit(earlier, given, tree)
+            }
         }
       }
     }

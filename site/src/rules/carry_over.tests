@@ -18,7 +18,7 @@ test "verdicts outlast a new visit, but not a change to what they were about" {
 test "when girths are pasted again as diameters, a repair can't come to mean another number" {
   (girths, diameters) =
     (pasted("tree,CAP 2024,CAP 2025\n1,30,64"), pasted("tree,2024,2025\n1,9.55,20.37"))
-  order = Verdict { plot: "1", oddity: Review(girths, []).queue()[0], decision: :remeasure }
+  order = Verdict { plot: "1", oddity: Review(girths, []).queue()[0], decision: :order(1) }
   reversal = Verdict { ..order, decision: :repair(Repair.at(1, :undo(0, 0, :digits_reversed))) }
   expect carried_over([order], [girths], [diameters]) == [order]
   expect carried_over([reversal], [girths], [girths]) == [reversal]
@@ -27,7 +27,7 @@ test "when girths are pasted again as diameters, a repair can't come to mean ano
 
 test "each plot keeps or loses its own verdicts, wherever it comes in the new paste" {
   (a, b) = (plot_of(["10 10", "8 12"]), Plot { ..plot_of(["10 10", "8 12"]), name: "B" })
-  order = Verdict { plot: "A", oddity: Review(a, []).queue()[0], decision: :remeasure }
+  order = Verdict { plot: "A", oddity: Review(a, []).queue()[0], decision: :order(1) }
   verdicts = [order, Verdict { ..order, plot: "B" }]
   changed = plot_of(["10 10", "9 12"])
   expect carried_over(verdicts, [a, b], [b, a]) == verdicts
@@ -36,7 +36,7 @@ test "each plot keeps or loses its own verdicts, wherever it comes in the new pa
 
 test "a verdict that did nothing before doesn't come to life, or cost the plot its others" {
   plot = plot_of(["10 10", "8 12"])
-  order = Verdict { plot: "A", oddity: Review(plot, []).queue()[0], decision: :remeasure }
+  order = Verdict { plot: "A", oddity: Review(plot, []).queue()[0], decision: :order(1) }
   swap = Repair { change: :swap(0, 1), first_visit: 1, last_visit: 2 }
   stale = Verdict { ..order, decision: each(:repair(swap), :report(2, :dead)) }
   expect carried_over([order, stale], [plot], [plot_of(["10 10", "8 12", "9 13"])]) == [order]

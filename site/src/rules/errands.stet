@@ -1,17 +1,20 @@
 // The list for the field crew.
 import fields
+import time { Date }
 import ./oddity { Oddity }
 import ./plot { Plot }
-import ./review { Review }
+import ./review { Order, Review }
 import ./wording
 
-// `index` is the tree's index in its plot, and `tree` is its tag.
+// `index` is the tree's index in its plot, and `tree` is its tag. `visit` is the date of the
+// visit that the crew's figure will stand in for.
 pub data Errand {
   plot: Text,
   index: Size,
   tree: Text,
   row: Int,
   position: Int,
+  visit: Date,
   reason: Text,
   task: Text,
 }
@@ -30,17 +33,22 @@ pub fn errands_in(review: Review) -> List<Errand> {
       and (errand.row, errand.position) == (tree.row, tree.position)
   }
 
+  claim every errand in result {
+    review.orders.get(errand.index) is some(order)
+      and errand.visit == review.written.visits.get(order.visit)?.date
+  }
+
   var errands = List<Errand>()
   for tree in review.cleaned.all_trees() {
-    if review.orders.get(tree) is some(oddity) {
-      errands.push(errand_for(review.cleaned, tree, oddity))
+    if review.orders.get(tree) is some(order) {
+      errands.push(errand_for(review.cleaned, tree, order))
     }
   }
 
   errands
 }
 
-fn errand_for(plot: Plot, index: Size, oddity: Oddity) -> Errand {
+fn errand_for(plot: Plot, index: Size, order: Order) -> Errand {
   tree = plot.trees[index]
   Errand {
     plot: plot.name,
@@ -48,8 +56,9 @@ fn errand_for(plot: Plot, index: Size, oddity: Oddity) -> Errand {
     tree: tree.tag,
     row: tree.row,
     position: tree.position,
-    reason: wording.evidence(plot, oddity),
-    task: task_for(oddity),
+    visit: plot.visits[order.visit].date,
+    reason: wording.evidence(plot, order.oddity),
+    task: task_for(order.oddity),
   }
 }
 

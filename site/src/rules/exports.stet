@@ -170,7 +170,9 @@ fn growth_rows(review: Review, style: Style) -> List<Row> {
 }
 
 // The last column is for the crew to fill in.
-const errand_headings: Row = ["plot", "row", "position", "tree", "reason", "task", "new_dbh_cm"]
+const errand_headings: Row = [
+  "plot", "row", "position", "tree", "reason", "task", "visit_date", "new_dbh_cm",
+]
 
 pub fn field_list_csv(reviews: [Review]) -> Text {
   claim is_file_of(
@@ -188,6 +190,16 @@ fn errand_row(errand: Errand) -> Row {
   claim cell(errand_headings, result, "row") == "{errand.row}"
   claim cell(errand_headings, result, "position") == "{errand.position}"
   claim cell(errand_headings, result, "tree") == errand.tree
+  claim cell(errand_headings, result, "visit_date") == "{errand.visit}"
 
-  [errand.plot, "{errand.row}", "{errand.position}", errand.tree, errand.reason, errand.task, ""]
+  [
+    errand.plot,
+    "{errand.row}",
+    "{errand.position}",
+    errand.tree,
+    errand.reason,
+    errand.task,
+    "{errand.visit}",
+    "",
+  ]
 }

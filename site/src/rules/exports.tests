@@ -21,14 +21,14 @@ data Step { plot: Two, tree: Pick, visit: Pick, act: Act }
 // These are hundredths of a centimeter.
 data Cell { value: Int?, is_corrected: Bool = false }
 
-// `written` and `cleaned` have a list of cells for each visit.
+// `written` and `cleaned` have a list of cells for each visit. `waiting` has each order's visit.
 data Model {
   name: Text,
   trees: List<(Two, Few)>,
   years: List<Few>,
   written: List<List<Cell>> = [],
   cleaned: List<List<Cell>> = [],
-  waiting: Set<Size> = Set(),
+  waiting: Map<Size, Size> = Map(),
 }
 
 // The visits are one and then three years apart.
@@ -106,8 +106,8 @@ fn Model.decide(edit self, step: Step) -> Verdict {
       :repair(Repair.at(visit, :set_aside(tree)))
     }
     :order => {
-      @waiting.add(tree)
-      :remeasure
+      @waiting[tree] = visit
+      :order(visit)
     }
     :report(tenths) => {
       cells[tree] = Cell { value: 10 * tenths, is_corrected: true }
@@ -240,7 +240,9 @@ test "the downloads agree with a plain model, whatever is pasted and decided" (
   expect growths == []
 
   errands = csv.rows(field_list_csv(reviews), if is_brazilian { ';' } else { ',' })[1..]
-  expect errands.map(row => (row[0], csv.unescape_formula(row[3]))) == models.flat_map(
-    model => model.waiting.keys().sorted().map(tree => (model.name, model.tag(tree)))
+  expect errands.map(row => (row[0], csv.unescape_formula(row[3]), row[6])) == models.flat_map(
+    model => model.waiting.keys()
+      .sorted()
+      .map(tree => (model.name, model.tag(tree), model.date(model.waiting[tree])))
   )
 }

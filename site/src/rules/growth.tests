@@ -4,7 +4,7 @@ import ./repair { Repair }
 
 test "a tree that awaits remeasurement is left out, and counted by itself" {
   plot = plot_of(["10 10 10 10 _ x", "120 11 13 x 9 _"])
-  order = Verdict { plot: "A", oddity: Review(plot, []).queue()[0], decision: :remeasure }
+  order = Verdict { plot: "A", oddity: Review(plot, []).queue()[0], decision: :order(1) }
   expect revised(Review(plot, []), 1).diameter_rate() == 38.0
 
   growth = revised(Review(plot, [order]), 1)

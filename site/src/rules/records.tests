@@ -17,10 +17,10 @@ test "after any verdicts, each tree has at most one record a visit, with its ori
   var verdicts = List<Verdict>()
   for (which, how) in choices {
     review = Review(written, verdicts)
-    open = review.queue() + review.orders.values()
+    open = review.queue() + review.orders.values().map(order => order.oddity)
     if open.is_empty() { break }
     oddity = open[which % open.size]
-    var decisions: List<Decision> = [:keep, :remeasure, :report(2, :alive(1700))]
+    var decisions: List<Decision> = [:keep, :order(2), :report(2, :alive(1700))]
     decisions += candidates(review.cleaned, oddity).map(repair => Decision.repair(repair))
     verdicts.push(Verdict { plot: "A", oddity, decision: decisions[how % decisions.size] })
   }

@@ -5,7 +5,7 @@ import ./inventory { plots_in, plots_of }
 import ./paste { Edition }
 import ./plot { Plot }
 import ./reading { Measurement }
-import ./review { Review, Verdict }
+import ./review { Review, Verdict, order_in }
 
 // `kept` has the verdicts that still hold, and `lost` counts the rest. `reworked` has the index in
 // `kept` of each repair that now has a different result.
@@ -21,8 +21,10 @@ pub fn judged_plots(text: Str, edition: Edition) -> List<Plot> {
   plots_of(paste.read(text, edition: edition).records)
 }
 
-pub fn reopen(text: Str, verdicts: [Verdict], edition: Edition) -> Reopened {
-  claim if judged_plots(text, edition) returns before and plots_in(paste.read(text)) returns now {
+pub fn reopen(text: Str, saved: [Verdict], edition: Edition) -> Reopened {
+  claim if judged_plots(text, edition) returns before
+      and plots_in(paste.read(text)) returns now
+      and with_orders_dated(saved, before) returns verdicts {
     if now.is_empty() and edition is not :first {
       result.kept == verdicts
     } else {
@@ -32,6 +34,7 @@ pub fn reopen(text: Str, verdicts: [Verdict], edition: Edition) -> Reopened {
   }
 
   (before, now) = (judged_plots(text, edition), plots_in(paste.read(text)))
+  verdicts = with_orders_dated(saved, before)
 
   // Refused text has no plots for the verdicts to fall on. They're sorted out once it's mended.
   if now.is_empty() and edition is not :first {
@@ -39,6 +42,48 @@ pub fn reopen(text: Str, verdicts: [Verdict], edition: Edition) -> Reopened {
   }
 
   compare(verdicts, before, now, edition)
+}
+
+// Only undated orders change. Each becomes an order, which is for its plot's latest visit unless
+// the crew has reported on that tree since.
+spec fn is_dated(verdict: Verdict, saved: Verdict, later: [Verdict], plots: [Plot]) -> Bool {
+  if saved.decision is not :undated_order { return verdict == saved }
+  (verdict.plot, verdict.oddity) == (saved.plot, saved.oddity) and every plot in plots {
+    if plot.visits.size > 0 and Verdict { ..saved, decision: order_in(plot) }.fits(plot) {
+      verdict.is_order(plot, saved.oddity.tree)
+        and (verdict.decision == order_in(plot)
+          or any other in later { other.is_report(plot, saved.oddity.tree) })
+    }
+  }
+}
+
+fn with_orders_dated(saved: [Verdict], plots: [Plot]) -> List<Verdict> {
+  proved require plots.all_distinct(plot => plot.name)
+  claim result.size == saved.size
+  claim every index, verdict in saved {
+    is_dated(result[index], verdict, saved[index + 1..], plots)
+  }
+
+  List.filled_by(saved.size, index => dated(saved[index], saved[index + 1..], plots))
+}
+
+// An order that was answered takes its figure's visit, in case she takes the figure back to retype
+// it.
+fn dated(verdict: Verdict, later: [Verdict], plots: [Plot]) -> Verdict {
+  proved require plots.all_distinct(plot => plot.name)
+  claim is_dated(result, verdict, later, plots)
+
+  if verdict.decision is not :undated_order { return verdict }
+  plot = plots.first_where(plot => plot.name == verdict.plot) else return verdict
+  for other in later {
+    if other.decision is :report(visit, _)
+        and other.oddity.tree == verdict.oddity.tree
+        and other.fits(plot) {
+      return Verdict { ..verdict, decision: :order(visit) }
+    }
+  }
+
+  Verdict { ..verdict, decision: order_in(plot) }
 }
 
 fn compare(verdicts: [Verdict], before: [Plot], now: [Plot], edition: Edition) -> Reopened {

@@ -17,7 +17,7 @@ const retagged = """
   """
 
 test "an order is kept only where it's still for the same tree" {
-  (a, b) = (on_first_tree("A", :remeasure), on_first_tree("B", :remeasure))
+  (a, b) = (on_first_tree("A", :order(1)), on_first_tree("B", :order(1)))
   expect reopen(retagged, [b, a], :first)
     == Reopened { is_read_differently: true, kept: [a], lost: 1, reworked: [] }
   expect reopen(retagged.replace("old tag", "note"), [b, a], :first)

@@ -7,25 +7,47 @@ import ./plot { Plot }
 import ./reading { Entry, Reading }
 import ./repair { Repair, keeps_originals }
 
-// `report` is what the crew found when it went back, which stands in for that visit's value.
-pub type Decision = repair(Repair) | keep | remeasure | report(visit: Size, reading: Reading)
-pub Decision is Json
+// `order` sends the crew back, and `report` is what it found, which stands in for that visit's
+// value. Earlier editions saved an `undated_order`, which does nothing until reopen.stet gives it a
+// visit.
+pub type Decision =
+  | repair(Repair)
+  | keep
+  | order(visit: Size)
+  | report(visit: Size, reading: Reading)
+  | undated_order
+
+pub Decision is Json { undated_order as "remeasure" }
+
+// An order is for the visit that's latest when it's given.
+pub fn order_in(plot: Plot) -> Decision {
+  claim result is :order(visit) and visit == plot.visits.size - 1
+
+  :order(plot.visits.size - 1)
+}
 
 pub data Verdict { plot: Text, oddity: Oddity, decision: Decision }
 pub Verdict is Json
 
-// `orders` has the oddity that each tree on the field list was put there for.
+// Why a tree is on the field list, and the visit that the crew's figure will stand in for.
+pub data Order { oddity: Oddity, visit: Size }
+
 pub type Review {
   pub readonly written: Plot,
   pub readonly cleaned: Plot,
-  pub readonly orders: Map<Size, Oddity> = Map(),
+  pub readonly orders: Map<Size, Order> = Map(),
   kept: List<Oddity> = [],
 }
   claim keeps_originals(@cleaned, @written)
-  claim every tree, oddity in @orders { oddity.tree == tree and tree < @written.trees.size }
+  claim every tree, order in @orders {
+    order.oddity.tree == tree
+      and Verdict { plot: @written.name, oddity: order.oddity, decision: :order(order.visit) }.fits(
+        @written
+      )
+  }
 
 pub spec fn Verdict.is_order(self, plot: Plot, tree: Size) -> Bool {
-  @decision is :remeasure and @oddity.tree == tree and @fits(plot)
+  @decision is :order(_) and @oddity.tree == tree and @fits(plot)
 }
 
 pub spec fn Verdict.is_report(self, plot: Plot, tree: Size) -> Bool {
@@ -38,6 +60,14 @@ pub spec fn waits(plot: Plot, verdicts: [Verdict], tree: Size) -> Bool {
     order.is_order(plot, tree)
       and every later in index + 1..verdicts.size { not verdicts[later].is_report(plot, tree) }
   }
+}
+
+// The visit that the tree's last order named, unless the crew has reported on it since.
+pub spec fn ordered_visit(plot: Plot, verdicts: [Verdict], tree: Size) -> Size? {
+  last = try verdicts.last()
+  if last.is_report(plot, tree) { return none }
+  if last.is_order(plot, tree) and last.decision is :order(visit) { return visit }
+  ordered_visit(plot, verdicts[..verdicts.size - 1], tree)
 }
 
 // What a visit's `slot` holds after this verdict, if that visit had these entries.
@@ -68,6 +98,10 @@ pub fn Review.new(plot: Plot, verdicts: [Verdict]) -> Review {
 
   // No verdict that fits is skipped, and none has any effect but its own.
   claim every tree: Size { result.is_awaiting(tree) == waits(plot, verdicts, tree) }
+  claim every tree: Size {
+    result.orders.get(tree)?.visit == ordered_visit(plot, verdicts, tree)
+  }
+
   claim every index, visit in result.cleaned.visits {
     visit.sheet.entries == replayed(plot, verdicts, index)
   }
@@ -97,8 +131,10 @@ pub fn Verdict.fits(self, plot: Plot) -> Bool {
   if not (@oddity.since() else 0) <= @oddity.visit < visits.size { return false }
   match @decision {
     :repair(repair) => repair.fits(plot)
-    :report(visit, _) => visit < visits.size and @oddity.tree < visits[visit].sheet.tree_count
-    :keep | :remeasure => true
+    :order(visit) | :report(visit, _) =>
+      visit < visits.size and @oddity.tree < visits[visit].sheet.tree_count
+    :keep => true
+    :undated_order => false
   }
 }
 
@@ -108,10 +144,10 @@ pub fn Review.decide(edit self, verdict: Verdict) {
 
   // A tree waits from when it's ordered until the crew reports on it, whatever else is decided.
   claim every tree: Size {
-    @is_awaiting(tree) == match verdict.decision {
-      :remeasure if tree == verdict.oddity.tree => true
-      :report(..) if tree == verdict.oddity.tree => false
-      else => old @is_awaiting(tree)
+    @orders.get(tree) == match verdict.decision {
+      :order(visit) if tree == verdict.oddity.tree => some(Order { oddity: verdict.oddity, visit })
+      :report(..) if tree == verdict.oddity.tree => none
+      else => (old @orders).get(tree)
     }
   }
 
@@ -120,7 +156,7 @@ pub fn Review.decide(edit self, verdict: Verdict) {
       == (old @is_kept(oddity) or (verdict.decision is :keep and verdict.oddity == oddity))
   }
 
-  claim if verdict.decision is :keep | :remeasure { @cleaned == old @cleaned }
+  claim if verdict.decision is :keep | :order(_) { @cleaned == old @cleaned }
   claim every visit in 0..@cleaned.visits.size {
     every slot, entry in @cleaned.visits[visit].sheet.entries {
       entry == verdict.outcome(visit, (old @cleaned).visits[visit].sheet.entries, slot)
@@ -131,10 +167,44 @@ pub fn Review.decide(edit self, verdict: Verdict) {
   match verdict.decision {
     :repair(repair) => repair.apply(edit @cleaned)
     :keep => @kept.push(oddity)
-    :remeasure => @orders[oddity.tree] = oddity
+    :order(visit) => @orders[oddity.tree] = Order { oddity, visit }
     :report(visit, reading) => {
       @cleaned.visits[visit].sheet.correct(oddity.tree, :remeasured(reading))
       @orders.retain((tree, _) => tree != oddity.tree)
+    }
+    :undated_order => panic("an undated order fits no plot")
+  }
+}
+
+// The verdict that saves what the crew found for a waiting tree.
+pub fn Review.report_on(self, tree: Size, reading: Reading) -> Verdict {
+  require @is_awaiting(tree)
+  claim result.is_report(@written, tree)
+    and result.decision == :report(@orders[tree].visit, reading)
+
+  order = @orders[tree]
+  Verdict { plot: @written.name, oddity: order.oddity, decision: :report(order.visit, reading) }
+}
+
+// The crew's figure changes only its own tree, at the visit that it was ordered for.
+pub proof fn a_figure_lands_where_ordered(
+  plot: Plot,
+  verdicts: [Verdict],
+  tree: Size,
+  reading: Reading,
+) {
+  require waits(plot, verdicts, tree)
+  claim if Review(plot, verdicts) returns review
+      and review.report_on(tree, reading) returns report {
+    every visit in 0..plot.visits.size {
+      every slot, entry in replayed(plot, verdicts, visit) {
+        replayed(plot, verdicts + [report], visit)[slot]
+          == if slot == tree and visit == ordered_visit(plot, verdicts, tree) {
+            Entry { ..entry, correction: :remeasured(reading) }
+          } else {
+            entry
+          }
+      }
     }
   }
 }
@@ -163,7 +233,7 @@ pub fn Review.is_open(self, oddity: Oddity) -> Bool {
 pub fn Review.queue(self) -> List<Oddity> {
   // An order that's given from the queue is never passed over when the verdicts are replayed.
   claim every oddity in result {
-    Verdict { plot: @written.name, oddity, decision: :remeasure }.fits(@written)
+    Verdict { plot: @written.name, oddity, decision: order_in(@written) }.fits(@written)
   }
 
   claim @has_second_values(result, @written.trees.size)
@@ -172,7 +242,7 @@ pub fn Review.queue(self) -> List<Oddity> {
   var queue = List<Oddity>()
   for tree in 0..@cleaned.trees.size {
     invariant every oddity in queue {
-      Verdict { plot: @written.name, oddity, decision: :remeasure }.fits(@written)
+      Verdict { plot: @written.name, oddity, decision: order_in(@written) }.fits(@written)
     }
 
     invariant @has_second_values(queue, tree)

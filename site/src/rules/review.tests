@@ -21,7 +21,7 @@ test "a value that was kept is asked about again only if it changes" {
 }
 
 test "an ordered tree leaves the queue, and waits for the crew's report" {
-  order = on_tree(0, :remeasure)
+  order = on_tree(0, :order(1))
   waiting = Review(swapped(), [order])
   expect waiting.is_awaiting(0) and queued(waiting) == [1]
   done = Review(swapped(), [order, on_tree(0, :report(1, :alive(1050)))])
@@ -30,14 +30,19 @@ test "an ordered tree leaves the queue, and waits for the crew's report" {
 }
 
 test "a tree that's ordered again after a report waits again, whatever is decided in between" {
-  (order, report) = (on_tree(0, :remeasure), on_tree(0, :report(1, :alive(1900))))
+  (order, report) = (on_tree(0, :order(1)), on_tree(0, :report(1, :alive(1900))))
   between = each(on_tree(1, :repair(Repair.at(1, :swap(0, 1)))), on_tree(1, :report(1, :dead)))
   review = Review(swapped(), [order, report, order, between])
   expect review.is_awaiting(0) and not review.is_awaiting(1)
 }
 
 test "a verdict about another plot, or one that doesn't fit, does nothing" {
-  verdict = each(Verdict { ..on_tree(0, :remeasure), plot: "B" }, on_tree(0, :report(2, :dead)))
+  verdict = each(
+    Verdict { ..on_tree(0, :order(1)), plot: "B" },
+    on_tree(0, :report(2, :dead)),
+    on_tree(0, :order(2)),
+    on_tree(0, :undated_order),
+  )
   expect Review(swapped(), [verdict]) == Review(swapped(), [])
 }
 

@@ -1,4 +1,5 @@
 // Says in words what's odd, what might explain it, and what was decided.
+import time { Date }
 import ./oddity { Oddity }
 import ./plot { Plot }
 import ./reading { Measurement, Reading, Slip }
@@ -16,6 +17,8 @@ pub fn signed(number: F64, places: Int = 1) -> Text {
     "+{digits}"
   }
 }
+
+pub fn long_date(date: Date) -> Text { "{date.day} {time.month_names[date.month - 1]} {date.year}" }
 
 pub fn with_unit(reading: Reading?) -> Text {
   known = reading else return "blank"
@@ -153,7 +156,7 @@ pub fn decision(plot: Plot, decided: Decision) -> Text {
   match decided {
     :repair(repair) => "{repair_title(plot, repair)} ({repair_visits(plot, repair)})"
     :keep => "Kept as it is"
-    :remeasure => "Remeasurement ordered"
+    :order(_) | :undated_order => "Remeasurement ordered"
     :report(visit, reading) => "Remeasured as {with_unit(reading)} ({plot.visits[visit].label})"
   }
 }

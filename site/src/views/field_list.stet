@@ -5,15 +5,15 @@ import ../desk
 import ../rules/cells
 import ../rules/errands { Errand, errands_in }
 import ../rules/exports
-import ../rules/oddity { Oddity }
-import ../rules/review { Review, Verdict }
+import ../rules/review { Order, Review }
+import ../rules/wording
 import ../verdicts
 import ./download_button { DownloadButton, download }
 import ./plot_map { PlotMap }
 
-// What she has typed and not yet saved for each order, by its plot's name and its oddity. It's kept
+// What she has typed and not yet saved for each order, with its plot's name. It's kept
 // here so that it outlasts a look at another section.
-var figures = Map<(Text, Oddity), Text>()
+var figures = Map<(Text, Order), Text>()
 
 pub view FieldList() {
   if desk.awaiting_count == 0 {
@@ -31,7 +31,9 @@ pub view FieldList() {
     <header>
       <hgroup>
         <h2>"{desk.awaiting_count.with_noun("tree", "trees")} to remeasure"</h2>
-        <p>"Give each new diameter in cm, or “dead”. It stands in for the latest visit’s value."</p>
+        <p>
+          "Give each new diameter in cm, or “dead”. It stands in for the value at the visit that’s listed."
+        </p>
       </hgroup>
       <button on.click={Window.print()}><Icon name={icons.printer}/>"Print"</button>
       <DownloadButton
@@ -53,6 +55,7 @@ view PlotErrands(review: Review) {
     column("row", "Row", sortable: false),
     column("position", "Position", sortable: false),
     column("task", "What to do", sortable: false, cell_class: "wrap"),
+    column("visit", "For the visit of", sortable: false),
     column("result", "New diameter", has_data: false),
   ]
 
@@ -70,6 +73,7 @@ view PlotErrands(review: Review) {
         match field {
           "tree" => <span class="tree-tag odd">{errand.tree}</span>
           "task" => <span>"{errand.task} " <small class="muted">{errand.reason}</small></span>
+          "visit" => "{wording.long_date(errand.visit)}"
           "result" => <ResultForm review={review} errand={errand}/>
           else => "{@table.cell_text(errand, field)}"
         }
@@ -85,15 +89,9 @@ view ResultForm(review: Review, errand: Errand) {
   live name = "tree {errand.tree} in plot {errand.plot}"
 
   fn save() {
-    latest = review.cleaned.visits.size - 1
-    report = Verdict {
-      plot: errand.plot,
-      oddity: @order,
-      decision: :report(latest, @reading else return),
-    }
-
+    (answered, report) = (@order, review.report_on(errand.index, @reading else return))
     verdicts.give(review.cleaned, report.oddity, report.decision)
-    if desk.verdicts.last() == report { _ = @figures.swap_remove((report.plot, report.oddity)) }
+    if desk.verdicts.last() == report { _ = @figures.swap_remove((report.plot, answered)) }
   }
 
   <form on.submit={save()}>

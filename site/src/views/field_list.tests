@@ -22,8 +22,8 @@ test "ordered trees are listed in walking order, mapped and downloaded" {
   tab = open_list()
   expect tab.is_visible("2 trees to remeasure")
   expect rows_of(tab, ".errands") == [
-    "1 | 1 | 1 | Check its tag, and measure at 1.30 m 9.0 cm in 2024, then 16.0 cm in 2025 | Save",
-    "7 | 2 | 3 | Check its tag, and measure at 1.30 m 13.0 cm in 2025, then 150.0 cm in 2026 | Save",
+    "1 | 1 | 1 | Check its tag, and measure at 1.30 m 9.0 cm in 2024, then 16.0 cm in 2025 | 1 July 2026 | Save",
+    "7 | 2 | 3 | Check its tag, and measure at 1.30 m 13.0 cm in 2025, then 150.0 cm in 2026 | 1 July 2026 | Save",
   ]
   expect tab.texts(css(".stump.marked text")) == ["1", "7"]
   tab.click("Download list")
@@ -122,6 +122,10 @@ test "the crew's figure stands in for the visit that it was ordered for, and not
   paste_again(tab, three_years)
   tab.reload()
   tab.click("Field list 1")
+  expect rows_of(tab, ".errands")[0].ends_with("| 1 July 2025 | Save")
+  tab.click("Download list")
+  lines = tab.downloads()[0].text().lines().map(line => Text(line))
+  expect lines[0].ends_with(",visit_date,new_dbh_cm") and lines[1].ends_with(",2025-07-01,")
   tab.type("New diameter of tree 2 in plot 1", "15")
   tab.click("Save tree 2 in plot 1")
   tab.click("Records")

@@ -19,6 +19,8 @@ proof fn replays_what_fits(plot: Plot, verdicts: [Verdict], visit: Int) {
 proof fn waits_by_what_fits(earlier: Plot, later: Plot, verdicts: [Verdict], tree: Size) {
   require every verdict in verdicts { not verdict.fits(earlier) or verdict.fits(later) }
   claim waits(later, fitting(verdicts, earlier), tree) == waits(earlier, verdicts, tree)
+  claim ordered_visit(later, fitting(verdicts, earlier), tree)
+    == ordered_visit(earlier, verdicts, tree)
 
   if verdicts.last() is some(last) {
     rest = verdicts[..verdicts.size - 1]
@@ -30,6 +32,9 @@ proof fn same_results(kept: [Verdict], given: [Verdict], earlier: Plot, later: P
   require outlasts(given, earlier, later) and fitting(kept, later) == fitting(given, earlier)
   claim has_same_values(later, kept, earlier, given)
   claim every tree: Size { waits(later, kept, tree) == waits(earlier, given, tree) }
+  claim every tree: Size {
+    ordered_visit(later, kept, tree) == ordered_visit(earlier, given, tree)
+  }
 
   prove every verdict in given {
     if verdict.fits(earlier) { verdict.fits(later) }
@@ -44,7 +49,10 @@ proof fn same_results(kept: [Verdict], given: [Verdict], earlier: Plot, later: P
     replays_what_fits(earlier, given, visit)
   }
 
-  prove every tree: Size { waits(later, kept, tree) == waits(earlier, given, tree) } by {
+  prove every tree: Size {
+    waits(later, kept, tree) == waits(earlier, given, tree)
+      and ordered_visit(later, kept, tree) == ordered_visit(earlier, given, tree)
+  } by {
     waits_by_what_fits(later, later, kept, tree)
     waits_by_what_fits(earlier, later, given, tree)
   }
@@ -111,7 +119,10 @@ proof fn carries_over(
       if outlasts(given, earlier, later) {
         fitting(kept, later) == fitting(given, earlier)
           and has_same_values(later, kept, earlier, given)
-          and every tree: Size { waits(later, kept, tree) == waits(earlier, given, tree) }
+          and (every tree: Size { waits(later, kept, tree) == waits(earlier, given, tree) })
+          and every tree: Size {
+            ordered_visit(later, kept, tree) == ordered_visit(earlier, given, tree)
+          }
       }
     }
   } by {
