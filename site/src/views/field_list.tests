@@ -156,12 +156,6 @@ test "an order is for the plot's latest visit, even if an earlier value is the o
   ]
 }
 
-// She pastes some more visits to one plot. Then she orders its odd tree, or if that's waiting, she
-// saves the crew's figure.
-type NewVisits = Int where 0 <= it <= 2
-data Round { is_in_b: Bool, new_visits: NewVisits, reloads: Bool }
-type Rounds = List<Round> where it.size <= 6
-
 // `cleaned` has the odd tree's diameter at each visit. It stays odd, since all are below the first.
 data Model { name: Text, cleaned: List<Int> = [50, 20], ordered_for: Size? = none }
 
@@ -177,23 +171,24 @@ fn text_of(models: [Model]) -> Text {
   text
 }
 
-test "a figure changes just its own tree, at its plot's latest visit when it was ordered" (
-  rounds: Rounds,
-) {
+// In each round she pastes some more visits to one plot. Then she orders its odd tree, or if that's
+// waiting, she saves the crew's figure.
+test "a figure changes just its own tree, at its plot's latest visit when it was ordered" {
   set_time_limit(120s)
+  plots = each([0, 0, 0, 0], [0, 1, 0, 1], [0, 1, 1, 0])
+  (new_visits, reloads) = (each([0, 1, 1, 0], [1, 0, 2, 1]), each(false, true))
   var models: List<Model> = [Model { name: "A" }, Model { name: "B" }]
   tab = open_with(text_of(models))
-  for index, round in rounds {
-    plot = Int(round.is_in_b)
-    models[plot].cleaned.grow_by(round.new_visits, 20)
+  for round, plot in plots {
+    models[plot].cleaned.grow_by(new_visits[round], 20)
     paste_again(tab, text_of(models))
-    if round.reloads { tab.reload() }
+    if reloads { tab.reload() }
 
     edit model = models[plot]
     if model.ordered_for.take() is some(visit) {
-      model.cleaned[visit] = 21 + index
+      model.cleaned[visit] = 21 + round
       tab.click(css("[role=tab]", showing: "Field list"))
-      tab.type("New diameter of tree 1 in plot {model.name}", "{21 + index}")
+      tab.type("New diameter of tree 1 in plot {model.name}", "{21 + round}")
       tab.press("enter")
     } else {
       model.ordered_for = model.cleaned.size - 1
