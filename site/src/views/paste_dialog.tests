@@ -127,3 +127,25 @@ test "she's warned when only the year is read from a visit's heading" {
     "Only the year is read from these, so they count as 1 July: DAP mar 2024, DAP nov 2025. To give a date, write it by itself, as in “DAP 17/03/2025”.",
   ]
 }
+
+const with_statuses = """
+  Árvore;Ano;DAP;Situação
+  1;2024;10;normal
+  2;2024;12;normal
+  1;2025;12;ponta morta
+  2;2025;12;Morta em pé
+  """
+
+test "a tree that's standing dead is left out of growth, and one with a dead top isn't" {
+  tab = open_with(with_statuses)
+  tab.click("Records")
+  expect rows_of(tab, ".records")[3] == "1 | 2 | 2025 | 12 Morta em pé | dead |  | Clear"
+  tab.click("Growth")
+  expect rows_of(tab, ".growth") == ["2024 → 2025 | 2.00 | 2.00 | 34.6 | 1 | 0 | 1 | 0"]
+}
+
+test "she's told which statuses aren't taken as dead" {
+  tab = start_pasting(with_statuses)
+  expect tab.texts(css(".findings .warning"))
+    == ["These statuses aren’t taken as dead: “normal” (2 lines), “ponta morta” (1 line)."]
+}
