@@ -24,11 +24,13 @@ pub data Record {
 pub data Problem { line: Int, message: Text }
 
 // `rough_visits` has the headings that may give more of a date than the year which was read.
+// `other_statuses` has each status that isn't taken as dead, and its number of lines.
 pub data Paste {
   records: List<Record> = [],
   problems: List<Problem> = [],
   unused_columns: List<Text> = [],
   rough_visits: List<Text> = [],
+  other_statuses: Map<Text, Int> = Map(),
 }
 
 // A column of measurements. If it has no date of its own, each line has one.

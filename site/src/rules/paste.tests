@@ -279,3 +279,44 @@ test "a visit has the date that its heading gives, or else she's warned" {
   expect paste.rough_visits
     == if "{paste.records[0].date}".starts_with(meant) { [] } else { [title] }
 }
+
+table Status    | cell: Str       | is_dead: Bool {
+  blank         | ""              | false
+  dash          | "-"             | false
+  normal        | "normal"        | false
+  dead_top      | "ponta morta"   | false
+  fallen        | "morta caída"   | false
+  standing      | "em pé"         | false
+  morta         | "Morta"         | true
+  cross         | "x"             | true
+  morta_em_pe   | "Morta em pé"   | true
+  morto_em_pe   | "MORTO EM PÉ"   | true
+  unaccented    | "morta em pe"   | true
+  standing_dead | "Standing Dead" | true
+}
+
+test "each line's status either makes its tree dead, or is listed with its number of lines" (
+  lines: List<(Status, Bool)>,
+) {
+  var text = "tree,year,dap,status\n1,2024,9,", expected: List<Text> = ["9.0"]
+  for (status, is_measured) in lines {
+    text.add("\n2,2024,{if is_measured { "9" } else { "" }},{status.cell}")
+    if status.is_dead { expected.push("dead") } else if is_measured { expected.push("9.0") }
+  }
+
+  paste = read(text)
+  expect paste.records.map(record => record.reading.label()) == expected
+  for status in Status.all {
+    count = if status.is_dead or status is :blank { 0 } else { lines.count(it => it.0 == status) }
+    expect paste.other_statuses.get(status.cell) == if count > 0 { some(count) } else { none }
+  }
+}
+
+test "a word for dead can stand in place of a size, and no other status can" {
+  status = each(Status.all.filter(it => it is not :blank | :dash))
+  paste = read(each("tree,2024\n1,?", "tree,year,cap\n1,2024,?").replace("?", status.cell))
+  expect paste.records.map(record => record.reading) == if status.is_dead { [:dead] } else { [] }
+  expect paste.problems.is_empty() == status.is_dead
+}
+
+expect read("tree,2024,status\n1,9,normal").other_statuses.size == 0
