@@ -28,7 +28,6 @@ The brief doesn't settle these, so a forester should check the answers.
 - **Should a remeasurement help to repair other trees?** No swap or shift is offered that would move a remeasured tree's value. So if the crew checks one of two swapped trees, the other has to be remeasured or set aside too, unless you take the report back.
 - **Should a lone date be doubted?** One line with a mistyped date becomes a visit of its own. That year's growth then rests on one tree, the rest count as unpaired, and nothing need reach the queue. Such a visit could be warned of, or passed over.
 - **Should a CAP beside a DAP be kept?** The DAP counts, even if it's 0 beside a living tree's girth, and the girth is in no download. The CAP could be the original, with the DAP as a check on it.
-- **Which other words mean dead?** A status such as "morta em pé" isn't recognized, so a diameter beside it counts as a living tree's. Unknown statuses could be listed before the paste is accepted.
 - **Should a new tree cost a plot its verdicts?** Today it does, after a warning, along with the plot's orders and the crew's figures. Keeping them would mean saving verdicts by tag.
 - **Should other units be converted, and unclear headings refused?** Millimeters, meters and inches are refused. A heading with both kinds of word, such as "DBH from girth", is read as a girth.
 - **What happens at the end of a slipped row?** A shift stays within one planting row. The value that's pushed off one end, usually a blank or a dead tree's mark, fills the gap at the other, so that nothing is lost.
@@ -96,7 +95,8 @@ On simulated plots with one planted mistake, where anything is flagged, the firs
 - A CAP beside a DAP isn't its rival, and counts only where the DAP is blank. Nor are columns headed by a visit's date rivals: two for one visit bring their trees to the queue as written twice. Beside such columns, those for a date, a status or an undated diameter aren't used, however many there are.
 - A tree is known by its row and number. Without a position column, a row's trees are taken to stand in the order of their numbers.
 - A date is 2025-03-17 or 17/03/2025, and a year alone means 1 July. So does a heading such as "DAP nov 2025", and you're warned of that. A visit takes in the 30 days after its first date.
-- A dead tree is 0, dead, x, morta, morto, m, falha or f. If a status column says so, any size beside it is kept as part of the original.
+- A dead tree is dead, standing dead, x, morta, morto, morta em pé, morto em pé, m, falha or f, in any case and with or without accents, or a size of 0. If a status column says so, any size beside it is kept as part of the original.
+- No other status is taken as dead, since a tree with "ponta morta" is alive. Before you accept a paste whose status column is used, each other status that isn't blank is listed as it was written, with its number of lines. An unknown word for dead is yours to notice there.
 - A line that can't be read stops the whole paste, and so do ditto marks (") that would run two trees' lines together. Columns that aren't used are named, and aren't in the downloads.
 - A new paste replaces the old one. A plot keeps its verdicts if it has the same trees, and the same values at the visits that it had before, both as written and as repaired. You're warned first if any would be lost.
 - If work that an earlier version saved is now read differently or refused, the page says so until your next verdict or paste. Your text is still there to mend, and only the plots that read the same keep their verdicts. If the first edition of the page saved text that's now refused, none do.

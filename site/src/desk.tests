@@ -106,6 +106,14 @@ test "an older repair is kept, and she's told if it now gives another diameter" 
   expect rows_of(tab, ".records")[1] == "1 | 1 | 2025 | {written} | {diameter}"
 }
 
+test "older work with a standing dead tree is read differently, and just that plot loses its verdicts" {
+  pasted = "plot,tree,year,dap,status\nA,1,2024,9,\nA,1,2025,5,ok\nB,1,2024,9,\nB,1,2025,5,Morta em pé"
+  tab = open_saved(pasted, [verdict_in("B"), verdict_in("A")], edition: each(1, 2))
+  expect tab.has_text(css(".alert"), "are read differently. 1 verdict couldn’t be kept.")
+  tab.click("Field list 1")
+  expect tab.texts(css(".errands figcaption")) == ["Plot A"]
+}
+
 test "an older order is for the latest visit that was saved with it, whatever is pasted next" {
   pasted = "plot,tree,2024,2025,2026,2027\nA,1,9,5,13,\nB,1,9,5,,"
   tab = open_saved(pasted, [verdict_in("A"), verdict_in("B")], edition: each(1, 2))

@@ -63,6 +63,12 @@ pub fn says_nothing(cell: Str) -> Bool { cell is "" | "-" | "NA" }
 
 pub fn says_dead(cell: Str) -> Bool {
   text_search.fold(cell) is "dead" | "x" | "morta" | "morto" | "m" | "falha" | "f"
+    or says_standing_dead(cell)
+}
+
+// Only a whole cell counts, since a tree with “ponta morta” is alive.
+pub fn says_standing_dead(cell: Str) -> Bool {
+  text_search.fold(cell) is "morta em pe" | "morto em pe" | "standing dead"
 }
 
 // The decimal mark may be a comma. Crews write a zero for a tree that's no longer there.

@@ -37,7 +37,13 @@ pub data Paste {
 data ValueColumn { index: Size, date: Date?, is_girth: Bool }
 
 // `headings` has none for a column that's passed over, or that holds one visit.
-data Layout { titles: List<Text>, headings: List<Heading?>, values: List<ValueColumn> }
+data Layout {
+  edition: Edition,
+  titles: List<Text>,
+  headings: List<Heading?>,
+  values: List<ValueColumn>,
+}
+
 data Line { number: Int, cells: List<Text>, is_run_on: Bool }
 
 // The edition of the page whose rules are followed. The earlier ones only serve to tell what their
@@ -138,6 +144,7 @@ fn read_lines(lines: [Line], edition: Edition) -> Paste {
 
   paste.unused_columns = layout.unused_columns(lines)
   paste.rough_visits = layout.value_titles().filter(columns.is_roughly_dated)
+  paste.other_statuses = layout.other_statuses(lines[1..])
   paste
 }
 
@@ -157,7 +164,7 @@ fn read_layout(header: Line, edition: Edition) -> Layout {
   }
 
   if values.is_empty() { values = undated_columns(header, headings) }
-  Layout { titles: header.cells, headings, values }
+  Layout { edition, titles: header.cells, headings, values }
 }
 
 fn visit_columns(header: Line, edition: Edition) -> List<ValueColumn> {
@@ -256,6 +263,21 @@ fn Layout.unused_columns(self, lines: [Line]) -> List<Text> {
   }
 
   names
+}
+
+// The earlier editions took a standing dead tree for a living one.
+fn Layout.is_dead_status(self, status: Str) -> Bool {
+  cells.says_dead(status) and (@edition is :current or not cells.says_standing_dead(status))
+}
+
+fn Layout.other_statuses(self, lines: [Line]) -> Map<Text, Int> {
+  var counts = Map<Text, Int>()
+  for line in lines {
+    status = @cell(line, :status)
+    if status != "" and not @is_dead_status(status) { counts.get_or_insert(status, 0) += 1 }
+  }
+
+  counts
 }
 
 fn Layout.value_titles(self) -> List<Text> { @values.map(column => @titles[column.index]) }
@@ -372,7 +394,7 @@ fn Layout.records(self, line: Line) -> List<Record> {
 
     invariant if @is_by_heading() and line.is_marked_dead(@titles) and is_blank { done == 0 }
 
-    is_dead = column.date is none and cells.says_dead(status)
+    is_dead = column.date is none and @is_dead_status(status)
     prove if @is_by_heading() {
       holds_values(@titles, column) and is_dead == line.is_marked_dead(@titles)
     }

@@ -104,6 +104,10 @@ view Summary(pasted: Paste, plots: List<Plot>) {
       "To give a date, write it by itself, as in “DAP 17/03/2025”."
     </p>
   }
+  if pasted.other_statuses.size > 0 {
+    statuses = pasted.other_statuses.map((status, count) => "“{status}” ({count.with_noun("line", "lines")})")
+    <p class="warning">"These statuses aren’t taken as dead: {statuses.join(", ")}."</p>
+  }
   if kept > 0 {
     <p>"{kept.with_noun("verdict", "verdicts")} will be kept."</p>
   }

@@ -36,7 +36,8 @@ spec fn is_chosen(headings: [Heading?], titles: [Text], heading: Heading) -> Boo
 spec fn Layout.is_by_heading(self) -> Bool {
   opaque
 
-  @values.size > 0
+  @edition is :current
+    and @values.size > 0
     and (every heading: Heading { is_chosen(@headings, @titles, heading) })
     and every column: ValueColumn { @values.has(column) == holds_values(@titles, column) }
 }
