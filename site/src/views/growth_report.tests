@@ -1,4 +1,4 @@
-import test_tabs { css }
+import test_tabs { css, open_tab }
 import ../helpers { open_with, rows_of, small_plot }
 
 with test_tabs
@@ -68,4 +68,34 @@ test "each count has its own column, on the page and in the file of every plot" 
     "P,2025-07-01,2026-07-01,21.43,21.43,19.29,2547.16,7,0,1,0,3",
     "Q,2025-07-01,2026-07-01,2.00,2.00,,31.42,1,2,3,4,0",
   ]
+}
+
+const misdated = """
+  tree,date,dbh
+  1,18/03/2024,10
+  2,18/03/2024,11
+  3,18/03/2024,12
+  4,18/03/2024,13
+  5,18/03/2024,14
+  1,18/03/2025,12
+  2,18/03/2025,13
+  3,18/08/2025,14
+  4,18/03/2025,15
+  5,18/03/2025,16
+  """
+
+test "a visit with under a quarter of the trees is warned of, before the paste and beside the growth" {
+  warning = "Plot 1 has values for only 1 tree at its visit of 18 August 2025, starting on line 9. Is that date mistyped?"
+  (text, warnings) = each(
+    (Text(misdated), [Text(warning)].list()),
+    (misdated.lines().filter(line => not line.starts_with("5")).join("\n"), List<Text>()),
+  )
+  tab = open_tab("/")
+  tab.click("Paste visits")
+  tab.paste("Visits", text)
+  expect tab.texts(css(".findings .warning")) == warnings
+  tab.click("Check these visits")
+  tab.click("Growth")
+  expect tab.texts(css(".report .alert")) == warnings
+  expect rows_of(tab, ".growth").size == 2
 }
