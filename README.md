@@ -26,7 +26,6 @@ The brief doesn't settle these, so a forester should check the answers.
 
 - **Does the ranking suit real plots?** Its weights were set by judgment, and tried only on simulated plots. A fit compares the explanations that were tried with each other. It isn't the chance that one is true.
 - **Should a remeasurement help to repair other trees?** No swap or shift is offered that would move a remeasured tree's value. So if the crew checks one of two swapped trees, the other has to be remeasured or set aside too, unless you take the report back.
-- **Should a lone date be doubted?** One line with a mistyped date becomes a visit of its own. That year's growth then rests on one tree, the rest count as unpaired, and nothing need reach the queue. Such a visit could be warned of, or passed over.
 - **Should a CAP beside a DAP be kept?** The DAP counts, even if it's 0 beside a living tree's girth, and the girth is in no download. The CAP could be the original, with the DAP as a check on it.
 - **Should a new tree cost a plot its verdicts?** Today it does, after a warning, along with the plot's orders and the crew's figures. Keeping them would mean saving verdicts by tag.
 - **Should other units be converted, and unclear headings refused?** Millimeters, meters and inches are refused. A heading with both kinds of word, such as "DBH from girth", is read as a girth.
@@ -95,6 +94,7 @@ On simulated plots with one planted mistake, where anything is flagged, the firs
 - A CAP beside a DAP isn't its rival, and counts only where the DAP is blank. Nor are columns headed by a visit's date rivals: two for one visit bring their trees to the queue as written twice. Beside such columns, those for a date, a status or an undated diameter aren't used, however many there are.
 - A tree is known by its row and number. Without a position column, a row's trees are taken to stand in the order of their numbers.
 - A date is 2025-03-17 or 17/03/2025, and a year alone means 1 July. So does a heading such as "DAP nov 2025", and you're warned of that. A visit takes in the 30 days after its first date.
+- A mistyped date can make a visit of its own. You're warned of a visit that has values for fewer than a quarter as many trees as its plot's fullest, before you accept the paste and beside that plot's growth. Values count as they were pasted, including marks for dead trees. The visit is still read, and a mistyped date that trips no warning is yours to notice.
 - A dead tree is dead, standing dead, x, morta, morto, morta em pé, morto em pé, m, falha or f, in any case and with or without accents, or a size of 0. If a status column says so, any size beside it is kept as part of the original.
 - No other status is taken as dead, since a tree with "ponta morta" is alive. Before you accept a paste whose status column is used, each other status that isn't blank is listed as it was written, with its number of lines. An unknown word for dead is yours to notice there.
 - A line that can't be read stops the whole paste, and so do ditto marks (") that would run two trees' lines together. Columns that aren't used are named, and aren't in the downloads.

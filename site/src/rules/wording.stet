@@ -5,6 +5,7 @@ import ./plot { Plot }
 import ./reading { Measurement, Reading, Slip }
 import ./repair { Repair }
 import ./review { Decision }
+import ./thin_visits { ThinVisit }
 
 // A change has its sign, and a true minus, unless it rounds to nothing.
 pub fn signed(number: F64, places: Int = 1) -> Text {
@@ -57,6 +58,11 @@ pub fn evidence(plot: Plot, oddity: Oddity) -> Text {
     :out_of_scale => "{value} in {visit}"
     :written_twice(_, other) => "Both {value} and {with_unit(other)} in {visit}"
   }
+}
+
+pub fn thin_visit(visit: ThinVisit) -> Text {
+  "Plot {visit.plot} has values for only {visit.trees.with_noun("tree", "trees")} at its visit of "
+    + "{long_date(visit.date)}, starting on line {visit.line}. Is that date mistyped?"
 }
 
 pub table slip_name(slip: Slip) -> Str {

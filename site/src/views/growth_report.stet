@@ -5,6 +5,8 @@ import ../desk
 import ../rules/exports
 import ../rules/growth { Growth }
 import ../rules/review { Review }
+import ../rules/thin_visits { thin_visits }
+import ../rules/wording
 import ./chart { StandChart, scale_for }
 import ./download_button { DownloadButton, download }
 
@@ -47,6 +49,9 @@ pub view GrowthReport() {
       if review.written.visits.size < 2 {
         <p class="empty">"This plot has only one visit, so its growth isn’t known yet."</p>
       } else {
+        for visit in thin_visits(review.written) key visit.date {
+          <p class="alert warning">{wording.thin_visit(visit)}</p>
+        }
         <QueueWarning count={review.queue().size}/>
         <GrowthTable review={review}/>
         <BeforeAndAfter review={review}/>

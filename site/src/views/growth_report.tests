@@ -99,3 +99,14 @@ test "a visit with under a quarter of the trees is warned of, before the paste a
   expect tab.texts(css(".report .alert")) == warnings
   expect rows_of(tab, ".growth").size == 2
 }
+
+test "a thin visit is shown only beside its own plot's growth" {
+  tab = open_with("{small_plot}\nQ,1,1,9,11,13\nQ,1,2,9,11,\nQ,1,3,9,11,\nQ,1,4,9,11,\nQ,1,5,9,11,")
+  tab.click("Growth")
+  expect not tab.screen().contains("mistyped")
+  tab.type("Plot", "Plot Q")
+  expect tab.has_text(
+    css(".alert"),
+    "only 1 tree at its visit of 1 July 2026, starting on line 10.",
+  )
+}

@@ -8,6 +8,8 @@ import ../rules/inventory { plots_of }
 import ../rules/paste { Paste }
 import ../rules/plot { Plot }
 import ../rules/sample
+import ../rules/thin_visits { thin_visits }
+import ../rules/wording
 import ../verdicts
 
 const max_problems_shown = 4
@@ -107,6 +109,9 @@ view Summary(pasted: Paste, plots: List<Plot>) {
   if pasted.other_statuses.size > 0 {
     statuses = pasted.other_statuses.map((status, count) => "“{status}” ({count.with_noun("line", "lines")})")
     <p class="warning">"These statuses aren’t taken as dead: {statuses.join(", ")}."</p>
+  }
+  for visit in plots.flat_map(thin_visits) key (visit.plot, visit.date) {
+    <p class="warning">{wording.thin_visit(visit)}</p>
   }
   if kept > 0 {
     <p>"{kept.with_noun("verdict", "verdicts")} will be kept."</p>
