@@ -43,3 +43,22 @@ test "the file has every plot's records, whichever the table is showing" {
   expect tab.downloads()[0].text().lines()[1..]
     == ["A,1,1,2024-07-01,9.0,9,2,,Clear", "B,1,2,2024-07-01,8.0,8,3,,Clear"]
 }
+
+test "a girth beside a diameter is in the records and their file, and the diameter counts" {
+  tab = open_with(
+    each(
+      "Árvore;Ano;CAP;DAP\n1;2024;41;13,05\n1;2025;47;14,96",
+      "Árvore;CAP 2024;DAP 2024;CAP 2025;DAP 2025\n1;41;13,05;47;14,96",
+    )
+  )
+  tab.click("Records")
+  expect rows_of(tab, ".records") == [
+    "1 | 1 | 2024 | 13,05 (CAP 41) | 13.05 |  | Clear",
+    "1 | 1 | 2025 | 14,96 (CAP 47) | 14.96 |  | Clear",
+  ]
+  tab.click("Download records")
+  expect csv.rows(tab.downloads()[0].text(), ';')[1..].map(row => row[4..6].join(";"))
+    == ["13,05;13,05 (CAP 41)", "14,96;14,96 (CAP 47)"]
+  tab.click("Growth")
+  expect rows_of(tab, ".growth")[0].starts_with("2024 → 2025 | 1.91 | 1.91 |")
+}
