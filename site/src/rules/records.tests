@@ -49,3 +49,40 @@ test "a record says what became of its values" {
   expect latest.map(record => "{record.diameter}: {record.change}").join(" | ")
     == [first, second].filter(it => it != "").join(" | ")
 }
+
+// Every number in the original of this tree and year.
+fn numbers_in(records: [CleanRecord], tree: Int, year: Int) -> Set<Text> {
+  found = records.first_where(it => it.tree == "{tree}" and it.date.year == year)
+  words = (found?.original else "").replace("(", "").replace(")", "")
+  Set.of(words.words().list().filter(word => word[0].is_digit()).map(word => Text(word)))
+}
+
+data SizeColumn { is_girth: Bool, is_later: Bool, first_has: Bool, second_has: Bool }
+
+test "every size under a visit's heading is in its own tree's original for that visit" (
+  columns: List<SizeColumn>,
+) {
+  var rows: List<Text> = ["tree;2020", "1;9", "2;9"], pasted_sizes = List<(Int, Int, Text)>()
+  for index, column in columns {
+    year = 2024 + Int(column.is_later)
+    rows[0].add(";{if column.is_girth { "CAP" } else { "DAP" }} {year}")
+    for (tree, has_size) in [(1, column.first_has), (2, column.second_has)] {
+      size: Text = "{index + 10},{tree}0"
+      rows[tree].add(";{if has_size { size[..] } else { "-" }}")
+      if has_size { pasted_sizes.push((tree, year, size)) }
+    }
+  }
+
+  records = clean_records(Review(pasted(rows.join("\n")), []))
+  for (tree, year) in [(1, 2024), (1, 2025), (2, 2024), (2, 2025)] {
+    expect numbers_in(records, tree, year)
+      == Set.of(pasted_sizes.filter(it => (it.0, it.1) == (tree, year)).map(it => it.2))
+  }
+}
+
+test "every size on a line is in its original, whatever the line's status" {
+  (cap, dap) = (each("", "-", "0", "47,0"), each("", "NA", "x", "14,960"))
+  text = "tree;year;cap;dap;status\n1;2024;41;13;\n1;2025;{cap};{dap};{each("", "ok", "morta")}"
+  expect numbers_in(clean_records(Review(pasted(text), [])), 1, 2025)
+    == Set.of([cap, dap].filter(it => it is "0" | "47,0" | "14,960").map(it => Text(it)))
+}
