@@ -91,7 +91,8 @@ On simulated plots with one planted mistake, where anything is flagged, the firs
   3. Of several headings for the same thing, one that is only the known word, with or without a unit (mm, cm or m), is used before those with further words.
   4. If two columns still stand for the same thing, the paste is refused. The message names both, so that you can rename or remove one.
 - Sizes are in centimeters. If a column that would be read is headed in millimeters, meters or inches, the paste is refused.
-- A CAP beside a DAP isn't its rival, and counts only where the DAP is blank. Nor are columns headed by a visit's date rivals: two for one visit bring their trees to the queue as written twice. Beside such columns, those for a date, a status or an undated diameter aren't used, however many there are.
+- A CAP beside a DAP counts only where the DAP is blank. Otherwise repairs work on the DAP, and the original in the records and their download gives both as written: "14,96 (CAP 47)".
+- A CAP isn't a DAP's rival. Nor are columns headed by a visit's date rivals: two for one visit bring their trees to the queue as written twice. Beside such columns, those for a date, a status or an undated diameter aren't used, however many there are.
 - A tree is known by its row and number. Without a position column, a row's trees are taken to stand in the order of their numbers.
 - A date is 2025-03-17 or 17/03/2025, and a year alone means 1 July. So does a heading such as "DAP nov 2025", and you're warned of that. A visit takes in the 30 days after its first date.
 - A mistyped date can make a visit of its own. You're warned of a visit that has values for fewer than a quarter as many trees as its plot's fullest, before you accept the paste and beside that plot's growth. Values count as they were pasted, including marks for dead trees. The visit is still read, and a mistyped date that trips no warning is yours to notice.

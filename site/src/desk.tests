@@ -34,7 +34,8 @@ const retagged = """
   """
 
 test "older work that reads the same opens as it was, with no warning" {
-  tab = open_saved("plot,tree,tree height,2024,2025\nA,1,14,9,5", [verdict_in("A")])
+  pasted = each("plot,tree,tree height,2024,2025\nA,1,14,9,5", "plot,tree,2024,2025,CAP 2025\nA,1,9,5,15.7")
+  tab = open_saved(pasted, [verdict_in("A")], edition: each(1, 2))
   expect tab.is_visible("Field list 1") and tab.is_visible("Verdicts 1")
   expect tab.count(css(".alert")) == 0
 }

@@ -16,7 +16,7 @@ table Style | separator: csv.Separator | decimal_mark: Str {
 
 fn style_of(reviews: [Review]) -> Style {
   has_decimal_comma = reviews.any(review => {
-    review.written.visits.any(visit => visit.sheet.originals.any(it => it.text.has(',')))
+    review.written.visits.any(visit => visit.sheet.originals.any(it => it.in_full().has(',')))
   })
 
   if has_decimal_comma { :brazilian } else { :english }

@@ -57,6 +57,7 @@ spec fn as_measured(record: Record, trees: [Tree]) -> Measurement {
     line: record.line,
     text: record.text,
     is_girth: record.is_girth,
+    girths_beside: record.girths_beside,
     reading: record.reading,
   }
 }
@@ -170,6 +171,7 @@ fn sheet_of(records: [Record], trees: [Tree], index_of: Map<(Int, Int), Size>) -
       line: record.line,
       text: record.text,
       is_girth: record.is_girth,
+      girths_beside: record.girths_beside,
       reading: record.reading,
     })
   }

@@ -18,6 +18,7 @@ pub data Record {
   line: Int,
   text: Text,
   is_girth: Bool,
+  girths_beside: List<Text>,
   reading: Reading,
 }
 
@@ -332,6 +333,15 @@ fn Layout.is_repeated(self, line: Line, column: ValueColumn) -> Bool {
   })
 }
 
+fn Layout.girths_beside(self, line: Line, column: ValueColumn) -> List<Text> {
+  claim if @is_by_heading() { line.has_girths_beside(@titles, column, result) }
+
+  if column.is_girth { return [] }
+  @values.filter(other => other.is_girth and other.date == column.date)
+    .map(other => line.cell(other.index))
+    .filter(girth => not cells.says_nothing(girth))
+}
+
 fn Layout.cell(self, line: Line, heading: Heading) -> Text { line.cell(@headings.find(heading)) }
 
 // Returns none if there's no such column.
@@ -416,6 +426,7 @@ fn Layout.records(self, line: Line) -> List<Record> {
       line: line.number,
       text,
       is_girth: column.is_girth,
+      girths_beside: @girths_beside(line, column),
       reading,
     })
 

@@ -45,7 +45,7 @@ spec fn CleanRecord.is_true_to(self, review: Review) -> Bool {
   (@plot, @row, @tree) == (plot.name, plot.trees[tree].row, plot.trees[tree].tag)
     and (@visit, @date) == (plot.visits[visit].label, plot.visits[visit].date)
     and @diameter == (review.cleaned.reading(tree, visit)?.label() else "")
-    and @original == originals.map(original => original.text).join(" and ")
+    and @original == originals.map(original => original.in_full()).join(" and ")
     and @lines == originals.map(original => "{original.line}").join(" and ")
     and (@standing == "Awaiting remeasurement") == review.is_awaiting(tree)
     and (@is_changed
@@ -141,7 +141,7 @@ fn record_for(
     visit: plot.visits[visit].label,
     date: plot.visits[visit].date,
     diameter: entry.reading()?.label() else "",
-    original: originals.map(original => original.text).join(" and "),
+    original: originals.map(original => original.in_full()).join(" and "),
     lines: originals.map(original => "{original.line}").join(" and "),
     is_changed: not notes.is_empty(),
     change: notes.join(". "),

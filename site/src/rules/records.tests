@@ -86,3 +86,11 @@ test "every size on a line is in its original, whatever the line's status" {
   expect numbers_in(clean_records(Review(pasted(text), [])), 1, 2025)
     == Set.of([cap, dap].filter(it => it is "0" | "47,0" | "14,960").map(it => Text(it)))
 }
+
+test "a repair works on the diameter, and the girth beside it stays in the original" {
+  plot = pasted("tree;year;cap;dap\n1;2024;41;13,05\n1;2025;47;149,6")
+  repair = Repair.at(1, :undo(0, 0, :ten_times))
+  verdict = Verdict { plot: "1", oddity: Review(plot, []).queue()[0], decision: :repair(repair) }
+  record = clean_records(Review(plot, [verdict]))[1]
+  expect record.original == "149,6 (CAP 47)" and record.diameter == "14.96"
+}

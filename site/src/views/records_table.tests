@@ -62,3 +62,11 @@ test "a girth beside a diameter is in the records and their file, and the diamet
   tab.click("Growth")
   expect rows_of(tab, ".growth")[0].starts_with("2024 → 2025 | 1.91 | 1.91 |")
 }
+
+test "a decimal comma in a girth alone gives a Brazilian file" {
+  tab = open_with("Árvore;Ano;CAP;DAP\n1;2024;47,1;15")
+  tab.click("Records")
+  tab.click("Download records")
+  expect csv.rows(tab.downloads()[0].text(), ';')[1].join(";")
+    == "1;1;1;2024-07-01;15,0;15 (CAP 47,1);2;;Clear"
+}

@@ -65,6 +65,17 @@ spec fn Line.plot_name(self, titles: [Text]) -> [u8] {
   }
 }
 
+// These are just the girths that the line has for the same visit as this column's diameter.
+spec fn Line.has_girths_beside(self, titles: [Text], column: ValueColumn, girths: [Text]) -> Bool {
+  opaque
+
+  every girth: Text {
+    girths.has(girth) == (not column.is_girth and not cells.says_nothing(girth) and any other: ValueColumn {
+      holds_values(titles, other) and other.is_girth and other.date == column.date and @cell(other.index) == girth
+    })
+  }
+}
+
 // The record is what this line has in this column, and is for the plot, tree and date that it
 // names.
 spec fn Record.is_from(self, titles: [Text], line: Line, column: ValueColumn) -> Bool {
@@ -82,6 +93,7 @@ spec fn Record.is_from(self, titles: [Text], line: Line, column: ValueColumn) ->
         column.date
       }
     and @is_girth == column.is_girth
+    and line.has_girths_beside(titles, column, @girths_beside)
     and if line.is_marked_dead(titles) {
       @text == "{value} {line.status(titles)}".trim() and @reading is :dead
     } else {
@@ -126,6 +138,19 @@ spec fn covers(records: [Record], titles: [Text], line: Line) -> Bool {
 proof fn more_records_still_cover(records: [Record], more: [Record], titles: [Text], line: Line) {
   require covers(records, titles, line) or covers(more, titles, line)
   claim covers(records + more, titles, line)
+}
+
+// Whatever is written in a column of sizes is in one of its line's records: as the value, or else
+// as a girth beside that visit's diameter.
+pub proof fn no_size_is_lost(records: [Record], titles: [Text], line: Line, column: ValueColumn) {
+  require covers(records, titles, line) and holds_values(titles, column)
+  require not cells.says_nothing(line.cell(column.index))
+  claim any record in records {
+    record.is_from(titles, line, column)
+      or (record.girths_beside.has(line.cell(column.index)) and any other: ValueColumn {
+        other.date == column.date and record.is_from(titles, line, other)
+      })
+  }
 }
 
 // Lines only go to the same plot if they have the same stand and plot.
