@@ -107,7 +107,9 @@ view Summary(pasted: Paste, plots: List<Plot>) {
     </p>
   }
   if pasted.other_statuses.size > 0 {
-    statuses = pasted.other_statuses.map((status, count) => "“{status}” ({count.with_noun("line", "lines")})")
+    statuses = pasted.other_statuses.map(
+      (status, count) => "“{status}” ({count.with_noun("line", "lines")})"
+    )
     <p class="warning">"These statuses aren’t taken as dead: {statuses.join(", ")}."</p>
   }
   for visit in plots.flat_map(thin_visits) key (visit.plot, visit.date) {

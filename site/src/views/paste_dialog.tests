@@ -149,3 +149,15 @@ test "she's told which statuses aren't taken as dead" {
   expect tab.texts(css(".findings .warning"))
     == ["These statuses aren’t taken as dead: “normal” (2 lines), “ponta morta” (1 line)."]
 }
+
+test "a diameter of 0 beside a girth stops the paste, unless the status says dead" {
+  tab = start_pasting("Árvore;Ano;CAP;DAP\n1;2024;41;13,05\n1;2025;47;0")
+  expect tab.texts(css(".findings p")) == [
+    "Line 3: A diameter of 0 would mean a dead tree, but the girth beside it is “47”. Correct one of them.",
+  ]
+  expect tab.is_disabled("Check these visits")
+  tab.type("Visits", "Árvore;Ano;CAP;DAP;Situação\n1;2024;41;13,05;\n1;2025;47;0;morta")
+  tab.click("Check these visits")
+  tab.click("Records")
+  expect rows_of(tab, ".records")[1] == "1 | 1 | 2025 | 0 morta (CAP 47) | dead |  | Clear"
+}
