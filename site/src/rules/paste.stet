@@ -337,7 +337,8 @@ fn Layout.girths_beside(self, line: Line, column: ValueColumn) -> List<Text> {
   claim if @is_by_heading() { line.has_girths_beside(@titles, column, result) }
 
   if column.is_girth { return [] }
-  @values.filter(other => other.is_girth and other.date == column.date)
+  @values
+    .filter(other => other.is_girth and other.date == column.date)
     .map(other => line.cell(other.index))
     .filter(girth => not cells.says_nothing(girth))
 }

@@ -320,3 +320,28 @@ test "a word for dead can stand in place of a size, and no other status can" {
 }
 
 expect read("tree,2024,status\n1,9,normal").other_statuses.size == 0
+
+test "a zero never kills a tree that has a girth at that visit, and nothing else is refused for it" {
+  (dap, is_zero) = each(("0", true), ("0,00", true), (".0", true), ("0,5", false), ("x", false))
+  (cap, is_above_zero) = each(
+    ("47", true),
+    ("0,001", true),
+    ("99999", true),
+    ("47 cm", true),
+    ("0,0", false),
+    ("-9", false),
+    ("morta", false),
+    ("", false),
+  )
+  (layout, is_in_doubt) = each(
+    ("tree;year;cap;dap\n1;2024;41;13\n1;2025;CAP;DAP", true),
+    ("tree;year;dap;cap;status\n1;2024;13;41;\n1;2025;DAP;CAP;ponta morta", true),
+    ("tree;year;dap;cap;status\n1;2024;13;41;\n1;2025;DAP;CAP;Morta em pé", false),
+    ("tree;cap 2025;dap 2025;status\n1;41;13;\n2;CAP;DAP;morta", true),
+    ("tree;cap 2025;2025;cap 2025\n1;41;13;\n2;0;DAP;CAP", true),
+    ("tree;cap 2024;dap 2024;dap 2025\n1;41;13;\n2;CAP;15;DAP", false),
+  )
+
+  expect read(layout.replace("CAP", cap).replace("DAP", dap)).problems.map(problem => problem.line)
+    == if is_zero and is_above_zero and is_in_doubt { [3] } else { [] }
+}

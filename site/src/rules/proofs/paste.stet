@@ -70,9 +70,13 @@ spec fn Line.has_girths_beside(self, titles: [Text], column: ValueColumn, girths
   opaque
 
   every girth: Text {
-    girths.has(girth) == (not column.is_girth and not cells.says_nothing(girth) and any other: ValueColumn {
-      holds_values(titles, other) and other.is_girth and other.date == column.date and @cell(other.index) == girth
-    })
+    girths.has(girth)
+      == (not column.is_girth and not cells.says_nothing(girth) and any other: ValueColumn {
+        holds_values(titles, other)
+          and other.is_girth
+          and other.date == column.date
+          and @cell(other.index) == girth
+      })
   }
 }
 
