@@ -26,7 +26,6 @@ The brief doesn't settle these, so a forester should check the answers.
 
 - **Does the ranking suit real plots?** Its weights were set by judgment, and tried only on simulated plots. A fit compares the explanations that were tried with each other. It isn't the chance that one is true.
 - **Should a remeasurement help to repair other trees?** No swap or shift is offered that would move a remeasured tree's value. So if the crew checks one of two swapped trees, the other has to be remeasured or set aside too, unless you take the report back.
-- **Should a CAP beside a DAP be kept?** The DAP counts, even if it's 0 beside a living tree's girth, and the girth is in no download. The CAP could be the original, with the DAP as a check on it.
 - **Should a new tree cost a plot its verdicts?** Today it does, after a warning, along with the plot's orders and the crew's figures. Keeping them would mean saving verdicts by tag.
 - **Should other units be converted, and unclear headings refused?** Millimeters, meters and inches are refused. A heading with both kinds of word, such as "DBH from girth", is read as a girth.
 - **What happens at the end of a slipped row?** A shift stays within one planting row. The value that's pushed off one end, usually a blank or a dead tree's mark, fills the gap at the other, so that nothing is lost.
@@ -92,6 +91,7 @@ On simulated plots with one planted mistake, where anything is flagged, the firs
   4. If two columns still stand for the same thing, the paste is refused. The message names both, so that you can rename or remove one.
 - Sizes are in centimeters. If a column that would be read is headed in millimeters, meters or inches, the paste is refused.
 - A CAP beside a DAP counts only where the DAP is blank. Otherwise repairs work on the DAP, and the original in the records and their download gives both as written: "14,96 (CAP 47)".
+- A DAP of 0 beside a CAP above 0, even one such as "47 cm", refuses the paste, unless that line's status is used and says dead.
 - A CAP isn't a DAP's rival. Nor are columns headed by a visit's date rivals: two for one visit bring their trees to the queue as written twice. Beside such columns, those for a date, a status or an undated diameter aren't used, however many there are.
 - A tree is known by its row and number. Without a position column, a row's trees are taken to stand in the order of their numbers.
 - A date is 2025-03-17 or 17/03/2025, and a year alone means 1 July. So does a heading such as "DAP nov 2025", and you're warned of that. A visit takes in the 30 days after its first date.

@@ -115,6 +115,17 @@ test "older work with a standing dead tree is read differently, and just that pl
   expect tab.texts(css(".errands figcaption")) == ["Plot A"]
 }
 
+test "older work with a 0 beside a girth is refused, and once mended keeps the plots that read the same" {
+  pasted = "plot,tree,year,cap,dap,status\nA,1,2024,,9,\nA,1,2025,,5,\nB,1,2024,,9,\nB,1,2025,,5,\nB,2,2025,47,0,"
+  tab = open_saved(pasted, [verdict_in("B"), verdict_in("A")], edition: 2)
+  expect tab.has_text(css(".alert"), "can no longer be read. Line 6: A diameter of 0")
+  expect not tab.has_text(css(".alert"), "couldn’t be kept") and not tab.is_visible("Records")
+  (mended, waiting) = each(("47,15,", "Field list 1"), ("47,0,morta", "Field list 2"))
+  paste_again(tab, pasted.replace("47,0,", mended))
+  tab.click(waiting)
+  expect tab.is_visible("Plot A") and tab.count(css(".alert")) == 0
+}
+
 test "an older order is for the latest visit that was saved with it, whatever is pasted next" {
   pasted = "plot,tree,2024,2025,2026,2027\nA,1,9,5,13,\nB,1,9,5,,"
   tab = open_saved(pasted, [verdict_in("A"), verdict_in("B")], edition: each(1, 2))

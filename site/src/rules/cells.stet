@@ -71,6 +71,15 @@ pub fn says_standing_dead(cell: Str) -> Bool {
   text_search.fold(cell) is "morta em pe" | "morto em pe" | "standing dead"
 }
 
+const zeros_and_marks = ascii_set("0.,")
+
+pub fn is_zero(cell: Str) -> Bool { cell.has('0') and cell.trim_start_chars(zeros_and_marks) == "" }
+
+// Whatever follows the number, since a formula may give a diameter of 0 for a girth of “47 cm”.
+pub fn is_above_zero(cell: Str) -> Bool {
+  cell.trim_start_chars(zeros_and_marks).bytes.first() is some('1'..='9')
+}
+
 // The decimal mark may be a comma. Crews write a zero for a tree that's no longer there.
 pub fn read_reading(cell: Str, is_girth: Bool) -> Reading? {
   if says_dead(cell) { return :dead }

@@ -343,6 +343,15 @@ fn Layout.girths_beside(self, line: Line, column: ValueColumn) -> List<Text> {
     .filter(girth => not cells.says_nothing(girth))
 }
 
+fn Line.check_zero(self, diameter: Str, girths: [Text]) {
+  if cells.is_zero(diameter)
+      and girths.first_where(girth => cells.is_above_zero(girth)) is some(girth) {
+    fail @problem(
+      "A diameter of 0 would mean a dead tree, but the girth beside it is “{girth}”. Correct one of them."
+    )
+  }
+}
+
 fn Layout.cell(self, line: Line, heading: Heading) -> Text { line.cell(@headings.find(heading)) }
 
 // Returns none if there's no such column.
@@ -418,6 +427,8 @@ fn Layout.records(self, line: Line) -> List<Record> {
     reading = cells.read_reading(if is_dead { status } else { value }, column.is_girth)
       else fail line.problem("“{value}” isn’t a size in centimeters, or “dead”.")
     date = column.date else @date(line)
+    girths_beside = @girths_beside(line, column)
+    if @edition is :current and not is_dead { line.check_zero(value, girths_beside) }
     records.push(Record {
       plot,
       row,
@@ -427,7 +438,7 @@ fn Layout.records(self, line: Line) -> List<Record> {
       line: line.number,
       text,
       is_girth: column.is_girth,
-      girths_beside: @girths_beside(line, column),
+      girths_beside,
       reading,
     })
 
