@@ -161,3 +161,20 @@ test "a diameter of 0 beside a girth stops the paste, unless the status says dea
   tab.click("Records")
   expect rows_of(tab, ".records")[1] == "1 | 1 | 2025 | 0 morta (CAP 47) | dead |  | Clear"
 }
+
+test "the planting row is read, and the planting date still isn't" {
+  tab = start_pasting("""
+    Data de plantio;Linha de plantio;Árvore;2024;2025
+    10/11/2021;1;1;10;12
+    10/11/2021;2;1;14;16
+    """)
+  expect tab.texts(css(".findings p"))
+    == ["Found 4 measurements of 2 trees in 1 plot.", "These columns aren’t used: Data de plantio."]
+  tab.click("Check these visits")
+  expect tab.is_visible("The queue is clear")
+  tab.click("Records")
+  expect tab.texts(css(".records .tree-tag")) == ["1-1", "1-1", "2-1", "2-1"]
+  tab.click("Growth")
+  expect rows_of(tab, ".growth")
+    == ["2024 → 2025 | 2.00 ± 0.00 | 2.00 ± 0.00 | 40.8 | 2 | 0 | 0 | 0"]
+}
