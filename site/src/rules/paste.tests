@@ -93,29 +93,38 @@ test "a barred heading isn't used even when there's no other" {
 
 // Of the columns for one thing, the lowest `place` is the one to read. Those with no `meaning` are
 // never read. No two for one thing have the same cell, so a record shows which was read.
-table Column  | title: Str          | cell: Str    | meaning: Heading? | place: Int {
-  plot        | "Parcela"           | "A"          | :plot             | 1
-  plot_code   | "Código da parcela" | "B"          | :plot             | 2
-  plot_name   | "Plot name"         | "C"          | :plot             | 2
-  plot_area   | "Área da parcela"   | "400"        | none              | 0
-  tree        | "Árvore"            | "1"          | :tree             | 1
-  tag         | "TAG"               | "2"          | :tree             | 1
-  tree_number | "Nº da árvore"      | "3"          | :tree             | 2
-  tree_height | "tree_height"       | "14"         | none              | 0
-  altura      | "Altura da árvore"  | "15"         | none              | 0
-  date        | "Data"              | "2020-01-01" | :date             | 1
-  measured    | "Data de medição"   | "2020-01-02" | :date             | 2
-  finished    | "End date"          | "2020-01-03" | :date             | 2
-  year        | "Ano"               | "2021"       | :date             | 3
-  survey_year | "Survey year"       | "2022"       | :date             | 4
-  plantio     | "Data de plantio"   | "2010-01-01" | none              | 0
-  planting    | "Planting date"     | "2010-01-02" | none              | 0
-  planted     | "Year planted:"     | "2011"       | none              | 0
-  dap         | "DAP"               | "10.1"       | :diameter         | 1
-  dbh         | "DBH (cm)"          | "10.2"       | :diameter         | 1
-  checked     | "DAP (conferido)"   | "10.3"       | :diameter         | 2
-  anterior    | "DAP anterior 2019" | "7.1"        | none              | 0
-  previous    | "Previous-year DBH" | "7.2"        | none              | 0
+table Column   | title: Str              | cell: Str    | meaning: Heading? | place: Int {
+  plot         | "Parcela"               | "A"          | :plot             | 1
+  plot_code    | "Código da parcela"     | "B"          | :plot             | 2
+  plot_name    | "Plot name"             | "C"          | :plot             | 2
+  plot_area    | "Área da parcela"       | "400"        | none              | 0
+  plot_plantio | "Parcela de plantio"    | "D"          | none              | 0
+  row          | "Linha"                 | "21"         | :row              | 1
+  row_number   | "Nº da linha"           | "22"         | :row              | 2
+  row_plantio  | "Linha de plantio"      | "23"         | :row              | 2
+  row_planting | "planting_row"          | "24"         | :row              | 2
+  row_planted  | "Row planted"           | "25"         | none              | 0
+  row_previous | "Previous planting row" | "26"         | none              | 0
+  row_date     | "Row planting date"     | "2010-01-03" | none              | 0
+  spot_plantio | "Cova de plantio"       | "27"         | none              | 0
+  tree         | "Árvore"                | "1"          | :tree             | 1
+  tag          | "TAG"                   | "2"          | :tree             | 1
+  tree_number  | "Nº da árvore"          | "3"          | :tree             | 2
+  tree_height  | "tree_height"           | "14"         | none              | 0
+  altura       | "Altura da árvore"      | "15"         | none              | 0
+  date         | "Data"                  | "2020-01-01" | :date             | 1
+  measured     | "Data de medição"       | "2020-01-02" | :date             | 2
+  finished     | "End date"              | "2020-01-03" | :date             | 2
+  year         | "Ano"                   | "2021"       | :date             | 3
+  survey_year  | "Survey year"           | "2022"       | :date             | 4
+  plantio      | "Data de plantio"       | "2010-01-01" | none              | 0
+  planting     | "Planting date"         | "2010-01-02" | none              | 0
+  planted      | "Year planted:"         | "2011"       | none              | 0
+  dap          | "DAP"                   | "10.1"       | :diameter         | 1
+  dbh          | "DBH (cm)"              | "10.2"       | :diameter         | 1
+  checked      | "DAP (conferido)"       | "10.3"       | :diameter         | 2
+  anterior     | "DAP anterior 2019"     | "7.1"        | none              | 0
+  previous     | "Previous-year DBH"     | "7.2"        | none              | 0
 }
 
 fn paste_of(columns: [Column]) -> Paste {
@@ -137,7 +146,7 @@ test "the headings decide which columns are read, and never their order" (
   rng.shuffle(edit columns)
   paste = paste_of(columns)
 
-  winners = [Heading.plot, :tree, :date, :diameter].map(it => first_placed(columns, it))
+  winners = [Heading.plot, :row, :tree, :date, :diameter].map(it => first_placed(columns, it))
   if winners.first_where(it => it.size > 1) is some(tied) {
     expect paste.records == []
     expect tied.all(it => paste.problems[0].message.contains("“{it.title}”"))
@@ -145,8 +154,13 @@ test "the headings decide which columns are read, and never their order" (
   }
 
   record = paste.records[0]
-  expect [record.plot, "{record.number}", "{record.date}".replace("-07-01", ""), record.text].list()
-    == winners.map(it => Text(it.first()?.cell else "1"))
+  expect [
+    record.plot,
+    "{record.row}",
+    "{record.number}",
+    "{record.date}".replace("-07-01", ""),
+    record.text,
+  ].list() == winners.map(it => Text(it.first()?.cell else "1"))
   expect paste.unused_columns
     == columns.filter(column => not winners.any(it => it.has(column))).map(it => Text(it.title))
 }
