@@ -126,6 +126,28 @@ test "older work with a 0 beside a girth is refused, and once mended keeps the p
   expect tab.is_visible("Plot A") and tab.count(css(".alert")) == 0
 }
 
+const planted = """
+  plot,planting row,tree,2024,2025
+  A,1,1,9,5
+  B,2,1,9,5
+  B,1,2,9,11
+  """
+
+test "an order that was given before the planting row was read never falls on another tree" {
+  tab = open_saved(planted, [verdict_in("B"), verdict_in("A")], edition: 2)
+  expect tab.has_text(css(".alert"), "are read differently. 1 verdict couldn’t be kept.")
+  tab.click("Field list 1")
+  expect tab.texts(css(".errands figcaption")) == ["Plot A"]
+}
+
+test "older work whose planting row now ties with another keeps its verdicts once that's mended" {
+  pasted = "row no,planting row,tree,2024,2025\n1,7,1,9,5"
+  tab = open_saved(pasted, [verdict_in("1")], edition: 2)
+  expect tab.has_text(css(".alert"), "“row no” and “planting row” could both be the row.")
+  paste_again(tab, pasted.replace("row no", "row"))
+  expect tab.is_visible("Field list 1") and tab.count(css(".alert")) == 0
+}
+
 test "an older order is for the latest visit that was saved with it, whatever is pasted next" {
   pasted = "plot,tree,2024,2025,2026,2027\nA,1,9,5,13,\nB,1,9,5,,"
   tab = open_saved(pasted, [verdict_in("A"), verdict_in("B")], edition: each(1, 2))

@@ -10,12 +10,16 @@ fn words_in(title: Str) -> List<Text> {
   folded.split_in(word_breaks).filter(word => word != "").map(word => Text(word))
 }
 
-// Whether it's about something else, whatever known word it has, as "Altura da árvore" is.
+pub fn mentions_planting(title: Str) -> Bool {
+  words_in(title).any(word => word is "plantio" | "planting")
+}
+
+// Whether it's about something else, whatever known word it has, as "Altura da árvore" is. A
+// "Linha de plantio" is still the row.
 pub fn is_barred(title: Str) -> Bool {
-  words_in(title).any(word => {
-    word is "plantio" | "planting" | "planted" | "area" | "altura" | "height" | "anterior"
-      | "previous"
-  })
+  if mentions_planting(title) and cells.read_heading(title) is not some(:row) { return true }
+  words_in(title)
+    .any(word => word is "planted" | "area" | "altura" | "height" | "anterior" | "previous")
 }
 
 // This takes in the "em" of "DAP em cm".

@@ -225,7 +225,10 @@ fn column_for(header: Line, heading: Heading, edition: Edition) -> Size? {
     return header.cells.find_where(cell => cells.read_heading(cell) == heading)
   }
 
-  best = columns.best_for(header.cells, heading)
+  // The second edition passed over a planting row.
+  var titles = header.cells
+  if edition is :second { titles.retain(title => not columns.mentions_planting(title)) }
+  best = columns.best_for(titles, heading)
   if best.size > 1 { fail header.problem(tie_message(best, heading)) }
   header.cells.find(try best.first())
 }
