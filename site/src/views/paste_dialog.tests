@@ -178,3 +178,11 @@ test "the planting row is read, and the planting date still isn't" {
   expect rows_of(tab, ".growth")
     == ["2024 → 2025 | 2.00 ± 0.00 | 2.00 ± 0.00 | 40.8 | 2 | 0 | 0 | 0"]
 }
+
+test "a heading with words for both a diameter and a girth stops the paste" {
+  tab = start_pasting("tree,year,DBH from girth\n1,2024,13\n1,2025,15")
+  expect tab.texts(css(".findings p")) == [
+    "Line 1: “DBH from girth” could hold diameters or girths. Keep the word for just one of them.",
+  ]
+  expect tab.is_disabled("Check these visits")
+}
