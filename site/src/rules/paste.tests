@@ -359,3 +359,23 @@ test "a zero never kills a tree that has a girth at that visit, and nothing else
   expect read(layout.replace("CAP", cap).replace("DAP", dap)).problems.map(problem => problem.line)
     == if is_zero and is_above_zero and is_in_doubt { [3] } else { [] }
 }
+
+test "a size is never divided by π if its heading has a word for diameter" {
+  (diameter, girth) = (
+    each("DBH", "dap", "Diameter", "Diâmetro"),
+    each("girth", "GBH", "cbh", "CAP", "Circunferência"),
+  )
+  words = each("<d> from <g>", "<g>_<d>", "<g> (<d>×π)", "<g> [<d>]")
+  title = words.replace("<d>", diameter).replace("<g>", girth) + each("", " 2024")
+  paste = read("tree\tyear\t{title}\t{each("obs", "DAP")}\n1\t2024\t47\t")
+  expect paste.problems.map(it => it.message.contains("“{title}”")) == [true]
+}
+
+test "such a heading doesn't matter unless it would be read as a girth" {
+  text = each(
+    "tree,year,DAP (CAP/π)\n1,2024,15",
+    "tree,year,DAP,CAP,DBH from girth\n1,2024,15,,16",
+    "tree,2024,DBH from girth\n1,15,16",
+  )
+  expect summary(text) == ["1/1/1 2024-07-01 15.0 “15” 2"]
+}
