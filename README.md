@@ -27,7 +27,6 @@ The brief doesn't settle these, so a forester should check the answers.
 - **Does the ranking suit real plots?** Its weights were set by judgment, and tried only on simulated plots. A fit compares the explanations that were tried with each other. It isn't the chance that one is true.
 - **Should a remeasurement help to repair other trees?** No swap or shift is offered that would move a remeasured tree's value. So if the crew checks one of two swapped trees, the other has to be remeasured or set aside too, unless you take the report back.
 - **Should a new tree cost a plot its verdicts?** Today it does, after a warning, along with the plot's orders and the crew's figures. Keeping them would mean saving verdicts by tag.
-- **Should other units be converted, and unclear headings refused?** Millimeters, meters and inches are refused. A heading with both kinds of word, such as "DBH from girth", is read as a girth.
 - **What happens at the end of a slipped row?** A shift stays within one planting row. The value that's pushed off one end, usually a blank or a dead tree's mark, fills the gap at the other, so that nothing is lost.
 - **What becomes of a repair to a girth that an earlier version saved?** The verdict is kept, but it's worked out by today's rules, so it may give another diameter or do nothing. The page lists such verdicts when it opens, for you to check.
 - **What is plot growth?** It's the mean yearly gain in diameter and basal area of the trees that were alive at both visits. There are no heights, volumes or figures per hectare, and a tree has one stem.
@@ -90,6 +89,7 @@ On simulated plots with one planted mistake, where anything is flagged, the firs
   3. Of several headings for the same thing, one that is only the known word, with or without a unit (mm, cm or m), is used before those with further words.
   4. If two columns still stand for the same thing, the paste is refused. The message names both, so that you can rename or remove one.
 - Sizes are in centimeters. If a column that would be read is headed in millimeters, meters or inches, the paste is refused.
+- If a column would be read as a girth, and its heading also has a word for diameter, as "DBH from girth" does, the paste is refused. The message names the heading.
 - A CAP beside a DAP counts only where the DAP is blank. Otherwise repairs work on the DAP, and the original in the records and their download gives both as written: "14,96 (CAP 47)".
 - A DAP of 0 beside a CAP above 0, even one such as "47 cm", refuses the paste, unless that line's status is used and says dead.
 - A CAP isn't a DAP's rival. Nor are columns headed by a visit's date rivals: two for one visit bring their trees to the queue as written twice. Beside such columns, those for a date, a status or an undated diameter aren't used, however many there are.

@@ -126,6 +126,15 @@ test "older work with a 0 beside a girth is refused, and once mended keeps the p
   expect tab.is_visible("Plot A") and tab.count(css(".alert")) == 0
 }
 
+test "older verdicts on “DBH from girth” are kept only if she mends it to a girth" {
+  pasted = "tree,year,DBH from girth\n1,2024,28\n1,2025,15"
+  tab = open_saved(pasted, [verdict_in("1")], edition: 2)
+  expect tab.has_text(css(".alert"), "can no longer be read. Line 1: “DBH from girth”")
+  heading = each("girth", "DBH")
+  paste_again(tab, pasted.replace("DBH from girth", heading))
+  expect tab.is_visible("Field list 1") == (heading == "girth")
+}
+
 const planted = """
   plot,planting row,tree,2024,2025
   A,1,1,9,5

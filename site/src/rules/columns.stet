@@ -45,6 +45,12 @@ pub fn has_other_unit(title: Str) -> Bool {
   false
 }
 
+// A sign that isn't ASCII parts two words too, as in "CAP (DAP×π)".
+pub fn mentions_diameter(title: Str) -> Bool {
+  plain = text_search.fold(title).bytes.map(c => if c > 127 { u8(' ') } else { c })
+  words_in(plain.utf8_lossy()).any(word => cells.read_heading(word) is some(:diameter))
+}
+
 // Whether only a year is read from it, though it has further words that may be a month or a day.
 pub fn is_roughly_dated(title: Str) -> Bool {
   is_year = cells.date_in(title)?.parse_digits(10) is not none

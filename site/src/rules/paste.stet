@@ -138,6 +138,7 @@ fn read_lines(lines: [Line], edition: Edition) -> Paste {
 
   if paste.problems.is_empty() {
     doubt = layout.unit_problem(header)
+      else layout.girth_problem(header)
       else run_on_problem(lines[1..])
       else layout.name_problem(lines[1..])
     if doubt is some(problem) { paste.problems.push(problem) }
@@ -291,6 +292,15 @@ fn Layout.unit_problem(self, header: Line) -> Problem? {
   if titles.is_empty() { return none }
   header.problem(
     "Sizes have to be in centimeters. Convert the values and change the heading of {quoted(titles)}."
+  )
+}
+
+fn Layout.girth_problem(self, header: Line) -> Problem? {
+  girths = @values.filter(column => column.is_girth).map(column => @titles[column.index])
+  titles = girths.filter(columns.mentions_diameter)
+  if titles.is_empty() { return none }
+  header.problem(
+    "{quoted(titles)} could hold diameters or girths. Keep the word for just one of them."
   )
 }
 
