@@ -34,7 +34,10 @@ const retagged = """
   """
 
 test "older work that reads the same opens as it was, with no warning" {
-  pasted = each("plot,tree,tree height,2024,2025\nA,1,14,9,5", "plot,tree,2024,2025,CAP 2025\nA,1,9,5,15.7")
+  pasted = each(
+    "plot,tree,tree height,2024,2025\nA,1,14,9,5",
+    "plot,tree,2024,2025,CAP 2025\nA,1,9,5,15.7",
+  )
   tab = open_saved(pasted, [verdict_in("A")], edition: each(1, 2))
   expect tab.is_visible("Field list 1") and tab.is_visible("Verdicts 1")
   expect tab.count(css(".alert")) == 0
@@ -108,7 +111,8 @@ test "an older repair is kept, and she's told if it now gives another diameter" 
 }
 
 test "older work with a standing dead tree is read differently, and just that plot loses its verdicts" {
-  pasted = "plot,tree,year,dap,status\nA,1,2024,9,\nA,1,2025,5,ok\nB,1,2024,9,\nB,1,2025,5,Morta em pé"
+  pasted =
+    "plot,tree,year,dap,status\nA,1,2024,9,\nA,1,2025,5,ok\nB,1,2024,9,\nB,1,2025,5,Morta em pé"
   tab = open_saved(pasted, [verdict_in("B"), verdict_in("A")], edition: each(1, 2))
   expect tab.has_text(css(".alert"), "are read differently. 1 verdict couldn’t be kept.")
   tab.click("Field list 1")

@@ -73,7 +73,9 @@ pub fn says_standing_dead(cell: Str) -> Bool {
 
 const zeros_and_marks = ascii_set("0.,")
 
-pub fn is_zero(cell: Str) -> Bool { cell.has('0') and cell.trim_start_chars(zeros_and_marks) == "" }
+pub fn is_zero(cell: Str) -> Bool {
+  cell.has('0') and cell.trim_start_chars(zeros_and_marks) == ""
+}
 
 // Whatever follows the number, since a formula may give a diameter of 0 for a girth of “47 cm”.
 pub fn is_above_zero(cell: Str) -> Bool {

@@ -350,10 +350,22 @@ fn Layout.girths_beside(self, line: Line, column: ValueColumn) -> List<Text> {
   claim if @is_by_heading() { line.has_girths_beside(@titles, column, result) }
 
   if column.is_girth { return [] }
-  @values
-    .filter(other => other.is_girth and other.date == column.date)
-    .map(other => line.cell(other.index))
-    .filter(girth => not cells.says_nothing(girth))
+  var girths = List<Text>()
+  for done, other in @values {
+    invariant every earlier in @values[..done] {
+      not earlier.is_girth
+        or earlier.date != column.date
+        or cells.says_nothing(line.cell(earlier.index))
+        or girths.has(line.cell(earlier.index))
+    }
+
+    girth = line.cell(other.index)
+    if other.is_girth and other.date == column.date and not cells.says_nothing(girth) {
+      girths.push(girth)
+    }
+  }
+
+  girths
 }
 
 fn Line.check_zero(self, diameter: Str, girths: [Text]) {

@@ -92,7 +92,14 @@ fn exchange_tens_and_units(whole: Str) -> Text? {
 // One value from the paste. `tree` is the place in its plot of the tree that it was written for.
 // `text` is a girth if it came from a girth column, but `reading` is always a diameter.
 // `girths_beside` are only kept for the records, and no repair works on them.
-pub data Measurement { tree: Size, line: Int, text: Text, is_girth: Bool, girths_beside: List<Text> = [], reading: Reading }
+pub data Measurement {
+  tree: Size,
+  line: Int,
+  text: Text,
+  is_girth: Bool,
+  girths_beside: List<Text> = [],
+  reading: Reading,
+}
 
 // All that the crew wrote, as in “14,96 (CAP 47)”.
 pub fn Measurement.in_full(self) -> Text {

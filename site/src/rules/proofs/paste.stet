@@ -69,15 +69,27 @@ spec fn Line.plot_name(self, titles: [Text]) -> [u8] {
 spec fn Line.has_girths_beside(self, titles: [Text], column: ValueColumn, girths: [Text]) -> Bool {
   opaque
 
-  every girth: Text {
-    girths.has(girth)
-      == (not column.is_girth and not cells.says_nothing(girth) and any other: ValueColumn {
-        holds_values(titles, other)
-          and other.is_girth
-          and other.date == column.date
-          and @cell(other.index) == girth
-      })
-  }
+  (every other: ValueColumn {
+    not @is_girth_beside(titles, column, other) or girths.has(@cell(other.index))
+  })
+    and every girth in girths {
+      any other: ValueColumn {
+        @is_girth_beside(titles, column, other) and @cell(other.index) == girth
+      }
+    }
+}
+
+spec fn Line.is_girth_beside(
+  self,
+  titles: [Text],
+  column: ValueColumn,
+  other: ValueColumn,
+) -> Bool {
+  holds_values(titles, other)
+    and other.is_girth
+    and not column.is_girth
+    and other.date == column.date
+    and not cells.says_nothing(@cell(other.index))
 }
 
 // The record is what this line has in this column, and is for the plot, tree and date that it
@@ -154,6 +166,11 @@ pub proof fn no_size_is_lost(records: [Record], titles: [Text], line: Line, colu
       or (record.girths_beside.has(line.cell(column.index)) and any other: ValueColumn {
         other.date == column.date and record.is_from(titles, line, other)
       })
+  }
+
+  // A girth that isn't read has a diameter beside it, which is.
+  prove line.measures(titles, column) or any other: ValueColumn {
+    line.measures(titles, other) and line.is_girth_beside(titles, other, column)
   }
 }
 
