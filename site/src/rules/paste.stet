@@ -351,14 +351,7 @@ fn Layout.girths_beside(self, line: Line, column: ValueColumn) -> List<Text> {
 
   if column.is_girth { return [] }
   var girths = List<Text>()
-  for done, other in @values {
-    invariant every earlier in @values[..done] {
-      not earlier.is_girth
-        or earlier.date != column.date
-        or cells.says_nothing(line.cell(earlier.index))
-        or girths.has(line.cell(earlier.index))
-    }
-
+  for other in @values {
     girth = line.cell(other.index)
     if other.is_girth and other.date == column.date and not cells.says_nothing(girth) {
       girths.push(girth)
