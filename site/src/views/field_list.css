@@ -13,7 +13,7 @@ small { display: block }
 form { display: flex; flex-direction: row; gap: 0.4rem }
 input { width: 5.5rem }
 
-@media screen and (max-width: 56rem) {
+@media screen and (max-width: 64rem) {
   .errands { grid-template-columns: minmax(0, 1fr) }
 }
 
