@@ -25,10 +25,7 @@ It has no server, and your work is saved only in your browser. It's written in S
 The brief doesn't settle these, so a forester should check the answers.
 
 - **Does the ranking suit real plots?** Its weights were set by judgment, and tried only on simulated plots. A fit compares the explanations that were tried with each other. It isn't the chance that one is true.
-- **Should a remeasurement help to repair other trees?** No swap or shift is offered that would move a remeasured tree's value. So if the crew checks one of two swapped trees, the other has to be remeasured or set aside too, unless you take the report back.
-- **Should a new tree cost a plot its verdicts?** Today it does, after a warning, along with the plot's orders and the crew's figures. Keeping them would mean saving verdicts by tag.
 - **What happens at the end of a slipped row?** A shift stays within one planting row. The value that's pushed off one end, usually a blank or a dead tree's mark, fills the gap at the other, so that nothing is lost.
-- **What becomes of a repair to a girth that an earlier version saved?** The verdict is kept, but it's worked out by today's rules, so it may give another diameter or do nothing. The page lists such verdicts when it opens, for you to check.
 - **What is plot growth?** It's the mean yearly gain in diameter and basal area of the trees that were alive at both visits. There are no heights, volumes or figures per hectare, and a tree has one stem.
 
 ## The rules, and what's proved
@@ -50,13 +47,13 @@ The rules are in site/src/rules. The proofs cover calls that return, and don't s
 
    That the page won't let her keep both values, and that the earlier line counts as the first, are only tested.
 3. **Original values are always kept.** It's proved that:
-   - if a paste is accepted, each measurement in the columns that are used is read, for that line's plot, tree and date, and none is made up. A girth with its diameter beside it isn't counted as one;
+   - if a paste is accepted, each measurement in the columns that are used is read, for that line's plot, tree and date, and none is made up. A girth with its diameter beside it isn't a measurement of its own, but is kept with that diameter, so every size in those columns is kept as it was written;
    - lines of an accepted paste go to the same plot only if they have the same stand and plot;
    - each measurement that's read is on just one sheet, for its own tree, and the sheets have nothing else;
    - whatever the verdicts, a sheet holds each of those exactly once and unchanged, with any correction beside it;
    - the records and their download give every original and its cleaned value, under its own tree and visit. A record that isn't marked as changed is just as it was written.
 
-   That quotation marks hide no line, that sizes are in centimeters, that the other columns are named, that no cell is read twice, how a diameter is spelled, and the notes that say what changed are only tested.
+   That quotation marks hide no line, that sizes are in centimeters, that the other columns are named, that no cell is read twice, how a diameter is spelled, how a girth is written beside its diameter in the records, and the notes that say what changed are only tested.
 4. **Trees awaiting remeasurement are left out of growth estimates, and counted separately.** It's proved that:
    - when the verdicts are replayed, a tree waits just if it was ordered and the crew hasn't reported on it since. An order for a tree in the queue is never passed over;
    - no waiting tree is among those used for growth, either as written or as revised;
@@ -70,12 +67,19 @@ The rules are in site/src/rules. The proofs cover calls that return, and don't s
 7. **Undoing reversed digits or a misplaced decimal gives the same diameter as pasting the right number would have.** This is only tested, on generated girths and diameters.
 8. **A saved verdict never falls on a measurement that she didn't judge.** It's proved that, after a new paste or when older work is reopened:
    - a plot keeps all of its verdicts in order, or none of them;
-   - it keeps them just if it has the same trees, and the same dates and values at its earlier visits, both as written and as cleaned. The same trees then wait;
-   - an unchanged plot keeps them, and older work loses none that had any effect unless it's reported as read differently.
+   - it keeps them just if it has the same trees, and the same dates and values at its earlier visits, both as written and as cleaned. The same trees then wait, for the same visits;
+   - an unchanged plot keeps them, and older work loses none that had any effect unless it's reported as read differently or refused.
 
    It's also proved that a verdict may be taken back just when no later one is about the same trees. That the page asks this first, that a tab which has missed another's change saves nothing, that it reads older text as it was read then, which repairs it lists as changed, and its warnings are only tested.
+9. **The crew's figure changes only its own tree, at the visit that it was ordered for.** It's proved that:
+   - a new order is for its plot's latest visit, and a waiting tree has the visit that its last order named;
+   - the figure for a waiting tree goes to that tree and visit, and changes no other value;
+   - the field list and its download give that visit's date;
+   - an older order that's still waiting gets its plot's latest visit in the saved text, and giving it one changes no other kind of verdict.
 
-Everything else is only tested too: finding oddities, the ranking, which button is highlighted, the arithmetic of each correction, and the choice of separator and decimal mark in the downloads. One test takes generated pastes and verdicts to the three downloads, and compares them with a plain model.
+   That the buttons pass the right plot and tree, how the page spells the date, and the visit of an older order that the crew has answered are only tested.
+
+Everything else is only tested too: the list of other statuses, the warning of a visit with few trees, the refusal of a 0 beside a girth or of a heading such as "DBH from girth", finding oddities, the ranking, which button is highlighted, the arithmetic of each correction, and the choice of separator and decimal mark in the downloads. One test takes generated pastes and verdicts to the three downloads, and compares them with a plain model.
 
 On simulated plots with one planted mistake, where anything is flagged, the first explanation restores the truth for at least 90% of swaps, 70% of shifts and 95% of girths and decimals. A swap between trees of about the same size isn't noticed.
 
@@ -88,7 +92,7 @@ On simulated plots with one planted mistake, where anything is flagged, the firs
   2. Of a date (date, data) and a year (year, ano), the date is used.
   3. Of several headings for the same thing, one that is only the known word, with or without a unit (mm, cm or m), is used before those with further words.
   4. If two columns still stand for the same thing, the paste is refused. The message names both, so that you can rename or remove one.
-- Sizes are in centimeters. If a column that would be read is headed in millimeters, meters or inches, the paste is refused.
+- Sizes are in centimeters. If a column that would be read is headed in millimeters, meters or inches, the paste is refused, and nothing is converted.
 - If a column would be read as a girth, and its heading also has a word for diameter, as "DBH from girth" does, the paste is refused. The message names the heading.
 - A CAP beside a DAP counts only where the DAP is blank. Otherwise repairs work on the DAP, and the original in the records and their download gives both as written: "14,96 (CAP 47)".
 - A DAP of 0 beside a CAP above 0, even one such as "47 cm", refuses the paste, unless that line's status is used and says dead.
@@ -99,8 +103,9 @@ On simulated plots with one planted mistake, where anything is flagged, the firs
 - A dead tree is dead, standing dead, x, morta, morto, morta em pé, morto em pé, m, falha or f, in any case and with or without accents, or a size of 0. If a status column says so, any size beside it is kept as part of the original.
 - No other status is taken as dead, since a tree with "ponta morta" is alive. Before you accept a paste whose status column is used, each other status that isn't blank is listed as it was written, with its number of lines. An unknown word for dead is yours to notice there.
 - A line that can't be read stops the whole paste, and so do ditto marks (") that would run two trees' lines together. Columns that aren't used are named, and aren't in the downloads.
-- A new paste replaces the old one. A plot keeps its verdicts if it has the same trees, and the same values at the visits that it had before, both as written and as repaired. You're warned first if any would be lost.
+- A new paste replaces the old one. A plot keeps its verdicts if it has the same trees, and the same values at the visits that it had before, both as written and as repaired. You're warned first if any would be lost. So one new tree costs its plot all of its verdicts, along with its orders and the crew's figures.
 - If work that an earlier version saved is now read differently or refused, the page says so until your next verdict or paste. Your text is still there to mend, and only the plots that read the same keep their verdicts. If the first edition of the page saved text that's now refused, none do.
+- A repair to a girth that the first edition saved is kept, but it's worked out by today's rules, so it may give another diameter or do nothing. The page lists such verdicts when it opens, for you to check.
 
 **The queue**
 - A tree is odd if it lost more than 0.5 cm, grew over four standard deviations more than its plot and size suggest, came back from the dead or was written twice. One that was measured only once is odd if it's far from the plot's median size.
@@ -110,7 +115,7 @@ On simulated plots with one planted mistake, where anything is flagged, the firs
 - A value from a girth column is never repaired as "Girth entered as diameter", even after it has been moved, and that repair of a row or a plot passes over it. "Diameter entered as girth" takes it just as it was written.
 - Where a tree has only two diameters, and the first is from half to one and a half times its visit's median, both included, **Accept** is never highlighted for a girth, decimal or digits repair of that first value alone. **Order remeasurement** is, and you can still accept the repair. The median is of all that visit's diameters as they now stand, however few.
 - Keeping a value answers that one oddity, so the tree may come up again for another. A tree that was written twice can't be kept as it is.
-- A remeasured tree returns to the queue if it still looks odd. What the crew found is never moved or repaired, and a girth repair of its row or plot passes over it.
+- A remeasured tree returns to the queue if it still looks odd. What the crew found is never moved or repaired, and a girth repair of its row or plot passes over it. So no swap or shift is offered that would move it, and if the crew checks one of two swapped trees, the other has to be remeasured or set aside too, unless you take the figure back.
 - A verdict can be taken back, unless a later one is about the same trees.
 - Tabs share your work. If one has missed another's change, as a sleeping tab can, its next verdict, undo or paste isn't carried out. It catches up, and asks you to try again.
 
