@@ -61,15 +61,15 @@ pub fn read_number(cell: Str) -> Int? { Int(try u32.of(try cell.parse_digits(10)
 
 pub fn says_nothing(cell: Str) -> Bool { cell is "" | "-" | "NA" }
 
-pub fn says_dead(cell: Str) -> Bool {
-  text_search.fold(cell) is "dead" | "x" | "morta" | "morto" | "m" | "falha" | "f"
-    or says_standing_dead(cell)
-}
+const standing_dead: List<Text> = ["morta em pe", "morto em pe", "standing dead"]
 
 // Only a whole cell counts, since a tree with “ponta morta” is alive.
-pub fn says_standing_dead(cell: Str) -> Bool {
-  text_search.fold(cell) is "morta em pe" | "morto em pe" | "standing dead"
+pub fn says_dead(cell: Str) -> Bool {
+  folded = text_search.fold(cell)
+  folded is "dead" | "x" | "morta" | "morto" | "m" | "falha" | "f" or standing_dead.has(folded)
 }
+
+pub fn says_standing_dead(cell: Str) -> Bool { standing_dead.has(text_search.fold(cell)) }
 
 const zeros_and_marks = ascii_set("0.,")
 

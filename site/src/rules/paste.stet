@@ -277,11 +277,8 @@ fn Layout.is_dead_status(self, status: Str) -> Bool {
 
 fn Layout.other_statuses(self, lines: [Line]) -> Map<Text, Int> {
   var counts = Map<Text, Int>()
-  for line in lines {
-    status = @cell(line, :status)
-    if status != "" and not @is_dead_status(status) { counts.get_or_insert(status, 0) += 1 }
-  }
-
+  for line in lines { counts.get_or_insert(@cell(line, :status), 0) += 1 }
+  counts.retain((status, _) => status != "" and not @is_dead_status(status))
   counts
 }
 
