@@ -11,8 +11,8 @@ import ../verdicts
 import ./download_button { DownloadButton, download }
 import ./plot_map { PlotMap }
 
-// What she has typed and not yet saved for each order, with its plot's name. It's kept
-// here so that it outlasts a look at another section.
+// What she has typed and not yet saved for each order, with its plot's name. It's kept here so that
+// it outlasts a look at another section.
 var figures = Map<(Text, Order), Text>()
 
 pub view FieldList() {
