@@ -1,6 +1,6 @@
 # Trees That Shrank
 
-Crews measure the same numbered eucalyptus trees every year, and some seem to shrink, double or return from the dead. This page puts those trees in a queue, each beside its neighbors' growth. It tries swapped tags, slipped rows, girths entered as diameters, misplaced decimals and reversed digits, and ranks them by fit. Your verdicts give cleaned records, revised plot growth and a list for the field crew.
+Crews measure the same numbered eucalyptus trees every year, and some seem to shrink, double or return from the dead. This page puts those trees in a queue, each beside its neighbors' growth. It tries swapped tags, slipped rows, girths entered as diameters, misplaced decimals and reversed digits, and ranks them by fit. Your verdicts give cleaned records, revised plot growth, volume per hectare and a list for the field crew.
 
 It has no server, and your work is saved only in your browser. It's written in Stet, whose pages are experimental.
 
@@ -17,8 +17,10 @@ It has no server, and your work is saved only in your browser. It's written in S
        A,1,1,9.2,11.4                   A;1;1;18/03/2024;9,2
        A,1,2,14.0,dead                  A;1;1;17/03/2025;11,4
 
+   For volumes, add heights in meters and the plot's area in m², as "Ht 2025" and "plot area", or "Altura" and "Área da parcela".
+
 2. In **Queue**, pick an explanation to see what it would change. Then accept it (A), order a remeasurement (R) or keep the value (K). N and P move through the queue, and U undoes.
-3. Download **Records**, **Growth** and the **Field list**, which also prints. When the crew is back, type what they found into the field list. **Verdicts** lets you take a decision back.
+3. Download **Records**, **Growth** by tree and per hectare, and the **Field list**, which also prints. When the crew is back, type what they found into the field list. **Verdicts** lets you take a decision back.
 
 ## Open questions
 
@@ -26,7 +28,9 @@ The brief doesn't settle these, so a forester should check the answers.
 
 - **Does the ranking suit real plots?** Its weights were set by judgment, and tried only on simulated plots. A fit compares the explanations that were tried with each other. It isn't the chance that one is true.
 - **What happens at the end of a slipped row?** A shift stays within one planting row. The value that's pushed off one end, usually a blank or a dead tree's mark, fills the gap at the other, so that nothing is lost.
-- **What is plot growth?** It's the mean yearly gain in diameter and basal area of the trees that were alive at both visits. There are no heights, volumes or figures per hectare, and a tree has one stem.
+- **What is plot growth?** It's the mean yearly gain in diameter and basal area of the trees that were alive at both visits. The figures per hectare stand beside that, and count every living tree. A tree has one stem.
+- **Should more headings be kept from giving heights or the area?** Only the words that you named do that. So "Altura do DAP", "Diameter at breast height" and "Planting height" give heights, and "Área basal da parcela" gives the area, unless they name another unit or a plainer heading beats them.
+- **Whose is a height, where a line has two diameters for one visit?** It goes with the first, so that it can never end up on two trees. If you keep the second, the tree gets an estimate.
 
 ## The rules, and what's proved
 
@@ -88,7 +92,7 @@ On simulated plots with one planted mistake, where anything is flagged, the firs
 **Pasting**
 - Headings can be in English or Portuguese. A column headed girth or CAP is converted to diameters, and a stand (talhão) becomes part of the plot's name. If that would give two plots the same name, the paste is refused.
 - The order of the columns never decides which is read. These rules do, in this order:
-  1. A heading with any of the words planted, área, area, altura, height, anterior or previous is never used. Nor is one with plantio or planting, unless it's for the row, as "Linha de plantio" is.
+  1. A heading that gives heights, or has any of the words planted, área, area, altura, height, anterior or previous, is never used for anything but heights or the area. Nor is one with plantio or planting, unless it's for the row, as "Linha de plantio" is.
   2. Of a date (date, data) and a year (year, ano), the date is used.
   3. Of several headings for the same thing, one that is only the known word, with or without a unit (mm, cm or m), is used before those with further words.
   4. If two columns still stand for the same thing, the paste is refused. The message names both, so that you can rename or remove one.
@@ -106,6 +110,27 @@ On simulated plots with one planted mistake, where anything is flagged, the firs
 - A new paste replaces the old one. A plot keeps its verdicts if it has the same trees, and the same values at the visits that it had before, both as written and as repaired. You're warned first if any would be lost. So one new tree costs its plot all of its verdicts, along with its orders and the crew's figures.
 - If work that an earlier version saved is now read differently or refused, the page says so until your next verdict or paste. Your text is still there to mend, and only the plots that read the same keep their verdicts. If the first edition of the page saved text that's now refused, none do.
 - A repair to a girth that the first edition saved is kept, but it's worked out by today's rules, so it may give another diameter or do nothing. The page lists such verdicts when it opens, for you to check.
+
+**Heights and areas**
+- A heading with altura, height or Ht gives heights in meters, unless it has another unit, or dominante, dominant, comercial, commercial, anterior or previous. Where each visit has a column, it needs the very date of a column of sizes, so "Ht 2025" goes with "DAP 2025" or "CAP 2025", but not with "DAP 17/03/2025".
+- A height that's blank, "-", "NA" or 0 is unmeasured. Anything else but a number from 1.3 to 70 is kept, but not used. A height with neither a size nor a dead mark beside it isn't read. Both kinds are listed by line before you accept the paste.
+- **A plausible but wrong height is yours to notice.** No height brings a tree to the queue or changes the ranking, and a wrong one also moves its visit's estimates.
+- A height goes wherever its diameter goes. It isn't used if that diameter is set aside or remeasured, or the tree is dead. Correcting a diameter's number leaves its height alone.
+- A heading with both área or area and parcela or plot, and no unit but square meters, gives the plot's area. One line is enough, even one with no measurement, and a blank, "-" or "NA" gives nothing. If a plot's lines disagree, or give anything but a number from 20 to 10000, it has no area, and those lines are named before you accept the paste and in **Growth**.
+- Rival headings for the area, or for one visit's heights, are settled by rules 3 and 4 above. A visit's date, and the "da" of "Área da parcela", aren't further words.
+- Adding or correcting heights or areas costs no verdicts. Older work with rival headings for them is refused until you mend it, and then has its verdicts.
+
+**Volume**
+- A living tree without a usable height gets an estimate from ln(height) = a + b/diameter, fitted by least squares to its plot's usable heights at that visit. That needs three different diameters, and no estimate exceeds the tallest of those heights. If one is needed and can't be made, that visit has no volume, though its trees with measured heights keep theirs.
+- A living tree's volume is its cross-section times its height times the form factor. That's 0.45 until you set it in **Growth**, from 0.30 to 0.70. It's for every plot, is saved with your work, and outlasts a new paste.
+- For each visit, **Growth** gives living trees, basal area and volume per hectare, from the cleaned records. For each interval it gives the opening and closing volumes, the net change per year as written and revised, and what lies between:
+  - grown: the change in trees with a diameter at both visits;
+  - new: trees with one only at the later visit;
+  - died: trees with one at the earlier visit, and marked dead at the later;
+  - missing: the other trees with one only at the earlier visit.
+- Waiting trees are left out of all this, including the fit, so totals are low while any wait. They're counted beside the figures, and in the records they have just their height as pasted.
+- The download per hectare has a line for each visit of each plot, with the interval that ends there. In the records' download, the heights and the volume come after the older columns.
+- Figures are rounded only for display, to two decimals, or four for a tree's volume, so the parts may seem to miss their total by a hundredth or two. The form factor is shown as you set it. A figure that can't be worked out is blank, and the page says why.
 
 **The queue**
 - A tree is odd if it lost more than 0.5 cm, grew over four standard deviations more than its plot and size suggest, came back from the dead or was written twice. One that was measured only once is odd if it's far from the plot's median size.
