@@ -12,14 +12,18 @@ import ./rules/review { Review, Verdict, can_withdraw }
 import ./rules/sample
 
 // This goes up whenever the same text and verdicts could come to mean something else.
-const this_edition = 3
+const this_edition = 4
 
 data Saved { text: Text, verdicts: List<Verdict> = [], edition: Int = 1 }
 Saved is Json
 
 fn Saved.made_by(self) -> Edition {
-  if @edition >= this_edition { return :current }
-  if @edition == 2 { :second } else { :first }
+  match @edition {
+    2 => :second
+    3 => :third
+    _ if @edition >= this_edition => :current
+    else => :first
+  }
 }
 
 // This is none unless an earlier edition of the page saved it.

@@ -38,7 +38,7 @@ test "older work that reads the same opens as it was, with no warning" {
     "plot,tree,tree height,2024,2025\nA,1,14,9,5",
     "plot,tree,2024,2025,CAP 2025\nA,1,9,5,15.7",
   )
-  tab = open_saved(pasted, [verdict_in("A")], edition: each(1, 2))
+  tab = open_saved(pasted, [verdict_in("A")], edition: each(1, 2, 3))
   expect tab.is_visible("Field list 1") and tab.is_visible("Verdicts 1")
   expect tab.count(css(".alert")) == 0
 }
@@ -158,6 +158,21 @@ test "older work whose planting row now ties with another keeps its verdicts onc
   tab = open_saved(pasted, [verdict_in("1")], edition: 2)
   expect tab.has_text(css(".alert"), "“row no” and “planting row” could both be the row.")
   paste_again(tab, pasted.replace("row no", "row"))
+  expect tab.is_visible("Field list 1") and tab.count(css(".alert")) == 0
+}
+
+test "an order that was given when “Ht” could head the rows never falls on another tree" {
+  pasted = "plot,Row Ht,tree,2024,2025\nA,1,1,9,5\nB,20,1,9,5\nB,15,2,9,11"
+  orders = ["B", "A"].map(it => verdict_in(it, decision: `{"order":1}`))
+  tab = open_saved(pasted, orders, edition: 3)
+  expect tab.has_text(css(".alert"), "are read differently. 1 verdict couldn’t be kept.")
+  tab.click("Field list 1")
+  expect tab.texts(css(".errands figcaption")) == ["Plot A"]
+}
+
+test "the third edition's standing dead trees read as they did" {
+  pasted = "tree,year,dap,status\n1,2024,9,\n1,2025,5,\n2,2025,5,Morta em pé"
+  tab = open_saved(pasted, [verdict_in("1", decision: `{"order":1}`)], edition: 3)
   expect tab.is_visible("Field list 1") and tab.count(css(".alert")) == 0
 }
 

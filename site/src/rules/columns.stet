@@ -14,9 +14,11 @@ pub fn mentions_planting(title: Str) -> Bool {
   words_in(title).any(word => word is "plantio" | "planting")
 }
 
-// Whether it's about something else, whatever known word it has, as "Altura da árvore" is. A
-// "Linha de plantio" is still the row.
-pub fn is_barred(title: Str) -> Bool {
+// Whether it's about something else, whatever known word it has, as "Altura da árvore" is.
+pub fn is_barred(title: Str) -> Bool { has_barred_word(title) or gives_heights(title) }
+
+// A "Linha de plantio" is still the row.
+pub fn has_barred_word(title: Str) -> Bool {
   if mentions_planting(title) and cells.read_heading(title) is not some(:row) { return true }
   words_in(title)
     .any(word => word is "planted" | "area" | "altura" | "height" | "anterior" | "previous")
@@ -35,7 +37,7 @@ pub fn has_other_unit(title: Str) -> Bool {
     is_other = match word {
       "mm" | "millimeters" | "millimetres" | "milimetros" | "inch" | "inches" | "polegadas" => true
       "m" | "meters" | "metres" | "metros" => words[..index] is not [.., "1", "3" | "30" | "37"]
-      "in" => index == words.size - 1 or text_search.fold(title).contains("(in)")
+      "in" => has_inch_sign(title)
       else => false
     }
 
@@ -43,6 +45,57 @@ pub fn has_other_unit(title: Str) -> Bool {
   }
 
   false
+}
+
+fn has_inch_sign(title: Str) -> Bool {
+  words_in(title) is [.., "in"] or text_search.fold(title).contains("(in)")
+}
+
+fn is_meters(word: Str) -> Bool {
+  word is "m" | "meter" | "meters" | "metre" | "metres" | "metro" | "metros"
+}
+
+const other_units: List<Text> = [
+  "mm", "millimeters", "millimetres", "milimetros", "cm", "centimeters", "centimetres",
+  "centimetros", "dm", "decimeters", "decimetres", "decimetros", "km", "inch", "inches", "pol",
+  "polegadas", "ft", "sqft", "foot", "feet", "pes", "yd", "yards", "ha", "hectare", "hectares",
+  "ac", "acre", "acres", "alqueire", "alqueires",
+]
+
+const powers = ascii_set("23")
+
+// The words of a heading, with "m²" and "m^2" spelled as "m2".
+fn plain_words_in(title: Str) -> List<Text> {
+  words_in(title.replace("²", "2").replace("³", "3").replace("^", ""))
+}
+
+type Unit = meters | square_meters | other
+
+fn units_in(title: Str) -> List<Unit> {
+  words = plain_words_in(title)
+  is_square = words.any(word => word is "square" | "sq" | "quadrados")
+  var units = List<Unit>()
+  for word in words {
+    if is_meters(word) {
+      units.push(if is_square { :square_meters } else { :meters })
+    }
+
+    if word is "m2" | "sqm" { units.push(:square_meters) }
+    if word == "m3" or other_units.has(word.trim_end_chars(powers)) { units.push(:other) }
+  }
+
+  // A share or a rate, such as "m/ano", is another unit too.
+  if has_inch_sign(title) or title.has('%') or title.contains("(m/") { units.push(:other) }
+  units
+}
+
+pub fn gives_heights(title: Str) -> Bool {
+  words = words_in(title)
+  words.any(word => word is "altura" | "height" | "ht")
+    and units_in(title).all(unit => unit is :meters)
+    and not words.any(word => {
+      word is "dominante" | "dominant" | "comercial" | "commercial" | "anterior" | "previous"
+    })
 }
 
 // A sign that isn't ASCII parts two words too, as in "CAP (DAP×π)".
@@ -81,7 +134,17 @@ pub fn best_for(titles: [Text], heading: Heading) -> List<Text> {
       == if is_best(title, titles, heading) { titles.count_of(title) } else { 0 }
   }
 
-  rivals = titles.filter(title => stands_for(title, heading))
+  highest_ranked(titles.filter(title => stands_for(title, heading)))
+}
+
+// The editions before heights were read could take "Tree Ht" for the tree.
+pub fn best_before_heights(titles: [Text], heading: Heading) -> List<Text> {
+  highest_ranked(
+    titles.filter(title => cells.read_heading(title) == heading and not has_barred_word(title))
+  )
+}
+
+fn highest_ranked(rivals: [Text]) -> List<Text> {
   best = rivals.map(title => rank(title)).min()
   rivals.filter(title => rank(title) == best)
 }

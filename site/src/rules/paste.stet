@@ -49,7 +49,7 @@ data Line { number: Int, cells: List<Text>, is_run_on: Bool }
 
 // The edition of the page whose rules are followed. The earlier ones only serve to tell what their
 // saved verdicts were about. The first read the leftmost column for each thing.
-pub type Edition = first | second | current
+pub type Edition = first | second | third | current
 
 // Every line that can't be read is reported, so that none is dropped unseen.
 pub fn read(text: Str, edition: Edition = :current) -> Paste {
@@ -180,7 +180,8 @@ fn visit_columns(header: Line, edition: Edition) -> List<ValueColumn> {
 
   var values = List<ValueColumn>()
   for index, cell in header.cells {
-    if edition is not :first and columns.is_barred(cell) { continue }
+    if edition is :current and columns.is_barred(cell) { continue }
+    if edition is :second | :third and columns.has_barred_word(cell) { continue }
     date = cells.read_visit_heading(cell) else continue
     values.push(ValueColumn { index, date, is_girth: cells.read_heading(cell) is some(:girth) })
   }
@@ -229,7 +230,12 @@ fn column_for(header: Line, heading: Heading, edition: Edition) -> Size? {
   // The second edition passed over a planting row.
   var titles = header.cells
   if edition is :second { titles.retain(title => not columns.mentions_planting(title)) }
-  best = columns.best_for(titles, heading)
+  best = if edition is :current {
+    columns.best_for(titles, heading)
+  } else {
+    columns.best_before_heights(titles, heading)
+  }
+
   if best.size > 1 { fail header.problem(tie_message(best, heading)) }
   header.cells.find(try best.first())
 }
@@ -270,9 +276,10 @@ fn Layout.unused_columns(self, lines: [Line]) -> List<Text> {
   names
 }
 
-// The earlier editions took a standing dead tree for a living one.
+// The first two editions took a standing dead tree for a living one.
 fn Layout.is_dead_status(self, status: Str) -> Bool {
-  cells.says_dead(status) and (@edition is :current or not cells.says_standing_dead(status))
+  cells.says_dead(status)
+    and (@edition is :third | :current or not cells.says_standing_dead(status))
 }
 
 fn Layout.other_statuses(self, lines: [Line]) -> Map<Text, Int> {
@@ -443,7 +450,7 @@ fn Layout.records(self, line: Line) -> List<Record> {
       else fail line.problem("“{value}” isn’t a size in centimeters, or “dead”.")
     date = column.date else @date(line)
     girths_beside = @girths_beside(line, column)
-    if @edition is :current and not is_dead { line.check_zero(value, girths_beside) }
+    if @edition is :third | :current and not is_dead { line.check_zero(value, girths_beside) }
     records.push(Record {
       plot,
       row,

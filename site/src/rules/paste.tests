@@ -379,3 +379,13 @@ test "such a heading doesn't matter unless it would be read as a girth" {
   )
   expect summary(text) == ["1/1/1 2024-07-01 15.0 “15” 2"]
 }
+
+test "a heading that gives heights is never read as anything else" {
+  text = each(
+    "tree no,Tree Ht,2024\n1,15,9",
+    "tree,Plot Ht,2024\n1,15,9",
+    "tree,DBH 2024,DBH Ht 2024\n1,9,15",
+    "tree,year,DBH (cm) at 1.3 m ht\n1,2024,9",
+  )
+  expect summary(text) == ["1/1/1 2024-07-01 9.0 “9” 2"]
+}
