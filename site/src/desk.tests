@@ -176,6 +176,15 @@ test "the third edition's standing dead trees read as they did" {
   expect tab.is_visible("Field list 1") and tab.count(css(".alert")) == 0
 }
 
+test "older work with rival heights keeps its verdicts once that's mended" {
+  pasted = "tree,2024,2025,Ht 2025,Altura 2025\n1,9,5,15,16"
+  tab = open_saved(pasted, [verdict_in("1")], edition: each(1, 2, 3))
+  expect tab.has_text(css(".alert"), "“Ht 2025” and “Altura 2025” could both be the height.")
+  expect not tab.has_text(css(".alert"), "couldn’t be kept") and not tab.is_visible("Records")
+  paste_again(tab, pasted.replace("Altura", "Altura comercial"))
+  expect tab.is_visible("Field list 1") and tab.count(css(".alert")) == 0
+}
+
 test "an older order is for the latest visit that was saved with it, whatever is pasted next" {
   pasted = "plot,tree,2024,2025,2026,2027\nA,1,9,5,13,\nB,1,9,5,,"
   tab = open_saved(pasted, [verdict_in("A"), verdict_in("B")], edition: each(1, 2))

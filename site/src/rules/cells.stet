@@ -3,6 +3,9 @@ import text_search
 import time { Date }
 import ./reading { Reading }
 
+// What's written in a cell, and the line of the paste that it's on.
+pub data Cell { line: Int, text: Text }
+
 // These go from the broadest to the most specific.
 pub type Heading = stand | plot | row | position | tree | date | status | diameter | girth
 
@@ -82,11 +85,24 @@ pub fn is_above_zero(cell: Str) -> Bool {
   cell.trim_start_chars(zeros_and_marks).bytes.first() is some('1'..='9')
 }
 
-// The decimal mark may be a comma. Crews write a zero for a tree that's no longer there.
+// The decimal mark may be a comma.
+pub fn read_decimal(cell: Str) -> F64? {
+  if not cell.bytes.all(c => c is '0'..='9' | '.' | ',') { return none }
+  cell.replace(",", ".").to_float()
+}
+
+// Crews write a zero for a tree that's no longer there.
 pub fn read_reading(cell: Str, is_girth: Bool) -> Reading? {
   if says_dead(cell) { return :dead }
-  if not cell.bytes.all(c => c is '0'..='9' | '.' | ',') { return none }
-  cm = try cell.replace(",", ".").to_float()
+  cm = try read_decimal(cell)
   if cm == 0.0 { return :dead }
   if is_girth { Reading.from_girth(cm) } else { Reading.from_cm(cm) }
+}
+
+pub fn says_no_height(cell: Str) -> Bool { says_nothing(cell) or read_decimal(cell) == 0.0 }
+
+// Returns none unless it's a height that can be used, in meters.
+pub fn read_height(cell: Str) -> F64? {
+  meters = try read_decimal(cell)
+  if 1.3 <= meters <= 70.0 { meters } else { none }
 }

@@ -22,3 +22,9 @@ test "readings" {
   expect read_reading(each("Morta", "DEAD", "0", "0,0", "falha"), false) == Reading.dead
   expect read_reading(each("-3", "1e2", "NaN", "1.2.3", "15 cm", "99999", "."), false) is none
 }
+
+test "heights" {
+  expect ["1.3", "18,25", "70"].map(read_height) == [1.3, 18.25, 70.0]
+  expect read_height(each("1.29", "70.01", "0", "-15", "15 m", "1e1", "dead", "")) is none
+  expect says_no_height(each("", "-", "NA", "0", "0,0")) and not says_no_height(each("0.5", "x"))
+}

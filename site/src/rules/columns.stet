@@ -1,5 +1,6 @@
 // Decides which column to read, where several headings could stand for the same thing.
 import text_search
+import time { Date }
 import ./cells { Heading }
 
 const word_breaks = ascii_set_where(c => c is not ('a'..='z' | '0'..='9'))
@@ -147,6 +148,26 @@ pub fn best_before_heights(titles: [Text], heading: Heading) -> List<Text> {
 fn highest_ranked(rivals: [Text]) -> List<Text> {
   best = rivals.map(title => rank(title)).min()
   rivals.filter(title => rank(title) == best)
+}
+
+// The titles that give a visit's heights, and that no other outranks. `visit` is none if each line
+// has its own date.
+pub fn best_for_heights(titles: [Text], visit: Date?) -> List<Text> {
+  rivals = titles.filter(title => gives_heights(title))
+  if visit is none { return plainest(rivals, title => word_count(title) == 1) }
+  plainest(
+    rivals.filter(title => cells.read_date(cells.date_in(title) else "") == visit),
+    title => word_count(text_search.fold(title).replace(cells.date_in(title) else "", " ")) == 1,
+  )
+}
+
+fn plainest(rivals: [Text], is_plain: fn(Text) -> Bool) -> List<Text> {
+  if rivals.any(is_plain) { rivals.filter(is_plain) } else { rivals }
+}
+
+// Units don't count.
+fn word_count(title: Str) -> Int {
+  plain_words_in(title).count(word => not is_unit(word) and not is_meters(word))
 }
 
 // The column that stands for `heading`, where there's no tie.

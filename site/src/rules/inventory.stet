@@ -58,6 +58,7 @@ spec fn as_measured(record: Record, trees: [Tree]) -> Measurement {
     text: record.text,
     is_girth: record.is_girth,
     girths_beside: record.girths_beside,
+    height: record.height,
     reading: record.reading,
   }
 }
@@ -172,6 +173,7 @@ fn sheet_of(records: [Record], trees: [Tree], index_of: Map<(Int, Int), Size>) -
       text: record.text,
       is_girth: record.is_girth,
       girths_beside: record.girths_beside,
+      height: record.height,
       reading: record.reading,
     })
   }

@@ -2,7 +2,7 @@
 // each tree with a column for each visit.
 import csv
 import time { Date }
-import ./cells { Heading }
+import ./cells { Cell, Heading }
 import ./columns { column_of, is_tied }
 import ./reading { Reading }
 
@@ -19,6 +19,7 @@ pub data Record {
   text: Text,
   is_girth: Bool,
   girths_beside: List<Text>,
+  height: Text,
   reading: Reading,
 }
 
@@ -26,23 +27,28 @@ pub data Problem { line: Int, message: Text }
 
 // `rough_visits` has the headings that may give more of a date than the year which was read.
 // `other_statuses` has each status that isn't taken as dead, and its number of lines.
+// `unusable_heights` are kept in their records, but `stray_heights` have none to be kept in.
 pub data Paste {
   records: List<Record> = [],
   problems: List<Problem> = [],
   unused_columns: List<Text> = [],
   rough_visits: List<Text> = [],
   other_statuses: Map<Text, Int> = Map(),
+  unusable_heights: List<Cell> = [],
+  stray_heights: List<Cell> = [],
 }
 
 // A column of measurements. If it has no date of its own, each line has one.
 data ValueColumn { index: Size, date: Date?, is_girth: Bool }
 
-// `headings` has none for a column that's passed over, or that holds one visit.
+// `headings` has none for a column that's passed over, or that holds one visit. `heights` has
+// the column of heights that goes with each date in `values`, if there is one.
 data Layout {
   edition: Edition,
   titles: List<Text>,
   headings: List<Heading?>,
   values: List<ValueColumn>,
+  heights: Map<Date?, Size>,
 }
 
 data Line { number: Int, cells: List<Text>, is_run_on: Bool }
@@ -139,6 +145,7 @@ fn read_lines(lines: [Line], edition: Edition) -> Paste {
   if paste.problems.is_empty() {
     doubt = layout.unit_problem(header)
       else layout.girth_problem(header)
+      else layout.rival_problem(header)
       else run_on_problem(lines[1..])
       else layout.name_problem(lines[1..])
     if doubt is some(problem) { paste.problems.push(problem) }
@@ -147,6 +154,8 @@ fn read_lines(lines: [Line], edition: Edition) -> Paste {
   paste.unused_columns = layout.unused_columns(lines)
   paste.rough_visits = layout.value_titles().filter(columns.is_roughly_dated)
   paste.other_statuses = layout.other_statuses(lines[1..])
+  paste.unusable_heights = unusable_heights(paste.records)
+  paste.stray_heights = lines[1..].flat_map(line => layout.stray_heights(line))
   paste
 }
 
@@ -166,7 +175,25 @@ fn read_layout(header: Line, edition: Edition) -> Layout {
   }
 
   if values.is_empty() { values = undated_columns(header, headings) }
-  Layout { edition, titles: header.cells, headings, values }
+  heights = height_columns(header.cells, values)
+  Layout { edition, titles: header.cells, headings, values, heights }
+}
+
+fn height_columns(titles: [Text], values: [ValueColumn]) -> Map<Date?, Size> {
+  var heights = Map<Date?, Size>()
+  for column in values {
+    if only_column(titles, columns.best_for_heights(titles, column.date)) is some(index) {
+      heights[column.date] = index
+    }
+  }
+
+  heights
+}
+
+// Returns none for a tie, which `rival_problem` reports.
+fn only_column(titles: [Text], best: [Text]) -> Size? {
+  [title] = best else return none
+  titles.find(title)
 }
 
 fn visit_columns(header: Line, edition: Edition) -> List<ValueColumn> {
@@ -236,15 +263,15 @@ fn column_for(header: Line, heading: Heading, edition: Edition) -> Size? {
     columns.best_before_heights(titles, heading)
   }
 
-  if best.size > 1 { fail header.problem(tie_message(best, heading)) }
+  if best.size > 1 { fail header.problem(tie_message(best, heading.name)) }
   header.cells.find(try best.first())
 }
 
 fn quoted(titles: [Text]) -> Text { titles.map(title => "“{title}”").join(" and ") }
 
-fn tie_message(titles: [Text], heading: Heading) -> Text {
+fn tie_message(titles: [Text], thing: Str) -> Text {
   (how_many, which) = if titles.size == 2 { ("both", "one") } else { ("all", "all but one") }
-  "{quoted(titles)} could {how_many} be the {heading.name}. Rename or remove {which}."
+  "{quoted(titles)} could {how_many} be the {thing}. Rename or remove {which}."
 }
 
 fn undated_columns(header: Line, headings: [Heading?]) -> List<ValueColumn> {
@@ -263,7 +290,9 @@ fn undated_columns(header: Line, headings: [Heading?]) -> List<ValueColumn> {
 }
 
 fn Layout.uses(self, index: Size) -> Bool {
-  @headings[index] is not none or @values.any(column => column.index == index)
+  @headings[index] is not none
+    or @values.any(column => column.index == index)
+    or @heights.any((_, column) => column == index)
 }
 
 fn Layout.unused_columns(self, lines: [Line]) -> List<Text> {
@@ -306,6 +335,17 @@ fn Layout.girth_problem(self, header: Line) -> Problem? {
   header.problem(
     "{quoted(titles)} could hold diameters or girths. Keep the word for just one of them."
   )
+}
+
+// The earlier editions took such a paste, since they had no use for those columns.
+fn Layout.rival_problem(self, header: Line) -> Problem? {
+  if @edition is not :current { return none }
+  for column in @values {
+    best = columns.best_for_heights(@titles, column.date)
+    if best.size > 1 { return header.problem(tie_message(best, "height")) }
+  }
+
+  none
 }
 
 // Stand 1-2 with plot 3 has the same name as stand 1 with plot 2-3.
@@ -363,6 +403,41 @@ fn Layout.girths_beside(self, line: Line, column: ValueColumn) -> List<Text> {
   }
 
   girths
+}
+
+// If a line has two values for one visit, the first gets the height. Were it given to both, a
+// verdict could leave two trees with it.
+fn Layout.height_beside(self, line: Line, column: ValueColumn) -> Text {
+  index = @heights.get(column.date) else return ""
+  is_second = @values.any(other => {
+    other.index < column.index
+      and other.date == column.date
+      and not cells.says_nothing(line.cell(other.index))
+      and not @is_repeated(line, other)
+  })
+
+  if is_second { "" } else { line.cell(index) }
+}
+
+fn unusable_heights(records: [Record]) -> List<Cell> {
+  records
+    .filter(it => not cells.says_no_height(it.height) and cells.read_height(it.height) is none)
+    .map(record => Cell { line: record.line, text: record.height })
+}
+
+// Those with neither a size nor a dead mark beside them.
+fn Layout.stray_heights(self, line: Line) -> List<Cell> {
+  var strays = List<Cell>()
+  for date, index in @heights {
+    height = line.cell(index)
+    if cells.says_no_height(height) { continue }
+    has_value = @values.any(it => it.date == date and not cells.says_nothing(line.cell(it.index)))
+    if not has_value and not @is_dead_status(@cell(line, :status)) {
+      strays.push(Cell { line: line.number, text: height })
+    }
+  }
+
+  strays
 }
 
 fn Line.check_zero(self, diameter: Str, girths: [Text]) {
@@ -461,6 +536,7 @@ fn Layout.records(self, line: Line) -> List<Record> {
       text,
       is_girth: column.is_girth,
       girths_beside,
+      height: @height_beside(line, column),
       reading,
     })
 

@@ -91,9 +91,11 @@ test "a barred heading isn't used even when there's no other" {
   expect summary("tree,planting date,dbh\n1,2021,9") == ["1: No column is headed “date” or “year”."]
 }
 
+type Meaning = plot | row | tree | date | diameter | height
+
 // Of the columns for one thing, the lowest `place` is the one to read. Those with no `meaning` are
 // never read. No two for one thing have the same cell, so a record shows which was read.
-table Column   | title: Str              | cell: Str    | meaning: Heading? | place: Int {
+table Column   | title: Str              | cell: Str    | meaning: Meaning? | place: Int {
   plot         | "Parcela"               | "A"          | :plot             | 1
   plot_code    | "Código da parcela"     | "B"          | :plot             | 2
   plot_name    | "Plot name"             | "C"          | :plot             | 2
@@ -110,8 +112,10 @@ table Column   | title: Str              | cell: Str    | meaning: Heading? | pl
   tree         | "Árvore"                | "1"          | :tree             | 1
   tag          | "TAG"                   | "2"          | :tree             | 1
   tree_number  | "Nº da árvore"          | "3"          | :tree             | 2
-  tree_height  | "tree_height"           | "14"         | none              | 0
-  altura       | "Altura da árvore"      | "15"         | none              | 0
+  tree_height  | "tree_height"           | "14"         | :height | 2
+  altura       | "Altura da árvore"      | "15"         | :height | 2
+  ht | "Ht (m)" | "16" | :height | 1
+  dominant | "Altura dominante" | "17" | none | 0
   date         | "Data"                  | "2020-01-01" | :date             | 1
   measured     | "Data de medição"       | "2020-01-02" | :date             | 2
   finished     | "End date"              | "2020-01-03" | :date             | 2
@@ -131,7 +135,7 @@ fn paste_of(columns: [Column]) -> Paste {
   read("{columns.map(it => it.title).join(";")}\n{columns.map(it => it.cell).join(";")}")
 }
 
-fn first_placed(columns: [Column], meaning: Heading) -> List<Column> {
+fn first_placed(columns: [Column], meaning: Meaning) -> List<Column> {
   rivals = columns.filter(it => it.meaning == meaning)
   rivals.filter(it => rivals.all(other => it.place <= other.place))
 }
@@ -146,9 +150,9 @@ test "the headings decide which columns are read, and never their order" (
   rng.shuffle(edit columns)
   paste = paste_of(columns)
 
-  winners = [Heading.plot, :row, :tree, :date, :diameter].map(it => first_placed(columns, it))
+  winners = Meaning.all.map(it => first_placed(columns, it))
   if winners.first_where(it => it.size > 1) is some(tied) {
-    expect paste.records == []
+    expect paste.records.is_empty() == (tied[0].meaning is not some(:height))
     expect tied.all(it => paste.problems[0].message.contains("“{it.title}”"))
     return
   }
@@ -160,6 +164,7 @@ test "the headings decide which columns are read, and never their order" (
     "{record.number}",
     "{record.date}".replace("-07-01", ""),
     record.text,
+    if record.height == "" { "1" } else { record.height },
   ].list() == winners.map(it => Text(it.first()?.cell else "1"))
   expect paste.unused_columns
     == columns.filter(column => not winners.any(it => it.has(column))).map(it => Text(it.title))
@@ -388,4 +393,96 @@ test "a heading that gives heights is never read as anything else" {
     "tree,year,DBH (cm) at 1.3 m ht\n1,2024,9",
   )
   expect summary(text) == ["1/1/1 2024-07-01 9.0 “9” 2"]
+}
+
+fn heights_in(text: Str) -> List<Text> { read(text).records.map(it => "{it.text}: {it.height}") }
+
+test "a height goes with the size or the dead mark that's beside it" {
+  expect heights_in(
+    "tree,year,Altura,cap,dap,status\n1,2024,15,31,10,\n2,2024,16,47,,\n3,2024,9,,,x"
+  ) == ["10: 15", "47: 16", "x: 9"]
+  expect heights_in("tree,Ht 2025,CAP 2024,2025,Ht 2024,2026\n1,18,31,12,15,dead")
+    == ["31: 15", "12: 18", "dead: "]
+}
+
+test "where each visit has a column, heights need the date of one" {
+  title = each("Ht", "Ht 2023", "Ht 2025", "Ht 18/03/2025", "Ht 17/03/2025 (cm)")
+  text = "tree,DAP 17/03/2025,{title}\n1,12,18"
+  expect heights_in(text) == ["12: "] and read(text).unused_columns == [title]
+  expect heights_in(text.replace(title, "Altura 2025-03-17 (m)")) == ["12: 18"]
+}
+
+test "of two values on a line for one visit, just the first has the height" {
+  expect heights_in("tree,CAP 2025,DAP 2025,DBH 2025,Ht 2025\n1,38,12,21,18\n2,,,21,19")
+    == ["12: 18", "21: ", "21: 19"]
+}
+
+test "the plainest heading gives the heights, in either order, and a tie stops the paste" {
+  (sizes, date) = each(("year,dap", ""), ("obs,DAP 17/03/2025", " 17/03/2025"))
+  (first, second, is_tie) = each(
+    ("Altura em metros", "Altura total", false),
+    ("Ht (m)", "Tree height", false),
+    ("Altura total", "Altura dominante", false),
+    ("Ht", "Altura (m)", true),
+    ("Altura total", "Tree height", true),
+  )
+  (titles, values) =
+    each(("{first}{date},{second}{date}", "18,19"), ("{second}{date},{first}{date}", "19,18"))
+  paste = read("tree,{sizes},{titles}\n1,2025,12,{values}")
+
+  // Verdicts that were saved before it was refused are about this record.
+  expect paste.records.map(it => "{it.text}: {it.height}")
+    == [if is_tie { "12: " } else { "12: 18" }]
+  expect paste.unused_columns.has("{second}{date}")
+  expect paste.problems.size == Int(is_tie) and paste.problems.all(problem => {
+    ["“{first}{date}”", "“{second}{date}”", "both be the height"].all(
+      it => problem.message.contains(it)
+    )
+  })
+}
+
+table Height | cell: Str  | is_measured: Bool | is_usable: Bool {
+  blank      | ""         | false             | false
+  dash       | "-"        | false             | false
+  na         | "NA"       | false             | false
+  zero       | "0,0"      | false             | false
+  least      | "1,3"      | true              | true
+  most       | "70"       | true              | true
+  low        | "1.29"     | true              | false
+  high       | "190"      | true              | false
+  word       | "quebrada" | true              | false
+}
+
+table Beside | cell: Str | has_record: Bool {
+  nothing    | ""        | false
+  dash       | "-"       | false
+  size       | "12"      | true
+  dead       | "morta"   | true
+  zero       | "0"       | true
+}
+
+test "each height is kept as it was written or listed as unread, and listed if it can't be used" (
+  lines: List<(Beside, Height)>,
+) {
+  header = each("tree;year;dap;altura", "tree;obs;DAP 2025;Ht 2025")
+  var text = "{header}\n1;2025;9;", kept: List<Text> = [""]
+  var unusable = List<Cell>(), strays = List<Cell>()
+  for index, line in lines {
+    (beside, height) = line
+    text.add("\n2;2025;{beside.cell};{height.cell}")
+    cell = Cell { line: index + 3, text: height.cell }
+    if beside.has_record { kept.push(height.cell) }
+    if height.is_measured and not beside.has_record { strays.push(cell) }
+    if height.is_measured and beside.has_record and not height.is_usable { unusable.push(cell) }
+  }
+
+  paste = read(text)
+  expect paste.problems == [] and paste.records.map(record => record.height) == kept
+  expect paste.unusable_heights == unusable and paste.stray_heights == strays
+}
+
+test "another visit's size doesn't keep a height, but a status that says dead does" {
+  expect read("tree,2024,2025,Ht 2025\n1,9,,15").stray_heights == [Cell { line: 2, text: "15" }]
+  expect read("tree,year,dap,Ht,status\n1,2024,,15,morta\n2,2024,,16,ok").stray_heights
+    == [Cell { line: 3, text: "16" }]
 }

@@ -91,13 +91,15 @@ fn exchange_tens_and_units(whole: Str) -> Text? {
 
 // One value from the paste. `tree` is the place in its plot of the tree that it was written for.
 // `text` is a girth if it came from a girth column, but `reading` is always a diameter.
-// `girths_beside` are only kept for the records, and no repair works on them.
+// `girths_beside` are only kept for the records, and no repair works on them. Nor does one work on
+// `height`, which is as it was written, and goes wherever this value goes.
 pub data Measurement {
   tree: Size,
   line: Int,
   text: Text,
   is_girth: Bool,
   girths_beside: List<Text> = [],
+  height: Text = "",
   reading: Reading,
 }
 

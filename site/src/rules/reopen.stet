@@ -21,9 +21,20 @@ pub fn judged_plots(text: Str, edition: Edition) -> List<Plot> {
   plots_of(paste.read(text, edition: edition).records)
 }
 
+// The first edition's work loses its verdicts if it's refused, but heights and areas cost none. So
+// what only those refuse is checked against the plots that the third edition gave.
+fn plots_now(text: Str, edition: Edition) -> List<Plot> {
+  plots = plots_in(paste.read(text))
+  if plots.is_empty() and edition is :first {
+    plots_in(paste.read(text, edition: :third))
+  } else {
+    plots
+  }
+}
+
 pub fn reopen(text: Str, saved: [Verdict], edition: Edition) -> Reopened {
   claim if judged_plots(text, edition) returns before
-      and plots_in(paste.read(text)) returns now
+      and plots_now(text, edition) returns now
       and with_orders_dated(saved, before) returns verdicts {
     if now.is_empty() and edition is not :first {
       result.kept == verdicts
@@ -33,7 +44,7 @@ pub fn reopen(text: Str, saved: [Verdict], edition: Edition) -> Reopened {
     }
   }
 
-  (before, now) = (judged_plots(text, edition), plots_in(paste.read(text)))
+  (before, now) = (judged_plots(text, edition), plots_now(text, edition))
   verdicts = with_orders_dated(saved, before)
 
   // Refused text has no plots for the verdicts to fall on. They're sorted out once it's mended.

@@ -1,5 +1,6 @@
 // Says in words what's odd, what might explain it, and what was decided.
 import time { Date }
+import ./cells { Cell }
 import ./oddity { Oddity }
 import ./plot { Plot }
 import ./reading { Measurement, Reading, Slip }
@@ -63,6 +64,28 @@ pub fn evidence(plot: Plot, oddity: Oddity) -> Text {
 pub fn thin_visit(visit: ThinVisit) -> Text {
   "Plot {visit.plot} has values for only {visit.trees.with_noun("tree", "trees")} at its visit of "
     + "{long_date(visit.date)}, starting on line {visit.line}. Is that date mistyped?"
+}
+
+// As in: “50” on lines 2 to 6, 9; “55” on line 7. The cells have to be in the order of their lines.
+pub fn by_line(written: [Cell]) -> Text {
+  written
+    .group_by(cell => cell.text)
+    .map((text, alike) => "“{text}” on {line_numbers(alike.map(cell => cell.line))}")
+    .join("; ")
+}
+
+fn line_numbers(lines: [Int]) -> Text {
+  var runs = List<(Int, Int)>()
+  for line in lines {
+    if edit runs.last() is some(run) and line <= run.1 + 1 {
+      run.1 = line
+    } else {
+      runs.push((line, line))
+    }
+  }
+
+  spelled = runs.map(((first, last)) => if first == last { "{first}" } else { "{first} to {last}" })
+  "{if lines.first() == lines.last() { "line" } else { "lines" }} {spelled.join(", ")}"
 }
 
 pub table slip_name(slip: Slip) -> Str {

@@ -54,3 +54,9 @@ test "an effect says just what will be done to the numbers" {
   expect repair_effect(plot, Repair.at(0, :undo(0, 1, :girth_as_diameter)))
     == "In 2024, each value that isn’t from a girth column is divided by π."
 }
+
+test "cells are listed by what they say, with runs of lines" {
+  written = [(2, "50"), (3, "50"), (4, "50"), (5, "x"), (5, "x"), (6, "50")]
+  expect by_line(written.map(((line, text)) => Cell { line, text }))
+    == "“50” on lines 2 to 4, 6; “x” on line 5"
+}

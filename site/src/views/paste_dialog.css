@@ -3,6 +3,7 @@ form { max-width: none }
 h2 { font-size: 1.5rem }
 h2, p { margin: 0 }
 .findings { min-height: 1.5rem; overflow-wrap: anywhere }
+.findings p { max-height: 9rem; overflow-y: auto }
 .sample { margin-right: auto }
 
 textarea {

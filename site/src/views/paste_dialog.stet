@@ -112,6 +112,18 @@ view Summary(pasted: Paste, plots: List<Plot>) {
     )
     <p class="warning">"These statuses aren’t taken as dead: {statuses.join(", ")}."</p>
   }
+  if not pasted.unusable_heights.is_empty() {
+    <p class="warning">
+      "These heights aren’t numbers from 1.3 to 70 m, so they’re kept but not used: "
+      "{wording.by_line(pasted.unusable_heights)}."
+    </p>
+  }
+  if not pasted.stray_heights.is_empty() {
+    <p class="warning">
+      "These heights have neither a size nor a dead mark beside them, so they aren’t read: "
+      "{wording.by_line(pasted.stray_heights)}."
+    </p>
+  }
   for visit in plots.flat_map(thin_visits) key (visit.plot, visit.date) {
     <p class="warning">{wording.thin_visit(visit)}</p>
   }

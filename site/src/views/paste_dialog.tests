@@ -186,3 +186,12 @@ test "a heading with words for both a diameter and a girth stops the paste" {
   ]
   expect tab.is_disabled("Check these visits")
 }
+
+test "heights that aren't used or aren't read are listed by line" {
+  tab = start_pasting("tree,year,dap,Ht\n1,2024,10,15\n2,2024,14,190\n3,2024,,9\n4,2024,12,0")
+  expect tab.texts(css(".findings .warning")) == [
+    "These heights aren’t numbers from 1.3 to 70 m, so they’re kept but not used: “190” on line 3.",
+    "These heights have neither a size nor a dead mark beside them, so they aren’t read: “9” on line 4.",
+  ]
+  expect not tab.is_disabled("Check these visits")
+}
