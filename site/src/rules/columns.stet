@@ -56,6 +56,8 @@ fn is_meters(word: Str) -> Bool {
   word is "m" | "meter" | "meters" | "metre" | "metres" | "metro" | "metros"
 }
 
+fn is_square(word: Str) -> Bool { word is "square" | "sq" | "quadrados" }
+
 const other_units: List<Text> = [
   "mm", "millimeters", "millimetres", "milimetros", "cm", "centimeters", "centimetres",
   "centimetros", "dm", "decimeters", "decimetres", "decimetros", "km", "inch", "inches", "pol",
@@ -74,11 +76,11 @@ type Unit = meters | square_meters | other
 
 fn units_in(title: Str) -> List<Unit> {
   words = plain_words_in(title)
-  is_square = words.any(word => word is "square" | "sq" | "quadrados")
+  is_squared = words.any(word => is_square(word))
   var units = List<Unit>()
   for word in words {
     if is_meters(word) {
-      units.push(if is_square { :square_meters } else { :meters })
+      units.push(if is_squared { :square_meters } else { :meters })
     }
 
     if word is "m2" | "sqm" { units.push(:square_meters) }
@@ -97,6 +99,13 @@ pub fn gives_heights(title: Str) -> Bool {
     and not words.any(word => {
       word is "dominante" | "dominant" | "comercial" | "commercial" | "anterior" | "previous"
     })
+}
+
+fn gives_area(title: Str) -> Bool {
+  words = words_in(title)
+  words.has("area")
+    and words.any(word => word is "parcela" | "plot")
+    and units_in(title).all(unit => unit is :square_meters)
 }
 
 // A sign that isn't ASCII parts two words too, as in "CAP (DAP×π)".
@@ -161,13 +170,20 @@ pub fn best_for_heights(titles: [Text], visit: Date?) -> List<Text> {
   )
 }
 
+pub fn best_for_area(titles: [Text]) -> List<Text> {
+  plainest(titles.filter(title => gives_area(title)), title => word_count(title) == 2)
+}
+
 fn plainest(rivals: [Text], is_plain: fn(Text) -> Bool) -> List<Text> {
   if rivals.any(is_plain) { rivals.filter(is_plain) } else { rivals }
 }
 
-// Units don't count.
+// Units don't count, and nor does the "da" of "Área da parcela".
 fn word_count(title: Str) -> Int {
-  plain_words_in(title).count(word => not is_unit(word) and not is_meters(word))
+  plain_words_in(title).count(word => {
+    not (is_unit(word) or is_meters(word) or is_square(word))
+      and word is not "m2" | "sqm" | "da" | "de" | "of"
+  })
 }
 
 // The column that stands for `heading`, where there's no tie.

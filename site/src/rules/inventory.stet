@@ -1,5 +1,6 @@
 // Sorts pasted records into plots, trees and visits.
 import time { Date }
+import ./cells { Cell }
 import ./paste { Paste, Record }
 import ./plot { Plot, Tree, Visit }
 import ./reading { Measurement }
@@ -97,17 +98,19 @@ pub fn plots_in(pasted: Paste) -> List<Plot> {
     result.is_empty()
   }
 
-  if pasted.problems.is_empty() { plots_of(pasted.records) } else { [] }
+  if pasted.problems.is_empty() { plots_of(pasted) } else { [] }
 }
 
 // The plots come in the order that they were first mentioned.
-pub fn plots_of(records: [Record]) -> List<Plot> {
-  claim are_plots_of(result, records)
+pub fn plots_of(pasted: Paste) -> List<Plot> {
+  claim are_plots_of(result, pasted.records)
 
-  records.group_by(record => record.plot).map((name, its_records) => assemble(name, its_records))
+  pasted.records
+    .group_by(record => record.plot)
+    .map((name, records) => assemble(name, records, pasted.areas.get(name) else []))
 }
 
-fn assemble(name: Str, records: [Record]) -> Plot {
+fn assemble(name: Str, records: [Record], areas: [Cell]) -> Plot {
   claim result.name == name and is_plot_of(result, records)
 
   trees = place_trees(first_of_each_tree(records))
@@ -134,7 +137,7 @@ fn assemble(name: Str, records: [Record]) -> Plot {
   }
 
   prove visits.map(visit => visit.date) == groups.map(group => group[0].date)
-  Plot { name, trees, visits }
+  Plot { name, trees, visits, areas }
 }
 
 // Some companies number their trees from 1 in each row, so a number alone won't do.

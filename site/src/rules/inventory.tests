@@ -1,7 +1,7 @@
 import ./helpers { values }
 import ./paste
 
-fn plots(text: Str) -> List<Plot> { plots_of(paste.read(text).records) }
+fn plots(text: Str) -> List<Plot> { plots_of(paste.read(text)) }
 
 test "lines in any order are sorted into plots, trees and visits" {
   found = plots("plot,tree,year,dbh\nB,10,2025,8\nA,1,2024,3\nB,9,2025,7\nB,10,2024,6")

@@ -28,6 +28,7 @@ pub data Problem { line: Int, message: Text }
 // `rough_visits` has the headings that may give more of a date than the year which was read.
 // `other_statuses` has each status that isn't taken as dead, and its number of lines.
 // `unusable_heights` are kept in their records, but `stray_heights` have none to be kept in.
+// `areas` has what each plot's lines give as its area, by the plot's name.
 pub data Paste {
   records: List<Record> = [],
   problems: List<Problem> = [],
@@ -36,6 +37,7 @@ pub data Paste {
   other_statuses: Map<Text, Int> = Map(),
   unusable_heights: List<Cell> = [],
   stray_heights: List<Cell> = [],
+  areas: Map<Text, List<Cell>> = Map(),
 }
 
 // A column of measurements. If it has no date of its own, each line has one.
@@ -49,6 +51,7 @@ data Layout {
   headings: List<Heading?>,
   values: List<ValueColumn>,
   heights: Map<Date?, Size>,
+  area: Size?,
 }
 
 data Line { number: Int, cells: List<Text>, is_run_on: Bool }
@@ -143,6 +146,7 @@ fn read_lines(lines: [Line], edition: Edition) -> Paste {
   }
 
   if paste.problems.is_empty() {
+    paste.areas = layout.areas(lines[1..])
     doubt = layout.unit_problem(header)
       else layout.girth_problem(header)
       else layout.rival_problem(header)
@@ -176,7 +180,8 @@ fn read_layout(header: Line, edition: Edition) -> Layout {
 
   if values.is_empty() { values = undated_columns(header, headings) }
   heights = height_columns(header.cells, values)
-  Layout { edition, titles: header.cells, headings, values, heights }
+  area = only_column(header.cells, columns.best_for_area(header.cells))
+  Layout { edition, titles: header.cells, headings, values, heights, area }
 }
 
 fn height_columns(titles: [Text], values: [ValueColumn]) -> Map<Date?, Size> {
@@ -293,6 +298,7 @@ fn Layout.uses(self, index: Size) -> Bool {
   @headings[index] is not none
     or @values.any(column => column.index == index)
     or @heights.any((_, column) => column == index)
+    or @area == index
 }
 
 fn Layout.unused_columns(self, lines: [Line]) -> List<Text> {
@@ -316,6 +322,17 @@ fn Layout.other_statuses(self, lines: [Line]) -> Map<Text, Int> {
   for line in lines { counts.get_or_insert(@cell(line, :status), 0) += 1 }
   counts.retain((status, _) => status != "" and not @is_dead_status(status))
   counts
+}
+
+fn Layout.areas(self, lines: [Line]) -> Map<Text, List<Cell>> {
+  var areas = Map<Text, List<Cell>>()
+  for line in lines {
+    text = line.cell(@area)
+    if cells.says_nothing(text) { continue }
+    areas.get_or_insert(@plot(line), []).push(Cell { line: line.number, text })
+  }
+
+  areas
 }
 
 fn Layout.value_titles(self) -> List<Text> { @values.map(column => @titles[column.index]) }
@@ -345,7 +362,8 @@ fn Layout.rival_problem(self, header: Line) -> Problem? {
     if best.size > 1 { return header.problem(tie_message(best, "height")) }
   }
 
-  none
+  areas = columns.best_for_area(@titles)
+  if areas.size > 1 { header.problem(tie_message(areas, "plot’s area")) } else { none }
 }
 
 // Stand 1-2 with plot 3 has the same name as stand 1 with plot 2-3.

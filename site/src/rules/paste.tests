@@ -91,7 +91,7 @@ test "a barred heading isn't used even when there's no other" {
   expect summary("tree,planting date,dbh\n1,2021,9") == ["1: No column is headed “date” or “year”."]
 }
 
-type Meaning = plot | row | tree | date | diameter | height
+type Meaning = plot | row | tree | date | diameter | height | area
 
 // Of the columns for one thing, the lowest `place` is the one to read. Those with no `meaning` are
 // never read. No two for one thing have the same cell, so a record shows which was read.
@@ -99,7 +99,9 @@ table Column   | title: Str              | cell: Str    | meaning: Meaning? | pl
   plot         | "Parcela"               | "A"          | :plot             | 1
   plot_code    | "Código da parcela"     | "B"          | :plot             | 2
   plot_name    | "Plot name"             | "C"          | :plot             | 2
-  plot_area    | "Área da parcela"       | "400"        | none              | 0
+  plot_area    | "Área da parcela"       | "400"        | :area | 1
+  net_area | "Net plot area" | "380" | :area | 2
+  stand_area | "Área do talhão" | "35" | none | 0
   plot_plantio | "Parcela de plantio"    | "D"          | none              | 0
   row          | "Linha"                 | "21"         | :row              | 1
   row_number   | "Nº da linha"           | "22"         | :row              | 2
@@ -165,6 +167,7 @@ test "the headings decide which columns are read, and never their order" (
     "{record.date}".replace("-07-01", ""),
     record.text,
     if record.height == "" { "1" } else { record.height },
+    paste.areas.get(record.plot)?.first()?.text else "1",
   ].list() == winners.map(it => Text(it.first()?.cell else "1"))
   expect paste.unused_columns
     == columns.filter(column => not winners.any(it => it.has(column))).map(it => Text(it.title))

@@ -1,5 +1,6 @@
 // A permanent plot: where its trees stand, and what each visit found.
 import time { Date }
+import ./cells { Cell }
 import ./reading { Entry, Reading }
 import ./sheet { Sheet }
 
@@ -9,8 +10,9 @@ pub data Tree { tag: Text, row: Int, number: Int, position: Int }
 pub data Visit { date: Date, label: Text, sheet: Sheet }
 
 // The trees are in order by row and then position, and the visits by date. Elsewhere, a tree or a
-// visit is known by its index here. Every visit's sheet has a slot for each tree.
-pub data Plot { name: Text, trees: List<Tree>, visits: List<Visit> }
+// visit is known by its index here. Every visit's sheet has a slot for each tree. `areas` has
+// what the plot's lines give as its area.
+pub data Plot { name: Text, trees: List<Tree>, visits: List<Visit>, areas: List<Cell> = [] }
   where visits.all(visit => visit.sheet.tree_count == trees.size)
 
 // One tree's reading at each visit.

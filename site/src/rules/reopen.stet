@@ -18,7 +18,7 @@ pub data Reopened {
 
 // The plots that this edition showed for the text, whether or not it's refused today.
 pub fn judged_plots(text: Str, edition: Edition) -> List<Plot> {
-  plots_of(paste.read(text, edition: edition).records)
+  plots_of(paste.read(text, edition: edition))
 }
 
 // The first edition's work loses its verdicts if it's refused, but heights and areas cost none. So

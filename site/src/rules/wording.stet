@@ -1,5 +1,6 @@
 // Says in words what's odd, what might explain it, and what was decided.
 import time { Date }
+import ./area { faulty_areas }
 import ./cells { Cell }
 import ./oddity { Oddity }
 import ./plot { Plot }
@@ -64,6 +65,14 @@ pub fn evidence(plot: Plot, oddity: Oddity) -> Text {
 pub fn thin_visit(visit: ThinVisit) -> Text {
   "Plot {visit.plot} has values for only {visit.trees.with_noun("tree", "trees")} at its visit of "
     + "{long_date(visit.date)}, starting on line {visit.line}. Is that date mistyped?"
+}
+
+// Returns none unless some of the plot's lines cost it its area.
+pub fn area_warning(plot: Plot) -> Text? {
+  faulty = faulty_areas(plot.areas)
+  if faulty.is_empty() { return none }
+  "Plot {plot.name} has no area, since its lines have to agree on a number from 20 to 10000 m²: "
+    + "{by_line(faulty)}."
 }
 
 // As in: “50” on lines 2 to 6, 9; “55” on line 7. The cells have to be in the order of their lines.

@@ -9,7 +9,7 @@ expect [signed(1.26), signed(-0.04), signed(-2.0)] == ["+1.3", "0.0", "−2.0"]
 
 test "the first explanations find every mistake that was planted in the sample" {
   var story = List<Text>()
-  for written in plots_of(paste.read(sample.text).records) {
+  for written in plots_of(paste.read(sample.text)) {
     var verdicts = List<Verdict>()
     loop {
       review = Review(written, verdicts)

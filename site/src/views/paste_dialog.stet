@@ -56,7 +56,7 @@ pub view PasteDialog(edit draft: Text, on.load, on.close) {
       </uploads.DropZone>
       <div class="findings" role="status">
         if @is_ready {
-          <Summary pasted={@pasted} plots={plots_of(@pasted.records)}/>
+          <Summary pasted={@pasted} plots={plots_of(@pasted)}/>
         }
         <Problems pasted={@pasted}/>
       </div>
@@ -86,7 +86,11 @@ view Instructions() {
     " and "
     <b>"DBH"</b>
     ". Portuguese headings, CAP and decimal commas work too. Write “dead” or “morta” for a dead tree. "
-    "Nothing leaves this browser."
+    "For volumes, add "
+    <b>"height"</b>
+    " in m, with its date if each visit has a column, and "
+    <b>"plot area"</b>
+    " in m². Nothing leaves this browser."
   </p>
 }
 
@@ -123,6 +127,9 @@ view Summary(pasted: Paste, plots: List<Plot>) {
       "These heights have neither a size nor a dead mark beside them, so they aren’t read: "
       "{wording.by_line(pasted.stray_heights)}."
     </p>
+  }
+  for warning in plots.filter_map(wording.area_warning) {
+    <p class="warning">{warning}</p>
   }
   for visit in plots.flat_map(thin_visits) key (visit.plot, visit.date) {
     <p class="warning">{wording.thin_visit(visit)}</p>

@@ -195,3 +195,12 @@ test "heights that aren't used or aren't read are listed by line" {
   ]
   expect not tab.is_disabled("Check these visits")
 }
+
+test "the lines that cost a plot its area are named, and the paste is still accepted" {
+  tab = start_pasting("plot,plot area,tree,2024\nA,50,1,9\nA,55,2,9\nB,60,1,9\nC,60,1,9\nC,6,2,9")
+  expect tab.texts(css(".findings .warning")) == [
+    "Plot A has no area, since its lines have to agree on a number from 20 to 10000 m²: “50” on line 2; “55” on line 3.",
+    "Plot C has no area, since its lines have to agree on a number from 20 to 10000 m²: “6” on line 6.",
+  ]
+  expect not tab.is_disabled("Check these visits")
+}
