@@ -1,8 +1,10 @@
 import time { Date }
 import ./inventory { plots_in }
+import ./oddity { Oddity }
 import ./paste
 import ./plot { Plot, Tree, Visit }
 import ./reading { Measurement, Reading }
+import ./review { Decision, Review, Verdict }
 import ./sheet { Sheet }
 
 // Builds a plot that's visited yearly from 2021. Each text has one visit's values in the order of
@@ -31,6 +33,15 @@ pub fn plot_of(visits: [Str], row_size: Size = 100) -> Plot {
 }
 
 pub fn pasted(text: Str) -> Plot { plots_in(paste.read(text))[0] }
+
+// Each decision comes after the tree that it's about.
+pub fn decided(plot: Plot, decisions: [(Size, Decision)]) -> Review {
+  Review(plot, decisions.map(((tree, decision)) => Verdict {
+    plot: plot.name,
+    oddity: Oddity { tree, visit: 0, reading: none, sign: :out_of_scale },
+    decision,
+  }))
+}
 
 pub fn measured(tree: Size, text: Str) -> Measurement {
   Measurement {

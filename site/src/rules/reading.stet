@@ -1,6 +1,6 @@
 // What a crew can write down about a tree, and the ways in which that can be corrected.
 import json { Json }
-import ./cells { read_reading }
+import ./cells { read_height, read_reading }
 
 pub const pi = 3.141592653589793
 
@@ -126,6 +126,12 @@ pub fn Entry.reading(self) -> Reading? {
     :set_aside => none
     :remeasured(reading) => reading
   }
+}
+
+// The pasted height in meters, if it can be used.
+pub fn Entry.height(self) -> F64? {
+  if @is_remeasured() or @reading() is not some(:alive(_)) { return none }
+  read_height(try @original?.height)
 }
 
 pub fn Entry.is_girth(self) -> Bool { @original?.is_girth == true }
