@@ -22,6 +22,14 @@ pub fn open_with(text: Str, browser: Str = "tab") -> BrowserTab {
   tab
 }
 
+// A slash between spaces ends a line.
+pub fn with_heights(lines: Str) -> Text {
+  "plot area,tree,DBH 2024,Ht 2024,DBH 2025,Ht 2025 / {lines}".replace(" / ", "\n")
+}
+
+pub const swapped_tags = "50,1,10,15,18,24 / 50,2,16,21,12,18 / 50,3,12,17,14,20 / 50,4,14,19,16,22"
+pub const lost_decimal = "50,1,10,15,12,18 / 50,2,16,21,18,24 / 50,3,12,17,14,20 / 50,4,14,19,160,22"
+
 pub fn paste_again(tab: BrowserTab, text: Str) {
   tab.click("Paste visits")
   tab.type("Visits", text)

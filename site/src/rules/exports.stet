@@ -1,9 +1,11 @@
 // The files that a forester takes away.
 import csv
+import ./cells
 import ./errands { Errand, errands_in }
 import ./growth
 import ./records { CleanRecord, clean_records }
 import ./review { Review }
+import ./stems { FormFactor }
 
 type Row = List<Text>
 
@@ -16,11 +18,17 @@ table Style | separator: csv.Separator | decimal_mark: Str {
 
 fn style_of(reviews: [Review]) -> Style {
   has_decimal_comma = reviews.any(review => {
-    review.written.visits.any(visit => visit.sheet.originals.any(it => it.in_full().has(',')))
+    review.written.areas.any(area => is_decimal_comma(area.text))
+      or review.written.visits.any(visit => {
+        visit.sheet.originals.any(it => it.in_full().has(',') or is_decimal_comma(it.height))
+      })
   })
 
   if has_decimal_comma { :brazilian } else { :english }
 }
+
+// A height or an area may be any text, so its comma only counts in a number.
+fn is_decimal_comma(cell: Str) -> Bool { cell.has(',') and cells.read_decimal(cell) is not none }
 
 fn Style.number(self, digits: Str) -> Text { digits.replace(".", @decimal_mark) }
 
@@ -65,21 +73,26 @@ fn file_of(style: Style, headings: Row, body: [Row]) -> Text {
 
 const record_headings: Row = [
   "plot", "row", "tree", "date", "dbh_cm", "original", "pasted_line", "change", "standing",
+  "pasted_height", "height_m", "height_estimated", "volume_m3",
 ]
 
-pub fn records_csv(reviews: [Review]) -> Text {
+pub fn records_csv(reviews: [Review], form_factor: FormFactor) -> Text {
   spec written = style_of(reviews)
   claim is_file_of(
     result,
     written,
-    [record_headings] + reviews.flat_map(clean_records).map(record => record_row(record, written)),
+    [record_headings] + reviews
+      .flat_map(review => clean_records(review, form_factor))
+      .map(record => record_row(record, written)),
   )
 
   style = style_of(reviews)
   file_of(
     style,
     record_headings,
-    reviews.flat_map(clean_records).map(record => record_row(record, style)),
+    reviews
+      .flat_map(review => clean_records(review, form_factor))
+      .map(record => record_row(record, style)),
   )
 }
 
@@ -105,6 +118,10 @@ fn record_row(record: CleanRecord, style: Style) -> Row {
     record.lines,
     record.change,
     record.standing,
+    record.pasted_height,
+    style.number(record.height),
+    record.estimated,
+    style.number(record.volume),
   ]
 }
 

@@ -228,7 +228,7 @@ test "the downloads agree with a plain model, whatever is pasted and decided" (
 
   reviews = plots_in(paste.read(paste_of(lines, style, seed))).map(plot => Review(plot, verdicts))
   is_brazilian = style is :brazilian and lines.any(it => it.tenths > 0)
-  records = body_of(records_csv(reviews), is_brazilian)
+  records = body_of(records_csv(reviews, 0.45), is_brazilian)
   expect records.map(row => row[..7].list() + ["{row[8] == "Awaiting remeasurement"}"])
     == models.flat_map(model => model.records(lines))
 

@@ -1,6 +1,6 @@
 // A permanent plot: where its trees stand, and what each visit found.
 import time { Date }
-import ./cells { Cell }
+import ./cells { Cell, says_no_height }
 import ./reading { Entry, Reading }
 import ./sheet { Sheet }
 
@@ -33,6 +33,11 @@ pub fn Plot.cm(self, tree: Size, visit: Size) -> F64? { (try @reading(tree, visi
 
 pub fn Plot.history(self, tree: Size) -> History {
   @visits.map(visit => visit.sheet.entries[tree].reading())
+}
+
+// Whether any height was pasted for it, even one that can't be used.
+pub fn Plot.has_heights(self) -> Bool {
+  @visits.any(visit => visit.sheet.originals.any(original => not says_no_height(original.height)))
 }
 
 // The claims about growth and the field list count on this to miss no tree.

@@ -5,11 +5,13 @@ import ./plot { Plot }
 import ./reading { Entry, Measurement }
 import ./review { Review }
 import ./sheet { Sheet }
+import ./stems { FormFactor, Stem, stems_at }
 import ./wording
 
-// `diameter` is a number, "dead" or blank. `original` and `lines` tell of everything that was
-// pasted for this tree and visit, wherever it has gone since. `tree_index` and `visit_index`
-// are the places of those in the plot.
+// `diameter` is a number, "dead" or blank. `original`, `lines` and `pasted_height` tell of
+// everything that was pasted for this tree and visit, wherever it has gone since. `tree_index` and
+// `visit_index` are the places of those in the plot. `estimated` is "yes" or "no", or is blank
+// along with `height` and `volume`.
 pub data CleanRecord {
   tree_index: Size,
   visit_index: Size,
@@ -24,6 +26,10 @@ pub data CleanRecord {
   is_changed: Bool,
   change: Text,
   standing: Text,
+  pasted_height: Text,
+  height: Text,
+  estimated: Text,
+  volume: Text,
 }
 
 pub CleanRecord is fields.Fields
@@ -53,7 +59,7 @@ spec fn CleanRecord.is_true_to(self, review: Review) -> Bool {
         and review.cleaned.entry(tree, visit) == Entry { original: originals[0] }))
 }
 
-pub fn clean_records(review: Review) -> List<CleanRecord> {
+pub fn clean_records(review: Review, form_factor: FormFactor) -> List<CleanRecord> {
   claim every record in result { record.is_true_to(review) }
 
   // No tree has two records for one visit.
@@ -71,6 +77,7 @@ pub fn clean_records(review: Review) -> List<CleanRecord> {
   plot = review.cleaned
   queued = Set.of(review.queue().map(oddity => oddity.tree))
   pasted = plot.visits.map(visit => originals_by_tree(visit.sheet))
+  stems = List.filled_by(plot.visits.size, visit => stems_at(plot, review, visit))
   var records = List<CleanRecord>()
   for tree in 0..plot.trees.size {
     invariant are_records_before(records, review, tree, 0)
@@ -80,7 +87,8 @@ pub fn clean_records(review: Review) -> List<CleanRecord> {
 
       originals = pasted[visit].get(tree) else []
       if originals.is_empty() and plot.entry(tree, visit).is_blank() { continue }
-      records.push(record_for(review, tree, visit, originals, queued.has(tree)))
+      stem = stems[visit][tree]
+      records.push(record_for(review, tree, visit, originals, queued.has(tree), stem, form_factor))
     }
   }
 
@@ -123,6 +131,8 @@ fn record_for(
   visit: Size,
   originals: [Measurement],
   is_queued: Bool,
+  stem: Stem?,
+  form_factor: FormFactor,
 ) -> CleanRecord {
   proved require tree < review.written.trees.size and visit < review.written.visits.size
   proved require originals == written_for(review.written, tree, visit)
@@ -146,7 +156,21 @@ fn record_for(
     is_changed: not notes.is_empty(),
     change: notes.join(". "),
     standing: standing(review.is_awaiting(tree), is_queued),
+    pasted_height: pasted_heights(originals),
+    height: stem?.height?.to_fixed(2) else "",
+    estimated: estimated(stem?.height is not none, stem?.is_estimated == true),
+    volume: stem?.volume(form_factor)?.to_fixed(4) else "",
   }
+}
+
+fn pasted_heights(originals: [Measurement]) -> Text {
+  originals.map(original => original.height).filter(height => height != "").join(" and ")
+}
+
+table estimated(has_height: Bool, is_estimated: Bool) -> Str {
+  false | _ => ""
+  _ | true => "yes"
+  _ | _ => "no"
 }
 
 table standing(is_awaiting: Bool, is_queued: Bool) -> Str {

@@ -25,7 +25,7 @@ test "after any verdicts, each tree has at most one record a visit, with its ori
     verdicts.push(Verdict { plot: "A", oddity, decision: decisions[how % decisions.size] })
   }
 
-  records = clean_records(Review(written, verdicts))
+  records = clean_records(Review(written, verdicts), 0.45)
   expect Set.of(records.map(record => (record.tree, record.visit))).size == records.size
   expect records.map(record => record.original).filter(text => text != "").join(" ")
     == "9 16 13 14 11.1 18 11 130 15.1 7 x 11.2 15 and 12 8 10 14.1"
@@ -45,7 +45,7 @@ test "a record says what became of its values" {
   )
   oddity = Review(plot, []).queue()[0]
   review = Review(plot, [Verdict { plot: "1", oddity, decision: :repair(Repair.at(1, change)) }])
-  latest = clean_records(review).filter(record => record.visit == "2025")
+  latest = clean_records(review, 0.45).filter(record => record.visit == "2025")
   expect latest.map(record => "{record.diameter}: {record.change}").join(" | ")
     == [first, second].filter(it => it != "").join(" | ")
 }
@@ -73,7 +73,7 @@ test "every size under a visit's heading is in its own tree's original for that 
     }
   }
 
-  records = clean_records(Review(pasted(rows.join("\n")), []))
+  records = clean_records(Review(pasted(rows.join("\n")), []), 0.45)
   for (tree, year) in [(1, 2024), (1, 2025), (2, 2024), (2, 2025)] {
     expect numbers_in(records, tree, year)
       == Set.of(pasted_sizes.filter(it => (it.0, it.1) == (tree, year)).map(it => it.2))
@@ -83,7 +83,7 @@ test "every size under a visit's heading is in its own tree's original for that 
 test "every size on a line is in its original, whatever the line's status" {
   (cap, dap) = (each("", "-", "0", "47,0"), each("", "NA", "x", "14,960"))
   text = "tree;year;cap;dap;status\n1;2024;41;13;\n1;2025;{cap};{dap};{each("", "ok", "morta")}"
-  expect numbers_in(clean_records(Review(pasted(text), [])), 1, 2025)
+  expect numbers_in(clean_records(Review(pasted(text), []), 0.45), 1, 2025)
     == Set.of([cap, dap].filter(it => it is "0" | "47,0" | "14,960").map(it => Text(it)))
 }
 
@@ -91,6 +91,6 @@ test "a repair works on the diameter, and the girth beside it stays in the origi
   plot = pasted("tree;year;cap;dap\n1;2024;41;13,05\n1;2025;47;149,6")
   repair = Repair.at(1, :undo(0, 0, :ten_times))
   verdict = Verdict { plot: "1", oddity: Review(plot, []).queue()[0], decision: :repair(repair) }
-  record = clean_records(Review(plot, [verdict]))[1]
+  record = clean_records(Review(plot, [verdict]), 0.45)[1]
   expect record.original == "149,6 (CAP 47)" and record.diameter == "14.96"
 }

@@ -79,7 +79,7 @@ test "the planting date isn't taken for a visit's" {
   expect rows_of(tab, ".growth") == ["2024 → 2025 | 2.00 | 2.00 | 34.6 | 1 | 0 | 0 | 0"]
 }
 
-test "areas, heights, years and previous diameters are passed over, in either order" {
+test "years and previous diameters are passed over, and a height isn't the tree, in either order" {
   text = """
     Área da parcela;Parcela;Altura da árvore;Árvore;Ano;Data;DAP anterior;DAP (cm)
     400;A;14;1;2024;10/11/2024;7;10
@@ -88,8 +88,10 @@ test "areas, heights, years and previous diameters are passed over, in either or
   mirrored = text.lines().map(line => line.split(';').list().reversed().join(";")).join("\n")
   tab = open_with(each(text, mirrored[..]))
   tab.click("Records")
-  expect rows_of(tab, ".records")
-    == ["A | 1 | 2024 | 10 | 10.0 |  | Clear", "A | 1 | 2025 | 11 | 11.0 |  | Clear"]
+  expect rows_of(tab, ".records") == [
+    "A | 1 | 2024 | 10 | 10.0 | 14 | 14.00 | no | 0.0495 |  | Clear",
+    "A | 1 | 2025 | 11 | 11.0 | 17 | 17.00 | no | 0.0727 |  | Clear",
+  ]
   tab.click("Growth")
   expect rows_of(tab, ".growth") == ["2024 → 2025 | 2.00 | 2.00 | 33.0 | 1 | 0 | 0 | 0"]
 }
@@ -104,7 +106,7 @@ test "two dates stop the paste until one is renamed" {
   tab.click("Check these visits")
   tab.click("Records")
   tab.click("Download records")
-  expect tab.downloads()[0].text().lines()[1] == "1,1,1,2024-03-19,10.0,10,2,,Clear"
+  expect tab.downloads()[0].text().lines()[1] == "1,1,1,2024-03-19,10.0,10,2,,Clear,,,,"
 }
 
 test "millimeters aren't taken for centimeters" {

@@ -3,19 +3,31 @@ import extra/data_table { DataTable, column }
 import ../desk
 import ../rules/exports
 import ../rules/records { clean_records }
+import ../rules/stems { usual_form_factor }
 import ./download_button { DownloadButton, download }
 
 pub view RecordsTable() {
   var shows_only_changes = false
-  live all = desk.reviews.flat_map(clean_records)
+  live all = desk.reviews.flat_map(review => clean_records(review, usual_form_factor))
   live changed = @all.filter(record => record.is_changed)
   live rows = if @shows_only_changes { @changed } else { @all }
+  live has_heights = desk.plots.any(plot => plot.has_heights())
   live columns = [
     column("plot", "Plot", filter: true),
     column("tree", "Tree"),
     column("visit", "Visit", filter: true),
     column("original", "As written", sortable: false, numeric: true),
     column("diameter", "Diameter, cm", sortable: false, numeric: true),
+    column(
+      "pasted_height",
+      "Height as written",
+      sortable: false,
+      hidden: not @has_heights,
+      numeric: true,
+    ),
+    column("height", "Height, m", sortable: false, hidden: not @has_heights, numeric: true),
+    column("estimated", "Estimated", sortable: false, hidden: not @has_heights),
+    column("volume", "Volume, m³", sortable: false, hidden: not @has_heights, numeric: true),
     column("change", "Change"),
     column("standing", "Standing", filter: true),
   ]
@@ -32,7 +44,10 @@ pub view RecordsTable() {
       </hgroup>
       <DownloadButton
         label="Download records"
-        on.click={download("cleaned-records.csv", exports.records_csv(desk.reviews))}
+        on.click={download(
+          "cleaned-records.csv",
+          exports.records_csv(desk.reviews, usual_form_factor),
+        )}
       />
     </header>
     <div class="panel records">
@@ -50,6 +65,14 @@ pub view RecordsTable() {
           }
         }
       </DataTable>
+      <small class="muted">
+        if @has_heights {
+          "A tree has no height or volume if it’s dead, waiting or without a diameter. "
+          "Nor has one that needs an estimate, if its visit has usable heights for fewer than three different diameters."
+        } else {
+          "These visits have no heights, so the trees have no volumes."
+        }
+      </small>
     </div>
   </section>
 }

@@ -1,6 +1,6 @@
 import csv
 import test_tabs { open_tab }
-import ../helpers { open_with, rows_of, small_plot }
+import ../helpers { open_with, lost_decimal, swapped_tags, with_heights, rows_of, small_plot }
 
 with test_tabs
 
@@ -19,8 +19,8 @@ test "each repair shows in the records and the file, beside its original" {
   tab.click("Download records")
   lines = tab.downloads()[0].text().lines().map(line => Text(line))
   expect lines.size == 25
-  expect lines[2] == "P,1,1,2025-07-01,11.0,16,2,Moved from tree 2,Clear"
-  expect lines[24] == "P,2,8,2026-07-01,dead,dead,9,,Clear"
+  expect lines[2] == "P,1,1,2025-07-01,11.0,16,2,Moved from tree 2,Clear,,,,"
+  expect lines[24] == "P,2,8,2026-07-01,dead,dead,9,,Clear,,,,"
 }
 
 test "a Brazilian paste gives a Brazilian file, which marks the trees that are in doubt" {
@@ -29,8 +29,8 @@ test "a Brazilian paste gives a Brazilian file, which marks the trees that are i
   tab.click("Records")
   tab.click("Download records")
   rows = csv.rows(tab.downloads()[0].text(), ';').map(row => row.join(";"))
-  expect rows.has("Aroeira;3;20;2025-03-17;12,3;12,3;21;;Awaiting remeasurement")
-  expect rows.has("Aroeira;3;21;2025-03-17;19,8;19,8;22;;In the queue")
+  expect rows.has("Aroeira;3;20;2025-03-17;12,3;12,3;21;;Awaiting remeasurement;;;;")
+  expect rows.has("Aroeira;3;21;2025-03-17;19,8;19,8;22;;In the queue;;;;")
 }
 
 test "the file has every plot's records, whichever the table is showing" {
@@ -41,7 +41,7 @@ test "the file has every plot's records, whichever the table is showing" {
   tab.click("Only changes")
   tab.click("Download records")
   expect tab.downloads()[0].text().lines()[1..]
-    == ["A,1,1,2024-07-01,9.0,9,2,,Clear", "B,1,2,2024-07-01,8.0,8,3,,Clear"]
+    == ["A,1,1,2024-07-01,9.0,9,2,,Clear,,,,", "B,1,2,2024-07-01,8.0,8,3,,Clear,,,,"]
 }
 
 test "a girth beside a diameter is in the records and their file, and the diameter counts" {
@@ -68,5 +68,65 @@ test "a decimal comma in a girth alone gives a Brazilian file" {
   tab.click("Records")
   tab.click("Download records")
   expect csv.rows(tab.downloads()[0].text(), ';')[1].join(";")
-    == "1;1;1;2024-07-01;15,0;15 (CAP 47,1);2;;Clear"
+    == "1;1;1;2024-07-01;15,0;15 (CAP 47,1);2;;Clear;;;;"
+}
+
+test "a swap takes the heights along, and Undo puts them back" {
+  tab = open_with(with_heights(swapped_tags))
+  tab.click("Accept this repair")
+  tab.click("Records")
+  expect rows_of(tab, ".records")[..4] == [
+    "1 | 1 | 2024 | 10 | 10.0 | 15 | 15.00 | no | 0.0530 |  | Clear",
+    "1 | 1 | 2025 | 18 | 12.0 | 24 | 18.00 | no | 0.0916 | Moved from tree 2 | Clear",
+    "1 | 2 | 2024 | 16 | 16.0 | 21 | 21.00 | no | 0.1900 |  | Clear",
+    "1 | 2 | 2025 | 12 | 18.0 | 18 | 24.00 | no | 0.2748 | Moved from tree 1 | Clear",
+  ]
+  tab.click("Download records")
+  lines = tab.downloads()[0].text().lines().map(line => Text(line))
+  expect lines[0].ends_with(",standing,pasted_height,height_m,height_estimated,volume_m3")
+  expect lines[2] == "1,1,1,2025-07-01,12.0,18,2,Moved from tree 2,Clear,24,18.00,no,0.0916"
+
+  tab.click("Undo the last verdict")
+  expect rows_of(tab, ".records").filter(row => row.contains("2025"))[..2] == [
+    "1 | 1 | 2025 | 18 | 18.0 | 24 | 24.00 | no | 0.2748 |  | Clear",
+    "1 | 2 | 2025 | 12 | 12.0 | 18 | 18.00 | no | 0.0916 |  | In the queue",
+  ]
+}
+
+test "correcting a diameter's number leaves its height alone" {
+  tab = open_with(with_heights(lost_decimal))
+  tab.click("Accept this repair")
+  tab.click("Records")
+  expect rows_of(tab, ".records")[7]
+    == "1 | 4 | 2025 | 160 | 16.0 | 22 | 22.00 | no | 0.1991 | Misplaced decimal | Clear"
+}
+
+test "a waiting tree has no volume, and once it's remeasured its height is an estimate" {
+  tab = open_with(with_heights(lost_decimal))
+  tab.click("Order remeasurement")
+  tab.click("Records")
+  expect rows_of(tab, ".records")[6..] == [
+    "1 | 4 | 2024 | 14 | 14.0 | 19 |  |  |  |  | Awaiting remeasurement",
+    "1 | 4 | 2025 | 160 | 160.0 | 22 |  |  |  |  | Awaiting remeasurement",
+  ]
+  tab.click("Field list 1")
+  tab.type("New diameter of tree 4 in plot 1", "16")
+  tab.press("enter")
+  tab.click("Records")
+  expect rows_of(tab, ".records")[6..] == [
+    "1 | 4 | 2024 | 14 | 14.0 | 19 | 19.00 | no | 0.1316 |  | Clear",
+    "1 | 4 | 2025 | 160 | 16.0 | 22 | 22.21 | yes | 0.2010 | Remeasured | Clear",
+  ]
+}
+
+test "a comma in a height or an area gives a Brazilian file only if it's a decimal one" {
+  (line, expected) = each(
+    ("50;15,5", "1;1;1;2024-07-01;10,0;10;2;;Clear;15,5;15,50;no;0,0548"),
+    ("50,5;15", "1;1;1;2024-07-01;10,0;10;2;;Clear;15;15,00;no;0,0530"),
+    ("50;15, torta", `1,1,1,2024-07-01,10.0,10,2,,Clear,"15, torta",,,`),
+  )
+  tab = open_with("Árvore;Ano;DAP;Área da parcela;Altura\n1;2024;10;{line}")
+  tab.click("Records")
+  tab.click("Download records")
+  expect tab.downloads()[0].text().lines()[1].replace(`"`, "") == expected.replace(`"`, "")
 }
