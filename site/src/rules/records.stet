@@ -5,7 +5,7 @@ import ./plot { Plot }
 import ./reading { Entry, Measurement }
 import ./review { Review }
 import ./sheet { Sheet }
-import ./stems { FormFactor, Stem, stems_at }
+import ./stems { FormFactor, Stem, counted_at, stems_of }
 import ./wording
 
 // `diameter` is a number, "dead" or blank. `original`, `lines` and `pasted_height` tell of
@@ -77,7 +77,7 @@ pub fn clean_records(review: Review, form_factor: FormFactor) -> List<CleanRecor
   plot = review.cleaned
   queued = Set.of(review.queue().map(oddity => oddity.tree))
   pasted = plot.visits.map(visit => originals_by_tree(visit.sheet))
-  stems = List.filled_by(plot.visits.size, visit => stems_at(plot, review, visit))
+  stems = List.filled_by(plot.visits.size, visit => stems_of(counted_at(plot, review, visit)))
   var records = List<CleanRecord>()
   for tree in 0..plot.trees.size {
     invariant are_records_before(records, review, tree, 0)
@@ -168,9 +168,9 @@ fn pasted_heights(originals: [Measurement]) -> Text {
 }
 
 table estimated(has_height: Bool, is_estimated: Bool) -> Str {
-  false | _ => ""
-  _ | true => "yes"
-  _ | _ => "no"
+  false | _    => ""
+  _     | true => "yes"
+  _     | _    => "no"
 }
 
 table standing(is_awaiting: Bool, is_queued: Bool) -> Str {

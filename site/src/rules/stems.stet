@@ -20,23 +20,24 @@ pub fn Stem.volume(self, form_factor: FormFactor) -> F64? {
   @cross_section() * (try @height) * form_factor
 }
 
-// There's a place for each tree. `plot` is the review's, either as written or cleaned.
-pub fn stems_at(plot: Plot, review: Review, visit: Size) -> List<Stem?> {
+// Each tree's entry, with a blank for one that's waiting. All heights and volumes are worked out
+// from these. `plot` is the review's, either as written or cleaned.
+pub fn counted_at(plot: Plot, review: Review, visit: Size) -> List<Entry> {
   require visit < plot.visits.size
 
-  with_estimates(plot.all_trees().map(tree => {
-    if review.is_awaiting(tree) { none } else { measured(plot.entry(tree, visit)) }
-  }))
+  plot.all_trees().map(tree => if review.is_awaiting(tree) { Entry {} } else { plot.entry(tree, visit) })
+}
+
+// There's a place for each of the entries, which are those of one visit.
+pub fn stems_of(entries: [Entry]) -> List<Stem?> {
+  stems = entries.map(measured)
+  curve = fit(stems.filter_map(stem => stem?.point())) else return stems
+  stems.map(stem => stem.map(it => curve.complete(it)))
 }
 
 fn measured(entry: Entry) -> Stem? {
   :alive(diameter) = try entry.reading() else return none
   Stem { diameter, height: entry.height() }
-}
-
-fn with_estimates(take stems: List<Stem?>) -> List<Stem?> {
-  curve = fit(stems.filter_map(stem => stem?.point())) else return stems
-  stems.map(stem => stem.map(it => curve.complete(it)))
 }
 
 data Point { diameter: Diameter, height: F64 }
