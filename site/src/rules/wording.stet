@@ -2,6 +2,7 @@
 import time { Date }
 import ./area { faulty_areas }
 import ./cells { Cell }
+import ./hectare { PerHectare }
 import ./oddity { Oddity }
 import ./plot { Plot }
 import ./reading { Measurement, Reading, Slip }
@@ -19,6 +20,12 @@ pub fn signed(number: F64, places: Int = 1) -> Text {
   } else {
     "+{digits}"
   }
+}
+
+// One that can't be worked out is blank, and one that rounds to nothing has no minus.
+pub fn figure(number: F64?) -> Text {
+  digits = number?.to_fixed(2) else ""
+  if digits == "-0.00" { "0.00" } else { digits }
 }
 
 pub fn long_date(date: Date) -> Text { "{date.day} {time.month_names[date.month - 1]} {date.year}" }
@@ -74,6 +81,38 @@ pub fn area_warning(plot: Plot) -> Text? {
   "Plot {plot.name} has no area, since its lines have to agree on a number from 20 to 10000 m²: "
     + "{by_line(faulty)}."
 }
+
+table lack(has_area: Bool, has_heights: Bool) -> Str {
+  false | false => "This plot has no area or heights, so it has no volumes or figures per hectare."
+  false | true  => "This plot has no area, so it has no figures per hectare."
+  true  | false => "This plot has no heights, so it has no volumes."
+  true  | true  => ""
+}
+
+pub fn why_blank(plot: Plot, figures: PerHectare) -> List<Text> {
+  has_heights = plot.has_heights()
+  var reasons: List<Text> = [
+    lack(figures.area is not none, has_heights),
+    area_warning(plot) else "",
+  ]
+  need = "An estimate needs usable heights for three different diameters."
+  if has_heights and not figures.short.is_empty() {
+    visits = labels(plot, figures.short)
+    reasons.push(
+      "There are too few heights in {visits} to give a volume, or a change in it. {need}"
+    )
+  }
+
+  as_written = figures.short_as_written.filter(visit => not figures.short.has(visit))
+  if has_heights and not as_written.is_empty() and not figures.intervals.is_empty() {
+    visits = labels(plot, as_written)
+    reasons.push("As written, there are too few heights in {visits} to give a net change. {need}")
+  }
+
+  reasons.filter(reason => reason != "")
+}
+
+fn labels(plot: Plot, visits: [Size]) -> Text { visits.map(it => plot.visits[it].label).join(", ") }
 
 // As in: “50” on lines 2 to 6, 9; “55” on line 7. The cells have to be in the order of their lines.
 pub fn by_line(written: [Cell]) -> Text {

@@ -60,3 +60,5 @@ test "cells are listed by what they say, with runs of lines" {
   expect by_line(written.map(((line, text)) => Cell { line, text }))
     == "“50” on lines 2 to 4, 6; “x” on line 5"
 }
+
+expect [figure(none), figure(-0.004), figure(-0.006)] == ["", "0.00", "-0.01"]

@@ -9,6 +9,7 @@ import ../rules/thin_visits { thin_visits }
 import ../rules/wording
 import ./chart { StandChart, scale_for }
 import ./download_button { DownloadButton, download }
+import ./per_hectare { PerHectareReport }
 
 data Row {
   period: Text,
@@ -46,16 +47,17 @@ pub view GrowthReport() {
       />
     </header>
     if @review is some(review) {
+      for visit in thin_visits(review.written) key visit.date {
+        <p class="alert warning">{wording.thin_visit(visit)}</p>
+      }
+      <QueueWarning count={review.queue().size}/>
       if review.written.visits.size < 2 {
         <p class="empty">"This plot has only one visit, so its growth isn’t known yet."</p>
       } else {
-        for visit in thin_visits(review.written) key visit.date {
-          <p class="alert warning">{wording.thin_visit(visit)}</p>
-        }
-        <QueueWarning count={review.queue().size}/>
         <GrowthTable review={review}/>
         <BeforeAndAfter review={review}/>
       }
+      <PerHectareReport review={review}/>
     }
   </section>
 }

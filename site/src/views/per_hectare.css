@@ -1,0 +1,5 @@
+.per-hectare { display: grid; grid-template-columns: minmax(0, 1fr); gap: 0.9rem }
+header { display: flex; flex-wrap: wrap; align-items: end; gap: 0.5rem }
+h3 { margin: 0; font-family: var(--font-heading); font-size: 1.3rem }
+p { overflow-wrap: anywhere }
+small { display: block; margin-top: 0.6rem }

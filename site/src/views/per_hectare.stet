@@ -1,0 +1,126 @@
+// A plot's trees, basal area and volume per hectare, and the change in that volume.
+import fields
+import extra/data_table { column }
+import ../rules/hectare { Interval, Stock, per_hectare }
+import ../rules/review { Review }
+import ../rules/stems { usual_form_factor }
+import ../rules/wording { figure }
+
+data StockRow { visit: Text, trees: Text, basal_area: Text, volume: Text, awaiting: Int }
+StockRow is fields.Fields
+
+data IntervalRow {
+  period: Text,
+  opening: Text,
+  grown: Text,
+  new: Text,
+  died: Text,
+  missing: Text,
+  closing: Text,
+  written: Text,
+  revised: Text,
+}
+
+IntervalRow is fields.Fields
+
+pub view PerHectareReport(review: Review) {
+  live figures = per_hectare(review, usual_form_factor)
+  live waiting = review.awaiting_count()
+
+  <section class="panel per-hectare">
+    <header>
+      <hgroup>
+        <h3>"Per hectare"</h3>
+        if @figures.area is not none { <p>"The plot’s area is {figure(@figures.area)} m²."</p> }
+      </hgroup>
+    </header>
+    for reason in wording.why_blank(review.written, @figures) {
+      <p class="warning">{reason}</p>
+    }
+    if @waiting > 0 {
+      <p class="warning">
+        "These figures leave out {@waiting.with_noun("waiting tree", "waiting trees")}, so the totals are low."
+      </p>
+    }
+    <StockTable review={review} stocks={@figures.stocks}/>
+    if not @figures.intervals.is_empty() {
+      <IntervalTable review={review} intervals={@figures.intervals}/>
+    }
+  </section>
+}
+
+fn figure_column(field: Str, label: Str) -> data_table.Column {
+  column(field, label, sortable: false, numeric: true)
+}
+
+view StockTable(review: Review, stocks: List<Stock>) {
+  live rows = List.filled_by(stocks.size, visit => StockRow {
+    visit: review.written.visits[visit].label,
+    trees: figure(stocks[visit].trees),
+    basal_area: figure(stocks[visit].basal_area),
+    volume: figure(stocks[visit].volume),
+    awaiting: review.awaiting_count(),
+  })
+
+  live columns = [
+    column("visit", "Visit"),
+    figure_column("trees", "Living trees/ha"),
+    figure_column("basal_area", "Basal area, m²/ha"),
+    figure_column("volume", "Volume, m³/ha"),
+    figure_column("awaiting", "Awaiting crew"),
+  ]
+  live table = data_table.table(@rows, row => row.visit, @columns)
+
+  <div class="stocks">
+    <data_table.Table table={@table} label="Each visit, per hectare"/>
+    if @table.page_count > 1 { <data_table.Footer table={@table}/> }
+  </div>
+}
+
+view IntervalTable(review: Review, intervals: List<Interval>) {
+  live rows = List.filled_by(intervals.size, from => row_for(review, from, intervals[from]))
+  live columns = [
+    column("period", "Volume, m³/ha"),
+    figure_column("opening", "Opening"),
+    figure_column("grown", "Grown"),
+    figure_column("new", "New"),
+    figure_column("died", "Died"),
+    figure_column("missing", "Missing"),
+    figure_column("closing", "Closing"),
+    figure_column("written", "Net as written, /yr"),
+    figure_column("revised", "Net revised, /yr"),
+  ]
+  live table = data_table.table(@rows, row => row.period, @columns)
+
+  <div class="intervals">
+    <data_table.Table table={@table} label="Volume per hectare between visits">
+      view cell(row, field) {
+        if field == "revised" and row.revised != row.written {
+          <ins>{row.revised}</ins>
+        } else {
+          "{@table.cell_text(row, field)}"
+        }
+      }
+    </data_table.Table>
+    if @table.page_count > 1 { <data_table.Footer table={@table}/> }
+    <small class="muted">
+      "Opening + grown + new − died − missing = closing. A new tree has a diameter only at the later visit. "
+      "A missing one has it only at the earlier, and isn’t marked dead at the later."
+    </small>
+  </div>
+}
+
+fn row_for(review: Review, from: Size, interval: Interval) -> IntervalRow {
+  visits = review.written.visits
+  IntervalRow {
+    period: "{visits[from].label} → {visits[from + 1].label}",
+    opening: figure(interval.opening),
+    grown: figure(interval.flows?.grown),
+    new: figure(interval.flows?.new),
+    died: figure(interval.flows?.died),
+    missing: figure(interval.flows?.missing),
+    closing: figure(interval.closing),
+    written: figure(interval.net_as_written),
+    revised: figure(interval.net),
+  }
+}

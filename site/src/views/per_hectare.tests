@@ -1,0 +1,143 @@
+import test_tabs { BrowserTab, css, open_tab }
+import ../helpers { lost_decimal, open_with, rows_of, swapped_tags, with_heights }
+
+with test_tabs
+
+// Pastes the text, and expects these warnings before it's accepted.
+fn open_warned(text: Str, warnings: [Text]) -> BrowserTab {
+  tab = open_tab("/")
+  tab.click("Paste visits")
+  tab.paste("Visits", text.replace(" / ", "\n"))
+  expect tab.texts(css(".findings .warning")) == warnings
+  tab.click("Check these visits")
+  tab
+}
+
+fn growth_in(tab: BrowserTab) -> List<Text> {
+  tab.click("Growth")
+  intervals = if tab.count(css(".intervals")) > 0 { rows_of(tab, ".intervals") } else { [] }
+  tab.texts(css(".per-hectare .warning")) + rows_of(tab, ".stocks") + intervals
+}
+
+const one_death = "50,1,10,15,12,18 / 50,2,16,21,18,24 / 50,3,12,17,14,20 / 50,4,14,19,dead,"
+
+test "each visit has its figures per hectare, and the interval has what lies between" {
+  tab = open_warned(with_heights(one_death), [])
+  expect growth_in(tab) == [
+    "2024 | 800.00 | 10.93 | 92.23 | 0",
+    "2025 | 600.00 | 10.43 | 101.00 | 0",
+    "2024 → 2025 | 92.23 | 35.09 | 0.00 | 26.32 | 0.00 | 101.00 | 8.77 | 8.77",
+  ]
+  expect tab.is_visible("The plot’s area is 50.00 m².")
+}
+
+test "a swap leaves the visit's volume as it was" {
+  tab = open_with(with_heights(swapped_tags))
+  expect growth_in(tab)[1] == "2025 | 800.00 | 14.45 | 140.81 | 0"
+  tab.click("Queue 1")
+  expect tab.has_text(css("main"), "Tags 1 and 2 swapped")
+  tab.click("Accept this repair")
+  expect growth_in(tab)[1] == "2025 | 800.00 | 14.45 | 140.81 | 0"
+}
+
+test "a repair revises the net change" {
+  tab = open_with(with_heights(lost_decimal))
+  tab.click("Accept this repair")
+  expect growth_in(tab)[2]
+    == "2024 → 2025 | 92.23 | 48.58 | 0.00 | 0.00 | 0.00 | 140.81 | 3989.79 | 48.58"
+}
+
+test "a waiting tree is left out and counted, until the crew reports" {
+  tab = open_with(with_heights(lost_decimal))
+  tab.click("Order remeasurement")
+  expect growth_in(tab) == [
+    "These figures leave out 1 waiting tree, so the totals are low.",
+    "2024 | 600.00 | 7.85 | 65.91 | 1",
+    "2025 | 600.00 | 10.43 | 101.00 | 1",
+    "2024 → 2025 | 65.91 | 35.09 | 0.00 | 0.00 | 0.00 | 101.00 | 35.09 | 35.09",
+  ]
+  tab.click("Field list 1")
+  tab.type("New diameter of tree 4 in plot 1", "16")
+  tab.press("enter")
+  expect growth_in(tab)[..2]
+    == ["2024 | 800.00 | 10.93 | 92.23 | 0", "2025 | 800.00 | 14.45 | 141.19 | 0"]
+}
+
+test "a visit with too few heights has no volume, and she's told why" {
+  lines = "50,1,10,15,12,18 / ,2,16,21,18,24 / ,3,12,17,14, / ,4,14,,16, / ,5,20,0,22,"
+  tab = open_warned(with_heights(lines), [])
+  expect growth_in(tab) == [
+    "There are too few heights in 2025 to give a volume, or a change in it. An estimate needs usable heights for three different diameters.",
+    "2024 | 1000.00 | 17.22 | 151.93 | 0",
+    "2025 | 1000.00 | 22.05 |  | 0",
+    "2024 → 2025 | 151.93 |  |  |  |  |  |  | ",
+  ]
+  tab.click("Records")
+  expect rows_of(tab, ".records")[6..9] == [
+    "1 | 4 | 2024 | 14 | 14.0 |  | 19.24 | yes | 0.1333 |  | Clear",
+    "1 | 4 | 2025 | 16 | 16.0 |  |  |  |  |  | Clear",
+    "1 | 5 | 2024 | 20 | 20.0 | 0 | 21.00 | yes | 0.2969 |  | Clear",
+  ]
+}
+
+test "she's told why just the net change as written is blank" {
+  tab = open_with(with_heights("50,1,10,15,12,18 / 50,2,16,21,5,"))
+  tab.click("Order remeasurement")
+  tab.click("Field list 1")
+  tab.type("New diameter of tree 2 in plot 1", "dead")
+  tab.press("enter")
+  shown = growth_in(tab)
+  expect shown[0].starts_with("As written, there are too few heights in 2025 to give a net change.")
+  expect shown[3] == "2024 → 2025 | 48.60 | 7.72 | 0.00 | 38.00 | 0.00 | 18.32 |  | -30.28"
+}
+
+const two_years = "Área da parcela (m²);Árvore;Ano;DAP;Altura (m) / 50;1;2024;10;15 / "
+  + "50;2;2024;16;21 / 50;3;2024;12;17 / 50;1;2026;12;18 / 50;2;2026;18;24 / 50;4;2026;14;20"
+
+test "new and missing trees have their own parts, and the net change is for a year" {
+  expect growth_in(open_warned(two_years, []))[2]
+    == "2024 → 2026 | 65.91 | 24.68 | 27.71 | 0.00 | 17.30 | 101.00 | 17.54 | 17.54"
+}
+
+test "where the lines disagree on the area, the trees have volumes but the plot has no figures" {
+  warning = "Plot 1 has no area, since its lines have to agree on a number from 20 to 10000 m²: “50” on lines 2 to 6; “55” on line 7."
+  tab = open_warned(two_years.replace("50;4", "55;4"), [warning])
+  expect growth_in(tab) == [
+    "This plot has no area, so it has no figures per hectare.",
+    warning,
+    "2024 |  |  |  | 0",
+    "2026 |  |  |  | 0",
+    "2024 → 2026 |  |  |  |  |  |  |  | ",
+  ]
+  tab.click("Records")
+  expect rows_of(tab, ".records")[0]
+    == "1 | 1 | 2024 | 10 | 10.0 | 15 | 15.00 | no | 0.0530 |  | Clear"
+}
+
+test "a plot's only visit has figures, without the heights that can't be used" {
+  text = "Área do talhão;Área da parcela;Árvore;Ano;DAP;Ht;Altura dominante / "
+    + "35;50;1;2024;10;15;21 / 35;50;2;2024;16;21;21 / 35;50;3;2024;12;17;21 / "
+    + "35;50;4;2024;14;190;21 / 35;50;5;2024;;9;21"
+  tab = open_warned(text, [
+    "These columns aren’t used: Área do talhão, Altura dominante.",
+    "These heights aren’t numbers from 1.3 to 70 m, so they’re kept but not used: “190” on line 5.",
+    "These heights have neither a size nor a dead mark beside them, so they aren’t read: “9” on line 6.",
+  ])
+  expect growth_in(tab) == ["2024 | 800.00 | 10.93 | 92.56 | 0"]
+  tab.click("Records")
+  expect rows_of(tab, ".records")[3..]
+    == ["1 | 4 | 2024 | 14 | 14.0 | 190 | 19.24 | yes | 0.1333 |  | Clear"]
+}
+
+test "each plot has its own area and heights" {
+  tab = open_with("plot,plot area,tree,2024,Ht 2024\nA,50,1,10,15\nB,100,1,10,\nC,,1,10,")
+  expect growth_in(tab) == ["2024 | 200.00 | 1.57 | 10.60 | 0"]
+  tab.type("Plot", "Plot B")
+  expect growth_in(tab)
+    == ["This plot has no heights, so it has no volumes.", "2024 | 100.00 | 0.79 |  | 0"]
+  tab.type("Plot", "Plot C")
+  expect growth_in(tab) == [
+    "This plot has no area or heights, so it has no volumes or figures per hectare.",
+    "2024 |  |  |  | 0",
+  ]
+}
