@@ -1,5 +1,5 @@
-// The page's state. Only the pasted text and the verdicts are saved, and the rest follows from
-// them.
+// The page's state. Only the pasted text, the verdicts and the form factor are saved, and the rest
+// follows from them.
 import json { Json }
 import storage
 import ./rules/carry_over { carried_over }
@@ -10,11 +10,18 @@ import ./rules/plot { Plot }
 import ./rules/reopen { Reopened, judged_plots, reopen }
 import ./rules/review { Review, Verdict, can_withdraw }
 import ./rules/sample
+import ./rules/stems { FormFactor, usual_form_factor }
 
 // This goes up whenever the same text and verdicts could come to mean something else.
 const this_edition = 4
 
-data Saved { text: Text, verdicts: List<Verdict> = [], edition: Int = 1 }
+data Saved {
+  text: Text,
+  verdicts: List<Verdict> = [],
+  edition: Int = 1,
+  form_factor: FormFactor = usual_form_factor,
+}
+
 Saved is Json
 
 fn Saved.made_by(self) -> Edition {
@@ -44,6 +51,7 @@ live saved = storage.slot(
 )
 
 pub live text = @saved.value.text
+pub live form_factor = @saved.value.form_factor
 
 pub live is_unreadable = @saved.is_unreadable
 pub live is_unsaved = @saved.has_failed
@@ -83,16 +91,19 @@ pub fn step(by: Int) {
 
 pub fn plot_index(verdict: Verdict) -> Size? { @plots.find_where(plot => verdict.fits(plot)) }
 
-// Every change is saved by this. A frozen tab misses what others save, and what she decided there
-// may not hold for the newer work. So then it only catches up, and returns false.
+// Every paste and verdict is saved by this. A frozen tab misses what others save, and what she
+// decided there may not hold for the newer work. So then it only catches up, and returns false.
 fn save(pasted: Str, given: [Verdict]) -> Bool {
   shown = copy @saved.value
   @saved.change(newest => {
     if newest != shown { return false }
-    newest = Saved { text: pasted, verdicts: given, edition: this_edition }
+    newest = Saved { ..newest, text: pasted, verdicts: given, edition: this_edition }
     true
   })
 }
+
+// This suits any work, so it goes into the newest, and leaves older work to be reopened as it was.
+pub fn set_form_factor(chosen: FormFactor) { @saved.change(newest => newest.form_factor = chosen) }
 
 pub fn give(verdict: Verdict) -> Bool {
   if not save(@text, @verdicts + [verdict]) { return false }

@@ -1,6 +1,6 @@
 import json
 import test_tabs { BrowserTab, css, open_tab }
-import ./helpers { open_with, paste_again, rows_of, small_plot }
+import ./helpers { open_with, paste_again, rows_of, small_plot, swapped_tags, with_heights }
 
 with test_tabs
 
@@ -206,6 +206,51 @@ test "an older figure stays where it is, and goes back there if she retypes it" 
   expect tab.is_visible("1 July 2025")
 }
 
+test "adding or correcting heights and areas costs no verdict" {
+  tab = open_with("tree,DBH 2024,DBH 2025\n1,10,18\n2,16,12\n3,12,14\n4,14,16")
+  tab.click("Accept this repair")
+  tab.click("Growth")
+  expect tab.has_text(css(".per-hectare"), "This plot has no area or heights")
+  for lines in [swapped_tags.replace("50,", "60,").replace(",24", ",240"), swapped_tags] {
+    tab.click("Paste visits")
+    tab.type("Visits", with_heights(lines))
+    expect tab.is_visible("1 verdict will be kept.") and tab.count(css(".findings .danger")) == 0
+    tab.click("Check these visits")
+  }
+
+  tab.click("Records")
+  expect rows_of(tab, ".records")[1].starts_with("1 | 1 | 2025 | 18 | 12.0 | 24 | 18.00 | no")
+}
+
+test "older work that had heights and areas all along opens with them, and with its swap" {
+  swap = `{"repair":{"change":{"swap":[0,1]},"first_visit":1,"last_visit":1}}`
+  pasted = with_heights(swapped_tags)
+
+  // The first edition took “plot area” for the plot, unless a column of plots came before it.
+  (edition, written) = each((1, "plot," + pasted.replace("\n", "\n1,")), (2, pasted), (3, pasted))
+  tab = open_saved(written, [verdict_in("1", decision: swap)], edition: edition)
+  expect tab.is_visible("Verdicts 1") and tab.count(css(".alert")) == 0
+  tab.click("Records")
+  expect rows_of(tab, ".records")[1].starts_with("1 | 1 | 2025 | 18 | 12.0 | 24 | 18.00 | no")
+  tab.click("Growth")
+  expect rows_of(tab, ".stocks")[1] == "2025 | 800.00 | 14.45 | 140.81 | 0"
+}
+
+fn type_form_factor(tab: BrowserTab) {
+  tab.click("Growth")
+  tab.type("Form factor", "0.5")
+  tab.press("enter")
+}
+
+test "setting the form factor doesn't pass older verdicts off as new ones" {
+  tab = open_saved(retagged, [verdict_in("B"), verdict_in("A")])
+  type_form_factor(tab)
+  tab.reload()
+  expect tab.has_text(css(".reopened"), "1 verdict couldn’t be kept.")
+    and tab.is_visible("Verdicts 1")
+  expect work_in(tab).form_factor == 0.5
+}
+
 test "new work isn't taken for older work" {
   tab = open_with(retagged)
   for _ in 0..2 { tab.press("r") }
@@ -244,6 +289,14 @@ test "a paste doesn't lose another tab's verdict before she's been warned" {
   expect tab.is_visible("1 verdict will be lost, in plots that have changed or gone.")
   tab.click("Check these visits")
   expect tab.is_visible("Nothing in these visits looks implausible.")
+}
+
+test "setting the form factor doesn't lose another tab's verdict" {
+  (tab, other) = (open_with(small_plot), open_with(small_plot, browser: "other"))
+  other.click("Accept this repair")
+  save_unheard(tab, other)
+  type_form_factor(tab)
+  expect work_in(tab) == Saved { ..work_in(other), form_factor: 0.5 }
 }
 
 test "text that she only looked at isn't offered again once another tab has added to it" {

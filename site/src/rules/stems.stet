@@ -8,6 +8,11 @@ pub type FormFactor = F64 where 0.3 <= it <= 0.7
 
 pub const usual_form_factor: FormFactor = 0.45
 
+// It has two decimals, unless she gave more.
+pub fn form_factor_label(form_factor: FormFactor) -> Text {
+  if form_factor.round_to(2) == form_factor { form_factor.to_fixed(2) } else { "{form_factor}" }
+}
+
 // A living tree that isn't waiting, at one visit. `height` is in meters, and is none if it needs an
 // estimate that can't be made.
 pub data Stem { diameter: Diameter, height: F64?, is_estimated: Bool = false }

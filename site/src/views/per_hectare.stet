@@ -1,9 +1,11 @@
 // A plot's trees, basal area and volume per hectare, and the change in that volume.
 import fields
 import extra/data_table { column }
+import ../desk
+import ../rules/cells
 import ../rules/hectare { Interval, Stock, per_hectare }
 import ../rules/review { Review }
-import ../rules/stems { usual_form_factor }
+import ../rules/stems { FormFactor, form_factor_label }
 import ../rules/wording { figure }
 
 data StockRow { visit: Text, trees: Text, basal_area: Text, volume: Text, awaiting: Int }
@@ -24,7 +26,7 @@ data IntervalRow {
 IntervalRow is fields.Fields
 
 pub view PerHectareReport(review: Review) {
-  live figures = per_hectare(review, usual_form_factor)
+  live figures = per_hectare(review, desk.form_factor)
   live waiting = review.awaiting_count()
 
   <section class="panel per-hectare">
@@ -33,6 +35,7 @@ pub view PerHectareReport(review: Review) {
         <h3>"Per hectare"</h3>
         if @figures.area is not none { <p>"The plot’s area is {figure(@figures.area)} m²."</p> }
       </hgroup>
+      <FormFactorField/>
     </header>
     for reason in wording.why_blank(review.written, @figures) {
       <p class="warning">{reason}</p>
@@ -47,6 +50,36 @@ pub view PerHectareReport(review: Review) {
       <IntervalTable review={review} intervals={@figures.intervals}/>
     }
   </section>
+}
+
+view FormFactorField() {
+  var refused: Text? = none
+  live label = form_factor_label(desk.form_factor)
+
+  fn set(typed: Str) {
+    number = cells.read_decimal(typed.trim())
+    if number is some(it) and FormFactor.of(it) is some(chosen) {
+      desk.set_form_factor(chosen)
+      @refused = none
+    } else {
+      @refused = Text(typed)
+    }
+  }
+
+  <label>
+    "Form factor"
+    <input
+      inputmode="decimal"
+      aria-invalid={@refused is not none}
+      value={@refused else @label}
+      on.change={set(value)}
+    />
+  </label>
+  if @refused is not none {
+    <p class="danger" role="alert">
+      "The form factor has to be a number from 0.30 to 0.70, so it’s still {@label}."
+    </p>
+  }
 }
 
 fn figure_column(field: Str, label: Str) -> data_table.Column {

@@ -1,5 +1,5 @@
 import test_tabs { BrowserTab, css, open_tab }
-import ../helpers { lost_decimal, open_with, rows_of, swapped_tags, with_heights }
+import ../helpers { lost_decimal, open_with, paste_again, rows_of, swapped_tags, with_heights }
 
 with test_tabs
 
@@ -140,4 +140,41 @@ test "each plot has its own area and heights" {
     "This plot has no area or heights, so it has no volumes or figures per hectare.",
     "2024 |  |  |  | 0",
   ]
+}
+
+fn set_form_factor(tab: BrowserTab, typed: Str) {
+  tab.click("Growth")
+  tab.type("Form factor", typed)
+  tab.press("enter")
+}
+
+test "the form factor scales every volume, and outlasts a reload, a verdict and a paste" {
+  tab = open_with(with_heights(lost_decimal))
+  set_form_factor(tab, each("0.5", " 0,50"))
+  tab.click("Queue 1")
+  tab.click("Accept this repair")
+  paste_again(tab, with_heights(one_death))
+  tab.reload()
+  expect growth_in(tab)[..2]
+    == ["2024 | 800.00 | 10.93 | 102.48 | 0", "2025 | 600.00 | 10.43 | 112.22 | 0"]
+  expect tab.value("Form factor") == "0.50"
+  tab.click("Records")
+  expect rows_of(tab, ".records")[0].contains("| 0.0589 |")
+  tab.click("Download records")
+  expect tab.downloads()[0].text().lines()[1].ends_with(",0.0589")
+}
+
+test "a form factor is taken just if it's from 0.30 to 0.70, and otherwise she's told why" {
+  tab = open_with(with_heights(one_death))
+  why = "The form factor has to be a number from 0.30 to 0.70, so it’s still 0.45."
+  for typed in ["5", "0.299", "0.701", "", "half"] {
+    set_form_factor(tab, typed)
+    expect tab.is_visible(why) and growth_in(tab)[0] == "2024 | 800.00 | 10.93 | 92.23 | 0"
+  }
+
+  for (typed, volume) in [("0.30", "61.49"), ("0.70", "143.47"), ("0.475", "97.35")] {
+    set_form_factor(tab, typed)
+    expect tab.count(css(".per-hectare .danger")) == 0 and tab.value("Form factor") == typed
+    expect growth_in(tab)[0] == "2024 | 800.00 | 10.93 | {volume} | 0"
+  }
 }

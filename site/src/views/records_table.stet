@@ -3,12 +3,11 @@ import extra/data_table { DataTable, column }
 import ../desk
 import ../rules/exports
 import ../rules/records { clean_records }
-import ../rules/stems { usual_form_factor }
 import ./download_button { DownloadButton, download }
 
 pub view RecordsTable() {
   var shows_only_changes = false
-  live all = desk.reviews.flat_map(review => clean_records(review, usual_form_factor))
+  live all = desk.reviews.flat_map(review => clean_records(review, desk.form_factor))
   live changed = @all.filter(record => record.is_changed)
   live rows = if @shows_only_changes { @changed } else { @all }
   live has_heights = desk.plots.any(plot => plot.has_heights())
@@ -46,7 +45,7 @@ pub view RecordsTable() {
         label="Download records"
         on.click={download(
           "cleaned-records.csv",
-          exports.records_csv(desk.reviews, usual_form_factor),
+          exports.records_csv(desk.reviews, desk.form_factor),
         )}
       />
     </header>
