@@ -3,9 +3,11 @@ import csv
 import ./cells
 import ./errands { Errand, errands_in }
 import ./growth
+import ./hectare { PerHectare, per_hectare }
 import ./records { CleanRecord, clean_records }
 import ./review { Review }
-import ./stems { FormFactor }
+import ./stems { FormFactor, form_factor_label }
+import ./wording
 
 type Row = List<Text>
 
@@ -33,6 +35,8 @@ fn is_decimal_comma(cell: Str) -> Bool { cell.has(',') and cells.read_decimal(ce
 fn Style.number(self, digits: Str) -> Text { digits.replace(".", @decimal_mark) }
 
 fn Style.rate(self, rate: F64?) -> Text { @number(rate?.to_fixed(2) else "") }
+
+fn Style.figure(self, figure: F64?) -> Text { @number(wording.figure(figure)) }
 
 // Excel needs this to read accents.
 const byte_order_mark = "\u{feff}"
@@ -184,6 +188,50 @@ fn growth_rows(review: Review, style: Style) -> List<Row> {
   }
 
   rows
+}
+
+// From `previous_date` on, a line is about the interval that ends at its visit.
+const hectare_headings: Row = [
+  "plot", "area_m2", "form_factor", "date", "trees_per_ha", "basal_area_m2_per_ha",
+  "volume_m3_per_ha", "awaiting_remeasurement", "previous_date", "opening_m3_per_ha",
+  "grown_m3_per_ha", "new_m3_per_ha", "died_m3_per_ha", "missing_m3_per_ha", "closing_m3_per_ha",
+  "net_as_written_m3_per_ha_year", "net_revised_m3_per_ha_year",
+]
+
+pub fn per_hectare_csv(reviews: [Review], form_factor: FormFactor) -> Text {
+  style = style_of(reviews)
+  file_of(style, hectare_headings, reviews.flat_map(review => hectare_rows(review, form_factor, style)))
+}
+
+fn hectare_rows(review: Review, form_factor: FormFactor, style: Style) -> List<Row> {
+  figures = per_hectare(review, form_factor)
+  List.filled_by(review.written.visits.size, visit => hectare_row(review, visit, figures, form_factor, style))
+}
+
+fn hectare_row(review: Review, visit: Size, figures: PerHectare, form_factor: FormFactor, style: Style) -> Row {
+  claim result.size == hectare_headings.size
+
+  (plot, stock) = (review.written, figures.stocks[visit])
+  interval = if visit > 0 { some(figures.intervals[visit - 1]) } else { none }
+  [
+    plot.name,
+    style.figure(figures.area),
+    style.number(form_factor_label(form_factor)),
+    "{plot.visits[visit].date}",
+    style.figure(stock.trees),
+    style.figure(stock.basal_area),
+    style.figure(stock.volume),
+    "{review.awaiting_count()}",
+    if visit > 0 { "{plot.visits[visit - 1].date}" } else { "" },
+    style.figure(interval?.opening),
+    style.figure(interval?.flows?.grown),
+    style.figure(interval?.flows?.new),
+    style.figure(interval?.flows?.died),
+    style.figure(interval?.flows?.missing),
+    style.figure(interval?.closing),
+    style.figure(interval?.net_as_written),
+    style.figure(interval?.net),
+  ]
 }
 
 // The last column is for the crew to fill in.

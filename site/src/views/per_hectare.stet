@@ -3,10 +3,12 @@ import fields
 import extra/data_table { column }
 import ../desk
 import ../rules/cells
+import ../rules/exports
 import ../rules/hectare { Interval, Stock, per_hectare }
 import ../rules/review { Review }
 import ../rules/stems { FormFactor, form_factor_label }
 import ../rules/wording { figure }
+import ./download_button { DownloadButton, download }
 
 data StockRow { visit: Text, trees: Text, basal_area: Text, volume: Text, awaiting: Int }
 StockRow is fields.Fields
@@ -36,6 +38,13 @@ pub view PerHectareReport(review: Review) {
         if @figures.area is not none { <p>"The plot’s area is {figure(@figures.area)} m²."</p> }
       </hgroup>
       <FormFactorField/>
+      <DownloadButton
+        label="Download every plot per hectare"
+        on.click={download(
+          "per-hectare.csv",
+          exports.per_hectare_csv(desk.reviews, desk.form_factor),
+        )}
+      />
     </header>
     for reason in wording.why_blank(review.written, @figures) {
       <p class="warning">{reason}</p>

@@ -1,3 +1,4 @@
+import csv
 import test_tabs { BrowserTab, css, open_tab }
 import ../helpers { lost_decimal, open_with, paste_again, rows_of, swapped_tags, with_heights }
 
@@ -177,4 +178,23 @@ test "a form factor is taken just if it's from 0.30 to 0.70, and otherwise she's
     expect tab.count(css(".per-hectare .danger")) == 0 and tab.value("Form factor") == typed
     expect growth_in(tab)[0] == "2024 | 800.00 | 10.93 | {volume} | 0"
   }
+}
+
+test "the download has each visit of every plot, with its area and the form factor" {
+  tab = open_with("""
+    Parcela;Área da parcela;Árvore;2024;Ht 2024;2026;Ht 2026
+    A;50;1;10;15;12;18
+    A;;2;16;21;morta;
+    A;;3;12;17;;
+    A;;4;;;14;20
+    B;;1;9,5;12;;
+    """)
+  set_form_factor(tab, "0.5")
+  tab.click("Download every plot per hectare")
+  expect csv.rows(tab.downloads()[0].text(), ';').map(row => row.join(";")) == [
+    "plot;area_m2;form_factor;date;trees_per_ha;basal_area_m2_per_ha;volume_m3_per_ha;awaiting_remeasurement;previous_date;opening_m3_per_ha;grown_m3_per_ha;new_m3_per_ha;died_m3_per_ha;missing_m3_per_ha;closing_m3_per_ha;net_as_written_m3_per_ha_year;net_revised_m3_per_ha_year",
+    "A;50,00;0,50;2024-07-01;600,00;7,85;73,23;0;;;;;;;;;",
+    "A;50,00;0,50;2026-07-01;400,00;5,34;51,15;0;2024-07-01;73,23;8,58;30,79;42,22;19,23;51,15;-11,04;-11,04",
+    "B;;0,50;2024-07-01;;;;0;;;;;;;;;",
+  ]
 }
