@@ -200,15 +200,28 @@ const hectare_headings: Row = [
 
 pub fn per_hectare_csv(reviews: [Review], form_factor: FormFactor) -> Text {
   style = style_of(reviews)
-  file_of(style, hectare_headings, reviews.flat_map(review => hectare_rows(review, form_factor, style)))
+  file_of(
+    style,
+    hectare_headings,
+    reviews.flat_map(review => hectare_rows(review, form_factor, style)),
+  )
 }
 
 fn hectare_rows(review: Review, form_factor: FormFactor, style: Style) -> List<Row> {
   figures = per_hectare(review, form_factor)
-  List.filled_by(review.written.visits.size, visit => hectare_row(review, visit, figures, form_factor, style))
+  List.filled_by(
+    review.written.visits.size,
+    visit => hectare_row(review, visit, figures, form_factor, style),
+  )
 }
 
-fn hectare_row(review: Review, visit: Size, figures: PerHectare, form_factor: FormFactor, style: Style) -> Row {
+fn hectare_row(
+  review: Review,
+  visit: Size,
+  figures: PerHectare,
+  form_factor: FormFactor,
+  style: Style,
+) -> Row {
   claim result.size == hectare_headings.size
 
   (plot, stock) = (review.written, figures.stocks[visit])
