@@ -55,7 +55,7 @@ pub live form_factor = @saved.value.form_factor
 
 pub live is_unreadable = @saved.is_unreadable
 pub live is_unsaved = @saved.has_failed
-pub live is_sample = @text == sample.text
+pub live is_sample = @text == sample.text or @text == sample.earlier_text
 pub live reopened = @saved.value.reopened()
 pub live verdicts = @reopened?.kept else @saved.value.verdicts
 pub live plots = read_plots(@text)

@@ -251,6 +251,12 @@ test "setting the form factor doesn't pass older verdicts off as new ones" {
   expect work_in(tab).form_factor == 0.5
 }
 
+test "the sample that an earlier edition saved is still marked as the sample" {
+  expect sample.earlier_text.size == 5265
+  tab = open_saved(sample.earlier_text, [], edition: 3)
+  expect tab.is_visible("Sample data") and tab.is_visible("Queue 24")
+}
+
 test "new work isn't taken for older work" {
   tab = open_with(retagged)
   for _ in 0..2 { tab.press("r") }

@@ -28,7 +28,9 @@ pub fn with_heights(lines: Str) -> Text {
 }
 
 pub const swapped_tags = "50,1,10,15,18,24 / 50,2,16,21,12,18 / 50,3,12,17,14,20 / 50,4,14,19,16,22"
-pub const lost_decimal = "50,1,10,15,12,18 / 50,2,16,21,18,24 / 50,3,12,17,14,20 / 50,4,14,19,160,22"
+
+pub const lost_decimal =
+  "50,1,10,15,12,18 / 50,2,16,21,18,24 / 50,3,12,17,14,20 / 50,4,14,19,160,22"
 
 pub fn paste_again(tab: BrowserTab, text: Str) {
   tab.click("Paste visits")

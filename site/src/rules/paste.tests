@@ -99,9 +99,9 @@ table Column   | title: Str              | cell: Str    | meaning: Meaning? | pl
   plot         | "Parcela"               | "A"          | :plot             | 1
   plot_code    | "Código da parcela"     | "B"          | :plot             | 2
   plot_name    | "Plot name"             | "C"          | :plot             | 2
-  plot_area    | "Área da parcela"       | "400"        | :area | 1
-  net_area | "Net plot area" | "380" | :area | 2
-  stand_area | "Área do talhão" | "35" | none | 0
+  plot_area    | "Área da parcela"       | "400"        | :area             | 1
+  net_area     | "Net plot area"         | "380"        | :area             | 2
+  stand_area   | "Área do talhão"        | "35"         | none              | 0
   plot_plantio | "Parcela de plantio"    | "D"          | none              | 0
   row          | "Linha"                 | "21"         | :row              | 1
   row_number   | "Nº da linha"           | "22"         | :row              | 2
@@ -114,10 +114,10 @@ table Column   | title: Str              | cell: Str    | meaning: Meaning? | pl
   tree         | "Árvore"                | "1"          | :tree             | 1
   tag          | "TAG"                   | "2"          | :tree             | 1
   tree_number  | "Nº da árvore"          | "3"          | :tree             | 2
-  tree_height  | "tree_height"           | "14"         | :height | 2
-  altura       | "Altura da árvore"      | "15"         | :height | 2
-  ht | "Ht (m)" | "16" | :height | 1
-  dominant | "Altura dominante" | "17" | none | 0
+  tree_height  | "tree_height"           | "14"         | :height           | 2
+  altura       | "Altura da árvore"      | "15"         | :height           | 2
+  ht           | "Ht (m)"                | "16"         | :height           | 1
+  dominant     | "Altura dominante"      | "17"         | none              | 0
   date         | "Data"                  | "2020-01-01" | :date             | 1
   measured     | "Data de medição"       | "2020-01-02" | :date             | 2
   finished     | "End date"              | "2020-01-03" | :date             | 2

@@ -30,7 +30,8 @@ pub fn Stem.volume(self, form_factor: FormFactor) -> F64? {
 pub fn counted_at(plot: Plot, review: Review, visit: Size) -> List<Entry> {
   require visit < plot.visits.size
 
-  plot.all_trees().map(tree => if review.is_awaiting(tree) { Entry {} } else { plot.entry(tree, visit) })
+  plot.all_trees()
+    .map(tree => if review.is_awaiting(tree) { Entry {} } else { plot.entry(tree, visit) })
 }
 
 // There's a place for each of the entries, which are those of one visit.

@@ -1,6 +1,7 @@
 import csv
 import test_tabs { BrowserTab, css, open_tab }
 import ../helpers { lost_decimal, open_with, paste_again, rows_of, swapped_tags, with_heights }
+import ../rules/sample
 
 with test_tabs
 
@@ -197,4 +198,11 @@ test "the download has each visit of every plot, with its area and the form fact
     "A;50,00;0,50;2026-07-01;400,00;5,34;51,15;0;2024-07-01;73,23;8,58;30,79;42,22;19,23;51,15;-11,04;-11,04",
     "B;;0,50;2024-07-01;;;;0;;;;;;;;;",
   ]
+}
+
+test "the sample has every figure, and nothing to warn of" {
+  tab = open_warned(sample.text, [])
+  tab.click("Growth")
+  tab.type("Plot", each("Plot Aroeira", "Plot Buriti", "Plot Cedro"))
+  expect growth_in(tab).size == 9 and not tab.texts(css(".per-hectare td")).has("")
 }

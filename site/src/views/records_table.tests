@@ -29,8 +29,8 @@ test "a Brazilian paste gives a Brazilian file, which marks the trees that are i
   tab.click("Records")
   tab.click("Download records")
   rows = csv.rows(tab.downloads()[0].text(), ';').map(row => row.join(";"))
-  expect rows.has("Aroeira;3;20;2025-03-17;12,3;12,3;21;;Awaiting remeasurement;;;;")
-  expect rows.has("Aroeira;3;21;2025-03-17;19,8;19,8;22;;In the queue;;;;")
+  expect rows.has("Aroeira;3;20;2025-03-17;12,3;12,3;21;;Awaiting remeasurement;20,8;;;")
+  expect rows.has("Aroeira;3;21;2025-03-17;19,8;19,8;22;;In the queue;25,3;25,30;no;0,3506")
 }
 
 test "the file has every plot's records, whichever the table is showing" {
