@@ -55,9 +55,9 @@ pub view GrowthReport() {
         <p class="empty">"This plot has only one visit, so its growth isn’t known yet."</p>
       } else {
         <GrowthTable review={review}/>
-        <BeforeAndAfter review={review}/>
       }
       <PerHectareReport review={review}/>
+      if review.written.visits.size >= 2 { <BeforeAndAfter review={review}/> }
     }
   </section>
 }

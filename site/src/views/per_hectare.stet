@@ -34,7 +34,7 @@ pub view PerHectareReport(review: Review) {
   <section class="panel per-hectare">
     <header>
       <hgroup>
-        <h3>"Per hectare"</h3>
+        <h3>"Plot {review.written.name} per hectare"</h3>
         if @figures.area is not none { <p>"The plot’s area is {figure(@figures.area)} m²."</p> }
       </hgroup>
       <FormFactorField/>
@@ -122,7 +122,7 @@ view StockTable(review: Review, stocks: List<Stock>) {
 view IntervalTable(review: Review, intervals: List<Interval>) {
   live rows = List.filled_by(intervals.size, from => row_for(review, from, intervals[from]))
   live columns = [
-    column("period", "Volume, m³/ha"),
+    column("period", "Visits"),
     figure_column("opening", "Opening"),
     figure_column("grown", "Grown"),
     figure_column("new", "New"),
@@ -135,6 +135,7 @@ view IntervalTable(review: Review, intervals: List<Interval>) {
   live table = data_table.table(@rows, row => row.period, @columns)
 
   <div class="intervals">
+    <h4>"Volume between visits, in m³/ha"</h4>
     <data_table.Table table={@table} label="Volume per hectare between visits">
       view cell(row, field) {
         if field == "revised" and row.revised != row.written {
