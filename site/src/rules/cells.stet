@@ -103,6 +103,8 @@ pub fn says_no_height(cell: Str) -> Bool { says_nothing(cell) or read_decimal(ce
 
 // Returns none unless it's a height that can be used, in meters.
 pub fn read_height(cell: Str) -> F64? {
+  claim if result is some(height) { 1.3 <= height <= 70.0 }
+
   meters = try read_decimal(cell)
   if 1.3 <= meters <= 70.0 { meters } else { none }
 }

@@ -1,8 +1,12 @@
 // A plot's trees, basal area and volume per hectare, and how that volume changes between visits.
+import time { Date }
 import ./area { area_in }
+import ./plot { Plot, years_apart }
 import ./reading { Entry, Reading }
 import ./review { Review }
 import ./stems { FormFactor, Stem, counted_at, stems_of }
+
+part proofs/hectare
 
 // One visit's living trees, with their basal area in m² and their volume in m³.
 pub data Stock { trees: F64?, basal_area: F64?, volume: F64? }
@@ -31,26 +35,33 @@ pub data PerHectare {
 
 pub fn per_hectare(review: Review, form_factor: FormFactor) -> PerHectare {
   plot = review.written
-  count = plot.visits.size
   work_out(
-    List.filled_by(count, visit => counted_at(review.cleaned, review, visit)),
-    List.filled_by(count, visit => counted_at(plot, review, visit)),
-    List.filled_by(max(count - 1, 0), visit => plot.years_between(visit, visit + 1)),
+    counted_in(review.cleaned, review),
+    counted_in(plot, review),
+    plot.visits.map(visit => visit.date),
     area_in(plot.areas),
     form_factor,
   )
+}
+
+fn counted_in(plot: Plot, review: Review) -> List<List<Entry>> {
+  claim result.size == plot.visits.size
+    and every visit, entries in result { entries == counted_at(plot, review, visit) }
+
+  List.filled_by(plot.visits.size, visit => counted_at(plot, review, visit))
 }
 
 // `cleaned` and `written` have the entries that count at each visit.
 fn work_out(
   cleaned: [List<Entry>],
   written: [List<Entry>],
-  years: [F64],
+  dates: [Date],
   area: F64?,
   form_factor: FormFactor,
 ) -> PerHectare {
   revised = cleaned.map(entries => tally(entries, area, form_factor))
   as_written = written.map(entries => tally(entries, area, form_factor))
+  years = List.filled_by(max(dates.size - 1, 0), from => years_apart(dates[from], dates[from + 1]))
   PerHectare {
     area,
     stocks: revised.map(visit => visit.stock),
@@ -127,27 +138,24 @@ table flow_of(earlier: Reading?, later: Reading?) -> Flow? {
 
 // These two take any kind of number, so that they can be proved to balance where sums are exact.
 fn total<T: Number>(shares: [Share<T>]) -> T {
-  var sum: T = 0
-  for share in shares {
-    if share.reading is some(:alive(_)) { sum += share.volume }
-  }
-
-  sum
+  shares.sum(share => if share.reading is some(:alive(_)) { share.volume } else { 0 })
 }
 
 fn flows_of<T: Number>(earlier: [Share<T>], later: [Share<T>]) -> Flows<T> {
   require earlier.size == later.size
 
-  var flows = Flows<T> { grown: 0, new: 0, died: 0, missing: 0 }
-  for tree, was in earlier {
-    now = later[tree]
-    match flow_of(was.reading, now.reading) else continue {
-      :grown => flows.grown += now.volume - was.volume
-      :new => flows.new += now.volume
-      :died => flows.died += was.volume
-      :missing => flows.missing += was.volume
-    }
+  trees = List.filled_by(
+    earlier.size,
+    tree => (
+      flow_of(earlier[tree].reading, later[tree].reading),
+      earlier[tree].volume,
+      later[tree].volume,
+    ),
+  )
+  Flows {
+    grown: trees.sum(((flow, was, now)) => if flow is some(:grown) { now - was } else { 0 }),
+    new: trees.sum(((flow, _, now)) => if flow is some(:new) { now } else { 0 }),
+    died: trees.sum(((flow, was, _)) => if flow is some(:died) { was } else { 0 }),
+    missing: trees.sum(((flow, was, _)) => if flow is some(:missing) { was } else { 0 }),
   }
-
-  flows
 }

@@ -107,10 +107,10 @@ pub fn plots_of(pasted: Paste) -> List<Plot> {
 
   pasted.records
     .group_by(record => record.plot)
-    .map((name, records) => assemble(name, records, pasted.areas.get(name) else []))
+    .map((name, records) => assemble(name, records, pasted.areas))
 }
 
-fn assemble(name: Str, records: [Record], areas: [Cell]) -> Plot {
+fn assemble(name: Str, records: [Record], areas: Map<Text, List<Cell>>) -> Plot {
   claim result.name == name and is_plot_of(result, records)
 
   trees = place_trees(first_of_each_tree(records))
@@ -137,7 +137,7 @@ fn assemble(name: Str, records: [Record], areas: [Cell]) -> Plot {
   }
 
   prove visits.map(visit => visit.date) == groups.map(group => group[0].date)
-  Plot { name, trees, visits, areas }
+  Plot { name, trees, visits, areas: areas.get(name) else [] }
 }
 
 // Some companies number their trees from 1 in each row, so a number alone won't do.

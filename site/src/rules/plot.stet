@@ -47,9 +47,12 @@ pub fn Plot.all_trees(self) -> List<Size> {
   List.filled_by(@trees.size, tree => tree)
 }
 
-// This goes by the calendar, so that the same day a year later is exactly one year on.
 pub fn Plot.years_between(self, earlier: Size, later: Size) -> F64 {
-  (from, to) = (@visits[earlier].date, @visits[later].date)
+  years_apart(@visits[earlier].date, @visits[later].date)
+}
+
+// This goes by the calendar, so that the same day a year later is exactly one year on.
+pub fn years_apart(from: Date, to: Date) -> F64 {
   months = 12 * (Int(to.year) - from.year) + Int(to.month) - from.month
   F64(months) / 12.0 + F64(Int(to.day) - from.day) / 365.0
 }

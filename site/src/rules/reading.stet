@@ -130,6 +130,12 @@ pub fn Entry.reading(self) -> Reading? {
 
 // The pasted height in meters, if it can be used.
 pub fn Entry.height(self) -> F64? {
+  claim if @correction is some(:set_aside | :remeasured(_)) or @reading() is none | some(:dead) {
+    result is none
+  } else {
+    @original is some(written) and result == read_height(written.height)
+  }
+
   if @is_remeasured() or @reading() is not some(:alive(_)) { return none }
   read_height(try @original?.height)
 }

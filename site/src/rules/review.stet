@@ -4,7 +4,7 @@ import json { Json }
 import ./norms { Norms }
 import ./oddity { Oddity, oddities_of, second_value }
 import ./plot { Plot }
-import ./reading { Entry, Reading }
+import ./reading { Entry, Measurement, Reading }
 import ./repair { Repair, keeps_originals }
 
 // `order` sends the crew back, and `report` is what it found, which stands in for that visit's
@@ -206,6 +206,21 @@ pub proof fn a_figure_lands_where_ordered(
           }
       }
     }
+  }
+}
+
+// A measurement is a diameter and its height, just as they were pasted. Whatever the verdicts, a
+// visit has each as often as it was pasted there, and no other.
+pub proof fn no_verdict_touches_a_height(
+  plot: Plot,
+  verdicts: [Verdict],
+  visit: Size,
+  measurement: Measurement,
+) {
+  require visit < plot.visits.size
+  claim if Review(plot, verdicts) returns review {
+    review.cleaned.visits[visit].sheet.entries.count(entry => entry.original == measurement)
+      == plot.visits[visit].sheet.originals.count_of(measurement)
   }
 }
 

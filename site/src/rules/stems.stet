@@ -29,13 +29,39 @@ pub fn Stem.volume(self, form_factor: FormFactor) -> F64? {
 // from these. `plot` is the review's, either as written or cleaned.
 pub fn counted_at(plot: Plot, review: Review, visit: Size) -> List<Entry> {
   require visit < plot.visits.size
+  claim result.size == plot.trees.size and every tree, entry in result {
+    entry == if review.is_awaiting(tree) { Entry {} } else { plot.entry(tree, visit) }
+  }
 
   plot.all_trees()
     .map(tree => if review.is_awaiting(tree) { Entry {} } else { plot.entry(tree, visit) })
 }
 
+// Just the living trees have stems. A usable height is always used, and any other is an estimate.
+pub spec fn is_stem_of(stem: Stem?, entry: Entry) -> Bool {
+  some(:alive(diameter)) = entry.reading() else return stem is none
+  stem is some(it)
+    and it.diameter == diameter
+    and if entry.height() is none {
+      it.is_estimated == (it.height is not none)
+    } else {
+      it.height == entry.height() and not it.is_estimated
+    }
+}
+
 // There's a place for each of the entries, which are those of one visit.
 pub fn stems_of(entries: [Entry]) -> List<Stem?> {
+  claim result.size == entries.size
+    and every tree, stem in result { is_stem_of(stem, entries[tree]) }
+
+  // No estimate exceeds the tallest usable height.
+  claim every stem in result {
+    if stem is some(it) and it.is_estimated {
+      it.height is some(estimate)
+        and any entry in entries { entry.height() is some(height) and estimate <= height }
+    }
+  }
+
   stems = entries.map(measured)
   curve = fit(stems.filter_map(stem => stem?.point())) else return stems
   stems.map(stem => stem.map(it => curve.complete(it)))
