@@ -9,6 +9,12 @@ fn read_area(cell: Cell) -> F64? {
 
 // Returns none unless there's a cell, and they all give the same area.
 pub fn area_in(written: [Cell]) -> F64? {
+  claim if result is some(area) {
+    20.0 <= area <= 10_000.0
+      and written.size > 0
+      and every cell in written { cells.read_decimal(cell.text) == area }
+  }
+
   area = try read_area(try written.first())
   if written.all(cell => read_area(cell) == area) { area } else { none }
 }

@@ -111,6 +111,10 @@ fn record_row(record: CleanRecord, style: Style) -> Row {
   claim cell(record_headings, result, "dbh_cm") == style.number(record.diameter)
   claim cell(record_headings, result, "original") == record.original
   claim cell(record_headings, result, "standing") == record.standing
+  claim cell(record_headings, result, "pasted_height") == record.pasted_height
+  claim cell(record_headings, result, "height_m") == style.number(record.height)
+  claim cell(record_headings, result, "height_estimated") == record.estimated
+  claim cell(record_headings, result, "volume_m3") == style.number(record.volume)
 
   [
     record.plot,
@@ -199,6 +203,13 @@ const hectare_headings: Row = [
 ]
 
 pub fn per_hectare_csv(reviews: [Review], form_factor: FormFactor) -> Text {
+  spec written = style_of(reviews)
+  claim is_file_of(
+    result,
+    written,
+    [hectare_headings] + reviews.flat_map(review => hectare_rows(review, form_factor, written)),
+  )
+
   style = style_of(reviews)
   file_of(
     style,
@@ -208,6 +219,9 @@ pub fn per_hectare_csv(reviews: [Review], form_factor: FormFactor) -> Text {
 }
 
 fn hectare_rows(review: Review, form_factor: FormFactor, style: Style) -> List<Row> {
+  claim result.size == review.written.visits.size
+  claim every row in result { row.size == hectare_headings.size }
+
   figures = per_hectare(review, form_factor)
   List.filled_by(
     review.written.visits.size,

@@ -185,8 +185,13 @@ fn read_layout(header: Line, edition: Edition) -> Layout {
 }
 
 fn height_columns(titles: [Text], values: [ValueColumn]) -> Map<Date?, Size> {
+  claim are_height_columns(result, titles, values)
+
   var heights = Map<Date?, Size>()
-  for column in values {
+  for done, column in values {
+    invariant every date, index in heights { height_column(titles, date) == index }
+    invariant are_height_columns(heights, titles, values[..done])
+
     if only_column(titles, columns.best_for_heights(titles, column.date)) is some(index) {
       heights[column.date] = index
     }
@@ -426,6 +431,10 @@ fn Layout.girths_beside(self, line: Line, column: ValueColumn) -> List<Text> {
 // If a line has two values for one visit, the first gets the height. Were it given to both, a
 // verdict could leave two trees with it.
 fn Layout.height_beside(self, line: Line, column: ValueColumn) -> Text {
+  claim if @is_by_heading() and @values.has(column) {
+    line.has_height_beside(@titles, column, result)
+  }
+
   index = @heights.get(column.date) else return ""
   is_second = @values.any(other => {
     other.index < column.index
@@ -497,6 +506,21 @@ fn Layout.date(self, line: Line) -> Date {
     else fail line.problem("“{cell}” isn’t a year, or a date such as 31/03/2025.")
 }
 
+// The tree that a line is about.
+data Place { plot: Text, row: Int, position: Int?, number: Int }
+
+fn Layout.place(self, line: Line) -> Place {
+  claim if succeeds and @is_by_heading() { result.is_from(@titles, line) }
+
+  number = @number(line, :tree) else panic("a layout has a column of trees")
+  Place {
+    plot: @plot(line),
+    row: @number(line, :row) else 1,
+    position: @number(line, :position),
+    number,
+  }
+}
+
 // A status only counts on a line that's about one visit, and then it outranks a diameter, since
 // some crews measure dead trees too.
 fn Layout.records(self, line: Line) -> List<Record> {
@@ -510,8 +534,7 @@ fn Layout.records(self, line: Line) -> List<Record> {
     fail line.problem("There are more cells than headings. Has a decimal comma split a number?")
   }
 
-  number = @number(line, :tree) else panic("a layout has a column of trees")
-  (plot, row, position) = (@plot(line), @number(line, :row) else 1, @number(line, :position))
+  place = @place(line)
   status = @cell(line, :status)
   is_blank = @values.all(column => cells.says_nothing(line.cell(column.index)))
   var records = List<Record>()
@@ -534,31 +557,10 @@ fn Layout.records(self, line: Line) -> List<Record> {
       holds_values(@titles, column) and is_dead == line.is_marked_dead(@titles)
     }
 
-    value = line.cell(column.index)
-    if cells.says_nothing(value) and not (is_dead and is_blank) { continue }
+    if cells.says_nothing(line.cell(column.index)) and not (is_dead and is_blank) { continue }
     if @is_repeated(line, column) { continue }
 
-    text = if is_dead { Text("{value} {status}".trim()) } else { value }
-    reading = cells.read_reading(if is_dead { status } else { value }, column.is_girth)
-      else fail line.problem("“{value}” isn’t a size in centimeters, or “dead”.")
-    date = column.date else @date(line)
-    girths_beside = @girths_beside(line, column)
-    if @edition is :third | :current and not is_dead { line.check_zero(value, girths_beside) }
-    records.push(Record {
-      plot,
-      row,
-      position,
-      number,
-      date,
-      line: line.number,
-      text,
-      is_girth: column.is_girth,
-      girths_beside,
-      height: @height_beside(line, column),
-      reading,
-    })
-
-    prove if @is_by_heading() { records[records.size - 1].is_from(@titles, line, column) }
+    records.push(@record(line, column, place, is_dead))
     if is_blank { break }
   }
 
@@ -567,4 +569,35 @@ fn Layout.records(self, line: Line) -> List<Record> {
   }
 
   records
+}
+
+fn Layout.record(self, line: Line, column: ValueColumn, place: Place, is_dead: Bool) -> Record {
+  claim if succeeds
+      and @is_by_heading()
+      and @values.has(column)
+      and place.is_from(@titles, line)
+      and is_dead == line.is_marked_dead(@titles) {
+    result.is_from(@titles, line, column)
+  }
+
+  (value, status) = (line.cell(column.index), @cell(line, :status))
+  text = if is_dead { Text("{value} {status}".trim()) } else { value }
+  reading = cells.read_reading(if is_dead { status } else { value }, column.is_girth)
+    else fail line.problem("“{value}” isn’t a size in centimeters, or “dead”.")
+  date = column.date else @date(line)
+  girths_beside = @girths_beside(line, column)
+  if @edition is :third | :current and not is_dead { line.check_zero(value, girths_beside) }
+  Record {
+    plot: place.plot,
+    row: place.row,
+    position: place.position,
+    number: place.number,
+    date,
+    line: line.number,
+    text,
+    is_girth: column.is_girth,
+    girths_beside,
+    height: @height_beside(line, column),
+    reading,
+  }
 }

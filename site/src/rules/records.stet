@@ -5,7 +5,7 @@ import ./plot { Plot }
 import ./reading { Entry, Measurement }
 import ./review { Review }
 import ./sheet { Sheet }
-import ./stems { FormFactor, Stem, counted_at, stems_of }
+import ./stems { FormFactor, Stem, counted_at, is_stem_of, stems_of }
 import ./wording
 
 // `diameter` is a number, "dead" or blank. `original`, `lines` and `pasted_height` tell of
@@ -53,10 +53,37 @@ spec fn CleanRecord.is_true_to(self, review: Review) -> Bool {
     and @diameter == (review.cleaned.reading(tree, visit)?.label() else "")
     and @original == originals.map(original => original.in_full()).join(" and ")
     and @lines == originals.map(original => "{original.line}").join(" and ")
+    and are_heights_of(@pasted_height, originals)
+    and shows_height(@height, @estimated, @volume, counted_entry(review, tree, visit))
     and (@standing == "Awaiting remeasurement") == review.is_awaiting(tree)
     and (@is_changed
       or (originals.size == 1
         and review.cleaned.entry(tree, visit) == Entry { original: originals[0] }))
+}
+
+spec fn are_heights_of(cell: Text, originals: [Measurement]) -> Bool {
+  opaque
+
+  cell == originals.map(original => original.height).filter(height => height != "").join(" and ")
+}
+
+spec fn counted_entry(review: Review, tree: Size, visit: Size) -> Entry {
+  require visit < review.cleaned.visits.size and tree < review.cleaned.trees.size
+
+  if review.is_awaiting(tree) { Entry {} } else { review.cleaned.entry(tree, visit) }
+}
+
+// Only a living tree has a height or a volume. It shows its usable height, or else none that could
+// be taken for a measured one.
+spec fn shows_height(height: Text, estimated: Text, volume: Text, entry: Entry) -> Bool {
+  opaque
+
+  if entry.reading() is not some(:alive(_)) {
+    return height == "" and estimated == "" and volume == ""
+  }
+
+  measured = entry.height() else return estimated != "no"
+  estimated == "no" and height == measured.to_fixed(2)
 }
 
 pub fn clean_records(review: Review, form_factor: FormFactor) -> List<CleanRecord> {
@@ -137,11 +164,13 @@ fn record_for(
   proved require tree < review.written.trees.size and visit < review.written.visits.size
   proved require originals == written_for(review.written, tree, visit)
     and has_value(review, tree, visit)
+  proved require is_stem_of(stem, counted_entry(review, tree, visit))
   claim result.tree_index == tree and result.visit_index == visit and result.is_true_to(review)
 
   plot = review.cleaned
   entry = plot.entry(tree, visit)
   notes = changes(plot, tree, entry, originals)
+  (height, estimated, volume) = stem_cells(stem, form_factor)
   CleanRecord {
     tree_index: tree,
     visit_index: visit,
@@ -157,20 +186,28 @@ fn record_for(
     change: notes.join(". "),
     standing: standing(review.is_awaiting(tree), is_queued),
     pasted_height: pasted_heights(originals),
-    height: stem?.height?.to_fixed(2) else "",
-    estimated: estimated(stem?.height is not none, stem?.is_estimated == true),
-    volume: stem?.volume(form_factor)?.to_fixed(4) else "",
+    height,
+    estimated,
+    volume,
   }
 }
 
 fn pasted_heights(originals: [Measurement]) -> Text {
+  claim are_heights_of(result, originals)
+
   originals.map(original => original.height).filter(height => height != "").join(" and ")
 }
 
-table estimated(has_height: Bool, is_estimated: Bool) -> Str {
-  false | _    => ""
-  _     | true => "yes"
-  _     | _    => "no"
+// Its height, whether that's an estimate, and its volume.
+fn stem_cells(stem: Stem?, form_factor: FormFactor) -> (Text, Text, Text) {
+  claim every entry: Entry {
+    if is_stem_of(stem, entry) { shows_height(result.0, result.1, result.2, entry) }
+  }
+
+  living = stem else return ("", "", "")
+  (some(height), some(volume)) =
+    (living.height, living.volume(form_factor)) else return ("", "", "")
+  (height.to_fixed(2), if living.is_estimated { "yes" } else { "no" }, volume.to_fixed(4))
 }
 
 table standing(is_awaiting: Bool, is_queued: Bool) -> Str {

@@ -33,13 +33,31 @@ spec fn is_chosen(headings: [Heading?], titles: [Text], heading: Heading) -> Boo
   }
 }
 
+// The column under the best heading for this visit's heights, where there's just one.
+spec fn height_column(titles: [Text], visit: Date?) -> Size? {
+  only_column(titles, columns.best_for_heights(titles, visit))
+}
+
+spec fn are_height_columns(
+  heights: Map<Date?, Size>,
+  titles: [Text],
+  values: [ValueColumn],
+) -> Bool {
+  opaque
+
+  every column in values {
+    heights.get(column.date) == height_column(titles, column.date)
+  }
+}
+
 spec fn Layout.is_by_heading(self) -> Bool {
   opaque
 
   @edition is :current
     and @values.size > 0
     and (every heading: Heading { is_chosen(@headings, @titles, heading) })
-    and every column: ValueColumn { @values.has(column) == holds_values(@titles, column) }
+    and (every column: ValueColumn { @values.has(column) == holds_values(@titles, column) })
+    and are_height_columns(@heights, @titles, @values)
 }
 
 // The cell under the best heading for this, if there's such a column.
@@ -92,6 +110,25 @@ spec fn Line.is_girth_beside(
     and not cells.says_nothing(@cell(other.index))
 }
 
+// It's the line's height for this column's visit, which only that visit's first value has.
+spec fn Line.has_height_beside(self, titles: [Text], column: ValueColumn, height: Text) -> Bool {
+  opaque
+
+  is_second = any other: ValueColumn {
+    @measures(titles, other) and other.date == column.date and other.index < column.index
+  }
+
+  if is_second { height == "" } else { height == @cell(height_column(titles, column.date)) }
+}
+
+spec fn Place.is_from(self, titles: [Text], line: Line) -> Bool {
+  opaque
+
+  @plot == line.plot_name(titles)
+    and @number == line.number_under(titles, :tree)
+    and @row == (line.number_under(titles, :row) else 1)
+}
+
 // The record is what this line has in this column, and is for the plot, tree and date that it
 // names.
 spec fn Record.is_from(self, titles: [Text], line: Line, column: ValueColumn) -> Bool {
@@ -110,6 +147,7 @@ spec fn Record.is_from(self, titles: [Text], line: Line, column: ValueColumn) ->
       }
     and @is_girth == column.is_girth
     and line.has_girths_beside(titles, column, @girths_beside)
+    and line.has_height_beside(titles, column, @height)
     and if line.is_marked_dead(titles) {
       @text == "{value} {line.status(titles)}".trim() and @reading is :dead
     } else {
