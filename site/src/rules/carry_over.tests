@@ -1,5 +1,8 @@
+import ./explain { explain }
+import ./exports { growth_csv }
 import ./helpers { pasted, plot_of }
 import ./repair { Repair }
+import ./review { Decision }
 
 test "verdicts outlast a new visit, but not a change to what they were about" {
   plot = plot_of(["10 10", "8 12"])
@@ -40,4 +43,36 @@ test "a verdict that did nothing before doesn't come to life, or cost the plot i
   swap = Repair { change: :swap(0, 1), first_visit: 1, last_visit: 2 }
   stale = Verdict { ..order, decision: each(:repair(swap), :report(2, :dead)) }
   expect carried_over([order, stale], [plot], [plot_of(["10 10", "8 12", "9 13"])]) == [order]
+}
+
+type Height = Int where 0 <= it <= 80
+type Choices = List<(u8, u8)> where it.size <= 4
+
+test "heights and areas change no queue, ranking or growth, and cost no verdict" (
+  heights: List<Height>,
+  choices: Choices,
+) {
+  lines = ["1,9,16", "2,14,11", "3,11,130", "4,dead,12", "5,12,", "6,11,13", "6,,15"]
+  var text = "tree,2024,2025,Ht 2024,Ht 2025,plot area"
+  for index, line in lines {
+    added = List.filled_by(3, cell => heights.get(3 * index + cell).map(it => "{it}") else "")
+    text.add("\n{line},{added.join(",")}")
+  }
+
+  (bare, full) = (pasted("tree,2024,2025\n{lines.join("\n")}"), pasted(text))
+  var verdicts = List<Verdict>()
+  for (which, how) in choices {
+    (review, other) = (Review(bare, verdicts), Review(full, verdicts))
+    queue = review.queue()
+    expect other.queue() == queue and growth_csv([other]) == growth_csv([review])
+    if queue.is_empty() { break }
+    oddity = queue[which % queue.size]
+    explanations = explain(review, oddity)
+    expect explain(other, oddity) == explanations
+    decision = explanations.get(how % 4).map(it => Decision.repair(it.repair)) else :order(1)
+    verdicts.push(Verdict { plot: "1", oddity, decision })
+  }
+
+  expect carried_over(verdicts, [bare], [full]) == verdicts
+  expect carried_over(verdicts, [full], [bare]) == verdicts
 }
