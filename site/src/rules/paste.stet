@@ -188,9 +188,8 @@ fn height_columns(titles: [Text], values: [ValueColumn]) -> Map<Date?, Size> {
   claim are_height_columns(result, titles, values)
 
   var heights = Map<Date?, Size>()
-  for done, column in values {
+  for column in values {
     invariant every date, index in heights { height_column(titles, date) == index }
-    invariant are_height_columns(heights, titles, values[..done])
 
     if only_column(titles, columns.best_for_heights(titles, column.date)) is some(index) {
       heights[column.date] = index

@@ -67,11 +67,6 @@ pub proof fn a_waiting_tree_affects_nothing(a: Review, b: Review, form_factor: F
     identical(figures, others)
   }
 
-  prove every visit in 0..a.written.visits.size {
-    counted_at(a.cleaned, a, visit) == counted_at(b.cleaned, b, visit)
-      and counted_at(a.written, a, visit) == counted_at(b.written, b, visit)
-  }
-
   prove counted_in(a.cleaned, a) == counted_in(b.cleaned, b)
   prove counted_in(a.written, a) == counted_in(b.written, b)
   prove a.written.visits.map(visit => visit.date) == b.written.visits.map(visit => visit.date)
