@@ -82,8 +82,22 @@ The rules are in site/src/rules. The proofs cover calls that return, and don't s
    - an older order that's still waiting gets its plot's latest visit in the saved text, and giving it one changes no other kind of verdict.
 
    That the buttons pass the right plot and tree, how the page spells the date, and the visit of an older order that the crew has answered are only tested.
+10. **No verdict changes, invents or loses a pasted height, or parts it from its pasted diameter.** It's proved that:
+    - if a paste is accepted, each measurement has the height that its line gives for that visit, unless it's the line's second value there;
+    - whatever the verdicts, a visit holds each measurement with its height exactly once, and as they were written;
+    - the records and their download give the heights that were pasted for each tree. They show the height that came with a tree's present diameter as measured just if it's usable, the tree is alive and isn't waiting, and that diameter wasn't set aside or remeasured.
 
-Everything else is only tested too: the list of other statuses, the warning of a visit with few trees, the refusal of a 0 beside a girth or of a heading such as "DBH from girth", finding oddities, the ranking, which button is highlighted, the arithmetic of each correction, and the choice of separator and decimal mark in the downloads. One test takes generated pastes and verdicts to the three downloads, and compares them with a plain model.
+    Which column gives the heights, that every number from 1.3 to 70 is usable, and the two lists of heights are only tested.
+11. **Opening + grown + new − died − missing = closing, with no tree in two of those four.** It's proved that the functions which add these up balance for any trees, and that one tree's volumes can change only one of the four. Those proofs run the functions on whole numbers, whose sums are exact. The page runs them on floating-point numbers, and that they balance there too, apart from rounding, is only tested. So are which of the four a tree goes in, and that each figure is under its own heading.
+12. **A waiting tree affects no volume or estimated height.** It's proved that:
+    - whatever diameters and heights the waiting trees have, the other trees' heights and every figure per hectare come out the same, as written and as revised;
+    - a waiting tree is a blank in the entries that those are worked out from, and has no height used, estimate or volume in the records or their download.
+
+    The count beside the figures, and the warning that they're low, are only tested.
+
+It's also proved that no estimate exceeds its visit's tallest usable height, and that an area which is used is from 20 to 10000 and agrees with every cell that was gathered for its plot. Gathering those cells, the fit, the arithmetic of volumes and of figures per hectare, when they're blank, the form factor, and that heights and areas cost no verdicts and change no queue or ranking are only tested.
+
+Everything else is only tested too: the list of other statuses, the warning of a visit with few trees, the refusal of a 0 beside a girth or of a heading such as "DBH from girth", finding oddities, the ranking, which button is highlighted, the arithmetic of each correction, and the choice of separator and decimal mark in the downloads. Two tests take generated pastes and verdicts to the four downloads, and compare them with a plain model.
 
 On simulated plots with one planted mistake, where anything is flagged, the first explanation restores the truth for at least 90% of swaps, 70% of shifts and 95% of girths and decimals. A swap between trees of about the same size isn't noticed.
 
@@ -108,7 +122,7 @@ On simulated plots with one planted mistake, where anything is flagged, the firs
 - No other status is taken as dead, since a tree with "ponta morta" is alive. Before you accept a paste whose status column is used, each other status that isn't blank is listed as it was written, with its number of lines. An unknown word for dead is yours to notice there.
 - A line that can't be read stops the whole paste, and so do ditto marks (") that would run two trees' lines together. Columns that aren't used are named, and aren't in the downloads.
 - A new paste replaces the old one. A plot keeps its verdicts if it has the same trees, and the same values at the visits that it had before, both as written and as repaired. You're warned first if any would be lost. So one new tree costs its plot all of its verdicts, along with its orders and the crew's figures.
-- If work that an earlier version saved is now read differently or refused, the page says so until your next verdict or paste. Your text is still there to mend, and only the plots that read the same keep their verdicts. If the first edition of the page saved text that's now refused, none do.
+- If work that an earlier version saved is now read differently or refused, the page says so until your next verdict or paste. Your text is still there to mend, and only the plots that read the same keep their verdicts. If the first edition of the page saved text that's now refused, none do, unless it's only for rival heights or areas.
 - A repair to a girth that the first edition saved is kept, but it's worked out by today's rules, so it may give another diameter or do nothing. The page lists such verdicts when it opens, for you to check.
 
 **Heights and areas**
@@ -118,7 +132,7 @@ On simulated plots with one planted mistake, where anything is flagged, the firs
 - A height goes wherever its diameter goes. It isn't used if that diameter is set aside or remeasured, or the tree is dead. Correcting a diameter's number leaves its height alone.
 - A heading with both área or area and parcela or plot, and no unit but square meters, gives the plot's area. One line is enough, even one with no measurement, and a blank, "-" or "NA" gives nothing. If a plot's lines disagree, or give anything but a number from 20 to 10000, it has no area, and those lines are named before you accept the paste and in **Growth**.
 - Rival headings for the area, or for one visit's heights, are settled by rules 3 and 4 above. A visit's date, and the "da" of "Área da parcela", aren't further words.
-- Adding or correcting heights or areas costs no verdicts. Older work with rival headings for them is refused until you mend it, and then has its verdicts.
+- Adding or correcting heights or areas costs no verdicts. Older work with rival headings for them is refused until you mend it, and then has its verdicts. But the first edition of the page could take "plot area" for the plot's name, and such work is read differently, as it has been since.
 
 **Volume**
 - A living tree without a usable height gets an estimate from ln(height) = a + b/diameter, fitted by least squares to its plot's usable heights at that visit. That needs three different diameters, and no estimate exceeds the tallest of those heights. If one is needed and can't be made, that visit has no volume, though its trees with measured heights keep theirs.
@@ -129,7 +143,7 @@ On simulated plots with one planted mistake, where anything is flagged, the firs
   - died: trees with one at the earlier visit, and marked dead at the later;
   - missing: the other trees with one only at the earlier visit.
 - Waiting trees are left out of all this, including the fit, so totals are low while any wait. They're counted beside the figures, and in the records they have just their height as pasted.
-- The download per hectare has a line for each visit of each plot, with the interval that ends there. In the records' download, the heights and the volume come after the older columns.
+- The download per hectare has a line for each visit of each plot, with the interval that ends there. In the records' download, the heights and the volume come after the older columns. The records' table hides them until a paste has heights.
 - Figures are rounded only for display, to two decimals, or four for a tree's volume, so the parts may seem to miss their total by a hundredth or two. The form factor is shown as you set it. A figure that can't be worked out is blank, and the page says why.
 
 **The queue**
