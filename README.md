@@ -29,8 +29,8 @@ The brief doesn't settle these, so a forester should check the answers.
 - **Does the ranking suit real plots?** Its weights were set by judgment, and tried only on simulated plots. A fit compares the explanations that were tried with each other. It isn't the chance that one is true.
 - **What happens at the end of a slipped row?** A shift stays within one planting row. The value that's pushed off one end, usually a blank or a dead tree's mark, fills the gap at the other, so that nothing is lost.
 - **What is plot growth?** It's the mean yearly gain in diameter and basal area of the trees that were alive at both visits. The figures per hectare stand beside that, and count every living tree. A tree has one stem.
-- **Should more headings be kept from giving heights or the area?** Only the words that you named do that. So "Altura do DAP", "Diameter at breast height" and "Planting height" give heights, and "Área basal da parcela" gives the area, unless they name another unit or a plainer heading beats them.
-- **Whose is a height, where a line has two diameters for one visit?** It goes with the first, so that it can never end up on two trees. If you keep the second, the tree gets an estimate.
+- **Is it still the same visit if a new line is dated a little before it?** A visit has the date of its first line, so that line moves the date. The plot then lacks one of its old dates, and loses its verdicts after a warning.
+- **Should a repair of a row or a plot take in a tree that's added later?** It doesn't, since you never judged that tree's values. If its value is a girth too, it comes to the queue like any other odd one.
 
 ## The rules, and what's proved
 
@@ -121,12 +121,16 @@ On simulated plots with one planted mistake, where anything is flagged, the firs
 - A dead tree is dead, standing dead, x, morta, morto, morta em pé, morto em pé, m, falha or f, in any case and with or without accents, or a size of 0. If a status column says so, any size beside it is kept as part of the original.
 - No other status is taken as dead, since a tree with "ponta morta" is alive. Before you accept a paste whose status column is used, each other status that isn't blank is listed as it was written, with its number of lines. An unknown word for dead is yours to notice there.
 - A line that can't be read stops the whole paste, and so do ditto marks (") that would run two trees' lines together. Columns that aren't used are named, and aren't in the downloads.
-- A new paste replaces the old one. A plot keeps its verdicts if it has the same trees, and the same values at the visits that it had before, both as written and as repaired. You're warned first if any would be lost. So one new tree costs its plot all of its verdicts, along with its orders and the crew's figures.
-- If work that an earlier version saved is now read differently or refused, the page says so until your next verdict or paste. Your text is still there to mend, and only the plots that read the same keep their verdicts. If the first edition of the page saved text that's now refused, none do, unless it's only for rival heights or areas.
+- A new paste replaces the old one. A plot keeps its verdicts if it still has all of its old trees and dates, and those trees have the same values at those visits, both as written and as repaired. It may gain any number of trees, in any row, and visits at any date. A tree's tag or position may change. Otherwise the plot loses all of its verdicts, and you're warned first.
+- Before you accept a paste, the trees that each plot gains while keeping verdicts are named: the first ten in the records' order, with a count of the rest. A mistyped number is yours to notice there.
+- A kept verdict is about just the trees and visits that it was about before. So a slipped row, a repair of a row or a plot, and a swap over several visits all pass over what has been added since, though they keep their titles. A new tree counts like any other, so it can also change what's usual in its plot, and so which old trees look odd.
+- If work that an earlier version saved is now read differently or refused, the page says so until your next verdict or paste. Your text is still there to mend, and a plot keeps its verdicts only if it would after a new paste. If the first edition of the page saved text that's now refused, none do, unless it's only for rival heights or areas.
 - A repair to a girth that the first edition saved is kept, but it's worked out by today's rules, so it may give another diameter or do nothing. The page lists such verdicts when it opens, for you to check.
 
 **Heights and areas**
 - A heading with altura, height or Ht gives heights in meters, unless it has another unit, or dominante, dominant, comercial, commercial, anterior or previous. Where each visit has a column, it needs the very date of a column of sizes, so "Ht 2025" goes with "DAP 2025" or "CAP 2025", but not with "DAP 17/03/2025".
+- A heading that would give heights isn't used at all if it also has a word for diameter or girth, or plantio or planting, as "Altura do DAP" does. Nor is one that would give the area, if it has basal. They're named as unused, and that costs no verdicts.
+- Where a line has two diameters for one visit, its height stays with the first. If you keep the second, the tree gets an estimate.
 - A height that's blank, "-", "NA" or 0 is unmeasured. Anything else but a number from 1.3 to 70 is kept, but not used. A height with neither a size nor a dead mark beside it isn't read. Both kinds are listed by line before you accept the paste.
 - **A plausible but wrong height is yours to notice.** No height brings a tree to the queue or changes the ranking, and a wrong one also moves its visit's estimates.
 - A height goes wherever its diameter goes. It isn't used if that diameter is set aside or remeasured, or the tree is dead. Correcting a diameter's number leaves its height alone.
