@@ -236,6 +236,14 @@ test "older work that had heights and areas all along opens with them, and with 
   expect rows_of(tab, ".stocks")[1] == "2025 | 800.00 | 14.45 | 140.81 | 0"
 }
 
+test "work that took its heights and its area from headings that are now unused keeps its verdicts" {
+  pasted = "plot,tree,2024,2025,Altura do DAP 2025,Área basal da parcela\nA,1,9,5,1.3,24.5"
+  tab = open_saved(pasted, [verdict_in("A", decision: `{"order":1}`)], edition: each(3, 4))
+  expect tab.is_visible("Field list 1") and tab.count(css(".alert")) == 0
+  tab.click("Paste visits")
+  expect tab.is_visible("1 verdict will be kept.")
+}
+
 fn type_form_factor(tab: BrowserTab) {
   tab.click("Growth")
   tab.type("Form factor", "0.5")

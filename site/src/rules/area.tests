@@ -74,3 +74,10 @@ test "the plainest heading gives the area, in either order, and a tie stops the 
     ["“{first}”", "“{second}”", "both be the plot’s area"].all(it => problem.message.contains(it))
   })
 }
+
+test "a basal area isn't used for anything, and is no rival for the plot's area" {
+  title = each("Área basal da parcela", "Plot basal area (m²)", "AREA_BASAL_PARCELA altura")
+  read = paste.read("tree,year,dap,{title}\n1,2024,9,24.5")
+  expect read.unused_columns == [title] and read.areas.size == 0 and read.records[0].height == ""
+  expect area_in(pasted("tree,2024,{title},Net plot area\n1,9,24.5,50").areas) == 50.0
+}

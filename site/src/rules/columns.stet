@@ -16,7 +16,7 @@ pub fn mentions_planting(title: Str) -> Bool {
 }
 
 // Whether it's about something else, whatever known word it has, as "Altura da árvore" is.
-pub fn is_barred(title: Str) -> Bool { has_barred_word(title) or gives_heights(title) }
+pub fn is_barred(title: Str) -> Bool { has_barred_word(title) or would_give_heights(title) }
 
 // A "Linha de plantio" is still the row.
 pub fn has_barred_word(title: Str) -> Bool {
@@ -92,7 +92,18 @@ fn units_in(title: Str) -> List<Unit> {
   units
 }
 
-pub fn gives_heights(title: Str) -> Bool {
+pub fn gives_heights(title: Str) -> Bool { would_give_heights(title) and not is_lookalike(title) }
+
+fn gives_area(title: Str) -> Bool { would_give_area(title) and not is_lookalike(title) }
+
+// "Altura do DAP" is the height of the tape, and "Área basal da parcela" is that of the trunks.
+fn is_lookalike(title: Str) -> Bool {
+  (would_give_heights(title)
+      and (mentions(title, :diameter) or mentions(title, :girth) or mentions_planting(title)))
+    or (would_give_area(title) and words_in(title).has("basal"))
+}
+
+fn would_give_heights(title: Str) -> Bool {
   words = words_in(title)
   words.any(word => word is "altura" | "height" | "ht")
     and units_in(title).all(unit => unit is :meters)
@@ -101,7 +112,7 @@ pub fn gives_heights(title: Str) -> Bool {
     })
 }
 
-fn gives_area(title: Str) -> Bool {
+fn would_give_area(title: Str) -> Bool {
   words = words_in(title)
   words.has("area")
     and words.any(word => word is "parcela" | "plot")
@@ -109,9 +120,9 @@ fn gives_area(title: Str) -> Bool {
 }
 
 // A sign that isn't ASCII parts two words too, as in "CAP (DAP×π)".
-pub fn mentions_diameter(title: Str) -> Bool {
+pub fn mentions(title: Str, heading: Heading) -> Bool {
   plain = text_search.fold(title).bytes.map(c => if c > 127 { u8(' ') } else { c })
-  words_in(plain.utf8_lossy()).any(word => cells.read_heading(word) is some(:diameter))
+  words_in(plain.utf8_lossy()).any(word => cells.read_heading(word) == heading)
 }
 
 // Whether only a year is read from it, though it has further words that may be a month or a day.

@@ -351,7 +351,7 @@ fn Layout.unit_problem(self, header: Line) -> Problem? {
 
 fn Layout.girth_problem(self, header: Line) -> Problem? {
   girths = @values.filter(column => column.is_girth).map(column => @titles[column.index])
-  titles = girths.filter(columns.mentions_diameter)
+  titles = girths.filter(title => columns.mentions(title, :diameter))
   if titles.is_empty() { return none }
   header.problem(
     "{quoted(titles)} could hold diameters or girths. Keep the word for just one of them."

@@ -489,3 +489,26 @@ test "another visit's size doesn't keep a height, but a status that says dead do
   expect read("tree,year,dap,Ht,status\n1,2024,,15,morta\n2,2024,,16,ok").stray_heights
     == [Cell { line: 3, text: "16" }]
 }
+
+test "a height of the tape or at planting isn't used for anything" {
+  title = each(
+    "Altura do DAP",
+    "Diameter at breast height",
+    "DBH Ht",
+    "Ht_diâmetro (m)",
+    "Ht (CAP)",
+    "Girth height",
+    "Altura da circunferência",
+    "Planting height",
+    "Ht linha de plantio",
+    "Plot area at DBH height",
+  )
+  (sizes, date) = each(("year,DAP (novo)", ""), ("obs,DAP 2025", " 2025"))
+  paste = read("tree,{title}{date},{sizes}\n1,40,2025,12")
+  expect paste.problems == [] and paste.unused_columns.has("{title}{date}")
+  expect paste.records.map(it => "{it.row}, {it.text}: {it.height}") == ["1, 12: "]
+  expect paste.areas.size == 0
+
+  // Nor is it a rival.
+  expect heights_in("tree,{title}{date},{sizes},Altura total{date}\n1,40,2025,12,18") == ["12: 18"]
+}

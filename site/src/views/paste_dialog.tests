@@ -206,3 +206,14 @@ test "the lines that cost a plot its area are named, and the paste is still acce
   ]
   expect not tab.is_disabled("Check these visits")
 }
+
+test "the tape's height and the basal area are named as unused" {
+  tab = start_pasting("Árvore;Ano;DAP;Altura do DAP;Área basal da parcela\n1;2024;10;1,3;24,5")
+  expect tab.texts(css(".findings .warning"))
+    == ["These columns aren’t used: Altura do DAP, Área basal da parcela."]
+  tab.click("Check these visits")
+  tab.click("Records")
+  expect rows_of(tab, ".records") == ["1 | 1 | 2024 | 10 | 10.0 |  | Clear"]
+  tab.click("Growth")
+  expect tab.has_text(css(".per-hectare"), "This plot has no area or heights")
+}
