@@ -118,5 +118,5 @@ fn settlements(plot: Plot, tree: Size, visit: Size, spare: Size) -> List<Repair>
 fn disturbs_remeasurement(plot: Plot, repair: Repair) -> Bool {
   if repair.change is :undo(..) { return false }
   visits = plot.visits[repair.first_visit..repair.last_visit + 1]
-  repair.change.trees().any(tree => visits.any(visit => visit.sheet.entries[tree].is_remeasured()))
+  repair.trees().any(tree => visits.any(visit => visit.sheet.entries[tree].is_remeasured()))
 }

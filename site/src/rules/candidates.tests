@@ -15,10 +15,10 @@ test "shifts include the tree, and stay in its row" {
 
 test "nothing moves a value that was remeasured" {
   var plot = plot_of(["9 9 9", "9 5 9"])
-  expect candidates(plot, second_tree_shrank).any(repair => repair.change.trees().has(2))
+  expect candidates(plot, second_tree_shrank).any(repair => repair.trees().has(2))
   for edit visit in plot.visits { visit.sheet.correct(2, :remeasured(:dead)) }
   for repair in candidates(plot, second_tree_shrank) {
-    expect repair.change is :undo(..) or not repair.change.trees().has(2)
+    expect repair.change is :undo(..) or not repair.trees().has(2)
     expect repair.preview(plot).history(2) == plot.history(2)
   }
 }

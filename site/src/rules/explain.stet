@@ -106,7 +106,7 @@ fn run_trials(review: Review, oddity: Oddity) -> List<Trial> {
   for repair in candidates(plot, oddity) {
     repair.apply(edit repaired)
     var trial = Trial { repair, cost: rarity(plot, repair) }
-    for tree in repair.change.trees() {
+    for tree in repair.trees() {
       after = judge(review, repaired, norms, tree)
       trial.cost += after.cost - before[tree].cost
       if after.is_odd { trial.left_odd += 1 } else if before[tree].is_odd { trial.cleared += 1 }

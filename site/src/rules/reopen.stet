@@ -136,7 +136,7 @@ fn reworked_in(plot: Plot, verdicts: [Verdict]) -> List<Size> {
 fn is_reworked(verdict: Verdict, plot: Plot) -> Bool {
   :repair(repair) = verdict.decision else return false
   :undo(_, _, slip) = repair.change else return false
-  repair.change.trees().any(tree => {
+  repair.trees().any(tree => {
     entry = plot.entry(tree, repair.first_visit)
     written = entry.original else return false
     shown = Measurement { ..written, text: written.reading.label(), is_girth: false }

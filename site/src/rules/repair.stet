@@ -15,50 +15,81 @@ pub type Change =
 
 pub Change is Json
 
-// The change is made at each visit from the first to the last.
-pub data Repair { change: Change, first_visit: Size, last_visit: Size }
+// The change is made at each visit from the first to the last. A later paste may put visits between
+// those, or trees between the ends of a shift or an undo. She never judged their values, so they're
+// passed over.
+pub data Repair {
+  change: Change,
+  first_visit: Size,
+  last_visit: Size,
+  passed_trees: List<Size> = [],
+  passed_visits: List<Size> = [],
+}
+
 pub Repair is Json
 
 pub fn Repair.at(visit: Size, change: Change) -> Repair {
   Repair { change, first_visit: visit, last_visit: visit }
 }
 
-// Whether `tree` is one of those that the change is about.
-pub spec fn Change.names(self, tree: Size) -> Bool {
-  match self {
+// Whether `tree` is one of those that the repair is about.
+pub spec fn Repair.names(self, tree: Int) -> Bool {
+  match @change {
     :swap(a, b) => tree == a or tree == b
-    :shift(first, last, _) | :undo(first, last, _) => first <= tree <= last
+    :shift(first, last, _) | :undo(first, last, _) =>
+      first <= tree <= last and not @passed_trees.has(tree)
     :set_aside(named) => tree == named
     :duplicate(named, _, _, other) => tree == named or other == tree
   }
 }
 
+pub spec fn Repair.is_made_at(self, visit: Int) -> Bool {
+  @first_visit <= visit <= @last_visit and not @passed_visits.has(visit)
+}
+
+// The numbers from `first` to `last`, in order, but for those that are passed over.
+pub fn run(first: Size, last: Size, passed: [Size]) -> List<Size> {
+  claim every it: Size {
+    result.has(it) == (first <= it <= last and not passed.has(it))
+  }
+
+  claim every later in 0..result.size {
+    every earlier in 0..later { result[earlier] < result[later] }
+  }
+
+  left_out = Set.of(passed)
+  var numbers = List<Size>()
+  for it in first..=last {
+    if not left_out.has(it) { numbers.push(it) }
+  }
+
+  numbers
+}
+
 // The trees whose values it may alter.
-pub fn Change.trees(self) -> List<Size> {
+pub fn Repair.trees(self) -> List<Size> {
   claim every tree: Size { result.has(tree) == @names(tree) }
 
-  match self {
+  match @change {
     :swap(a, b) => [a, b]
-    :shift(first, last, _) | :undo(first, last, _) => {
-      trees: List<Size> = List.filled_by(last - first + 1, i => first + i)
-      prove every tree in first..last + 1 { trees[tree - first] == tree }
-      trees
-    }
+    :shift(first, last, _) | :undo(first, last, _) => run(first, last, @passed_trees)
     :set_aside(tree) | :duplicate(tree, _, _, none) => [tree]
     :duplicate(tree, _, _, some(other)) => [tree, other]
   }
 }
 
 // Each pair is the tree that a value would leave, and the tree that would get it.
-pub fn Change.moves(self) -> List<(Size, Size)> {
-  claim if self is :swap(..) | :shift(..) {
+pub fn Repair.moves(self) -> List<(Size, Size)> {
+  claim if @change is :swap(..) | :shift(..) {
     result.map(move => move.0) == @trees() and every move in result { @source(move.1) == move.0 }
   }
 
-  match self {
+  match @change {
     :swap(a, b) => [(a, b), (b, a)]
-    :shift(first, last, direction) =>
-      @trees().map(tree => (tree, direction.destination(tree, first, last)))
+    :shift(_, _, direction) => {
+      trees = @trees()
+      List.filled_by(trees.size, at => (trees[at], trees[direction.destination(at, trees.size)]))
+    }
     :duplicate(tree, _, _, some(other)) => [(tree, other)]
     else => []
   }
@@ -77,14 +108,18 @@ fn Change.fits(self, sheet: Sheet) -> Bool {
 }
 
 // The slot whose entry the change brings to `slot`.
-spec fn Change.source(self, slot: Int) -> Int {
-  match self {
+spec fn Repair.source(self, slot: Int) -> Int {
+  match @change {
     :swap(a, b) if slot == a => b
     :swap(a, b) if slot == b => a
-    :shift(first, last, :forward) if slot == first => last
-    :shift(first, last, :forward) if first < slot <= last => slot - 1
-    :shift(first, last, :back) if slot == last => first
-    :shift(first, last, :back) if first <= slot < last => slot + 1
+    :shift(first, last, direction) => {
+      trees = run(first, last, @passed_trees)
+      at = trees.find(slot) else return slot
+      match direction {
+        :forward => trees[if at == 0 { trees.size - 1 } else { at - 1 }]
+        :back => trees[if at == trees.size - 1 { 0 } else { at + 1 }]
+      }
+    }
     :duplicate(tree, spare, keeps_spare, other) => {
       (kept, rest) = if keeps_spare { (spare, tree) } else { (tree, spare) }
       if slot == tree { return kept }
@@ -96,10 +131,10 @@ spec fn Change.source(self, slot: Int) -> Int {
 }
 
 // What `slot` holds once the change has been made to these entries.
-spec fn Change.outcome(self, entries: [Entry], slot: Int) -> Entry {
+spec fn Repair.made(self, entries: [Entry], slot: Int) -> Entry {
   entry = entries.get(@source(slot)) else Entry {}
-  correction: Correction = match self {
-    :undo(first, last, slip) if first <= slot <= last and can_undo(slip, entry) => :undone(slip)
+  correction: Correction = match @change {
+    :undo(_, _, slip) if @names(slot) and can_undo(slip, entry) => :undone(slip)
     :set_aside(aside) | :duplicate(_, aside, _, none) if slot == aside => :set_aside
     else => return entry
   }
@@ -111,16 +146,16 @@ spec fn can_undo(slip: Slip, entry: Entry) -> Bool {
   entry.correction is none and entry.original is some(written) and slip.undo(written) is not none
 }
 
-fn Change.make(self, edit sheet: Sheet) {
-  require @fits(sheet)
+fn Repair.make(self, edit sheet: Sheet) {
+  require @change.fits(sheet)
   claim sheet.keeps_originals_of(old sheet)
-  claim every slot, entry in sheet.entries { entry == @outcome((old sheet).entries, slot) }
-  claim if self is :swap(..) | :shift(..) { is_permutation(sheet.entries, old sheet.entries) }
+  claim every slot, entry in sheet.entries { entry == @made((old sheet).entries, slot) }
+  claim if @change is :swap(..) | :shift(..) { is_permutation(sheet.entries, old sheet.entries) }
 
-  match self {
+  match @change {
     :swap(a, b) => sheet.swap(a, b)
-    :shift(first, last, direction) => sheet.shift(first, last, direction)
-    :undo(first, last, slip) => for tree in first..=last {
+    :shift(_, _, direction) => sheet.shift(@trees(), direction)
+    :undo(_, _, slip) => for tree in @trees() {
       // Blanks, values that were corrected before and those that can't have this slip are passed
       // over.
       entry = sheet.entries[tree]
@@ -144,6 +179,8 @@ fn Change.make(self, edit sheet: Sheet) {
 pub fn Repair.fits(self, plot: Plot) -> Bool {
   @first_visit <= @last_visit < plot.visits.size
     and plot.visits[@first_visit..@last_visit + 1].all(visit => @change.fits(visit.sheet))
+    and @passed_trees.all(tree => tree < plot.trees.size)
+    and @passed_visits.all(visit => visit < plot.visits.size)
 }
 
 pub spec fn keeps_originals(after: Plot, before: Plot) -> Bool {
@@ -161,7 +198,7 @@ pub spec fn keeps_originals(after: Plot, before: Plot) -> Bool {
 pub spec fn Repair.outcome(self, visit: Int, entries: [Entry], slot: Int) -> Entry {
   require 0 <= slot < entries.size
 
-  if @first_visit <= visit <= @last_visit { @change.outcome(entries, slot) } else { entries[slot] }
+  if @is_made_at(visit) { @made(entries, slot) } else { entries[slot] }
 }
 
 pub fn Repair.apply(self, edit plot: Plot) {
@@ -178,7 +215,7 @@ pub fn Repair.apply(self, edit plot: Plot) {
   // No repair touches a tree that it doesn't name.
   claim every visit in 0..plot.visits.size {
     every tree in 0..plot.trees.size {
-      @change.names(tree) or plot.entry(tree, visit) == (old plot).entry(tree, visit)
+      @names(tree) or plot.entry(tree, visit) == (old plot).entry(tree, visit)
     }
   }
 
@@ -189,7 +226,9 @@ pub fn Repair.apply(self, edit plot: Plot) {
     }
   }
 
-  for visit in @first_visit..=@last_visit { @change.make(edit plot.visits[visit].sheet) }
+  for visit in @first_visit..=@last_visit {
+    if not @passed_visits.has(visit) { @make(edit plot.visits[visit].sheet) }
+  }
 }
 
 // The plot as it would be if this repair were accepted.

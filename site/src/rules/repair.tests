@@ -21,6 +21,23 @@ test "girths are converted once, and dead trees and blanks are passed over" {
   expect values(plot) == ["10 x _ 15 12"]
 }
 
+test "a shift passes over the trees that were added within it" {
+  (direction, shifted) = each((Direction.forward, "1 6 3 4 2 5 7"), (:back, "1 5 3 4 6 2 7"))
+  shift = Repair { ..Repair.at(0, :shift(1, 5, direction)), passed_trees: [2, 3] }
+  expect values(shift.preview(plot_of(["1 2 3 4 5 6 7"]))) == [shifted]
+  expect shift.trees() == [1, 4, 5]
+}
+
+test "a row of girths is converted without the tree that was added within it" {
+  undo = Repair { ..Repair.at(0, :undo(0, 2, :girth_as_diameter)), passed_trees: [1] }
+  expect values(undo.preview(plot_of(["31.4 12 47.1"]))) == ["10 12 15"]
+}
+
+test "a swap passes over a visit that was added within it" {
+  swap = Repair { change: :swap(0, 1), first_visit: 0, last_visit: 2, passed_visits: [1] }
+  expect values(swap.preview(plot_of(["1 2", "3 4", "5 6"]))) == ["2 1", "3 4", "6 5"]
+}
+
 test "a tree that was written twice keeps one value" {
   var plot = plot_of(["5 _"])
   plot.visits[0].sheet.write(measured(0, "9"))

@@ -286,14 +286,14 @@ spec fn Review.has_second_values(self, queue: [Oddity], count: Int) -> Bool {
 }
 
 spec fn Verdict.names(self, tree: Size) -> Bool {
-  if @decision is :repair(repair) { repair.change.names(tree) } else { @oddity.tree == tree }
+  if @decision is :repair(repair) { repair.names(tree) } else { @oddity.tree == tree }
 }
 
 fn Verdict.trees(self) -> List<Size> {
   claim every tree: Size { result.has(tree) == @names(tree) }
 
   :repair(repair) = @decision else return [@oddity.tree]
-  repair.change.trees()
+  repair.trees()
 }
 
 // A verdict can't be taken back from under a later one about the same trees, since that one would

@@ -72,27 +72,31 @@ pub fn Sheet.swap(edit self, a: Size, b: Size) {
 pub type Direction = forward | back
 pub Direction is Json
 
-// Where a shift of the slots from `first` to `last` sends the entry that's in `slot`.
-pub fn Direction.destination(self, slot: Size, first: Size, last: Size) -> Size {
-  if slot < first or slot > last { return slot }
+// Where a shift of `count` entries sends the one that's `at` this place among them.
+pub fn Direction.destination(self, at: Size, count: Size) -> Size {
+  require at < count
+
   match self {
-    :forward => if slot == last { first } else { slot + 1 }
-    :back => if slot == first { last } else { slot - 1 }
+    :forward => if at == count - 1 { 0 } else { at + 1 }
+    :back => if at == 0 { count - 1 } else { at - 1 }
   }
 }
 
-// Moves each entry from `first` to `last` along by one. The entry that's pushed off the end, which
+// Moves the entry in each of these slots along by one. The entry that's pushed off the end, which
 // is usually a blank or a dead tree's mark, fills the gap at the other end.
-pub fn Sheet.shift(edit self, first: Size, last: Size, direction: Direction) {
-  require first <= last < @entries.size
+pub fn Sheet.shift(edit self, slots: [Size], direction: Direction) {
+  proved require slots.all_distinct(slot => slot) and every slot in slots { slot < @entries.size }
   claim @keeps_originals_of(old self) and is_permutation(@entries, old @entries)
-  claim every slot in 0..@entries.size {
-    @entries[direction.destination(slot, first, last)] == (old @entries)[slot]
+  claim every at, slot in slots {
+    @entries[slots[direction.destination(at, slots.size)]] == (old @entries)[slot]
   }
 
-  (end, gap) = if direction is :forward { (last, first) } else { (first, last) }
-  pushed_off = @entries.remove(end)
-  @entries.insert(gap, pushed_off)
+  claim every slot, entry in @entries { slots.has(slot) or entry == (old @entries)[slot] }
+
+  match direction {
+    :forward => for at in 1..slots.size { @swap(slots[0], slots[at]) }
+    :back => for at in 1..slots.size { @swap(slots[at - 1], slots[at]) }
+  }
 }
 
 pub fn Sheet.correct(edit self, slot: Size, correction: Correction) {

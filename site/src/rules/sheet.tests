@@ -26,8 +26,8 @@ test "a swap exchanges two entries, along with their corrections" {
 
 test "a shift brings the entry at one end round to the other" {
   var sheet = sheet_of(5, [(0, "a"), (1, "b"), (2, "c"), (4, "d")])
-  sheet.shift(1, 3, :forward)
+  sheet.shift([1, 2, 3], :forward)
   expect texts(sheet) == "a_bcd"
-  sheet.shift(0, 4, :back)
+  sheet.shift([0, 1, 2, 3, 4], :back)
   expect texts(sheet) == "_bcda"
 }

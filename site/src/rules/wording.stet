@@ -206,12 +206,11 @@ pub fn repair_effect(plot: Plot, repair: Repair) -> Text {
 
 fn passes_a_correction(plot: Plot, repair: Repair) -> Bool {
   repair.change is :undo(..)
-    and repair.change.trees()
-      .any(tree => plot.entry(tree, repair.first_visit).correction is not none)
+    and repair.trees().any(tree => plot.entry(tree, repair.first_visit).correction is not none)
 }
 
 fn touches_a_girth(plot: Plot, repair: Repair) -> Bool {
-  repair.change.trees().any(tree => plot.entry(tree, repair.first_visit).is_girth())
+  repair.trees().any(tree => plot.entry(tree, repair.first_visit).is_girth())
 }
 
 fn slip_effect(slip: Slip, written: Measurement) -> Text {

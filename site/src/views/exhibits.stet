@@ -32,7 +32,7 @@ pub view Exhibits(plot: Plot, oddity: Oddity, repair: Repair?) {
         visit={@visit}
         focus={oddity.tree}
         marked={[oddity.tree]}
-        moves={repair?.change.moves() else []}
+        moves={repair?.moves() else []}
       />
       <p class="legend">"Rings are past visits. Arrows show the repair."</p>
     </figure>
@@ -41,7 +41,7 @@ pub view Exhibits(plot: Plot, oddity: Oddity, repair: Repair?) {
         plot={plot}
         repaired={@repaired}
         oddity={oddity}
-        touched={repair?.change.trees() else []}
+        touched={repair?.trees() else []}
       />
     </div>
   </div>
@@ -49,6 +49,6 @@ pub view Exhibits(plot: Plot, oddity: Oddity, repair: Repair?) {
 
 // The other tree, if the repair is between two.
 fn partner_of(tree: Size, repair: Repair?) -> Size? {
-  [a, b] = (try repair).change.trees() else return none
+  [a, b] = (try repair).trees() else return none
   if a == tree { b } else { a }
 }
