@@ -1,47 +1,97 @@
-// Decides which verdicts outlast a new paste, such as one that adds this year's visit.
-import ./plot { Plot, Visit }
-import ./reading { Entry, Reading }
+// Decides which verdicts outlast a new paste, such as one that adds this year's visit or a tree.
+import ./places { Places, places_in }
+import ./plot { Plot }
+import ./reading { Entry }
 import ./review { Review, Verdict, ordered_visit, replayed, waits }
 
 part proofs/carry_over
 
-// Each slot has the same value in both, which was written for the same tree.
-spec fn are_alike(entries: [Entry], others: [Entry]) -> Bool {
-  entries.size == others.size and every slot, entry in entries {
-    entry.original?.tree == others[slot].original?.tree
-      and entry.reading() == others[slot].reading()
-  }
-}
-
-spec fn is_written_again(later: Plot, earlier: Plot) -> Bool {
-  later.name == earlier.name
-    and later.trees == earlier.trees
-    and later.visits.size >= earlier.visits.size
-    and every index, visit in earlier.visits {
-      later.visits[index].date == visit.date
-        and are_alike(later.visits[index].sheet.entries, visit.sheet.entries)
+// Each old slot's value is in its new place, and was written for the same tree. No other slot has a
+// value that was written for an old tree.
+spec fn are_alike(now: [Entry], was: [Entry], slots: [Size], trees: [Size]) -> Bool {
+  (every slot, entry in was {
+    slots.get(slot) is some(place)
+      and now.get(place) is some(again)
+      and again.reading() == entry.reading()
+      and match entry.original {
+        some(written) => again.original is some(it) and it.tree == trees.get(written.tree)
+        none => again.original is none
+      }
+  })
+    and every slot, entry in now {
+      slots.has(slot) or not (entry.original is some(written) and trees.has(written.tree))
     }
 }
 
-// The plot reads as it did, and `kept` gives it the cleaned values that `given` gave it before.
-spec fn has_same_values(later: Plot, kept: [Verdict], earlier: Plot, given: [Verdict]) -> Bool {
-  is_written_again(later, earlier) and every visit in 0..earlier.visits.size {
-    are_alike(replayed(later, kept, visit), replayed(earlier, given, visit))
+spec fn is_written_again(later: Plot, earlier: Plot, places: Places) -> Bool {
+  places.are_of(later, earlier) and every index, visit in earlier.visits {
+    are_alike(
+      later.visits[places.visits[index]].sheet.entries,
+      visit.sheet.entries,
+      places.slots[index],
+      places.trees,
+    )
   }
 }
 
-spec fn outlasts(given: [Verdict], earlier: Plot, later: Plot) -> Bool {
-  opaque
-
-  has_same_values(later, fitting(given, earlier), earlier, fitting(given, earlier))
+// The old trees read as they did, and `kept` gives them the cleaned values that `given` gave them.
+spec fn has_same_values(
+  later: Plot,
+  kept: [Verdict],
+  earlier: Plot,
+  given: [Verdict],
+  places: Places,
+) -> Bool {
+  is_written_again(later, earlier, places) and every visit in 0..earlier.visits.size {
+    are_alike(
+      replayed(later, kept, places.visits[visit]),
+      replayed(earlier, given, visit),
+      places.slots[visit],
+      places.trees,
+    )
+  }
 }
 
 spec fn fitting(verdicts: [Verdict], plot: Plot) -> [Verdict] {
   verdicts.filter(verdict => verdict.fits(plot))
 }
 
+spec fn restated(given: [Verdict], earlier: Plot, places: Places) -> [Verdict] {
+  fitting(given, earlier).map(verdict => places.restate(verdict))
+}
+
+spec fn outlasts(given: [Verdict], earlier: Plot, later: Plot, places: Places) -> Bool {
+  opaque
+
+  later.name == earlier.name
+    and places_in(later, earlier) == places
+    and (every verdict in restated(given, earlier, places) { verdict.fits(later) })
+    and has_same_values(
+      later,
+      restated(given, earlier, places),
+      earlier,
+      fitting(given, earlier),
+      places,
+    )
+}
+
+// The old trees have the same values, and the same ones wait, for the same visits.
+spec fn has_same_results(
+  later: Plot,
+  kept: [Verdict],
+  earlier: Plot,
+  given: [Verdict],
+  places: Places,
+) -> Bool {
+  has_same_values(later, kept, earlier, given, places) and every tree, place in places.trees {
+    waits(later, kept, place) == waits(earlier, given, tree)
+      and ordered_visit(later, kept, place)
+        == ordered_visit(earlier, given, tree).map(visit => places.visits[visit])
+  }
+}
+
 // A plot keeps all of its verdicts in order, or none of them. It keeps them just when they still
-// fall on the measurements that she judged, and then the same trees wait, for the same visits.
+// fall on the measurements that she judged. Nothing here depends on any other plot.
 pub spec fn are_carried_over(
   kept: [Verdict],
   given: [Verdict],
@@ -49,78 +99,82 @@ pub spec fn are_carried_over(
   after: [Plot],
 ) -> Bool {
   (every verdict in kept {
-    any earlier in before {
-      verdict.fits(earlier) and any later in after { outlasts(given, earlier, later) }
+    any later in after {
+      verdict.fits(later) and any earlier in before {
+        any places: Places { outlasts(given, earlier, later, places) }
+      }
     }
   })
     and every earlier in before {
       every later in after {
-        if outlasts(given, earlier, later) {
-          fitting(kept, later) == fitting(given, earlier)
-            and has_same_values(later, kept, earlier, given)
-            and (every tree: Size { waits(later, kept, tree) == waits(earlier, given, tree) })
-            and every tree: Size {
-              ordered_visit(later, kept, tree) == ordered_visit(earlier, given, tree)
-            }
+        every places: Places {
+          if outlasts(given, earlier, later, places) {
+            fitting(kept, later) == restated(given, earlier, places)
+              and has_same_results(later, kept, earlier, given, places)
+          }
         }
       }
     }
 }
 
-// A verdict names trees and visits by index, so it only carries over to a plot that has the same
-// trees, and the same values at every visit that it had before. That goes for the repaired values
-// too, since a girth and its diameter read the same, but have different digits to reverse.
+// Verdicts only carry over to a plot that has all of its old trees, with the same values at every
+// visit that it had before. That goes for the repaired values too, since a girth and its diameter
+// read the same, but have different digits to reverse.
 pub fn carried_over(verdicts: [Verdict], before: [Plot], after: [Plot]) -> List<Verdict> {
-  claim if before.all_distinct(plot => plot.name) {
-    are_carried_over(result, verdicts, before, after)
-  }
+  spec are_named_apart =
+    before.all_distinct(plot => plot.name) and after.all_distinct(plot => plot.name)
+  claim if are_named_apart { are_carried_over(result, verdicts, before, after) }
 
   // Pasting a plot again unchanged never loses a verdict.
   claim every plot in before {
-    not after.has(plot)
+    not (are_named_apart and after.has(plot))
       or every verdict in verdicts { not verdict.fits(plot) or result.has(verdict) }
   }
 
-  intact = before.filter(earlier => is_intact(earlier, verdicts, after))
-  kept = verdicts.filter(verdict => intact.any(plot => verdict.fits(plot)))
-  proof if before.all_distinct(plot => plot.name) {
-    carries_over(kept, verdicts, before, after, intact)
-  }
-
-  kept
+  intact = before.filter_map(plot => some((plot, try places_if_intact(plot, verdicts, after))))
+  verdicts.filter_map(verdict => {
+    (_, places) = try intact.first_where(((plot, _)) => verdict.fits(plot))
+    places.restate(verdict)
+  })
 }
 
-// Whether the plot has verdicts, which outlast the new paste.
-fn is_intact(earlier: Plot, verdicts: [Verdict], after: [Plot]) -> Bool {
-  claim result
-    == (fitting(verdicts, earlier).size > 0
-      and any later in after { outlasts(verdicts, earlier, later) })
-
+// Returns none unless the plot has verdicts, which outlast the new paste.
+fn places_if_intact(earlier: Plot, verdicts: [Verdict], after: [Plot]) -> Places? {
   given = verdicts.filter(verdict => verdict.fits(earlier))
-  if given.is_empty() { return false }
-  for later in after {
-    if continues(later, earlier)
-        and continues(Review(later, given).cleaned, Review(earlier, given).cleaned) {
-      return true
-    }
-  }
-
-  false
+  if given.is_empty() { return none }
+  later = try after.first_where(plot => plot.name == earlier.name)
+  places = try places_in(later, earlier)
+  kept = given.map(verdict => places.restate(verdict))
+  is_intact = continues(later, earlier, places)
+    and kept.all(verdict => verdict.fits(later))
+    and continues(Review(later, kept).cleaned, Review(earlier, given).cleaned, places)
+  if is_intact { places } else { none }
 }
 
-fn continues(later: Plot, earlier: Plot) -> Bool {
-  claim result == is_written_again(later, earlier)
-
-  if later.name != earlier.name or later.trees != earlier.trees { return false }
+fn continues(later: Plot, earlier: Plot, places: Places) -> Bool {
   for index, visit in earlier.visits {
-    again = later.visits.get(index) else return false
-    if again.date != visit.date or contents(again) != contents(visit) { return false }
+    now = later.visits[places.visits[index]].sheet.entries
+    if not agree(now, visit.sheet.entries, places.slots[index], places.trees) { return false }
   }
 
   true
 }
 
 // Line numbers are left out, since new lines may have been put in between.
-fn contents(visit: Visit) -> List<(Size?, Reading?)> {
-  visit.sheet.entries.map(entry => (entry.original?.tree, entry.reading()))
+fn agree(now: [Entry], was: [Entry], slots: [Size], trees: [Size]) -> Bool {
+  for slot, entry in was {
+    again = now[slots[slot]]
+    if again.reading() != entry.reading()
+        or again.original?.tree != entry.original.map(written => trees[written.tree]) {
+      return false
+    }
+  }
+
+  (old_slots, old_trees) = (Set.of(slots), Set.of(trees))
+  for slot, entry in now {
+    written = entry.original else continue
+    if old_trees.has(written.tree) and not old_slots.has(slot) { return false }
+  }
+
+  true
 }

@@ -9,6 +9,26 @@ import ./review { Decision, Verdict }
 // sheet, including its spare slots.
 pub data Places { trees: List<Size>, visits: List<Size>, slots: List<List<Size>> }
 
+// Each old tree has a place of its own with the same row and number, and each old visit has one
+// with the same date.
+pub spec fn Places.are_of(self, later: Plot, earlier: Plot) -> Bool {
+  @trees.size == earlier.trees.size
+    and @visits.size == earlier.visits.size
+    and @slots.size == earlier.visits.size
+    and @trees.all_distinct(place => place)
+    and @visits.all_distinct(place => place)
+    and (every tree, place in @trees {
+      later.trees.get(place) is some(again)
+        and (again.row, again.number) == (earlier.trees[tree].row, earlier.trees[tree].number)
+    })
+    and every visit, place in @visits {
+      later.visits.get(place)?.date == earlier.visits[visit].date
+        and @slots[visit].size == earlier.visits[visit].sheet.entries.size
+        and (every slot in @slots[visit] { slot < later.visits[place].sheet.entries.size })
+        and every tree in 0..@trees.size { @slots[visit].get(tree) == @trees[tree] }
+    }
+}
+
 // Returns none if the later plot lacks one of the earlier one's trees, dates or second values.
 pub fn places_in(later: Plot, earlier: Plot) -> Places? {
   trees = try places_of(earlier.trees.map(identity), later.trees.map(identity))

@@ -1,5 +1,5 @@
 import test_tabs { BrowserTab, css, open_tab }
-import ../helpers { open_with, rows_of, small_plot }
+import ../helpers { open_with, paste_again, rows_of, small_plot, swapped_tags, with_heights }
 
 with test_tabs
 
@@ -216,4 +216,62 @@ test "the tape's height and the basal area are named as unused" {
   expect rows_of(tab, ".records") == ["1 | 1 | 2024 | 10 | 10.0 |  | Clear"]
   tab.click("Growth")
   expect tab.has_text(css(".per-hectare"), "This plot has no area or heights")
+}
+
+const swapped = "tree,2024,2025\n1,10,18\n2,16,12\n3,12,14\n4,14,16"
+const tenfold = "tree,2024,2025\n1,10,12\n2,16,18\n3,12,14\n4,14,160"
+
+// Accepts the best explanation of the first oddity.
+fn open_repaired(text: Str, title: Str) -> BrowserTab {
+  tab = open_with(text)
+  expect tab.texts(css(".explanation strong"))[0] == title
+  tab.click("Accept this repair")
+  tab
+}
+
+test "a tree still waits for the same visit when its plot gains another" {
+  tab = open_with(tenfold)
+  tab.click("Order remeasurement")
+  paste_again(tab, "{tenfold}\n{each(5, 0)},11,13")
+  tab.click("Growth")
+  expect rows_of(tab, ".growth")
+    == ["2024 → 2025 | 2.00 ± 0.00 | 2.00 ± 0.00 | 41.6 | 4 | 1 | 0 | 0"]
+  tab.click("Field list 1")
+  expect rows_of(tab, ".errands")[0].ends_with("| 1 July 2025 | Save")
+  tab.type("New diameter of tree 4 in plot 1", "16")
+  tab.click("Save tree 4 in plot 1")
+  tab.click("Growth")
+  expect rows_of(tab, ".growth")
+    == ["2024 → 2025 | 30.80 ± 28.80 | 2.00 ± 0.00 | 42.7 | 5 | 0 | 0 | 0"]
+}
+
+test "an odd new tree comes to the queue, and a kept repair can be undone" {
+  tab = open_repaired(tenfold, "Misplaced decimal")
+  added = each(5, 0)
+  paste_again(tab, "{tenfold}\n{added},11,130")
+  expect tab.is_visible("Queue 1") and tab.is_visible("Tree {added} grew 11.8-fold")
+  tab.click("Records")
+  expect rows_of(tab, ".records").has("1 | 4 | 2025 | 160 | 16.0 | Misplaced decimal | Clear")
+  tab.click("Undo the last verdict")
+  expect tab.is_visible("Queue 2")
+  expect rows_of(tab, ".records").has("1 | 4 | 2025 | 160 | 160.0 |  | In the queue")
+}
+
+test "a kept swap keeps its heights, and a new tree counts per hectare" {
+  tab = open_repaired(with_heights(swapped_tags), "Tags 1 and 2 swapped")
+  paste_again(tab, with_heights("{swapped_tags} / 50,{each(5, 0)},,,13,19"))
+  tab.click("Records")
+  expect rows_of(tab, ".records").any(it => it.starts_with("1 | 1 | 2025 | 18 | 12.0 | 24 | 18.00"))
+  tab.click("Growth")
+  expect rows_of(tab, ".intervals")[0]
+    .starts_with("2024 → 2025 | 92.23 | 48.58 | 22.70 | 0.00 | 0.00 | 163.50")
+}
+
+test "she's warned if a plot that gains a tree has also changed or lost an old one" {
+  tab = open_repaired(swapped, "Tags 1 and 2 swapped")
+  tab.click("Paste visits")
+  changed = each(swapped.replace("3,12,14", "3,12,15"), swapped.replace("\n4,14,16", ""))
+  tab.type("Visits", "{changed}\n5,11,13")
+  expect tab.texts(css(".findings p"))[1..]
+    == ["1 verdict will be lost, in plots that have changed or gone."]
 }
