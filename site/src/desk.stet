@@ -123,12 +123,16 @@ fn turn_to(verdict: Verdict) {
   @place = (plot_index(verdict) else return, verdict.oddity.tree)
 }
 
-// The verdicts that would outlast a paste of these plots. Text that's now refused still gives the
-// records that she judged, so mending one plot doesn't cost her the others.
-pub fn verdicts_kept_by(after: [Plot]) -> List<Verdict> {
-  judged = if @refusal is none { @plots } else { judged_plots(@text, @saved.value.made_by()) }
-  carried_over(@verdicts, judged, after)
+// Text that's now refused still gives the records that she judged, so mending one plot doesn't cost
+// her the others.
+pub live judged = if @refusal is none {
+  @plots
+} else {
+  judged_plots(@text, @saved.value.made_by())
 }
+
+// The verdicts that would outlast a paste of these plots.
+pub fn verdicts_kept_by(after: [Plot]) -> List<Verdict> { carried_over(@verdicts, @judged, after) }
 
 pub fn load(pasted: Str) -> Bool {
   if not save(pasted, verdicts_kept_by(read_plots(pasted))) { return false }

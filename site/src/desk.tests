@@ -87,7 +87,10 @@ test "when a later edition's work is refused, she's told, and mending it keeps t
   expect not tab.is_visible("Records") and tab.is_disabled("Undo the last verdict")
   tab.press("u")
   tab.click("Open your text")
-  tab.type("Visits", pasted.replace("tall", "11"))
+  mended = pasted.replace("tall", "11")
+  tab.type("Visits", mended)
+  expect tab.is_visible("New in plot B: tree 2.") and tab.is_visible("2 verdicts will be kept.")
+  tab.type("Visits", mended.replace("B,1,9,5", "B,1,9,6"))
   expect tab.is_visible("1 verdict will be kept.")
   expect tab.is_visible("1 verdict will be lost, in plots that have changed or gone.")
   tab.click("Check these visits")

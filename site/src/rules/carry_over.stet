@@ -1,6 +1,6 @@
 // Decides which verdicts outlast a new paste, such as one that adds this year's visit or a tree.
-import ./places { Places, places_in }
-import ./plot { Plot }
+import ./places { Places, identity, places_in }
+import ./plot { Plot, Tree }
 import ./reading { Entry }
 import ./review { Review, Verdict, ordered_visit, replayed, waits }
 
@@ -177,4 +177,21 @@ fn agree(now: [Entry], was: [Entry], slots: [Size], trees: [Size]) -> Bool {
   }
 
   true
+}
+
+// The trees that a plot gains, in the records' order.
+pub data Gain { plot: Text, trees: List<Tree> }
+
+// Only the plots that keep verdicts are listed.
+pub fn gains(kept: [Verdict], before: [Plot], after: [Plot]) -> List<Gain> {
+  var found = List<Gain>()
+  for later in after {
+    if not kept.any(verdict => verdict.fits(later)) { continue }
+    earlier = before.first_where(plot => plot.name == later.name) else continue
+    known = Set.of(earlier.trees.map(identity))
+    trees = later.trees.filter(tree => not known.has(identity(tree)))
+    if not trees.is_empty() { found.push(Gain { plot: later.name, trees }) }
+  }
+
+  found
 }

@@ -1,6 +1,7 @@
 // Says in words what's odd, what might explain it, and what was decided.
 import time { Date }
 import ./area { faulty_areas }
+import ./carry_over { Gain }
 import ./cells { Cell }
 import ./hectare { PerHectare }
 import ./oddity { Oddity }
@@ -72,6 +73,16 @@ pub fn evidence(plot: Plot, oddity: Oddity) -> Text {
 pub fn thin_visit(visit: ThinVisit) -> Text {
   "Plot {visit.plot} has values for only {visit.trees.with_noun("tree", "trees")} at its visit of "
     + "{long_date(visit.date)}, starting on line {visit.line}. Is that date mistyped?"
+}
+
+const max_new_trees_named = 10
+
+pub fn gain(gained: Gain) -> Text {
+  named = gained.trees[..min(gained.trees.size, max_new_trees_named)]
+  rest = gained.trees.size - named.size
+  "New in plot {gained.plot}: {if named.size == 1 { "tree" } else { "trees" }} "
+    + named.map(tree => tree.tag).join(", ")
+    + if rest > 0 { " and {rest} more." } else { "." }
 }
 
 // Returns none unless some of the plot's lines cost it its area.

@@ -4,6 +4,7 @@ import uploads
 import widgets/dialog
 import widgets/toasts
 import ../desk
+import ../rules/carry_over { gains }
 import ../rules/inventory { plots_of }
 import ../rules/paste { Paste }
 import ../rules/plot { Plot }
@@ -97,8 +98,8 @@ view Instructions() {
 view Summary(pasted: Paste, plots: List<Plot>) {
   trees = plots.sum(plot => plot.trees.size).with_noun("tree", "trees")
   measurements = pasted.records.size.with_noun("measurement", "measurements")
-  kept = desk.verdicts_kept_by(plots).size
-  lost = desk.verdicts.size - kept
+  kept = desk.verdicts_kept_by(plots)
+  lost = desk.verdicts.size - kept.size
 
   <p>"Found {measurements} of {trees} in {plots.size.with_noun("plot", "plots")}."</p>
   if not pasted.unused_columns.is_empty() {
@@ -134,8 +135,11 @@ view Summary(pasted: Paste, plots: List<Plot>) {
   for visit in plots.flat_map(thin_visits) key (visit.plot, visit.date) {
     <p class="warning">{wording.thin_visit(visit)}</p>
   }
-  if kept > 0 {
-    <p>"{kept.with_noun("verdict", "verdicts")} will be kept."</p>
+  for gain in gains(kept, desk.judged, plots) key gain.plot {
+    <p class="warning">{wording.gain(gain)}</p>
+  }
+  if not kept.is_empty() {
+    <p>"{kept.size.with_noun("verdict", "verdicts")} will be kept."</p>
   }
   if lost > 0 {
     <p class="danger">

@@ -275,3 +275,49 @@ test "she's warned if a plot that gains a tree has also changed or lost an old o
   expect tab.texts(css(".findings p"))[1..]
     == ["1 verdict will be lost, in plots that have changed or gone."]
 }
+
+test "a swap outlasts a new visit that brings a new tree, which is named first" {
+  tab = open_repaired(swapped, "Tags 1 and 2 swapped")
+  tab.click("Paste visits")
+  tab.type("Visits", "tree,2024,2025,2026\n1,10,18,14\n2,16,12,20\n3,12,14,16\n4,14,16,18\n5,,,13")
+  expect tab.texts(css(".findings p"))[1..] == ["New in plot 1: tree 5.", "1 verdict will be kept."]
+  tab.click("Check these visits")
+  if each(false, true) { tab.reload() }
+  expect tab.is_visible("The queue is clear")
+  tab.click("Records")
+  expect rows_of(tab, ".records")[..3] == [
+    "1 | 1 | 2024 | 10 | 10.0 |  | Clear",
+    "1 | 1 | 2025 | 18 | 12.0 | Moved from tree 2 | Clear",
+    "1 | 1 | 2026 | 14 | 14.0 |  | Clear",
+  ]
+  tab.click("Growth")
+  expect rows_of(tab, ".growth")[1].ends_with("| 2.00 ± 0.00 | 50.3 | 4 | 0 | 0 | 1")
+}
+
+test "the first ten new trees are named in the records' order, and the rest are counted" {
+  tab = open_repaired(swapped, "Tags 1 and 2 swapped")
+  (last, rest) = each((14, ""), (16, " and 2 more"))
+  var text = Text(swapped)
+  for tree in reverse 5..=last { text.add("\n{tree},12,14") }
+  tab.click("Paste visits")
+  tab.type("Visits", text)
+  expect tab.texts(css(".findings p"))[1..]
+    == ["New in plot 1: trees 5, 6, 7, 8, 9, 10, 11, 12, 13, 14{rest}.", "1 verdict will be kept."]
+  tab.click("Check these visits")
+  expect tab.is_visible("Verdicts 1")
+}
+
+test "new trees are named by their new tags, for each plot that keeps verdicts" {
+  text = "plot,row,tree,2024,2025\nA,2,1,9,5\nB,1,1,9,5\nC,1,1,9,5\nD,1,1,9,11"
+  tab = open_with(text)
+  for _ in 0..3 { tab.press("r") }
+  tab.click("Paste visits")
+  added = ["A,1,1", "B,1,2", "C,1,7", "D,1,2", "E,1,1"].map(it => "\n{it},9,11").join("")
+  tab.type("Visits", text.replace("B,1,1,9,5", "B,1,1,9,6") + added)
+  expect tab.texts(css(".findings p"))[1..] == [
+    "New in plot A: tree 1-1.",
+    "New in plot C: tree 7.",
+    "2 verdicts will be kept.",
+    "1 verdict will be lost, in plots that have changed or gone.",
+  ]
+}
