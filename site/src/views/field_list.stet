@@ -1,19 +1,36 @@
 // The trees for the crew to go back to, and a place to enter what they find.
 import icons { Icon }
+import time { Date }
 import extra/data_table { column }
 import ../desk
 import ../rules/cells
 import ../rules/errands { Errand, errands_in }
 import ../rules/exports
+import ../rules/places { identity }
+import ../rules/plot { Plot }
+import ../rules/reading { Reading }
 import ../rules/review { Order, Review }
 import ../rules/wording
 import ../verdicts
 import ./download_button { DownloadButton, download }
 import ./plot_map { PlotMap }
 
-// What she has typed and not yet saved for each order, with its plot's name. It's kept here so that
-// it outlasts a look at another section.
-var figures = Map<(Text, Order), Text>()
+// Tells one order from another without any index, since a paste that adds a tree moves those.
+data OrderKey { plot: Text, tree: (Int, Int), visit: Date, reading: Reading?, symptom: Text }
+
+fn key_of(plot: Plot, order: Order) -> OrderKey {
+  OrderKey {
+    plot: plot.name,
+    tree: identity(plot.trees[order.oddity.tree]),
+    visit: plot.visits[order.visit].date,
+    reading: order.oddity.reading,
+    symptom: wording.symptom(order.oddity),
+  }
+}
+
+// What she has typed and not yet saved for each order. It's kept here so that it outlasts a look at
+// another section.
+var figures = Map<OrderKey, Text>()
 
 pub view FieldList() {
   if desk.awaiting_count == 0 {
@@ -84,14 +101,15 @@ view PlotErrands(review: Review) {
 
 view ResultForm(review: Review, errand: Errand) {
   live order = review.orders.get(errand.index) else panic("each errand has an order")
-  live typed = @figures.get((errand.plot, @order)) else ""
+  live order_key = key_of(review.written, @order)
+  live typed = @figures.get(@order_key) else ""
   live reading = cells.read_reading(@typed.trim(), false)
   live name = "tree {errand.tree} in plot {errand.plot}"
 
   fn save() {
-    (answered, report) = (@order, review.report_on(errand.index, @reading else return))
+    (answered, report) = (@order_key, review.report_on(errand.index, @reading else return))
     verdicts.give(review.cleaned, report.oddity, report.decision)
-    if desk.verdicts.last() == report { _ = @figures.swap_remove((report.plot, answered)) }
+    if desk.verdicts.last() == report { _ = @figures.swap_remove(answered) }
   }
 
   <form on.submit={save()}>
@@ -100,7 +118,7 @@ view ResultForm(review: Review, errand: Errand) {
       aria-invalid={@reading is none and not @typed.is_blank()}
       placeholder="cm"
       value={@typed}
-      on.input={@figures[(errand.plot, @order)] = value}
+      on.input={@figures[@order_key] = value}
     />
     <button aria-label="Save {@name}" disabled={@reading is none}>"Save"</button>
   </form>

@@ -113,6 +113,19 @@ test "each figure stays with its own tree wherever she goes, until it's saved" {
   expect boxes.map(box => tab.value(box)) == ["", "11", "12"]
 }
 
+test "a figure that isn't saved yet stays with its own tree when the plot gains one before it" {
+  text = "row,tree,2024,2025\n2,1,9,5\n2,2,9,5"
+  tab = open_with(text)
+  for _ in 0..2 { tab.press("r") }
+  tab.click("Field list 2")
+  tab.type("New diameter of tree 1 in plot 1", "11")
+  tab.type("New diameter of tree 2 in plot 1", "12")
+  paste_again(tab, "{text}\n1,1,9,11")
+  tab.click("Field list 2")
+  expect ["2-1", "2-2"].map(tag => tab.value("New diameter of tree {tag} in plot 1"))
+    == ["11", "12"]
+}
+
 const two_years = "tree,2024,2025\n1,12,14\n2,13,150\n3,14,16\n4,15,17"
 const three_years = "tree,2024,2025,2026\n1,12,14,16\n2,13,150,17\n3,14,16,18\n4,15,17,19"
 
