@@ -1,8 +1,11 @@
+import random
+import ./candidates { candidates }
 import ./explain { explain }
 import ./exports { growth_csv }
 import ./helpers { pasted, plot_of, values }
 import ./repair { Repair }
-import ./review { Decision }
+import ./review { Decision, can_withdraw, order_in }
+import ./wording
 
 test "verdicts outlast a new visit or a new tree, but not a change to what they were about" {
   plot = plot_of(["10 10", "8 12"])
@@ -128,4 +131,114 @@ test "heights and areas change no queue, ranking or growth, and cost no verdict"
 
   expect carried_over(verdicts, [bare], [full]) == verdicts
   expect carried_over(verdicts, [full], [bare]) == verdicts
+}
+
+// Each tree and each year first comes in one of three pastes, and a few values are written twice.
+// Trees get new positions as others come between them, and the lines of each paste are in a new
+// order but for the two values of one tree.
+fn three_pastes(edit rng: random.Rng) -> List<Plot> {
+  years = [rng.below(3), 0, rng.below(3), 0, rng.below(2)]
+  var lines = List<(Int, Text)>()
+  for tree in 0..12 {
+    round = if tree % 5 == 1 { 0 } else { rng.below(3) }
+    for year, first_round in years {
+      if tree != 1 and rng.below(6) == 0 { continue }
+      values = List.filled_by(1 + Int(rng.below(8) == 0), _ => rng.below(40))
+      written = values.map(cm => "{tree / 6},{tree % 6},{2020 + year},{cm}\n")
+      lines.push((max(round, first_round), written.join("")))
+    }
+  }
+
+  List.filled_by(3, round => {
+    rng.shuffle(edit lines)
+    pasted("row,tree,year,dbh\n" + lines.filter(it => it.0 <= round).map(it => it.1).join(""))
+  })
+}
+
+// Any verdict that the page could offer, however badly it fits.
+fn some_verdict(review: Review, edit rng: random.Rng) -> Verdict? {
+  if review.orders.keys().first() is some(tree) and rng.below(3) == 0 {
+    return review.report_on(tree, :alive(100 + rng.below(3000)))
+  }
+
+  queue = review.queue()
+  if queue.is_empty() { return none }
+  oddity = queue[rng.below(queue.size)]
+  decisions = candidates(review.cleaned, oddity).map(repair => Decision.repair(repair))
+  decision: Decision = match rng.below(6) {
+    0 => :keep
+    1 => order_in(review.written)
+    _ if decisions.is_empty() => :keep
+    else => decisions[rng.below(decisions.size)]
+  }
+
+  Verdict { plot: "1", oddity, decision }
+}
+
+// What the verdicts have done, told without any index.
+fn effects(review: Review) -> List<Text> {
+  plot = review.cleaned
+  names = plot.trees.map(tree => "{tree.row}-{tree.number}")
+  var found = review.orders.map((tree, order) => {
+    "{names[tree]} waits for {plot.visits[order.visit].date}, as {wording.evidence(plot, order.oddity)}"
+  })
+
+  for index, visit in plot.visits {
+    for slot, entry in visit.sheet.entries {
+      if entry == review.written.entry(slot, index) { continue }
+      source = entry.original.map(it => "{it.text} of {names[it.tree]}") else "a blank"
+      place = names.get(slot) else "a spare slot"
+      found.push("{visit.date}: {place} has {source}, as {wording.with_unit(entry.reading())}")
+    }
+  }
+
+  found.sorted()
+}
+
+test "added trees and visits change nothing that a verdict does, however many are then undone" (
+  seed: u32,
+) {
+  var rng = random.new(seed), verdicts = List<Verdict>()
+  plots = three_pastes(edit rng)
+  for round in 1..3 {
+    (earlier, later) = (plots[round - 1], plots[round])
+    for _ in 0..4 {
+      verdicts.push(some_verdict(Review(earlier, verdicts), edit rng) else break)
+    }
+
+    kept = carried_over(verdicts, [earlier], [later])
+    expect kept.size == verdicts.size
+    for last in 0..kept.size {
+      expect effects(Review(later, kept[..last + 1]))
+        == effects(Review(earlier, verdicts[..last + 1]))
+      expect can_withdraw(kept, last) == can_withdraw(verdicts, last)
+    }
+
+    verdicts = kept
+  }
+}
+
+test "a verdict on a new tree doesn't stop her taking back the shift around it" {
+  text = "tree,2024,2025\n1,10,22\n3,15,12\n4,20,17"
+  (earlier, later) = (pasted(text), pasted("{text}\n2,9,5"))
+  oddity = Review(earlier, []).queue()[0]
+  shift = Verdict { plot: "1", oddity, decision: :repair(Repair.at(1, :shift(0, 2, :back))) }
+  kept = carried_over([shift], [earlier], [later])
+  order = Verdict { plot: "1", oddity: Review(later, kept).queue()[0], decision: :order(1) }
+  expect order.oddity.tree == 1 and can_withdraw(kept + [order], 0)
+}
+
+test "if old trees change places in their row, a swap is kept, but not a shift that would differ" {
+  text = "position,tree,2024,2025\n1,1,10,22\n2,2,15,12\n3,3,20,17"
+  earlier = pasted(text)
+  later = pasted(text.replace("1,1,", "2,1,").replace("2,2,", "1,2,") + "\n4,4,9,11")
+  swap = Verdict {
+    plot: "1",
+    oddity: Review(earlier, []).queue()[0],
+    decision: :repair(Repair.at(1, :swap(0, 2))),
+  }
+
+  shift = Verdict { ..swap, decision: :repair(Repair.at(1, :shift(0, 2, :back))) }
+  expect values(Review(later, carried_over([swap], [earlier], [later])).cleaned)[1] == "12 17 22 11"
+  expect carried_over([shift], [earlier], [later]) == []
 }

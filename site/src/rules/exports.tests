@@ -1,6 +1,7 @@
 // Takes a paste and some verdicts all the way to the four downloads, and compares those with a
 // plain model. The model calls none of the page's code, so it checks what the proofs share with it.
 import random
+import ./carry_over { carried_over }
 import ./inventory { plots_in }
 import ./oddity { Oddity }
 import ./paste
@@ -149,6 +150,17 @@ fn Model.decide(edit self, step: Step) -> Verdict {
     oddity: Oddity { tree, visit, reading: none, sign: :out_of_scale },
     decision,
   }
+}
+
+// The old trees keep their cleaned values at the old visits, and wait for the same ones.
+fn Model.take_over(edit self, earlier: Model) {
+  trees = earlier.trees.map(tree => @trees.find(tree) else panic("no tree is lost"))
+  visits = earlier.years.map(year => @years.find(year) else panic("no year is lost"))
+  for visit, cells in earlier.cleaned {
+    for tree, cell in cells { @cleaned[visits[visit]][trees[tree]] = cell }
+  }
+
+  for tree, visit in earlier.waiting { @waiting[trees[tree]] = visits[visit] }
 }
 
 fn Model.tag(self, tree: Size) -> Text {
@@ -365,11 +377,7 @@ test "the downloads agree with a plain model, whatever is pasted and decided" (
 }
 
 // Drawn lines seldom give a plot one area, and a visit enough heights for an estimate.
-test "they agree for a plot that's nearly all measured" (
-  steps: List<Step>,
-  style: Style,
-  seed: u32,
-) {
+fn nearly_all_measured(seed: u32) -> List<Line> {
   var lines = List<Line>(), rng = random.new(seed)
   for row in 1..=2 {
     for number in 1..=3 {
@@ -388,15 +396,62 @@ test "they agree for a plot that's nearly all measured" (
     }
   }
 
-  expect_agreement(lines, steps, style, seed)
+  lines
+}
+
+test "they agree for a plot that's nearly all measured" (
+  steps: List<Step>,
+  style: Style,
+  seed: u32,
+) {
+  expect_agreement(nearly_all_measured(seed), steps, style, seed)
+}
+
+test "they agree after a paste that adds trees and visits, which costs no verdict" (
+  drawn: List<Line>,
+  steps: List<Step>,
+  new_trees: List<(Two, Two, Few)>,
+  new_year: Few?,
+  style: Style,
+  seed: u32,
+) {
+  lines = drawn + nearly_all_measured(seed)
+  earlier = lines.filter(it => {
+    it.year != new_year
+      and not new_trees[..min(new_trees.size, 5)].has((it.plot, it.row, it.number))
+  })
+
+  var judged = models_of(earlier), models = models_of(lines)
+  if judged.is_empty() { return }
+  verdicts = decide_all(edit judged, steps)
+  for edit model in models {
+    if judged.first_where(it => it.name == model.name) is some(before) { model.take_over(before) }
+  }
+
+  plots = [earlier, lines].map(it => plots_in(paste.read(paste_of(it, style, seed))))
+  kept = carried_over(verdicts, plots[0], plots[1])
+  expect kept.map(verdict => verdict.plot) == verdicts.map(verdict => verdict.plot)
+  expect_downloads(models, lines, kept, style, seed)
+}
+
+fn models_of(lines: [Line]) -> List<Model> {
+  Set.of(lines.map(it => it.plot)).keys().map(plot => model_of(plot, lines))
+}
+
+fn decide_all(edit models: List<Model>, steps: [Step]) -> List<Verdict> {
+  var verdicts = List<Verdict>()
+  for step in steps { verdicts.push(models[step.plot % models.size].decide(step)) }
+  verdicts
 }
 
 fn expect_agreement(lines: [Line], steps: [Step], style: Style, seed: u32) {
-  var models = Set.of(lines.map(it => it.plot)).keys().map(plot => model_of(plot, lines))
+  var models = models_of(lines)
   if models.is_empty() { return }
-  var verdicts = List<Verdict>()
-  for step in steps { verdicts.push(models[step.plot % models.size].decide(step)) }
+  verdicts = decide_all(edit models, steps)
+  expect_downloads(models, lines, verdicts, style, seed)
+}
 
+fn expect_downloads(models: [Model], lines: [Line], verdicts: [Verdict], style: Style, seed: u32) {
   reviews = plots_in(paste.read(paste_of(lines, style, seed))).map(plot => Review(plot, verdicts))
   is_brazilian = style is :brazilian and lines.any(it => it.tenths > 0 or it.height > 0)
   var records = body_of(records_csv(reviews, form_factor), is_brazilian)
