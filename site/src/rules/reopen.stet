@@ -98,7 +98,7 @@ fn dated(verdict: Verdict, later: [Verdict], plots: [Plot]) -> Verdict {
 }
 
 fn compare(verdicts: [Verdict], before: [Plot], now: [Plot], edition: Edition) -> Reopened {
-  proved require before.all_distinct(plot => plot.name)
+  proved require before.all_distinct(plot => plot.name) and now.all_distinct(plot => plot.name)
   claim are_carried_over(result.kept, verdicts, before, now)
   claim result.is_read_differently == (before != now)
     and result.lost == verdicts.size - result.kept.size

@@ -112,7 +112,7 @@ spec fn Repair.source(self, slot: Int) -> Int {
   match @change {
     :swap(a, b) if slot == a => b
     :swap(a, b) if slot == b => a
-    :shift(first, last, direction) => {
+    :shift(first, last, direction) if @names(slot) => {
       trees = run(first, last, @passed_trees)
       at = trees.find(slot) else return slot
       match direction {
@@ -155,15 +155,7 @@ fn Repair.make(self, edit sheet: Sheet) {
   match @change {
     :swap(a, b) => sheet.swap(a, b)
     :shift(_, _, direction) => sheet.shift(@trees(), direction)
-    :undo(_, _, slip) => for tree in @trees() {
-      // Blanks, values that were corrected before and those that can't have this slip are passed
-      // over.
-      entry = sheet.entries[tree]
-      original = entry.original else continue
-      if entry.correction is none and slip.undo(original) is not none {
-        sheet.correct(tree, :undone(slip))
-      }
-    }
+    :undo(_, _, slip) => undo_in(edit sheet, @trees(), slip)
     :set_aside(tree) => sheet.correct(tree, :set_aside)
     :duplicate(tree, spare, keeps_spare, other_goes_to) => {
       if keeps_spare { sheet.swap(tree, spare) }
@@ -172,6 +164,28 @@ fn Repair.make(self, edit sheet: Sheet) {
       } else {
         sheet.correct(spare, :set_aside)
       }
+    }
+  }
+}
+
+// Blanks, values that were corrected before and those that can't have this slip are passed over.
+fn undo_in(edit sheet: Sheet, trees: [Size], slip: Slip) {
+  proved require every tree in trees { tree < sheet.entries.size }
+  claim sheet.keeps_originals_of(old sheet)
+  claim every slot, entry in (old sheet).entries {
+    sheet.entries[slot]
+      == if trees.has(slot) and can_undo(slip, entry) {
+        Entry { ..entry, correction: :undone(slip) }
+      } else {
+        entry
+      }
+  }
+
+  for tree in trees {
+    entry = sheet.entries[tree]
+    original = entry.original else continue
+    if entry.correction is none and slip.undo(original) is not none {
+      sheet.correct(tree, :undone(slip))
     }
   }
 }

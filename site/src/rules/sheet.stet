@@ -93,9 +93,14 @@ pub fn Sheet.shift(edit self, slots: [Size], direction: Direction) {
 
   claim every slot, entry in @entries { slots.has(slot) or entry == (old @entries)[slot] }
 
-  match direction {
-    :forward => for at in 1..slots.size { @swap(slots[0], slots[at]) }
-    :back => for at in 1..slots.size { @swap(slots[at - 1], slots[at]) }
+  for count in 1..slots.size {
+    // The first `count` entries have been shifted among themselves.
+    invariant every at, slot in slots {
+      place = if at < count { direction.destination(at, count) } else { at }
+      @entries[slots[place]] == (old @entries)[slot]
+    }
+
+    @swap(slots[if direction is :forward { 0 } else { count - 1 }], slots[count])
   }
 }
 

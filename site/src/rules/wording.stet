@@ -82,7 +82,7 @@ pub fn gain(gained: Gain) -> Text {
   rest = gained.trees.size - named.size
   "New in plot {gained.plot}: {if named.size == 1 { "tree" } else { "trees" }} "
     + named.map(tree => tree.tag).join(", ")
-    + if rest > 0 { " and {rest} more." } else { "." }
+    + if rest > 0 { " and {rest.with_commas()} more." } else { "." }
 }
 
 // Returns none unless some of the plot's lines cost it its area.
