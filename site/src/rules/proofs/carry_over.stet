@@ -67,7 +67,6 @@ proof fn passes_over(
 
   if kept.size > 0 {
     passes_over(later, kept[..kept.size - 1], given[..given.size - 1], places, visit, tree)
-    prove places.is_restated(kept[kept.size - 1], given[given.size - 1])
   }
 }
 
@@ -84,20 +83,12 @@ proof fn same_results(
 
   (now, was) = (fitting(kept, later), fitting(given, earlier))
   prove places.are_of(later, earlier) and all_fit(now, later) and all_fit(was, earlier)
-  prove are_restated(now, was, places)
   prove every visit in 0..later.visits.size {
     replayed(later, kept, visit) == replayed(later, now, visit)
   } by {
     replays_what_fits(later, kept, visit)
   }
 
-  prove every visit in 0..earlier.visits.size {
-    replayed(earlier, given, visit) == replayed(earlier, was, visit)
-  } by {
-    replays_what_fits(earlier, given, visit)
-  }
-
-  prove has_same_values(later, kept, earlier, given, places)
   prove every tree, place in places.trees {
     waits(later, kept, place) == waits(earlier, given, tree)
       and ordered_visit(later, kept, place) == match ordered_visit(earlier, given, tree) {
@@ -197,10 +188,6 @@ proof fn carries_over(
       }
     }
   } by {
-    prove every it in intact {
-      it.plot.name != earlier.name or it == Intact { plot: earlier, places }
-    }
-
     keeps_what_fitted(kept, given, intact, earlier, later, places)
     same_results(kept, given, earlier, later, places)
   }
