@@ -42,6 +42,10 @@ spec fn are_among<K: Key>(keys: [K], others: [K]) -> Bool {
   every key in keys { keys.count_of(key) <= others.count_of(key) }
 }
 
+spec fn begins_with<K: Key>(others: [K], keys: [K]) -> Bool {
+  keys.size <= others.size and others[..keys.size] == keys
+}
+
 spec fn has_all_of(later: Plot, earlier: Plot) -> Bool {
   are_among(earlier.trees.map(identity), later.trees.map(identity))
     and are_among(earlier.visits.map(it => it.date), later.visits.map(it => it.date))
@@ -53,6 +57,14 @@ spec fn has_all_of(later: Plot, earlier: Plot) -> Bool {
     }
 }
 
+spec fn only_adds_later_visits(later: Plot, earlier: Plot) -> Bool {
+  later.trees == earlier.trees and every index, visit in earlier.visits {
+    later.visits.get(index) is some(again)
+      and again.date == visit.date
+      and owners(again.sheet, later.trees) == owners(visit.sheet, earlier.trees)
+  }
+}
+
 // The tree that each of the sheet's second values was written for.
 spec fn owners(sheet: Sheet, trees: [Tree]) -> [(Int, Int)?] {
   sheet.entries[sheet.tree_count..].map(entry => owner(entry, trees))
@@ -62,7 +74,9 @@ spec fn owners(sheet: Sheet, trees: [Tree]) -> [(Int, Int)?] {
 pub fn places_in(later: Plot, earlier: Plot) -> Places? {
   claim if result is none { not has_all_of(later, earlier) }
   claim if result is some(places) { places.are_of(later, earlier) }
-  claim if later == earlier { result is some(places) and places.are_unmoved() }
+  claim if only_adds_later_visits(later, earlier) {
+    result is some(places) and places.are_unmoved()
+  }
 
   trees = try places_of(earlier.trees.map(identity), later.trees.map(identity))
   visits = try places_of(earlier.visits.map(it => it.date), later.visits.map(it => it.date))
@@ -91,14 +105,21 @@ pub fn owner(entry: Entry, trees: [Tree]) -> (Int, Int)? {
 // Where each key is among the others. Those that are equal are matched in their order.
 fn places_of<K: Key + Copy>(keys: [K], others: [K]) -> List<Size>? {
   claim (result is not none) == are_among(keys, others)
+  claim if begins_with(others, keys) { result is not none }
   claim if result is some(places) {
     places.size == keys.size
       and places.all_distinct(place => place)
       and (every at, place in places { others.get(place) == keys[at] })
-      and (keys != others or is_in_place(places))
+      and (not begins_with(others, keys) or is_in_place(places))
   }
 
   (wanted, found) = (numbered(keys), numbered(others))
+  prove every at, pair in wanted {
+    if begins_with(others, keys) { found[at] == pair }
+  } by {
+    prove others[..at] == keys[..at]
+  }
+
   var index_of = Map<(K, Int), Size>()
   for index, other in found {
     invariant every pair, at in index_of { found.get(at) == pair }
@@ -124,14 +145,20 @@ fn places_of<K: Key + Copy>(keys: [K], others: [K]) -> List<Size>? {
 // Each key, with the number of times that it has come before.
 fn numbered<K: Key + Copy>(keys: [K]) -> List<(K, Int)> {
   claim result.size == keys.size and result.all_distinct(pair => pair)
-  claim every at, pair in result { pair.0 == keys[at] }
+  claim every at, pair in result {
+    pair.0 == keys[at] and pair.1 == keys[..at].count_of(keys[at])
+  }
+
   claim every pair: (K, Int) { result.has(pair) == (0 <= pair.1 < keys.count_of(pair.0)) }
 
   var counts = Map<K, Int>(), pairs = List<(K, Int)>()
   for done, key in keys {
     invariant every it: K { (counts.get(it) else 0) == keys[..done].count_of(it) }
     invariant pairs.size == done and pairs.all_distinct(pair => pair)
-    invariant every at, pair in pairs { pair.0 == keys[at] }
+    invariant every at, pair in pairs {
+      pair.0 == keys[at] and pair.1 == keys[..at].count_of(keys[at])
+    }
+
     invariant every pair: (K, Int) {
       pairs.has(pair) == (0 <= pair.1 < (counts.get(pair.0) else 0))
     }
