@@ -321,3 +321,19 @@ test "new trees are named by their new tags, for each plot that keeps verdicts" 
     "1 verdict will be lost, in plots that have changed or gone.",
   ]
 }
+
+test "a kept repair of a row still passes over a new tree after a reload, and can be taken back" {
+  text = "tree,2024,2025\n1,9,34.6\n2,10,37.7\n4,11,40.8\n5,12,44"
+  tab = open_repaired(text, "Girth entered as diameter, all of row 1")
+  paste_again(tab, "{text}\n3,10,12")
+  tab.reload()
+  tab.click("Records")
+  expect rows_of(tab, ".records").filter(row => row.contains("2025"))[1..4] == [
+    "1 | 2 | 2025 | 37.7 | 12.0 | Girth entered as diameter | Clear",
+    "1 | 3 | 2025 | 12 | 12.0 |  | Clear",
+    "1 | 4 | 2025 | 40.8 | 13.0 | Girth entered as diameter | Clear",
+  ]
+  tab.click("Verdicts 1")
+  tab.click("Take back verdict 1")
+  expect tab.is_visible("Queue 4")
+}
