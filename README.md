@@ -71,10 +71,12 @@ The rules are in site/src/rules. The proofs cover calls that return, and don't s
 7. **Undoing reversed digits or a misplaced decimal gives the same diameter as pasting the right number would have.** This is only tested, on generated girths and diameters.
 8. **A saved verdict never falls on a measurement that she didn't judge.** It's proved that, after a new paste or when older work is reopened:
    - a plot keeps all of its verdicts in order, or none of them;
-   - it keeps them just if it has the same trees, and the same dates and values at its earlier visits, both as written and as cleaned. The same trees then wait, for the same visits;
+   - it keeps them only if it has all of its old trees and dates, and those trees have the same values at those visits, both as written and as cleaned. That's checked on every paste;
+   - each kept verdict is about the same trees, by row and number, and the same dates. The same trees wait, for the same visits;
+   - no kept verdict changes a new tree's diameter or any tree's at a new visit, and no new tree waits;
    - an unchanged plot keeps them, and older work loses none that had any effect unless it's reported as read differently or refused.
 
-   It's also proved that a verdict may be taken back just when no later one is about the same trees. That the page asks this first, that a tab which has missed another's change saves nothing, that it reads older text as it was read then, which repairs it lists as changed, and its warnings are only tested.
+   It's also proved that a verdict may be taken back just when no later one is about the same trees. That a plot which has only gained trees or visits always passes the check, and that undoing its verdicts then does what it did before, are only tested, on generated pastes and verdicts. So are that the page asks before one is taken back, that a tab which has missed another's change saves nothing, that it reads older text as it was read then, which repairs it lists as changed, and its warnings.
 9. **The crew's figure changes only its own tree, at the visit that it was ordered for.** It's proved that:
    - a new order is for its plot's latest visit, and a waiting tree has the visit that its last order named;
    - the figure for a waiting tree goes to that tree and visit, and changes no other value;
@@ -94,10 +96,12 @@ The rules are in site/src/rules. The proofs cover calls that return, and don't s
     - a waiting tree is a blank in the entries that those are worked out from, and has no height used, estimate or volume in the records or their download.
 
     The count beside the figures, and the warning that they're low, are only tested.
+13. **No paste costs a verdict without a warning first.** It's proved that if a paste keeps as many verdicts as there were, it keeps every one. It's also proved that the trees listed as new are just those that a plot gains while keeping verdicts, in the records' order. That the page warns whenever fewer are kept, and names the first ten new trees, is only tested.
+14. **Adding trees to one plot changes no other plot's verdicts or figures.** It's proved that the verdicts which a plot keeps don't depend on the paste's other plots. That it makes no difference if its lines move down the sheet, and that its figures stay the same, are only tested.
 
 It's also proved that no estimate exceeds its visit's tallest usable height, and that an area which is used is from 20 to 10000 and agrees with every cell that was gathered for its plot. Gathering those cells, the fit, the arithmetic of volumes and of figures per hectare, when they're blank, the form factor, and that heights and areas cost no verdicts and change no queue or ranking are only tested.
 
-Everything else is only tested too: the list of other statuses, the warning of a visit with few trees, the refusal of a 0 beside a girth or of a heading such as "DBH from girth", finding oddities, the ranking, which button is highlighted, the arithmetic of each correction, and the choice of separator and decimal mark in the downloads. Two tests take generated pastes and verdicts to the four downloads, and compare them with a plain model.
+Everything else is only tested too: the list of other statuses, the warning of a visit with few trees, the refusal of a 0 beside a girth or of a heading such as "DBH from girth", finding oddities, the ranking, which button is highlighted, the arithmetic of each correction, and the choice of separator and decimal mark in the downloads. Three tests take generated pastes and verdicts to the four downloads, and compare them with a plain model. One of those pastes again, with more trees and visits.
 
 On simulated plots with one planted mistake, where anything is flagged, the first explanation restores the truth for at least 90% of swaps, 70% of shifts and 95% of girths and decimals. A swap between trees of about the same size isn't noticed.
 
@@ -166,7 +170,7 @@ On simulated plots with one planted mistake, where anything is flagged, the firs
 - The crew's figure stands in for the plot's visit that was latest when you gave the order, whatever is pasted afterwards, so a crew that goes back months later will overstate growth. The field list and its download give that visit's date.
 - A waiting order from an earlier version takes the latest visit in the text that was saved with it. A figure that was already saved stays where it is, and goes back there if you take it back and type it again.
 - A waiting tree is left out of every interval. A tree that's still in the queue is included, and the page warns of that.
-- A figure that's typed into the field list counts once you press **Save**. Until then it outlasts a look at another section, but not a reload.
+- A figure that's typed into the field list counts once you press **Save**. Until then it outlasts a look at another section, or a paste that keeps its order, but not a reload.
 - Downloads use semicolons and decimal commas if the paste had decimal commas.
 
 ## Stet's parts
