@@ -34,76 +34,84 @@ The brief doesn't settle these, so a forester should check the answers.
 
 ## The rules, and what's proved
 
-The rules are in site/src/rules. The proofs cover calls that return, and don't show that the page can never crash. They begin once the text has been split into cells, and end at the figures and files that the views are given. Splitting the text, what the words or the number in a cell mean, saving, and what the views pass to the rules and draw are only tested. So is that a good paste is accepted.
+The rules are in site/src/rules. What's proved holds for every paste and verdict, while what's only tested has been tried on examples. These gaps apply to every rule below:
+
+- **Understanding the paste is only tested.** That covers splitting it into lines and cells, what a heading, a unit, a word or a number means, where each tree stands along its row, and accepting a good paste. If a heading is misunderstood, the proofs just carry the wrong column through to the results.
+- **Nothing proves that a repair is the right one,** or that the right one is offered. Finding odd trees, the ranking, which button is highlighted and the arithmetic of each correction are only tested.
+- **The page itself is only tested.** That covers its buttons, warnings and tables, how it spells numbers and dates, saving, and keeping tabs in step. Nor is it proved that it never crashes.
+
+REVIEWS.md has cases where the first two go wrong.
 
 1. **A swap or a row shift never invents or loses a measurement.** It's proved that:
    - either leaves every visit with the very same measurements;
-   - every repair puts just the right value in each slot of the visits that it names, and changes no other tree or visit;
+   - a repair moves or marks just the values that it names, and changes no other tree or visit;
    - a shift that's offered includes the odd tree, and stays in its row;
-   - the cleaned sheets are the pasted ones with each verdict that fits the plot applied once, in order.
+   - the cleaned values are the pasted ones with each verdict applied once, in order.
 
-   That the repairs and reports which the page offers do fit, and that the one she picks is the one that's saved, are only tested.
-2. **Each tree has at most one measurement per visit.** A sheet has just one slot for each tree, which is checked at run time wherever it isn't proved. It's proved that:
+   A verdict would be skipped if it named a tree or visit that its plot lacks. That the page offers no such repair is only tested.
+2. **Each tree has at most one measurement per visit.** It's proved that:
    - a plot lists each row and number once, with its own tag, and each date falls in just one visit;
    - a second value for a tree is held apart, and doesn't overwrite the first;
-   - that tree is in the queue until the value is settled, unless it's waiting or the value was kept;
+   - that tree is in the queue until you settle the value, unless it's waiting or you've kept both;
    - the records and their download never have two lines for one tree and visit.
 
-   That the page won't let her keep both values, and that the earlier line counts as the first, are only tested.
+   That the page won't let you keep both, and that the earlier line counts as the first, are only tested.
 3. **Original values are always kept.** It's proved that:
-   - if a paste is accepted, each measurement in the columns that are used is read, for that line's plot, tree and date, and none is made up. A girth with its diameter beside it isn't a measurement of its own, but is kept with that diameter, so every size in those columns is kept as it was written;
-   - lines of an accepted paste go to the same plot only if they have the same stand and plot;
-   - each measurement that's read is on just one sheet, for its own tree, and the sheets have nothing else;
-   - whatever the verdicts, a sheet holds each of those exactly once and unchanged, with any correction beside it;
-   - the records and their download give every original and its cleaned value, under its own tree and visit. A record that isn't marked as changed is just as it was written.
+   - once a paste is accepted, every size in the columns that are used is kept as written, for its line's plot, tree and date, and none is made up. A girth with its diameter beside it is kept with that diameter;
+   - lines go to the same plot only if they have the same stand and plot;
+   - whatever the verdicts, each measurement is held exactly once and unchanged, with any correction beside it;
+   - the records and their download give every original and its cleaned value, under its own tree and visit;
+   - a record that isn't marked as changed is just as it was written.
 
-   That quotation marks hide no line, that sizes are in centimeters, that the other columns are named, that no cell is read twice, how a diameter is spelled, how a girth is written beside its diameter in the records, and the notes that say what changed are only tested.
+   That no cell is read twice, that the other columns are named as unused, and the notes that say what changed are only tested.
 4. **Trees awaiting remeasurement are left out of growth estimates, and counted separately.** It's proved that:
-   - when the verdicts are replayed, a tree waits just if it was ordered and the crew hasn't reported on it since. An order for a tree in the queue is never passed over;
-   - no waiting tree is among those used for growth, either as written or as revised;
-   - each of those counts the waiting trees, and uses every other tree that has both diameters: the pasted ones for the first, and the cleaned ones for the second;
-   - the growth download has a line for each interval of each plot, with both rates, the trees used and the trees waiting under their own headings;
+   - a tree waits from when you order its remeasurement until you save the crew's figure, and no other tree waits;
+   - growth, both as written and as revised, counts the waiting trees and uses none of them. It uses every other tree that has both diameters;
+   - the growth download gives both rates, the trees used and the trees waiting, for each interval of each plot;
    - the field list and its download have exactly the waiting trees, and the records mark just those as waiting.
 
    Working out the means and errors, and telling dead trees from unpaired ones, are only tested.
-5. **The order of the columns never decides which is the plot, the tree, the date or the diameter.** It's proved that a paste is read from the columns under the best headings, that a tie among those it needs refuses it, and that any order of the columns gives the same tie or the same cell. Telling what a heading's words mean, and ranking the headings, are only tested. Two columns for one visit are both read, and the one on the left counts as the first value.
-6. **A value from a girth column is never repaired as "Girth entered as diameter".** It's proved that a value from such a column is marked as a girth, and that, whatever the verdicts, no value with that mark has that repair. Telling that a heading means a girth, and leaving that explanation off the list, are only tested.
-7. **Undoing reversed digits or a misplaced decimal gives the same diameter as pasting the right number would have.** This is only tested, on generated girths and diameters.
-8. **A saved verdict never falls on a measurement that she didn't judge.** It's proved that, after a new paste or when older work is reopened:
+5. **The order of the columns never decides which is the plot, the tree, the date or the diameter.** It's proved that each is read from the column whose heading ranks best, in any order of the columns, and that a tie refuses the paste. How headings are ranked is only tested. Order does matter where one visit has two columns: both are read, and the one on the left is the first value.
+6. **A value from a girth column is never repaired as "Girth entered as diameter".** This is proved, whatever the verdicts. Leaving that explanation off the list is only tested.
+7. **Undoing reversed digits or a misplaced decimal gives the same diameter as pasting the right number would have.** This is only tested.
+8. **A saved verdict never falls on a measurement that you didn't judge.** It's proved that you can take a verdict back just when no later one is about the same trees. It's also proved that, after a new paste or when older work is reopened:
    - a plot keeps all of its verdicts in order, or none of them;
-   - it keeps them only if it has all of its old trees and dates, and those trees have the same values at those visits, both as written and as cleaned. That's checked on every paste;
-   - each kept verdict is about the same trees, by row and number, and the same dates. The same trees wait, for the same visits;
-   - no kept verdict changes a new tree's diameter or any tree's at a new visit, and no new tree waits;
-   - an unchanged plot keeps them, and older work loses none that had any effect unless it's reported as read differently or refused.
+   - it keeps them only if it has all of its old trees and dates, with the same diameters and dead marks, both as written and as cleaned. That's checked on every paste. Heights aren't compared;
+   - each kept repair, order and crew's figure is for the same trees and dates, and the same trees wait;
+   - no kept verdict changes a new tree or a new visit, and no new tree waits;
+   - a plot keeps them if it's unchanged, and on the same lines of the sheet;
+   - older work keeps every verdict that had an effect, unless it's now read differently or refused.
 
-   It's also proved that a verdict may be taken back just when no later one is about the same trees. That a plot which has only gained trees or visits always passes the check, and that undoing its verdicts then does what it did before, are only tested, on generated pastes and verdicts. So are that the page asks before one is taken back, that a tab which has missed another's change saves nothing, that it reads older text as it was read then, which repairs it lists as changed, and its warnings.
+   These are only tested:
+   - that a plot which has only gained trees or visits keeps its verdicts, and that undoing them then does what it did before;
+   - that a value which you kept as it is stays out of the queue after a new paste;
+   - that older work is checked against what the older page showed, and which of its repairs are listed as changed.
 9. **The crew's figure changes only its own tree, at the visit that it was ordered for.** It's proved that:
-   - a new order is for its plot's latest visit, and a waiting tree has the visit that its last order named;
-   - the figure for a waiting tree goes to that tree and visit, and changes no other value;
+   - a new order is for its plot's latest visit;
+   - the figure goes to that tree and visit, and changes no other measurement;
    - the field list and its download give that visit's date;
-   - an older order that's still waiting gets its plot's latest visit in the saved text, and giving it one changes no other kind of verdict.
+   - a waiting order from an earlier version gets its plot's latest visit in the saved text.
 
-   That the buttons pass the right plot and tree, how the page spells the date, and the visit of an older order that the crew has answered are only tested.
+   Which visit an earlier version's order gets if the crew has already answered it is only tested.
 10. **No verdict changes, invents or loses a pasted height, or parts it from its pasted diameter.** It's proved that:
-    - if a paste is accepted, each measurement has the height that its line gives for that visit, unless it's the line's second value there;
-    - whatever the verdicts, a visit holds each measurement with its height exactly once, and as they were written;
-    - the records and their download give the heights that were pasted for each tree. They show the height that came with a tree's present diameter as measured just if it's usable, the tree is alive and isn't waiting, and that diameter wasn't set aside or remeasured.
+    - each measurement gets the height that its line gives for that visit, unless it's the line's second value there;
+    - whatever the verdicts, each measurement is held exactly once with that height, as written;
+    - the records and their download give the heights that were pasted for each tree;
+    - they show a height as measured just when it's usable and came with the tree's present diameter. That leaves out a tree that's dead or waiting, and a diameter that was set aside or remeasured.
 
-    Which column gives the heights, that every number from 1.3 to 70 is usable, and the two lists of heights are only tested.
-11. **Opening + grown + new − died − missing = closing, with no tree in two of those four.** It's proved that the functions which add these up balance for any trees, and that one tree's volumes can change only one of the four. Those proofs run the functions on whole numbers, whose sums are exact. The page runs them on floating-point numbers, and that they balance there too, apart from rounding, is only tested. So are which of the four a tree goes in, and that each figure is under its own heading.
+    That every number from 1.3 to 70 is usable is only tested.
+11. **Opening + grown + new − died − missing = closing, with no tree in two of those four.** This is proved for volumes that are whole numbers. The page does the same sums with fractions, and that those balance, apart from rounding, is only tested. So are which of the four a tree goes in, and that each figure is under its own heading.
 12. **A waiting tree affects no volume or estimated height.** It's proved that:
     - whatever diameters and heights the waiting trees have, the other trees' heights and every figure per hectare come out the same, as written and as revised;
-    - a waiting tree is a blank in the entries that those are worked out from, and has no height used, estimate or volume in the records or their download.
+    - a waiting tree counts as a blank in those, and has only its height as pasted in the records and their download.
+13. **No paste costs a verdict without a warning first.** The warning is only tested. It shows when fewer verdicts would be kept than you have, and it's proved that none is lost otherwise. It's also proved that the list of new trees has just those that a plot gains while keeping verdicts, in the records' order. Naming the first ten is only tested.
+14. **Adding trees to one plot changes no other plot's verdicts or figures.** This is proved of a plot's verdicts, so long as its lines stay where they were in the sheet. That it holds when they move down, and that the plot's figures stay the same, are only tested.
 
-    The count beside the figures, and the warning that they're low, are only tested.
-13. **No paste costs a verdict without a warning first.** It's proved that if a paste keeps as many verdicts as there were, it keeps every one. It's also proved that the trees listed as new are just those that a plot gains while keeping verdicts, in the records' order. That the page warns whenever fewer are kept, and names the first ten new trees, is only tested.
-14. **Adding trees to one plot changes no other plot's verdicts or figures.** It's proved that the verdicts which a plot keeps don't depend on the paste's other plots. That it makes no difference if its lines move down the sheet, and that its figures stay the same, are only tested.
+It's also proved that no estimated height exceeds its visit's tallest usable one, and that an area is used only if it's from 20 to 10000 and all the cells that were found for its plot agree. Finding those cells is only tested.
 
-It's also proved that no estimate exceeds its visit's tallest usable height, and that an area which is used is from 20 to 10000 and agrees with every cell that was gathered for its plot. Gathering those cells, the fit, the arithmetic of volumes and of figures per hectare, when they're blank, the form factor, and that heights and areas cost no verdicts and change no queue or ranking are only tested.
+Everything else is only tested, including the estimates of height, the arithmetic of volumes and of figures per hectare, the form factor, and that heights and areas cost no verdicts and change no queue or ranking. Three tests compare the four downloads with a plain model, on generated pastes and verdicts.
 
-Everything else is only tested too: the list of other statuses, the warning of a visit with few trees, the refusal of a 0 beside a girth or of a heading such as "DBH from girth", finding oddities, the ranking, which button is highlighted, the arithmetic of each correction, and the choice of separator and decimal mark in the downloads. Three tests take generated pastes and verdicts to the four downloads, and compare them with a plain model. One of those pastes again, with more trees and visits.
-
-On simulated plots with one planted mistake, where anything is flagged, the first explanation restores the truth for at least 90% of swaps, 70% of shifts and 95% of girths and decimals. A swap between trees of about the same size isn't noticed.
+The ranking was tried on simulated plots of 40 trees and four visits, each with one planted mistake in a tree or a few neighbors. Where anything is flagged, the first explanation restores the truth for at least 90% of swaps, 70% of shifts and 95% of girths and decimals. Those figures don't cover plots with only two visits, or a whole row or plot of girths. A swap between trees of about the same size isn't noticed.
 
 ## Other things you'll notice
 
