@@ -43,3 +43,42 @@ These follow README.md, or aren't ruled out by it, but could hurt a user. I saw 
 - **A plausible but wrong height passes unseen.** With heights of 15, 21 and 1.7 m (for 17) on trees of 10, 16 and 12 cm, a 13 cm tree was estimated at 8.69 m, and the queue was clear.
 - **Plots "01" and "1" are different plots.** If a spreadsheet drops the zero in one year, that year is compared with no other, and a tree that went from 10 to 5 cm isn't queued. Only the count of plots shows it.
 - **A DAP of 0 beside a blank CAP is a dead tree,** though that's what a formula gives for a tree that wasn't measured. And a DAP of 10 beside a CAP of "morta" is a living one. Neither gets a warning.
+
+## 8 January 2027, second review, of commit e0cc78b
+
+I looked where the review above didn't, using the built page in Chromium. These held:
+
+- **Older work.** I built four earlier versions of the page, gave verdicts in each, and opened the 24 saved sessions in today's. The records and growth were the same in 23. In the other, the page listed the repairs that had changed, as README.md says.
+- **Two tabs** kept in step through verdicts, the crew's figures and undoing. An open dialog warned of verdicts that the other tab's work put at risk.
+- **Odd plots.** I ran 40 random sessions on tiny plots with wild sizes and trees written up to three times, picking any explanation and taking verdicts back out of order. None crashed or lost an original, and undoing everything gave the first records again.
+- **Files** with a byte order mark, in Latin-1 or with old Mac line ends were read. One in UTF-16 was refused.
+- **Large plots.** No step took over three seconds with 5,000 trees in one plot, 2,000 in one row, 40 visits, or every line pasted twice.
+
+### Bugs, worst first
+
+**1. When most of a row or a plot is girths, the only girth repair on offer also divides the good values by π.**
+
+- Input: `row,tree,2024,2025 / 1,1,10,37.7 / 1,2,11,40.8 / 1,3,12,44.0 / 1,4,13,47.1 / 1,5,14,16 / 2,6,10,12 / 2,7,11,13 / 2,8,12,14 / 2,9,13,15 / 2,10,14,16`. Every tree grew 2 cm, and the crew wrote girths for trees 1 to 4.
+- Right answer: she can repair those four and leave tree 5 alone, for growth of 2.00. SPEC.md names this mistake, and the page does repair a single girth elsewhere.
+- What it did: for each of the four, the only girth repair listed was "Girth entered as diameter, all of row 1", at ">99%". It did say that one tree would be left odd, and highlighted **Order remeasurement**. Accepting it turned tree 5's good 16 cm into 5.1, and nothing that was then listed gave the 16 back. The first explanation, at 99%, divided its good 14 cm too, which left a clear queue and growth of 1.86.
+- It can also pass unseen. Make tree 5 a new one, as `1,5,,9`. The page then highlighted **Accept**, and said only "That clears 4 trees". The 9 cm tree became 2.9 cm, and the queue was clear.
+- The same happened in 40-tree plots with three visits, with 6, 7 or 9 girths in a row of ten. With three rows of girths and one good row, all 30 trees were offered just "whole plot", and never their row or themselves.
+
+**2. A column of the stand's age is read as the stand, so no tree is ever compared with itself.** This is like bug 2 above, but for another column.
+
+- Input: `Parcela;Idade do talhão;Árvore;Ano;DAP / A;3;1;2024;14 / A;4;1;2025;7`. "stand age" does the same.
+- Right answer: there's one plot, A, and its tree is in the queue for shrinking by 7 cm. The age is named as unused, or else the paste is refused.
+- What it did: it made plots "3-A" and "4-A", with one visit each, and gave no warning. The queue said "Nothing in these visits looks implausible", and the growth download had only its headings.
+
+### For the owner to decide
+
+README.md allows these or doesn't speak of them, but they could hurt a user. I saw each happen.
+
+- **A line that's pasted twice can give another tree a measurement.** With `tree,year,DBH / 1,2024,10 / 2,2024,12 / 3,2024,12 / 1,2025,12 / 2,2025,14 / 2,2025,14`, the first explanation is "The second value belongs to tree 3", at 48%. Dropping the copy gets 2%. **Accept** isn't highlighted, but A gives 14 cm to a tree that nobody measured. Should identical lines count as a copy first?
+- **A mistyped row splits a tree in two, and neither is queued.** In `Linha;Árvore;Ano;DAP / 1;1;2024;10 / 1;2;2024;16 / 1;1;2025;12 / 2;2;2025;9`, tree 2 goes from 16 to 9 cm and the queue is clear. On a first paste only the count of trees shows it.
+- **A tree that's wrong at every visit isn't queued.** One of 140 and 141 cm, among five of 10 to 15, left the queue clear. Size is only checked for a tree that was measured once.
+- **A long slip in the middle of a row isn't offered.** In a row of 40, which is what a plot with no row column is, I slipped trees 5 to 35. No odd tree listed that shift. The first explanation was "trees 6 to 40", which moves five good values. Each end has to be within 12 trees of the odd one, or at the row's end, and README.md doesn't say so.
+- **A planting spot that's blank at every visit isn't counted.** With `row,tree,2024,2025 / 1,1,10,12 / 1,2,-,- / 1,3,12,140 / 1,4,11,13`, the field list sends the crew to position 2 for tree 3.
+- **Dates with the month first are misread when no day is over 12.** `3/10/2024` and `3/4/2025` became October and April, which doubled the growth. The dialog doesn't show the dates that it read.
+- **The dialog can offer out-of-date visits.** Open it in one tab, paste a new visit in another, and then press Escape and **Paste visits** in the first. It shows the old text, and accepting that drops the new visit. With no verdicts at stake, there's no warning.
+- **A sheet with semicolons and only whole numbers downloads with commas and decimal points.** `Árvore;Ano;CAP / 1;2024;47` gave `14.96` between commas, which isn't how that spreadsheet writes its files.
