@@ -57,3 +57,70 @@ test "a first value that's far too large is still for her to repair" {
   expect tab.texts(css(".effect")) == ["In 2024, 27.0 divided by π is 8.6 cm. That clears 1 tree."]
   expect tab.texts(css(".verdict-buttons .primary")) == ["Accept this repair"]
 }
+
+fn open_lines(lines: Str) -> BrowserTab { open_with(lines.replace(" / ", "\n")) }
+
+fn titles_in(tab: BrowserTab) -> List<Text> { tab.texts(css(".explanation strong")) }
+
+fn pick(tab: BrowserTab, title: Str) { tab.click(css(".explanation strong", text: title)) }
+
+fn highlighted(tab: BrowserTab) -> Text { tab.texts(css(".verdict-buttons .primary")).join(", ") }
+
+// The revised growth in each interval, without its error.
+fn growth_in(tab: BrowserTab) -> List<Text> {
+  tab.click("Growth")
+  rows_of(tab, ".growth").map(row => Text(row.split_text(" | ")[2].cut(' ').0))
+}
+
+// The cleaned diameters, in the records' order.
+fn diameters_in(tab: BrowserTab) -> List<Text> {
+  tab.click("Records")
+  rows_of(tab, ".records").map(row => Text(row.split_text(" | ")[4]))
+}
+
+test "when a whole visit is girths, dividing it comes first" {
+  year = each(2024, 2025)
+  var text = "row,tree,2024,2025"
+  for tree in 1..=40 {
+    var sizes = [14.0 + F64(tree) / 10.0, 14.8 + F64(tree) / 10.0]
+    sizes[year - 2024] *= 3.141592653589793
+    text.add("\n{tree.ceil_div(10)},{tree},{sizes[0].to_fixed(1)},{sizes[1].to_fixed(1)}")
+  }
+
+  tab = open_with(text)
+  expect titles_in(tab)[0] == "Girth entered as diameter, whole plot"
+  expect tab.texts(css(".effect"))
+    == ["In {year}, each value is divided by π. That clears 40 trees."]
+  pick(tab, "Diameter entered as girth, whole plot")
+  expect highlighted(tab) == "Order remeasurement"
+  pick(tab, "Girth entered as diameter, whole plot")
+  tab.click("Accept this repair")
+  expect tab.is_visible("The queue is clear")
+  expect growth_in(tab) == ["0.80"]
+}
+
+test "two visits of girths can be divided in turn" {
+  tab = open_lines(
+    "tree,2023,2024,2025 / 1,14,50.3,56.5 / 2,15,53.4,59.7 / 3,16,56.5,62.8 / 4,17,59.7,66.0 / 5,18,62.8,69.1"
+  )
+  expect tab.has_text(css(".effect"), "In 2023, each value is multiplied by π.")
+  expect highlighted(tab) == "Order remeasurement"
+  for year in [2024, 2025] {
+    pick(tab, "Girth entered as diameter, all of row 1")
+    expect tab.has_text(css(".effect"), "In {year}, each value is divided by π.")
+    tab.press("a")
+  }
+
+  expect tab.is_visible("The queue is clear")
+
+  // The quotients are 16.01 and 17.98, and this repair rounds to the millimeter.
+  expect diameters_in(tab)[..3] == ["14.0", "16.0", "18.0"]
+  expect growth_in(tab) == ["2.00", "2.00"]
+}
+
+test "multiplying a row is still urged where nothing can be divided" {
+  tab = open_lines("tree,CAP 2024,CAP 2025 / 1,44,16 / 2,47,17 / 3,50,18 / 4,53,19 / 5,57,20")
+  expect titles_in(tab)[0] == "Diameter entered as girth, all of row 1"
+  expect tab.has_text(css(".effect"), "In 2025, each value is multiplied by π.")
+  expect highlighted(tab) == "Accept this repair"
+}
