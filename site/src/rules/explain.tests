@@ -1,7 +1,8 @@
 import random { Rng }
-import ./helpers { measured, pasted, plot_of, values }
+import ./helpers { decided, measured, pasted, plot_of, values }
 import ./reading { Slip }
 import ./repair { Change }
+import ./review { Decision }
 
 fn ranked(plot: Plot) -> List<Explanation> {
   review = Review(plot, [])
@@ -162,4 +163,95 @@ test "a second diameter, the first of three or a whole row can still be urged" {
   expect could_convince(plot_of(["9 9", "9 9"]), :undo(0, 0, slip), visit: 1)
   expect could_convince(plot_of(["9 9", "4 11", "5 13"]), :undo(0, 0, slip))
   expect could_convince(plot_of(["27 27", "11 11"]), :undo(0, 1, slip))
+}
+
+// Each tree's explanations, for every tree in the queue.
+fn inquiries(review: Review) -> List<(Oddity, List<Explanation>)> {
+  review.queue().map(oddity => (oddity, explain(review, oddity)))
+}
+
+type TreeCount = Size where 2 <= it <= 9
+type Growth = Int where 0 <= it <= 40
+
+test "when whole visits are girths, no good one is urged to change, and girths can be divided" (
+  count: TreeCount,
+  millimeters: Growth,
+  seed: u32,
+) {
+  set_time_limit(120s)
+  var rng = random.new(seed)
+  sizes = List.filled_by(count, _ => 10.0 + 10.0 * rng.float())
+  visits = each("dg", "gd", "dgg", "ggd", "ddg", "gdd")
+  texts = List.filled_by(visits.size, visit => {
+    times = if visits[visit] == 'g' { 3.1416 } else { 1.0 }
+    sizes.map(cm => ((cm + F64(visit * millimeters) / 10.0) * times).to_fixed(1)).join(" ")
+  })
+
+  plot = plot_of(texts.map(text => text[..]), row_size: 4)
+  for (oddity, found) in inquiries(Review(plot, [])) {
+    slips = found.filter(it => it.repair.change is :undo(..))
+    expect not slips.any(it => it.is_convincing(plot) and visits[it.repair.first_visit] == 'd')
+    expect slips.any(it => {
+      it.repair.change is :undo(_, _, :girth_as_diameter) and visits[it.repair.first_visit] == 'g'
+    })
+  }
+}
+
+// How a value was written, or what became of it.
+type Written = right | girth | too_small | under_cap | diameter_under_cap | blank | dead | checked
+
+// Most of a visit's values are written in the same way. Some trees wait for the crew.
+fn muddled(seed: u32) -> Review {
+  var rng = random.new(seed), text = "row,tree,year,dap,cap", decisions = List<(Size, Decision)>()
+  (count, row_size, growth) = (2 + rng.below(8), 1 + rng.below(5), 3.0 * rng.float())
+  sizes = List.filled_by(count, _ => 10.0 + 10.0 * rng.float())
+  for visit in 0..2 + rng.below(2) {
+    habit = Written.all[rng.below(5)]
+    for tree, first in sizes {
+      way = if tree > 0 and rng.below(4) == 0 { Written.all[rng.below(8)] } else { habit }
+      cm = first + F64(visit) * growth
+      (diameter, girth) = (cm.to_fixed(1), (cm * 3.1416).to_fixed(1))
+      cells: Text = match way {
+        :right | :checked => "{diameter},"
+        :girth => "{girth},"
+        :too_small => "{(cm / 3.1416).to_fixed(1)},"
+        :under_cap => ",{girth}"
+        :diameter_under_cap => ",{diameter}"
+        :blank if visit > 0 => ","
+        :blank | :dead => "dead,"
+      }
+
+      text.add("\n{tree / row_size + 1},{tree + 1},{2021 + visit},{cells}")
+      if way is :checked { decisions.push((tree, :report(visit, :alive(1500)))) }
+      if rng.below(20) == 0 { decisions.push((tree, :order(visit))) }
+    }
+  }
+
+  decided(pasted(text), decisions)
+}
+
+test "multiplying several trees comes with dividing them at the other visit, and isn't urged" (
+  seed: u32,
+) {
+  set_time_limit(120s)
+  review = muddled(seed)
+  plot = review.cleaned
+  for (oddity, found) in inquiries(review) {
+    expect found.all(it => 0.0 <= it.fit <= 1.0) and found.sum(it => it.fit) < 1.000001
+    for index, it in found {
+      :undo(first, last, :diameter_as_girth) = it.repair.change else continue
+      since = oddity.since() else continue
+      if first == last { continue }
+      other = since + oddity.visit - it.repair.first_visit
+      dividing = Repair.at(other, :undo(first, last, :girth_as_diameter))
+      at = found.find_where(listed => listed.repair == dividing)
+      expect (at is none) == (dividing.preview(plot) == plot)
+      if at is some(place) {
+        expect not Explanation { ..it, fit: 1.0, left_odd: 0 }.is_convincing(plot)
+        expect place < index or found[place].left_odd > it.left_odd
+      } else {
+        expect it.is_convincing(plot) == (it.fit >= 0.75 and it.left_odd == 0)
+      }
+    }
+  }
 }
