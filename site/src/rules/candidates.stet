@@ -80,12 +80,8 @@ fn shifts(plot: Plot, tree: Size, visit: Size) -> List<Repair> {
 fn slips(plot: Plot, tree: Size, visit: Size) -> List<Repair> {
   claim every repair in result { repair.change is not :shift(..) }
 
-  entry = plot.entry(tree, visit)
-  written = entry.original else return []
-  if entry.correction is not none { return [] }
-
   var repairs = List<Repair>()
-  for slip in Slip.all.filter(slip => slip.undo(written) is not none) {
+  for slip in Slip.all.filter(slip => plot.entry(tree, visit).can_undo(slip)) {
     // A crew that reads the wrong side of the tape may go on for a row, or for the whole plot.
     var spans = Set.of([(tree, tree)])
     if slip is :girth_as_diameter | :diameter_as_girth {
@@ -97,6 +93,16 @@ fn slips(plot: Plot, tree: Size, visit: Size) -> List<Repair> {
   }
 
   repairs
+}
+
+// If this multiplies a row or a plot by π, the same trees' values at the oddity's other visit could
+// be girths instead. Returns the repair that divides those, unless it would change nothing.
+pub fn opposite(plot: Plot, oddity: Oddity, repair: Repair) -> Repair? {
+  :undo(first, last, :diameter_as_girth) = repair.change else return none
+  if first == last { return none }
+  visit = if repair.first_visit == oddity.visit { try oddity.since() } else { oddity.visit }
+  dividing = Repair.at(visit, :undo(first, last, :girth_as_diameter))
+  if dividing.undone_trees(plot).is_empty() { none } else { dividing }
 }
 
 // One of the two values may belong to a tree that has none, whose number was mistyped.

@@ -1,6 +1,6 @@
 // Tries each candidate repair, and ranks them by fit. The costs here are negative log likelihoods,
 // so one more point makes a story about a third as likely. They were set by judgment.
-import ./candidates { candidates }
+import ./candidates { candidates, opposite }
 import ./norms { Norms, median }
 import ./oddity { Oddity, is_measured_once, oddities_of }
 import ./plot { History, Plot }
@@ -38,14 +38,21 @@ pub fn kind_of(repair: Repair) -> Kind {
 }
 
 // `fit` is its share of the likelihood among all that were tried. Of the trees that it touches,
-// `cleared` would stop being odd, and `left_odd` would be odd afterward.
-pub data Explanation { repair: Repair, fit: F64, cleared: Int, left_odd: Int }
+// `cleared` would stop being odd, and `left_odd` would be odd afterward. It `has_opposite` if it
+// multiplies several trees by π, and dividing them at the other visit is listed too.
+pub data Explanation {
+  repair: Repair,
+  fit: F64,
+  cleared: Int,
+  left_odd: Int,
+  has_opposite: Bool = false,
+}
 
 // Whether to suggest it, in place of sending the crew back. A stray value from the latest visit
 // can still be measured again, while an older one can only be set aside.
 pub fn Explanation.is_convincing(self, plot: Plot) -> Bool {
   if @repair.change is :set_aside(_) and @repair.last_visit == plot.visits.size - 1 { return false }
-  if rewrites_ordinary_start(plot, @repair) { return false }
+  if @has_opposite or rewrites_ordinary_start(plot, @repair) { return false }
   @fit >= convincing_fit and @left_odd == 0
 }
 
@@ -74,20 +81,57 @@ fn is_ordinary(plot: Plot, tree: Size, visit: Size) -> Bool {
 data Trial { repair: Repair, cost: F64, cleared: Int = 0, left_odd: Int = 0 }
 data Judgment { cost: F64, is_odd: Bool }
 
-// Gives the best of each kind, even if it fits badly, and any close rivals. The best comes first.
+// Gives the best of each kind, even if it fits badly, any close rivals, and what she must be able
+// to choose in place of those.
 pub fn explain(review: Review, oddity: Oddity) -> List<Explanation> {
-  trials = run_trials(review, oddity).sorted_by(trial => trial.cost)
-  least = trials.first()?.cost else return []
-  total = trials.sum(trial => (least - trial.cost).exp())
-  var shown = List<Explanation>()
-  for Trial { repair, cost, cleared, left_odd } in trials {
-    fit = (least - cost).exp() / total
-    if fit >= rival_fit or not shown.any(other => are_alike(other.repair, repair)) {
-      shown.push(Explanation { repair, fit, cleared, left_odd })
-    }
+  plot = review.cleaned
+  var trials = run_trials(review, candidates(plot, oddity))
+  var listed = best_of(trials)
+  listed += listed.filter_map(repair => opposite(plot, oddity, repair))
+
+  // A repair that passes over the odd tree wasn't a candidate.
+  trials += run_trials(review, listed.filter(repair => not trials.any(it => it.repair == repair)))
+  shown = weigh(trials).filter(it => listed.has(it.repair)).map(it => {
+    Explanation { ..it, has_opposite: opposite(plot, oddity, it.repair) is not none }
+  })
+
+  dividing_first(plot, oddity, shown)
+}
+
+// The best fit comes first.
+fn weigh(trials: [Trial]) -> List<Explanation> {
+  ranked = trials.sorted_by(trial => trial.cost)
+  least = ranked.first()?.cost else return []
+  total = ranked.sum(trial => (least - trial.cost).exp())
+  ranked.map(it => Explanation {
+    repair: it.repair,
+    fit: (least - it.cost).exp() / total,
+    cleared: it.cleared,
+    left_odd: it.left_odd,
+  })
+}
+
+fn best_of(trials: [Trial]) -> List<Repair> {
+  var best = List<Repair>()
+  for Explanation { repair, fit, .. } in weigh(trials) {
+    if fit >= rival_fit or not best.any(other => are_alike(other, repair)) { best.push(repair) }
   }
 
-  shown
+  best
+}
+
+// Multiplying makes slow growth look usual, so its fit doesn't show that it's right. Dividing goes
+// just ahead of it, unless that would leave more trees odd.
+fn dividing_first(plot: Plot, oddity: Oddity, shown: [Explanation]) -> List<Explanation> {
+  shown.sorted_by(dividing => {
+    place = shown.find_where(it => {
+      it.repair == dividing.repair
+        or (opposite(plot, oddity, it.repair) == dividing.repair
+          and dividing.left_odd <= it.left_odd)
+    })
+
+    (place else panic("it's one of those shown"), dividing.has_opposite)
+  })
 }
 
 // Whichever fits better, the forester must be able to choose either value of a tree that has two.
@@ -98,12 +142,13 @@ fn are_alike(a: Repair, b: Repair) -> Bool {
   }
 }
 
-fn run_trials(review: Review, oddity: Oddity) -> List<Trial> {
+fn run_trials(review: Review, repairs: [Repair]) -> List<Trial> {
+  if repairs.is_empty() { return [] }
   plot = review.cleaned
   norms = Norms(plot)
   before = plot.all_trees().map(tree => judge(review, plot, norms, tree))
   var repaired = copy plot, trials = List<Trial>()
-  for repair in candidates(plot, oddity) {
+  for repair in repairs {
     repair.apply(edit repaired)
     var trial = Trial { repair, cost: rarity(plot, repair) }
     for tree in repair.trees() {

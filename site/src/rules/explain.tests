@@ -191,6 +191,9 @@ test "when whole visits are girths, no good one is urged to change, and girths c
   for (oddity, found) in inquiries(Review(plot, [])) {
     slips = found.filter(it => it.repair.change is :undo(..))
     expect not slips.any(it => it.is_convincing(plot) and visits[it.repair.first_visit] == 'd')
+
+    // A tree can also look odd between two visits that were written alike.
+    if visits[oddity.visit] == visits[oddity.visit - 1] { continue }
     expect slips.any(it => {
       it.repair.change is :undo(_, _, :girth_as_diameter) and visits[it.repair.first_visit] == 'g'
     })

@@ -147,6 +147,11 @@ pub spec fn Entry.is_divided_twice(self) -> Bool {
   @is_girth() and @correction is some(:undone(:girth_as_diameter))
 }
 
+// A blank has no slips, and a value is corrected only once.
+pub fn Entry.can_undo(self, slip: Slip) -> Bool {
+  @correction is none and @original is some(written) and slip.undo(written) is not none
+}
+
 pub fn Entry.is_blank(self) -> Bool { @original is none and @correction is none }
 
 pub fn Entry.is_remeasured(self) -> Bool { @correction is some(:remeasured(_)) }

@@ -182,12 +182,14 @@ fn undo_in(edit sheet: Sheet, trees: [Size], slip: Slip) {
   }
 
   for tree in trees {
-    entry = sheet.entries[tree]
-    original = entry.original else continue
-    if entry.correction is none and slip.undo(original) is not none {
-      sheet.correct(tree, :undone(slip))
-    }
+    if sheet.entries[tree].can_undo(slip) { sheet.correct(tree, :undone(slip)) }
   }
+}
+
+// The trees whose numbers it would correct, if it undoes a slip.
+pub fn Repair.undone_trees(self, plot: Plot) -> List<Size> {
+  :undo(_, _, slip) = @change else return []
+  @trees().filter(tree => plot.entry(tree, @first_visit).can_undo(slip))
 }
 
 pub fn Repair.fits(self, plot: Plot) -> Bool {

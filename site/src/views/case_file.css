@@ -15,6 +15,7 @@ h2 { margin: 0.1rem 0 0.2rem; font-size: clamp(1.5rem, 4vw, 2.1rem) }
 .judgment, .explanations { display: grid; gap: 0.4rem }
 .explanations { margin: 0; padding: 0; border: 0 }
 legend { margin-bottom: 0.4rem; padding: 0; font-size: 0.9rem; font-weight: 600 }
+.doubt { margin: 0; font-size: 0.85rem; color: var(--odd) }
 
 .explanation {
   display: grid;

@@ -22,7 +22,15 @@ pub view CaseFile(plot: Plot, oddity: Oddity) {
     </header>
     <div class="judgment">
       <fieldset class="explanations">
-        <legend>"Explanations, best fit first"</legend>
+        if inquiry.explanations.any(explanation => explanation.has_opposite) {
+          <legend>"Explanations"</legend>
+          <p class="doubt">
+            "The numbers can’t say whether to divide one visit by π or multiply the other, "
+            "whatever the fits. That’s yours to judge."
+          </p>
+        } else {
+          <legend>"Explanations, best fit first"</legend>
+        }
         for index, explanation in inquiry.explanations key index {
           <Choice plot={plot} explanation={explanation} is_picked={inquiry.picked == explanation}/>
         }

@@ -91,6 +91,7 @@ test "when a whole visit is girths, dividing it comes first" {
   expect titles_in(tab)[0] == "Girth entered as diameter, whole plot"
   expect tab.texts(css(".effect"))
     == ["In {year}, each value is divided by π. That clears 40 trees."]
+  expect tab.has_text(css(".doubt"), "That’s yours to judge.")
   pick(tab, "Diameter entered as girth, whole plot")
   expect highlighted(tab) == "Order remeasurement"
   pick(tab, "Girth entered as diameter, whole plot")
@@ -122,5 +123,5 @@ test "multiplying a row is still urged where nothing can be divided" {
   tab = open_lines("tree,CAP 2024,CAP 2025 / 1,44,16 / 2,47,17 / 3,50,18 / 4,53,19 / 5,57,20")
   expect titles_in(tab)[0] == "Diameter entered as girth, all of row 1"
   expect tab.has_text(css(".effect"), "In 2025, each value is multiplied by π.")
-  expect highlighted(tab) == "Accept this repair"
+  expect highlighted(tab) == "Accept this repair" and tab.count(css(".doubt")) == 0
 }
