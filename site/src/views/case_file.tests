@@ -125,3 +125,62 @@ test "multiplying a row is still urged where nothing can be divided" {
   expect tab.has_text(css(".effect"), "In 2025, each value is multiplied by π.")
   expect highlighted(tab) == "Accept this repair" and tab.count(css(".doubt")) == 0
 }
+
+const mostly_girths =
+  "row,tree,2024,2025 / 1,1,10,37.7 / 1,2,11,40.8 / 1,3,12,44.0 / 1,4,13,47.1 / 1,5,14,16 / "
+    + "2,6,10,12 / 2,7,11,13 / 2,8,12,14 / 2,9,13,15 / 2,10,14,16"
+
+const three_rows_of_girths =
+  "row,tree,2024,2025 / 1,1,10,37.7 / 1,2,11,40.8 / 2,3,12,44.0 / 2,4,13,47.1 / 3,5,10,37.7 / "
+    + "3,6,11,40.8 / 4,7,12,14 / 4,8,13,15"
+
+test "when most of a row is girths, each can be repaired alone" {
+  tab = open_lines(mostly_girths)
+  for tree in 1..=4 {
+    expect tab.has_text(css(".case-file h2"), "Tree {tree} grew")
+    pick(tab, "Girth entered as diameter")
+    tab.press("a")
+  }
+
+  expect tab.is_visible("The queue is clear")
+
+  // The quotients are 12.00, 12.99, 14.01 and 14.99, and this repair rounds to the millimeter.
+  expect diameters_in(tab)[..10].join(" ") == "10.0 12.0 11.0 13.0 12.0 14.0 13.0 15.0 14.0 16.0"
+  expect growth_in(tab) == ["2.00"]
+}
+
+test "a row's repair names a new tree that it would change, and is urged all the same" {
+  tab = open_lines(mostly_girths.replace("1,5,14,16", "1,5,,9"))
+  expect titles_in(tab)[0] == "Girth entered as diameter, all of row 1"
+  expect tab.texts(css(".bystanders")) == ["It would change tree 5, which isn’t in the queue."]
+  expect highlighted(tab) == "Accept this repair"
+  pick(tab, "Girth entered as diameter")
+  expect tab.count(css(".bystanders")) == 0
+}
+
+test "when most of a plot is girths, it can be repaired a row at a time" {
+  tab = open_lines(three_rows_of_girths)
+  expect titles_in(tab).filter(title => title.starts_with("Girth"))
+    == [", whole plot", ", all of row 1", ""].map(it => "Girth entered as diameter{it}")
+  expect tab.texts(css(".bystanders")) == ["It would change trees 7, 8, which aren’t in the queue."]
+  for row in 1..=3 {
+    pick(tab, "Girth entered as diameter, all of row {row}")
+    expect tab.count(css(".bystanders")) == 0
+    tab.press("a")
+  }
+
+  expect tab.is_visible("The queue is clear")
+  expect growth_in(tab) == ["2.00"]
+}
+
+test "the first ten trees that aren't in the queue are named, and the rest are counted" {
+  (last, rest) = each((30, ""), (32, " and 2 more"))
+  var text = "tree,2024,2025"
+  for tree in 1..=last {
+    text.add(if tree <= 20 { "\n{tree},10,37.7" } else { "\n{tree},,30" })
+  }
+
+  expect open_with(text).texts(css(".bystanders")) == [
+    "It would change trees 21, 22, 23, 24, 25, 26, 27, 28, 29, 30{rest}, which aren’t in the queue.",
+  ]
+}
