@@ -81,9 +81,23 @@ fn is_ordinary(plot: Plot, tree: Size, visit: Size) -> Bool {
 data Trial { repair: Repair, cost: F64, cleared: Int = 0, left_odd: Int = 0 }
 data Judgment { cost: F64, is_odd: Bool }
 
+// If one of these is a girth repair that would change the tree, another does so to that tree alone.
+spec fn offers_alone(repairs: [Repair], plot: Plot, tree: Size) -> Bool {
+  every repair in repairs {
+    if repair.change is :undo(_, _, slip)
+        and slip is :girth_as_diameter | :diameter_as_girth
+        and repair.names(tree)
+        and plot.entry(tree, repair.first_visit).can_undo(slip) {
+      repairs.has(Repair.at(repair.first_visit, :undo(tree, tree, slip)))
+    }
+  }
+}
+
 // Gives the best of each kind, even if it fits badly, any close rivals, and what she must be able
 // to choose in place of those.
 pub fn explain(review: Review, oddity: Oddity) -> List<Explanation> {
+  claim offers_alone(result.map(it => it.repair), review.cleaned, oddity.tree)
+
   plot = review.cleaned
   var trials = run_trials(review, candidates(plot, oddity))
   var listed = best_of(trials)

@@ -258,3 +258,24 @@ test "multiplying several trees comes with dividing them at the other visit, and
     }
   }
 }
+
+test "a girth repair of several trees can be had for just the odd tree's row, or that tree" (
+  seed: u32,
+) {
+  set_time_limit(120s)
+  review = muddled(seed)
+  plot = review.cleaned
+  for (oddity, found) in inquiries(review) {
+    listed = found.map(it => it.repair)
+    expect Set.of(listed).size == listed.size
+    row = plot.all_trees().filter(tree => plot.trees[tree].row == plot.trees[oddity.tree].row)
+    for repair in listed.filter(repair => kind_of(repair) is :girth) {
+      :undo(first, last, slip) = repair.change else panic("that's a slip")
+      expect repair.preview(plot) != plot
+      for (from, to) in [(row[0], row[row.size - 1]), (oddity.tree, oddity.tree)] {
+        part = Repair { ..repair, change: :undo(from, to, slip) }
+        if first <= from and to <= last and part.preview(plot) != plot { expect listed.has(part) }
+      }
+    }
+  }
+}
