@@ -105,6 +105,16 @@ pub fn opposite(plot: Plot, oddity: Oddity, repair: Repair) -> Repair? {
   if dividing.undone_trees(plot).is_empty() { none } else { dividing }
 }
 
+// Some of a row's or a plot's values may be good. So this gives its repair for just the tree's row,
+// and for the tree alone, unless that would change nothing.
+pub fn parts(plot: Plot, tree: Size, repair: Repair) -> List<Repair> {
+  :undo(first, last, slip) = repair.change else return []
+  if first == last { return [] }
+  [plot.row_of(tree), (tree, tree)]
+    .map(((from, to)) => Repair.at(repair.first_visit, :undo(from, to, slip)))
+    .filter(part => not part.undone_trees(plot).is_empty())
+}
+
 // One of the two values may belong to a tree that has none, whose number was mistyped.
 fn settlements(plot: Plot, tree: Size, visit: Size, spare: Size) -> List<Repair> {
   var blanks =

@@ -1,6 +1,6 @@
 // Tries each candidate repair, and ranks them by fit. The costs here are negative log likelihoods,
 // so one more point makes a story about a third as likely. They were set by judgment.
-import ./candidates { candidates, opposite }
+import ./candidates { candidates, opposite, parts }
 import ./norms { Norms, median }
 import ./oddity { Oddity, is_measured_once, oddities_of }
 import ./plot { History, Plot }
@@ -102,9 +102,11 @@ pub fn explain(review: Review, oddity: Oddity) -> List<Explanation> {
   var trials = run_trials(review, candidates(plot, oddity))
   var listed = best_of(trials)
   listed += listed.filter_map(repair => opposite(plot, oddity, repair))
+  listed += listed.flat_map(repair => parts(plot, oddity.tree, repair))
 
   // A repair that passes over the odd tree wasn't a candidate.
-  trials += run_trials(review, listed.filter(repair => not trials.any(it => it.repair == repair)))
+  untried = listed.filter(repair => not trials.any(it => it.repair == repair))
+  trials += run_trials(review, Set.of(untried).keys())
   shown = weigh(trials).filter(it => listed.has(it.repair)).map(it => {
     Explanation { ..it, has_opposite: opposite(plot, oddity, it.repair) is not none }
   })
