@@ -170,6 +170,7 @@ The ranking was tried on simulated plots of 40 trees and four visits, each with 
 - A value from a girth column is never repaired as "Girth entered as diameter", even after it has been moved, and that repair of a row or a plot passes over it. "Diameter entered as girth" takes it just as it was written.
 - **A whole visit of girths is yours to judge,** since the numbers can't always say which year is wrong. Wherever multiplying a row or a plot by π is listed, so is dividing those trees at the oddity's other visit, unless that would change nothing. **Accept** is then never highlighted for multiplying. Dividing comes ahead of it, whatever their fits, if it leaves no more trees odd.
 - Wherever a plot's girth repair is listed, so is that repair for the tree's row, and wherever a row's is, so is that for the tree alone. One that would change nothing is left out.
+- Once you pick a repair of a row or a plot, it names the trees that it would change which aren't in the queue, including any that wait: the first ten, with a count of the rest. That doesn't change which button is highlighted. A slipped row names only its two ends.
 - Where a tree has only two diameters, and the first is from half to one and a half times its visit's median, both included, **Accept** is never highlighted for a girth, decimal or digits repair of that first value alone. **Order remeasurement** is, and you can still accept the repair. The median is of all that visit's diameters as they now stand, however few.
 - Keeping a value answers that one oddity, so the tree may come up again for another. A tree that was written twice can't be kept as it is.
 - A remeasured tree returns to the queue if it still looks odd. What the crew found is never moved or repaired, and a girth repair of its row or plot passes over it. So no swap or shift is offered that would move it, and if the crew checks one of two swapped trees, the other has to be remeasured or set aside too, unless you take the figure back.

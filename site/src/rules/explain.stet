@@ -38,13 +38,15 @@ pub fn kind_of(repair: Repair) -> Kind {
 }
 
 // `fit` is its share of the likelihood among all that were tried. Of the trees that it touches,
-// `cleared` would stop being odd, and `left_odd` would be odd afterward. It `has_opposite` if it
+// `cleared` would stop being odd, and `left_odd` would be odd afterward. `bystanders` aren't in the
+// queue, but would have their numbers corrected along with a row or a plot. It `has_opposite` if it
 // multiplies several trees by π, and dividing them at the other visit is listed too.
 pub data Explanation {
   repair: Repair,
   fit: F64,
   cleared: Int,
   left_odd: Int,
+  bystanders: List<Size> = [],
   has_opposite: Bool = false,
 }
 
@@ -78,7 +80,7 @@ fn is_ordinary(plot: Plot, tree: Size, visit: Size) -> Bool {
     and size - rounding <= max_ordinary * (middle + rounding)
 }
 
-data Trial { repair: Repair, cost: F64, cleared: Int = 0, left_odd: Int = 0 }
+data Trial { repair: Repair, cost: F64, bystanders: List<Size>, cleared: Int = 0, left_odd: Int = 0 }
 data Judgment { cost: F64, is_odd: Bool }
 
 // If one of these is a girth repair that would change the tree, another does so to that tree alone.
@@ -124,6 +126,7 @@ fn weigh(trials: [Trial]) -> List<Explanation> {
     fit: (least - it.cost).exp() / total,
     cleared: it.cleared,
     left_odd: it.left_odd,
+    bystanders: it.bystanders,
   })
 }
 
@@ -166,7 +169,8 @@ fn run_trials(review: Review, repairs: [Repair]) -> List<Trial> {
   var repaired = copy plot, trials = List<Trial>()
   for repair in repairs {
     repair.apply(edit repaired)
-    var trial = Trial { repair, cost: rarity(plot, repair) }
+    bystanders = repair.undone_trees(plot).filter(tree => not before[tree].is_odd)
+    var trial = Trial { repair, cost: rarity(plot, repair), bystanders }
     for tree in repair.trees() {
       after = judge(review, repaired, norms, tree)
       trial.cost += after.cost - before[tree].cost

@@ -279,3 +279,16 @@ test "a girth repair of several trees can be had for just the odd tree's row, or
     }
   }
 }
+
+test "a tree whose number would be corrected is either in the queue or named" (seed: u32) {
+  set_time_limit(120s)
+  review = muddled(seed)
+  (plot, queued) = (review.cleaned, review.queue().map(oddity => oddity.tree))
+  for (_, found) in inquiries(review) {
+    for it in found.filter(it => it.repair.change is :undo(..)) {
+      repaired = it.repair.preview(plot)
+      changed = plot.all_trees().filter(tree => repaired.history(tree) != plot.history(tree))
+      expect it.bystanders == changed.filter(tree => not queued.has(tree))
+    }
+  }
+}

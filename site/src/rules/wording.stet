@@ -5,7 +5,7 @@ import ./carry_over { Gain }
 import ./cells { Cell }
 import ./hectare { PerHectare }
 import ./oddity { Oddity }
-import ./plot { Plot }
+import ./plot { Plot, Tree }
 import ./reading { Measurement, Reading, Slip }
 import ./repair { Repair }
 import ./review { Decision }
@@ -75,14 +75,21 @@ pub fn thin_visit(visit: ThinVisit) -> Text {
     + "{long_date(visit.date)}, starting on line {visit.line}. Is that date mistyped?"
 }
 
-const max_new_trees_named = 10
+const max_trees_named = 10
 
-pub fn gain(gained: Gain) -> Text {
-  named = gained.trees[..min(gained.trees.size, max_new_trees_named)]
-  rest = gained.trees.size - named.size
-  "New in plot {gained.plot}: {if named.size == 1 { "tree" } else { "trees" }} "
+fn tree_list(trees: [Tree]) -> Text {
+  named = trees[..min(trees.size, max_trees_named)]
+  rest = trees.size - named.size
+  "{if named.size == 1 { "tree" } else { "trees" }} "
     + named.map(tree => tree.tag).join(", ")
-    + if rest > 0 { " and {rest.with_commas()} more." } else { "." }
+    + if rest > 0 { " and {rest.with_commas()} more" } else { "" }
+}
+
+pub fn gain(gained: Gain) -> Text { "New in plot {gained.plot}: {tree_list(gained.trees)}." }
+
+pub fn bystanders(plot: Plot, trees: [Size]) -> Text {
+  verb = if trees.size == 1 { "isn’t" } else { "aren’t" }
+  "It would change {tree_list(trees.map(tree => plot.trees[tree]))}, which {verb} in the queue."
 }
 
 // Returns none unless some of the plot's lines cost it its area.

@@ -35,10 +35,11 @@ legend { margin-bottom: 0.4rem; padding: 0; font-size: 0.9rem; font-weight: 600 
 .unlikely strong { font-weight: 400 }
 .unlikely .fit-bar { display: none }
 .fit { font-variant-numeric: tabular-nums }
-.explanation > :is(.fit-bar, .effect) { grid-column: 2 / -1 }
+.explanation > :is(.fit-bar, .effect, .bystanders) { grid-column: 2 / -1 }
 .fit-bar { height: 5px; border-radius: 3px; background: var(--muted); overflow: hidden }
 .fit-bar span { display: block; height: 100%; background: var(--mended) }
 .effect { font-weight: 400; line-height: 1.45; color: var(--muted-foreground) }
+.bystanders { font-weight: 400; line-height: 1.45; color: var(--odd) }
 
 /* The buttons stay in view, however many explanations there are. */
 .verdict-buttons {

@@ -62,6 +62,9 @@ view Choice(plot: Plot, explanation: Explanation, is_picked: Bool) {
       <span class="effect">
         "{wording.repair_effect(plot, explanation.repair)} {outcome(explanation)}"
       </span>
+      if not explanation.bystanders.is_empty() {
+        <span class="bystanders">{wording.bystanders(plot, explanation.bystanders)}</span>
+      }
     }
   </label>
 }
