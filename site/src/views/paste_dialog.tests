@@ -337,3 +337,33 @@ test "a kept repair of a row still passes over a new tree after a reload, and ca
   tab.click("Take back verdict 1")
   expect tab.is_visible("Queue 4")
 }
+
+fn start_pasting_lines(lines: Str) -> BrowserTab { start_pasting(lines.replace(" / ", "\n")) }
+
+test "a crown's diameter or a size class isn't the trunk's" {
+  title = each("Diâmetro da copa", "Classe de DAP")
+  tab = start_pasting_lines("Árvore;Ano;CAP;{title} / 1;2024;47;3,1 / 1;2025;53;3,3")
+  expect tab.texts(css(".findings .warning")) == ["These columns aren’t used: {title}."]
+  tab.click("Check these visits")
+  tab.click("Records")
+  expect rows_of(tab, ".records")
+    == ["1 | 1 | 2024 | 47 | 14.96 |  | Clear", "1 | 1 | 2025 | 53 | 16.87 |  | Clear"]
+}
+
+test "a crown's height isn't the tree's" {
+  tab = start_pasting_lines("Árvore;Ano;DAP;Altura da copa / 1;2024;15;6")
+  expect tab.texts(css(".findings .warning")) == ["These columns aren’t used: Altura da copa."]
+  tab.click("Check these visits")
+  tab.click("Records")
+  expect rows_of(tab, ".records") == ["1 | 1 | 2024 | 15 | 15.0 |  | Clear"]
+}
+
+test "a crown's position isn't the tree's place in its row" {
+  tab = start_pasting_lines("tree,crown position,2024,2025 / 1,3,10,12 / 2,1,11,13 / 3,2,12,140")
+  expect tab.texts(css(".findings .warning")) == ["These columns aren’t used: crown position."]
+  tab.click("Check these visits")
+  tab.click("Order remeasurement")
+  tab.click("Field list 1")
+  expect tab.texts(css(".errands th"))[..3] == ["Tree", "Row", "Position"]
+  expect rows_of(tab, ".errands")[0].starts_with("3 | 1 | 3 |")
+}
