@@ -512,3 +512,37 @@ test "a height of the tape or at planting isn't used for anything" {
   // Nor is it a rival.
   expect heights_in("tree,{title}{date},{sizes},Altura total{date}\n1,40,2025,12,18") == ["12: 18"]
 }
+
+// A sheet in each layout, with a column for everything that can be read there.
+const full_sheets: List<Text> = [
+  "Talhão;Parcela;Linha;Cova;Árvore;Ano;Situação;DAP;CAP;Altura;Área da parcela\n1;2;3;4;5;2024;ok;15;47;20;400",
+  "stand;plot;row;position;tree;DBH 2024;girth 2025;Ht 2024;Ht 2025;plot area\n1;2;3;4;5;12;47;18;20;400",
+]
+
+// Reads the sheet with one of its headings replaced.
+fn retitled(sheet: Str, index: Size, title: Str) -> Paste {
+  var titles = titles_of(sheet)
+  titles[index] = title
+  read("{titles.join(";")}\n{sheet.lines()[1]}")
+}
+
+fn titles_of(sheet: Str) -> List<Text> { sheet.lines()[0].split(';').list().map(it => Text(it)) }
+
+fn is_read_as_a_note(sheet: Str, index: Size, title: Str) -> Bool {
+  noted = retitled(sheet, index, "obs")
+  retitled(sheet, index, title)
+    == Paste { ..noted, unused_columns: noted.unused_columns.map(it => it.replace("obs", title)) }
+}
+
+const ways_to_add_a_word: List<Text> = ["<w> <t>", "<t> da <w>", "<t> (<w>)", "<t>_<w>", "<t> –<w>"]
+
+test "whatever else a heading says, a word for the crown or a class leaves it unused" {
+  sheet = each(full_sheets)
+  index = each(0..titles_of(sheet).size)
+  word = each("copa", "Crown", "CLASSE", "class")
+  title = each(ways_to_add_a_word).replace("<w>", word).replace("<t>", titles_of(sheet)[index])
+  expect is_read_as_a_note(sheet, index, title)
+
+  // Only the whole word counts.
+  expect not is_read_as_a_note(sheet, index, "{titles_of(sheet)[index]} {word}x")
+}
