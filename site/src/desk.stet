@@ -13,7 +13,7 @@ import ./rules/sample
 import ./rules/stems { FormFactor, usual_form_factor }
 
 // This goes up whenever the same text and verdicts could come to mean something else.
-const this_edition = 4
+const this_edition = 5
 
 data Saved {
   text: Text,
@@ -28,6 +28,7 @@ fn Saved.made_by(self) -> Edition {
   match @edition {
     2 => :second
     3 => :third
+    4 => :fourth
     _ if @edition >= this_edition => :current
     else => :first
   }

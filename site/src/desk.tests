@@ -247,6 +247,59 @@ test "work that took its heights and its area from headings that are now unused 
   expect tab.is_visible("1 verdict will be kept.")
 }
 
+const dated_order = `{"order":1}`
+
+test "the fourth edition's work that reads the same has the same diameters, with no warning" {
+  repair = `{"repair":{"change":{"undo":[0,2,"girth_as_diameter"]},"first_visit":1,"last_visit":1}}`
+  pasted = "tree,2024,2025,crown,Ht 2025\n1,11,40.8,3,\n2,14,50.3,4,\n3,,9,2,"
+  tab = open_saved(pasted, [verdict_in("1", decision: repair)], edition: 4)
+  expect tab.is_visible("Verdicts 1") and tab.count(css(".alert")) == 0
+  tab.click("Records")
+  expect rows_of(tab, ".records").filter(row => row.contains("Girth")) == [
+    "1 | 1 | 2025 | 40.8 | 13.0 | Girth entered as diameter | Clear",
+    "1 | 2 | 2025 | 50.3 | 16.0 | Girth entered as diameter | Clear",
+    "1 | 3 | 2025 | 9 | 2.9 | Girth entered as diameter | Clear",
+  ]
+}
+
+test "an order that was given on a crown's diameter is lost, and she's told" {
+  pasted =
+    "plot,tree,year,CAP,crown diameter\nA,1,2024,47,\nA,1,2025,30,\nB,1,2024,47,9\nB,1,2025,53,5"
+  orders = ["B", "A"].map(it => verdict_in(it, decision: dated_order))
+  tab = open_saved(pasted, orders, edition: each(1, 2, 3, 4))
+  expect tab.has_text(css(".alert"), "are read differently. 1 verdict couldn’t be kept.")
+  tab.click("Field list 1")
+  expect tab.texts(css(".errands figcaption")) == ["Plot A"]
+}
+
+test "an order stays with its tree when a crown's position no longer orders the row" {
+  pasted = "tree,crown position,2024,2025\n1,3,9,11\n2,1,9,5\n3,2,9,11"
+  tab = open_saved(pasted, [verdict_in("1", decision: dated_order)], edition: 4)
+  expect tab.has_text(css(".alert"), "are read differently. Your text is still here")
+  tab.click("Field list 1")
+  expect rows_of(tab, ".errands")[0].starts_with("2 | 1 | 2 |")
+}
+
+test "she's told if her heights were a crown's, which costs no verdict" {
+  pasted = "tree,2024,2025,Altura da copa 2025\n1,9,5,6"
+  edition = each(3, 4)
+  tab = open_saved(pasted, [verdict_in("1", decision: dated_order)], edition: edition)
+  expect tab.is_visible("Field list 1")
+
+  // The third edition read no heights.
+  expect tab.has_text(css("main"), "are read differently.") == (edition == 4)
+}
+
+test "older work whose only sizes were a class is refused, and can be mended" {
+  pasted = "tree,year,DBH class\n1,2024,9\n1,2025,5"
+  edition = each(1, 4)
+  tab = open_saved(pasted, [verdict_in("1", decision: dated_order)], edition: edition)
+  expect tab.has_text(css(".alert"), "can no longer be read. Line 1: No column is headed “DBH”")
+  expect tab.has_text(css(".alert"), "1 verdict couldn’t be kept.") == (edition == 1)
+  paste_again(tab, pasted.replace(" class", ""))
+  expect tab.is_visible("Field list 1") == (edition == 4)
+}
+
 fn type_form_factor(tab: BrowserTab) {
   tab.click("Growth")
   tab.type("Form factor", "0.5")

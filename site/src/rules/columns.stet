@@ -2,6 +2,7 @@
 import text_search
 import time { Date }
 import ./cells { Heading }
+import ./paste { Edition }
 
 const word_breaks = ascii_set_where(c => c is not ('a'..='z' | '0'..='9'))
 
@@ -16,10 +17,23 @@ pub fn mentions_planting(title: Str) -> Bool {
 }
 
 // Whether it's about something else, whatever known word it has, as "Altura da árvore" is.
-pub fn is_barred(title: Str) -> Bool { has_barred_word(title) or would_give_heights(title) }
+// The editions before heights were read could take "Tree Ht" for the tree.
+pub fn is_barred(title: Str, edition: Edition = :current) -> Bool {
+  match edition {
+    :first => false
+    :second | :third => has_barred_word(title)
+    :fourth => has_barred_word(title) or would_give_heights(title)
+    :current => has_barred_word(title) or would_give_heights(title) or is_ruled_out(title)
+  }
+}
+
+// Such a heading isn't used for heights or the area either, though the fourth edition did so.
+fn is_ruled_out(title: Str) -> Bool {
+  words_in(title).any(word => word is "copa" | "crown" | "classe" | "class")
+}
 
 // A "Linha de plantio" is still the row.
-pub fn has_barred_word(title: Str) -> Bool {
+fn has_barred_word(title: Str) -> Bool {
   if mentions_planting(title) and cells.read_heading(title) is not some(:row) { return true }
   words_in(title)
     .any(word => word is "planted" | "area" | "altura" | "height" | "anterior" | "previous")
@@ -92,12 +106,17 @@ fn units_in(title: Str) -> List<Unit> {
   units
 }
 
-pub fn gives_heights(title: Str) -> Bool { would_give_heights(title) and not is_lookalike(title) }
+pub fn gives_heights(title: Str, edition: Edition = :current) -> Bool {
+  would_give_heights(title) and not is_lookalike(title, edition)
+}
 
-fn gives_area(title: Str) -> Bool { would_give_area(title) and not is_lookalike(title) }
+fn gives_area(title: Str, edition: Edition) -> Bool {
+  would_give_area(title) and not is_lookalike(title, edition)
+}
 
 // "Altura do DAP" is the height of the tape, and "Área basal da parcela" is that of the trunks.
-fn is_lookalike(title: Str) -> Bool {
+fn is_lookalike(title: Str, edition: Edition) -> Bool {
+  if edition is not :fourth and is_ruled_out(title) { return true }
   (would_give_heights(title)
       and (mentions(title, :diameter) or mentions(title, :girth) or mentions_planting(title)))
     or (would_give_area(title) and words_in(title).has("basal"))
@@ -139,8 +158,8 @@ fn rank(title: Str) -> Int {
   (if is_year { 2 } else { 0 }) + (if words.size > 1 { 1 } else { 0 })
 }
 
-fn stands_for(title: Str, heading: Heading) -> Bool {
-  cells.read_heading(title) == heading and not is_barred(title)
+fn stands_for(title: Str, heading: Heading, edition: Edition = :current) -> Bool {
+  cells.read_heading(title) == heading and not is_barred(title, edition: edition)
 }
 
 spec fn is_best(title: Text, titles: [Text], heading: Heading) -> Bool {
@@ -149,31 +168,23 @@ spec fn is_best(title: Text, titles: [Text], heading: Heading) -> Bool {
 }
 
 // The titles that stand for `heading`, and that no other outranks. Two or more are a tie.
-pub fn best_for(titles: [Text], heading: Heading) -> List<Text> {
-  claim every title: Text {
-    result.count_of(title)
-      == if is_best(title, titles, heading) { titles.count_of(title) } else { 0 }
+pub fn best_for(titles: [Text], heading: Heading, edition: Edition = :current) -> List<Text> {
+  claim if edition is :current {
+    every title: Text {
+      result.count_of(title)
+        == if is_best(title, titles, heading) { titles.count_of(title) } else { 0 }
+    }
   }
 
-  highest_ranked(titles.filter(title => stands_for(title, heading)))
-}
-
-// The editions before heights were read could take "Tree Ht" for the tree.
-pub fn best_before_heights(titles: [Text], heading: Heading) -> List<Text> {
-  highest_ranked(
-    titles.filter(title => cells.read_heading(title) == heading and not has_barred_word(title))
-  )
-}
-
-fn highest_ranked(rivals: [Text]) -> List<Text> {
+  rivals = titles.filter(title => stands_for(title, heading, edition: edition))
   best = rivals.map(title => rank(title)).min()
   rivals.filter(title => rank(title) == best)
 }
 
 // The titles that give a visit's heights, and that no other outranks. `visit` is none if each line
 // has its own date.
-pub fn best_for_heights(titles: [Text], visit: Date?) -> List<Text> {
-  rivals = titles.filter(title => gives_heights(title))
+pub fn best_for_heights(titles: [Text], visit: Date?, edition: Edition) -> List<Text> {
+  rivals = titles.filter(title => gives_heights(title, edition: edition))
   if visit is none { return plainest(rivals, title => word_count(title) == 1) }
   plainest(
     rivals.filter(title => cells.read_date(cells.date_in(title) else "") == visit),
@@ -181,8 +192,8 @@ pub fn best_for_heights(titles: [Text], visit: Date?) -> List<Text> {
   )
 }
 
-pub fn best_for_area(titles: [Text]) -> List<Text> {
-  plainest(titles.filter(title => gives_area(title)), title => word_count(title) == 2)
+pub fn best_for_area(titles: [Text], edition: Edition) -> List<Text> {
+  plainest(titles.filter(title => gives_area(title, edition)), title => word_count(title) == 2)
 }
 
 fn plainest(rivals: [Text], is_plain: fn(Text) -> Bool) -> List<Text> {

@@ -58,7 +58,7 @@ data Line { number: Int, cells: List<Text>, is_run_on: Bool }
 
 // The edition of the page whose rules are followed. The earlier ones only serve to tell what their
 // saved verdicts were about. The first read the leftmost column for each thing.
-pub type Edition = first | second | third | current
+pub type Edition = first | second | third | fourth | current
 
 // Every line that can't be read is reported, so that none is dropped unseen.
 pub fn read(text: Str, edition: Edition = :current) -> Paste {
@@ -179,21 +179,22 @@ fn read_layout(header: Line, edition: Edition) -> Layout {
   }
 
   if values.is_empty() { values = undated_columns(header, headings) }
-  heights = height_columns(header.cells, values)
-  area = only_column(header.cells, columns.best_for_area(header.cells))
+  heights = height_columns(header.cells, values, edition)
+  area = only_column(header.cells, columns.best_for_area(header.cells, edition))
   Layout { edition, titles: header.cells, headings, values, heights, area }
 }
 
-fn height_columns(titles: [Text], values: [ValueColumn]) -> Map<Date?, Size> {
-  claim are_height_columns(result, titles, values)
+fn height_columns(titles: [Text], values: [ValueColumn], edition: Edition) -> Map<Date?, Size> {
+  claim if edition is :current { are_height_columns(result, titles, values) }
 
   var heights = Map<Date?, Size>()
   for column in values {
-    invariant every date, index in heights { height_column(titles, date) == index }
-
-    if only_column(titles, columns.best_for_heights(titles, column.date)) is some(index) {
-      heights[column.date] = index
+    invariant if edition is :current {
+      every date, index in heights { height_column(titles, date) == index }
     }
+
+    best = columns.best_for_heights(titles, column.date, edition)
+    if only_column(titles, best) is some(index) { heights[column.date] = index }
   }
 
   heights
@@ -216,8 +217,7 @@ fn visit_columns(header: Line, edition: Edition) -> List<ValueColumn> {
 
   var values = List<ValueColumn>()
   for index, cell in header.cells {
-    if edition is :current and columns.is_barred(cell) { continue }
-    if edition is :second | :third and columns.has_barred_word(cell) { continue }
+    if columns.is_barred(cell, edition: edition) { continue }
     date = cells.read_visit_heading(cell) else continue
     values.push(ValueColumn { index, date, is_girth: cells.read_heading(cell) is some(:girth) })
   }
@@ -266,12 +266,7 @@ fn column_for(header: Line, heading: Heading, edition: Edition) -> Size? {
   // The second edition passed over a planting row.
   var titles = header.cells
   if edition is :second { titles.retain(title => not columns.mentions_planting(title)) }
-  best = if edition is :current {
-    columns.best_for(titles, heading)
-  } else {
-    columns.best_before_heights(titles, heading)
-  }
-
+  best = columns.best_for(titles, heading, edition: edition)
   if best.size > 1 { fail header.problem(tie_message(best, heading.name)) }
   header.cells.find(try best.first())
 }
@@ -318,7 +313,7 @@ fn Layout.unused_columns(self, lines: [Line]) -> List<Text> {
 // The first two editions took a standing dead tree for a living one.
 fn Layout.is_dead_status(self, status: Str) -> Bool {
   cells.says_dead(status)
-    and (@edition is :third | :current or not cells.says_standing_dead(status))
+    and (@edition is not :first | :second or not cells.says_standing_dead(status))
 }
 
 fn Layout.other_statuses(self, lines: [Line]) -> Map<Text, Int> {
@@ -358,15 +353,15 @@ fn Layout.girth_problem(self, header: Line) -> Problem? {
   )
 }
 
-// The earlier editions took such a paste, since they had no use for those columns.
+// The first three editions took such a paste, since they had no use for those columns.
 fn Layout.rival_problem(self, header: Line) -> Problem? {
-  if @edition is not :current { return none }
+  if @edition is :first | :second | :third { return none }
   for column in @values {
-    best = columns.best_for_heights(@titles, column.date)
+    best = columns.best_for_heights(@titles, column.date, @edition)
     if best.size > 1 { return header.problem(tie_message(best, "height")) }
   }
 
-  areas = columns.best_for_area(@titles)
+  areas = columns.best_for_area(@titles, @edition)
   if areas.size > 1 { header.problem(tie_message(areas, "plot’s area")) } else { none }
 }
 
@@ -585,7 +580,7 @@ fn Layout.record(self, line: Line, column: ValueColumn, place: Place, is_dead: B
     else fail line.problem("“{value}” isn’t a size in centimeters, or “dead”.")
   date = column.date else @date(line)
   girths_beside = @girths_beside(line, column)
-  if @edition is :third | :current and not is_dead { line.check_zero(value, girths_beside) }
+  if @edition is not :first | :second and not is_dead { line.check_zero(value, girths_beside) }
   Record {
     plot: place.plot,
     row: place.row,

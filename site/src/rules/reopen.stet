@@ -22,10 +22,13 @@ pub fn judged_plots(text: Str, edition: Edition) -> List<Plot> {
 }
 
 // The first edition's work loses its verdicts if it's refused, but heights and areas cost none. So
-// what only those refuse is checked against the plots that the third edition gave.
+// what only those refuse, as they have since the fourth edition, is checked against the plots that
+// the third gave.
 fn plots_now(text: Str, edition: Edition) -> List<Plot> {
   plots = plots_in(paste.read(text))
-  if plots.is_empty() and edition is :first {
+  if plots.is_empty()
+      and edition is :first
+      and plots_in(paste.read(text, edition: :fourth)).is_empty() {
     plots_in(paste.read(text, edition: :third))
   } else {
     plots

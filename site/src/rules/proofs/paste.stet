@@ -35,7 +35,7 @@ spec fn is_chosen(headings: [Heading?], titles: [Text], heading: Heading) -> Boo
 
 // The column under the best heading for this visit's heights, where there's just one.
 spec fn height_column(titles: [Text], visit: Date?) -> Size? {
-  only_column(titles, columns.best_for_heights(titles, visit))
+  only_column(titles, columns.best_for_heights(titles, visit, :current))
 }
 
 spec fn are_height_columns(
