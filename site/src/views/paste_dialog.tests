@@ -367,3 +367,18 @@ test "a crown's position isn't the tree's place in its row" {
   expect tab.texts(css(".errands th"))[..3] == ["Tree", "Row", "Position"]
   expect rows_of(tab, ".errands")[0].starts_with("3 | 1 | 3 |")
 }
+
+test "the stand's age isn't the stand" {
+  title = each("Idade do talhão", "stand age")
+  tab = start_pasting_lines("Parcela;{title};Árvore;Ano;DAP / A;3;1;2024;14 / A;4;1;2025;7")
+  expect tab.texts(css(".findings p"))
+    == ["Found 2 measurements of 1 tree in 1 plot.", "These columns aren’t used: {title}."]
+  tab.click("Check these visits")
+  expect tab.is_visible("Plot A · Row 1 · 1 of 1") and tab.is_visible("Tree 1 shrank by 7.0 cm")
+}
+
+test "a size or a height is still read when its heading gives an age" {
+  tab = open_with("tree,DBH 2024 (age 3),Ht 2024 (age 3)\n1,10,15")
+  tab.click("Records")
+  expect rows_of(tab, ".records")[0].starts_with("1 | 1 | 2024 | 10 | 10.0 | 15 | 15.00 | no")
+}
