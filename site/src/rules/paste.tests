@@ -546,3 +546,18 @@ test "whatever else a heading says, a word for the crown or a class leaves it un
   // Only the whole word counts.
   expect not is_read_as_a_note(sheet, index, "{titles_of(sheet)[index]} {word}x")
 }
+
+test "a word for age leaves a heading unused, unless it's for sizes or heights" {
+  sheet = each(full_sheets)
+  index = each(0..titles_of(sheet).size)
+  (plain, word) = (titles_of(sheet)[index], each("Idade", "age"))
+  title = each(ways_to_add_a_word).replace("<w>", word).replace("<t>", plain)
+  if ["DAP", "CAP", "Altura", "DBH", "girth", "Ht"].any(it => plain.starts_with(it)) {
+    expect retitled(sheet, index, title).records == read(sheet).records
+  } else {
+    expect is_read_as_a_note(sheet, index, title)
+  }
+
+  // Only the whole word counts.
+  expect retitled(sheet, index, "{plain} average densidade").records == read(sheet).records
+}
