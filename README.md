@@ -118,7 +118,7 @@ The ranking was tried on simulated plots of 40 trees and four visits, each with 
 **Pasting**
 - Headings can be in English or Portuguese. A column headed girth or CAP is converted to diameters, and a stand (talhão) becomes part of the plot's name. If that would give two plots the same name, the paste is refused.
 - The order of the columns never decides which is read. These rules do, in this order:
-  1. A heading with the word copa, crown, classe or class is never used. One that gives heights, or has any of the words planted, área, area, altura, height, anterior or previous, is never used for anything but heights or the area. Nor is one with plantio or planting, unless it's for the row, as "Linha de plantio" is.
+  1. A heading with the word copa, crown, classe or class is never used, and one with idade or age is used only for sizes or heights. One that gives heights, or has any of the words planted, área, area, altura, height, anterior or previous, is never used for anything but heights or the area. Nor is one with plantio or planting, unless it's for the row, as "Linha de plantio" is.
   2. Of a date (date, data) and a year (year, ano), the date is used.
   3. Of several headings for the same thing, one that is only the known word, with or without a unit (mm, cm or m), is used before those with further words.
   4. If two columns still stand for the same thing, the paste is refused. The message names both, so that you can rename or remove one.

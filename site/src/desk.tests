@@ -300,6 +300,13 @@ test "older work whose only sizes were a class is refused, and can be mended" {
   expect tab.is_visible("Field list 1") == (edition == 4)
 }
 
+test "verdicts on plots that were named by the stand's age are lost, and she's told" {
+  pasted = "plot,stand age,tree,2024,2025\nA,3,1,9,5"
+  tab = open_saved(pasted, [verdict_in("3-A", decision: dated_order)], edition: each(1, 2, 3, 4))
+  expect tab.has_text(css(".alert"), "are read differently. 1 verdict couldn’t be kept.")
+  expect tab.is_visible("Plot A · Row 1 · 1 of 1")
+}
+
 fn type_form_factor(tab: BrowserTab) {
   tab.click("Growth")
   tab.type("Form factor", "0.5")

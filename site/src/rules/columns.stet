@@ -23,12 +23,16 @@ pub fn is_barred(title: Str, edition: Edition = :current) -> Bool {
     :first => false
     :second | :third => has_barred_word(title)
     :fourth => has_barred_word(title) or would_give_heights(title)
-    :current => has_barred_word(title) or would_give_heights(title) or is_ruled_out(title)
+    :current => has_barred_word(title)
+      or would_give_heights(title)
+      or mentions_crown_or_class(title)
+      or (mentions_age(title) and cells.read_heading(title) is not some(:diameter | :girth))
   }
 }
 
-// Such a heading isn't used for heights or the area either, though the fourth edition did so.
-fn is_ruled_out(title: Str) -> Bool {
+fn mentions_age(title: Str) -> Bool { words_in(title).any(word => word is "idade" | "age") }
+
+fn mentions_crown_or_class(title: Str) -> Bool {
   words_in(title).any(word => word is "copa" | "crown" | "classe" | "class")
 }
 
@@ -106,17 +110,22 @@ fn units_in(title: Str) -> List<Unit> {
   units
 }
 
+// Only the fourth edition's heights and areas were ever read by other rules than today's.
 pub fn gives_heights(title: Str, edition: Edition = :current) -> Bool {
-  would_give_heights(title) and not is_lookalike(title, edition)
+  if edition is not :fourth and mentions_crown_or_class(title) { return false }
+  would_give_heights(title) and not is_lookalike(title)
 }
 
 fn gives_area(title: Str, edition: Edition) -> Bool {
-  would_give_area(title) and not is_lookalike(title, edition)
+  if edition is not :fourth and (mentions_crown_or_class(title) or mentions_age(title)) {
+    return false
+  }
+
+  would_give_area(title) and not is_lookalike(title)
 }
 
 // "Altura do DAP" is the height of the tape, and "Área basal da parcela" is that of the trunks.
-fn is_lookalike(title: Str, edition: Edition) -> Bool {
-  if edition is not :fourth and is_ruled_out(title) { return true }
+fn is_lookalike(title: Str) -> Bool {
   (would_give_heights(title)
       and (mentions(title, :diameter) or mentions(title, :girth) or mentions_planting(title)))
     or (would_give_area(title) and words_in(title).has("basal"))
