@@ -382,3 +382,30 @@ test "a size or a height is still read when its heading gives an age" {
   tab.click("Records")
   expect rows_of(tab, ".records")[0].starts_with("1 | 1 | 2024 | 10 | 10.0 | 15 | 15.00 | no")
 }
+
+test "inches, feet and decimeters aren't taken for centimeters" {
+  (lines, named) = each(
+    ("tree,DBH (in.) 2024,DBH (in.) 2025 / 1,4.0,4.8", "“DBH (in.) 2024” and “DBH (in.) 2025”"),
+    ("tree,DBH [in] 2024 / 1,4.0", "“DBH [in] 2024”"),
+    ("Árvore;Ano;DAP (pol) / 1;2024;4,0", "“DAP (pol)”"),
+    ("Árvore;Ano;CAP (dm) / 1;2024;4,7", "“CAP (dm)”"),
+    ("tree,year,DBH (ft) / 1,2024,0.5", "“DBH (ft)”"),
+  )
+  tab = start_pasting_lines(lines)
+  expect tab.texts(css(".findings p")) == [
+    "Line 1: Sizes have to be in centimeters. Convert the values and change the heading of {named}.",
+  ]
+  expect tab.is_disabled("Check these visits")
+}
+
+test "neither the tape's height nor the “in” before a year is taken for a unit" {
+  lines = each(
+    "tree,DBH in 2024,DBH in 2025 / 1,10,12",
+    "Árvore;Ano;DAP a 1,30 m / 1;2024;10",
+    "tree,year,DBH at 4.5 ft (cm) / 1,2024,10",
+  )
+  tab = start_pasting_lines(lines)
+  tab.click("Check these visits")
+  tab.click("Records")
+  expect rows_of(tab, ".records")[0] == "1 | 1 | 2024 | 10 | 10.0 |  | Clear"
+}
