@@ -561,3 +561,52 @@ test "a word for age leaves a heading unused, unless it's for sizes or heights" 
   // Only the whole word counts.
   expect retitled(sheet, index, "{plain} average densidade").records == read(sheet).records
 }
+
+const other_lengths =
+  "mm millimeters millimetres milímetros dm decimeters decimetres decímetros m meter meters metre "
+    + "metres metro metros km in. inch inches pol polegadas ft foot feet pés yd yards"
+
+const ways_to_give_a_unit: List<Text> = [
+  "<t> (<u>) 2024", "<t> [<u>] 2024", "<t> ( <u> ) 2024", "<t> 2024 <u>", "<t>_2024_<u>",
+  "<t> (<u>, 2024)", "<t> 2024-1-3 <u>", "<t> 4/5/2024 <u>", "<t> 2024 age 4 (<u>)",
+  "<t> 2024 idade 1,5 (<u>)", "<t> 2024 a 130 cm (<u>)", "<t> 2024 at 4.5 ft (<u>)",
+]
+
+test "no size is taken for centimeters under another unit of length, however that's written" {
+  unit = each(other_lengths.split_text(" ").map(it => Text(it)) + ["in"])
+  title = each(ways_to_give_a_unit).replace("<t>", each("DBH", "CAP")).replace("<u>", unit)
+  paste = read("tree\t{title}\n1\t4")
+  expect paste.problems.map(it => it.message.contains("“{title}”")) == [true]
+}
+
+test "nor is a height taken for meters" {
+  unit = each("in", "in.", "inch", "pol", "ft", "dm", "cm")
+  title = each(ways_to_give_a_unit).replace("<t>", "Ht").replace("<u>", unit)
+  expect read("tree\t2024\t2024-01-03\t2024-05-04\t{title}\n1\t9\t9\t9\t40").unused_columns
+    == [title]
+}
+
+test "the tape's height can be in any unit" {
+  tape = each(
+    "1.3 m",
+    "1,30 (m)",
+    "1.37 meter",
+    "4.5 ft",
+    "4,5 pés",
+    "a 1,3 metro",
+    "a 13 dm",
+    "a 130 cm",
+    "at 1.4 metre",
+    "at 4.5 feet",
+    "at 4.5-foot",
+    "at 4½ ft",
+    "at 4 1/2 ft",
+    "at 4 ft 6 in.",
+    "at 5 ft",
+    "at 54 in.",
+    "at 1.5 yd",
+  )
+  title = each("DBH ?", "DBH ? (cm)", "CAP (cm) ? 2024", "DBH 01/07/2024 ?").replace("?", tape)
+  paste = read("tree\tyear\t{title}\n1\t2024\t47")
+  expect paste.problems == [] and paste.records.map(record => record.text) == ["47"]
+}
