@@ -122,7 +122,12 @@ The ranking was tried on simulated plots of 40 trees and four visits, each with 
   2. Of a date (date, data) and a year (year, ano), the date is used.
   3. Of several headings for the same thing, one that is only the known word, with or without a unit (mm, cm or m), is used before those with further words.
   4. If two columns still stand for the same thing, the paste is refused. The message names both, so that you can rename or remove one.
-- Sizes are in centimeters. If a column that would be read is headed in millimeters, meters or inches, the paste is refused, and nothing is converted.
+- Sizes are in centimeters. If a column that would be read is headed in another unit of length, the paste is refused, and nothing is converted. These units are known, for sizes, heights and areas alike:
+  - mm, cm and dm, and their plurals in full, as millimeters, millimetres or milímetros;
+  - m, meter, metre, metro and their plurals, and km;
+  - inch, inches, pol, polegadas, ft, foot, feet, pés, yd and yards;
+  - in, where it ends the heading or comes before a period, a comma or a closing bracket. So "DBH in 2024" is read.
+- The tape's height isn't the unit of the sizes. That's 1.3, 1.30 or 1.37 m, 4.5 ft, or any length from 1 to 2 m after "at" or "a". So "DBH at 4.5 ft (cm)" is read, and so is "DBH at 4.5 ft", as centimeters.
 - If a column would be read as a girth, and its heading also has a word for diameter, as "DBH from girth" does, the paste is refused. The message names the heading.
 - A CAP beside a DAP counts only where the DAP is blank. Otherwise repairs work on the DAP, and the original in the records and their download gives both as written: "14,96 (CAP 47)".
 - A DAP of 0 beside a CAP above 0, even one such as "47 cm", refuses the paste, unless that line's status is used and says dead.

@@ -280,8 +280,8 @@ test "an order stays with its tree when a crown's position no longer orders the 
   expect rows_of(tab, ".errands")[0].starts_with("2 | 1 | 2 |")
 }
 
-test "she's told if her heights were a crown's, which costs no verdict" {
-  pasted = "tree,2024,2025,Altura da copa 2025\n1,9,5,6"
+test "she's told if her heights were a crown's or in inches, which costs no verdict" {
+  pasted = "tree,2024,2025,{each("Altura da copa", "Ht [in]")} 2025\n1,9,5,6"
   edition = each(3, 4)
   tab = open_saved(pasted, [verdict_in("1", decision: dated_order)], edition: edition)
   expect tab.is_visible("Field list 1")
@@ -305,6 +305,16 @@ test "verdicts on plots that were named by the stand's age are lost, and she's t
   tab = open_saved(pasted, [verdict_in("3-A", decision: dated_order)], edition: each(1, 2, 3, 4))
   expect tab.has_text(css(".alert"), "are read differently. 1 verdict couldn’t be kept.")
   expect tab.is_visible("Plot A · Row 1 · 1 of 1")
+}
+
+test "older work in inches is refused, and keeps its verdicts if only the heading was wrong" {
+  pasted = "tree,year,DAP (pol)\n1,2024,9\n1,2025,5"
+  tab = open_saved(pasted, [verdict_in("1", decision: dated_order)], edition: each(3, 4))
+  expect tab.has_text(css(".alert"), "can no longer be read. Line 1: Sizes have to be in centimeters")
+  expect not tab.has_text(css(".alert"), "couldn’t be kept") and not tab.is_visible("Records")
+  last = each("5", "12.7")
+  paste_again(tab, pasted.replace("pol", "cm").replace("2025,5", "2025,{last}"))
+  expect tab.is_visible("Field list 1") == (last == "5") and tab.count(css(".alert")) == 0
 }
 
 fn type_form_factor(tab: BrowserTab) {

@@ -48,40 +48,79 @@ fn is_unit(word: Str) -> Bool {
   word is "mm" | "cm" | "m" | "centimeters" | "centimetres" | "centimetros" | "in" | "em"
 }
 
-// Whether it says that its sizes aren't in centimeters. The "m" of "DAP a 1,30 m" is the height of
-// the tape, and the "in" of "DBH in 2024" isn't inches.
-pub fn has_other_unit(title: Str) -> Bool {
-  words = words_in(title)
-  for index, word in words {
-    is_other = match word {
-      "mm" | "millimeters" | "millimetres" | "milimetros" | "inch" | "inches" | "polegadas" => true
-      "m" | "meters" | "metres" | "metros" => words[..index] is not [.., "1", "3" | "30" | "37"]
-      "in" => has_inch_sign(title)
-      else => false
-    }
+table Length | meters: F64 {
+  millimeter | 0.001
+  centimeter | 0.01
+  decimeter  | 0.1
+  meter      | 1.0
+  kilometer  | 1000.0
+  inch       | 0.0254
+  foot       | 0.3048
+  yard       | 0.9144
+}
 
-    if is_other { return true }
+// Sizes, heights and areas all know these.
+table length_named(word: Str) -> Length? {
+  "mm" or "millimeters" or "millimetres" or "milimetros" => :millimeter
+  "cm" or "centimeters" or "centimetres" or "centimetros" => :centimeter
+  "dm" or "decimeters" or "decimetres" or "decimetros" => :decimeter
+  "m" or "meter" or "meters" or "metre" or "metres" or "metro" or "metros" => :meter
+  "km"                                       => :kilometer
+  "inch" or "inches" or "pol" or "polegadas" => :inch
+  "ft" or "foot" or "feet" or "pes"          => :foot
+  "yd" or "yards"                            => :yard
+  else                                       => none
+}
+
+// Whether it says that its sizes aren't in centimeters.
+pub fn has_other_unit(title: Str) -> Bool {
+  words = unit_words_in(title)
+  for index, word in words {
+    unit = length_named(word) else continue
+    if unit is not :centimeter and not is_tape_height(words[..index], unit) { return true }
   }
 
   false
 }
 
-fn has_inch_sign(title: Str) -> Bool {
-  words_in(title) is [.., "in"] or text_search.fold(title).contains("(in)")
+// The words of a heading, with "inch" for an "in" that ends it or a phrase, unlike that of "DBH in
+// 2024". Its date is spelled "date", so that "2024-1-3 m" can't pass for 1.3 m.
+fn unit_words_in(title: Str) -> List<Text> {
+  var spelled = text_search.fold(title)
+  if cells.date_in(title) is some(date) { spelled = spelled.replace(date, " date ") }
+  for mark in [".", ",", ")", "]"] {
+    spelled = spelled.replace(" {mark}", mark).replace("in{mark}", "inch{mark}")
+  }
+
+  var words = words_in(spelled)
+  if edit words.last() is some(last) and last == "in" { last = "inch" }
+  words
 }
 
-fn is_meters(word: Str) -> Bool {
-  word is "m" | "meter" | "meters" | "metre" | "metres" | "metro" | "metros"
+// Whether the words before a unit give the tape's height in it, as in "DAP a 1,30 m". Only the
+// usual heights can do without an "at", since another number could be an age.
+fn is_tape_height(before: [Text], unit: Length) -> Bool {
+  number: Text = match before {
+    [.., "1", "3" | "30" | "37"] => return unit is :meter
+    [.., "4", "5"] | [.., "4", "1", "2"] | [.., "4½"] => return unit is :foot
+    [.., "4", "ft" | "feet", "6"] => return unit is :inch
+    [.., "at" | "a", whole] => whole
+    [.., "at" | "a", whole, fraction] => "{whole}.{fraction}"
+    else => return false
+  }
+
+  cells.read_decimal(number) is some(length) and 1.0 <= length * unit.meters <= 2.0
 }
+
+fn is_meters(word: Str) -> Bool { length_named(word) is some(:meter) }
 
 fn is_square(word: Str) -> Bool { word is "square" | "sq" | "quadrados" }
 
-const other_units: List<Text> = [
-  "mm", "millimeters", "millimetres", "milimetros", "cm", "centimeters", "centimetres",
-  "centimetros", "dm", "decimeters", "decimetres", "decimetros", "km", "inch", "inches", "pol",
-  "polegadas", "ft", "sqft", "foot", "feet", "pes", "yd", "yards", "ha", "hectare", "hectares",
-  "ac", "acre", "acres", "alqueire", "alqueires",
-]
+fn is_other_unit(word: Str) -> Bool {
+  (length_named(word) is some(unit) and unit is not :meter)
+    or word is "sqft" | "ha" | "hectare" | "hectares" | "ac" | "acre" | "acres" | "alqueire"
+      | "alqueires"
+}
 
 const powers = ascii_set("23")
 
@@ -102,26 +141,34 @@ fn units_in(title: Str) -> List<Unit> {
     }
 
     if word is "m2" | "sqm" { units.push(:square_meters) }
-    if word == "m3" or other_units.has(word.trim_end_chars(powers)) { units.push(:other) }
+    if word == "m3" or is_other_unit(word.trim_end_chars(powers)) { units.push(:other) }
+  }
+
+  if words_in(title) is [.., "in"] or text_search.fold(title).contains("(in)") {
+    units.push(:other)
   }
 
   // A share or a rate, such as "m/ano", is another unit too.
-  if has_inch_sign(title) or title.has('%') or title.contains("(m/") { units.push(:other) }
+  if title.has('%') or title.contains("(m/") { units.push(:other) }
   units
 }
 
-// Only the fourth edition's heights and areas were ever read by other rules than today's.
 pub fn gives_heights(title: Str, edition: Edition = :current) -> Bool {
-  if edition is not :fourth and mentions_crown_or_class(title) { return false }
-  would_give_heights(title) and not is_lookalike(title)
+  would_give_heights(title)
+    and not is_lookalike(title)
+    and (edition is :fourth or not is_ruled_out(title))
 }
 
 fn gives_area(title: Str, edition: Edition) -> Bool {
-  if edition is not :fourth and (mentions_crown_or_class(title) or mentions_age(title)) {
-    return false
-  }
+  would_give_area(title)
+    and not is_lookalike(title)
+    and (edition is :fourth or not (is_ruled_out(title) or mentions_age(title)))
+}
 
-  would_give_area(title) and not is_lookalike(title)
+// The fourth edition took heights and areas from "Altura da copa" or "Ht [in] 2024". Those before
+// it read none, so today's rules do for them.
+fn is_ruled_out(title: Str) -> Bool {
+  mentions_crown_or_class(title) or unit_words_in(title).has("inch")
 }
 
 // "Altura do DAP" is the height of the tape, and "Área basal da parcela" is that of the trunks.
