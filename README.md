@@ -117,6 +117,7 @@ The ranking was tried on simulated plots of 40 trees and four visits, each with 
 
 **Pasting**
 - Headings can be in English or Portuguese. A column headed girth or CAP is converted to diameters, and a stand (talhão) becomes part of the plot's name. If that would give two plots the same name, the paste is refused.
+- No list of words is complete, so before you accept a paste, each heading is shown either with what it's read as, or as unused. A misread heading is yours to notice there.
 - The order of the columns never decides which is read. These rules do, in this order:
   1. A heading with the word copa, crown, classe or class is never used, and one with idade or age is used only for sizes or heights. One that gives heights, or has any of the words planted, área, area, altura, height, anterior or previous, is never used for anything but heights or the area. Nor is one with plantio or planting, unless it's for the row, as "Linha de plantio" is.
   2. Of a date (date, data) and a year (year, ano), the date is used.

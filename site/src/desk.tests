@@ -310,7 +310,10 @@ test "verdicts on plots that were named by the stand's age are lost, and she's t
 test "older work in inches is refused, and keeps its verdicts if only the heading was wrong" {
   pasted = "tree,year,DAP (pol)\n1,2024,9\n1,2025,5"
   tab = open_saved(pasted, [verdict_in("1", decision: dated_order)], edition: each(3, 4))
-  expect tab.has_text(css(".alert"), "can no longer be read. Line 1: Sizes have to be in centimeters")
+  expect tab.has_text(
+    css(".alert"),
+    "can no longer be read. Line 1: Sizes have to be in centimeters",
+  )
   expect not tab.has_text(css(".alert"), "couldn’t be kept") and not tab.is_visible("Records")
   last = each("5", "12.7")
   paste_again(tab, pasted.replace("pol", "cm").replace("2025,5", "2025,{last}"))

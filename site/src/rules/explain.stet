@@ -80,7 +80,14 @@ fn is_ordinary(plot: Plot, tree: Size, visit: Size) -> Bool {
     and size - rounding <= max_ordinary * (middle + rounding)
 }
 
-data Trial { repair: Repair, cost: F64, bystanders: List<Size>, cleared: Int = 0, left_odd: Int = 0 }
+data Trial {
+  repair: Repair,
+  cost: F64,
+  bystanders: List<Size>,
+  cleared: Int = 0,
+  left_odd: Int = 0,
+}
+
 data Judgment { cost: F64, is_odd: Bool }
 
 // If one of these is a girth repair that would change the tree, another does so to that tree alone.

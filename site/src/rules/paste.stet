@@ -25,6 +25,11 @@ pub data Record {
 
 pub data Problem { line: Int, message: Text }
 
+pub type Role = known(Heading) | height | area
+
+// A column that's read, and as what. It has a `visit` if that's read from its heading too.
+pub data ReadColumn { index: Size, role: Role, visit: Date? = none }
+
 // `rough_visits` has the headings that may give more of a date than the year which was read.
 // `other_statuses` has each status that isn't taken as dead, and its number of lines.
 // `unusable_heights` are kept in their records, but `stray_heights` have none to be kept in.
@@ -32,6 +37,8 @@ pub data Problem { line: Int, message: Text }
 pub data Paste {
   records: List<Record> = [],
   problems: List<Problem> = [],
+  titles: List<Text> = [],
+  read_columns: List<ReadColumn> = [],
   unused_columns: List<Text> = [],
   rough_visits: List<Text> = [],
   other_statuses: Map<Text, Int> = Map(),
@@ -155,7 +162,9 @@ fn read_lines(lines: [Line], edition: Edition) -> Paste {
     if doubt is some(problem) { paste.problems.push(problem) }
   }
 
-  paste.unused_columns = layout.unused_columns(lines)
+  paste.titles = header.cells
+  paste.read_columns = layout.read_columns()
+  paste.unused_columns = unused_columns(header.cells, paste.read_columns, lines)
   paste.rough_visits = layout.value_titles().filter(columns.is_roughly_dated)
   paste.other_statuses = layout.other_statuses(lines[1..])
   paste.unusable_heights = unusable_heights(paste.records)
@@ -293,17 +302,35 @@ fn undated_columns(header: Line, headings: [Heading?]) -> List<ValueColumn> {
   values
 }
 
-fn Layout.uses(self, index: Size) -> Bool {
-  @headings[index] is not none
-    or @values.any(column => column.index == index)
-    or @heights.any((_, column) => column == index)
-    or @area == index
+// They're in the order of the sheet.
+fn Layout.read_columns(self) -> List<ReadColumn> {
+  var found = Set<ReadColumn>()
+  for heading in Heading.all {
+    if heading is :diameter | :girth { continue }
+    if @headings.find(heading) is some(index) {
+      found.add(ReadColumn { index, role: :known(heading) })
+    }
+  }
+
+  for column in @values {
+    role = Role.known(if column.is_girth { :girth } else { :diameter })
+    found.add(ReadColumn { index: column.index, role, visit: column.date })
+    if @heights.get(column.date) is some(index) {
+      found.add(ReadColumn { index, role: :height, visit: column.date })
+    }
+  }
+
+  if @area is some(index) { found.add(ReadColumn { index, role: :area }) }
+  found.keys().sorted_by(column => column.index)
 }
 
-fn Layout.unused_columns(self, lines: [Line]) -> List<Text> {
+fn unused_columns(titles: [Text], used: [ReadColumn], lines: [Line]) -> List<Text> {
   var names = List<Text>()
-  for index, title in @titles {
-    if @uses(index) or lines.all(line => line.cell(index) == "") { continue }
+  for index, title in titles {
+    if used.any(column => column.index == index) or lines.all(line => line.cell(index) == "") {
+      continue
+    }
+
     names.push(if title == "" { "column {index + 1} (no heading)" } else { title })
   }
 

@@ -530,8 +530,11 @@ fn titles_of(sheet: Str) -> List<Text> { sheet.lines()[0].split(';').list().map(
 
 fn is_read_as_a_note(sheet: Str, index: Size, title: Str) -> Bool {
   noted = retitled(sheet, index, "obs")
-  retitled(sheet, index, title)
-    == Paste { ..noted, unused_columns: noted.unused_columns.map(it => it.replace("obs", title)) }
+  retitled(sheet, index, title) == Paste {
+    ..noted,
+    titles: noted.titles.map(it => it.replace("obs", title)),
+    unused_columns: noted.unused_columns.map(it => it.replace("obs", title)),
+  }
 }
 
 const ways_to_add_a_word: List<Text> = ["<w> <t>", "<t> da <w>", "<t> (<w>)", "<t>_<w>", "<t> –<w>"]
@@ -609,4 +612,58 @@ test "the tape's height can be in any unit" {
   title = each("DBH ?", "DBH ? (cm)", "CAP (cm) ? 2024", "DBH 01/07/2024 ?").replace("?", tape)
   paste = read("tree\tyear\t{title}\n1\t2024\t47")
   expect paste.problems == [] and paste.records.map(record => record.text) == ["47"]
+}
+
+const assorted_titles: List<Text> = [
+  "stand", "stand age", "Parcela", "Plot name", "row", "planting row", "Cova", "crown position",
+  "Árvore", "Tree Ht", "Ano", "status", "DAP", "DAP bruto", "CAP", "Classe de DAP", "Altura",
+  "plot area", "Net plot area", "plot area ht", "2024", "DBH 2025", "CAP 2025", "Ht 2025",
+  "Ht 2026", "obs",
+]
+
+// What a cell that holds `text` has become, going by the records alone.
+fn roles_of(text: Str, paste: Paste, titles: [Text]) -> Set<(Role, Date?)> {
+  var roles = Set<(Role, Date?)>()
+  has_visits = titles.any(title => title is "2024" | "DBH 2025" | "CAP 2025")
+  for it in paste.records {
+    visit = if has_visits { some(it.date) } else { none }
+    if it.text == text {
+      roles.add((:known(if it.is_girth { :girth } else { :diameter }), visit))
+    }
+
+    if it.girths_beside.has(text) { roles.add((:known(:girth), visit)) }
+    if it.height == text { roles.add((:height, visit)) }
+    if it.plot.split_text("-").has(text) {
+      is_stand =
+        it.plot.starts_with("{text}-") or not titles.any(title => title is "Parcela" | "Plot name")
+      roles.add((:known(if is_stand { :stand } else { :plot }), none))
+    }
+
+    if "{it.row}" == text { roles.add((:known(:row), none)) }
+    if it.position == text.to_int() { roles.add((:known(:position), none)) }
+    if "{it.number}" == text { roles.add((:known(:tree), none)) }
+    if "{it.date.year}" == text { roles.add((:known(:date), none)) }
+    if paste.areas.get(it.plot)?.first()?.text == text { roles.add((:area, none)) }
+  }
+
+  if paste.other_statuses.has(text) { roles.add((:known(:status), none)) }
+  roles
+}
+
+test "each heading is shown as just what its cells become, or else as unused" (seed: u32) {
+  var rng = random.new(seed)
+  var titles = assorted_titles.filter(_ => rng.below(3) == 0) + ["tag no", "Survey year", "Girth"]
+  rng.shuffle(edit titles)
+
+  // Each cell is different, and would do for anything.
+  row = List.filled_by(titles.size, index => "{1950 + index}")
+  paste = read("{titles.join(";")}\n{row.join(";")}")
+  if not paste.problems.is_empty() { return }
+  expect paste.titles == titles
+  for index, title in titles {
+    shown = paste.read_columns.filter(it => it.index == index).map(it => (it.role, it.visit))
+    roles = roles_of(row[index], paste, titles)
+    expect Set.of(shown) == roles and shown.size == roles.size
+    expect paste.unused_columns.has(title) == (roles.size == 0)
+  }
 }

@@ -5,6 +5,7 @@ import ./carry_over { Gain }
 import ./cells { Cell }
 import ./hectare { PerHectare }
 import ./oddity { Oddity }
+import ./paste { ReadColumn, Role }
 import ./plot { Plot, Tree }
 import ./reading { Measurement, Reading, Slip }
 import ./repair { Repair }
@@ -68,6 +69,25 @@ pub fn evidence(plot: Plot, oddity: Oddity) -> Text {
     :out_of_scale => "{value} in {visit}"
     :written_twice(_, other) => "Both {value} and {with_unit(other)} in {visit}"
   }
+}
+
+table role_name(role: Role) -> Str {
+  :known(:stand)    => "the stand"
+  :known(:plot)     => "the plot"
+  :known(:row)      => "the row"
+  :known(:position) => "the position in the row"
+  :known(:tree)     => "the tree"
+  :known(:date)     => "the date"
+  :known(:status)   => "the status"
+  :known(:diameter) => "a diameter in cm"
+  :known(:girth)    => "a girth in cm"
+  :height           => "a height in m"
+  :area             => "the plot’s area in m²"
+}
+
+// This finishes "is read as".
+pub fn read_as(column: ReadColumn) -> Text {
+  role_name(column.role) + (column.visit.map(date => " on {long_date(date)}") else "")
 }
 
 pub fn thin_visit(visit: ThinVisit) -> Text {

@@ -4,6 +4,8 @@ h2 { font-size: 1.5rem }
 h2, p { margin: 0 }
 .findings { min-height: 1.5rem; overflow-wrap: anywhere }
 .findings p { max-height: 9rem; overflow-y: auto }
+.read-columns { columns: 19rem; margin: 0.4rem 0; padding: 0; list-style: none; font-size: 0.9rem }
+.read-columns li { margin: 0; break-inside: avoid }
 .sample { margin-right: auto }
 
 textarea {
