@@ -105,14 +105,40 @@ pub fn opposite(plot: Plot, oddity: Oddity, repair: Repair) -> Repair? {
   if dividing.undone_trees(plot).is_empty() { none } else { dividing }
 }
 
-// Some of a row's or a plot's values may be good. So this gives its repair for just the tree's row,
-// and for the tree alone, unless that would change nothing.
-pub fn parts(plot: Plot, tree: Size, repair: Repair) -> List<Repair> {
+// Some of a row's or a plot's values may be good, so this adds the parts of each repair.
+pub fn with_parts(plot: Plot, tree: Size, repairs: [Repair]) -> List<Repair> {
+  claim every repair in repairs { result.has(repair) }
+  claim every whole in result {
+    if whole.alone(plot, tree) is some(part) { result.has(part) }
+  }
+
+  var found = List<Repair>()
+  for repair in repairs {
+    invariant every whole in found {
+      if whole.alone(plot, tree) is some(part) { found.has(part) }
+    }
+
+    found += parts(plot, tree, repair) + [repair]
+  }
+
+  Set.of(found).keys()
+}
+
+// The same repair for just the tree's row, and for the tree alone, unless that would change
+// nothing.
+fn parts(plot: Plot, tree: Size, repair: Repair) -> List<Repair> {
+  claim every whole in result + [repair] {
+    if whole.alone(plot, tree) is some(part) { result.has(part) }
+  }
+
   :undo(first, last, slip) = repair.change else return []
-  if first == last { return [] }
-  [plot.row_of(tree), (tree, tree)]
-    .map(((from, to)) => Repair.at(repair.first_visit, :undo(from, to, slip)))
-    .filter(part => not part.undone_trees(plot).is_empty())
+  var found = List<Repair>()
+  for (from, to) in [plot.row_of(tree), (tree, tree)] {
+    part = Repair.at(repair.first_visit, :undo(from, to, slip))
+    if first <= from and to <= last and not part.undone_trees(plot).is_empty() { found.push(part) }
+  }
+
+  found
 }
 
 // One of the two values may belong to a tree that has none, whose number was mistyped.

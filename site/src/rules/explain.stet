@@ -1,6 +1,6 @@
 // Tries each candidate repair, and ranks them by fit. The costs here are negative log likelihoods,
 // so one more point makes a story about a third as likely. They were set by judgment.
-import ./candidates { candidates, opposite, parts }
+import ./candidates { candidates, opposite, with_parts }
 import ./norms { Norms, median }
 import ./oddity { Oddity, is_measured_once, oddities_of }
 import ./plot { History, Plot }
@@ -90,41 +90,56 @@ data Trial {
 
 data Judgment { cost: F64, is_odd: Bool }
 
-// If one of these is a girth repair that would change the tree, another does so to that tree alone.
-spec fn offers_alone(repairs: [Repair], plot: Plot, tree: Size) -> Bool {
-  every repair in repairs {
-    if repair.change is :undo(_, _, slip)
-        and slip is :girth_as_diameter | :diameter_as_girth
-        and repair.names(tree)
-        and plot.entry(tree, repair.first_visit).can_undo(slip) {
-      repairs.has(Repair.at(repair.first_visit, :undo(tree, tree, slip)))
-    }
-  }
-}
-
 // Gives the best of each kind, even if it fits badly, any close rivals, and what she must be able
 // to choose in place of those.
 pub fn explain(review: Review, oddity: Oddity) -> List<Explanation> {
-  claim offers_alone(result.map(it => it.repair), review.cleaned, oddity.tree)
+  // If one of them would correct the odd tree's number, she can do that to this tree alone.
+  claim every it in result {
+    if it.repair.alone(review.cleaned, oddity.tree) is some(part) {
+      any other in result { other.repair == part }
+    }
+  }
 
   plot = review.cleaned
-  var trials = run_trials(review, candidates(plot, oddity))
-  var listed = best_of(trials)
-  listed += listed.filter_map(repair => opposite(plot, oddity, repair))
-  listed += listed.flat_map(repair => parts(plot, oddity.tree, repair))
-
-  // A repair that passes over the odd tree wasn't a candidate.
-  untried = listed.filter(repair => not trials.any(it => it.repair == repair))
-  trials += run_trials(review, Set.of(untried).keys())
-  shown = weigh(trials).filter(it => listed.has(it.repair)).map(it => {
+  trials = run_trials(review, candidates(plot, oddity))
+  best = best_of(trials)
+  opposites = best.filter_map(repair => opposite(plot, oddity, repair))
+  listed = with_parts(plot, oddity.tree, best + opposites)
+  found = explanations_of(review, listed, trials)
+  shown = found.map(it => {
     Explanation { ..it, has_opposite: opposite(plot, oddity, it.repair) is not none }
   })
+
+  prove every index, it in found { shown[index].repair == it.repair }
+  prove every it in shown { listed.has(it.repair) }
+  prove every repair in listed {
+    any it in shown { it.repair == repair }
+  }
+
+  prove every it in shown {
+    if it.repair.alone(plot, oddity.tree) is some(part) { listed.has(part) }
+  }
 
   dividing_first(plot, oddity, shown)
 }
 
+// A repair that passes over the odd tree wasn't a candidate, so it's tried now.
+fn explanations_of(review: Review, repairs: [Repair], trials: [Trial]) -> List<Explanation> {
+  claim every it in result { repairs.has(it.repair) }
+  claim every repair in repairs {
+    any it in result { it.repair == repair }
+  }
+
+  untried = repairs.filter(repair => not trials.any(it => it.repair == repair))
+  weigh(trials + run_trials(review, untried)).filter(it => repairs.has(it.repair))
+}
+
 // The best fit comes first.
 fn weigh(trials: [Trial]) -> List<Explanation> {
+  claim every trial in trials {
+    any it in result { it.repair == trial.repair }
+  }
+
   ranked = trials.sorted_by(trial => trial.cost)
   least = ranked.first()?.cost else return []
   total = ranked.sum(trial => (least - trial.cost).exp())
@@ -149,6 +164,14 @@ fn best_of(trials: [Trial]) -> List<Repair> {
 // Multiplying makes slow growth look usual, so its fit doesn't show that it's right. Dividing goes
 // just ahead of it, unless that would leave more trees odd.
 fn dividing_first(plot: Plot, oddity: Oddity, shown: [Explanation]) -> List<Explanation> {
+  claim every it in result {
+    any other in shown { other.repair == it.repair }
+  }
+
+  claim every it in shown {
+    any other in result { other.repair == it.repair }
+  }
+
   shown.sorted_by(dividing => {
     place = shown.find_where(it => {
       it.repair == dividing.repair
@@ -169,6 +192,8 @@ fn are_alike(a: Repair, b: Repair) -> Bool {
 }
 
 fn run_trials(review: Review, repairs: [Repair]) -> List<Trial> {
+  claim result.map(trial => trial.repair) == repairs
+
   if repairs.is_empty() { return [] }
   plot = review.cleaned
   norms = Norms(plot)

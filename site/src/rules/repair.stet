@@ -192,6 +192,16 @@ pub fn Repair.undone_trees(self, plot: Plot) -> List<Size> {
   @trees().filter(tree => plot.entry(tree, @first_visit).can_undo(slip))
 }
 
+// If it would undo a slip of this tree's, the repair that does so for that tree alone.
+pub spec fn Repair.alone(self, plot: Plot, tree: Size) -> Repair? {
+  opaque
+
+  :undo(_, _, slip) = @change else return none
+  entry = try (try plot.visits.get(@first_visit)).sheet.entries.get(tree)
+  if not (@names(tree) and can_undo(slip, entry)) { return none }
+  Repair.at(@first_visit, :undo(tree, tree, slip))
+}
+
 pub fn Repair.fits(self, plot: Plot) -> Bool {
   @first_visit <= @last_visit < plot.visits.size
     and plot.visits[@first_visit..@last_visit + 1].all(visit => @change.fits(visit.sheet))
