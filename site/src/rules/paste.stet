@@ -71,6 +71,7 @@ pub type Edition = first | second | third | fourth | current
 pub fn read(text: Str, edition: Edition = :current) -> Paste {
   claim if edition is :current and result.problems.is_empty() and split_lines(text) returns lines {
     are_records_of(result.records, lines)
+      and (lines.is_empty() or lists_columns(result, lines[0].cells))
   }
 
   read_lines(split_lines(text), edition) catch problem { Paste { problems: [problem] } }
@@ -112,6 +113,10 @@ fn run_on_problem(lines: [Line]) -> Problem? {
 fn read_lines(lines: [Line], edition: Edition) -> Paste {
   claim if succeeds and edition is :current and result.problems.is_empty() {
     are_records_of(result.records, lines)
+  }
+
+  claim if succeeds and edition is :current and not lines.is_empty() {
+    lists_columns(result, lines[0].cells)
   }
 
   header = lines.first() else return Paste {}
@@ -164,7 +169,7 @@ fn read_lines(lines: [Line], edition: Edition) -> Paste {
 
   paste.titles = header.cells
   paste.read_columns = layout.read_columns()
-  paste.unused_columns = unused_columns(header.cells, paste.read_columns, lines)
+  paste.unused_columns = unused_columns(header, paste.read_columns, lines[1..])
   paste.rough_visits = layout.value_titles().filter(columns.is_roughly_dated)
   paste.other_statuses = layout.other_statuses(lines[1..])
   paste.unusable_heights = unusable_heights(paste.records)
@@ -178,7 +183,9 @@ fn Line.cell(self, index: Size?) -> Text { @cells.get(index else return "") else
 
 fn read_layout(header: Line, edition: Edition) -> Layout {
   claim if succeeds and edition is :current {
-    result.titles == header.cells and result.is_by_heading()
+    result.titles == header.cells
+      and result.is_by_heading()
+      and result.area == area_column(header.cells)
   }
 
   var values = visit_columns(header, edition)
@@ -304,33 +311,60 @@ fn undated_columns(header: Line, headings: [Heading?]) -> List<ValueColumn> {
 
 // They're in the order of the sheet.
 fn Layout.read_columns(self) -> List<ReadColumn> {
-  var found = Set<ReadColumn>()
-  for heading in Heading.all {
-    if heading is :diameter | :girth { continue }
-    if @headings.find(heading) is some(index) {
-      found.add(ReadColumn { index, role: :known(heading) })
-    }
+  claim if @is_by_heading() and @area == area_column(@titles) {
+    every column: ReadColumn { result.has(column) == is_read(@titles, column) }
   }
 
-  for column in @values {
-    role = Role.known(if column.is_girth { :girth } else { :diameter })
-    found.add(ReadColumn { index: column.index, role, visit: column.date })
-    if @heights.get(column.date) is some(index) {
-      found.add(ReadColumn { index, role: :height, visit: column.date })
-    }
+  named = Heading.all
+    .filter(heading => heading is not :diameter | :girth)
+    .filter_map(heading => some(ReadColumn {
+      index: try @headings.find(heading),
+      role: :known(heading),
+    }))
+
+  sizes = @values.map(it => ReadColumn {
+    index: it.index,
+    role: :known(if it.is_girth { :girth } else { :diameter }),
+    visit: it.date,
+  })
+
+  heights = @values.filter_map(it => some(ReadColumn {
+    index: try @heights.get(it.date),
+    role: :height,
+    visit: it.date,
+  }))
+
+  area: List<ReadColumn> = if @area is some(index) {
+    [ReadColumn { index, role: :area }]
+  } else {
+    []
   }
 
-  if @area is some(index) { found.add(ReadColumn { index, role: :area }) }
-  found.keys().sorted_by(column => column.index)
+  prove every it: ReadColumn {
+    not @is_by_heading()
+      or named.has(it)
+        == (it.role is :known(h) and h is not :diameter | :girth and is_read(@titles, it))
+  }
+
+  prove every it: ReadColumn {
+    not @is_by_heading()
+      or sizes.has(it) == (it.role is :known(:diameter | :girth) and is_read(@titles, it))
+  }
+
+  prove every it: ReadColumn {
+    not @is_by_heading() or heights.has(it) == (it.role is :height and is_read(@titles, it))
+  }
+
+  Set.of(named + sizes + heights + area).keys().sorted_by(column => column.index)
 }
 
-fn unused_columns(titles: [Text], used: [ReadColumn], lines: [Line]) -> List<Text> {
-  var names = List<Text>()
-  for index, title in titles {
-    if used.any(column => column.index == index) or lines.all(line => line.cell(index) == "") {
-      continue
-    }
+fn unused_columns(header: Line, used: [ReadColumn], lines: [Line]) -> List<Text> {
+  claim lists_the_rest(result, header.cells, used)
 
+  var names = List<Text>()
+  for index, title in header.cells {
+    if used.any(column => column.index == index) { continue }
+    if title == "" and lines.all(line => line.cell(index) == "") { continue }
     names.push(if title == "" { "column {index + 1} (no heading)" } else { title })
   }
 

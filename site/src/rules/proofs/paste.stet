@@ -60,6 +60,42 @@ spec fn Layout.is_by_heading(self) -> Bool {
     and are_height_columns(@heights, @titles, @values)
 }
 
+// Whether the records take this from that column, by the same terms as `are_records_of` uses.
+spec fn is_read(titles: [Text], column: ReadColumn) -> Bool {
+  opaque
+
+  (index, visit) = (column.index, column.visit)
+  match column.role {
+    :known(:diameter) => holds_values(titles, ValueColumn { index, date: visit, is_girth: false })
+    :known(:girth) => holds_values(titles, ValueColumn { index, date: visit, is_girth: true })
+    :known(heading) =>
+      visit is none and is_needed(titles, heading) and column_of(titles, heading) == index
+    :height => height_column(titles, visit) == index
+      and any sizes: ValueColumn { holds_values(titles, sizes) and sizes.date == visit }
+    :area => visit is none and area_column(titles) == index
+  }
+}
+
+spec fn area_column(titles: [Text]) -> Size? {
+  only_column(titles, columns.best_for_area(titles, :current))
+}
+
+// The columns that are listed as read are just those that are. Every other heading is listed as
+// unused.
+spec fn lists_columns(paste: Paste, titles: [Text]) -> Bool {
+  paste.titles == titles
+    and (every column: ReadColumn { paste.read_columns.has(column) == is_read(titles, column) })
+    and lists_the_rest(paste.unused_columns, titles, paste.read_columns)
+}
+
+spec fn lists_the_rest(names: [Text], titles: [Text], used: [ReadColumn]) -> Bool {
+  opaque
+
+  every index, title in titles {
+    title == "" or names.has(title) or any column in used { column.index == index }
+  }
+}
+
 // The cell under the best heading for this, if there's such a column.
 spec fn Line.under(self, titles: [Text], heading: Heading) -> Text? {
   @cell(try column_of(titles, heading))
