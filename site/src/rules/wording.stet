@@ -79,15 +79,14 @@ table role_name(role: Role) -> Str {
   :known(:tree)     => "the tree"
   :known(:date)     => "the date"
   :known(:status)   => "the status"
-  :known(:diameter) => "a diameter in cm"
-  :known(:girth)    => "a girth in cm"
-  :height           => "a height in m"
-  :area             => "the plot’s area in m²"
+  :known(:diameter) => "a diameter"
+  :known(:girth)    => "a girth"
+  :height           => "a height"
+  :area             => "the plot’s area"
 }
 
-// This finishes "is read as".
 pub fn read_as(column: ReadColumn) -> Text {
-  role_name(column.role) + (column.visit.map(date => " on {long_date(date)}") else "")
+  role_name(column.role) + (column.visit.map(date => ", {long_date(date)}") else "")
 }
 
 pub fn thin_visit(visit: ThinVisit) -> Text {

@@ -102,11 +102,14 @@ view Summary(pasted: Paste, plots: List<Plot>) {
   lost = desk.verdicts.size - kept.size
 
   <p>"Found {measurements} of {trees} in {plots.size.with_noun("plot", "plots")}."</p>
-  <ul class="read-columns" aria-label="Columns that are read">
-    for place, column in pasted.read_columns key place {
-      <li><b>"“{pasted.titles[column.index]}”"</b> " is read as {wording.read_as(column)}."</li>
-    }
-  </ul>
+  <figure class="read-columns">
+    <figcaption>"These columns are read:"</figcaption>
+    <ul>
+      for place, column in pasted.read_columns key place {
+        <li><b>"“{pasted.titles[column.index]}”"</b> " as {wording.read_as(column)}"</li>
+      }
+    </ul>
+  </figure>
   if not pasted.unused_columns.is_empty() {
     <p class="warning">"These columns aren’t used: {pasted.unused_columns.join(", ")}."</p>
   }

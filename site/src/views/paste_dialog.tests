@@ -344,11 +344,8 @@ test "a crown's diameter or a size class isn't the trunk's" {
   title = each("Diâmetro da copa", "Classe de DAP")
   tab = start_pasting_lines("Árvore;Ano;CAP;{title} / 1;2024;47;3,1 / 1;2025;53;3,3")
   expect tab.texts(css(".findings .warning")) == ["These columns aren’t used: {title}."]
-  expect tab.texts(css(".read-columns li")) == [
-    "“Árvore” is read as the tree.",
-    "“Ano” is read as the date.",
-    "“CAP” is read as a girth in cm.",
-  ]
+  expect tab.texts(css(".read-columns li"))
+    == ["“Árvore” as the tree", "“Ano” as the date", "“CAP” as a girth"]
   tab.click("Check these visits")
   tab.click("Records")
   expect rows_of(tab, ".records")
@@ -420,22 +417,19 @@ test "she's shown what each heading is read as, in the sheet's order" {
     "plot area,Ht 2025,stand,plot,row,pos,tree,status,CAP 18/03/2024,2025 / 400,18,1,2,3,4,5,ok,31,12"
   )
   expect tab.texts(css(".read-columns li")) == [
-    "“plot area” is read as the plot’s area in m².",
-    "“Ht 2025” is read as a height in m on 1 July 2025.",
-    "“stand” is read as the stand.",
-    "“plot” is read as the plot.",
-    "“row” is read as the row.",
-    "“pos” is read as the position in the row.",
-    "“tree” is read as the tree.",
-    "“CAP 18/03/2024” is read as a girth in cm on 18 March 2024.",
-    "“2025” is read as a diameter in cm on 1 July 2025.",
+    "“plot area” as the plot’s area",
+    "“Ht 2025” as a height, 1 July 2025",
+    "“stand” as the stand",
+    "“plot” as the plot",
+    "“row” as the row",
+    "“pos” as the position in the row",
+    "“tree” as the tree",
+    "“CAP 18/03/2024” as a girth, 18 March 2024",
+    "“2025” as a diameter, 1 July 2025",
   ]
   expect tab.texts(css(".findings .warning")) == ["These columns aren’t used: status."]
   tab.type("Visits", "tree,year,date,dap,status\n1,2024,18/03/2024,9,")
-  expect tab.texts(css(".read-columns li"))[1..] == [
-    "“date” is read as the date.",
-    "“dap” is read as a diameter in cm.",
-    "“status” is read as the status.",
-  ]
+  expect tab.texts(css(".read-columns li"))[1..]
+    == ["“date” as the date", "“dap” as a diameter", "“status” as the status"]
   expect tab.texts(css(".findings .warning")) == ["These columns aren’t used: year."]
 }
