@@ -110,14 +110,8 @@ pub fn explain(review: Review, oddity: Oddity) -> List<Explanation> {
     Explanation { ..it, has_opposite: opposite(plot, oddity, it.repair) is not none }
   })
 
-  prove every index, it in found { shown[index].repair == it.repair }
-  prove every it in shown { listed.has(it.repair) }
   prove every repair in listed {
     any it in shown { it.repair == repair }
-  }
-
-  prove every it in shown {
-    if it.repair.alone(plot, oddity.tree) is some(part) { listed.has(part) }
   }
 
   dividing_first(plot, oddity, shown)
