@@ -144,6 +144,7 @@ fn units_in(title: Str) -> List<Unit> {
     if word == "m3" or is_other_unit(word.trim_end_chars(powers)) { units.push(:other) }
   }
 
+  // The other ways to write "in" are left to `is_ruled_out`, since the fourth edition missed them.
   if words_in(title) is [.., "in"] or text_search.fold(title).contains("(in)") {
     units.push(:other)
   }

@@ -30,6 +30,7 @@ pub type Role = known(Heading) | height | area
 // A column that's read, and as what. It has a `visit` if that's read from its heading too.
 pub data ReadColumn { index: Size, role: Role, visit: Date? = none }
 
+// Each of the `titles` is among either the `read_columns` or the `unused_columns`.
 // `rough_visits` has the headings that may give more of a date than the year which was read.
 // `other_statuses` has each status that isn't taken as dead, and its number of lines.
 // `unusable_heights` are kept in their records, but `stray_heights` have none to be kept in.
@@ -340,6 +341,7 @@ fn Layout.read_columns(self) -> List<ReadColumn> {
     []
   }
 
+  // Each list has just the columns that are read in its roles.
   prove every it: ReadColumn {
     not @is_by_heading()
       or named.has(it)
