@@ -22,15 +22,6 @@ It has no server, and your work is saved only in your browser. It's written in S
 2. In **Queue**, pick an explanation to see what it would change. Then accept it (A), order a remeasurement (R) or keep the value (K). N and P move through the queue, and U undoes.
 3. Download **Records**, **Growth** by tree and per hectare, and the **Field list**, which also prints. When the crew is back, type what they found into the field list. **Verdicts** lets you take a decision back.
 
-## Open questions
-
-The brief doesn't settle these, so a forester should check the answers.
-
-- **Should "Girth entered as diameter" keep hundredths?** It rounds to the millimeter, so 50.3 becomes 16.0 cm, where a CAP of 50.3 is read as 16.01. Your cases for a whole visit or row of girths give hundredths. But an earlier case gives 8.6 for 27.0, and repairs that you've accepted have to keep their diameters, so the rounding stays.
-- **Does the ranking suit real plots?** Its weights were set by judgment, and tried only on simulated plots. A fit compares the explanations that were tried with each other. It isn't the chance that one is true.
-- **What happens at the end of a slipped row?** A shift stays within one planting row. The value that's pushed off one end, usually a blank or a dead tree's mark, fills the gap at the other, so that nothing is lost.
-- **What is plot growth?** It's the mean yearly gain in diameter and basal area of the trees that were alive at both visits. The figures per hectare stand beside that, and count every living tree. A tree has one stem.
-
 ## The rules, and what's proved
 
 The rules are in site/src/rules. What's proved holds for every paste and verdict, while what's only tested has been tried on examples. These gaps apply to every rule below:
@@ -38,8 +29,6 @@ The rules are in site/src/rules. What's proved holds for every paste and verdict
 - **Understanding the paste is only tested.** That covers splitting it into lines and cells, what a heading, a unit, a word or a number means, where each tree stands along its row, and accepting a good paste. If a heading is misunderstood, the proofs just carry the wrong column through to the results.
 - **Nothing proves that a repair is the right one,** or that the right one is offered. Finding odd trees, the ranking, which button is highlighted and the arithmetic of each correction are only tested.
 - **The page itself is only tested.** That covers its buttons, warnings and tables, how it spells numbers and dates, saving, and keeping tabs in step. Nor is it proved that it never crashes.
-
-REVIEWS.md has bugs that got through the first two, and have been mended since.
 
 1. **A swap or a row shift never invents or loses a measurement.** It's proved that:
    - either leaves every visit with the very same measurements;
@@ -190,10 +179,13 @@ The ranking was tried on simulated plots of 40 trees and four visits, each with 
 **The queue**
 - A tree is odd if it lost more than 0.5 cm, grew over four standard deviations more than its plot and size suggest, came back from the dead or was written twice. One that was measured only once is odd if it's far from the plot's median size. No other tree's size is checked, so one that's wrong in the same way at every visit isn't queued.
 - Usual growth comes from the plot's medians, or is 2 ± 1.5 cm a year where too few trees can be used. Those medians only serve to flag and rank, and they include waiting trees.
+- The ranking's weights were set by judgment, and tried only on simulated plots. A fit compares the explanations that were tried with each other. It isn't the chance that one is true.
 - Swaps are tried with the 24 nearest trees, for one visit or from that visit on. With only two visits, the first one's order is trusted.
+- A shift stays within one planting row. The value that's pushed off one end, usually a blank or a dead tree's mark, fills the gap at the other, so that nothing is lost.
 - Each end of a slipped row has to be within 12 trees of the odd one, or at the row's end. So a long slip in the middle of a row isn't offered.
 - A line that's pasted twice counts as two values, and the first explanation may give the copy to a tree that wasn't measured.
 - Reversed digits and a misplaced decimal are put right in the number as the crew wrote it, which is then read as if it had been pasted. So 64 under CAP becomes 46, a diameter of 14.64 cm.
+- "Girth entered as diameter" rounds to the millimeter, so 50.3 becomes 16.0 cm, where a CAP of 50.3 is read as 16.01.
 - A value from a girth column is never repaired as "Girth entered as diameter", even after it has been moved, and that repair of a row or a plot passes over it. "Diameter entered as girth" takes it just as it was written.
 - **A whole visit of girths is yours to judge,** since the numbers can't always say which year is wrong. Wherever multiplying a row or a plot by π is listed, so is dividing those trees at the oddity's other visit, unless that would change nothing. **Accept** is then never highlighted for multiplying. Dividing comes ahead of it, whatever their fits, if it leaves no more trees odd, by the counts that the two explanations give.
 - Wherever a plot's girth repair is listed, so is that repair for the tree's row, and wherever a row's is, so is that for the tree alone. One that would change nothing is left out.
@@ -205,6 +197,7 @@ The ranking was tried on simulated plots of 40 trees and four visits, each with 
 - Tabs share your work. If one has missed another's change, as a sleeping tab can, its next verdict, undo or paste isn't carried out. It catches up, and asks you to try again. A paste dialog that was open during another tab's paste still has the old text, and accepting that replaces the newer visits.
 
 **The results**
+- Plot growth is the mean yearly gain in diameter and basal area of the trees that were alive at both visits. The figures per hectare stand beside that, and count every living tree. A tree has one stem.
 - The crew's figure stands in for the plot's visit that was latest when you gave the order, whatever is pasted afterwards, so a crew that goes back months later will overstate growth. The field list and its download give that visit's date.
 - A waiting order from an earlier version takes the latest visit in the text that was saved with it. A figure that was already saved stays where it is, and goes back there if you take it back and type it again.
 - A waiting tree is left out of every interval. A tree that's still in the queue is included, and the page warns of that.
