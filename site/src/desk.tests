@@ -1,6 +1,8 @@
 import json
 import test_tabs { BrowserTab, css, open_tab }
-import ./helpers { open_with, paste_again, rows_of, small_plot, swapped_tags, with_heights }
+import ./helpers {
+  open_with, paste_again, rows_of, type_form_factor, small_plot, swapped_tags, with_heights,
+}
 
 with test_tabs
 
@@ -320,15 +322,9 @@ test "older work in inches is refused, and keeps its verdicts if only the headin
   expect tab.is_visible("Field list 1") == (last == "5") and tab.count(css(".alert")) == 0
 }
 
-fn type_form_factor(tab: BrowserTab) {
-  tab.click("Growth")
-  tab.type("Form factor", "0.5")
-  tab.press("enter")
-}
-
 test "setting the form factor doesn't pass older verdicts off as new ones" {
   tab = open_saved(retagged, [verdict_in("B"), verdict_in("A")])
-  type_form_factor(tab)
+  type_form_factor(tab, "0.5")
   tab.reload()
   expect tab.has_text(css(".reopened"), "1 verdict couldn’t be kept.")
     and tab.is_visible("Verdicts 1")
@@ -385,7 +381,7 @@ test "setting the form factor doesn't lose another tab's verdict" {
   (tab, other) = (open_with(small_plot), open_with(small_plot, browser: "other"))
   other.click("Accept this repair")
   save_unheard(tab, other)
-  type_form_factor(tab)
+  type_form_factor(tab, "0.5")
   expect work_in(tab) == Saved { ..work_in(other), form_factor: 0.5 }
 }
 

@@ -1,4 +1,5 @@
 import test_tabs { BrowserTab, css, open_tab }
+import ./rules/helpers { with_breaks }
 
 // Two rows of four trees that grow 2 cm a year, except that tree 6 grows 3 cm in the last year and
 // tree 8 dies. Tags 1 and 2 are swapped in 2025, and tree 7 has lost its decimal point in 2026.
@@ -14,17 +15,8 @@ pub const small_plot = """
   P,2,8,8,10,dead
   """
 
-pub fn open_with(text: Str, browser: Str = "tab") -> BrowserTab {
-  tab = open_tab("/", browser: browser)
-  tab.click("Paste visits")
-  tab.paste("Visits", text)
-  tab.click("Check these visits")
-  tab
-}
-
-// A slash between spaces ends a line.
 pub fn with_heights(lines: Str) -> Text {
-  "plot area,tree,DBH 2024,Ht 2024,DBH 2025,Ht 2025 / {lines}".replace(" / ", "\n")
+  with_breaks("plot area,tree,DBH 2024,Ht 2024,DBH 2025,Ht 2025 / {lines}")
 }
 
 pub const swapped_tags = "50,1,10,15,18,24 / 50,2,16,21,12,18 / 50,3,12,17,14,20 / 50,4,14,19,16,22"
@@ -32,10 +24,34 @@ pub const swapped_tags = "50,1,10,15,18,24 / 50,2,16,21,12,18 / 50,3,12,17,14,20
 pub const lost_decimal =
   "50,1,10,15,12,18 / 50,2,16,21,18,24 / 50,3,12,17,14,20 / 50,4,14,19,160,22"
 
+// Opens the page and pastes the text, but doesn't accept it yet.
+pub fn start_pasting(text: Str, browser: Str = "tab") -> BrowserTab {
+  tab = open_tab("/", browser: browser)
+  tab.click("Paste visits")
+  tab.paste("Visits", with_breaks(text))
+  tab
+}
+
+// Accepts it too. If `warnings` are given, the dialog has to show just those first.
+pub fn open_with(text: Str, warnings: List<Text>? = none, browser: Str = "tab") -> BrowserTab {
+  tab = start_pasting(text, browser: browser)
+  if warnings is some(expected) { expect warnings_in(tab) == expected }
+  tab.click("Check these visits")
+  tab
+}
+
+pub fn warnings_in(tab: BrowserTab) -> List<Text> { tab.texts(css(".findings .warning")) }
+
 pub fn paste_again(tab: BrowserTab, text: Str) {
   tab.click("Paste visits")
   tab.type("Visits", text)
   tab.click("Check these visits")
+}
+
+pub fn type_form_factor(tab: BrowserTab, typed: Str) {
+  tab.click("Growth")
+  tab.type("Form factor", typed)
+  tab.press("enter")
 }
 
 // Each row of a table, with bars between its cells.

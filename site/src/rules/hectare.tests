@@ -1,8 +1,8 @@
 import ./helpers { decided, pasted }
 import ./review { Decision }
 
-fn figures(lines: Str, decisions: [(Size, Decision)] = []) -> PerHectare {
-  text = "plot area,tree,DBH 2024,Ht 2024,DBH 2026,Ht 2026 / {lines}".replace(" / ", "\n")
+fn per_hectare_of(lines: Str, decisions: [(Size, Decision)] = []) -> PerHectare {
+  text = "plot area,tree,DBH 2024,Ht 2024,DBH 2026,Ht 2026 / {lines}"
   per_hectare(decided(pasted(text), decisions), 0.45)
 }
 
@@ -25,29 +25,29 @@ test "a tree is in just the part that its two values give it" {
     ("10,15,,18", "10.60 0.00 0.00 0.00 10.60 0.00 -5.30"),
     (",,dead,", "0.00 0.00 0.00 0.00 0.00 0.00 0.00"),
   )
-  expect figures("50,1,{values} / ,2,dead,,dead,").intervals[0].spelled() == expected
+  expect per_hectare_of("50,1,{values} / ,2,dead,,dead,").intervals[0].spelled() == expected
 }
 
 test "without an area there's no figure, even for a visit with no living tree" {
-  found = figures("{each("", "5")},1,10,15,dead,")
+  found = per_hectare_of("{each("", "5")},1,10,15,dead,")
   expect found.stocks.map(stock => stock.spelled()) == ["_ _ _", "_ _ _"]
   expect found.intervals[0].spelled() == "_ _ _ _ _ _ _" and found.short == []
 }
 
 test "one tree with no height costs its visit the volume, unless it's waiting" {
   lines = "50,1,10,15,12,18 / ,2,10,15,12,"
-  found = figures(lines)
+  found = per_hectare_of(lines)
   expect found.stocks.map(stock => stock.spelled()) == ["400.00 3.14 21.21", "400.00 4.52 _"]
   expect found.intervals[0].spelled() == "21.21 _ _ _ _ _ _" and found.short == [1]
-  expect figures(lines, decisions: [(1, :order(1))]) == figures("50,1,10,15,12,18")
+  expect per_hectare_of(lines, decisions: [(1, :order(1))]) == per_hectare_of("50,1,10,15,12,18")
 }
 
 test "the net change as written and the revised one are each blank for their own reasons" {
-  remeasured = figures("50,1,10,15,12,18", decisions: [(0, :report(1, :alive(1200)))])
+  remeasured = per_hectare_of("50,1,10,15,12,18", decisions: [(0, :report(1, :alive(1200)))])
   expect spelled([remeasured.intervals[0].net_as_written, remeasured.intervals[0].net]) == "3.86 _"
   expect remeasured.short == [1] and remeasured.short_as_written == []
 
-  felled = figures("50,1,10,15,12,", decisions: [(0, :report(1, :dead))])
+  felled = per_hectare_of("50,1,10,15,12,", decisions: [(0, :report(1, :dead))])
   expect spelled([felled.intervals[0].net_as_written, felled.intervals[0].net]) == "_ -5.30"
   expect felled.short == [] and felled.short_as_written == [1]
 }

@@ -32,7 +32,10 @@ pub fn plot_of(visits: [Str], row_size: Size = 100) -> Plot {
   plot
 }
 
-pub fn pasted(text: Str) -> Plot { plots_in(paste.read(text))[0] }
+// A short paste is easier to read on one line, where a slash between spaces stands for a break.
+pub fn with_breaks(text: Str) -> Text { text.replace(" / ", "\n") }
+
+pub fn pasted(text: Str) -> Plot { plots_in(paste.read(with_breaks(text)))[0] }
 
 // Each decision comes after the tree that it's about.
 pub fn decided(plot: Plot, decisions: [(Size, Decision)]) -> Review {

@@ -4,7 +4,7 @@ import ./review { Decision }
 
 // Each tree's height at the only visit, with a ~ before an estimate.
 fn heights(lines: Str, decisions: [(Size, Decision)] = []) -> Text {
-  review = decided(pasted("tree,DBH 2024,Ht 2024\n{lines.replace(" / ", "\n")}"), decisions)
+  review = decided(pasted("tree,DBH 2024,Ht 2024 / {lines}"), decisions)
   labels = stems_of(counted_at(review.cleaned, review, 0)).map(stem => {
     height = stem?.height else return "_"
     "{if stem?.is_estimated == true { "~" } else { "" }}{height.to_fixed(2)}"

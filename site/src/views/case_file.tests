@@ -58,8 +58,6 @@ test "a first value that's far too large is still for her to repair" {
   expect tab.texts(css(".verdict-buttons .primary")) == ["Accept this repair"]
 }
 
-fn open_lines(lines: Str) -> BrowserTab { open_with(lines.replace(" / ", "\n")) }
-
 fn titles_in(tab: BrowserTab) -> List<Text> { tab.texts(css(".explanation strong")) }
 
 fn pick(tab: BrowserTab, title: Str) { tab.click(css(".explanation strong", text: title)) }
@@ -67,7 +65,7 @@ fn pick(tab: BrowserTab, title: Str) { tab.click(css(".explanation strong", text
 fn highlighted(tab: BrowserTab) -> Text { tab.texts(css(".verdict-buttons .primary")).join(", ") }
 
 // The revised growth in each interval, without its error.
-fn growth_in(tab: BrowserTab) -> List<Text> {
+fn revised_growth_in(tab: BrowserTab) -> List<Text> {
   tab.click("Growth")
   rows_of(tab, ".growth").map(row => Text(row.split_text(" | ")[2].cut(' ').0))
 }
@@ -97,11 +95,11 @@ test "when a whole visit is girths, dividing it comes first" {
   pick(tab, "Girth entered as diameter, whole plot")
   tab.click("Accept this repair")
   expect tab.is_visible("The queue is clear")
-  expect growth_in(tab) == ["0.80"]
+  expect revised_growth_in(tab) == ["0.80"]
 }
 
 test "two visits of girths can be divided in turn" {
-  tab = open_lines(
+  tab = open_with(
     "tree,2023,2024,2025 / 1,14,50.3,56.5 / 2,15,53.4,59.7 / 3,16,56.5,62.8 / 4,17,59.7,66.0 / 5,18,62.8,69.1"
   )
   expect tab.has_text(css(".effect"), "In 2023, each value is multiplied by π.")
@@ -116,11 +114,11 @@ test "two visits of girths can be divided in turn" {
 
   // The quotients are 16.01 and 17.98, and this repair rounds to the millimeter.
   expect diameters_in(tab)[..3] == ["14.0", "16.0", "18.0"]
-  expect growth_in(tab) == ["2.00", "2.00"]
+  expect revised_growth_in(tab) == ["2.00", "2.00"]
 }
 
 test "multiplying a row is still urged where nothing can be divided" {
-  tab = open_lines("tree,CAP 2024,CAP 2025 / 1,44,16 / 2,47,17 / 3,50,18 / 4,53,19 / 5,57,20")
+  tab = open_with("tree,CAP 2024,CAP 2025 / 1,44,16 / 2,47,17 / 3,50,18 / 4,53,19 / 5,57,20")
   expect titles_in(tab)[0] == "Diameter entered as girth, all of row 1"
   expect tab.has_text(css(".effect"), "In 2025, each value is multiplied by π.")
   expect highlighted(tab) == "Accept this repair" and tab.count(css(".doubt")) == 0
@@ -135,7 +133,7 @@ const three_rows_of_girths =
     + "3,6,11,40.8 / 4,7,12,14 / 4,8,13,15"
 
 test "when most of a row is girths, each can be repaired alone" {
-  tab = open_lines(mostly_girths)
+  tab = open_with(mostly_girths)
   for tree in 1..=4 {
     expect tab.has_text(css(".case-file h2"), "Tree {tree} grew")
     pick(tab, "Girth entered as diameter")
@@ -146,11 +144,11 @@ test "when most of a row is girths, each can be repaired alone" {
 
   // The quotients are 12.00, 12.99, 14.01 and 14.99, and this repair rounds to the millimeter.
   expect diameters_in(tab)[..10].join(" ") == "10.0 12.0 11.0 13.0 12.0 14.0 13.0 15.0 14.0 16.0"
-  expect growth_in(tab) == ["2.00"]
+  expect revised_growth_in(tab) == ["2.00"]
 }
 
 test "a row's repair names a new tree that it would change, and is urged all the same" {
-  tab = open_lines(mostly_girths.replace("1,5,14,16", "1,5,,9"))
+  tab = open_with(mostly_girths.replace("1,5,14,16", "1,5,,9"))
   expect titles_in(tab)[0] == "Girth entered as diameter, all of row 1"
   expect tab.texts(css(".bystanders")) == ["It would change tree 5, which isn’t in the queue."]
   expect highlighted(tab) == "Accept this repair"
@@ -159,7 +157,7 @@ test "a row's repair names a new tree that it would change, and is urged all the
 }
 
 test "when most of a plot is girths, it can be repaired a row at a time" {
-  tab = open_lines(three_rows_of_girths)
+  tab = open_with(three_rows_of_girths)
   expect titles_in(tab).filter(title => title.starts_with("Girth"))
     == [", whole plot", ", all of row 1", ""].map(it => "Girth entered as diameter{it}")
   expect tab.texts(css(".bystanders")) == ["It would change trees 7, 8, which aren’t in the queue."]
@@ -170,7 +168,7 @@ test "when most of a plot is girths, it can be repaired a row at a time" {
   }
 
   expect tab.is_visible("The queue is clear")
-  expect growth_in(tab) == ["2.00"]
+  expect revised_growth_in(tab) == ["2.00"]
 }
 
 test "the first ten trees that aren't in the queue are named, and the rest are counted" {

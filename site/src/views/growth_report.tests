@@ -1,4 +1,4 @@
-import test_tabs { css, open_tab }
+import test_tabs { css }
 import ../helpers { open_with, rows_of, small_plot }
 
 with test_tabs
@@ -90,11 +90,7 @@ test "a visit with under a quarter of the trees is warned of, before the paste a
     (Text(misdated), [Text(warning)].list()),
     (misdated.lines().filter(line => not line.starts_with("5")).join("\n"), List<Text>()),
   )
-  tab = open_tab("/")
-  tab.click("Paste visits")
-  tab.paste("Visits", text)
-  expect tab.texts(css(".findings .warning")) == warnings
-  tab.click("Check these visits")
+  tab = open_with(text, warnings: warnings)
   tab.click("Growth")
   expect tab.texts(css(".report .alert")) == warnings
   expect rows_of(tab, ".growth").size == 2

@@ -1,5 +1,8 @@
 import test_tabs { BrowserTab, css, open_tab }
-import ../helpers { open_with, paste_again, rows_of, small_plot, swapped_tags, with_heights }
+import ../helpers {
+  open_with, paste_again, rows_of, small_plot, start_pasting, swapped_tags, warnings_in,
+  with_heights,
+}
 
 with test_tabs
 
@@ -59,20 +62,13 @@ test "a Latin-1 file can be dropped in" {
   expect tab.is_visible("Nothing in these visits looks implausible.")
 }
 
-fn start_pasting(text: Str) -> BrowserTab {
-  tab = open_tab("/")
-  tab.click("Paste visits")
-  tab.paste("Visits", text)
-  tab
-}
-
 test "the planting date isn't taken for a visit's" {
   tab = start_pasting("""
     Data de plantio;Árvore;Data de medição;DAP
     10/11/2021;1;18/03/2024;10
     10/11/2021;1;18/03/2025;12
     """)
-  expect tab.texts(css(".findings .warning")) == ["These columns aren’t used: Data de plantio."]
+  expect warnings_in(tab) == ["These columns aren’t used: Data de plantio."]
   tab.click("Check these visits")
   expect tab.is_visible("The queue is clear")
   tab.click("Growth")
@@ -119,13 +115,12 @@ test "millimeters aren't taken for centimeters" {
 
 test "a column with no heading isn't dropped unseen" {
   tab = start_pasting("tree\t2024\t\t\n1\t9\t11\t\n2\t10\t12\t")
-  expect tab.texts(css(".findings .warning"))
-    == ["These columns aren’t used: column 3 (no heading)."]
+  expect warnings_in(tab) == ["These columns aren’t used: column 3 (no heading)."]
 }
 
 test "she's warned when only the year is read from a visit's heading" {
   tab = start_pasting("tree,DAP mar 2024,DAP nov 2025\n1,10,13.3")
-  expect tab.texts(css(".findings .warning")) == [
+  expect warnings_in(tab) == [
     "Only the year is read from these, so they count as 1 July: DAP mar 2024, DAP nov 2025. To give a date, write it by itself, as in “DAP 17/03/2025”.",
   ]
 }
@@ -148,7 +143,7 @@ test "a tree that's standing dead is left out of growth, and one with a dead top
 
 test "she's told which statuses aren't taken as dead" {
   tab = start_pasting(with_statuses)
-  expect tab.texts(css(".findings .warning"))
+  expect warnings_in(tab)
     == ["These statuses aren’t taken as dead: “normal” (2 lines), “ponta morta” (1 line)."]
 }
 
@@ -191,7 +186,7 @@ test "a heading with words for both a diameter and a girth stops the paste" {
 
 test "heights that aren't used or aren't read are listed by line" {
   tab = start_pasting("tree,year,dap,Ht\n1,2024,10,15\n2,2024,14,190\n3,2024,,9\n4,2024,12,0")
-  expect tab.texts(css(".findings .warning")) == [
+  expect warnings_in(tab) == [
     "These heights aren’t numbers from 1.3 to 70 m, so they’re kept but not used: “190” on line 3.",
     "These heights have neither a size nor a dead mark beside them, so they aren’t read: “9” on line 4.",
   ]
@@ -200,7 +195,7 @@ test "heights that aren't used or aren't read are listed by line" {
 
 test "the lines that cost a plot its area are named, and the paste is still accepted" {
   tab = start_pasting("plot,plot area,tree,2024\nA,50,1,9\nA,55,2,9\nB,60,1,9\nC,60,1,9\nC,6,2,9")
-  expect tab.texts(css(".findings .warning")) == [
+  expect warnings_in(tab) == [
     "Plot A has no area, since its lines have to agree on a number from 20 to 10000 m²: “50” on line 2; “55” on line 3.",
     "Plot C has no area, since its lines have to agree on a number from 20 to 10000 m²: “6” on line 6.",
   ]
@@ -209,8 +204,7 @@ test "the lines that cost a plot its area are named, and the paste is still acce
 
 test "the tape's height and the basal area are named as unused" {
   tab = start_pasting("Árvore;Ano;DAP;Altura do DAP;Área basal da parcela\n1;2024;10;1,3;24,5")
-  expect tab.texts(css(".findings .warning"))
-    == ["These columns aren’t used: Altura do DAP, Área basal da parcela."]
+  expect warnings_in(tab) == ["These columns aren’t used: Altura do DAP, Área basal da parcela."]
   tab.click("Check these visits")
   tab.click("Records")
   expect rows_of(tab, ".records") == ["1 | 1 | 2024 | 10 | 10.0 |  | Clear"]
@@ -338,12 +332,10 @@ test "a kept repair of a row still passes over a new tree after a reload, and ca
   expect tab.is_visible("Queue 4")
 }
 
-fn start_pasting_lines(lines: Str) -> BrowserTab { start_pasting(lines.replace(" / ", "\n")) }
-
 test "a crown's diameter or a size class isn't the trunk's" {
   title = each("Diâmetro da copa", "Classe de DAP")
-  tab = start_pasting_lines("Árvore;Ano;CAP;{title} / 1;2024;47;3,1 / 1;2025;53;3,3")
-  expect tab.texts(css(".findings .warning")) == ["These columns aren’t used: {title}."]
+  tab = start_pasting("Árvore;Ano;CAP;{title} / 1;2024;47;3,1 / 1;2025;53;3,3")
+  expect warnings_in(tab) == ["These columns aren’t used: {title}."]
   expect tab.texts(css(".read-columns li"))
     == ["“Árvore” as the tree", "“Ano” as the date", "“CAP” as a girth"]
   tab.click("Check these visits")
@@ -353,16 +345,16 @@ test "a crown's diameter or a size class isn't the trunk's" {
 }
 
 test "a crown's height isn't the tree's" {
-  tab = start_pasting_lines("Árvore;Ano;DAP;Altura da copa / 1;2024;15;6")
-  expect tab.texts(css(".findings .warning")) == ["These columns aren’t used: Altura da copa."]
+  tab = start_pasting("Árvore;Ano;DAP;Altura da copa / 1;2024;15;6")
+  expect warnings_in(tab) == ["These columns aren’t used: Altura da copa."]
   tab.click("Check these visits")
   tab.click("Records")
   expect rows_of(tab, ".records") == ["1 | 1 | 2024 | 15 | 15.0 |  | Clear"]
 }
 
 test "a crown's position isn't the tree's place in its row" {
-  tab = start_pasting_lines("tree,crown position,2024,2025 / 1,3,10,12 / 2,1,11,13 / 3,2,12,140")
-  expect tab.texts(css(".findings .warning")) == ["These columns aren’t used: crown position."]
+  tab = start_pasting("tree,crown position,2024,2025 / 1,3,10,12 / 2,1,11,13 / 3,2,12,140")
+  expect warnings_in(tab) == ["These columns aren’t used: crown position."]
   tab.click("Check these visits")
   tab.click("Order remeasurement")
   tab.click("Field list 1")
@@ -372,7 +364,7 @@ test "a crown's position isn't the tree's place in its row" {
 
 test "the stand's age isn't the stand" {
   title = each("Idade do talhão", "stand age")
-  tab = start_pasting_lines("Parcela;{title};Árvore;Ano;DAP / A;3;1;2024;14 / A;4;1;2025;7")
+  tab = start_pasting("Parcela;{title};Árvore;Ano;DAP / A;3;1;2024;14 / A;4;1;2025;7")
   expect tab.texts(css(".findings p"))
     == ["Found 2 measurements of 1 tree in 1 plot.", "These columns aren’t used: {title}."]
   tab.click("Check these visits")
@@ -393,7 +385,7 @@ test "inches, feet and decimeters aren't taken for centimeters" {
     ("Árvore;Ano;CAP (dm) / 1;2024;4,7", "“CAP (dm)”"),
     ("tree,year,DBH (ft) / 1,2024,0.5", "“DBH (ft)”"),
   )
-  tab = start_pasting_lines(lines)
+  tab = start_pasting(lines)
   expect tab.texts(css(".findings p")) == [
     "Line 1: Sizes have to be in centimeters. Convert the values and change the heading of {named}.",
   ]
@@ -406,14 +398,13 @@ test "neither the tape's height nor the “in” before a year is taken for a un
     "Árvore;Ano;DAP a 1,30 m / 1;2024;10",
     "tree,year,DBH at 4.5 ft (cm) / 1,2024,10",
   )
-  tab = start_pasting_lines(lines)
-  tab.click("Check these visits")
+  tab = open_with(lines)
   tab.click("Records")
   expect rows_of(tab, ".records")[0] == "1 | 1 | 2024 | 10 | 10.0 |  | Clear"
 }
 
 test "she's shown what each heading is read as, in the sheet's order" {
-  tab = start_pasting_lines(
+  tab = start_pasting(
     "plot area,Ht 2025,stand,plot,row,pos,tree,status,CAP 18/03/2024,2025 / 400,18,1,2,3,4,5,ok,31,12"
   )
   expect tab.texts(css(".read-columns li")) == [
@@ -427,9 +418,9 @@ test "she's shown what each heading is read as, in the sheet's order" {
     "“CAP 18/03/2024” as a girth, 18 March 2024",
     "“2025” as a diameter, 1 July 2025",
   ]
-  expect tab.texts(css(".findings .warning")) == ["These columns aren’t used: status."]
+  expect warnings_in(tab) == ["These columns aren’t used: status."]
   tab.type("Visits", "tree,year,date,dap,status\n1,2024,18/03/2024,9,")
   expect tab.texts(css(".read-columns li"))[1..]
     == ["“date” as the date", "“dap” as a diameter", "“status” as the status"]
-  expect tab.texts(css(".findings .warning")) == ["These columns aren’t used: year."]
+  expect warnings_in(tab) == ["These columns aren’t used: year."]
 }

@@ -1,21 +1,14 @@
 import csv
-import test_tabs { BrowserTab, css, open_tab }
-import ../helpers { lost_decimal, open_with, paste_again, rows_of, swapped_tags, with_heights }
+import test_tabs { BrowserTab, css }
+import ../helpers {
+  lost_decimal, open_with, paste_again, rows_of, type_form_factor, swapped_tags, with_heights,
+}
 import ../rules/sample
 
 with test_tabs
 
-// Pastes the text, and expects these warnings before it's accepted.
-fn open_warned(text: Str, warnings: [Text]) -> BrowserTab {
-  tab = open_tab("/")
-  tab.click("Paste visits")
-  tab.paste("Visits", text.replace(" / ", "\n"))
-  expect tab.texts(css(".findings .warning")) == warnings
-  tab.click("Check these visits")
-  tab
-}
-
-fn growth_in(tab: BrowserTab) -> List<Text> {
+// The warnings per hectare, and then the rows for each visit and each interval.
+fn per_hectare_in(tab: BrowserTab) -> List<Text> {
   tab.click("Growth")
   intervals = if tab.count(css(".intervals")) > 0 { rows_of(tab, ".intervals") } else { [] }
   tab.texts(css(".per-hectare .warning")) + rows_of(tab, ".stocks") + intervals
@@ -24,8 +17,8 @@ fn growth_in(tab: BrowserTab) -> List<Text> {
 const one_death = "50,1,10,15,12,18 / 50,2,16,21,18,24 / 50,3,12,17,14,20 / 50,4,14,19,dead,"
 
 test "each visit has its figures per hectare, and the interval has what lies between" {
-  tab = open_warned(with_heights(one_death), [])
-  expect growth_in(tab) == [
+  tab = open_with(with_heights(one_death), warnings: [])
+  expect per_hectare_in(tab) == [
     "2024 | 800.00 | 10.93 | 92.23 | 0",
     "2025 | 600.00 | 10.43 | 101.00 | 0",
     "2024 → 2025 | 92.23 | 35.09 | 0.00 | 26.32 | 0.00 | 101.00 | 8.77 | 8.77",
@@ -35,24 +28,24 @@ test "each visit has its figures per hectare, and the interval has what lies bet
 
 test "a swap leaves the visit's volume as it was" {
   tab = open_with(with_heights(swapped_tags))
-  expect growth_in(tab)[1] == "2025 | 800.00 | 14.45 | 140.81 | 0"
+  expect per_hectare_in(tab)[1] == "2025 | 800.00 | 14.45 | 140.81 | 0"
   tab.click("Queue 1")
   expect tab.has_text(css("main"), "Tags 1 and 2 swapped")
   tab.click("Accept this repair")
-  expect growth_in(tab)[1] == "2025 | 800.00 | 14.45 | 140.81 | 0"
+  expect per_hectare_in(tab)[1] == "2025 | 800.00 | 14.45 | 140.81 | 0"
 }
 
 test "a repair revises the net change" {
   tab = open_with(with_heights(lost_decimal))
   tab.click("Accept this repair")
-  expect growth_in(tab)[2]
+  expect per_hectare_in(tab)[2]
     == "2024 → 2025 | 92.23 | 48.58 | 0.00 | 0.00 | 0.00 | 140.81 | 3989.79 | 48.58"
 }
 
 test "a waiting tree is left out and counted, until the crew reports" {
   tab = open_with(with_heights(lost_decimal))
   tab.click("Order remeasurement")
-  expect growth_in(tab) == [
+  expect per_hectare_in(tab) == [
     "These figures leave out 1 waiting tree, so the totals are low.",
     "2024 | 600.00 | 7.85 | 65.91 | 1",
     "2025 | 600.00 | 10.43 | 101.00 | 1",
@@ -61,14 +54,14 @@ test "a waiting tree is left out and counted, until the crew reports" {
   tab.click("Field list 1")
   tab.type("New diameter of tree 4 in plot 1", "16")
   tab.press("enter")
-  expect growth_in(tab)[..2]
+  expect per_hectare_in(tab)[..2]
     == ["2024 | 800.00 | 10.93 | 92.23 | 0", "2025 | 800.00 | 14.45 | 141.19 | 0"]
 }
 
 test "a visit with too few heights has no volume, and she's told why" {
   lines = "50,1,10,15,12,18 / ,2,16,21,18,24 / ,3,12,17,14, / ,4,14,,16, / ,5,20,0,22,"
-  tab = open_warned(with_heights(lines), [])
-  expect growth_in(tab) == [
+  tab = open_with(with_heights(lines), warnings: [])
+  expect per_hectare_in(tab) == [
     "There are too few heights in 2025 to give a volume, or a change in it. An estimate needs usable heights for three different diameters.",
     "2024 | 1000.00 | 17.22 | 151.93 | 0",
     "2025 | 1000.00 | 22.05 |  | 0",
@@ -88,7 +81,7 @@ test "she's told why just the net change as written is blank" {
   tab.click("Field list 1")
   tab.type("New diameter of tree 2 in plot 1", "dead")
   tab.press("enter")
-  shown = growth_in(tab)
+  shown = per_hectare_in(tab)
   expect shown[0].starts_with("As written, there are too few heights in 2025 to give a net change.")
   expect shown[3] == "2024 → 2025 | 48.60 | 7.72 | 0.00 | 38.00 | 0.00 | 18.32 |  | -30.28"
 }
@@ -97,14 +90,14 @@ const two_years = "Área da parcela (m²);Árvore;Ano;DAP;Altura (m) / 50;1;2024
   + "50;2;2024;16;21 / 50;3;2024;12;17 / 50;1;2026;12;18 / 50;2;2026;18;24 / 50;4;2026;14;20"
 
 test "new and missing trees have their own parts, and the net change is for a year" {
-  expect growth_in(open_warned(two_years, []))[2]
+  expect per_hectare_in(open_with(two_years, warnings: []))[2]
     == "2024 → 2026 | 65.91 | 24.68 | 27.71 | 0.00 | 17.30 | 101.00 | 17.54 | 17.54"
 }
 
 test "where the lines disagree on the area, the trees have volumes but the plot has no figures" {
   warning = "Plot 1 has no area, since its lines have to agree on a number from 20 to 10000 m²: “50” on lines 2 to 6; “55” on line 7."
-  tab = open_warned(two_years.replace("50;4", "55;4"), [warning])
-  expect growth_in(tab) == [
+  tab = open_with(two_years.replace("50;4", "55;4"), warnings: [warning])
+  expect per_hectare_in(tab) == [
     "This plot has no area, so it has no figures per hectare.",
     warning,
     "2024 |  |  |  | 0",
@@ -120,12 +113,12 @@ test "a plot's only visit has figures, without the heights that can't be used" {
   text = "Área do talhão;Área da parcela;Árvore;Ano;DAP;Ht;Altura dominante / "
     + "35;50;1;2024;10;15;21 / 35;50;2;2024;16;21;21 / 35;50;3;2024;12;17;21 / "
     + "35;50;4;2024;14;190;21 / 35;50;5;2024;;9;21"
-  tab = open_warned(text, [
+  tab = open_with(text, warnings: [
     "These columns aren’t used: Área do talhão, Altura dominante.",
     "These heights aren’t numbers from 1.3 to 70 m, so they’re kept but not used: “190” on line 5.",
     "These heights have neither a size nor a dead mark beside them, so they aren’t read: “9” on line 6.",
   ])
-  expect growth_in(tab) == ["2024 | 800.00 | 10.93 | 92.56 | 0"]
+  expect per_hectare_in(tab) == ["2024 | 800.00 | 10.93 | 92.56 | 0"]
   tab.click("Records")
   expect rows_of(tab, ".records")[3..]
     == ["1 | 4 | 2024 | 14 | 14.0 | 190 | 19.24 | yes | 0.1333 |  | Clear"]
@@ -133,31 +126,25 @@ test "a plot's only visit has figures, without the heights that can't be used" {
 
 test "each plot has its own area and heights" {
   tab = open_with("plot,plot area,tree,2024,Ht 2024\nA,50,1,10,15\nB,100,1,10,\nC,,1,10,")
-  expect growth_in(tab) == ["2024 | 200.00 | 1.57 | 10.60 | 0"]
+  expect per_hectare_in(tab) == ["2024 | 200.00 | 1.57 | 10.60 | 0"]
   tab.type("Plot", "Plot B")
-  expect growth_in(tab)
+  expect per_hectare_in(tab)
     == ["This plot has no heights, so it has no volumes.", "2024 | 100.00 | 0.79 |  | 0"]
   tab.type("Plot", "Plot C")
-  expect growth_in(tab) == [
+  expect per_hectare_in(tab) == [
     "This plot has no area or heights, so it has no volumes or figures per hectare.",
     "2024 |  |  |  | 0",
   ]
 }
 
-fn set_form_factor(tab: BrowserTab, typed: Str) {
-  tab.click("Growth")
-  tab.type("Form factor", typed)
-  tab.press("enter")
-}
-
 test "the form factor scales every volume, and outlasts a reload, a verdict and a paste" {
   tab = open_with(with_heights(lost_decimal))
-  set_form_factor(tab, each("0.5", " 0,50"))
+  type_form_factor(tab, each("0.5", " 0,50"))
   tab.click("Queue 1")
   tab.click("Accept this repair")
   paste_again(tab, with_heights(one_death))
   tab.reload()
-  expect growth_in(tab)[..2]
+  expect per_hectare_in(tab)[..2]
     == ["2024 | 800.00 | 10.93 | 102.48 | 0", "2025 | 600.00 | 10.43 | 112.22 | 0"]
   expect tab.value("Form factor") == "0.50"
   tab.click("Records")
@@ -170,14 +157,14 @@ test "a form factor is taken just if it's from 0.30 to 0.70, and otherwise she's
   tab = open_with(with_heights(one_death))
   why = "The form factor has to be a number from 0.30 to 0.70, so it’s still 0.45."
   for typed in ["5", "0.299", "0.701", "", "half"] {
-    set_form_factor(tab, typed)
-    expect tab.is_visible(why) and growth_in(tab)[0] == "2024 | 800.00 | 10.93 | 92.23 | 0"
+    type_form_factor(tab, typed)
+    expect tab.is_visible(why) and per_hectare_in(tab)[0] == "2024 | 800.00 | 10.93 | 92.23 | 0"
   }
 
   for (typed, volume) in [("0.30", "61.49"), ("0.70", "143.47"), ("0.475", "97.35")] {
-    set_form_factor(tab, typed)
+    type_form_factor(tab, typed)
     expect tab.count(css(".per-hectare .danger")) == 0 and tab.value("Form factor") == typed
-    expect growth_in(tab)[0] == "2024 | 800.00 | 10.93 | {volume} | 0"
+    expect per_hectare_in(tab)[0] == "2024 | 800.00 | 10.93 | {volume} | 0"
   }
 }
 
@@ -190,7 +177,7 @@ test "the download has each visit of every plot, with its area and the form fact
     A;;4;;;14;20
     B;;1;9,5;12;;
     """)
-  set_form_factor(tab, "0.5")
+  type_form_factor(tab, "0.5")
   tab.click("Download every plot per hectare")
   expect csv.rows(tab.downloads()[0].text(), ';').map(row => row.join(";")) == [
     "plot;area_m2;form_factor;date;trees_per_ha;basal_area_m2_per_ha;volume_m3_per_ha;awaiting_remeasurement;previous_date;opening_m3_per_ha;grown_m3_per_ha;new_m3_per_ha;died_m3_per_ha;missing_m3_per_ha;closing_m3_per_ha;net_as_written_m3_per_ha_year;net_revised_m3_per_ha_year",
@@ -201,8 +188,8 @@ test "the download has each visit of every plot, with its area and the form fact
 }
 
 test "the sample has every figure, and nothing to warn of" {
-  tab = open_warned(sample.text, [])
+  tab = open_with(sample.text, warnings: [])
   tab.click("Growth")
   tab.type("Plot", each("Plot Aroeira", "Plot Buriti", "Plot Cedro"))
-  expect growth_in(tab).size == 9 and not tab.texts(css(".per-hectare td")).has("")
+  expect per_hectare_in(tab).size == 9 and not tab.texts(css(".per-hectare td")).has("")
 }
