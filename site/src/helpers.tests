@@ -54,6 +54,8 @@ pub fn type_form_factor(tab: BrowserTab, typed: Str) {
   tab.press("enter")
 }
 
+pub fn queued_in(tab: BrowserTab) -> List<Text> { tab.texts(css(".cases .tree-tag")) }
+
 // Each row of a table, with bars between its cells.
 pub fn rows_of(tab: BrowserTab, table: Str) -> List<Text> {
   cells = tab.texts(css("{table} tbody td"))

@@ -1,8 +1,5 @@
-import test_tabs { BrowserTab, css, open_tab }
-import ../helpers {
-  open_with, paste_again, rows_of, small_plot, start_pasting, swapped_tags, warnings_in,
-  with_heights,
-}
+import test_tabs { css, open_tab }
+import ../helpers { open_with, rows_of, small_plot, start_pasting, warnings_in }
 
 with test_tabs
 
@@ -32,25 +29,6 @@ test "a bad line stops the paste, which Escape keeps and Cancel throws away" {
   expect tab.value("Visits") == ""
 }
 
-test "verdicts are kept or lost, just as the dialog warns" {
-  tab = open_with(small_plot)
-  tab.click("Accept this repair")
-  tab.click("Paste visits")
-  expect tab.value("Visits") == small_plot
-  (text, warning, queued) = each(
-    ("{small_plot}\nQ,1,1,5,7,9", "1 verdict will be kept.", 1),
-    (
-      small_plot.replace("150", "151"),
-      "1 verdict will be lost, in plots that have changed or gone.",
-      3,
-    ),
-  )
-  tab.type("Visits", text)
-  expect tab.is_visible(warning)
-  tab.click("Check these visits")
-  expect tab.count(css(".cases li")) == queued
-}
-
 test "a Latin-1 file can be dropped in" {
   tab = open_tab("/")
   tab.click("Paste visits")
@@ -60,6 +38,35 @@ test "a Latin-1 file can be dropped in" {
     == ["Found 1 measurement of 1 tree in 1 plot.", "These columns aren’t used: Altura."]
   tab.click("Check these visits")
   expect tab.is_visible("Nothing in these visits looks implausible.")
+}
+
+// Which columns are read.
+
+test "she's shown what each heading is read as, in the sheet's order" {
+  tab = start_pasting(
+    "plot area,Ht 2025,stand,plot,row,pos,tree,status,CAP 18/03/2024,2025 / 400,18,1,2,3,4,5,ok,31,12"
+  )
+  expect tab.texts(css(".read-columns li")) == [
+    "“plot area” as the plot’s area",
+    "“Ht 2025” as a height, 1 July 2025",
+    "“stand” as the stand",
+    "“plot” as the plot",
+    "“row” as the row",
+    "“pos” as the position in the row",
+    "“tree” as the tree",
+    "“CAP 18/03/2024” as a girth, 18 March 2024",
+    "“2025” as a diameter, 1 July 2025",
+  ]
+  expect warnings_in(tab) == ["These columns aren’t used: status."]
+  tab.type("Visits", "tree,year,date,dap,status\n1,2024,18/03/2024,9,")
+  expect tab.texts(css(".read-columns li"))[1..]
+    == ["“date” as the date", "“dap” as a diameter", "“status” as the status"]
+  expect warnings_in(tab) == ["These columns aren’t used: year."]
+}
+
+test "a column with no heading isn't dropped unseen" {
+  tab = start_pasting("tree\t2024\t\t\n1\t9\t11\t\n2\t10\t12\t")
+  expect warnings_in(tab) == ["These columns aren’t used: column 3 (no heading)."]
 }
 
 test "the planting date isn't taken for a visit's" {
@@ -73,6 +80,23 @@ test "the planting date isn't taken for a visit's" {
   expect tab.is_visible("The queue is clear")
   tab.click("Growth")
   expect rows_of(tab, ".growth") == ["2024 → 2025 | 2.00 | 2.00 | 34.6 | 1 | 0 | 0 | 0"]
+}
+
+test "the planting row is read, and the planting date still isn't" {
+  tab = start_pasting("""
+    Data de plantio;Linha de plantio;Árvore;2024;2025
+    10/11/2021;1;1;10;12
+    10/11/2021;2;1;14;16
+    """)
+  expect tab.texts(css(".findings p"))
+    == ["Found 4 measurements of 2 trees in 1 plot.", "These columns aren’t used: Data de plantio."]
+  tab.click("Check these visits")
+  expect tab.is_visible("The queue is clear")
+  tab.click("Records")
+  expect tab.texts(css(".records .tree-tag")) == ["1-1", "1-1", "2-1", "2-1"]
+  tab.click("Growth")
+  expect rows_of(tab, ".growth")
+    == ["2024 → 2025 | 2.00 ± 0.00 | 2.00 ± 0.00 | 40.8 | 2 | 0 | 0 | 0"]
 }
 
 test "years and previous diameters are passed over, and a height isn't the tree, in either order" {
@@ -105,6 +129,60 @@ test "two dates stop the paste until one is renamed" {
   expect tab.downloads()[0].text().lines()[1] == "1,1,1,2024-03-19,10.0,10,2,,Clear,,,,"
 }
 
+test "she's warned when only the year is read from a visit's heading" {
+  tab = start_pasting("tree,DAP mar 2024,DAP nov 2025\n1,10,13.3")
+  expect warnings_in(tab) == [
+    "Only the year is read from these, so they count as 1 July: DAP mar 2024, DAP nov 2025. To give a date, write it by itself, as in “DAP 17/03/2025”.",
+  ]
+}
+
+test "a heading with words for both a diameter and a girth stops the paste" {
+  tab = start_pasting("tree,year,DBH from girth\n1,2024,13\n1,2025,15")
+  expect tab.texts(css(".findings p")) == [
+    "Line 1: “DBH from girth” could hold diameters or girths. Keep the word for just one of them.",
+  ]
+  expect tab.is_disabled("Check these visits")
+}
+
+test "a crown's diameter or a size class isn't the trunk's" {
+  title = each("Diâmetro da copa", "Classe de DAP")
+  tab = start_pasting("Árvore;Ano;CAP;{title} / 1;2024;47;3,1 / 1;2025;53;3,3")
+  expect warnings_in(tab) == ["These columns aren’t used: {title}."]
+  expect tab.texts(css(".read-columns li"))
+    == ["“Árvore” as the tree", "“Ano” as the date", "“CAP” as a girth"]
+  tab.click("Check these visits")
+  tab.click("Records")
+  expect rows_of(tab, ".records")
+    == ["1 | 1 | 2024 | 47 | 14.96 |  | Clear", "1 | 1 | 2025 | 53 | 16.87 |  | Clear"]
+}
+
+test "a crown's position isn't the tree's place in its row" {
+  tab = start_pasting("tree,crown position,2024,2025 / 1,3,10,12 / 2,1,11,13 / 3,2,12,140")
+  expect warnings_in(tab) == ["These columns aren’t used: crown position."]
+  tab.click("Check these visits")
+  tab.click("Order remeasurement")
+  tab.click("Field list 1")
+  expect tab.texts(css(".errands th"))[..3] == ["Tree", "Row", "Position"]
+  expect rows_of(tab, ".errands")[0].starts_with("3 | 1 | 3 |")
+}
+
+test "the stand's age isn't the stand" {
+  title = each("Idade do talhão", "stand age")
+  tab = start_pasting("Parcela;{title};Árvore;Ano;DAP / A;3;1;2024;14 / A;4;1;2025;7")
+  expect tab.texts(css(".findings p"))
+    == ["Found 2 measurements of 1 tree in 1 plot.", "These columns aren’t used: {title}."]
+  tab.click("Check these visits")
+  expect tab.is_visible("Plot A · Row 1 · 1 of 1") and tab.is_visible("Tree 1 shrank by 7.0 cm")
+}
+
+test "a size or a height is still read when its heading gives an age" {
+  tab = open_with("tree,DBH 2024 (age 3),Ht 2024 (age 3)\n1,10,15")
+  tab.click("Records")
+  expect rows_of(tab, ".records")[0].starts_with("1 | 1 | 2024 | 10 | 10.0 | 15 | 15.00 | no")
+}
+
+// Units.
+
 test "millimeters aren't taken for centimeters" {
   tab = start_pasting("Árvore;DAP 2024 (mm);DAP 2025 (mm)\n1;92;98")
   expect tab.texts(css(".findings p")) == [
@@ -113,17 +191,33 @@ test "millimeters aren't taken for centimeters" {
   expect tab.is_disabled("Check these visits")
 }
 
-test "a column with no heading isn't dropped unseen" {
-  tab = start_pasting("tree\t2024\t\t\n1\t9\t11\t\n2\t10\t12\t")
-  expect warnings_in(tab) == ["These columns aren’t used: column 3 (no heading)."]
+test "inches, feet and decimeters aren't taken for centimeters" {
+  (lines, named) = each(
+    ("tree,DBH (in.) 2024,DBH (in.) 2025 / 1,4.0,4.8", "“DBH (in.) 2024” and “DBH (in.) 2025”"),
+    ("tree,DBH [in] 2024 / 1,4.0", "“DBH [in] 2024”"),
+    ("Árvore;Ano;DAP (pol) / 1;2024;4,0", "“DAP (pol)”"),
+    ("Árvore;Ano;CAP (dm) / 1;2024;4,7", "“CAP (dm)”"),
+    ("tree,year,DBH (ft) / 1,2024,0.5", "“DBH (ft)”"),
+  )
+  tab = start_pasting(lines)
+  expect tab.texts(css(".findings p")) == [
+    "Line 1: Sizes have to be in centimeters. Convert the values and change the heading of {named}.",
+  ]
+  expect tab.is_disabled("Check these visits")
 }
 
-test "she's warned when only the year is read from a visit's heading" {
-  tab = start_pasting("tree,DAP mar 2024,DAP nov 2025\n1,10,13.3")
-  expect warnings_in(tab) == [
-    "Only the year is read from these, so they count as 1 July: DAP mar 2024, DAP nov 2025. To give a date, write it by itself, as in “DAP 17/03/2025”.",
-  ]
+test "neither the tape's height nor the “in” before a year is taken for a unit" {
+  lines = each(
+    "tree,DBH in 2024,DBH in 2025 / 1,10,12",
+    "Árvore;Ano;DAP a 1,30 m / 1;2024;10",
+    "tree,year,DBH at 4.5 ft (cm) / 1,2024,10",
+  )
+  tab = open_with(lines)
+  tab.click("Records")
+  expect rows_of(tab, ".records")[0] == "1 | 1 | 2024 | 10 | 10.0 |  | Clear"
 }
+
+// Dead trees.
 
 const with_statuses = """
   Árvore;Ano;DAP;Situação
@@ -159,30 +253,7 @@ test "a diameter of 0 beside a girth stops the paste, unless the status says dea
   expect rows_of(tab, ".records")[1] == "1 | 1 | 2025 | 0 morta (CAP 47) | dead |  | Clear"
 }
 
-test "the planting row is read, and the planting date still isn't" {
-  tab = start_pasting("""
-    Data de plantio;Linha de plantio;Árvore;2024;2025
-    10/11/2021;1;1;10;12
-    10/11/2021;2;1;14;16
-    """)
-  expect tab.texts(css(".findings p"))
-    == ["Found 4 measurements of 2 trees in 1 plot.", "These columns aren’t used: Data de plantio."]
-  tab.click("Check these visits")
-  expect tab.is_visible("The queue is clear")
-  tab.click("Records")
-  expect tab.texts(css(".records .tree-tag")) == ["1-1", "1-1", "2-1", "2-1"]
-  tab.click("Growth")
-  expect rows_of(tab, ".growth")
-    == ["2024 → 2025 | 2.00 ± 0.00 | 2.00 ± 0.00 | 40.8 | 2 | 0 | 0 | 0"]
-}
-
-test "a heading with words for both a diameter and a girth stops the paste" {
-  tab = start_pasting("tree,year,DBH from girth\n1,2024,13\n1,2025,15")
-  expect tab.texts(css(".findings p")) == [
-    "Line 1: “DBH from girth” could hold diameters or girths. Keep the word for just one of them.",
-  ]
-  expect tab.is_disabled("Check these visits")
-}
+// Heights and areas.
 
 test "heights that aren't used or aren't read are listed by line" {
   tab = start_pasting("tree,year,dap,Ht\n1,2024,10,15\n2,2024,14,190\n3,2024,,9\n4,2024,12,0")
@@ -212,215 +283,10 @@ test "the tape's height and the basal area are named as unused" {
   expect tab.has_text(css(".per-hectare"), "This plot has no area or heights")
 }
 
-const swapped = "tree,2024,2025\n1,10,18\n2,16,12\n3,12,14\n4,14,16"
-const tenfold = "tree,2024,2025\n1,10,12\n2,16,18\n3,12,14\n4,14,160"
-
-// Accepts the best explanation of the first oddity.
-fn open_repaired(text: Str, title: Str) -> BrowserTab {
-  tab = open_with(text)
-  expect tab.texts(css(".explanation strong"))[0] == title
-  tab.click("Accept this repair")
-  tab
-}
-
-test "a tree still waits for the same visit when its plot gains another" {
-  tab = open_with(tenfold)
-  tab.click("Order remeasurement")
-  paste_again(tab, "{tenfold}\n{each(5, 0)},11,13")
-  tab.click("Growth")
-  expect rows_of(tab, ".growth")
-    == ["2024 → 2025 | 2.00 ± 0.00 | 2.00 ± 0.00 | 41.6 | 4 | 1 | 0 | 0"]
-  tab.click("Field list 1")
-  expect rows_of(tab, ".errands")[0].ends_with("| 1 July 2025 | Save")
-  tab.type("New diameter of tree 4 in plot 1", "16")
-  tab.click("Save tree 4 in plot 1")
-  tab.click("Growth")
-  expect rows_of(tab, ".growth")
-    == ["2024 → 2025 | 30.80 ± 28.80 | 2.00 ± 0.00 | 42.7 | 5 | 0 | 0 | 0"]
-}
-
-test "an odd new tree comes to the queue, and a kept repair can be undone" {
-  tab = open_repaired(tenfold, "Misplaced decimal")
-  added = each(5, 0)
-  paste_again(tab, "{tenfold}\n{added},11,130")
-  expect tab.is_visible("Queue 1") and tab.is_visible("Tree {added} grew 11.8-fold")
-  tab.click("Records")
-  expect rows_of(tab, ".records").has("1 | 4 | 2025 | 160 | 16.0 | Misplaced decimal | Clear")
-  tab.click("Undo the last verdict")
-  expect tab.is_visible("Queue 2")
-  expect rows_of(tab, ".records").has("1 | 4 | 2025 | 160 | 160.0 |  | In the queue")
-}
-
-test "a kept swap keeps its heights, and a new tree counts per hectare" {
-  tab = open_repaired(with_heights(swapped_tags), "Tags 1 and 2 swapped")
-  paste_again(tab, with_heights("{swapped_tags} / 50,{each(5, 0)},,,13,19"))
-  tab.click("Records")
-  expect rows_of(tab, ".records").any(it => it.starts_with("1 | 1 | 2025 | 18 | 12.0 | 24 | 18.00"))
-  tab.click("Growth")
-  expect rows_of(tab, ".intervals")[0]
-    .starts_with("2024 → 2025 | 92.23 | 48.58 | 22.70 | 0.00 | 0.00 | 163.50")
-}
-
-test "she's warned if a plot that gains a tree has also changed or lost an old one" {
-  tab = open_repaired(swapped, "Tags 1 and 2 swapped")
-  tab.click("Paste visits")
-  changed = each(swapped.replace("3,12,14", "3,12,15"), swapped.replace("\n4,14,16", ""))
-  tab.type("Visits", "{changed}\n5,11,13")
-  expect tab.texts(css(".findings p"))[1..]
-    == ["1 verdict will be lost, in plots that have changed or gone."]
-}
-
-test "a swap outlasts a new visit that brings a new tree, which is named first" {
-  tab = open_repaired(swapped, "Tags 1 and 2 swapped")
-  tab.click("Paste visits")
-  tab.type("Visits", "tree,2024,2025,2026\n1,10,18,14\n2,16,12,20\n3,12,14,16\n4,14,16,18\n5,,,13")
-  expect tab.texts(css(".findings p"))[1..] == ["New in plot 1: tree 5.", "1 verdict will be kept."]
-  tab.click("Check these visits")
-  if each(false, true) { tab.reload() }
-  expect tab.is_visible("The queue is clear")
-  tab.click("Records")
-  expect rows_of(tab, ".records")[..3] == [
-    "1 | 1 | 2024 | 10 | 10.0 |  | Clear",
-    "1 | 1 | 2025 | 18 | 12.0 | Moved from tree 2 | Clear",
-    "1 | 1 | 2026 | 14 | 14.0 |  | Clear",
-  ]
-  tab.click("Growth")
-  expect rows_of(tab, ".growth")[1].ends_with("| 2.00 ± 0.00 | 50.3 | 4 | 0 | 0 | 1")
-}
-
-test "the first ten new trees are named in the records' order, and the rest are counted" {
-  tab = open_repaired(swapped, "Tags 1 and 2 swapped")
-  (last, rest) = each((14, ""), (16, " and 2 more"))
-  var text = Text(swapped)
-  for tree in reverse 5..=last { text.add("\n{tree},12,14") }
-  tab.click("Paste visits")
-  tab.type("Visits", text)
-  expect tab.texts(css(".findings p"))[1..]
-    == ["New in plot 1: trees 5, 6, 7, 8, 9, 10, 11, 12, 13, 14{rest}.", "1 verdict will be kept."]
-  tab.click("Check these visits")
-  expect tab.is_visible("Verdicts 1")
-}
-
-test "new trees are named by their new tags, for each plot that keeps verdicts" {
-  text = "plot,row,tree,2024,2025\nA,2,1,9,5\nB,1,1,9,5\nC,1,1,9,5\nD,1,1,9,11"
-  tab = open_with(text)
-  for _ in 0..3 { tab.press("r") }
-  tab.click("Paste visits")
-  added = ["A,1,1", "B,1,2", "C,1,7", "D,1,2", "E,1,1"].map(it => "\n{it},9,11").join("")
-  tab.type("Visits", text.replace("B,1,1,9,5", "B,1,1,9,6") + added)
-  expect tab.texts(css(".findings p"))[1..] == [
-    "New in plot A: tree 1-1.",
-    "New in plot C: tree 7.",
-    "2 verdicts will be kept.",
-    "1 verdict will be lost, in plots that have changed or gone.",
-  ]
-}
-
-test "a kept repair of a row still passes over a new tree after a reload, and can be taken back" {
-  text = "tree,2024,2025\n1,9,34.6\n2,10,37.7\n4,11,40.8\n5,12,44"
-  tab = open_repaired(text, "Girth entered as diameter, all of row 1")
-  paste_again(tab, "{text}\n3,10,12")
-  tab.reload()
-  tab.click("Records")
-  expect rows_of(tab, ".records").filter(row => row.contains("2025"))[1..4] == [
-    "1 | 2 | 2025 | 37.7 | 12.0 | Girth entered as diameter | Clear",
-    "1 | 3 | 2025 | 12 | 12.0 |  | Clear",
-    "1 | 4 | 2025 | 40.8 | 13.0 | Girth entered as diameter | Clear",
-  ]
-  tab.click("Verdicts 1")
-  tab.click("Take back verdict 1")
-  expect tab.is_visible("Queue 4")
-}
-
-test "a crown's diameter or a size class isn't the trunk's" {
-  title = each("Diâmetro da copa", "Classe de DAP")
-  tab = start_pasting("Árvore;Ano;CAP;{title} / 1;2024;47;3,1 / 1;2025;53;3,3")
-  expect warnings_in(tab) == ["These columns aren’t used: {title}."]
-  expect tab.texts(css(".read-columns li"))
-    == ["“Árvore” as the tree", "“Ano” as the date", "“CAP” as a girth"]
-  tab.click("Check these visits")
-  tab.click("Records")
-  expect rows_of(tab, ".records")
-    == ["1 | 1 | 2024 | 47 | 14.96 |  | Clear", "1 | 1 | 2025 | 53 | 16.87 |  | Clear"]
-}
-
 test "a crown's height isn't the tree's" {
   tab = start_pasting("Árvore;Ano;DAP;Altura da copa / 1;2024;15;6")
   expect warnings_in(tab) == ["These columns aren’t used: Altura da copa."]
   tab.click("Check these visits")
   tab.click("Records")
   expect rows_of(tab, ".records") == ["1 | 1 | 2024 | 15 | 15.0 |  | Clear"]
-}
-
-test "a crown's position isn't the tree's place in its row" {
-  tab = start_pasting("tree,crown position,2024,2025 / 1,3,10,12 / 2,1,11,13 / 3,2,12,140")
-  expect warnings_in(tab) == ["These columns aren’t used: crown position."]
-  tab.click("Check these visits")
-  tab.click("Order remeasurement")
-  tab.click("Field list 1")
-  expect tab.texts(css(".errands th"))[..3] == ["Tree", "Row", "Position"]
-  expect rows_of(tab, ".errands")[0].starts_with("3 | 1 | 3 |")
-}
-
-test "the stand's age isn't the stand" {
-  title = each("Idade do talhão", "stand age")
-  tab = start_pasting("Parcela;{title};Árvore;Ano;DAP / A;3;1;2024;14 / A;4;1;2025;7")
-  expect tab.texts(css(".findings p"))
-    == ["Found 2 measurements of 1 tree in 1 plot.", "These columns aren’t used: {title}."]
-  tab.click("Check these visits")
-  expect tab.is_visible("Plot A · Row 1 · 1 of 1") and tab.is_visible("Tree 1 shrank by 7.0 cm")
-}
-
-test "a size or a height is still read when its heading gives an age" {
-  tab = open_with("tree,DBH 2024 (age 3),Ht 2024 (age 3)\n1,10,15")
-  tab.click("Records")
-  expect rows_of(tab, ".records")[0].starts_with("1 | 1 | 2024 | 10 | 10.0 | 15 | 15.00 | no")
-}
-
-test "inches, feet and decimeters aren't taken for centimeters" {
-  (lines, named) = each(
-    ("tree,DBH (in.) 2024,DBH (in.) 2025 / 1,4.0,4.8", "“DBH (in.) 2024” and “DBH (in.) 2025”"),
-    ("tree,DBH [in] 2024 / 1,4.0", "“DBH [in] 2024”"),
-    ("Árvore;Ano;DAP (pol) / 1;2024;4,0", "“DAP (pol)”"),
-    ("Árvore;Ano;CAP (dm) / 1;2024;4,7", "“CAP (dm)”"),
-    ("tree,year,DBH (ft) / 1,2024,0.5", "“DBH (ft)”"),
-  )
-  tab = start_pasting(lines)
-  expect tab.texts(css(".findings p")) == [
-    "Line 1: Sizes have to be in centimeters. Convert the values and change the heading of {named}.",
-  ]
-  expect tab.is_disabled("Check these visits")
-}
-
-test "neither the tape's height nor the “in” before a year is taken for a unit" {
-  lines = each(
-    "tree,DBH in 2024,DBH in 2025 / 1,10,12",
-    "Árvore;Ano;DAP a 1,30 m / 1;2024;10",
-    "tree,year,DBH at 4.5 ft (cm) / 1,2024,10",
-  )
-  tab = open_with(lines)
-  tab.click("Records")
-  expect rows_of(tab, ".records")[0] == "1 | 1 | 2024 | 10 | 10.0 |  | Clear"
-}
-
-test "she's shown what each heading is read as, in the sheet's order" {
-  tab = start_pasting(
-    "plot area,Ht 2025,stand,plot,row,pos,tree,status,CAP 18/03/2024,2025 / 400,18,1,2,3,4,5,ok,31,12"
-  )
-  expect tab.texts(css(".read-columns li")) == [
-    "“plot area” as the plot’s area",
-    "“Ht 2025” as a height, 1 July 2025",
-    "“stand” as the stand",
-    "“plot” as the plot",
-    "“row” as the row",
-    "“pos” as the position in the row",
-    "“tree” as the tree",
-    "“CAP 18/03/2024” as a girth, 18 March 2024",
-    "“2025” as a diameter, 1 July 2025",
-  ]
-  expect warnings_in(tab) == ["These columns aren’t used: status."]
-  tab.type("Visits", "tree,year,date,dap,status\n1,2024,18/03/2024,9,")
-  expect tab.texts(css(".read-columns li"))[1..]
-    == ["“date” as the date", "“dap” as a diameter", "“status” as the status"]
-  expect warnings_in(tab) == ["These columns aren’t used: year."]
 }
