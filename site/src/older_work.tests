@@ -200,6 +200,17 @@ test "verdicts on plots that were named by the stand's age are lost, and she's t
   expect tab.is_visible("Plot A · Row 1 · 1 of 1")
 }
 
+test "only the fourth edition took a plot's area from a heading with an age" {
+  edition = each(2, 3, 4, 5)
+  pasted = "tree,2024,2025,plot area (age 3)\n1,9,5,400"
+  order = if edition == 2 { undated_order } else { dated_order }
+  tab = open_saved(pasted, [verdict_in("1", decision: order)], edition: edition)
+  expect tab.has_text(css("main"), "are read differently.") == (edition == 4)
+  expect tab.is_visible("Field list 1")
+  tab.click("Growth")
+  expect tab.has_text(css(".per-hectare"), "This plot has no area")
+}
+
 // Work that is refused.
 
 test "older work that's now refused shows no results, and can be mended" {

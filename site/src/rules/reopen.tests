@@ -24,6 +24,19 @@ test "an order is kept only where it's still for the same tree" {
     == Reopened { is_read_differently: false, kept: [b, a], lost: 0, reworked: [] }
 }
 
+test "the first edition's refused work keeps its verdicts just if the fourth was first to refuse it" {
+  (text, is_kept) = each(
+    ("tree,2024,2025,Ht 2025,Altura 2025\n1,9,5,15,16", true),
+    ("Tree Ht,2024,2025\n1,9,5", true),
+    ("tree,tag,2024,2025,Ht 2025,Altura 2025\n1,1,9,5,15,16", false),
+    ("tree,year,DBH class\n1,2024,9\n1,2025,5", false),
+    // The fourth edition saw no tie here, since it preferred the heights in inches.
+    ("tree,2024,2025,Tree Ht 2025,Altura total 2025,Ht [in] 2025\n1,9,5,15,16,17", false),
+  )
+  expect plots_in(paste.read(text)).is_empty()
+  expect reopen(text, [on_first_tree("1", :order(1))], :first).lost == Int(not is_kept)
+}
+
 test "a reworked repair is known by its place among the verdicts that are kept" {
   repair = on_first_tree("A", :repair(Repair.at(1, :undo(0, 0, :one_tenth))))
   verdicts = [on_first_tree("B", :keep), on_first_tree("A", :keep), repair]

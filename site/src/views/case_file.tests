@@ -98,6 +98,20 @@ test "when a whole visit is girths, dividing it comes first" {
   expect revised_growth_in(tab) == ["0.80"]
 }
 
+test "dividing leads though it fits worse, and is picked afresh for the next tree" {
+  tab = open_with("tree,2024,2025 / 1,14,46.5 / 2,15,49.6 / 3,16,52.8 / 4,17,55.9 / 5,18,59.1")
+  dividing = "Girth entered as diameter, all of row 1"
+  multiplying = "Diameter entered as girth, all of row 1"
+  expect titles_in(tab)[..2] == [dividing, multiplying]
+  expect tab.texts(css(".fit"))[..2] == ["20%", "80%"]
+  expect tab.is_checked(css(".explanation:first-of-type input"))
+  pick(tab, multiplying)
+  expect highlighted(tab) == "Order remeasurement"
+  tab.press("n")
+  expect tab.has_text(css(".case-file h2"), "Tree 2") and titles_in(tab)[0] == dividing
+  expect tab.is_checked(css(".explanation:first-of-type input"))
+}
+
 test "two visits of girths can be divided in turn" {
   tab = open_with(
     "tree,2023,2024,2025 / 1,14,50.3,56.5 / 2,15,53.4,59.7 / 3,16,56.5,62.8 / 4,17,59.7,66.0 / 5,18,62.8,69.1"
@@ -154,6 +168,19 @@ test "a row's repair names a new tree that it would change, and is urged all the
   expect highlighted(tab) == "Accept this repair"
   pick(tab, "Girth entered as diameter")
   expect tab.count(css(".bystanders")) == 0
+}
+
+test "a row's repair names a waiting tree too, and changes it, though it still waits" {
+  tab = open_with(mostly_girths)
+  tab.click("Order remeasurement")
+  expect tab.has_text(css(".case-file h2"), "Tree 2")
+  pick(tab, "Girth entered as diameter, all of row 1")
+  expect tab.has_text(css(".effect"), "That clears 3 trees, but leaves 1 tree looking odd.")
+  expect tab.texts(css(".bystanders")) == ["It would change trees 1, 5, which aren’t in the queue."]
+  tab.click("Accept this repair")
+  tab.click("Records")
+  expect rows_of(tab, ".records")[1]
+    == "1 | 1 | 2025 | 37.7 | 12.0 | Girth entered as diameter | Awaiting remeasurement"
 }
 
 test "when most of a plot is girths, it can be repaired a row at a time" {

@@ -25,6 +25,24 @@ test "repairs revise the growth" {
     == "P,2025-07-01,2026-07-01,21.43,2.14,0.14,47.91,7,0,1,0,0"
 }
 
+test "both tables mark a revised figure just where it differs from the one as written" {
+  tab = open_with(
+    "plot area,tree,DBH 2023,Ht 2023,DBH 2024,Ht 2024,DBH 2025,Ht 2025 / "
+      + "100,1,10,15,12,17,14,19 / 100,2,16,20,18,22,200,24"
+  )
+  expect tab.texts(css(".explanation strong"))[0] == "Misplaced decimal"
+  tab.click("Accept this repair")
+  tab.click("Growth")
+  (growth, volume) = (rows_of(tab, ".growth"), rows_of(tab, ".intervals"))
+  expect growth[0].starts_with("2023 → 2024 | 2.00 ± 0.00 | 2.00 ± 0.00 |")
+  expect growth[1].starts_with("2024 → 2025 | 92.00 ± 90.00 | 2.00 ± 0.00 |")
+  expect volume[0].starts_with("2023 → 2024 |") and volume[0].ends_with("| 10.45 | 10.45")
+  expect volume[1].starts_with("2024 → 2025 |") and volume[1].ends_with("| 3372.24 | 13.25")
+  expect tab.texts(css(".growth ins")) == ["2.00 ± 0.00"]
+  expect tab.texts(css(".growth tr:last-child ins")) == ["2.00 ± 0.00"]
+  expect tab.texts(css(".intervals ins")) == ["13.25"]
+}
+
 test "a tree that's ordered for remeasurement is left out of every year, and counted" {
   tab = open_with(small_plot)
   tab.click(css(".cases button", showing: "11.5-fold"))

@@ -29,6 +29,37 @@ test "a bad line stops the paste, which Escape keeps and Cancel throws away" {
   expect tab.value("Visits") == ""
 }
 
+test "the first four bad lines are listed, and all of them are counted" {
+  tab = start_pasting("tree,2024 / 1,a / 2,b / 3,c / 4,d / 5,e / 6,10")
+  expect tab.texts(css(".findings p")) == [
+    "Line 2: “a” isn’t a size in centimeters, or “dead”.",
+    "Line 3: “b” isn’t a size in centimeters, or “dead”.",
+    "Line 4: “c” isn’t a size in centimeters, or “dead”.",
+    "Line 5: “d” isn’t a size in centimeters, or “dead”.",
+    "In all, 5 lines can’t be read.",
+  ]
+}
+
+test "lines that are all blank have no measurements" {
+  tab = start_pasting("tree,2024 / 1,- / 2,NA")
+  expect tab.texts(css(".findings p"))
+    == ["Line 1: There are no measurements under these headings."]
+}
+
+test "a bad line is reported before a wrong unit, and that before rival heights" {
+  (heading, size, problem) = each(
+    ("DBH (mm)", "tall", "Line 2: “tall” isn’t a size in centimeters, or “dead”."),
+    (
+      "DBH (mm)",
+      "100",
+      "Line 1: Sizes have to be in centimeters. Convert the values and change the heading of “DBH (mm)”.",
+    ),
+    ("DBH", "100", "Line 1: “Ht” and “height” could both be the height. Rename or remove one."),
+  )
+  tab = start_pasting("tree,year,{heading},Ht,height / 1,2024,{size},15,16")
+  expect tab.texts(css(".findings p")) == [problem]
+}
+
 test "a Latin-1 file can be dropped in" {
   tab = open_tab("/")
   tab.click("Paste visits")
@@ -62,6 +93,35 @@ test "she's shown what each heading is read as, in the sheet's order" {
   expect tab.texts(css(".read-columns li"))[1..]
     == ["“date” as the date", "“dap” as a diameter", "“status” as the status"]
   expect warnings_in(tab) == ["These columns aren’t used: year."]
+}
+
+test "the plainest heading is read for the diameter, the height and the area alike" {
+  tab = start_pasting(
+    "Árvore;Ano;DAP em cm;DAP bruto;Altura em metros;Altura total;Área da parcela (m^2);Área útil da parcela / "
+      + "1;2024;10;11;15;16;400;380"
+  )
+  expect tab.texts(css(".read-columns li"))[2..] == [
+    "“DAP em cm” as a diameter",
+    "“Altura em metros” as a height",
+    "“Área da parcela (m^2)” as the plot’s area",
+  ]
+  expect warnings_in(tab)
+    == ["These columns aren’t used: DAP bruto, Altura total, Área útil da parcela."]
+}
+
+test "an underscore parts a known word from the next, but a slash doesn't" {
+  (text, diameter, unused) = each(
+    (
+      "tree,year,dbh_cm,Ht (in.),Ht (m/ano),plot area (ha) / 1,2024,10,40,3,0.04",
+      "dbh_cm",
+      "Ht (in.), Ht (m/ano), plot area (ha)",
+    ),
+    ("tree,year,DBH,CAP/DAP / 1,2024,10,3.14", "DBH", "CAP/DAP"),
+  )
+  tab = start_pasting(text)
+  expect tab.texts(css(".read-columns li"))[2..] == ["“{diameter}” as a diameter"]
+  expect warnings_in(tab) == ["These columns aren’t used: {unused}."]
+  expect tab.is_enabled("Check these visits")
 }
 
 test "a column with no heading isn't dropped unseen" {
