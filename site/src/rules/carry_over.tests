@@ -2,6 +2,7 @@ import random
 import ./candidates { candidates }
 import ./explain { explain }
 import ./exports { growth_csv }
+import ./formats
 import ./helpers { pasted, plot_of, values }
 import ./repair { Repair }
 import ./review { Decision, can_withdraw, order_in }
@@ -188,7 +189,7 @@ fn effects(review: Review) -> List<Text> {
       if entry == review.written.entry(slot, index) { continue }
       source = entry.original.map(it => "{it.text} of {names[it.tree]}") else "a blank"
       place = names.get(slot) else "a spare slot"
-      found.push("{visit.date}: {place} has {source}, as {wording.with_unit(entry.reading())}")
+      found.push("{visit.date}: {place} has {source}, as {formats.with_unit(entry.reading())}")
     }
   }
 

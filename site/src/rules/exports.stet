@@ -2,12 +2,12 @@
 import csv
 import ./cells
 import ./errands { Errand, errands_in }
+import ./formats
 import ./growth
 import ./hectare { PerHectare, per_hectare }
 import ./records { CleanRecord, clean_records }
 import ./review { Review }
 import ./stems { FormFactor, form_factor_label }
-import ./wording
 
 type Row = List<Text>
 
@@ -36,7 +36,7 @@ fn Style.number(self, digits: Str) -> Text { digits.replace(".", @decimal_mark) 
 
 fn Style.rate(self, rate: F64?) -> Text { @number(rate?.to_fixed(2) else "") }
 
-fn Style.figure(self, figure: F64?) -> Text { @number(wording.figure(figure)) }
+fn Style.two_decimals(self, number: F64?) -> Text { @number(formats.two_decimals(number)) }
 
 // Excel needs this to read accents.
 const byte_order_mark = "\u{feff}"
@@ -222,42 +222,42 @@ fn hectare_rows(review: Review, form_factor: FormFactor, style: Style) -> List<R
   claim result.size == review.written.visits.size
   claim every row in result { row.size == hectare_headings.size }
 
-  figures = per_hectare(review, form_factor)
+  per_ha = per_hectare(review, form_factor)
   List.filled_by(
     review.written.visits.size,
-    visit => hectare_row(review, visit, figures, form_factor, style),
+    visit => hectare_row(review, visit, per_ha, form_factor, style),
   )
 }
 
 fn hectare_row(
   review: Review,
   visit: Size,
-  figures: PerHectare,
+  per_ha: PerHectare,
   form_factor: FormFactor,
   style: Style,
 ) -> Row {
   claim result.size == hectare_headings.size
 
-  (plot, stock) = (review.written, figures.stocks[visit])
-  interval = if visit > 0 { some(figures.intervals[visit - 1]) } else { none }
+  (plot, stock) = (review.written, per_ha.stocks[visit])
+  interval = if visit > 0 { some(per_ha.intervals[visit - 1]) } else { none }
   [
     plot.name,
-    style.figure(figures.area),
+    style.two_decimals(per_ha.area),
     style.number(form_factor_label(form_factor)),
     "{plot.visits[visit].date}",
-    style.figure(stock.trees),
-    style.figure(stock.basal_area),
-    style.figure(stock.volume),
+    style.two_decimals(stock.trees),
+    style.two_decimals(stock.basal_area),
+    style.two_decimals(stock.volume),
     "{review.awaiting_count()}",
     if visit > 0 { "{plot.visits[visit - 1].date}" } else { "" },
-    style.figure(interval?.opening),
-    style.figure(interval?.flows?.grown),
-    style.figure(interval?.flows?.new),
-    style.figure(interval?.flows?.died),
-    style.figure(interval?.flows?.missing),
-    style.figure(interval?.closing),
-    style.figure(interval?.net_as_written),
-    style.figure(interval?.net),
+    style.two_decimals(interval?.opening),
+    style.two_decimals(interval?.flows?.grown),
+    style.two_decimals(interval?.flows?.new),
+    style.two_decimals(interval?.flows?.died),
+    style.two_decimals(interval?.flows?.missing),
+    style.two_decimals(interval?.closing),
+    style.two_decimals(interval?.net_as_written),
+    style.two_decimals(interval?.net),
   ]
 }
 

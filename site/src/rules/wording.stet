@@ -1,41 +1,11 @@
 // Says in words what's odd, what might explain it, and what was decided.
-import time { Date }
-import ./area { faulty_areas }
-import ./carry_over { Gain }
-import ./cells { Cell }
-import ./hectare { PerHectare }
+import ./explain { Explanation }
+import ./formats { tree_list, with_unit }
 import ./oddity { Oddity }
-import ./paste { ReadColumn, Role }
-import ./plot { Plot, Tree }
-import ./reading { Measurement, Reading, Slip }
+import ./plot { Plot }
+import ./reading { Measurement, Slip }
 import ./repair { Repair }
 import ./review { Decision }
-import ./thin_visits { ThinVisit }
-
-// A change has its sign, and a true minus, unless it rounds to nothing.
-pub fn signed(number: F64, places: Int = 1) -> Text {
-  digits = number.abs().to_fixed(places)
-  if digits == 0.0.to_fixed(places) {
-    digits
-  } else if number < 0.0 {
-    "−{digits}"
-  } else {
-    "+{digits}"
-  }
-}
-
-// One that can't be worked out is blank, and one that rounds to nothing has no minus.
-pub fn figure(number: F64?) -> Text {
-  digits = number?.to_fixed(2) else ""
-  if digits == "-0.00" { "0.00" } else { digits }
-}
-
-pub fn long_date(date: Date) -> Text { "{date.day} {time.month_names[date.month - 1]} {date.year}" }
-
-pub fn with_unit(reading: Reading?) -> Text {
-  known = reading else return "blank"
-  if known is :dead { "dead" } else { "{known.label()} cm" }
-}
 
 // This finishes a sentence that begins with the tree's name.
 pub fn symptom(oddity: Oddity) -> Text {
@@ -69,108 +39,6 @@ pub fn evidence(plot: Plot, oddity: Oddity) -> Text {
     :out_of_scale => "{value} in {visit}"
     :written_twice(_, other) => "Both {value} and {with_unit(other)} in {visit}"
   }
-}
-
-table role_name(role: Role) -> Str {
-  :known(:stand)    => "the stand"
-  :known(:plot)     => "the plot"
-  :known(:row)      => "the row"
-  :known(:position) => "the position in the row"
-  :known(:tree)     => "the tree"
-  :known(:date)     => "the date"
-  :known(:status)   => "the status"
-  :known(:diameter) => "a diameter"
-  :known(:girth)    => "a girth"
-  :height           => "a height"
-  :area             => "the plot’s area"
-}
-
-pub fn read_as(column: ReadColumn) -> Text {
-  role_name(column.role) + (column.visit.map(date => ", {long_date(date)}") else "")
-}
-
-pub fn thin_visit(visit: ThinVisit) -> Text {
-  "Plot {visit.plot} has values for only {visit.trees.with_noun("tree", "trees")} at its visit of "
-    + "{long_date(visit.date)}, starting on line {visit.line}. Is that date mistyped?"
-}
-
-const max_trees_named = 10
-
-fn tree_list(trees: [Tree]) -> Text {
-  named = trees[..min(trees.size, max_trees_named)]
-  rest = trees.size - named.size
-  "{if named.size == 1 { "tree" } else { "trees" }} "
-    + named.map(tree => tree.tag).join(", ")
-    + if rest > 0 { " and {rest.with_commas()} more" } else { "" }
-}
-
-pub fn gain(gained: Gain) -> Text { "New in plot {gained.plot}: {tree_list(gained.trees)}." }
-
-pub fn bystanders(plot: Plot, trees: [Size]) -> Text {
-  verb = if trees.size == 1 { "isn’t" } else { "aren’t" }
-  "It would change {tree_list(trees.map(tree => plot.trees[tree]))}, which {verb} in the queue."
-}
-
-// Returns none unless some of the plot's lines cost it its area.
-pub fn area_warning(plot: Plot) -> Text? {
-  faulty = faulty_areas(plot.areas)
-  if faulty.is_empty() { return none }
-  "Plot {plot.name} has no area, since its lines have to agree on a number from 20 to 10000 m²: "
-    + "{by_line(faulty)}."
-}
-
-table lack(has_area: Bool, has_heights: Bool) -> Str {
-  false | false => "This plot has no area or heights, so it has no volumes or figures per hectare."
-  false | true  => "This plot has no area, so it has no figures per hectare."
-  true  | false => "This plot has no heights, so it has no volumes."
-  true  | true  => ""
-}
-
-pub fn why_blank(plot: Plot, figures: PerHectare) -> List<Text> {
-  has_heights = plot.has_heights()
-  var reasons: List<Text> = [
-    lack(figures.area is not none, has_heights),
-    area_warning(plot) else "",
-  ]
-  need = "An estimate needs usable heights for three different diameters."
-  if has_heights and not figures.short.is_empty() {
-    visits = labels(plot, figures.short)
-    reasons.push(
-      "There are too few heights in {visits} to give a volume, or a change in it. {need}"
-    )
-  }
-
-  as_written = figures.short_as_written.filter(visit => not figures.short.has(visit))
-  if has_heights and not as_written.is_empty() and not figures.intervals.is_empty() {
-    visits = labels(plot, as_written)
-    reasons.push("As written, there are too few heights in {visits} to give a net change. {need}")
-  }
-
-  reasons.filter(reason => reason != "")
-}
-
-fn labels(plot: Plot, visits: [Size]) -> Text { visits.map(it => plot.visits[it].label).join(", ") }
-
-// As in: “50” on lines 2 to 6, 9; “55” on line 7. The cells have to be in the order of their lines.
-pub fn by_line(written: [Cell]) -> Text {
-  written
-    .group_by(cell => cell.text)
-    .map((text, alike) => "“{text}” on {line_numbers(alike.map(cell => cell.line))}")
-    .join("; ")
-}
-
-fn line_numbers(lines: [Int]) -> Text {
-  var runs = List<(Int, Int)>()
-  for line in lines {
-    if edit runs.last() is some(run) and line <= run.1 + 1 {
-      run.1 = line
-    } else {
-      runs.push((line, line))
-    }
-  }
-
-  spelled = runs.map(((first, last)) => if first == last { "{first}" } else { "{first} to {last}" })
-  "{if lines.first() == lines.last() { "line" } else { "lines" }} {spelled.join(", ")}"
 }
 
 pub table slip_name(slip: Slip) -> Str {
@@ -263,6 +131,19 @@ fn slip_effect(slip: Slip, written: Measurement) -> Text {
   girth = slip.rewrite(written.text)
     else return "{written.text} isn’t a girth, but a diameter of {diameter}"
   "the girth {written.text} {arithmetic(slip)} is {girth}, a diameter of {diameter}"
+}
+
+pub fn outcome(explanation: Explanation) -> Text {
+  cleared = explanation.cleared.with_noun("tree", "trees")
+  left = explanation.left_odd.with_noun("tree", "trees")
+  if explanation.left_odd == 0 { return "That clears {cleared}." }
+  if explanation.cleared == 0 { return "That leaves {left} looking odd." }
+  "That clears {cleared}, but leaves {left} looking odd."
+}
+
+pub fn bystanders(plot: Plot, trees: [Size]) -> Text {
+  verb = if trees.size == 1 { "isn’t" } else { "aren’t" }
+  "It would change {tree_list(trees.map(tree => plot.trees[tree]))}, which {verb} in the queue."
 }
 
 pub fn decision(plot: Plot, decided: Decision) -> Text {

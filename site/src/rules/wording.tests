@@ -5,8 +5,6 @@ import ./paste
 import ./review { Review, Verdict }
 import ./sample
 
-expect [signed(1.26), signed(-0.04), signed(-2.0)] == ["+1.3", "0.0", "−2.0"]
-
 test "the first explanations find every mistake that was planted in the sample" {
   var story = List<Text>()
   for written in plots_of(paste.read(sample.text)) {
@@ -54,11 +52,3 @@ test "an effect says just what will be done to the numbers" {
   expect repair_effect(plot, Repair.at(0, :undo(0, 1, :girth_as_diameter)))
     == "In 2024, each value that isn’t from a girth column is divided by π."
 }
-
-test "cells are listed by what they say, with runs of lines" {
-  written = [(2, "50"), (3, "50"), (4, "50"), (5, "x"), (5, "x"), (6, "50")]
-  expect by_line(written.map(((line, text)) => Cell { line, text }))
-    == "“50” on lines 2 to 4, 6; “x” on line 5"
-}
-
-expect [figure(none), figure(-0.004), figure(-0.006)] == ["", "0.00", "-0.01"]

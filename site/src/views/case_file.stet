@@ -5,6 +5,7 @@ import ../desk
 import ../inquiry
 import ../keys
 import ../rules/explain { Explanation }
+import ../rules/formats
 import ../rules/oddity { Oddity }
 import ../rules/plot { Plot }
 import ../rules/wording
@@ -56,11 +57,11 @@ view Choice(plot: Plot, explanation: Explanation, is_picked: Bool) {
       on.change={inquiry.pick(explanation)}
     />
     <strong>{wording.repair_title(plot, explanation.repair)}</strong>
-    <span class="fit">{percent(explanation.fit)}</span>
+    <span class="fit">{formats.percent(explanation.fit)}</span>
     <span class="fit-bar"><span style.width="{explanation.fit * 100.0}%"></span></span>
     if is_picked {
       <span class="effect">
-        "{wording.repair_effect(plot, explanation.repair)} {outcome(explanation)}"
+        "{wording.repair_effect(plot, explanation.repair)} {wording.outcome(explanation)}"
       </span>
       if not explanation.bystanders.is_empty() {
         <span class="bystanders">{wording.bystanders(plot, explanation.bystanders)}</span>
@@ -88,18 +89,4 @@ view VerdictButtons(plot: Plot) {
     </button>
     if inquiry.can_keep { <button on.click={inquiry.keep()}>"Keep as it is"</button> }
   </div>
-}
-
-// A fit never reads as certain or impossible, since the true cause may not have been tried.
-fn percent(fit: F64) -> Text {
-  if fit > 0.99 { return ">99%" }
-  if fit < 0.01 { "<1%" } else { "{(fit * 100.0).to_fixed(0)}%" }
-}
-
-fn outcome(explanation: Explanation) -> Text {
-  cleared = explanation.cleared.with_noun("tree", "trees")
-  left = explanation.left_odd.with_noun("tree", "trees")
-  if explanation.left_odd == 0 { return "That clears {cleared}." }
-  if explanation.cleared == 0 { return "That leaves {left} looking odd." }
-  "That clears {cleared}, but leaves {left} looking odd."
 }

@@ -6,6 +6,7 @@ import ../desk
 import ../rules/cells
 import ../rules/errands { Errand, errands_in }
 import ../rules/exports
+import ../rules/formats
 import ../rules/places { identity }
 import ../rules/plot { Plot }
 import ../rules/reading { Reading }
@@ -30,7 +31,7 @@ fn key_of(plot: Plot, order: Order) -> OrderKey {
 
 // What she has typed and not yet saved for each order. It's kept here so that it outlasts a look at
 // another section.
-var figures = Map<OrderKey, Text>()
+var unsaved = Map<OrderKey, Text>()
 
 pub view FieldList() {
   if desk.awaiting_count == 0 {
@@ -90,7 +91,7 @@ view PlotErrands(review: Review) {
         match field {
           "tree" => <span class="tree-tag odd">{errand.tree}</span>
           "task" => <span>"{errand.task} " <small class="muted">{errand.reason}</small></span>
-          "visit" => "{wording.long_date(errand.visit)}"
+          "visit" => "{formats.long_date(errand.visit)}"
           "result" => <ResultForm review={review} errand={errand}/>
           else => "{@table.cell_text(errand, field)}"
         }
@@ -102,14 +103,14 @@ view PlotErrands(review: Review) {
 view ResultForm(review: Review, errand: Errand) {
   live order = review.orders.get(errand.index) else panic("each errand has an order")
   live order_key = key_of(review.written, @order)
-  live typed = @figures.get(@order_key) else ""
+  live typed = @unsaved.get(@order_key) else ""
   live reading = cells.read_reading(@typed.trim(), false)
   live name = "tree {errand.tree} in plot {errand.plot}"
 
   fn save() {
     (answered, report) = (@order_key, review.report_on(errand.index, @reading else return))
     verdicts.give(review.cleaned, report.oddity, report.decision)
-    if desk.verdicts.last() == report { _ = @figures.swap_remove(answered) }
+    if desk.verdicts.last() == report { _ = @unsaved.swap_remove(answered) }
   }
 
   <form on.submit={save()}>
@@ -118,7 +119,7 @@ view ResultForm(review: Review, errand: Errand) {
       aria-invalid={@reading is none and not @typed.is_blank()}
       placeholder="cm"
       value={@typed}
-      on.input={@figures[@order_key] = value}
+      on.input={@unsaved[@order_key] = value}
     />
     <button aria-label="Save {@name}" disabled={@reading is none}>"Save"</button>
   </form>

@@ -6,7 +6,7 @@ import ../rules/exports
 import ../rules/growth { Growth }
 import ../rules/review { Review }
 import ../rules/thin_visits { thin_visits }
-import ../rules/wording
+import ../rules/warnings
 import ./chart { StandChart, scale_for }
 import ./download_button { DownloadButton, download }
 import ./per_hectare { PerHectareReport }
@@ -48,7 +48,7 @@ pub view GrowthReport() {
     </header>
     if @review is some(review) {
       for visit in thin_visits(review.written) key visit.date {
-        <p class="alert warning">{wording.thin_visit(visit)}</p>
+        <p class="alert warning">{warnings.thin_visit(visit)}</p>
       }
       <QueueWarning count={review.queue().size}/>
       if review.written.visits.size < 2 {

@@ -1,9 +1,9 @@
 // The odd tree's values beside those of its neighbors, with a repair's changes marked.
 import fields
 import extra/data_table { Column }
+import ../rules/formats
 import ../rules/oddity { Oddity }
 import ../rules/plot { Plot }
-import ../rules/wording
 
 const neighbor_count = 4
 
@@ -29,8 +29,8 @@ pub view NeighborTable(plot: Plot, repaired: Plot, oddity: Oddity, touched: List
       if field == "tag" {
         <span class="tree-tag" class.odd={row.tree == oddity.tree}>{row.tag}</span>
       } else {
-        before = figure(plot, row.tree, field, oddity)
-        after = figure(repaired, row.tree, field, oddity)
+        before = cell_text(plot, row.tree, field, oddity)
+        after = cell_text(repaired, row.tree, field, oddity)
         if before == after { {before} } else { <del>{before}</del> " " <ins>{after}</ins> }
       }
     }
@@ -41,23 +41,23 @@ pub view NeighborTable(plot: Plot, repaired: Plot, oddity: Oddity, touched: List
 // A visit's column has its index for a field.
 fn columns_for(plot: Plot, oddity: Oddity) -> List<Column> {
   var columns: List<Column> = [data_table.column("tag", "Tree", sortable: false)]
-  for index, visit in plot.visits { columns.push(figures("{index}", visit.label)) }
+  for index, visit in plot.visits { columns.push(number_column("{index}", visit.label)) }
   if oddity.since() is some(since) {
     columns.push(
-      figures("growth", "{plot.visits[since].label} → {plot.visits[oddity.visit].label}")
+      number_column("growth", "{plot.visits[since].label} → {plot.visits[oddity.visit].label}")
     )
   }
 
   columns
 }
 
-fn figures(field: Str, label: Str) -> Column {
+fn number_column(field: Str, label: Str) -> Column {
   data_table.column(field, label, numeric: true, has_data: false)
 }
 
-fn figure(plot: Plot, tree: Size, field: Str, oddity: Oddity) -> Text {
+fn cell_text(plot: Plot, tree: Size, field: Str, oddity: Oddity) -> Text {
   if field.to_int() is some(visit) { return plot.reading(tree, visit)?.label() else "–" }
-  growth(plot, tree, oddity).map(cm => wording.signed(cm)) else "–"
+  growth(plot, tree, oddity).map(cm => formats.signed(cm)) else "–"
 }
 
 fn growth(plot: Plot, tree: Size, oddity: Oddity) -> F64? {

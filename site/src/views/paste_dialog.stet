@@ -5,12 +5,12 @@ import widgets/dialog
 import widgets/toasts
 import ../desk
 import ../rules/carry_over { gains }
+import ../rules/formats { long_date }
 import ../rules/inventory { plots_of }
-import ../rules/paste { Paste }
+import ../rules/paste { Paste, ReadColumn, Role }
 import ../rules/plot { Plot }
 import ../rules/sample
-import ../rules/thin_visits { thin_visits }
-import ../rules/wording
+import ../rules/warnings
 import ../verdicts
 
 const max_problems_shown = 4
@@ -106,45 +106,12 @@ view Summary(pasted: Paste, plots: List<Plot>) {
     <figcaption>"These columns are read:"</figcaption>
     <ul>
       for place, column in pasted.read_columns key place {
-        <li><b>"“{pasted.titles[column.index]}”"</b> " as {wording.read_as(column)}"</li>
+        <li><b>"“{pasted.titles[column.index]}”"</b> " as {read_as(column)}"</li>
       }
     </ul>
   </figure>
-  if not pasted.unused_columns.is_empty() {
-    <p class="warning">"These columns aren’t used: {pasted.unused_columns.join(", ")}."</p>
-  }
-  if not pasted.rough_visits.is_empty() {
-    <p class="warning">
-      "Only the year is read from these, so they count as 1 July: {pasted.rough_visits.join(", ")}. "
-      "To give a date, write it by itself, as in “DAP 17/03/2025”."
-    </p>
-  }
-  if pasted.other_statuses.size > 0 {
-    statuses = pasted.other_statuses.map(
-      (status, count) => "“{status}” ({count.with_noun("line", "lines")})"
-    )
-    <p class="warning">"These statuses aren’t taken as dead: {statuses.join(", ")}."</p>
-  }
-  if not pasted.unusable_heights.is_empty() {
-    <p class="warning">
-      "These heights aren’t numbers from 1.3 to 70 m, so they’re kept but not used: "
-      "{wording.by_line(pasted.unusable_heights)}."
-    </p>
-  }
-  if not pasted.stray_heights.is_empty() {
-    <p class="warning">
-      "These heights have neither a size nor a dead mark beside them, so they aren’t read: "
-      "{wording.by_line(pasted.stray_heights)}."
-    </p>
-  }
-  for warning in plots.filter_map(wording.area_warning) {
+  for warning in warnings.about_paste(pasted, plots, gains(kept, desk.judged, plots)) {
     <p class="warning">{warning}</p>
-  }
-  for visit in plots.flat_map(thin_visits) key (visit.plot, visit.date) {
-    <p class="warning">{wording.thin_visit(visit)}</p>
-  }
-  for gain in gains(kept, desk.judged, plots) key gain.plot {
-    <p class="warning">{wording.gain(gain)}</p>
   }
   if not kept.is_empty() {
     <p>"{kept.size.with_noun("verdict", "verdicts")} will be kept."</p>
@@ -154,6 +121,24 @@ view Summary(pasted: Paste, plots: List<Plot>) {
       "{lost.with_noun("verdict", "verdicts")} will be lost, in plots that have changed or gone."
     </p>
   }
+}
+
+table role_name(role: Role) -> Str {
+  :known(:stand)    => "the stand"
+  :known(:plot)     => "the plot"
+  :known(:row)      => "the row"
+  :known(:position) => "the position in the row"
+  :known(:tree)     => "the tree"
+  :known(:date)     => "the date"
+  :known(:status)   => "the status"
+  :known(:diameter) => "a diameter"
+  :known(:girth)    => "a girth"
+  :height           => "a height"
+  :area             => "the plot’s area"
+}
+
+fn read_as(column: ReadColumn) -> Text {
+  role_name(column.role) + (column.visit.map(date => ", {long_date(date)}") else "")
 }
 
 view Problems(pasted: Paste) {

@@ -4,10 +4,11 @@ import extra/data_table { column }
 import ../desk
 import ../rules/cells
 import ../rules/exports
+import ../rules/formats { two_decimals }
 import ../rules/hectare { Interval, Stock, per_hectare }
 import ../rules/review { Review }
 import ../rules/stems { FormFactor, form_factor_label }
-import ../rules/wording { figure }
+import ../rules/warnings
 import ./download_button { DownloadButton, download }
 
 data StockRow { visit: Text, trees: Text, basal_area: Text, volume: Text, awaiting: Int }
@@ -28,14 +29,14 @@ data IntervalRow {
 IntervalRow is fields.Fields
 
 pub view PerHectareReport(review: Review) {
-  live figures = per_hectare(review, desk.form_factor)
+  live per_ha = per_hectare(review, desk.form_factor)
   live waiting = review.awaiting_count()
 
   <section class="panel per-hectare">
     <header>
       <hgroup>
         <h3>"Plot {review.written.name} per hectare"</h3>
-        if @figures.area is not none { <p>"The plot’s area is {figure(@figures.area)} m²."</p> }
+        if @per_ha.area is not none { <p>"The plot’s area is {two_decimals(@per_ha.area)} m²."</p> }
       </hgroup>
       <FormFactorField/>
       <DownloadButton
@@ -46,7 +47,7 @@ pub view PerHectareReport(review: Review) {
         )}
       />
     </header>
-    for reason in wording.why_blank(review.written, @figures) {
+    for reason in warnings.why_blank(review.written, @per_ha) {
       <p class="warning">{reason}</p>
     }
     if @waiting > 0 {
@@ -54,9 +55,9 @@ pub view PerHectareReport(review: Review) {
         "These figures leave out {@waiting.with_noun("waiting tree", "waiting trees")}, so the totals are low."
       </p>
     }
-    <StockTable review={review} stocks={@figures.stocks}/>
-    if not @figures.intervals.is_empty() {
-      <IntervalTable review={review} intervals={@figures.intervals}/>
+    <StockTable review={review} stocks={@per_ha.stocks}/>
+    if not @per_ha.intervals.is_empty() {
+      <IntervalTable review={review} intervals={@per_ha.intervals}/>
     }
   </section>
 }
@@ -98,9 +99,9 @@ fn figure_column(field: Str, label: Str) -> data_table.Column {
 view StockTable(review: Review, stocks: List<Stock>) {
   live rows = List.filled_by(stocks.size, visit => StockRow {
     visit: review.written.visits[visit].label,
-    trees: figure(stocks[visit].trees),
-    basal_area: figure(stocks[visit].basal_area),
-    volume: figure(stocks[visit].volume),
+    trees: two_decimals(stocks[visit].trees),
+    basal_area: two_decimals(stocks[visit].basal_area),
+    volume: two_decimals(stocks[visit].volume),
     awaiting: review.awaiting_count(),
   })
 
@@ -157,13 +158,13 @@ fn row_for(review: Review, from: Size, interval: Interval) -> IntervalRow {
   visits = review.written.visits
   IntervalRow {
     period: "{visits[from].label} → {visits[from + 1].label}",
-    opening: figure(interval.opening),
-    grown: figure(interval.flows?.grown),
-    new: figure(interval.flows?.new),
-    died: figure(interval.flows?.died),
-    missing: figure(interval.flows?.missing),
-    closing: figure(interval.closing),
-    written: figure(interval.net_as_written),
-    revised: figure(interval.net),
+    opening: two_decimals(interval.opening),
+    grown: two_decimals(interval.flows?.grown),
+    new: two_decimals(interval.flows?.new),
+    died: two_decimals(interval.flows?.died),
+    missing: two_decimals(interval.flows?.missing),
+    closing: two_decimals(interval.closing),
+    written: two_decimals(interval.net_as_written),
+    revised: two_decimals(interval.net),
   }
 }
