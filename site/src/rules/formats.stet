@@ -1,7 +1,7 @@
 // Spells numbers, dates and lists, for the page and its downloads.
 import time { Date }
 import ./cells { Cell }
-import ./plot { Tree }
+import ./plot { Plot, Tree }
 import ./reading { Reading }
 
 // A change has its sign, and a true minus, unless it rounds to nothing.
@@ -34,6 +34,10 @@ pub fn with_unit(reading: Reading?) -> Text {
 }
 
 pub fn long_date(date: Date) -> Text { "{date.day} {time.month_names[date.month - 1]} {date.year}" }
+
+pub fn period(plot: Plot, earlier: Size, later: Size) -> Text {
+  "{plot.visits[earlier].label} → {plot.visits[later].label}"
+}
 
 const max_trees_named = 10
 

@@ -3,6 +3,7 @@ import fields
 import extra/data_table { column }
 import ../desk
 import ../rules/exports
+import ../rules/formats
 import ../rules/growth { Growth }
 import ../rules/review { Review }
 import ../rules/thin_visits { thin_visits }
@@ -10,6 +11,7 @@ import ../rules/warnings
 import ./chart { StandChart, scale_for }
 import ./download_button { DownloadButton, download }
 import ./per_hectare { PerHectareReport }
+import ./revision_table { RevisionTable }
 
 data Row {
   period: Text,
@@ -123,16 +125,7 @@ view GrowthTable(review: Review) {
   live table = data_table.table(@rows, row => row.period, @columns)
 
   <div class="panel growth">
-    <data_table.Table table={@table} label="Growth between visits">
-      view cell(row, field) {
-        if field == "revised" and row.revised != row.written {
-          <ins>{row.revised}</ins>
-        } else {
-          "{@table.cell_text(row, field)}"
-        }
-      }
-    </data_table.Table>
-    if @table.page_count > 1 { <data_table.Footer table={@table}/> }
+    <RevisionTable table={@table} label="Growth between visits"/>
     <small class="muted">
       "Growth is the mean for a tree that was alive at both visits, ± its standard error. "
       "An unpaired tree has no diameter at one of the two."
@@ -141,9 +134,9 @@ view GrowthTable(review: Review) {
 }
 
 fn row_for(review: Review, visit: Size) -> Row {
-  (visits, revised) = (review.written.visits, growth.revised(review, visit))
+  revised = growth.revised(review, visit)
   Row {
-    period: "{visits[visit - 1].label} → {visits[visit].label}",
+    period: formats.period(review.written, visit - 1, visit),
     written: estimate(growth.as_written(review, visit)),
     revised: estimate(revised),
     basal_area: revised.basal_area_rate()?.to_fixed(1) else "–",

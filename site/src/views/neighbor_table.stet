@@ -41,17 +41,15 @@ pub view NeighborTable(plot: Plot, repaired: Plot, oddity: Oddity, touched: List
 // A visit's column has its index for a field.
 fn columns_for(plot: Plot, oddity: Oddity) -> List<Column> {
   var columns: List<Column> = [data_table.column("tag", "Tree", sortable: false)]
-  for index, visit in plot.visits { columns.push(number_column("{index}", visit.label)) }
+  for index, visit in plot.visits { columns.push(computed_column("{index}", visit.label)) }
   if oddity.since() is some(since) {
-    columns.push(
-      number_column("growth", "{plot.visits[since].label} → {plot.visits[oddity.visit].label}")
-    )
+    columns.push(computed_column("growth", formats.period(plot, since, oddity.visit)))
   }
 
   columns
 }
 
-fn number_column(field: Str, label: Str) -> Column {
+fn computed_column(field: Str, label: Str) -> Column {
   data_table.column(field, label, numeric: true, has_data: false)
 }
 

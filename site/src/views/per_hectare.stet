@@ -10,6 +10,7 @@ import ../rules/review { Review }
 import ../rules/stems { FormFactor, form_factor_label }
 import ../rules/warnings
 import ./download_button { DownloadButton, download }
+import ./revision_table { RevisionTable }
 
 data StockRow { visit: Text, trees: Text, basal_area: Text, volume: Text, awaiting: Int }
 StockRow is fields.Fields
@@ -92,7 +93,7 @@ view FormFactorField() {
   }
 }
 
-fn figure_column(field: Str, label: Str) -> data_table.Column {
+fn number_column(field: Str, label: Str) -> data_table.Column {
   column(field, label, sortable: false, numeric: true)
 }
 
@@ -107,10 +108,10 @@ view StockTable(review: Review, stocks: List<Stock>) {
 
   live columns = [
     column("visit", "Visit"),
-    figure_column("trees", "Living trees/ha"),
-    figure_column("basal_area", "Basal area, m²/ha"),
-    figure_column("volume", "Volume, m³/ha"),
-    figure_column("awaiting", "Awaiting crew"),
+    number_column("trees", "Living trees/ha"),
+    number_column("basal_area", "Basal area, m²/ha"),
+    number_column("volume", "Volume, m³/ha"),
+    number_column("awaiting", "Awaiting crew"),
   ]
   live table = data_table.table(@rows, row => row.visit, @columns)
 
@@ -124,29 +125,20 @@ view IntervalTable(review: Review, intervals: List<Interval>) {
   live rows = List.filled_by(intervals.size, from => row_for(review, from, intervals[from]))
   live columns = [
     column("period", "Visits"),
-    figure_column("opening", "Opening"),
-    figure_column("grown", "Grown"),
-    figure_column("new", "New"),
-    figure_column("died", "Died"),
-    figure_column("missing", "Missing"),
-    figure_column("closing", "Closing"),
-    figure_column("written", "Net as written, /yr"),
-    figure_column("revised", "Net revised, /yr"),
+    number_column("opening", "Opening"),
+    number_column("grown", "Grown"),
+    number_column("new", "New"),
+    number_column("died", "Died"),
+    number_column("missing", "Missing"),
+    number_column("closing", "Closing"),
+    number_column("written", "Net as written, /yr"),
+    number_column("revised", "Net revised, /yr"),
   ]
   live table = data_table.table(@rows, row => row.period, @columns)
 
   <div class="intervals">
     <h4>"Volume between visits, in m³/ha"</h4>
-    <data_table.Table table={@table} label="Volume per hectare between visits">
-      view cell(row, field) {
-        if field == "revised" and row.revised != row.written {
-          <ins>{row.revised}</ins>
-        } else {
-          "{@table.cell_text(row, field)}"
-        }
-      }
-    </data_table.Table>
-    if @table.page_count > 1 { <data_table.Footer table={@table}/> }
+    <RevisionTable table={@table} label="Volume per hectare between visits"/>
     <small class="muted">
       "Opening + grown + new − died − missing = closing. A new tree has a diameter only at the later visit. "
       "A missing one has it only at the earlier, and isn’t marked dead at the later."
@@ -155,9 +147,8 @@ view IntervalTable(review: Review, intervals: List<Interval>) {
 }
 
 fn row_for(review: Review, from: Size, interval: Interval) -> IntervalRow {
-  visits = review.written.visits
   IntervalRow {
-    period: "{visits[from].label} → {visits[from + 1].label}",
+    period: formats.period(review.written, from, from + 1),
     opening: two_decimals(interval.opening),
     grown: two_decimals(interval.flows?.grown),
     new: two_decimals(interval.flows?.new),
