@@ -2,6 +2,7 @@
 import text_search
 import time { Date }
 import ./reading { Reading }
+import ./words { date_in, spaced_words_in }
 
 // What's written in a cell, and the line of the paste that it's on.
 pub data Cell { line: Int, text: Text }
@@ -22,27 +23,20 @@ table heading_named(word: Str) -> Heading? {
   else                                       => none
 }
 
-fn words_of(cell: Str) -> List<Text> {
-  spaced = text_search.fold(cell).replace("_", " ").replace("(", " ").replace(")", " ")
-  spaced.words().list().map(word => Text(word))
-}
-
 // Other words are ignored, so "DBH (cm)" and "Nº da árvore" are both understood. Of two known
 // words, as in "Tree status", the more specific one counts.
 pub fn read_heading(cell: Str) -> Heading? {
-  words_of(cell).filter_map(word => heading_named(word)).max_by(heading => Int(heading))
+  spaced_words_in(cell).filter_map(word => heading_named(word)).max_by(heading => Int(heading))
 }
 
 // Reads the heading of a column that holds one visit, such as "2024" or "CAP 12/03/2024". A column
 // of something else, such as "Height 2024", isn't one.
 pub fn read_visit_heading(cell: Str) -> Date? {
-  if words_of(cell).size > 1 and read_heading(cell) is not some(:diameter | :girth) { return none }
-  read_date(try date_in(cell))
-}
+  if spaced_words_in(cell).size > 1 and read_heading(cell) is not some(:diameter | :girth) {
+    return none
+  }
 
-// The word that a visit's date is read from.
-pub fn date_in(cell: Str) -> Text? {
-  words_of(cell).first_where(word => read_date(word) is not none)
+  read_date(try date_in(cell))
 }
 
 // Reads 2024-03-12, or 12/03/2024 with the day first. A year by itself stands for its middle.

@@ -5,6 +5,7 @@ import time { Date }
 import ./cells { Cell, Heading }
 import ./columns { column_of, is_tied }
 import ./reading { Reading }
+import ./units
 
 part proofs/paste
 
@@ -400,7 +401,7 @@ fn Layout.areas(self, lines: [Line]) -> Map<Text, List<Cell>> {
 fn Layout.value_titles(self) -> List<Text> { @values.map(column => @titles[column.index]) }
 
 fn Layout.unit_problem(self, header: Line) -> Problem? {
-  titles = @value_titles().filter(columns.has_other_unit)
+  titles = @value_titles().filter(title => not units.allows_centimeters(title))
   if titles.is_empty() { return none }
   header.problem(
     "Sizes have to be in centimeters. Convert the values and change the heading of {quoted(titles)}."
