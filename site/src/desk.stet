@@ -3,9 +3,10 @@
 import json { Json }
 import storage
 import ./rules/carry_over { carried_over }
+import ./rules/editions { Edition }
 import ./rules/inventory { plots_in }
 import ./rules/oddity { Oddity }
-import ./rules/paste { Edition, Problem }
+import ./rules/paste { Problem }
 import ./rules/plot { Plot }
 import ./rules/reopen { Reopened, judged_plots, reopen }
 import ./rules/review { Review, Verdict, can_withdraw }

@@ -2,42 +2,9 @@
 import text_search
 import time { Date }
 import ./reading { Reading }
-import ./words { date_in, spaced_words_in }
 
 // What's written in a cell, and the line of the paste that it's on.
 pub data Cell { line: Int, text: Text }
-
-// These go from the broadest to the most specific.
-pub type Heading = stand | plot | row | position | tree | date | status | diameter | girth
-
-table heading_named(word: Str) -> Heading? {
-  "stand" or "talhao"                        => :stand
-  "plot" or "parcela" or "parc"              => :plot
-  "row" or "linha" or "fila"                 => :row
-  "position" or "pos" or "posicao" or "cova" => :position
-  "tree" or "tag" or "arvore" or "arv" or "placa" => :tree
-  "date" or "year" or "data" or "ano"        => :date
-  "status" or "situacao"                     => :status
-  "dbh" or "dap" or "diameter" or "diametro" => :diameter
-  "girth" or "gbh" or "cbh" or "cap" or "circunferencia" => :girth
-  else                                       => none
-}
-
-// Other words are ignored, so "DBH (cm)" and "Nº da árvore" are both understood. Of two known
-// words, as in "Tree status", the more specific one counts.
-pub fn read_heading(cell: Str) -> Heading? {
-  spaced_words_in(cell).filter_map(word => heading_named(word)).max_by(heading => Int(heading))
-}
-
-// Reads the heading of a column that holds one visit, such as "2024" or "CAP 12/03/2024". A column
-// of something else, such as "Height 2024", isn't one.
-pub fn read_visit_heading(cell: Str) -> Date? {
-  if spaced_words_in(cell).size > 1 and read_heading(cell) is not some(:diameter | :girth) {
-    return none
-  }
-
-  read_date(try date_in(cell))
-}
 
 // Reads 2024-03-12, or 12/03/2024 with the day first. A year by itself stands for its middle.
 pub fn read_date(cell: Str) -> Date? {

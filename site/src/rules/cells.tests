@@ -1,17 +1,3 @@
-test "headings are understood in both languages" {
-  expect read_heading(each("Tree", "Nº da Árvore", "tree_id")) == Heading.tree
-  expect read_heading(each("DBH (cm)", "dap_cm", "Diâmetro")) == Heading.diameter
-  expect read_heading("Tree status") == Heading.status
-  expect read_heading("CAP") == Heading.girth
-  expect read_heading(each("Height", "")) is none
-}
-
-test "a visit's column is headed by its date" {
-  expect read_visit_heading(each("12/03/2024", "DAP 2024-03-12 (cm)")) == Date.of(2024, 3, 12)
-  expect read_visit_heading("dbh_2024") == Date.of(2024, 7, 1)
-  expect read_visit_heading(each("Height 2024", "DBH")) is none
-}
-
 test "a date has to be real, and to have its whole year" {
   expect read_date(each("31/02/2024", "12/03/24", "03/25/2024", "3", "", "May")) is none
 }

@@ -2,8 +2,10 @@
 // each tree with a column for each visit.
 import csv
 import time { Date }
-import ./cells { Cell, Heading }
-import ./columns { column_of, is_tied }
+import ./cells { Cell }
+import ./columns { best_for, column_of, is_tied }
+import ./editions { Edition }
+import ./headings { Heading, Role, is_roughly_dated, mentions, read_heading, read_visit_heading }
 import ./reading { Reading }
 import ./units
 
@@ -25,8 +27,6 @@ pub data Record {
 }
 
 pub data Problem { line: Int, message: Text }
-
-pub type Role = known(Heading) | height | area
 
 // A column that's read, and as what. It has a `visit` if that's read from its heading too.
 pub data ReadColumn { index: Size, role: Role, visit: Date? = none }
@@ -64,10 +64,6 @@ data Layout {
 }
 
 data Line { number: Int, cells: List<Text>, is_run_on: Bool }
-
-// The edition of the page whose rules are followed. The earlier ones only serve to tell what their
-// saved verdicts were about. The first read the leftmost column for each thing.
-pub type Edition = first | second | third | fourth | current
 
 // Every line that can't be read is reported, so that none is dropped unseen.
 pub fn read(text: Str, edition: Edition = :current) -> Paste {
@@ -172,7 +168,7 @@ fn read_lines(lines: [Line], edition: Edition) -> Paste {
   paste.titles = header.cells
   paste.read_columns = layout.read_columns()
   paste.unused_columns = unused_columns(header, paste.read_columns, lines[1..])
-  paste.rough_visits = layout.value_titles().filter(columns.is_roughly_dated)
+  paste.rough_visits = layout.value_titles().filter(is_roughly_dated)
   paste.other_statuses = layout.other_statuses(lines[1..])
   paste.unusable_heights = unusable_heights(paste.records)
   paste.stray_heights = lines[1..].flat_map(line => layout.stray_heights(line))
@@ -198,7 +194,7 @@ fn read_layout(header: Line, edition: Edition) -> Layout {
 
   if values.is_empty() { values = undated_columns(header, headings) }
   heights = height_columns(header.cells, values, edition)
-  area = only_column(header.cells, columns.best_for_area(header.cells, edition))
+  area = only_column(header.cells, best_for(header.cells, :area, edition: edition))
   Layout { edition, titles: header.cells, headings, values, heights, area }
 }
 
@@ -211,7 +207,7 @@ fn height_columns(titles: [Text], values: [ValueColumn], edition: Edition) -> Ma
       every date, index in heights { height_column(titles, date) == index }
     }
 
-    best = columns.best_for_heights(titles, column.date, edition)
+    best = best_for(titles, :height, visit: column.date, edition: edition)
     if only_column(titles, best) is some(index) { heights[column.date] = index }
   }
 
@@ -235,9 +231,11 @@ fn visit_columns(header: Line, edition: Edition) -> List<ValueColumn> {
 
   var values = List<ValueColumn>()
   for index, cell in header.cells {
-    if columns.is_barred(cell, edition: edition) { continue }
-    date = cells.read_visit_heading(cell) else continue
-    values.push(ValueColumn { index, date, is_girth: cells.read_heading(cell) is some(:girth) })
+    date = read_visit_heading(cell) else continue
+
+    // Girths have the same bars as diameters.
+    if columns.is_barred(cell, :known(:diameter), edition: edition) { continue }
+    values.push(ValueColumn { index, date, is_girth: read_heading(cell) is some(:girth) })
   }
 
   values
@@ -253,7 +251,7 @@ fn choose_headings(header: Line, edition: Edition, has_visits: Bool) -> List<Hea
   for done, heading in Heading.all {
     invariant every index, found in headings {
       found is none
-        or (found == cells.read_heading(header.cells[index])
+        or (found == read_heading(header.cells[index])
           and found is some(chosen)
           and Int(chosen) < done)
     }
@@ -274,17 +272,14 @@ fn column_for(header: Line, heading: Heading, edition: Edition) -> Size? {
   claim if edition is :current { fails == is_tied(header.cells, heading) }
   claim if succeeds and edition is :current { result == column_of(header.cells, heading) }
   claim if succeeds and result is some(index) {
-    index < header.cells.size and cells.read_heading(header.cells[index]) == heading
+    index < header.cells.size and read_heading(header.cells[index]) == heading
   }
 
   if edition is :first {
-    return header.cells.find_where(cell => cells.read_heading(cell) == heading)
+    return header.cells.find_where(cell => read_heading(cell) == heading)
   }
 
-  // The second edition passed over a planting row.
-  var titles = header.cells
-  if edition is :second { titles.retain(title => not columns.mentions_planting(title)) }
-  best = columns.best_for(titles, heading, edition: edition)
+  best = best_for(header.cells, :known(heading), edition: edition)
   if best.size > 1 { fail header.problem(tie_message(best, heading.name)) }
   header.cells.find(try best.first())
 }
@@ -410,7 +405,7 @@ fn Layout.unit_problem(self, header: Line) -> Problem? {
 
 fn Layout.girth_problem(self, header: Line) -> Problem? {
   girths = @values.filter(column => column.is_girth).map(column => @titles[column.index])
-  titles = girths.filter(title => columns.mentions(title, :diameter))
+  titles = girths.filter(title => mentions(title, :diameter))
   if titles.is_empty() { return none }
   header.problem(
     "{quoted(titles)} could hold diameters or girths. Keep the word for just one of them."
@@ -421,11 +416,11 @@ fn Layout.girth_problem(self, header: Line) -> Problem? {
 fn Layout.rival_problem(self, header: Line) -> Problem? {
   if @edition is :first | :second | :third { return none }
   for column in @values {
-    best = columns.best_for_heights(@titles, column.date, @edition)
+    best = best_for(@titles, :height, visit: column.date, edition: @edition)
     if best.size > 1 { return header.problem(tie_message(best, "height")) }
   }
 
-  areas = columns.best_for_area(@titles, @edition)
+  areas = best_for(@titles, :area, edition: @edition)
   if areas.size > 1 { header.problem(tie_message(areas, "plot’s area")) } else { none }
 }
 

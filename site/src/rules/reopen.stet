@@ -1,8 +1,9 @@
 // Work that an earlier edition of the page saved. Its verdicts may name trees, visits and values
 // that the same text no longer gives.
 import ./carry_over { are_carried_over, carried_over }
+import ./editions { Edition }
 import ./inventory { plots_in, plots_of }
-import ./paste { Edition }
+import ./paste
 import ./plot { Plot }
 import ./reading { Measurement }
 import ./review { Review, Verdict, order_in }

@@ -6,8 +6,9 @@ import widgets/toasts
 import ../desk
 import ../rules/carry_over { gains }
 import ../rules/formats { long_date }
+import ../rules/headings { Role }
 import ../rules/inventory { plots_of }
-import ../rules/paste { Paste, ReadColumn, Role }
+import ../rules/paste { Paste, ReadColumn }
 import ../rules/plot { Plot }
 import ../rules/sample
 import ../rules/warnings

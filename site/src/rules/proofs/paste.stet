@@ -2,7 +2,7 @@
 part of paste
 
 spec fn visit_of(title: Text) -> Date? {
-  if columns.is_barred(title) { none } else { cells.read_visit_heading(title) }
+  if columns.is_barred(title, :known(:diameter)) { none } else { read_visit_heading(title) }
 }
 
 spec fn has_visit_columns(titles: [Text]) -> Bool {
@@ -20,8 +20,7 @@ spec fn holds_values(titles: [Text], column: ValueColumn) -> Bool {
     not has_visit_columns(titles)
       and column_of(titles, if column.is_girth { :girth } else { :diameter }) == column.index
   } else {
-    column.date == visit_of(title)
-      and column.is_girth == (cells.read_heading(title) is some(:girth))
+    column.date == visit_of(title) and column.is_girth == (read_heading(title) is some(:girth))
   }
 }
 
@@ -35,7 +34,7 @@ spec fn is_chosen(headings: [Heading?], titles: [Text], heading: Heading) -> Boo
 
 // The column under the best heading for this visit's heights, where there's just one.
 spec fn height_column(titles: [Text], visit: Date?) -> Size? {
-  only_column(titles, columns.best_for_heights(titles, visit, :current))
+  only_column(titles, best_for(titles, :height, visit: visit))
 }
 
 spec fn are_height_columns(
@@ -76,9 +75,7 @@ spec fn is_read(titles: [Text], column: ReadColumn) -> Bool {
   }
 }
 
-spec fn area_column(titles: [Text]) -> Size? {
-  only_column(titles, columns.best_for_area(titles, :current))
-}
+spec fn area_column(titles: [Text]) -> Size? { only_column(titles, best_for(titles, :area)) }
 
 // The columns that are listed as read are just those that are. Every other heading is listed as
 // unused.
