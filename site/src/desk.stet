@@ -13,9 +13,6 @@ import ./rules/review { Review, Verdict, can_withdraw }
 import ./rules/sample
 import ./rules/stems { FormFactor, usual_form_factor }
 
-// This goes up whenever the same text and verdicts could come to mean something else.
-const this_edition = 5
-
 data Saved {
   text: Text,
   verdicts: List<Verdict> = [],
@@ -25,15 +22,7 @@ data Saved {
 
 Saved is Json
 
-fn Saved.made_by(self) -> Edition {
-  match @edition {
-    2 => :second
-    3 => :third
-    4 => :fourth
-    _ if @edition >= this_edition => :current
-    else => :first
-  }
-}
+fn Saved.made_by(self) -> Edition { Edition.numbered(@edition) }
 
 // This is none unless an earlier edition of the page saved it.
 fn Saved.reopened(self) -> Reopened? {
@@ -47,7 +36,7 @@ pub fn Case.place(self) -> (Size, Size) { (@plot, @oddity.tree) }
 
 live saved = storage.slot(
   "trees-that-shrank",
-  Saved { text: sample.text, edition: this_edition },
+  Saved { text: sample.text, edition: Edition.current.number },
   area: :unsent,
   shows_notice: false,
 )
@@ -99,7 +88,7 @@ fn save(pasted: Str, given: [Verdict]) -> Bool {
   shown = copy @saved.value
   @saved.change(newest => {
     if newest != shown { return false }
-    newest = Saved { ..newest, text: pasted, verdicts: given, edition: this_edition }
+    newest = Saved { ..newest, text: pasted, verdicts: given, edition: Edition.current.number }
     true
   })
 }

@@ -3,6 +3,7 @@ import json
 import test_tabs { BrowserTab, css, open_tab }
 import ./desk { storage_key }
 import ./helpers { open_with, paste_again, rows_of, swapped_tags, type_form_factor, with_heights }
+import ./rules/editions { Edition }
 import ./rules/sample
 
 with test_tabs
@@ -234,7 +235,7 @@ test "older work that's now refused shows no results, and can be mended" {
 
 test "when a later edition's work is refused, she's told, and mending it keeps the other plots' verdicts" {
   pasted = "plot,tree,2024,2025\nA,1,9,5\nB,1,9,5\nB,2,9,tall"
-  (edition, order) = each((2, undated_order), (5, dated_order))
+  (edition, order) = each((2, undated_order), (Edition.current.number, dated_order))
   tab = open_saved(pasted, ["B", "A"].map(it => verdict_in(it, decision: order)), edition: edition)
   expect tab.has_text(css(".alert"), "can no longer be read. Line 4: “tall”")
   expect not tab.is_visible("Records") and tab.is_disabled("Undo the last verdict")

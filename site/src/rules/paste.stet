@@ -275,7 +275,7 @@ fn column_for(header: Line, heading: Heading, edition: Edition) -> Size? {
     index < header.cells.size and read_heading(header.cells[index]) == heading
   }
 
-  if edition is :first {
+  if edition.had(:reads_leftmost_column) {
     return header.cells.find_where(cell => read_heading(cell) == heading)
   }
 
@@ -369,10 +369,9 @@ fn unused_columns(header: Line, used: [ReadColumn], lines: [Line]) -> List<Text>
   names
 }
 
-// The first two editions took a standing dead tree for a living one.
 fn Layout.is_dead_status(self, status: Str) -> Bool {
+  if @edition.had(:misses_standing_dead) and cells.says_standing_dead(status) { return false }
   cells.says_dead(status)
-    and (@edition is not :first | :second or not cells.says_standing_dead(status))
 }
 
 fn Layout.other_statuses(self, lines: [Line]) -> Map<Text, Int> {
@@ -412,9 +411,8 @@ fn Layout.girth_problem(self, header: Line) -> Problem? {
   )
 }
 
-// The first three editions took such a paste, since they had no use for those columns.
 fn Layout.rival_problem(self, header: Line) -> Problem? {
-  if @edition is :first | :second | :third { return none }
+  if @edition.had(:accepts_rival_heights) { return none }
   for column in @values {
     best = best_for(@titles, :height, visit: column.date, edition: @edition)
     if best.size > 1 { return header.problem(tie_message(best, "height")) }
@@ -520,10 +518,11 @@ fn Layout.stray_heights(self, line: Line) -> List<Cell> {
   strays
 }
 
-fn Line.check_zero(self, diameter: Str, girths: [Text]) {
+fn Layout.check_zero(self, line: Line, diameter: Str, girths: [Text]) {
+  if @edition.had(:accepts_zero_beside_girth) { return }
   if cells.is_zero(diameter)
       and girths.first_where(girth => cells.is_above_zero(girth)) is some(girth) {
-    fail @problem(
+    fail line.problem(
       "A diameter of 0 would mean a dead tree, but the girth beside it is “{girth}”. Correct one of them."
     )
   }
@@ -639,7 +638,7 @@ fn Layout.record(self, line: Line, column: ValueColumn, place: Place, is_dead: B
     else fail line.problem("“{value}” isn’t a size in centimeters, or “dead”.")
   date = column.date else @date(line)
   girths_beside = @girths_beside(line, column)
-  if @edition is not :first | :second and not is_dead { line.check_zero(value, girths_beside) }
+  if not is_dead { @check_zero(line, value, girths_beside) }
   Record {
     plot: place.plot,
     row: place.row,

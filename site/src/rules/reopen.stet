@@ -22,15 +22,11 @@ pub fn judged_plots(text: Str, edition: Edition) -> List<Plot> {
   plots_of(paste.read(text, edition: edition))
 }
 
-// The first edition's work loses its verdicts if it's refused, but heights and areas cost none. So
-// what only those refuse, as they have since the fourth edition, is checked against the plots that
-// the third gave.
+// The plots that this edition's verdicts are checked against.
 fn plots_now(text: Str, edition: Edition) -> List<Plot> {
   plots = plots_in(paste.read(text))
-  if plots.is_empty()
-      and edition is :first
-      and plots_in(paste.read(text, edition: :fourth)).is_empty() {
-    plots_in(paste.read(text, edition: :third))
+  if plots.is_empty() and edition.had(:loses_refused_verdicts) {
+    editions.plots_refused_over_heights(text)
   } else {
     plots
   }
@@ -52,7 +48,7 @@ pub fn reopen(text: Str, saved: [Verdict], edition: Edition) -> Reopened {
   verdicts = with_orders_dated(saved, before)
 
   // Refused text has no plots for the verdicts to fall on. They're sorted out once it's mended.
-  if now.is_empty() and edition is not :first {
+  if now.is_empty() and not edition.had(:loses_refused_verdicts) {
     return Reopened { is_read_differently: true, kept: verdicts, lost: 0, reworked: [] }
   }
 
@@ -114,7 +110,7 @@ fn compare(verdicts: [Verdict], before: [Plot], now: [Plot], edition: Edition) -
   }
 
   kept = carried_over(verdicts, before, now)
-  reworked: List<Size> = if edition is :first {
+  reworked: List<Size> = if edition.had(:repairs_shown_diameter) {
     now.flat_map(plot => reworked_in(plot, kept)).sorted()
   } else {
     []
@@ -136,7 +132,7 @@ fn reworked_in(plot: Plot, verdicts: [Verdict]) -> List<Size> {
   reworked
 }
 
-// The first edition undid a slip as though the crew had written the diameter that's shown.
+// Whether it would give another diameter if it started from the one that's shown.
 fn is_reworked(verdict: Verdict, plot: Plot) -> Bool {
   :repair(repair) = verdict.decision else return false
   :undo(_, _, slip) = repair.change else return false
