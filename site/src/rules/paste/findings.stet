@@ -1,0 +1,96 @@
+// Gathers what the dialog tells her before she accepts a paste.
+part of paste
+
+// A column that's read, and as what. It has a `visit` if that's read from its heading too.
+pub data ReadColumn { index: Size, role: Role, visit: Date? = none }
+
+// They're in the order of the sheet.
+fn Layout.read_columns(self) -> List<ReadColumn> {
+  claim if @is_by_heading() and @area == area_column(@titles) {
+    every column: ReadColumn { result.has(column) == is_read(@titles, column) }
+  }
+
+  named = Heading.all
+    .filter(heading => heading is not :diameter | :girth)
+    .filter_map(heading => some(ReadColumn {
+      index: try @headings.find(heading),
+      role: :known(heading),
+    }))
+
+  sizes = @values.map(it => ReadColumn {
+    index: it.index,
+    role: :known(if it.is_girth { :girth } else { :diameter }),
+    visit: it.date,
+  })
+
+  heights = @values.filter_map(it => some(ReadColumn {
+    index: try @heights.get(it.date),
+    role: :height,
+    visit: it.date,
+  }))
+
+  area: List<ReadColumn> = if @area is some(index) {
+    [ReadColumn { index, role: :area }]
+  } else {
+    []
+  }
+
+  // Each list has just the columns that are read in its roles.
+  prove every it: ReadColumn {
+    not @is_by_heading()
+      or named.has(it)
+        == (it.role is :known(h) and h is not :diameter | :girth and is_read(@titles, it))
+  }
+
+  prove every it: ReadColumn {
+    not @is_by_heading()
+      or sizes.has(it) == (it.role is :known(:diameter | :girth) and is_read(@titles, it))
+  }
+
+  prove every it: ReadColumn {
+    not @is_by_heading() or heights.has(it) == (it.role is :height and is_read(@titles, it))
+  }
+
+  Set.of(named + sizes + heights + area).keys().sorted_by(column => column.index)
+}
+
+fn unused_columns(header: Line, used: [ReadColumn], lines: [Line]) -> List<Text> {
+  claim lists_the_rest(result, header.cells, used)
+
+  var names = List<Text>()
+  for index, title in header.cells {
+    if used.any(column => column.index == index) { continue }
+    if title == "" and lines.all(line => line.cell(index) == "") { continue }
+    names.push(if title == "" { "column {index + 1} (no heading)" } else { title })
+  }
+
+  names
+}
+
+fn Layout.other_statuses(self, lines: [Line]) -> Map<Text, Int> {
+  var counts = Map<Text, Int>()
+  for line in lines { counts.get_or_insert(@cell(line, :status), 0) += 1 }
+  counts.retain((status, _) => status != "" and not @is_dead_status(status))
+  counts
+}
+
+fn unusable_heights(records: [Record]) -> List<Cell> {
+  records
+    .filter(it => not cells.says_no_height(it.height) and cells.read_height(it.height) is none)
+    .map(record => Cell { line: record.line, text: record.height })
+}
+
+// Those with neither a size nor a dead mark beside them.
+fn Layout.stray_heights(self, line: Line) -> List<Cell> {
+  var strays = List<Cell>()
+  for date, index in @heights {
+    height = line.cell(index)
+    if cells.says_no_height(height) { continue }
+    has_value = @values.any(it => it.date == date and not cells.says_nothing(line.cell(it.index)))
+    if not has_value and not @is_dead_status(@cell(line, :status)) {
+      strays.push(Cell { line: line.number, text: height })
+    }
+  }
+
+  strays
+}
