@@ -56,7 +56,7 @@ test "a heading gives the area if it has both words, and no unit but square mete
   )
   text = "tree,2024,Área do talhão,area,{words}{unit}\n1,9,35,36,50"
   expect area_in(pasted(text).areas) == if is_read { some(50.0) } else { none }
-  expect paste.read(text).unused_columns.size == if is_read { 2 } else { 3 }
+  expect paste.read(text).findings.unused_columns.size == if is_read { 2 } else { 3 }
 }
 
 test "the plainest heading gives the area, in either order, and a tie stops the paste" {
@@ -78,6 +78,8 @@ test "the plainest heading gives the area, in either order, and a tie stops the 
 test "a basal area isn't used for anything, and is no rival for the plot's area" {
   title = each("Área basal da parcela", "Plot basal area (m²)", "AREA_BASAL_PARCELA altura")
   read = paste.read("tree,year,dap,{title}\n1,2024,9,24.5")
-  expect read.unused_columns == [title] and read.areas.size == 0 and read.records[0].height == ""
+  expect read.findings.unused_columns == [title]
+    and read.areas.size == 0
+    and read.records[0].height == ""
   expect area_in(pasted("tree,2024,{title},Net plot area\n1,9,24.5,50").areas) == 50.0
 }

@@ -69,7 +69,7 @@ test "a dead tree keeps the girth or the diameter that was written for it" {
 }
 
 test "the columns that aren't used are named" {
-  expect read("tree,2024,Mar 25,height,status\n1,9,11,20,ok").unused_columns
+  expect read("tree,2024,Mar 25,height,status\n1,9,11,20,ok").findings.unused_columns
     == ["Mar 25", "height", "status"]
 }
 
@@ -83,7 +83,7 @@ test "every heading in a tie is named" {
 test "visits' columns aren't rivals, and nor are those that they leave unused" {
   text = "tree,status 2024,status 2025,DAP anterior 2023,2024,DAP 2025,DBH 2025\n1,ok,ok,7,9,11,12"
   expect read(text).records.map(record => record.text) == ["9", "11", "12"]
-  expect read(text).unused_columns == ["status 2024", "status 2025", "DAP anterior 2023"]
+  expect read(text).findings.unused_columns == ["status 2024", "status 2025", "DAP anterior 2023"]
 }
 
 test "a barred heading isn't used even when there's no other" {
@@ -169,7 +169,7 @@ test "the headings decide which columns are read, and never their order" (
     if record.height == "" { "1" } else { record.height },
     paste.areas.get(record.plot)?.first()?.text else "1",
   ].list() == winners.map(it => Text(it.first()?.cell else "1"))
-  expect paste.unused_columns
+  expect paste.findings.unused_columns
     == columns.filter(column => not winners.any(it => it.has(column))).map(it => Text(it.title))
 }
 
@@ -247,7 +247,8 @@ test "each column with anything in it is either read or named" (extras: List<Ext
   (titles, values) = (extras.map(it => ";{it.title}"), extras.map(it => ";{it.cell}"))
   paste = read("tree;2024{titles.join("")}\n1;9\n2;9{values.join("")}")
   expect paste.problems == []
-  expect paste.records.size - 2 + paste.unused_columns.size == extras.count(it => it is not :margin)
+  expect paste.records.size - 2 + paste.findings.unused_columns.size
+    == extras.count(it => it is not :margin)
 }
 
 test "a visit has the date that its heading gives, or else she's warned" {
@@ -265,7 +266,7 @@ test "a visit has the date that its heading gives, or else she's warned" {
   )
   title = each("DAP ?", "cap_?", "DBH ? (cm)").replace("?", written)
   paste = read("tree,{title}\n1,9")
-  expect paste.rough_visits
+  expect paste.findings.rough_visits
     == if "{paste.records[0].date}".starts_with(meant) { [] } else { [title] }
 }
 
@@ -297,7 +298,8 @@ test "each line's status either makes its tree dead, or is listed with its numbe
   expect paste.records.map(record => record.reading.label()) == expected
   for status in Status.all {
     count = if status.is_dead or status is :blank { 0 } else { lines.count(it => it.0 == status) }
-    expect paste.other_statuses.get(status.cell) == if count > 0 { some(count) } else { none }
+    expect paste.findings.other_statuses.get(status.cell)
+      == if count > 0 { some(count) } else { none }
   }
 }
 
@@ -308,7 +310,7 @@ test "a word for dead can stand in place of a size, and no other status can" {
   expect paste.problems.is_empty() == status.is_dead
 }
 
-expect read("tree,2024,status\n1,9,normal").other_statuses.size == 0
+expect read("tree,2024,status\n1,9,normal").findings.other_statuses.size == 0
 
 test "a zero never kills a tree that has a girth at that visit, and nothing else is refused for it" {
   (dap, is_zero) = each(("0", true), ("0,00", true), (".0", true), ("0,5", false), ("x", false))
@@ -378,7 +380,7 @@ test "a height goes with the size or the dead mark that's beside it" {
 test "where each visit has a column, heights need the date of one" {
   title = each("Ht", "Ht 2023", "Ht 2025", "Ht 18/03/2025", "Ht 17/03/2025 (cm)")
   text = "tree,DAP 17/03/2025,{title}\n1,12,18"
-  expect heights_in(text) == ["12: "] and read(text).unused_columns == [title]
+  expect heights_in(text) == ["12: "] and read(text).findings.unused_columns == [title]
   expect heights_in(text.replace(title, "Altura 2025-03-17 (m)")) == ["12: 18"]
 }
 
@@ -403,7 +405,7 @@ test "the plainest heading gives the heights, in either order, and a tie stops t
   // Verdicts that were saved before it was refused are about this record.
   expect paste.records.map(it => "{it.text}: {it.height}")
     == [if is_tie { "12: " } else { "12: 18" }]
-  expect paste.unused_columns.has("{second}{date}")
+  expect paste.findings.unused_columns.has("{second}{date}")
   expect paste.problems.size == Int(is_tie) and paste.problems.all(problem => {
     ["“{first}{date}”", "“{second}{date}”", "both be the height"].all(
       it => problem.message.contains(it)
@@ -448,12 +450,13 @@ test "each height is kept as it was written or listed as unread, and listed if i
 
   paste = read(text)
   expect paste.problems == [] and paste.records.map(record => record.height) == kept
-  expect paste.unusable_heights == unusable and paste.stray_heights == strays
+  expect paste.findings.unusable_heights == unusable and paste.findings.stray_heights == strays
 }
 
 test "another visit's size doesn't keep a height, but a status that says dead does" {
-  expect read("tree,2024,2025,Ht 2025\n1,9,,15").stray_heights == [Cell { line: 2, text: "15" }]
-  expect read("tree,year,dap,Ht,status\n1,2024,,15,morta\n2,2024,,16,ok").stray_heights
+  expect read("tree,2024,2025,Ht 2025\n1,9,,15").findings.stray_heights
+    == [Cell { line: 2, text: "15" }]
+  expect read("tree,year,dap,Ht,status\n1,2024,,15,morta\n2,2024,,16,ok").findings.stray_heights
     == [Cell { line: 3, text: "16" }]
 }
 
@@ -472,7 +475,7 @@ test "a height of the tape or at planting isn't used for anything" {
   )
   (sizes, date) = each(("year,DAP (novo)", ""), ("obs,DAP 2025", " 2025"))
   paste = read("tree,{title}{date},{sizes}\n1,40,2025,12")
-  expect paste.problems == [] and paste.unused_columns.has("{title}{date}")
+  expect paste.problems == [] and paste.findings.unused_columns.has("{title}{date}")
   expect paste.records.map(it => "{it.row}, {it.text}: {it.height}") == ["1, 12: "]
   expect paste.areas.size == 0
 
@@ -496,12 +499,10 @@ fn retitled(sheet: Str, index: Size, title: Str) -> Paste {
 fn titles_of(sheet: Str) -> List<Text> { sheet.lines()[0].split(';').list().map(it => Text(it)) }
 
 fn is_read_as_a_note(sheet: Str, index: Size, title: Str) -> Bool {
-  noted = retitled(sheet, index, "obs")
-  retitled(sheet, index, title) == Paste {
-    ..noted,
-    titles: noted.titles.map(it => it.replace("obs", title)),
-    unused_columns: noted.unused_columns.map(it => it.replace("obs", title)),
-  }
+  var noted = retitled(sheet, index, "obs")
+  noted.findings.titles = noted.findings.titles.map(it => it.replace("obs", title))
+  noted.findings.unused_columns = noted.findings.unused_columns.map(it => it.replace("obs", title))
+  retitled(sheet, index, title) == noted
 }
 
 const ways_to_add_a_word: List<Text> = ["<w> <t>", "<t> da <w>", "<t> (<w>)", "<t>_<w>", "<t> –<w>"]
@@ -564,7 +565,7 @@ fn roles_of(text: Str, paste: Paste, titles: [Text]) -> Set<(Role, Date?)> {
     if paste.areas.get(it.plot)?.first()?.text == text { roles.add((:area, none)) }
   }
 
-  if paste.other_statuses.has(text) { roles.add((:known(:status), none)) }
+  if paste.findings.other_statuses.has(text) { roles.add((:known(:status), none)) }
   roles
 }
 
@@ -577,11 +578,12 @@ test "each heading is shown as just what its cells become, or else as unused" (s
   row = List.filled_by(titles.size, index => "{1950 + index}")
   paste = read("{titles.join(";")}\n{row.join(";")}")
   if not paste.problems.is_empty() { return }
-  expect paste.titles == titles
+  expect paste.findings.titles == titles
   for index, title in titles {
-    shown = paste.read_columns.filter(it => it.index == index).map(it => (it.role, it.visit))
+    shown =
+      paste.findings.read_columns.filter(it => it.index == index).map(it => (it.role, it.visit))
     roles = roles_of(row[index], paste, titles)
     expect Set.of(shown) == roles and shown.size == roles.size
-    expect paste.unused_columns.has(title) == (roles.size == 0)
+    expect paste.findings.unused_columns.has(title) == (roles.size == 0)
   }
 }

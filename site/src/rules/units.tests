@@ -53,7 +53,7 @@ test "no size is taken for centimeters under another unit of length, however tha
 test "nor is a height taken for meters" {
   unit = each("in", "in.", "inch", "pol", "ft", "dm", "cm")
   title = each(ways_to_give_a_unit).replace("<t>", "Ht").replace("<u>", unit)
-  expect read("tree\t2024\t2024-01-03\t2024-05-04\t{title}\n1\t9\t9\t9\t40").unused_columns
+  expect read("tree\t2024\t2024-01-03\t2024-05-04\t{title}\n1\t9\t9\t9\t40").findings.unused_columns
     == [title]
 }
 

@@ -3,49 +3,49 @@ import ./area { faulty_areas }
 import ./carry_over { Gain }
 import ./formats { by_line, long_date, tree_list }
 import ./hectare { PerHectare }
-import ./paste { Paste }
+import ./paste { Findings }
 import ./plot { Plot }
 import ./thin_visits { ThinVisit, thin_visits }
 
 // Every warning that she gets before she accepts the paste, in the order that they're shown.
-pub fn about_paste(pasted: Paste, plots: [Plot], gains: [Gain]) -> List<Text> {
-  about_sheet(pasted)
+pub fn about_paste(findings: Findings, plots: [Plot], gains: [Gain]) -> List<Text> {
+  about_sheet(findings)
     + plots.filter_map(area_warning)
     + plots.flat_map(thin_visits).map(thin_visit)
     + gains.map(gain => "New in plot {gain.plot}: {tree_list(gain.trees)}.")
 }
 
-fn about_sheet(pasted: Paste) -> List<Text> {
+fn about_sheet(findings: Findings) -> List<Text> {
   var warnings = List<Text>()
-  if not pasted.unused_columns.is_empty() {
-    warnings.push("These columns aren’t used: {pasted.unused_columns.join(", ")}.")
+  if not findings.unused_columns.is_empty() {
+    warnings.push("These columns aren’t used: {findings.unused_columns.join(", ")}.")
   }
 
-  if not pasted.rough_visits.is_empty() {
+  if not findings.rough_visits.is_empty() {
     warnings.push(
-      "Only the year is read from these, so they count as 1 July: {pasted.rough_visits.join(", ")}. "
+      "Only the year is read from these, so they count as 1 July: {findings.rough_visits.join(", ")}. "
         + "To give a date, write it by itself, as in “DAP 17/03/2025”."
     )
   }
 
-  if pasted.other_statuses.size > 0 {
-    statuses = pasted.other_statuses.map(
+  if findings.other_statuses.size > 0 {
+    statuses = findings.other_statuses.map(
       (status, count) => "“{status}” ({count.with_noun("line", "lines")})"
     )
     warnings.push("These statuses aren’t taken as dead: {statuses.join(", ")}.")
   }
 
-  if not pasted.unusable_heights.is_empty() {
+  if not findings.unusable_heights.is_empty() {
     warnings.push(
       "These heights aren’t numbers from 1.3 to 70 m, so they’re kept but not used: "
-        + "{by_line(pasted.unusable_heights)}."
+        + "{by_line(findings.unusable_heights)}."
     )
   }
 
-  if not pasted.stray_heights.is_empty() {
+  if not findings.stray_heights.is_empty() {
     warnings.push(
       "These heights have neither a size nor a dead mark beside them, so they aren’t read: "
-        + "{by_line(pasted.stray_heights)}."
+        + "{by_line(findings.stray_heights)}."
     )
   }
 

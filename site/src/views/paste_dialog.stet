@@ -106,12 +106,12 @@ view Summary(pasted: Paste, plots: List<Plot>) {
   <figure class="read-columns">
     <figcaption>"These columns are read:"</figcaption>
     <ul>
-      for place, column in pasted.read_columns key place {
-        <li><b>"“{pasted.titles[column.index]}”"</b> " as {read_as(column)}"</li>
+      for place, column in pasted.findings.read_columns key place {
+        <li><b>"“{pasted.findings.titles[column.index]}”"</b> " as {read_as(column)}"</li>
       }
     </ul>
   </figure>
-  for warning in warnings.about_paste(pasted, plots, gains(kept, desk.judged, plots)) {
+  for warning in warnings.about_paste(pasted.findings, plots, gains(kept, desk.judged, plots)) {
     <p class="warning">{warning}</p>
   }
   if not kept.is_empty() {

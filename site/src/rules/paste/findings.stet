@@ -4,6 +4,35 @@ part of paste
 // A column that's read, and as what. It has a `visit` if that's read from its heading too.
 pub data ReadColumn { index: Size, role: Role, visit: Date? = none }
 
+// Each of the `titles` is among either the `read_columns` or the `unused_columns`.
+// `rough_visits` has the headings that may give more of a date than the year which was read.
+// `other_statuses` has each status that isn't taken as dead, and its number of lines.
+// `unusable_heights` are kept in their records, but `stray_heights` have none to be kept in.
+pub data Findings {
+  titles: List<Text> = [],
+  read_columns: List<ReadColumn> = [],
+  unused_columns: List<Text> = [],
+  rough_visits: List<Text> = [],
+  other_statuses: Map<Text, Int> = Map(),
+  unusable_heights: List<Cell> = [],
+  stray_heights: List<Cell> = [],
+}
+
+fn Layout.findings(self, lines: [Line], records: [Record]) -> Findings {
+  claim if @is_by_heading() and @area == area_column(@titles) { lists_columns(result, @titles) }
+
+  read_columns = @read_columns()
+  Findings {
+    titles: @titles,
+    read_columns,
+    unused_columns: unused_columns(@titles, read_columns, lines),
+    rough_visits: @value_titles().filter(is_roughly_dated),
+    other_statuses: @other_statuses(lines),
+    unusable_heights: unusable_heights(records),
+    stray_heights: lines.flat_map(line => @stray_heights(line)),
+  }
+}
+
 // They're in the order of the sheet.
 fn Layout.read_columns(self) -> List<ReadColumn> {
   claim if @is_by_heading() and @area == area_column(@titles) {
@@ -54,11 +83,11 @@ fn Layout.read_columns(self) -> List<ReadColumn> {
   Set.of(named + sizes + heights + area).keys().sorted_by(column => column.index)
 }
 
-fn unused_columns(header: Line, used: [ReadColumn], lines: [Line]) -> List<Text> {
-  claim lists_the_rest(result, header.cells, used)
+fn unused_columns(titles: [Text], used: [ReadColumn], lines: [Line]) -> List<Text> {
+  claim lists_the_rest(result, titles, used)
 
   var names = List<Text>()
-  for index, title in header.cells {
+  for index, title in titles {
     if used.any(column => column.index == index) { continue }
     if title == "" and lines.all(line => line.cell(index) == "") { continue }
     names.push(if title == "" { "column {index + 1} (no heading)" } else { title })

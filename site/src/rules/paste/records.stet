@@ -1,14 +1,142 @@
 // Makes the records, a line at a time.
 part of paste
 
-// The tree that a line is about.
-data Place { plot: Text, row: Int, position: Int?, number: Int }
+// Every line that can't be read is reported, so that none is dropped unseen.
+fn Layout.read_body(self, lines: [Line]) -> Paste {
+  claim if @is_by_heading() {
+    every record in result.records {
+      any line in lines { record.is_from_line(@titles, line) }
+    }
+  }
 
-fn Layout.place(self, line: Line) -> Place {
+  claim if @is_by_heading() and result.problems.is_empty() {
+    every line in lines { covers(result.records, @titles, line) }
+  }
+
+  var paste = Paste {}
+  for done, line in lines {
+    invariant if @is_by_heading() {
+      every record in paste.records {
+        any earlier in lines { record.is_from_line(@titles, earlier) }
+      }
+    }
+
+    invariant if @is_by_heading() and paste.problems.is_empty() {
+      every earlier in lines[..done] { covers(paste.records, @titles, earlier) }
+    }
+
+    records = @records(line) catch problem {
+      paste.problems.push(problem)
+      continue
+    }
+
+    prove every record in records {
+      not @is_by_heading() or record.is_from_line(@titles, lines[done])
+    }
+
+    prove every earlier in lines[..done + 1] {
+      if @is_by_heading() and paste.problems.is_empty() {
+        covers(paste.records + records, @titles, earlier)
+      }
+    } by {
+      more_records_still_cover(paste.records, records, @titles, earlier)
+    }
+
+    paste.records.append(records)
+  }
+
+  paste
+}
+
+// A status only counts on a line that's about one visit, and then it outranks a diameter, since
+// some crews measure dead trees too.
+fn Layout.records(self, line: Line) -> List<Record> {
+  claim if succeeds and @is_by_heading() {
+    every record in result { record.is_from_line(@titles, line) }
+  }
+
+  claim if succeeds and @is_by_heading() { covers(result, @titles, line) }
+
+  if line.cells.size > @headings.size and line.cells[@headings.size..].any(cell => cell != "") {
+    fail line.problem("There are more cells than headings. Has a decimal comma split a number?")
+  }
+
+  tree = @named_tree(line)
+  status = @cell(line, :status)
+  is_blank = @values.all(column => cells.says_nothing(line.cell(column.index)))
+  var records = List<Record>()
+  for done, column in @values {
+    invariant if @is_by_heading() {
+      every record in records { record.is_from_line(@titles, line) }
+    }
+
+    invariant if @is_by_heading() {
+      every earlier in @values[..done] {
+        not line.measures(@titles, earlier)
+          or any record in records { record.is_from(@titles, line, earlier) }
+      }
+    }
+
+    invariant if @is_by_heading() and line.is_marked_dead(@titles) and is_blank { done == 0 }
+
+    is_dead = column.date is none and @is_dead_status(status)
+    prove if @is_by_heading() {
+      holds_values(@titles, column) and is_dead == line.is_marked_dead(@titles)
+    }
+
+    if cells.says_nothing(line.cell(column.index)) and not (is_dead and is_blank) { continue }
+    if @is_repeated(line, column) { continue }
+
+    records.push(@record(line, column, tree, is_dead))
+    if is_blank { break }
+  }
+
+  prove if @is_by_heading() and not is_blank {
+    any column in @values { line.measures(@titles, column) }
+  }
+
+  records
+}
+
+fn Layout.record(self, line: Line, column: ValueColumn, tree: NamedTree, is_dead: Bool) -> Record {
+  claim if succeeds
+      and @is_by_heading()
+      and @values.has(column)
+      and tree.is_from(@titles, line)
+      and is_dead == line.is_marked_dead(@titles) {
+    result.is_from(@titles, line, column)
+  }
+
+  (value, status) = (line.cell(column.index), @cell(line, :status))
+  text = if is_dead { Text("{value} {status}".trim()) } else { value }
+  reading = cells.read_reading(if is_dead { status } else { value }, column.is_girth)
+    else fail line.problem("“{value}” isn’t a size in centimeters, or “dead”.")
+  date = column.date else @date(line)
+  girths_beside = @girths_beside(line, column)
+  if not is_dead { @check_zero(line, value, girths_beside) }
+  Record {
+    plot: tree.plot,
+    row: tree.row,
+    position: tree.position,
+    number: tree.number,
+    date,
+    line: line.number,
+    text,
+    is_girth: column.is_girth,
+    girths_beside,
+    height: @height_beside(line, column),
+    reading,
+  }
+}
+
+// The tree that a line is about.
+data NamedTree { plot: Text, row: Int, position: Int?, number: Int }
+
+fn Layout.named_tree(self, line: Line) -> NamedTree {
   claim if succeeds and @is_by_heading() { result.is_from(@titles, line) }
 
   number = @number(line, :tree) else panic("a layout has a column of trees")
-  Place {
+  NamedTree {
     plot: @plot(line),
     row: @number(line, :row) else 1,
     position: @number(line, :position),
@@ -42,87 +170,6 @@ fn Layout.date(self, line: Line) -> Date {
   cell = @cell(line, :date)
   cells.read_date(cell)
     else fail line.problem("“{cell}” isn’t a year, or a date such as 31/03/2025.")
-}
-
-// A status only counts on a line that's about one visit, and then it outranks a diameter, since
-// some crews measure dead trees too.
-fn Layout.records(self, line: Line) -> List<Record> {
-  claim if succeeds and @is_by_heading() {
-    every record in result { record.is_from_line(@titles, line) }
-  }
-
-  claim if succeeds and @is_by_heading() { covers(result, @titles, line) }
-
-  if line.cells.size > @headings.size and line.cells[@headings.size..].any(cell => cell != "") {
-    fail line.problem("There are more cells than headings. Has a decimal comma split a number?")
-  }
-
-  place = @place(line)
-  status = @cell(line, :status)
-  is_blank = @values.all(column => cells.says_nothing(line.cell(column.index)))
-  var records = List<Record>()
-  for done, column in @values {
-    invariant if @is_by_heading() {
-      every record in records { record.is_from_line(@titles, line) }
-    }
-
-    invariant if @is_by_heading() {
-      every earlier in @values[..done] {
-        not line.measures(@titles, earlier)
-          or any record in records { record.is_from(@titles, line, earlier) }
-      }
-    }
-
-    invariant if @is_by_heading() and line.is_marked_dead(@titles) and is_blank { done == 0 }
-
-    is_dead = column.date is none and @is_dead_status(status)
-    prove if @is_by_heading() {
-      holds_values(@titles, column) and is_dead == line.is_marked_dead(@titles)
-    }
-
-    if cells.says_nothing(line.cell(column.index)) and not (is_dead and is_blank) { continue }
-    if @is_repeated(line, column) { continue }
-
-    records.push(@record(line, column, place, is_dead))
-    if is_blank { break }
-  }
-
-  prove if @is_by_heading() and not is_blank {
-    any column in @values { line.measures(@titles, column) }
-  }
-
-  records
-}
-
-fn Layout.record(self, line: Line, column: ValueColumn, place: Place, is_dead: Bool) -> Record {
-  claim if succeeds
-      and @is_by_heading()
-      and @values.has(column)
-      and place.is_from(@titles, line)
-      and is_dead == line.is_marked_dead(@titles) {
-    result.is_from(@titles, line, column)
-  }
-
-  (value, status) = (line.cell(column.index), @cell(line, :status))
-  text = if is_dead { Text("{value} {status}".trim()) } else { value }
-  reading = cells.read_reading(if is_dead { status } else { value }, column.is_girth)
-    else fail line.problem("“{value}” isn’t a size in centimeters, or “dead”.")
-  date = column.date else @date(line)
-  girths_beside = @girths_beside(line, column)
-  if not is_dead { @check_zero(line, value, girths_beside) }
-  Record {
-    plot: place.plot,
-    row: place.row,
-    position: place.position,
-    number: place.number,
-    date,
-    line: line.number,
-    text,
-    is_girth: column.is_girth,
-    girths_beside,
-    height: @height_beside(line, column),
-    reading,
-  }
 }
 
 fn Layout.is_dead_status(self, status: Str) -> Bool {

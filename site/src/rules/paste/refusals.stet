@@ -1,6 +1,17 @@
 // The reasons to refuse a paste even though each of its lines can be read.
 part of paste
 
+// Only the first that applies is given.
+fn Layout.refusal(self, header: Line, lines: [Line]) -> Problem? {
+  claim if succeeds and result is none and @is_by_heading() { keeps_plots_apart(@titles, lines) }
+
+  @unit_problem(header)
+    else @girth_problem(header)
+    else @rival_problem(header)
+    else run_on_problem(lines)
+    else @name_problem(lines)
+}
+
 fn Layout.unit_problem(self, header: Line) -> Problem? {
   titles = @value_titles().filter(title => not units.allows_centimeters(title))
   if titles.is_empty() { return none }
@@ -39,24 +50,25 @@ fn run_on_problem(lines: [Line]) -> Problem? {
 fn Layout.name_problem(self, lines: [Line]) -> Problem? {
   claim if succeeds and result is none and @is_by_heading() { keeps_plots_apart(@titles, lines) }
 
-  var places = Map<Text, (Text, Text)>()
+  var parts_by_name = Map<Text, (Text, Text)>()
   for done, line in lines {
     invariant if @is_by_heading() {
       every earlier in lines[..done] {
-        places.get(earlier.plot_name(@titles)) == (@cell(earlier, :stand), @cell(earlier, :plot))
+        parts_by_name.get(earlier.plot_name(@titles))
+          == (@cell(earlier, :stand), @cell(earlier, :plot))
       }
     }
 
     name = @plot(line)
-    place = (@cell(line, :stand), @cell(line, :plot))
-    if places.get(name) is some(other) and other != place {
-      stands = quoted([other.0, place.0])
+    parts = (@cell(line, :stand), @cell(line, :plot))
+    if parts_by_name.get(name) is some(other) and other != parts {
+      stands = quoted([other.0, parts.0])
       return line.problem(
         "Stands {stands} would each have a plot named “{name}”. Rename one of them."
       )
     }
 
-    places[name] = place
+    parts_by_name[name] = parts
   }
 
   none

@@ -79,10 +79,10 @@ spec fn area_column(titles: [Text]) -> Size? { only_column(titles, best_for(titl
 
 // The columns that are listed as read are just those that are. Every other heading is listed as
 // unused.
-spec fn lists_columns(paste: Paste, titles: [Text]) -> Bool {
-  paste.titles == titles
-    and (every column: ReadColumn { paste.read_columns.has(column) == is_read(titles, column) })
-    and lists_the_rest(paste.unused_columns, titles, paste.read_columns)
+spec fn lists_columns(findings: Findings, titles: [Text]) -> Bool {
+  findings.titles == titles
+    and (every column: ReadColumn { findings.read_columns.has(column) == is_read(titles, column) })
+    and lists_the_rest(findings.unused_columns, titles, findings.read_columns)
 }
 
 spec fn lists_the_rest(names: [Text], titles: [Text], used: [ReadColumn]) -> Bool {
@@ -154,7 +154,7 @@ spec fn Line.has_height_beside(self, titles: [Text], column: ValueColumn, height
   if is_second { height == "" } else { height == @cell(height_column(titles, column.date)) }
 }
 
-spec fn Place.is_from(self, titles: [Text], line: Line) -> Bool {
+spec fn NamedTree.is_from(self, titles: [Text], line: Line) -> Bool {
   opaque
 
   @plot == line.plot_name(titles)
