@@ -80,65 +80,21 @@ fn shifts(plot: Plot, tree: Size, visit: Size) -> List<Repair> {
 fn slips(plot: Plot, tree: Size, visit: Size) -> List<Repair> {
   claim every repair in result { repair.change is not :shift(..) }
 
-  var repairs = List<Repair>()
-  for slip in Slip.all.filter(slip => plot.entry(tree, visit).can_undo(slip)) {
-    // A crew that reads the wrong side of the tape may go on for a row, or for the whole plot.
-    var spans = Set.of([(tree, tree)])
-    if slip is :girth_as_diameter | :diameter_as_girth {
-      spans.add(plot.row_of(tree))
-      spans.add((0, plot.trees.size - 1))
-    }
-
-    for (first, last) in spans { repairs.push(Repair.at(visit, :undo(first, last, slip))) }
-  }
-
-  repairs
+  Slip.all
+    .filter(slip => plot.entry(tree, visit).can_undo(slip))
+    .flat_map(slip => slip_repairs(plot, tree, visit, slip))
 }
 
-// If this multiplies a row or a plot by π, the same trees' values at the oddity's other visit could
-// be girths instead. Returns the repair that divides those, unless it would change nothing.
-pub fn opposite(plot: Plot, oddity: Oddity, repair: Repair) -> Repair? {
-  :undo(first, last, :diameter_as_girth) = repair.change else return none
-  if first == last { return none }
-  visit = if repair.first_visit == oddity.visit { try oddity.since() } else { oddity.visit }
-  dividing = Repair.at(visit, :undo(first, last, :girth_as_diameter))
-  if dividing.undone_trees(plot).is_empty() { none } else { dividing }
-}
-
-// Some of a row's or a plot's values may be good, so this adds the parts of each repair.
-pub fn with_parts(plot: Plot, tree: Size, repairs: [Repair]) -> List<Repair> {
-  claim every repair in repairs { result.has(repair) }
-  claim every whole in result {
-    if whole.alone(plot, tree) is some(part) { result.has(part) }
+// Undoes the slip for the tree alone. A crew that reads the wrong side of the tape may go on, so a
+// girth's slip is also undone for the tree's row, and for the whole plot.
+pub fn slip_repairs(plot: Plot, tree: Size, visit: Size, slip: Slip) -> List<Repair> {
+  var spans = Set.of([(tree, tree)])
+  if slip is :girth_as_diameter | :diameter_as_girth {
+    spans.add(plot.row_of(tree))
+    spans.add((0, plot.trees.size - 1))
   }
 
-  var found = List<Repair>()
-  for repair in repairs {
-    invariant every whole in found {
-      if whole.alone(plot, tree) is some(part) { found.has(part) }
-    }
-
-    found += parts(plot, tree, repair) + [repair]
-  }
-
-  Set.of(found).keys()
-}
-
-// The same repair for just the tree's row, and for the tree alone, unless that would change
-// nothing.
-fn parts(plot: Plot, tree: Size, repair: Repair) -> List<Repair> {
-  claim every whole in result + [repair] {
-    if whole.alone(plot, tree) is some(part) { result.has(part) }
-  }
-
-  :undo(first, last, slip) = repair.change else return []
-  var found = List<Repair>()
-  for (from, to) in [plot.row_of(tree), (tree, tree)] {
-    part = Repair.at(repair.first_visit, :undo(from, to, slip))
-    if first <= from and to <= last and not part.undone_trees(plot).is_empty() { found.push(part) }
-  }
-
-  found
+  spans.keys().map(((first, last)) => Repair.at(visit, :undo(first, last, slip)))
 }
 
 // One of the two values may belong to a tree that has none, whose number was mistyped.

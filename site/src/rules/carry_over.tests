@@ -126,7 +126,7 @@ test "heights and areas change no queue, ranking or growth, and cost no verdict"
     oddity = queue[which % queue.size]
     explanations = explain(review, oddity)
     expect explain(other, oddity) == explanations
-    decision = explanations.get(how % 4).map(it => Decision.repair(it.repair)) else :order(1)
+    decision = explanations.get(how % 4).map(it => Decision.repair(it.trial.repair)) else :order(1)
     verdicts.push(Verdict { plot: "1", oddity, decision })
   }
 

@@ -29,7 +29,8 @@ test "each kind of mistake is ranked first when it's the one that was made" {
     ("11 25 13 9 15 12 14 10 13 13 13 13", Change.set_aside(1), 1),
   )
   best = ranked(with_second_visit(second))[0]
-  expect (best.repair, best.cleared, best.left_odd) == (Repair.at(1, change), cleared, 0)
+  expect (best.trial.repair, best.trial.cleared, best.trial.left_odd)
+    == (Repair.at(1, change), cleared, 0)
   expect 0.8 < best.fit <= 1.0
 }
 
@@ -40,33 +41,34 @@ test "tags that stay swapped are repaired at every later visit" {
     "16 11 13 13 13 13 13",
     "18 13 15 15 15 15 15",
   ])
-  expect ranked(plot)[0].repair == Repair { change: :swap(0, 1), first_visit: 2, last_visit: 3 }
+  expect ranked(plot)[0].trial.repair
+    == Repair { change: :swap(0, 1), first_visit: 2, last_visit: 3 }
 }
 
 test "a swap at the first visit is one explanation, and not two" {
   plot = plot_of(["14 9 11 11 11 11 11", "11 16 13 13 13 13 13", "13 18 15 15 15 15 15"])
   best = ranked(plot)[0]
-  expect best.repair == Repair.at(0, :swap(0, 1)) and best.fit > 0.9
+  expect best.trial.repair == Repair.at(0, :swap(0, 1)) and best.fit > 0.9
 }
 
 test "the kinds that fit badly are shown too, in order" {
   found = ranked(with_second_visit("16 11 13 9 15 12 14 10 13 13 13 13"))
-  expect Set.of(found.map(it => kind_of(it.repair))).size == 6
+  expect Set.of(found.map(it => kind_of(it.trial.repair))).size == 6
   expect found.map(it => it.fit) == found.map(it => it.fit).sorted_by(fit => -fit)
-  expect found.last()?.left_odd != 0
+  expect found.last()?.trial.left_odd != 0
 }
 
 test "two partners that fit equally share the fit" {
   review = Review(plot_of(["14 9 14 11 11 11 11 11", "11 16 11 13 13 13 13 13"]), [])
   middle = explain(review, review.queue()[1])
-  expect middle[..2].map(it => it.repair.change) == [:swap(0, 1), :swap(1, 2)]
+  expect middle[..2].map(it => it.trial.repair.change) == [:swap(0, 1), :swap(1, 2)]
   expect middle[0].fit.is_near(middle[1].fit, 1e-9) and middle[0].fit <= 0.5
 }
 
 test "a second value goes to the tree that lacks one" {
   var plot = with_second_visit("11 _ 13 9 15 12 14 10 13 13 13 13")
   plot.visits[1].sheet.write(measured(0, "16"))
-  expect ranked(plot)[0].repair == Repair.at(1, :duplicate(0, 12, false, 1))
+  expect ranked(plot)[0].trial.repair == Repair.at(1, :duplicate(0, 12, false, 1))
 }
 
 // Grows 40 trees over four visits, by a different law from the one that the ranking assumes.
@@ -106,7 +108,9 @@ test "on simulated plots, the first explanation usually restores the truth exact
     spoil(edit spoiled[visit], kind, 10 * rng.below(4) + rng.below(6))
     best = ranked(written(spoiled)).first() else continue
     noticed += 1
-    if values(best.repair.preview(written(spoiled))) == values(written(truth)) { restored += 1 }
+    if values(best.trial.repair.preview(written(spoiled))) == values(written(truth)) {
+      restored += 1
+    }
   }
 
   expect noticed >= 25 and 100 * restored >= least_percent * noticed
@@ -120,9 +124,8 @@ test "honest plots raise almost no alarms" {
 
 // Whether Accept would be highlighted for this repair, if it fitted perfectly.
 fn could_convince(plot: Plot, change: Change, visit: Size = 0) -> Bool {
-  Explanation { repair: Repair.at(visit, change), fit: 1.0, cleared: 1, left_odd: 0 }.is_convincing(
-    plot
-  )
+  trial = Trial { repair: Repair.at(visit, change), cost: 0.0, bystanders: [], cleared: 1 }
+  Explanation { trial, fit: 1.0 }.is_convincing(plot)
 }
 
 type Millimeters = Int where 10 <= it <= 300
@@ -189,13 +192,16 @@ test "when whole visits are girths, no good one is urged to change, and girths c
 
   plot = plot_of(texts.map(text => text[..]), row_size: 4)
   for (oddity, found) in inquiries(Review(plot, [])) {
-    slips = found.filter(it => it.repair.change is :undo(..))
-    expect not slips.any(it => it.is_convincing(plot) and visits[it.repair.first_visit] == 'd')
+    slips = found.filter(it => it.trial.repair.change is :undo(..))
+    expect not slips.any(
+      it => it.is_convincing(plot) and visits[it.trial.repair.first_visit] == 'd'
+    )
 
     // A tree can also look odd between two visits that were written alike.
     if visits[oddity.visit] == visits[oddity.visit - 1] { continue }
     expect slips.any(it => {
-      it.repair.change is :undo(_, _, :girth_as_diameter) and visits[it.repair.first_visit] == 'g'
+      it.trial.repair.change is :undo(_, _, :girth_as_diameter)
+        and visits[it.trial.repair.first_visit] == 'g'
     })
   }
 }
@@ -242,18 +248,23 @@ test "multiplying several trees comes with dividing them at the other visit, and
   for (oddity, found) in inquiries(review) {
     expect found.all(it => 0.0 <= it.fit <= 1.0) and found.sum(it => it.fit) < 1.000001
     for index, it in found {
-      :undo(first, last, :diameter_as_girth) = it.repair.change else continue
+      :undo(first, last, :diameter_as_girth) = it.trial.repair.change else continue
       since = oddity.since() else continue
       if first == last { continue }
-      other = since + oddity.visit - it.repair.first_visit
+      other = since + oddity.visit - it.trial.repair.first_visit
       dividing = Repair.at(other, :undo(first, last, :girth_as_diameter))
-      at = found.find_where(listed => listed.repair == dividing)
+      at = found.find_where(listed => listed.trial.repair == dividing)
       expect (at is none) == (dividing.preview(plot) == plot)
       if at is some(place) {
-        expect not Explanation { ..it, fit: 1.0, left_odd: 0 }.is_convincing(plot)
-        expect place < index or found[place].left_odd > it.left_odd
+        expect not Explanation {
+          ..it,
+          trial: Trial { ..it.trial, left_odd: 0 },
+          fit: 1.0,
+        }.is_convincing(plot)
+
+        expect place < index or found[place].trial.left_odd > it.trial.left_odd
       } else {
-        expect it.is_convincing(plot) == (it.fit >= 0.75 and it.left_odd == 0)
+        expect it.is_convincing(plot) == (it.fit >= 0.75 and it.trial.left_odd == 0)
       }
     }
   }
@@ -266,7 +277,7 @@ test "a girth repair of several trees can be had for just the odd tree's row, or
   review = muddled(seed)
   plot = review.cleaned
   for (oddity, found) in inquiries(review) {
-    listed = found.map(it => it.repair)
+    listed = found.map(it => it.trial.repair)
     expect Set.of(listed).size == listed.size
     row = plot.all_trees().filter(tree => plot.trees[tree].row == plot.trees[oddity.tree].row)
     for repair in listed.filter(repair => kind_of(repair) is :girth) {
@@ -285,10 +296,10 @@ test "a tree whose number would be corrected is either in the queue or named" (s
   review = muddled(seed)
   (plot, queued) = (review.cleaned, review.queue().map(oddity => oddity.tree))
   for (_, found) in inquiries(review) {
-    for it in found.filter(it => it.repair.change is :undo(..)) {
-      repaired = it.repair.preview(plot)
+    for it in found.filter(it => it.trial.repair.change is :undo(..)) {
+      repaired = it.trial.repair.preview(plot)
       changed = plot.all_trees().filter(tree => repaired.history(tree) != plot.history(tree))
-      expect it.bystanders == changed.filter(tree => not queued.has(tree))
+      expect it.trial.bystanders == changed.filter(tree => not queued.has(tree))
     }
   }
 }

@@ -1,8 +1,8 @@
 // Says in words what's odd, what might explain it, and what was decided.
-import ./explain { Explanation }
 import ./formats { tree_list, with_unit }
 import ./oddity { Oddity }
 import ./plot { Plot }
+import ./ranking { Trial }
 import ./reading { Measurement, Slip }
 import ./repair { Repair }
 import ./review { Decision }
@@ -133,11 +133,11 @@ fn slip_effect(slip: Slip, written: Measurement) -> Text {
   "the girth {written.text} {arithmetic(slip)} is {girth}, a diameter of {diameter}"
 }
 
-pub fn outcome(explanation: Explanation) -> Text {
-  cleared = explanation.cleared.with_noun("tree", "trees")
-  left = explanation.left_odd.with_noun("tree", "trees")
-  if explanation.left_odd == 0 { return "That clears {cleared}." }
-  if explanation.cleared == 0 { return "That leaves {left} looking odd." }
+pub fn outcome(trial: Trial) -> Text {
+  cleared = trial.cleared.with_noun("tree", "trees")
+  left = trial.left_odd.with_noun("tree", "trees")
+  if trial.left_odd == 0 { return "That clears {cleared}." }
+  if trial.cleared == 0 { return "That leaves {left} looking odd." }
   "That clears {cleared}, but leaves {left} looking odd."
 }
 

@@ -12,7 +12,7 @@ test "the first explanations find every mistake that was planted in the sample" 
     loop {
       review = Review(written, verdicts)
       oddity = review.queue().first() else break
-      (plot, repair) = (review.cleaned, explain(review, oddity)[0].repair)
+      (plot, repair) = (review.cleaned, explain(review, oddity)[0].trial.repair)
       story.push("{headline(plot, oddity)}: {evidence(plot, oddity)}.")
       story.push("  {repair_title(plot, repair)}. {repair_effect(plot, repair)}")
       verdicts.push(Verdict { plot: plot.name, oddity, decision: :repair(repair) })

@@ -44,11 +44,13 @@ pub view CaseFile(plot: Plot, oddity: Oddity) {
       </small>
       <shortcuts.Sheet class="key-help" commands={keys.commands}/>
     </div>
-    <Exhibits plot={plot} oddity={oddity} repair={inquiry.picked?.repair}/>
+    <Exhibits plot={plot} oddity={oddity} repair={inquiry.picked?.trial.repair}/>
   </article>
 }
 
 view Choice(plot: Plot, explanation: Explanation, is_picked: Bool) {
+  trial = explanation.trial
+
   <label class="explanation" class.unlikely={explanation.fit < 0.01}>
     <input
       type="radio"
@@ -56,15 +58,15 @@ view Choice(plot: Plot, explanation: Explanation, is_picked: Bool) {
       checked={is_picked}
       on.change={inquiry.pick(explanation)}
     />
-    <strong>{wording.repair_title(plot, explanation.repair)}</strong>
+    <strong>{wording.repair_title(plot, trial.repair)}</strong>
     <span class="fit">{formats.percent(explanation.fit)}</span>
     <span class="fit-bar"><span style.width="{explanation.fit * 100.0}%"></span></span>
     if is_picked {
       <span class="effect">
-        "{wording.repair_effect(plot, explanation.repair)} {wording.outcome(explanation)}"
+        "{wording.repair_effect(plot, trial.repair)} {wording.outcome(trial)}"
       </span>
-      if not explanation.bystanders.is_empty() {
-        <span class="bystanders">{wording.bystanders(plot, explanation.bystanders)}</span>
+      if not trial.bystanders.is_empty() {
+        <span class="bystanders">{wording.bystanders(plot, trial.bystanders)}</span>
       }
     }
   </label>
