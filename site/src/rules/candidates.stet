@@ -88,6 +88,11 @@ fn slips(plot: Plot, tree: Size, visit: Size) -> List<Repair> {
 // Undoes the slip for the tree alone. A crew that reads the wrong side of the tape may go on, so a
 // girth's slip is also undone for the tree's row, and for the whole plot.
 pub fn slip_repairs(plot: Plot, tree: Size, visit: Size, slip: Slip) -> List<Repair> {
+  claim result.has(Repair.at(visit, :undo(tree, tree, slip)))
+  claim every repair in result {
+    repair.change is :undo(first, last, _) and repair == Repair.at(visit, :undo(first, last, slip))
+  }
+
   var spans = Set.of([(tree, tree)])
   if slip is :girth_as_diameter | :diameter_as_girth {
     spans.add(plot.row_of(tree))

@@ -59,12 +59,22 @@ fn parts(plot: Plot, tree: Size, repair: Repair) -> List<Repair> {
   }
 
   :undo(first, last, slip) = repair.change else return []
-  slip_repairs(plot, tree, repair.first_visit, slip).filter(part => {
-    part.change is :undo(from, to, _)
-      and first <= from
-      and to <= last
-      and not part.undone_trees(plot).is_empty()
-  })
+  found = slip_repairs(plot, tree, repair.first_visit, slip)
+    .filter(part => is_within(part, first, last) and not part.undone_trees(plot).is_empty())
+
+  // Whichever of these would change the tree, the repair for that tree alone is the same one.
+  spec single = Repair.at(repair.first_visit, :undo(tree, tree, slip))
+  prove every whole in found + [repair] {
+    if whole.alone(plot, tree) is some(part) {
+      part == single and first <= tree <= last and single.alone(plot, tree) is not none
+    }
+  }
+
+  found
+}
+
+fn is_within(part: Repair, first: Size, last: Size) -> Bool {
+  part.change is :undo(from, to, _) and first <= from and to <= last
 }
 
 // Multiplying makes slow growth look usual, so its fit doesn't show that it's right. Dividing moves

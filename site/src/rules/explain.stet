@@ -50,7 +50,13 @@ pub fn explain(review: Review, oddity: Oddity) -> List<Explanation> {
   // A choice that passes over the odd tree wasn't a candidate.
   ranking.add(review, choices.repairs)
   listed = ranking.trials.filter(trial => choices.repairs.has(trial.repair))
-  choices.dividing_first(listed).map(trial => Explanation {
+  ordered = choices.dividing_first(listed)
+  prove every repair in choices.repairs {
+    any trial in ordered { trial.repair == repair }
+  }
+
+  prove every trial in ordered { choices.repairs.has(trial.repair) }
+  ordered.map(trial => Explanation {
     trial,
     fit: ranking.fit(trial),
     has_opposite: choices.opposites.has(trial.repair),

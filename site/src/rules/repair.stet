@@ -188,6 +188,8 @@ fn undo_in(edit sheet: Sheet, trees: [Size], slip: Slip) {
 
 // The trees whose numbers it would correct, if it undoes a slip.
 pub fn Repair.undone_trees(self, plot: Plot) -> List<Size> {
+  claim every tree: Size { @alone(plot, tree) is none or result.has(tree) }
+
   :undo(_, _, slip) = @change else return []
   @trees().filter(tree => plot.entry(tree, @first_visit).can_undo(slip))
 }

@@ -39,48 +39,65 @@ fn Layout.read_columns(self) -> List<ReadColumn> {
     every column: ReadColumn { result.has(column) == is_read(@titles, column) }
   }
 
-  named = Heading.all
-    .filter(heading => heading is not :diameter | :girth)
-    .filter_map(heading => some(ReadColumn {
-      index: try @headings.find(heading),
-      role: :known(heading),
-    }))
-
-  sizes = @values.map(it => ReadColumn {
-    index: it.index,
-    role: :known(if it.is_girth { :girth } else { :diameter }),
-    visit: it.date,
-  })
-
-  heights = @values.filter_map(it => some(ReadColumn {
-    index: try @heights.get(it.date),
-    role: :height,
-    visit: it.date,
-  }))
-
   area: List<ReadColumn> = if @area is some(index) {
     [ReadColumn { index, role: :area }]
   } else {
     []
   }
 
-  // Each list has just the columns that are read in its roles.
-  prove every it: ReadColumn {
-    not @is_by_heading()
-      or named.has(it)
+  all = @listed_by_name() + @listed_sizes() + @listed_heights() + area
+  Set.of(all).keys().sorted_by(column => column.index)
+}
+
+fn Layout.listed_by_name(self) -> List<ReadColumn> {
+  claim if @is_by_heading() {
+    every it: ReadColumn {
+      result.has(it)
         == (it.role is :known(h) and h is not :diameter | :girth and is_read(@titles, it))
+    }
   }
 
-  prove every it: ReadColumn {
-    not @is_by_heading()
-      or sizes.has(it) == (it.role is :known(:diameter | :girth) and is_read(@titles, it))
+  Heading.all
+    .filter(heading => heading is not :diameter | :girth)
+    .filter_map(heading => some(ReadColumn {
+      index: try @headings.find(heading),
+      role: :known(heading),
+    }))
+}
+
+fn Layout.listed_sizes(self) -> List<ReadColumn> {
+  claim if @is_by_heading() {
+    every it: ReadColumn {
+      result.has(it) == (it.role is :known(:diameter | :girth) and is_read(@titles, it))
+    }
   }
 
-  prove every it: ReadColumn {
-    not @is_by_heading() or heights.has(it) == (it.role is :height and is_read(@titles, it))
+  @values.map(it => ReadColumn {
+    index: it.index,
+    role: :known(if it.is_girth { :girth } else { :diameter }),
+    visit: it.date,
+  })
+}
+
+fn Layout.listed_heights(self) -> List<ReadColumn> {
+  claim if @is_by_heading() {
+    every it: ReadColumn {
+      result.has(it) == (it.role is :height and is_read(@titles, it))
+    }
   }
 
-  Set.of(named + sizes + heights + area).keys().sorted_by(column => column.index)
+  prove if @is_by_heading() {
+    every column in @values {
+      holds_values(@titles, column)
+        and @heights.get(column.date) == height_column(@titles, column.date)
+    }
+  }
+
+  @values.filter_map(it => some(ReadColumn {
+    index: try @heights.get(it.date),
+    role: :height,
+    visit: it.date,
+  }))
 }
 
 fn unused_columns(titles: [Text], used: [ReadColumn], lines: [Line]) -> List<Text> {
