@@ -84,6 +84,11 @@ fn Layout.records(self, line: Line) -> List<Record> {
       holds_values(@titles, column) and is_dead == line.is_marked_dead(@titles)
     }
 
+    // Without this, the search for the second invariant's proof takes a minute.
+    prove if @is_by_heading() and line.measures(@titles, column) {
+      not cells.says_nothing(line.cell(column.index)) and not is_blank
+    }
+
     if cells.says_nothing(line.cell(column.index)) and not (is_dead and is_blank) { continue }
     if @is_repeated(line, column) { continue }
 
