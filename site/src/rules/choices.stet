@@ -30,7 +30,7 @@ fn opposite(plot: Plot, oddity: Oddity, repair: Repair) -> Repair? {
   if first == last { return none }
   visit = if repair.first_visit == oddity.visit { try oddity.since() } else { oddity.visit }
   dividing = Repair.at(visit, :undo(first, last, :girth_as_diameter))
-  if dividing.undone_trees(plot).is_empty() { none } else { dividing }
+  if dividing.corrects_any(plot) { dividing } else { none }
 }
 
 fn with_parts(plot: Plot, tree: Size, repairs: [Repair]) -> List<Repair> {
@@ -60,7 +60,7 @@ fn parts(plot: Plot, tree: Size, repair: Repair) -> List<Repair> {
 
   :undo(first, last, slip) = repair.change else return []
   found = slip_repairs(plot, tree, repair.first_visit, slip)
-    .filter(part => is_within(part, first, last) and not part.undone_trees(plot).is_empty())
+    .filter(part => is_within(part, first, last) and part.corrects_any(plot))
 
   // Whichever of these would change the tree, the repair for that tree alone is the same one.
   spec single = Repair.at(repair.first_visit, :undo(tree, tree, slip))

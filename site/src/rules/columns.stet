@@ -64,6 +64,7 @@ pub fn best_for(
   }
 
   rivals = titles.filter(title => stands_for(title, role, visit, edition))
+  if rivals.size < 2 { return rivals }
   best = rivals.map(title => rank(title, role, visit)).min()
   rivals.filter(title => rank(title, role, visit) == best)
 }

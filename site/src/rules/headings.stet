@@ -87,14 +87,13 @@ pub fn Bar.is_in(self, title: Str) -> Bool {
     :other_subject =>
       has_any(title, ["planted", "area", "altura", "height", "anterior", "previous"])
     :heights => names(title, :height)
-    :other_height => (mentions(title, :diameter)
-        or mentions(title, :girth)
-        or mentions_planting(title))
-      and names(title, :height)
+    :other_height => (mentions_size(title) or mentions_planting(title)) and names(title, :height)
     :basal_area => has_any(title, ["basal"]) and names(title, :area)
     :loose_inches => units.inches_in(title) is some(:loose)
   }
 }
+
+fn mentions_size(title: Str) -> Bool { mentions(title, :diameter) or mentions(title, :girth) }
 
 fn mentions_planting(title: Str) -> Bool { has_any(title, ["plantio", "planting"]) }
 

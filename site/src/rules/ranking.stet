@@ -42,7 +42,8 @@ pub fn Ranking.add(edit self, review: Review, repairs: [Repair]) {
 
   untried = repairs.filter(repair => not @trials.any(trial => trial.repair == repair))
   if untried.is_empty() { return }
-  @trials = (@trials + run_trials(review, untried)).sorted_by(trial => trial.cost)
+  @trials.append(run_trials(review, untried))
+  @trials.sort_by(trial => trial.cost)
   @total = @trials.sum(trial => @likelihood(trial))
 }
 

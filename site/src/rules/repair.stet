@@ -188,10 +188,16 @@ fn undo_in(edit sheet: Sheet, trees: [Size], slip: Slip) {
 
 // The trees whose numbers it would correct, if it undoes a slip.
 pub fn Repair.undone_trees(self, plot: Plot) -> List<Size> {
-  claim every tree: Size { @alone(plot, tree) is none or result.has(tree) }
-
   :undo(_, _, slip) = @change else return []
   @trees().filter(tree => plot.entry(tree, @first_visit).can_undo(slip))
+}
+
+// Whether there's any such tree.
+pub fn Repair.corrects_any(self, plot: Plot) -> Bool {
+  claim every tree: Size { @alone(plot, tree) is none or result }
+
+  :undo(_, _, slip) = @change else return false
+  @trees().any(tree => plot.entry(tree, @first_visit).can_undo(slip))
 }
 
 // If it would undo a slip of this tree's, the repair that does so for that tree alone.

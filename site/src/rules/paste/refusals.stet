@@ -29,13 +29,16 @@ fn Layout.girth_problem(self, header: Line) -> Problem? {
   )
 }
 
+// A tie leaves the layout without that column, so only those that it lacks are looked into.
 fn Layout.rival_problem(self, header: Line) -> Problem? {
   if @edition.had(:accepts_rival_heights) { return none }
   for column in @values {
+    if @heights.has(column.date) { continue }
     best = best_for(@titles, :height, visit: column.date, edition: @edition)
     if best.size > 1 { return header.problem(tie_message(best, "height")) }
   }
 
+  if @area is not none { return none }
   areas = best_for(@titles, :area, edition: @edition)
   if areas.size > 1 { header.problem(tie_message(areas, "plot’s area")) } else { none }
 }
