@@ -1,7 +1,19 @@
 import test_tabs { css, open_tab }
-import ./helpers { open_with, small_plot }
+import ./helpers { open_with, rows_of, small_plot }
 
 with test_tabs
+
+test "the example in README.md runs as shown" {
+  tab = helpers.start_pasting("tree,2024,2025 / 1,10,12 / 2,16,18 / 3,12,14 / 4,14,160")
+  expect tab.is_visible("Found 8 measurements of 4 trees in 1 plot.")
+  tab.click("Check these visits")
+  expect tab.is_visible("Tree 4 grew 11.4-fold")
+  expect tab.texts(css(".explanation strong"))[0] == "Misplaced decimal"
+  expect tab.has_text(css(".effect"), "In 2025, 160.0 divided by 10 is 16.0 cm.")
+  tab.click("Accept this repair")
+  tab.click("See the revised growth")
+  expect rows_of(tab, ".growth")[0].starts_with("2024 → 2025 | 38.00 ± 36.00 | 2.00 ± 0.00 |")
+}
 
 test "a clear queue leads on to each result" {
   tab = open_with(small_plot)
