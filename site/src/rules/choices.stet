@@ -51,8 +51,8 @@ fn with_parts(plot: Plot, tree: Size, repairs: [Repair]) -> List<Repair> {
   Set.of(found).keys()
 }
 
-// The same repair for the tree alone and for its row, where those lie within it and change
-// something.
+// The same repair for the tree alone, for its row and for its plot, wherever that lies within it
+// and changes something.
 fn parts(plot: Plot, tree: Size, repair: Repair) -> List<Repair> {
   claim every whole in result + [repair] {
     if whole.alone(plot, tree) is some(part) { result.has(part) }
